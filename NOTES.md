@@ -1,0 +1,20 @@
+# Notes
+
+## Open questions about the spec
+- **What does the threshold measure?** The spec names no unit. Here it's distance in Oklab times
+  100, so black and white are 100 apart. Someone who expects CIEDE2000 needs other numbers.
+- **How do vision and lighting combine?** Here each kind of vision under each light is a condition.
+  Only the listed ones are checked, so typical vision has to be listed too.
+- **Which changes are the "small" ones?** Here resolving pairs comes first, and then the least total
+  change. So two slight repaints beat one larger one, and a pair that passes today may be given up
+  if that leaves fewer unresolved in all.
+
+## Rules that must always hold
+1. A color that I locked never changes.
+2. Every replacement is an exact entry from my paint range, and no further from my color than I
+   allowed.
+3. A pair passes only if it meets my threshold under every condition.
+4. Every pair that's left unresolved is listed, with the condition that defeats it.
+5. Every unresolved pair has a color that I'm told to give a pattern or a label.
+6. The proposal never has more failing pairs than my design, and never repaints a color for nothing.
+7. I'm told that a proposal is the best possible only if it is.
