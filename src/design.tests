@@ -1,0 +1,92 @@
+const sample = """
+  \{
+    "threshold": 8.5,
+    "colors": [
+      \{ "name": "A", "color": "#ff0000", "locked": true },
+      \{ "name": "B", "color": "#00ff00" },
+      \{ "name": "C", "color": "#0000ff" },
+      \{ "name": "D", "color": "#000000" }
+    ],
+    "tell_apart": [["D", "A"], ["C", "B", "A"], ["A", "B"]],
+    "vision": [
+      \{ "name": "typical", "matrix": [[1, 0, 0], [0, 1, 0], [0, 0, 1]] },
+      \{ "name": "other", "matrix": [[0, 1, 0], [0, 1, 0], [0, 0, 1]] }
+    ]
+  }
+  """
+
+const lighting = """
+  "lighting": [
+    \{ "name": "sun", "matrix": [[1, 0, 0], [0, 1, 0], [0, 0, 1]] },
+    \{ "name": "shade", "matrix": [[0.5, 0, 0], [0, 0.5, 0], [0, 0, 0.5]] }
+  ], "vision"
+  """
+
+test "a design has what its file says" {
+  design = parse(sample)
+  expect design.threshold == 8.5 and design.max_change == 10
+  expect design.roles[0]
+    == Role { name: "A", color: Rgb { red: 255, green: 0, blue: 0 }, locked: true }
+  expect not design.roles[1].locked
+  expect design.conditions.map(condition => condition.name) == ["typical", "other"]
+  expect design.conditions[1].vision[0] == [0.0, 1.0, 0.0]
+}
+
+test "every two colors in a group are a pair, and each pair is listed once" {
+  expect parse(sample).pairs.map(pair => "{pair.first}{pair.second}") == ["01", "02", "03", "12"]
+}
+
+test "each kind of vision is paired with each light" {
+  conditions = parse(sample.replace(`"vision"`, lighting)).conditions
+  expect conditions.map(condition => condition.name)
+    == ["typical in sun", "typical in shade", "other in sun", "other in shade"]
+  expect conditions[3].vision[0] == [0.0, 1.0, 0.0] and conditions[3].lighting[0] == [0.5, 0.0, 0.0]
+}
+
+// Returns what's wrong with the sample after one change to its text.
+fn mistake(before: Str, after: Str) -> Text {
+  _ = parse(sample.replace(before, after)) catch e { return e.message }
+  "nothing"
+}
+
+test "a misspelled lock is refused" {
+  expect mistake(`"locked"`, `"lock"`).ends_with("isn't allowed here. Did you mean locked?")
+}
+
+test "a value that's out of range is refused, and its place is named" {
+  expect mistake("8.5", "0") == `"threshold": must be more than 0`
+  expect mistake("8.5", "8.505") == `"threshold": must have at most 2 digits after the point`
+  expect mistake("8.5", `8.5, "max_change": -1`) == `"max_change": must be at least 0`
+  expect mistake("#00ff00", "green") == `"colors[1].color": must be a color such as #1a80c4`
+  expect mistake(`"D",`, `" ",`) == `"colors[3].name": can't be blank or hold a control character`
+  expect mistake(`["D", "A"]`, `["D"]`) == `"tell_apart[0]": needs at least two colors`
+  expect mistake("[1, 0, 0], ", "") == `"vision[0].matrix": has the wrong number of items`
+  expect mistake("[1, 0, 0]", each("[1e200, 0, 0]", `["NaN", 0, 0]`))
+    == `"vision[0].matrix[0][0]": must be -1e100 to 1e100`
+}
+
+test "a name has to mean one thing" {
+  expect mistake(`"name": "D"`, `"name": "C"`) == `colors has "C" twice`
+  expect mistake("other", "typical") == `vision has "typical" twice`
+  expect mistake(`["D", "A"]`, `["D", "D"]`) == `tell_apart[0] has "D" twice`
+  expect mistake(`["D", "A"]`, `["D", "E"]`) == `tell_apart[0] has "E", which isn't in colors`
+}
+
+test "a design that would check nothing is refused" {
+  expect mistake(`["D", "A"], ["C", "B", "A"], ["A", "B"]`, "")
+    == `"tell_apart": needs at least one group of colors`
+  expect mistake(sample.cut_text(`"vision"`).1 else panic("it has vision"), ": [] }")
+    == `"vision": needs at least one kind of vision`
+}
+
+test "a damaged design is read or refused, and never panics" (position: u16, new_byte: u8?) {
+  var source = copy sample.bytes
+  at = Int(position) % source.size
+  if new_byte is some(byte) { source[at] = byte } else { source.truncate(at) }
+  design = parse(source) catch e {
+    expect not e.message.is_blank()
+    return
+  }
+
+  expect design.pairs.size > 0
+}
