@@ -1,0 +1,30 @@
+// Colors, conditions and designs that the tests of several modules share.
+import ./color { Distance, Rgb }
+import ./design { Design, Pair, Role, Threshold }
+import ./vision { Condition, identity }
+
+pub fn hex(text: Str) -> Rgb { Rgb.read(text) else panic("the test's color is valid") }
+
+pub fn typical() -> Condition { Condition { name: "typical", vision: identity } }
+
+// Red and green look the same to this vision.
+pub fn red_green() -> Condition {
+  Condition { name: "red-green", vision: [[0.5, 0.5, 0.0], [0.5, 0.5, 0.0], [0.0, 0.0, 1.0]] }
+}
+
+pub fn dim() -> Condition {
+  Condition { name: "dim", vision: identity, lighting: [[0.5, 0.0, 0.0], [0.0, 0.4, 0.0], [0.0, 0.0, 0.2]] }
+}
+
+// Returns a design in which every two colors must be told apart. The roles are named A, B, C and
+// so on, and a color that ends in ! is locked.
+pub fn all_apart(colors: [Str], threshold: Threshold = 10, max_change: Distance = 20) -> Design {
+  var roles = List<Role>(), pairs = List<Pair>()
+  for first, text in colors {
+    letter = Char('A' + u8(first))
+    roles.push(Role { name: "{letter}", color: hex(text.trim_suffix("!")), locked: text.ends_with("!") })
+    for second in first + 1..colors.size { pairs.push(Pair { first, second }) }
+  }
+
+  Design { threshold, max_change, roles, pairs, conditions: [typical(), red_green(), dim()] }
+}
