@@ -20,6 +20,8 @@ pub data Design {
   conditions: List<Condition>,
 } where conditions.size > 0, every pair in pairs { pair.second < roles.size }
 
+pub fn Design.colors(self) -> List<Rgb> { @roles.map(role => role.color) }
+
 data DesignFile {
   threshold: Threshold,
   max_change: Distance = 10,

@@ -13,7 +13,11 @@ pub fn red_green() -> Condition {
 }
 
 pub fn dim() -> Condition {
-  Condition { name: "dim", vision: identity, lighting: [[0.5, 0.0, 0.0], [0.0, 0.4, 0.0], [0.0, 0.0, 0.2]] }
+  Condition {
+    name: "dim",
+    vision: identity,
+    lighting: [[0.5, 0.0, 0.0], [0.0, 0.4, 0.0], [0.0, 0.0, 0.2]],
+  }
 }
 
 // Returns a design in which every two colors must be told apart. The roles are named A, B, C and
@@ -22,7 +26,12 @@ pub fn all_apart(colors: [Str], threshold: Threshold = 10, max_change: Distance 
   var roles = List<Role>(), pairs = List<Pair>()
   for first, text in colors {
     letter = Char('A' + u8(first))
-    roles.push(Role { name: "{letter}", color: hex(text.trim_suffix("!")), locked: text.ends_with("!") })
+    roles.push(Role {
+      name: "{letter}",
+      color: hex(text.trim_suffix("!")),
+      locked: text.ends_with("!"),
+    })
+
     for second in first + 1..colors.size { pairs.push(Pair { first, second }) }
   }
 

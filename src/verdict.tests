@@ -1,7 +1,7 @@
 import ./samples { all_apart, typical }
 
 fn failures(design: Design) -> List<Text> {
-  unresolved(design, design.roles.map(role => role.color)).map(listed => {
+  unresolved(design, design.colors()).map(listed => {
     "{listed.pair.first}{listed.pair.second} {design.conditions[listed.closest.condition].name}"
   })
 }
