@@ -1,9 +1,14 @@
 // Colors, conditions and designs that the tests of several modules share.
+import random
 import ./color { Distance, Rgb }
 import ./design { Design, Pair, Role, Threshold }
 import ./vision { Condition, identity }
 
 pub fn hex(text: Str) -> Rgb { Rgb.read(text) else panic("the test's color is valid") }
+
+pub fn random_color(edit rng: random.Rng) -> Rgb {
+  Rgb { red: u8(rng.below(256)), green: u8(rng.below(256)), blue: u8(rng.below(256)) }
+}
 
 pub fn typical() -> Condition { Condition { name: "typical", vision: identity } }
 

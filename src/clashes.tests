@@ -1,0 +1,55 @@
+import random
+import ./color { Distance }
+import ./samples { dim, hex, random_color, red_green, typical }
+import ./verdict
+
+// The plain version compares one pair at a time.
+fn expect_plain_answers(candidates: [Rgb], conditions: [Condition], threshold: Threshold) {
+  table = Clashes(candidates, conditions, threshold)
+  for i, first in candidates {
+    for j, second in candidates {
+      expect table.has(u32(i), u32(j))
+        == (verdict.closest(first, second, conditions).distance < threshold)
+    }
+  }
+}
+
+test "the table has the plain answers, for any colors and matrices" (
+  candidates: List<Rgb>,
+  condition: Condition,
+  threshold: Threshold,
+) {
+  expect_plain_answers(candidates.first_items(6), [condition, typical()], threshold)
+}
+
+test "the table has the plain answers, on either side of a whole word" {
+  var rng = random.new(1)
+  candidates = List.filled_by(each(0, 1, 31, 32, 33, 64, 70), _ => random_color(edit rng))
+  expect_plain_answers(candidates, [typical(), red_green(), dim()], 15)
+}
+
+test "the table is exact at the threshold" (first: Rgb, second: Rgb) {
+  conditions = [typical(), dim()]
+  apart = verdict.closest(first, second, conditions).distance
+  if apart > 0 {
+    expect not Clashes([first, second], conditions, apart).has(0, 1)
+  }
+
+  expect Clashes([first, second], conditions, apart + Distance.units(1)).has(0, 1)
+}
+
+test "no lane overflows at the corners of sRGB" {
+  corners = ["000000", "0000ff", "00ff00", "00ffff", "ff0000", "ff00ff", "ffff00", "ffffff"]
+  threshold = Threshold.units(each(1, 5_000, 10_000, 10_001, 50_000, Int.max_value()))
+  expect_plain_answers(corners.map(digits => hex("#{digits}")), [typical()], threshold)
+}
+
+test "a tally steps the count of just those that clash" {
+  var rng = random.new(2)
+  table = Clashes(List.filled_by(70, _ => random_color(edit rng)), [red_green()], 20)
+  others = List.filled_by(each(0, 7, 16, 45), _ => u32(rng.below(70)))
+  step = i32(each(1, -1))
+  var counts = List.filled(others.size, i32(5))
+  table.tally(69, others, step, edit counts)
+  expect counts == others.map(other => if table.has(69, other) { 5 + step } else { 5 })
+}
