@@ -1,0 +1,101 @@
+// The state of a search: which option each color has been given so far, and what each of its other
+// options would cost.
+import ./clashes { Candidate, Clashes }
+
+// One color to choose. Its options are in order of their change, and option 0 keeps it as it is.
+pub data Slot {
+  candidates: List<Candidate>,
+  changes: List<Int>,
+  fixed_clashes: List<i32>,  // How many of the neighbors that can't change each option clashes with.
+  neighbors: List<Size>,  // The other slots that this one must be told apart from.
+} where candidates.size > 0, changes.size == candidates.size, fixed_clashes.size == candidates.size
+
+// An option for each slot, and the cost of them all.
+pub data Solution { picks: List<Size>, cost: Int }
+
+pub type Board {
+  table: read Clashes,
+  pub readonly slots: [Slot],
+
+  // The cost of one clash. It's more than all changes together, so fewer clashes always cost less.
+  pub readonly penalty: Int,
+  pub readonly picks: List<Size?>,
+
+  // For each option of each slot, how many fixed or placed neighbors it clashes with.
+  clash_counts: List<List<i32>>,
+
+  // The changes of the placed slots, and the penalties for their clashes.
+  pub readonly cost: Int = 0,
+}
+
+// Returns a board on which no slot is placed.
+pub fn Board.new(table: read Clashes, slots: [Slot]) -> Board {
+  Board {
+    table,
+    slots,
+    penalty: 1 + slots.sum(slot => slot.changes[slot.changes.size - 1]),
+    picks: slots.map(_ => none),
+    clash_counts: slots.map(slot => slot.fixed_clashes),
+  }
+}
+
+// What an option adds to the board's cost, given the other slots that are placed.
+pub fn Board.cost_of(self, slot: Size, option: Size) -> Int {
+  @clash_counts[slot][option] * @penalty + @slots[slot].changes[option]
+}
+
+// Returns the first of the options that cost least.
+pub fn Board.cheapest(self, slot: Size) -> Size { first_least(@clash_counts[slot]) }
+
+simd fn first_least(counts: [i32]) -> Size {
+  if counts[0] == 0 { return 0 }
+  var least = i32.max_value()
+  for count in counts { least = min(least, count) }
+  counts.find(least) else panic("the least count is one of them")
+}
+
+// Gives a slot an option, in place of any that it had.
+pub fn Board.place(edit self, slot: Size, option: Size) {
+  @lift(slot)
+  @picks[slot] = option
+  @cost += @cost_of(slot, option)
+  @tell_neighbors(slot, option, 1)
+}
+
+pub fn Board.lift(edit self, slot: Size) {
+  option = @picks[slot].take() else return
+  @cost -= @cost_of(slot, option)
+  @tell_neighbors(slot, option, -1)
+}
+
+fn Board.tell_neighbors(edit self, slot: Size, option: Size, step: i32) {
+  candidate = @slots[slot].candidates[option]
+  for neighbor in @slots[slot].neighbors {
+    @table.tally(candidate, @slots[neighbor].candidates, step, edit @clash_counts[neighbor])
+  }
+}
+
+pub fn Board.place_all(edit self, picks: [Size]) {
+  for slot, option in picks {
+    if @picks[slot] != option { @place(slot, option) }
+  }
+}
+
+// Moves slots of a full board to their cheapest options, until each has its cheapest. It starts
+// from those in `unsettled`, and looks at another only when a neighbor has moved.
+pub fn Board.settle(edit self, unsettled: [Size]) {
+  var waiting = Set.of(unsettled)
+  while not waiting.is_empty() {
+    round = replace(edit waiting, Set<Size>())
+    for slot in round {
+      option = @cheapest(slot)
+      if @picks[slot] == option { continue }
+      @place(slot, option)
+      waiting.extend(@slots[slot].neighbors)
+    }
+  }
+}
+
+pub fn Board.solution(self) -> Solution {
+  Solution { picks: @picks.map(pick => pick else panic("the board is full")), cost: @cost }
+}

@@ -1,0 +1,57 @@
+import ./samples { hex, typical }
+
+// Each gray clashes with itself and the ones next to it.
+fn gray_table() -> Clashes {
+  Clashes(["#606060", "#707070", "#808080", "#909090"].map(text => hex(text)), [typical()], 8)
+}
+
+// The middle slot is a neighbor of the other two.
+fn three_slots() -> List<Slot> {
+  [
+    Slot { candidates: [1, 0, 2], changes: [0, 5, 6], fixed_clashes: [0, 0, 1], neighbors: [1] },
+    Slot { candidates: [1, 2, 3], changes: [0, 4, 9], fixed_clashes: [0, 0, 0], neighbors: [0, 2] },
+    Slot { candidates: [2, 3, 0], changes: [0, 3, 8], fixed_clashes: [2, 0, 0], neighbors: [1] },
+  ]
+}
+
+fn cost_from_scratch(slots: [Slot], picks: [Size?]) -> Int {
+  var clashes = 0, change = 0
+  for index, slot in slots {
+    option = picks[index] else continue
+    change += slot.changes[option]
+    clashes += slot.fixed_clashes[option]
+    for neighbor in slot.neighbors {
+      other = slots[neighbor].candidates[picks[neighbor] else continue]
+      if index < neighbor and (Int(other) - slot.candidates[option]).abs() <= 1 { clashes += 1 }
+    }
+  }
+
+  clashes * 24 + change
+}
+
+type OneOfThree = Size where it < 3
+
+test "the cost is right after any moves" (moves: List<(OneOfThree, OneOfThree?)>) {
+  (table, slots) = (gray_table(), three_slots())
+  var board = Board(table, slots)
+  for (slot, option) in moves {
+    if option is some(picked) { board.place(slot, picked) } else { board.lift(slot) }
+    expect board.cost == cost_from_scratch(slots, board.picks)
+  }
+}
+
+test "no single move improves a settled board" {
+  (table, slots) = (gray_table(), three_slots())
+  var board = Board(table, slots)
+  board.place_all([each(0..3), each(0..3), each(0..3)])
+  before = board.cost
+  board.settle([0, 1, 2])
+  expect board.cost <= before
+  for slot in 0..3 {
+    for option in 0..3 {
+      var picks = copy board.picks
+      picks[slot] = option
+      expect cost_from_scratch(slots, picks) >= board.cost
+    }
+  }
+}
