@@ -6,7 +6,8 @@ import ./clashes { Candidate, Clashes }
 pub data Slot {
   candidates: List<Candidate>,
   changes: List<Int>,
-  fixed_clashes: List<i32>,  // How many of the neighbors that can't change each option clashes with.
+  // How many of the neighbors that can't change each option clashes with.
+  fixed_clashes: List<i32>,
   neighbors: List<Size>,  // The other slots that this one must be told apart from.
 } where candidates.size > 0, changes.size == candidates.size, fixed_clashes.size == candidates.size
 

@@ -3,32 +3,39 @@ import cli
 import io
 import system
 import ./design
+import ./paints
+import ./plan
 import ./report
-import ./verdict
 
-// Checks that an exhibit's colors can be told apart under each kind of vision and lighting.
+// Checks that an exhibit's colors can be told apart under each kind of vision and lighting, and
+// proposes nearby paints for those that can't.
 data Options {
-  design: cli.File,  // JSON with the colors, the pairs, the matrices and the threshold
+  design: cli.File,   // JSON with the colors, the pairs, the matrices and the threshold
+  paints: cli.File?,  // CSV with the columns name and color. Without it, the design is only checked
 }
 
-Options is cli.Cli { design as "DESIGN" }
+Options is cli.Cli { design as "DESIGN", paints as "PAINTS" }
 
 type Failure = bad_input(Text) | output_lost(Text)
 
-fn read_design(file: cli.File) -> design.Design {
+fn read_input<T: Owned>(file: cli.File, parse: fn([u8]) -> T fails design.Mistake) -> T {
   source = io.read(file.path()) catch e { fail Failure.bad_input(e.unquoted()) }
-  design.parse(source) catch e { fail Failure.bad_input("{file.text()}: {e.message}") }
+  parse(source) catch e { fail Failure.bad_input("{file.text()}: {e.message}") }
 }
 
-// Returns whether every pair passes.
+// Returns whether every pair passes, once any replacements are made.
 fn run(options: Options) -> Bool {
-  exhibit = read_design(options.design)
-  failing = verdict.unresolved(exhibit, exhibit.colors())
-  io.write_stdout(report.of_design(exhibit, failing)) catch e {
-    fail Failure.output_lost(e.unquoted())
+  exhibit = read_input(options.design, design.parse)
+  range = if options.paints is some(file) { read_input(file, paints.parse) } else { [] }
+  var proposal = plan.unchanged(exhibit)
+  var text = report.of_design(exhibit, proposal.unresolved)
+  if options.paints is not none and not proposal.unresolved.is_empty() {
+    proposal = plan.propose(exhibit, range)
+    text += "\n" + report.of_plan(exhibit, range, proposal)
   }
 
-  failing.is_empty()
+  io.write_stdout(text) catch e { fail Failure.output_lost(e.unquoted()) }
+  proposal.unresolved.is_empty()
 }
 
 fn report_error(exit_code: u8, message: Str) -> u8 {

@@ -27,8 +27,15 @@ const check_of_routes = """
 
   """
 
+const greens = "name,color\nLime,#00ff00\nMoss,#009000\nFern,#00c000\n"
+
 fn with_tool(scene: fn()) {
-  scenarios.run(main, autostart: false, files: [("routes.json", routes)], scene)
+  scenarios.run(
+    main,
+    autostart: false,
+    files: [("routes.json", routes), ("greens.csv", greens)],
+    scene,
+  )
 }
 
 fn refusal(message: Str) -> CommandResult {
@@ -70,5 +77,46 @@ test "a report that can't be written exits with 3" with scenarios {
     process = start_command("routes.json")
     process.close_output()
     expect process.wait_for_exit(1m) == 3
+  })
+}
+
+test "a replacement that resolves every pair exits with 0" with scenarios {
+  with_tool(() => {
+    expect run_command("routes.json greens.csv") == CommandResult {
+      stdout: check_of_routes + """
+
+        Replace 1 color:
+          Green  #00cc00 -> #00ff00  Lime  14.16 away
+
+        Every pair then passes.
+
+        """,
+    }
+  })
+}
+
+test "a pair that no paint resolves is listed again, and the exit code is 1" with scenarios {
+  with_tool(() => {
+    write_file("fern.csv", "name,color\nFern,#00c000\n")
+    expect run_command("routes.json fern.csv") == CommandResult {
+      exit_code: 1,
+      stdout: check_of_routes + """
+
+        Found no replacement within 15.00 that helps.
+
+        1 pair is left unresolved:
+          Red / Green  0.00 apart  under red-green
+
+        """,
+    }
+  })
+}
+
+test "a range that's missing or wrong exits with 2" with scenarios {
+  with_tool(() => {
+    write_file("bad.csv", "name,color\nLime,lime\n")
+    expect run_command("routes.json none.csv") == refusal("none.csv: no such file or folder")
+    expect run_command("routes.json bad.csv")
+      == refusal("bad.csv: color: must be a color such as #1a80c4, on line 2")
   })
 }

@@ -1,16 +1,45 @@
 // The text that the command prints.
 import unicode
 import ./design { Design }
+import ./paints { Paint }
+import ./plan { Plan }
 import ./verdict { Unresolved }
 
 // Says which pairs fail with the design's own colors.
 pub fn of_design(design: Design, failing: [Unresolved]) -> Text {
-  checked = "Checked {design.pairs.size.with_noun("pair", "pairs")} under {design.conditions.size.with_noun("condition", "conditions")}"
-  heading = "{checked}, at a threshold of {design.threshold}.\n\n"
+  pairs = design.pairs.size.with_noun("pair", "pairs")
+  conditions = design.conditions.size.with_noun("condition", "conditions")
+  heading = "Checked {pairs} under {conditions}, at a threshold of {design.threshold}.\n\n"
   if failing.is_empty() { return heading + "Every pair passes as designed.\n" }
-  heading
-    + "{failing.size.with_noun("pair fails", "pairs fail")} as designed:\n"
-    + pair_table(design, failing)
+  pairs_fail = failing.size.with_noun("pair fails", "pairs fail")
+  heading + "{pairs_fail} as designed:\n" + pair_table(design, failing)
+}
+
+// Says what to repaint, and which pairs fail even then.
+pub fn of_plan(design: Design, range: [Paint], plan: Plan) -> Text {
+  replacement_table(design, range, plan) + "\n" + remaining_pairs(design, plan.unresolved)
+}
+
+fn replacement_table(design: Design, range: [Paint], plan: Plan) -> Text {
+  var rows = List<List<Text>>()
+  for i, role in design.roles {
+    replacement = plan.replacements[i] else continue
+    paint = range[replacement.paint]
+    rows.push([role.name, "{role.color} -> {paint.color}", paint.name, "{replacement.change} away"])
+  }
+
+  if rows.is_empty() {
+    return "Found no replacement within {design.max_change} that helps.\n"
+  }
+
+  colors = rows.size.with_noun("color", "colors")
+  "Replace {colors}:\n" + indented_table(rows, [:left, :left, :left, :right])
+}
+
+fn remaining_pairs(design: Design, unresolved: [Unresolved]) -> Text {
+  if unresolved.is_empty() { return "Every pair then passes.\n" }
+  pairs_are = unresolved.size.with_noun("pair is", "pairs are")
+  "{pairs_are} left unresolved:\n" + pair_table(design, unresolved)
 }
 
 fn pair_table(design: Design, pairs: [Unresolved]) -> Text {

@@ -1,0 +1,86 @@
+// Proposes replacements. The search only picks among the paints that each role is allowed, and the
+// pairs are judged again afterward, so a mistake in the search can't break the claims here.
+import parallel
+import ./clashes { Candidate, Clashes }
+import ./color { Rgb }
+import ./design { Design }
+import ./paints { Paint, Replacement, is_near, nearby }
+import ./search { Options }
+import ./verdict { Unresolved }
+
+pub data Plan {
+  // These two have an item for each of the design's roles.
+  replacements: List<Replacement?>,
+  colors: List<Rgb>,
+  unresolved: List<Unresolved>,
+}
+
+pub fn unchanged(design: Design) -> Plan {
+  claim result.colors == design.colors(),
+    result.replacements.all(replacement => replacement is none)
+  claim result.unresolved == verdict.unresolved(design, result.colors)
+
+  colors = design.colors()
+  Plan {
+    replacements: colors.map(_ => none),
+    colors,
+    unresolved: verdict.unresolved(design, colors),
+  }
+}
+
+pub fn propose(design: Design, range: [Paint]) -> Plan {
+  claim result.replacements.size == design.roles.size, result.colors.size == design.roles.size
+
+  // Locked colors never change.
+  claim every i, role in design.roles {
+    if role.locked {
+      result.replacements[i] is none and result.colors[i] == role.color
+    }
+  }
+
+  // Every color is the design's own, or exactly that of a nearby paint in the range.
+  claim every i, role in design.roles {
+    match result.replacements[i] {
+      none => result.colors[i] == role.color
+      some(replacement) => is_near(replacement, role.color.look(), range, design.max_change)
+        and result.colors[i] == range[replacement.paint].color
+    }
+  }
+
+  // The pairs are judged by the colors that are proposed.
+  claim result.unresolved == verdict.unresolved(design, result.colors)
+
+  allowed = parallel.map(design.roles, role => nearby(role, range, design.max_change))
+  picks = pick_options(design, range, allowed)
+  replacements = List<Replacement?>.filled_by(design.roles.size, i => {
+    if picks[i] == 0 { none } else { allowed[i][picks[i] - 1] }
+  })
+
+  colors = List.filled_by(design.roles.size, i => {
+    if replacements[i] is some(replacement) {
+      range[replacement.paint].color
+    } else {
+      design.roles[i].color
+    }
+  })
+
+  Plan { replacements, colors, unresolved: verdict.unresolved(design, colors) }
+}
+
+// Returns 0 for a role that keeps its color, and n for one that takes its nth allowed replacement.
+fn pick_options(design: Design, range: [Paint], allowed: [List<Replacement>]) -> List<Size> {
+  // The candidates are the design's colors and each paint that could replace one, with no repeats.
+  var candidates = Map<Rgb, Candidate>(), options = List<Options>()
+  for i, role in design.roles {
+    colors = [role.color] + allowed[i].map(replacement => range[replacement.paint].color)
+    options.push(Options {
+      candidates: colors.map(
+        each_color => candidates.get_or_insert(each_color, u32(candidates.size))
+      ),
+      changes: [0] + allowed[i].map(replacement => replacement.change.units),
+    })
+  }
+
+  table = Clashes(candidates.keys(), design.conditions, design.threshold)
+  search.choose(table, options, design.pairs)
+}
