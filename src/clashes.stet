@@ -125,9 +125,9 @@ simd fn tally_row(row: [u32], others: [Candidate], step: i32, edit counts: [i32]
   require others.size == counts.size
 
   simd.enable_gathers()
-  for k in 0..others.size {
-    counts[k] = counts[k] +% (if bit(row, others[k]) == 1 { step } else { 0 })
-  }
+
+  // A count is at most a color's number of neighbors, so it never wraps.
+  for k in 0..others.size { counts[k] +%= i32.wrap(bit(row, others[k])) *% step }
 }
 
 fn Clashes.row(self, candidate: Candidate) -> [u32] {
