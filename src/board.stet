@@ -27,6 +27,10 @@ pub type Board {
 
   // The changes of the placed slots, and the penalties for their clashes.
   pub readonly cost: Int = 0,
+
+  // Roughly how many options have been looked at. A search is limited by this and not by the clock,
+  // so that it gives the same answer on every machine.
+  pub readonly work: Int = 0,
 }
 
 // Returns a board on which no slot is placed.
@@ -47,6 +51,20 @@ pub fn Board.cost_of(self, slot: Size, option: Size) -> Int {
 
 // Returns the first of the options that cost least.
 pub fn Board.cheapest(self, slot: Size) -> Size { first_least(@clash_counts[slot]) }
+
+pub fn Board.cheapest_first(edit self, slot: Size) -> List<Size> {
+  var options = List<Size>.filled_by(@clash_counts[slot].size, option => option)
+  options.sort_by_int(option => @clash_counts[slot][option])
+  @add_work(options.size * 8)
+  options
+}
+
+// Whether an option of one slot clashes with an option of another.
+pub inline fn Board.clash(self, first: Size, option: Size, second: Size, other: Size) -> Bool {
+  @table.has(@slots[first].candidates[option], @slots[second].candidates[other])
+}
+
+pub fn Board.add_work(edit self, steps: Int) { @work += steps }
 
 simd fn first_least(counts: [i32]) -> Size {
   if counts[0] == 0 { return 0 }
@@ -73,6 +91,7 @@ fn Board.tell_neighbors(edit self, slot: Size, option: Size, step: i32) {
   candidate = @slots[slot].candidates[option]
   for neighbor in @slots[slot].neighbors {
     @table.tally(candidate, @slots[neighbor].candidates, step, edit @clash_counts[neighbor])
+    @work += 32 + @clash_counts[neighbor].size
   }
 }
 
@@ -82,10 +101,10 @@ pub fn Board.place_all(edit self, picks: [Size]) {
   }
 }
 
-// Moves slots of a full board to their cheapest options, until each has its cheapest. It starts
-// from those in `unsettled`, and looks at another only when a neighbor has moved.
-pub fn Board.settle(edit self, unsettled: [Size]) {
-  var waiting = Set.of(unsettled)
+// Moves slots of a full board to their cheapest options, until each has its cheapest. It looks
+// at a slot again only when a neighbor has moved.
+pub fn Board.settle(edit self) {
+  var waiting = Set.of(List<Size>.filled_by(@slots.size, slot => slot))
   while not waiting.is_empty() {
     round = replace(edit waiting, Set<Size>())
     for slot in round {

@@ -45,7 +45,7 @@ test "no single move improves a settled board" {
   var board = Board(table, slots)
   board.place_all([each(0..3), each(0..3), each(0..3)])
   before = board.cost
-  board.settle([0, 1, 2])
+  board.settle()
   expect board.cost <= before
   for slot in 0..3 {
     for option in 0..3 {

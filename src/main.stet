@@ -10,11 +10,19 @@ import ./report
 // Checks that an exhibit's colors can be told apart under each kind of vision and lighting, and
 // proposes nearby paints for those that can't.
 data Options {
-  design: cli.File,   // JSON with the colors, the pairs, the matrices and the threshold
+  design: cli.File,  // JSON with the colors, the pairs, the matrices and the threshold
   paints: cli.File?,  // CSV with the columns name and color. Without it, the design is only checked
+  effort: Effort = 1,  // search up to N times as long for better replacements
 }
 
-Options is cli.Cli { design as "DESIGN", paints as "PAINTS" }
+Options is cli.Cli {
+  design as "DESIGN", paints as "PAINTS", effort as "--effort N"
+}
+
+type Effort = Int where 1 <= it <= 1_000_000
+
+// This is about a second of searching.
+const work_per_effort = 1_000_000_000
 
 type Failure = bad_input(Text) | output_lost(Text)
 
@@ -30,7 +38,7 @@ fn run(options: Options) -> Bool {
   var proposal = plan.unchanged(exhibit)
   var text = report.of_design(exhibit, proposal.unresolved)
   if options.paints is not none and not proposal.unresolved.is_empty() {
-    proposal = plan.propose(exhibit, range)
+    proposal = plan.propose(exhibit, range, options.effort * work_per_effort)
     text += "\n" + report.of_plan(exhibit, range, proposal)
   }
 

@@ -87,6 +87,7 @@ test "a replacement that resolves every pair exits with 0" with scenarios {
 
         Replace 1 color:
           Green  #00cc00 -> #00ff00  Lime  14.16 away
+        No other choice of paints within 15.00 does better.
 
         Every pair then passes.
 
@@ -102,7 +103,8 @@ test "a pair that no paint resolves is listed again, and the exit code is 1" wit
       exit_code: 1,
       stdout: check_of_routes + """
 
-        Found no replacement within 15.00 that helps.
+        Replace nothing.
+        No other choice of paints within 15.00 does better.
 
         1 pair is left unresolved:
           Red / Green  0.00 apart  under red-green

@@ -5,7 +5,7 @@ import ./clashes { Candidate, Clashes }
 import ./color { Rgb }
 import ./design { Design }
 import ./paints { Paint, Replacement, is_near, nearby }
-import ./search { Options }
+import ./search { Choice, Options }
 import ./verdict { Unresolved }
 
 pub data Plan {
@@ -13,6 +13,9 @@ pub data Plan {
   replacements: List<Replacement?>,
   colors: List<Rgb>,
   unresolved: List<Unresolved>,
+
+  // Whether it's known that no plan leaves fewer pairs unresolved, or as few with less change.
+  is_best: Bool = false,
 }
 
 pub fn unchanged(design: Design) -> Plan {
@@ -28,7 +31,7 @@ pub fn unchanged(design: Design) -> Plan {
   }
 }
 
-pub fn propose(design: Design, range: [Paint]) -> Plan {
+pub fn propose(design: Design, range: [Paint], work_limit: Size) -> Plan {
   claim result.replacements.size == design.roles.size, result.colors.size == design.roles.size
 
   // Locked colors never change.
@@ -51,7 +54,7 @@ pub fn propose(design: Design, range: [Paint]) -> Plan {
   claim result.unresolved == verdict.unresolved(design, result.colors)
 
   allowed = parallel.map(design.roles, role => nearby(role, range, design.max_change))
-  picks = pick_options(design, range, allowed)
+  Choice { picks, is_best } = pick_options(design, range, allowed, work_limit)
   replacements = List<Replacement?>.filled_by(design.roles.size, i => {
     if picks[i] == 0 { none } else { allowed[i][picks[i] - 1] }
   })
@@ -64,11 +67,16 @@ pub fn propose(design: Design, range: [Paint]) -> Plan {
     }
   })
 
-  Plan { replacements, colors, unresolved: verdict.unresolved(design, colors) }
+  Plan { replacements, colors, unresolved: verdict.unresolved(design, colors), is_best }
 }
 
-// Returns 0 for a role that keeps its color, and n for one that takes its nth allowed replacement.
-fn pick_options(design: Design, range: [Paint], allowed: [List<Replacement>]) -> List<Size> {
+// Picks 0 for a role that keeps its color, and n for one that takes its nth allowed replacement.
+fn pick_options(
+  design: Design,
+  range: [Paint],
+  allowed: [List<Replacement>],
+  work_limit: Size,
+) -> Choice {
   // The candidates are the design's colors and each paint that could replace one, with no repeats.
   var candidates = Map<Rgb, Candidate>(), options = List<Options>()
   for i, role in design.roles {
@@ -82,5 +90,5 @@ fn pick_options(design: Design, range: [Paint], allowed: [List<Replacement>]) ->
   }
 
   table = Clashes(candidates.keys(), design.conditions, design.threshold)
-  search.choose(table, options, design.pairs)
+  search.choose(table, options, design.pairs, work_limit)
 }

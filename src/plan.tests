@@ -1,9 +1,15 @@
-import ./samples { all_apart, hex }
+import arrays
+import random
+import ./color { Distance, distance }
+import ./design { Pair, Role }
+import ./samples { all_apart, hex, red_green, typical }
+
+const plenty = 1_000_000_000
 
 fn range_of(colors: [Str]) -> List<Paint> { colors.map(text => Paint(text, hex(text))) }
 
 fn proposed(design: Design, range: [Str]) -> Text {
-  propose(design, range_of(range)).colors.map(each_color => "{each_color}").join(" ")
+  propose(design, range_of(range), plenty).colors.map(each_color => "{each_color}").join(" ")
 }
 
 const grays = ["#505050", "#707070", "#909090", "#b0b0b0", "#c0c0c0"]
@@ -13,15 +19,103 @@ test "the nearest paint that resolves a pair is proposed" {
 }
 
 test "a design that passes is left alone, even if its colors are in the range" {
-  plan = propose(all_apart(["#505050", "#b1b1b1"]), range_of(grays))
+  plan = propose(all_apart(["#505050", "#b1b1b1"]), range_of(grays), plenty)
   expect plan.replacements.all(replacement => replacement is none) and plan.unresolved.is_empty()
 }
 
 test "two locked colors that clash are left unresolved" {
-  plan = propose(all_apart(["#808080!", "#888888!"]), range_of(grays))
+  plan = propose(all_apart(["#808080!", "#888888!"]), range_of(grays), plenty)
   expect plan.colors == [hex("#808080"), hex("#888888")] and plan.unresolved.size == 1
 }
 
 test "a paint that's too far away isn't used" {
   expect proposed(all_apart(["#808080!", "#888888"], max_change: 5), grays) == "#808080 #888888"
+}
+
+test "one color makes room for another" {
+  // B can only get away from A by going where C is.
+  design = all_apart(["#404040!", "#484848", "#787878"])
+  expect proposed(design, ["#707070", "#a0a0a0"]) == "#404040 #707070 #a0a0a0"
+}
+
+// The colors of a puzzle are crowded together, so that most choices affect others.
+data Puzzle { design: Design, range: List<Paint> }
+
+fn puzzle(seed: u64, role_count: Size, paint_count: Size) -> Puzzle {
+  var rng = random.new(seed), roles = List<Role>(), pairs = List<Pair>()
+  for second in 0..role_count {
+    roles.push(Role { name: "{second}", color: middling(edit rng), locked: rng.chance(0.2) })
+    for first in 0..second {
+      if rng.chance(0.75) { pairs.push(Pair { first, second }) }
+    }
+  }
+
+  design = Design {
+    threshold: Distance.units(rng.between(300, 1_200)),
+    max_change: Distance.units(rng.between(500, 2_500)),
+    roles,
+    pairs,
+    conditions: [typical(), red_green()],
+  }
+
+  Puzzle { design, range: List.filled_by(paint_count, i => Paint("{i}", middling(edit rng))) }
+}
+
+// There are few of these, so a paint is sometimes the same as another or as a role's color.
+fn middling(edit rng: random.Rng) -> Rgb {
+  [red, green, blue] = arrays.map([0; 3], _ => u8(80 + 25 * rng.below(5)))
+  Rgb { red, green, blue }
+}
+
+// The number of unresolved pairs and then the total change. Less is better.
+fn score(design: Design, colors: [Rgb]) -> (Int, Int) {
+  var change = 0
+  for i, role in design.roles {
+    change += distance(role.color.look(), colors[i].look()).units
+  }
+
+  (verdict.unresolved(design, colors).size, change)
+}
+
+// The plain version tries every combination of colors for the roles that come after `chosen`.
+fn best_score(case: Puzzle, chosen: List<Rgb>) -> (Int, Int) {
+  role = case.design.roles.get(chosen.size) else return score(case.design, chosen)
+  var best = best_score(case, chosen + [role.color])
+  for paint in case.range {
+    if not role.locked
+        and distance(role.color.look(), paint.color.look()) <= case.design.max_change {
+      best = min(best, best_score(case, chosen + [paint.color]))
+    }
+  }
+
+  best
+}
+
+test "a finished search does as well as trying every combination" {
+  case = puzzle(u64(each(0..150)), 5, 5)
+  plan = propose(case.design, case.range, plenty)
+  expect plan.is_best and score(case.design, plan.colors) == best_score(case, [])
+}
+
+test "a search that's cut short does no harm, and says it's the best only if it is" {
+  case = puzzle(u64(each(0..60)), 7, 12)
+  plan = propose(case.design, case.range, each(0, 3_000, 30_000))
+  reached = score(case.design, plan.colors)
+  expect reached <= score(case.design, case.design.colors())
+  if plan.is_best {
+    expect reached == score(case.design, propose(case.design, case.range, plenty).colors)
+  }
+
+  // Undoing any one replacement leaves more pairs unresolved.
+  for i, role in case.design.roles {
+    if plan.replacements[i] is none { continue }
+    var colors = copy plan.colors
+    colors[i] = role.color
+    expect score(case.design, colors).0 > reached.0
+  }
+}
+
+test "a search with no work to spend admits that it stopped" {
+  design = all_apart(["#404040!", "#484848", "#787878"])
+  expect not propose(design, range_of(["#707070", "#a0a0a0"]), 0).is_best
 }

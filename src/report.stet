@@ -17,7 +17,16 @@ pub fn of_design(design: Design, failing: [Unresolved]) -> Text {
 
 // Says what to repaint, and which pairs fail even then.
 pub fn of_plan(design: Design, range: [Paint], plan: Plan) -> Text {
-  replacement_table(design, range, plan) + "\n" + remaining_pairs(design, plan.unresolved)
+  search_note = if plan.is_best {
+    "No other choice of paints within {design.max_change} does better.\n"
+  } else {
+    "The search stopped at its limit, so a higher --effort may do better.\n"
+  }
+
+  replacement_table(design, range, plan)
+    + search_note
+    + "\n"
+    + remaining_pairs(design, plan.unresolved)
 }
 
 fn replacement_table(design: Design, range: [Paint], plan: Plan) -> Text {
@@ -28,9 +37,7 @@ fn replacement_table(design: Design, range: [Paint], plan: Plan) -> Text {
     rows.push([role.name, "{role.color} -> {paint.color}", paint.name, "{replacement.change} away"])
   }
 
-  if rows.is_empty() {
-    return "Found no replacement within {design.max_change} that helps.\n"
-  }
+  if rows.is_empty() { return "Replace nothing.\n" }
 
   colors = rows.size.with_noun("color", "colors")
   "Replace {colors}:\n" + indented_table(rows, [:left, :left, :left, :right])

@@ -1,9 +1,10 @@
 // Chooses an option for each color, so that the fewest pairs clash and then the total change is
 // least.
 import parallel
-import ./board { Board, Slot }
+import ./board { Board, Slot, Solution }
 import ./clashes { Candidate, Clashes }
 import ./design { Pair }
+import ./exact { Outcome }
 
 // What a role may become, in order of change. The first option is its own color.
 pub data Options { candidates: List<Candidate>, changes: List<Int> }
@@ -12,23 +13,38 @@ pub data Options { candidates: List<Candidate>, changes: List<Int> }
 // Roles that may change, and that are linked by pairs. No choice in one cluster affects another.
 data Cluster { roles: List<Size>, slots: List<Slot> }
 
-// Returns the position of one option for each role.
-pub fn choose(table: Clashes, options: [Options], pairs: [Pair]) -> List<Size> {
+// The position of one option for each role, and whether the search showed that none are better.
+pub data Choice { picks: List<Size>, is_best: Bool }
+
+// The clusters share `work_limit` by their sizes.
+pub fn choose(table: Clashes, options: [Options], pairs: [Pair], work_limit: Size) -> Choice {
   clusters = clusters_of(table, options, pairs)
-  solutions = parallel.map(clusters, cluster => solve(table, cluster.slots))
+  slot_count = clusters.sum(cluster => cluster.slots.size)
+  outcomes = parallel.map(clusters, cluster => {
+    solve(table, cluster.slots, work_limit / slot_count * cluster.slots.size)
+  })
+
   var picks = List<Size>.filled(options.size, 0)
   for index, cluster in clusters {
-    for slot, role in cluster.roles { picks[role] = solutions[index][slot] }
+    for slot, role in cluster.roles { picks[role] = outcomes[index].solution.picks[slot] }
   }
 
-  picks
+  Choice { picks, is_best: outcomes.all(outcome => outcome.is_best) }
 }
 
-fn solve(table: Clashes, slots: [Slot]) -> List<Size> {
+fn solve(table: Clashes, slots: [Slot], work_limit: Int) -> Outcome {
+  start = settled(table, slots, slots.map(_ => 0))
+  outcome = exact.search(Board(table, slots), start, work_limit)
+
+  // A search that was cut short may have left a change that's no longer needed.
+  Outcome { ..outcome, solution: settled(table, slots, outcome.solution.picks) }
+}
+
+fn settled(table: Clashes, slots: [Slot], picks: [Size]) -> Solution {
   var board = Board(table, slots)
-  board.place_all(slots.map(_ => 0))
-  board.settle(List<Size>.filled_by(slots.size, slot => slot))
-  board.solution().picks
+  board.place_all(picks)
+  board.settle()
+  board.solution()
 }
 
 fn Options.is_fixed(self) -> Bool { @candidates.size == 1 }

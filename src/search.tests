@@ -14,11 +14,11 @@ fn chain(length: Size) -> List<Pair> {
 }
 
 test "a color takes its nearest option that doesn't clash" {
-  expect choose(gray_table(), [among([0]), among([0, 1, 2, 3])], chain(2)) == [0, 2]
+  expect choose(gray_table(), [among([0]), among([0, 1, 2, 3])], chain(2), 1_000).picks == [0, 2]
 }
 
 test "a color stays as it is if no option helps" {
-  expect choose(gray_table(), [among([1]), among([1, 0, 2])], chain(2)) == [0, 0]
+  expect choose(gray_table(), [among([1]), among([1, 0, 2])], chain(2), 1_000).picks == [0, 0]
 }
 
 test "a color that can't change separates two clusters" {
