@@ -11,6 +11,8 @@ pub data Slot {
   neighbors: List<Size>,  // The other slots that this one must be told apart from.
 } where candidates.size > 0, changes.size == candidates.size, fixed_clashes.size == candidates.size
 
+pub fn Slot.largest_change(self) -> Int { @changes[@changes.size - 1] }
+
 // An option for each slot, and the cost of them all.
 pub data Solution { picks: List<Size>, cost: Int }
 
@@ -23,7 +25,7 @@ pub type Board {
   pub readonly picks: List<Size?>,
 
   // For each option of each slot, how many fixed or placed neighbors it clashes with.
-  clash_counts: List<List<i32>>,
+  pub readonly clash_counts: List<List<i32>>,
 
   // The changes of the placed slots, and the penalties for their clashes.
   pub readonly cost: Int = 0,
@@ -38,7 +40,7 @@ pub fn Board.new(table: read Clashes, slots: [Slot]) -> Board {
   Board {
     table,
     slots,
-    penalty: 1 + slots.sum(slot => slot.changes[slot.changes.size - 1]),
+    penalty: 1 + slots.sum(slot => slot.largest_change()),
     picks: slots.map(_ => none),
     clash_counts: slots.map(slot => slot.fixed_clashes),
   }

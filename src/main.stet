@@ -21,8 +21,8 @@ Options is cli.Cli {
 
 type Effort = Int where 1 <= it <= 1_000_000
 
-// This is about a second of searching.
-const work_per_effort = 1_000_000_000
+// This is a second or two of searching.
+const work_per_effort = 2_000_000_000
 
 type Failure = bad_input(Text) | output_lost(Text)
 

@@ -1,6 +1,7 @@
 // Chooses an option for each color, so that the fewest pairs clash and then the total change is
 // least.
 import parallel
+import ./anneal
 import ./board { Board, Slot, Solution }
 import ./clashes { Candidate, Clashes }
 import ./design { Pair }
@@ -34,10 +35,27 @@ pub fn choose(table: Clashes, options: [Options], pairs: [Pair], work_limit: Siz
 
 fn solve(table: Clashes, slots: [Slot], work_limit: Int) -> Outcome {
   start = settled(table, slots, slots.map(_ => 0))
-  outcome = exact.search(Board(table, slots), start, work_limit)
+  var outcome = exact.search(Board(table, slots), start, work_limit / 20)
+  if not outcome.is_best {
+    // The better the solution that it starts from, the more the exact search can rule out.
+    annealed = best_annealed(table, slots, outcome.solution, work_limit / 4)
+    outcome = exact.search(Board(table, slots), annealed, work_limit / 2)
+  }
 
   // A search that was cut short may have left a change that's no longer needed.
   Outcome { ..outcome, solution: settled(table, slots, outcome.solution.picks) }
+}
+
+// Light clashes let the colors move past each other, and heavy ones find the tightest fits. Neither
+// wins on all designs.
+const clash_weights = [3, 3, 3, 3, 10, 10, 10, 10]
+
+fn best_annealed(table: Clashes, slots: [Slot], start: Solution, work_per_run: Int) -> Solution {
+  runs = parallel.filled_by(clash_weights.size, run => {
+    anneal.search(Board(table, slots), start, u64(run), clash_weights[run], work_per_run)
+  })
+
+  runs.min_by(solution => solution.cost) else panic("there are runs")
 }
 
 fn settled(table: Clashes, slots: [Slot], picks: [Size]) -> Solution {
