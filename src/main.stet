@@ -42,6 +42,7 @@ fn run(options: Options) -> Bool {
     text += "\n" + report.of_plan(exhibit, range, proposal)
   }
 
+  text += report.of_labels(exhibit, proposal.unresolved)
   io.write_stdout(text) catch e { fail Failure.output_lost(e.unquoted()) }
   proposal.unresolved.is_empty()
 }

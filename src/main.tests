@@ -27,6 +27,8 @@ const check_of_routes = """
 
   """
 
+const label_on_green = "\nGive each of these a pattern or a label of its own:\n  Green\n"
+
 const greens = "name,color\nLime,#00ff00\nMoss,#009000\nFern,#00c000\n"
 
 fn with_tool(scene: fn()) {
@@ -44,7 +46,8 @@ fn refusal(message: Str) -> CommandResult {
 
 test "a pair that fails is listed with its condition, and the exit code is 1" with scenarios {
   with_tool(() => {
-    expect run_command("routes.json") == CommandResult { exit_code: 1, stdout: check_of_routes }
+    expect run_command("routes.json")
+      == CommandResult { exit_code: 1, stdout: check_of_routes + label_on_green }
   })
 }
 
@@ -101,15 +104,17 @@ test "a pair that no paint resolves is listed again, and the exit code is 1" wit
     write_file("fern.csv", "name,color\nFern,#00c000\n")
     expect run_command("routes.json fern.csv") == CommandResult {
       exit_code: 1,
-      stdout: check_of_routes + """
+      stdout: check_of_routes
+        + """
 
-        Replace nothing.
-        No other choice of paints within 15.00 does better.
+          Replace nothing.
+          No other choice of paints within 15.00 does better.
 
-        1 pair is left unresolved:
-          Red / Green  0.00 apart  under red-green
+          1 pair is left unresolved:
+            Red / Green  0.00 apart  under red-green
 
-        """,
+          """
+        + label_on_green,
     }
   })
 }

@@ -1,6 +1,7 @@
 // The text that the command prints.
 import unicode
 import ./design { Design }
+import ./labels
 import ./paints { Paint }
 import ./plan { Plan }
 import ./verdict { Unresolved }
@@ -47,6 +48,17 @@ fn remaining_pairs(design: Design, unresolved: [Unresolved]) -> Text {
   if unresolved.is_empty() { return "Every pair then passes.\n" }
   pairs_are = unresolved.size.with_noun("pair is", "pairs are")
   "{pairs_are} left unresolved:\n" + pair_table(design, unresolved)
+}
+
+// Says where a pattern or a label is needed, if it is anywhere.
+pub fn of_labels(design: Design, unresolved: [Unresolved]) -> Text {
+  if unresolved.is_empty() { return "" }
+  var text = "\nGive each of these a pattern or a label of its own:\n"
+  for i, is_needed in labels.needed(design.roles, unresolved) {
+    if is_needed { text += "  {design.roles[i].name}\n" }
+  }
+
+  text
 }
 
 fn pair_table(design: Design, pairs: [Unresolved]) -> Text {
