@@ -5,6 +5,7 @@ import system
 import ./design
 import ./paints
 import ./plan
+import ./preview
 import ./report
 
 // Checks that an exhibit's colors can be told apart under each kind of vision and lighting, and
@@ -12,11 +13,12 @@ import ./report
 data Options {
   design: cli.File,  // JSON with the colors, the pairs, the matrices and the threshold
   paints: cli.File?,  // CSV with the columns name and color. Without it, the design is only checked
+  preview: cli.File?,  // draw the swatches in this SVG file
   effort: Effort = 1,  // search up to N times as long for better replacements
 }
 
 Options is cli.Cli {
-  design as "DESIGN", paints as "PAINTS", effort as "--effort N"
+  design as "DESIGN", paints as "PAINTS", preview as "--preview FILE", effort as "--effort N"
 }
 
 type Effort = Int where 1 <= it <= 1_000_000
@@ -31,8 +33,25 @@ fn read_input<T: Owned>(file: cli.File, parse: fn([u8]) -> T fails design.Mistak
   parse(source) catch e { fail Failure.bad_input("{file.text()}: {e.message}") }
 }
 
+fn check_output(options: Options) {
+  output = options.preview else return
+  check_not_same(output, options.design)
+  if options.paints is some(file) { check_not_same(output, file) }
+}
+
+fn check_not_same(output: cli.File, input: cli.File) {
+  is_same = io.is_same_file(output.path(), input.path()) catch e {
+    fail Failure.bad_input(e.unquoted())
+  }
+
+  if is_same {
+    fail Failure.bad_input("--preview would overwrite {input.text()}")
+  }
+}
+
 // Returns whether every pair passes, once any replacements are made.
 fn run(options: Options) -> Bool {
+  check_output(options)
   exhibit = read_input(options.design, design.parse)
   range = if options.paints is some(file) { read_input(file, paints.parse) } else { [] }
   var proposal = plan.unchanged(exhibit)
@@ -40,6 +59,14 @@ fn run(options: Options) -> Bool {
   if options.paints is not none and not proposal.unresolved.is_empty() {
     proposal = plan.propose(exhibit, range, options.effort * work_per_effort)
     text += "\n" + report.of_plan(exhibit, range, proposal)
+  }
+
+  // This comes first, so that a reader who closes the report early still gets the preview.
+  if options.preview is some(file) {
+    picture = preview.draw(exhibit, range, proposal)
+    io.save_or_print(file.path(), add => add(picture)) catch e {
+      fail Failure.output_lost(e.unquoted())
+    }
   }
 
   text += report.of_labels(exhibit, proposal.unresolved)

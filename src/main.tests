@@ -1,5 +1,5 @@
 // These tests run the real main on a simulated machine.
-import server/scenarios { CommandResult, run_command, start_command, write_file }
+import server/scenarios { CommandResult, read_file, run_command, start_command, write_file }
 
 // Red and green look the same to the second kind of vision.
 const routes = """
@@ -125,5 +125,32 @@ test "a range that's missing or wrong exits with 2" with scenarios {
     expect run_command("routes.json none.csv") == refusal("none.csv: no such file or folder")
     expect run_command("routes.json bad.csv")
       == refusal("bad.csv: color: must be a color such as #1a80c4, on line 2")
+  })
+}
+
+test "a preview is saved, and the report is the same" with scenarios {
+  with_tool(() => {
+    expect run_command("routes.json greens.csv --preview a.svg")
+      == run_command("routes.json greens.csv")
+    expect read_file("a.svg") is some(picture) and picture.contains("becomes Lime, #00ff00")
+  })
+}
+
+test "a preview never overwrites an input" with scenarios {
+  with_tool(() => {
+    expect run_command("routes.json --preview ./routes.json")
+      == refusal("--preview would overwrite routes.json")
+    expect run_command("routes.json greens.csv --preview greens.csv")
+      == refusal("--preview would overwrite greens.csv")
+    expect read_file("routes.json") == routes and read_file("greens.csv") == greens
+  })
+}
+
+test "a preview that can't be saved exits with 3" with scenarios {
+  with_tool(() => {
+    expect run_command("routes.json --preview none/a.svg") == CommandResult {
+      exit_code: 3,
+      stderr: "exhibit-colors: none/a.svg: no such file or folder\n",
+    }
   })
 }
