@@ -22,6 +22,11 @@ expect_text() {
 expect_exit 1 "$PROGRAM" "$example/map.json"
 expect_text out 'Checked 23 pairs under 8 conditions'
 
+expect_exit 1 "$PROGRAM" "$example/map.json" "$example/paints.csv" --preview map.svg --effort 2
+expect_text out 'No other choice of paints within 12.00 does better.'
+expect_text out '2 pairs are left unresolved'
+expect_text map.svg 'becomes Sky 4, #258ed0'
+
 expect_exit 2 "$PROGRAM" missing
 expect_text err 'no such file or folder'
 

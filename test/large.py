@@ -1,0 +1,116 @@
+#!/usr/bin/env python3
+"""Runs the built program, $PROGRAM, on large inputs, and checks its report against the rules.
+
+The color arithmetic here is written separately from the program's.
+"""
+import itertools
+import json
+import math
+import os
+import random
+import re
+import subprocess
+import time
+from pathlib import Path
+from xml.etree import ElementTree
+
+EXAMPLE = json.loads((Path(__file__).parent.parent / "example/map.json").read_text())
+CONDITIONS = {
+    f"{eye['name']} in {lamp['name']}": (lamp["matrix"], eye["matrix"])
+    for eye in EXAMPLE["vision"]
+    for lamp in EXAMPLE["lighting"]
+}
+TO_CONES = [
+    [0.4122214708, 0.5363325363, 0.0514459929],
+    [0.2119034982, 0.6806995451, 0.1073969566],
+    [0.0883024619, 0.2817188376, 0.6299787005],
+]
+TO_OKLAB = [
+    [0.2104542553, 0.7936177850, -0.0040720468],
+    [1.9779984951, -2.4285922050, 0.4505937099],
+    [0.0259040371, 0.7827717662, -0.8086757660],
+]
+
+
+def apply(matrix, vector):
+    return [sum(a * b for a, b in zip(row, vector)) for row in matrix]
+
+
+def look(color, matrices):
+    levels = [byte / 255 for byte in bytes.fromhex(color[1:])]
+    light = [x / 12.92 if x <= 0.04045 else ((x + 0.055) / 1.055) ** 2.4 for x in levels]
+    for matrix in matrices:
+        light = apply(matrix, light)
+    cones = apply(TO_CONES, [min(max(x, 0), 1) for x in light])
+    return [round(x * 10_000) for x in apply(TO_OKLAB, [x ** (1 / 3) for x in cones])]
+
+
+def distance(first, second, matrices=()):
+    gaps = [a - b for a, b in zip(look(first, matrices), look(second, matrices))]
+    return math.isqrt(sum(gap * gap for gap in gaps)) / 100
+
+
+def failures(colors, pairs, threshold):
+    found = []
+    for first, second in pairs:
+        apart = {name: distance(colors[first], colors[second], matrices)
+                 for name, matrices in CONDITIONS.items()}
+        worst = min(apart, key=apart.get)
+        if apart[worst] < threshold:
+            found.append((first, second, f"{apart[worst]:.2f}", worst))
+    return found
+
+
+def listed_pairs(section):
+    return re.findall(r"^  (\S+) / (\S+) +(\S+) apart  under (.+)$", section, re.M)
+
+
+def check(color_count, group_size, paint_count, threshold, max_change):
+    rng = random.Random(color_count)
+    colors = {f"c{i:03}": f"#{rng.getrandbits(24):06x}" for i in range(color_count)}
+    paints = {f"p{i}": f"#{rng.getrandbits(24):06x}" for i in range(paint_count)}
+    locked = set(list(colors)[::7])
+    groups = [rng.sample(list(colors), group_size) for _ in range(color_count)]
+    pairs = sorted({pair for group in groups for pair in itertools.combinations(sorted(group), 2)})
+    Path("design.json").write_text(json.dumps({
+        **EXAMPLE,
+        "threshold": threshold,
+        "max_change": max_change,
+        "colors": [{"name": name, "color": color, "locked": name in locked}
+                   for name, color in colors.items()],
+        "tell_apart": groups,
+    }))
+    Path("paints.csv").write_text("name,color\n" + "".join(f"{n},{c}\n" for n, c in paints.items()))
+
+    started = time.monotonic()
+    command = [os.environ["PROGRAM"], "design.json", "paints.csv", "--preview", "preview.svg"]
+    run = subprocess.run(command, capture_output=True, text=True)
+    print(f"{color_count} colors and {paint_count} paints: {time.monotonic() - started:.1f} s")
+    assert (run.returncode, run.stderr) == (1, ""), run
+    _, as_designed, replaced, unresolved, labeled = run.stdout.split("\n\n")
+    ElementTree.parse("preview.svg")
+
+    before = failures(colors, pairs, threshold)
+    assert listed_pairs(as_designed) == before
+
+    *rows, search_note = replaced.splitlines()[1:]
+    assert search_note == "The search stopped at its limit, so a higher --effort may do better."
+    for row in rows:
+        name, old, _, new, paint, change, _ = row.split()
+        assert name not in locked and old == colors[name] and new == paints[paint], row
+        assert float(change) == distance(old, new) <= max_change, row
+        colors[name] = new
+
+    after = failures(colors, pairs, threshold)
+    assert listed_pairs(unresolved) == after
+    assert len(after) < len(before) / 2
+
+    labels = {line.strip() for line in labeled.splitlines()[1:]}
+    assert all(first in labels or second in labels for first, second, _, _ in after)
+
+
+# A whole museum's signs, and several makers' ranges together.
+check(color_count=200, group_size=4, paint_count=30_000, threshold=10, max_change=15)
+
+# One crowded map, on which every color must differ from every other.
+check(color_count=24, group_size=24, paint_count=3_000, threshold=6, max_change=10)
