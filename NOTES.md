@@ -18,3 +18,16 @@
 5. Every unresolved pair has a color that I'm told to give a pattern or a label.
 6. The proposal never has more failing pairs than my design, and never repaints a color for nothing.
 7. I'm told that a proposal is the best possible only if it is.
+
+## Other rules that a user would notice
+- The condition that's named for a pair is the one that brings it closest, or the first of a tie.
+- A color that isn't replaced stays as it is, even if it isn't in the paint range.
+- Two colors that needn't be told apart may be given the same paint.
+- Paints may share a name or a color. Of two that are the same color, the earlier is proposed.
+- The search is limited by a count of its work, so the same input always gives the same proposal.
+- A locked color may be told to take a pattern or a label. No label is spare, but a different set
+  might be smaller.
+- A design is refused if it has an unknown field, a repeated name, or nothing to check. So is a
+  range with no paints, and a name that's blank or holds a control character.
+- A threshold is above 0, and it and `max_change` have at most two decimal places.
+- `--preview` refuses to overwrite an input.
