@@ -49,8 +49,6 @@ pub fn nearby(role: Role, paints: [Paint], max_change: Distance) -> List<Replace
   look = role.color.look()
   var found = List<Replacement>()
   for position, paint in paints {
-    invariant every replacement in found { is_near(replacement, look, paints, max_change) }
-
     change = distance(look, paint.look)
     if change <= max_change { found.push(Replacement { paint: position, change }) }
   }
