@@ -1,4 +1,3 @@
-import arrays
 import random
 import ./color { Distance, distance }
 import ./design { Pair, Role }
@@ -63,8 +62,8 @@ fn puzzle(seed: u64, role_count: Size, paint_count: Size) -> Puzzle {
 
 // There are few of these, so a paint is sometimes the same as another or as a role's color.
 fn middling(edit rng: random.Rng) -> Rgb {
-  [red, green, blue] = arrays.map([0; 3], _ => u8(80 + 25 * rng.below(5)))
-  Rgb { red, green, blue }
+  levels = List.filled_by(3, _ => u8(80 + 25 * rng.below(5)))
+  Rgb { red: levels[0], green: levels[1], blue: levels[2] }
 }
 
 // The number of unresolved pairs and then the total change. Less is better.

@@ -1,5 +1,4 @@
 // The conditions under which a color is seen: a kind of vision, in a kind of light.
-import arrays
 import colors
 import ./color { Light, Look, Rgb }
 
@@ -14,22 +13,28 @@ pub const identity: Matrix = [[1.0, 0.0, 0.0], [0.0, 1.0, 0.0], [0.0, 0.0, 1.0]]
 pub data Condition { name: Text, vision: Matrix, lighting: Matrix = identity }
 
 fn apply(matrix: Matrix, light: Light) -> Light {
-  arrays.map(matrix, row => row[0] * light[0] + row[1] * light[1] + row[2] * light[2])
+  [mix(matrix[0], light), mix(matrix[1], light), mix(matrix[2], light)]
+}
+
+fn mix(row: [Gain; 3], light: Light) -> F64 {
+  row[0] * light[0] + row[1] * light[1] + row[2] * light[2]
 }
 
 // The lamp acts before the eye does. Published matrices take some colors a little outside sRGB, and
 // those are brought back to its edge, so the preview shows the color that was measured.
 fn Condition.light(self, color: Rgb) -> Light {
-  arrays.map(apply(@vision, apply(@lighting, color.light())), amount => amount.clamp(0.0, 1.0))
+  [red, green, blue] = apply(@vision, apply(@lighting, color.light()))
+  [red.clamp(0.0, 1.0), green.clamp(0.0, 1.0), blue.clamp(0.0, 1.0)]
 }
 
 pub fn Condition.look(self, color: Rgb) -> Look { Look.of(@light(color)) }
 
 // Returns the color that shows someone with typical vision what this one looks like.
 pub fn Condition.simulate(self, color: Rgb) -> Rgb {
-  [red, green, blue] = arrays.map(@light(color), amount => {
-    u8((colors.linear_to_srgb(amount) * 255.0).round().to_int_clamped(0, 255))
-  })
+  [red, green, blue] = @light(color)
+  Rgb { red: level_of(red), green: level_of(green), blue: level_of(blue) }
+}
 
-  Rgb { red, green, blue }
+fn level_of(amount: F64) -> u8 {
+  u8((colors.linear_to_srgb(amount) * 255.0).round().to_int_clamped(0, 255))
 }
