@@ -1,7 +1,8 @@
 import random
 import ./color { Distance, distance }
 import ./design { Pair, Role }
-import ./samples { all_apart, hex, red_green, typical }
+import ./plain { Answer }
+import ./samples { all_apart, hex, random_color, red_green, typical }
 
 const plenty = 1_000_000_000
 
@@ -117,4 +118,31 @@ test "a search that's cut short does no harm, and says it's the best only if it 
 test "a search with no work to spend admits that it stopped" {
   design = all_apart(["#404040!", "#484848", "#787878"])
   expect not propose(design, range_of(["#707070", "#a0a0a0"]), 0).is_best
+}
+
+fn expect_plain_answer(case: Puzzle, work_limit: Size) {
+  plan = propose(case.design, case.range, work_limit)
+  paints = plan.replacements.map(replacement => replacement?.paint)
+  expect Answer { paints, is_best: plan.is_best }
+    == plain.propose(case.design, case.range.map(paint => paint.color), work_limit)
+}
+
+type RoleCount = Size where 2 <= it <= 14
+type PaintCount = Size where it <= 40
+
+test "the proposal is the plain version's, wherever the work runs out" (
+  seed: u64,
+  role_count: RoleCount,
+  paint_count: PaintCount,
+  work: u16,
+) {
+  expect_plain_answer(puzzle(seed, role_count, paint_count), 8 * Int(work))
+}
+
+test "the proposal is the plain version's, on a large range" {
+  set_time_limit(120s)
+  seed = u64(each(0..4))
+  var rng = random.new(seed), case = puzzle(seed, 10, 300)
+  for i in 0..1_000 { case.range.push(Paint("{i}", random_color(edit rng))) }
+  expect_plain_answer(case, each(100_000, 2_000_000))
 }

@@ -1,0 +1,313 @@
+// The plain version of `plan.propose`, which compares one pair of colors at a time. A search is
+// limited by a count of its work, so a fast one has to count as this does to give its answers.
+import random
+import ./color { Look, Rgb, distance }
+import ./design { Design }
+
+// The position of each role's new paint, if it has one, and whether no choice is better.
+pub data Answer { paints: List<Size?>, is_best: Bool }
+
+data Option { paint: Size?, change: Int, looks: List<Look> }
+data Slot { options: List<Option>, fixed_clashes: List<Int>, neighbors: List<Size> = [] }
+data Solution { picks: List<Size>, cost: Int }
+
+pub fn propose(design: Design, range: [Rgb], work_limit: Int) -> Answer {
+  options = List.filled_by(design.roles.size, role => options_of(design, role, range))
+  clusters = clusters_of(design, options)
+  slot_count = clusters.sum(((roles, _)) => roles.size)
+  var answer = Answer { paints: options.map(_ => none), is_best: true }
+  for (roles, slots) in clusters {
+    board = Board(slots, design.threshold.units)
+    (solution, is_best) = solve(board, work_limit / slot_count * slots.size)
+    for slot, role in roles {
+      answer.paints[role] = options[role][solution.picks[slot]].paint
+    }
+
+    if not is_best { answer.is_best = false }
+  }
+
+  answer
+}
+
+fn options_of(design: Design, position: Size, range: [Rgb]) -> List<Option> {
+  role = design.roles[position]
+  var options = List<Option>()
+  options.push(Option { paint: none, change: 0, looks: looks_of(design, role.color) })
+  for paint, paint_color in range {
+    change = distance(role.color.look(), paint_color.look())
+    if not role.locked and change <= design.max_change {
+      options.push(Option { paint, change: change.units, looks: looks_of(design, paint_color) })
+    }
+  }
+
+  options.sorted_by(option => option.change)
+}
+
+fn looks_of(design: Design, seen: Rgb) -> List<Look> {
+  design.conditions.map(condition => condition.look(seen))
+}
+
+fn clash(first: Option, second: Option, threshold: Int) -> Bool {
+  for condition, look in first.looks {
+    if distance(look, second.looks[condition]).units < threshold { return true }
+  }
+
+  false
+}
+
+// Returns the roles and the slots of each cluster.
+fn clusters_of(design: Design, options: [List<Option>]) -> List<(List<Size>, List<Slot>)> {
+  var clusters = List<(List<Size>, List<Slot>)>()
+  for first in 0..options.size {
+    if options[first].size == 1 or clusters.any(((members, _)) => members.has(first)) { continue }
+    var roles: List<Size> = [first], slots = List<Slot>()
+    while slots.size < roles.size {
+      role = roles[slots.size]
+      var slot = Slot { options: options[role], fixed_clashes: options[role].map(_ => 0) }
+      for pair in design.pairs {
+        if pair.first != role and pair.second != role { continue }
+        other = if pair.first == role { pair.second } else { pair.first }
+        if options[other].size > 1 {
+          roles.push_unique(other)
+          slot.neighbors.push(roles.find(other) else panic("it was just added"))
+          continue
+        }
+
+        for k, option in options[role] {
+          slot.fixed_clashes[k] += Int(clash(option, options[other][0], design.threshold.units))
+        }
+      }
+
+      slots.push(slot)
+    }
+
+    clusters.push((roles, slots))
+  }
+
+  clusters
+}
+
+fn solve(empty: Board, work_limit: Int) -> (Solution, Bool) {
+  start = settled(empty, empty.slots.map(_ => 0))
+  var search = Search { board: empty, best: start, work_limit: work_limit / 20 }
+  search.explore(0)
+  if search.gave_up {
+    runs = List.filled_by(8, run => {
+      anneal(empty, search.best, run, if run < 4 { 3 } else { 10 }, work_limit / 4)
+    })
+
+    annealed = runs.min_by(solution => solution.cost) else panic("there are runs")
+    search = Search { board: empty, best: annealed, work_limit: work_limit / 2 }
+    search.explore(0)
+  }
+
+  (settled(empty, search.best.picks), not search.gave_up)
+}
+
+fn settled(take board: Board, picks: [Size]) -> Solution {
+  for slot, option in picks { board.place(slot, option) }
+  board.settle()
+  board.solution()
+}
+
+type Board {
+  slots: [Slot],
+  threshold: Int,
+  penalty: Int,
+  picks: List<Size?>,
+  clash_counts: List<List<Int>>,
+  cost: Int = 0,
+  work: Int = 0,
+}
+
+fn Slot.largest_change(self) -> Int { @options[@options.size - 1].change }
+
+fn Board.new(slots: [Slot], threshold: Int) -> Board {
+  Board {
+    slots,
+    threshold,
+    penalty: 1 + slots.sum(slot => slot.largest_change()),
+    picks: slots.map(_ => none),
+    clash_counts: slots.map(slot => slot.fixed_clashes),
+  }
+}
+
+fn Board.change(self, slot: Size, option: Size) -> Int { @slots[slot].options[option].change }
+
+fn Board.cost_of(self, slot: Size, option: Size) -> Int {
+  @clash_counts[slot][option] * @penalty + @change(slot, option)
+}
+
+fn Board.cheapest(self, slot: Size) -> Size {
+  @clash_counts[slot].find_min_by(count => count) else panic("a slot has options")
+}
+
+fn Board.clash(self, first: Size, option: Size, second: Size, other: Size) -> Bool {
+  clash(@slots[first].options[option], @slots[second].options[other], @threshold)
+}
+
+fn Board.place(edit self, slot: Size, option: Size) {
+  @lift(slot)
+  @picks[slot] = option
+  @cost += @cost_of(slot, option)
+  @tell_neighbors(slot, option, 1)
+}
+
+fn Board.lift(edit self, slot: Size) {
+  option = @picks[slot].take() else return
+  @cost -= @cost_of(slot, option)
+  @tell_neighbors(slot, option, -1)
+}
+
+fn Board.tell_neighbors(edit self, slot: Size, option: Size, step: Int) {
+  for neighbor in @slots[slot].neighbors {
+    for other in 0..@slots[neighbor].options.size {
+      if @clash(slot, option, neighbor, other) { @clash_counts[neighbor][other] += step }
+    }
+
+    @work += 32 + @slots[neighbor].options.size
+  }
+}
+
+fn Board.settle(edit self) {
+  var waiting = Set.of(List<Size>.filled_by(@slots.size, slot => slot))
+  while not waiting.is_empty() {
+    round = replace(edit waiting, Set<Size>())
+    for slot in round {
+      option = @cheapest(slot)
+      if @picks[slot] == option { continue }
+      @place(slot, option)
+      waiting.extend(@slots[slot].neighbors)
+    }
+  }
+}
+
+fn Board.solution(self) -> Solution {
+  Solution { picks: @picks.map(pick => pick else panic("the board is full")), cost: @cost }
+}
+
+fn anneal(take board: Board, start: Solution, seed: Int, weight: Int, limit: Int) -> Solution {
+  largest_change = board.slots.map(slot => slot.largest_change()).max() else return start
+  most_options = board.slots.map(slot => slot.options.size).max() else return start
+  clash_size = F32(weight * (largest_change + 1))
+  var rng = random.new(seed), best = start
+  noise = List.filled_by(4_096 + most_options, _ => {
+    F32((-((F64(rng.below(1 << 32)) + 0.5) / F64(1 << 32)).ln()).ln())
+  })
+
+  for slot, option in start.picks { board.place(slot, option) }
+  while board.work < limit {
+    heat = F32(0.35 * (F64(0.01) / 0.35).pow(F64(board.work) / F64(limit)))
+    for slot in 0..board.slots.size {
+      stretch = noise[rng.below(4_096)..]
+      energies = List.filled_by(board.slots[slot].options.size, k => {
+        F32(board.clash_counts[slot][k])
+          + F32(board.change(slot, k)) / clash_size
+          + heat * stretch[k]
+      })
+
+      option = energies.find_min_by(energy => energy) else panic("a slot has options")
+      board.work += 32 + energies.size
+      if board.picks[slot] != option { board.place(slot, option) }
+    }
+
+    if board.cost < best.cost { best = board.solution() }
+  }
+
+  board.settle()
+  if board.cost < best.cost { board.solution() } else { best }
+}
+
+type Search { board: Board, best: Solution, work_limit: Int, gave_up: Bool = false }
+data Branch { slot: Size, bound: Int, others: Int }
+data Dispute { first: Size, second: Size, price: Int }
+
+fn Search.explore(edit self, depth: Size) {
+  branch = @next_branch() else return
+  var options = List<Size>.filled_by(@board.clash_counts[branch.slot].size, option => option)
+  options.sort_by(option => @board.clash_counts[branch.slot][option])
+  @board.work += options.size * 8
+  for option in options {
+    if max(branch.bound, branch.others + @board.cost_of(branch.slot, option)) >= @best.cost {
+      break
+    }
+
+    if @board.work > @work_limit or depth == 2_000 { @gave_up = true }
+    if @gave_up { break }
+    @board.place(branch.slot, option)
+    @explore(depth + 1)
+  }
+
+  @board.lift(branch.slot)
+}
+
+fn Search.next_branch(edit self) -> Branch? {
+  var wishes = List<Size>(), bound = @board.cost
+  for slot in 0..@board.slots.size {
+    wishes.push(@board.picks[slot] else @board.cheapest(slot))
+    if @board.picks[slot] is none { bound += @board.cost_of(slot, wishes[slot]) }
+  }
+
+  @board.work += 64 * wishes.size
+  if bound >= @best.cost { return none }
+  disputes = @disputes(wishes)
+  if disputes.is_empty() {
+    @best = Solution { picks: wishes, cost: bound }
+    return none
+  }
+
+  var counted_price = List<Int?>.filled(wishes.size, none), stakes = wishes.map(_ => 0)
+  for dispute in disputes {
+    stakes[dispute.first] += dispute.price + 1
+    stakes[dispute.second] += dispute.price + 1
+    if counted_price[dispute.first] is none and counted_price[dispute.second] is none {
+      counted_price[dispute.first] = dispute.price
+      counted_price[dispute.second] = dispute.price
+      bound += dispute.price
+    }
+  }
+
+  if bound >= @best.cost { return none }
+  slot = stakes.find_max_by(stake => stake) else panic("a dispute has slots")
+  own_part = @board.cost_of(slot, wishes[slot]) + (counted_price[slot] else 0)
+  Branch { slot, bound, others: bound - own_part }
+}
+
+fn Search.disputes(edit self, wishes: [Size]) -> List<Dispute> {
+  var found = List<Dispute>()
+  for first in 0..wishes.size {
+    if @board.picks[first] is not none { continue }
+    neighbors = @board.slots[first].neighbors
+    @board.work += 4 * neighbors.size
+    for second in neighbors {
+      if second < first or @board.picks[second] is not none { continue }
+      if @board.clash(first, wishes[first], second, wishes[second]) {
+        found.push(Dispute { first, second, price: @price(first, second, wishes) })
+      }
+    }
+  }
+
+  found.sorted_by(dispute => -dispute.price)
+}
+
+fn Search.price(edit self, first: Size, second: Size, wishes: [Size]) -> Int {
+  first_least = @board.cost_of(first, wishes[first])
+  second_least = @board.cost_of(second, wishes[second])
+  var price = @board.penalty
+  for option in 0..@board.slots[first].options.size {
+    if @board.change(first, option) - @board.change(first, wishes[first]) >= price { break }
+    if @board.work > @work_limit { return 0 }
+    paid = @board.cost_of(first, option) - first_least
+    @board.work += 4
+    for other in 0..@board.slots[second].options.size {
+      extra_change = @board.change(second, other) - @board.change(second, wishes[second])
+      if paid + max(extra_change, 0) >= price { break }
+      @board.work += 4
+      if not @board.clash(first, option, second, other) {
+        price = min(price, paid + @board.cost_of(second, other) - second_least)
+      }
+    }
+  }
+
+  price
+}
