@@ -90,9 +90,9 @@ pub fn Board.lift(edit self, slot: Size) {
 }
 
 fn Board.tell_neighbors(edit self, slot: Size, option: Size, step: i32) {
-  candidate = @slots[slot].candidates[option]
+  row = @table.row(@slots[slot].candidates[option])
   for neighbor in @slots[slot].neighbors {
-    @table.tally(candidate, @slots[neighbor].candidates, step, edit @clash_counts[neighbor])
+    clashes.tally(row, @slots[neighbor].candidates, step, edit @clash_counts[neighbor])
     @work += 32 + @clash_counts[neighbor].size
   }
 }

@@ -1,139 +1,184 @@
-// Compares every candidate color with every other under all conditions, using SIMD. Two candidates
-// *clash* if any condition brings them closer than the threshold.
+// Compares every candidate color with every other under all conditions, and keeps the answers. Two
+// candidates *clash* if any condition brings them closer than the threshold.
+//
+// If candidates that look alike are together, then in most tiles either all of them clash or none
+// do. Only the other tiles take a bit for each answer.
 import masks
 import parallel
 import cpu/simd
 import ./color { Rgb }
 import ./design { Threshold }
+import ./tiles { Band, Comparison, Tile, band_groups, band_size, group_size }
 import ./vision { Condition }
 
 // A candidate's position in the list that the table was built from.
 pub type Candidate = u32
 
-const lanes = 32
+// A bit for each candidate of a band, in a word for each group.
+pub type Bits = [u16; band_groups]
 
-// One bit for each two candidates, in a row of whole words for each candidate.
-pub type Clashes { row_words: Size, words: List<u32> }
+pub const no_bits: Bits = [0; band_groups]
 
-// The looks of 32 candidates under one condition. Coordinates are stored two to a 32-bit lane,
-// because one instruction squares two neighboring 16-bit numbers and adds them.
-type Block { lightness_and_a: [i16; 2 * lanes], b_and_zero: [i16; 2 * lanes] }
+// There's a panel for each two bands, in each order.
+pub type Clashes { pub readonly band_count: Size, panels: List<Panel> }
+
+// The answers for the candidates of one band, against those of another. It has a strip for each
+// group of the first, or no strips if nothing clashes.
+type Panel { strips: List<Strip> = [], words: List<u16> = [] }
+
+// A bit for each of a group's tiles in which all clash, and for each in which some do. From `start`
+// on, each of its candidates in turn has a word for each mixed tile.
+data Strip { full: u32, mixed: u32, start: u32 }
 
 // No two looks are this many hundredths apart, so any higher threshold gives the same table. Its
 // square fits in a lane.
 const beyond_all_looks = 20_000
 
 pub fn Clashes.new(candidates: [Rgb], conditions: [Condition], threshold: Threshold) -> Clashes {
-  require conditions.size > 0
-
-  row_words = candidates.size.ceil_div(lanes)
-  var words = List.filled(candidates.size * row_words, u32(0))
-  if candidates.is_empty() { return Clashes { row_words, words } }
-
-  // A group is the 32 candidates that share a word, and has one block for each condition.
-  groups = parallel.filled_by(row_words, word => {
-    members = candidates[word * lanes..].first_items(lanes)
-    conditions.map(condition => block_of(members, condition))
+  band_count = candidates.size.ceil_div(band_size)
+  bands = parallel.filled_by(band_count, band => {
+    Band(candidates[band * band_size..].first_items(band_size), conditions)
   })
 
+  // To clash is mutual, so each two bands are compared once, and give both of their panels.
   limit = i32(min(threshold.units, beyond_all_looks).pow(2))
-  words.parallel_chunks(lanes * row_words, (start, edit rows) => {
-    compare_group(groups[start / (lanes * row_words)], groups, limit, edit rows)
+  found = parallel.filled_by(band_count, first => {
+    var comparison = Comparison()
+    bands[first..].map(second => {
+      comparison.compare(bands[first], second, limit)
+      panels_of(comparison)
+    })
   })
 
-  Clashes { row_words, words }
-}
-
-// The last group may have spare lanes. Their bits stand for no candidate, and are never read.
-fn block_of(members: [Rgb], condition: Condition) -> Block {
-  var block = Block { lightness_and_a: [0; 2 * lanes], b_and_zero: [0; 2 * lanes] }
-  for lane, member in members {
-    look = condition.look(member)
-    block.lightness_and_a[2 * lane] = look.lightness
-    block.lightness_and_a[2 * lane + 1] = look.a
-    block.b_and_zero[2 * lane] = look.b
-  }
-
-  block
-}
-
-// Fills the rows of one group's candidates. Each other group is compared with all of them while
-// it's in the nearest cache.
-simd fn compare_group(own: [Block], groups: [List<Block>], limit: i32, edit rows: [u32]) {
-  require groups.size > 0, rows.size <= lanes * groups.size
-
-  for word, other in groups {
-    for lane in 0..rows.size / groups.size {
-      rows[lane * groups.size + word] = clash_mask(own, lane, other, limit)
-    }
-  }
-}
-
-// Returns a bit for each of the other group's candidates that clashes with the one in this lane.
-// The ranges of a Look's coordinates keep all of this arithmetic from wrapping.
-inline fn clash_mask(own: [Block], lane: Size, other: [Block], limit: i32) -> u32 {
-  require lane < lanes, own.size == other.size
-
-  var least = [i32.max_value(); lanes]
-  for condition, block in other {
-    first = gaps(block.lightness_and_a, own[condition].lightness_and_a, lane)
-    second = gaps(block.b_and_zero, own[condition].b_and_zero, lane)
-    for k in 0..lanes {
-      least[k] = min(least[k], two_squares(first, k) +% two_squares(second, k))
+  var panels = List.filled(band_count * band_count, Panel {})
+  for first, row in take found {
+    for offset, (forward, backward) in take row {
+      panels[first * band_count + first + offset] = forward
+      panels[(first + offset) * band_count + first] = backward
     }
   }
 
-  masks.bitmask_x32(k => least[k] < limit)
+  Clashes { band_count, panels }
 }
 
-// Subtracts the two coordinates in one lane of `own` from every lane of `others`.
-inline fn gaps(others: [i16; 2 * lanes], own: [i16; 2 * lanes], lane: Size) -> [i16; 2 * lanes] {
-  require lane < lanes
-
-  (even, odd) = (own[2 * lane], own[2 * lane + 1])
-  var result = [i16(0); 2 * lanes]
-  for k in 0..2 * lanes {
-    result[k] = others[k] -% (if k % 2 == 0 { even } else { odd })
+// Returns the first band's panel against the second, and the second's against the first.
+simd fn panels_of(comparison: Comparison) -> (Panel, Panel) {
+  if masks.bitmask_x32(k => comparison.full[k] | comparison.mixed[k] != 0) == 0 {
+    return (Panel {}, Panel {})
   }
 
-  result
+  (
+    panel_of(comparison.full, comparison.mixed, (own, other) => {
+      tiles.transposed(comparison.tiles[own][other])
+    }),
+    panel_of(flipped(comparison.full), flipped(comparison.mixed), (own, other) => {
+      comparison.tiles[other][own]
+    }),
+  )
 }
 
-inline fn two_squares(row: [i16; 2 * lanes], lane: Size) -> i32 {
-  require lane < lanes
+inline fn flipped(rows: [u32; band_groups]) -> [u32; band_groups] {
+  var columns = rows
+  for column in 0..band_groups {
+    bit = u32(1) << column
+    columns[column] = masks.bitmask_x32(row => rows[row] & bit != 0)
+  }
 
-  (even, odd) = (i32(row[2 * lane]), i32(row[2 * lane + 1]))
-  even *% even +% odd *% odd
+  columns
+}
+
+inline fn panel_of(
+  full: [u32; band_groups],
+  mixed: [u32; band_groups],
+  tile_at: fn(masks.Lane32, masks.Lane32) -> Tile,
+) -> Panel {
+  var size = 0
+  strips = List.filled_by(band_groups, own => {
+    start = u32(size)
+    size += group_size * mixed[own].count_ones()
+    Strip { full: full[own], mixed: mixed[own], start }
+  })
+
+  // The spare words let a whole vector be read from any row.
+  var words = List.filled(size + band_groups, u16(0))
+  for own in 0..band_groups {
+    var left = mixed[own], at = Int(strips[own].start)
+    width = left.count_ones()
+    while left != 0 {
+      tile = tile_at(own, left.trailing_zeros() % band_groups)
+      left &= left - 1
+      edit column = words[at..][..(group_size - 1) * width + 1]
+      for lane in 0..group_size { column[lane * width] = tile[lane] }
+      at += 1
+    }
+  }
+
+  Panel { strips, words }
 }
 
 pub fn Clashes.has(self, first: Candidate, second: Candidate) -> Bool {
-  bit(@row(first), second) == 1
+  panel = @panels[band_of(first) * @band_count + band_of(second)]
+  if panel.strips.is_empty() { return false }
+  strip = panel.strips[group_of(first)]
+  tile = u32(1) << group_of(second)
+  if strip.mixed & tile == 0 { return strip.full & tile != 0 }
+  word = panel.words[strip.row_start(first) + (strip.mixed & (tile - 1)).count_ones()]
+  (word >> lane_of(second)) & 1 == 1
 }
 
-// Adds `step` to the count of each of `others` that clashes with the candidate.
-pub fn Clashes.tally(
-  self,
-  candidate: Candidate,
-  others: [Candidate],
-  step: i32,
-  edit counts: [i32],
-) {
-  tally_row(@row(candidate), others, step, edit counts)
+// Returns a bit for each candidate of a band that clashes with this one.
+pub inline fn Clashes.against(self, candidate: Candidate, band: Size) -> Bits {
+  panel = @panels[band_of(candidate) * @band_count + band]
+  if panel.strips.is_empty() { return no_bits }
+  strip = panel.strips[group_of(candidate)]
+  row = panel.words[strip.row_start(candidate)..][..band_groups]
+  var stored = no_bits, positions = no_bits, bits = no_bits
+  for k in 0..band_groups { stored[k] = row[k] }
+  for k in 0..band_groups {
+    positions[k] = u16.wrap((strip.mixed & ((u32(1) << k) - 1)).count_ones())
+  }
+
+  for k in 0..band_groups { bits[k] = stored[Int(positions[k] & 31)] }
+  for k in 0..band_groups {
+    uniform: u16 = if (strip.full >> k) & 1 == 1 { 0xffff } else { 0 }
+    bits[k] = if (strip.mixed >> k) & 1 == 1 { bits[k] } else { uniform }
+  }
+
+  bits
 }
 
-simd fn tally_row(row: [u32], others: [Candidate], step: i32, edit counts: [i32]) {
+inline fn Strip.row_start(self, candidate: Candidate) -> Size {
+  Int(@start) + lane_of(candidate) * @mixed.count_ones()
+}
+
+pub inline fn band_of(candidate: Candidate) -> Size { Int(candidate / band_size) }
+
+pub inline fn group_of(candidate: Candidate) -> masks.Lane32 {
+  Int(candidate / group_size % band_groups)
+}
+
+pub inline fn lane_of(candidate: Candidate) -> masks.Lane16 { Int(candidate % group_size) }
+
+// Returns a bit for each candidate that clashes with this one.
+pub simd fn Clashes.row(self, candidate: Candidate) -> List<u32> {
+  var row = List.filled(@band_count * band_groups / 2, u32(0))
+  for band in 0..@band_count {
+    bits = @against(candidate, band)
+    edit words = row[band * 16..][..16]
+    for k in 0..16 { words[k] = u32(bits[2 * k]) | (u32(bits[2 * k + 1]) << 16) }
+  }
+
+  row
+}
+
+// Adds `step` to the count of each of `others` that's in the row.
+pub simd fn tally(row: [u32], others: [Candidate], step: i32, edit counts: [i32]) {
   require others.size == counts.size
 
   simd.enable_gathers()
 
   // A count is at most a color's number of neighbors, so it never wraps.
-  for k in 0..others.size { counts[k] +%= i32.wrap(bit(row, others[k])) *% step }
-}
-
-fn Clashes.row(self, candidate: Candidate) -> [u32] {
-  @words[Int(candidate) * @row_words..][..@row_words]
-}
-
-inline fn bit(row: [u32], candidate: Candidate) -> u32 {
-  (row[Int(candidate / lanes)] >> (candidate % lanes)) & 1
+  for k in 0..others.size {
+    counts[k] +%= i32.wrap((row[Int(others[k] / 32)] >> (others[k] % 32)) & 1) *% step
+  }
 }

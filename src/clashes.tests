@@ -1,5 +1,6 @@
 import random
-import ./color { Distance }
+import ./color { Distance, distance }
+import ./layout { Point }
 import ./samples { dim, hex, random_color, red_green, typical }
 import ./verdict
 
@@ -50,6 +51,30 @@ test "a tally steps the count of just those that clash" {
   others = List.filled_by(each(0, 7, 16, 45), _ => u32(rng.below(70)))
   step = i32(each(1, -1))
   var counts = List.filled(others.size, i32(5))
-  table.tally(69, others, step, edit counts)
+  tally(table.row(69), others, step, edit counts)
   expect counts == others.map(other => if table.has(69, other) { 5 + step } else { 5 })
+}
+
+// The candidates are arranged as they are in use, so that boxes settle many of the tiles.
+test "a table of several bands has the plain answers" {
+  set_time_limit(120s)
+  var rng = random.new(3)
+  unordered = List.filled_by(each(512, 1_100), _ => random_color(edit rng))
+  var points = List.filled_by(unordered.size, i => Point { look: unordered[i].look(), id: u32(i) })
+  layout.arrange(edit points, group_size)
+  candidates = points.map(point => unordered[point.id])
+  conditions = [typical(), red_green(), dim()]
+  looks = candidates.map(seen => conditions.map(condition => condition.look(seen)))
+  threshold = Threshold.units(each(300, 3_000))
+  table = Clashes(candidates, conditions, threshold)
+  for i in 0..candidates.size by 5 {
+    for band in 0..table.band_count {
+      bits = table.against(u32(i), band)
+      for j in band * band_size..min((band + 1) * band_size, candidates.size) {
+        is_near = [0, 1, 2].any(k => distance(looks[i][k], looks[j][k]) < threshold)
+        expect table.has(u32(i), u32(j)) == is_near
+        expect Int((bits[group_of(u32(j))] >> lane_of(u32(j))) & 1) == Int(is_near)
+      }
+    }
+  }
 }

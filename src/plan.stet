@@ -4,6 +4,8 @@ import parallel
 import ./clashes { Candidate, Clashes }
 import ./color { Rgb }
 import ./design { Design }
+import ./layout { Point }
+import ./tiles { band_size, group_size }
 import ./paints { Paint, Replacement, is_near, nearby }
 import ./search { Choice, Options }
 import ./verdict { Unresolved }
@@ -77,18 +79,42 @@ fn pick_options(
   allowed: [List<Replacement>],
   work_limit: Size,
 ) -> Choice {
-  // The candidates are the design's colors and each paint that could replace one, with no repeats.
-  var candidates = Map<Rgb, Candidate>(), options = List<Options>()
-  for i, role in design.roles {
-    colors = [role.color] + allowed[i].map(replacement => range[replacement.paint].color)
-    options.push(Options {
-      candidates: colors.map(
-        each_color => candidates.get_or_insert(each_color, u32(candidates.size))
-      ),
-      changes: [0] + allowed[i].map(replacement => replacement.change.units),
-    })
+  // The candidates are each paint that could replace a color, and then the design's colors.
+  var is_used = List.filled(range.size, false)
+  for replacements in allowed {
+    for replacement in replacements { is_used[replacement.paint] = true }
   }
 
-  table = Clashes(candidates.keys(), design.conditions, design.threshold)
+  var points = List<Point>()
+  for i, paint in range {
+    if is_used[i] { points.push(Point { look: paint.look, id: u32(i) }) }
+  }
+
+  // Colors that outnumber the paints are kept apart, or they'd scatter each role's options.
+  apart = if design.roles.size > points.size { points.size.round_up(band_size) } else { 0 }
+  for i, role in design.roles {
+    points.push(Point { look: role.color.look(), id: u32(range.size + i) })
+  }
+
+  split = min(apart, points.size)
+  layout.arrange(edit points[..split], group_size)
+  layout.arrange(edit points[split..], group_size)
+  var candidate_of = List<Candidate>.filled(range.size + design.roles.size, 0)
+  for position, point in points { candidate_of[point.id] = u32(position) }
+
+  options = List.filled_by(design.roles.size, i => Options {
+    candidates: [candidate_of[range.size + i]] + allowed[i].map(near => candidate_of[near.paint]),
+    changes: [0] + allowed[i].map(near => near.change.units),
+  })
+
+  colors = points.map(point => {
+    if point.id < range.size {
+      range[point.id].color
+    } else {
+      design.roles[point.id - range.size].color
+    }
+  })
+
+  table = Clashes(colors, design.conditions, design.threshold)
   search.choose(table, options, design.pairs, work_limit)
 }

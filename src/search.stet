@@ -84,7 +84,8 @@ fn clusters_of(table: Clashes, options: [Options], pairs: [Pair]) -> List<Cluste
       var slot = slot_without_neighbors(options[role])
       for other in neighbors[role] {
         if options[other].is_fixed() {
-          table.tally(options[other].candidates[0], slot.candidates, 1, edit slot.fixed_clashes)
+          row = table.row(options[other].candidates[0])
+          clashes.tally(row, slot.candidates, 1, edit slot.fixed_clashes)
         } else if slot_of[other] is some(position) {
           slot.neighbors.push(position)
         } else {

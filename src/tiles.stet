@@ -1,0 +1,265 @@
+// The SIMD comparisons. A *group* is 16 candidates, one in each lane, and a *band* is 32 groups.
+// Comparing one group with another gives a *tile* of 16 by 16 answers.
+import masks
+import ./color { Look, Rgb }
+import ./vision { Condition }
+
+pub const group_size = 16
+pub const band_groups = 32
+pub const band_size = group_size * band_groups
+
+// A word for each candidate of one group, with a bit for each candidate of the other.
+pub type Tile = [u16; group_size]
+
+// 16 looks. Coordinates are stored two to a 32-bit lane, because one instruction squares two
+// neighboring 16-bit numbers and adds them. Their ranges keep all of this arithmetic from wrapping.
+type Looks { lightness_and_a: [u32; group_size], b: [u32; group_size] }
+
+const no_looks = Looks { lightness_and_a: [0; group_size], b: [0; group_size] }
+
+// The lowest and highest corners of a box around some looks.
+data Bounds { low: Look, high: Look }
+
+// How a band looks under one condition.
+pub type View {
+  groups: [Looks; band_groups],
+
+  // The corners of the box around each group, with a group in each lane.
+  lows: [Looks; 2],
+  highs: [Looks; 2],
+  whole: Bounds,
+}
+
+// The last group's spare lanes repeat its last color, which leaves its box as it is.
+pub simd fn View.new(band: [Rgb], condition: Condition) -> View {
+  require 0 < band.size <= band_size
+
+  first = condition.look(band[0])
+  var view = View {
+    groups: [no_looks; band_groups],
+    lows: [no_looks; 2],
+    highs: [no_looks; 2],
+    whole: Bounds { low: first, high: first },
+  }
+
+  for group in 0..band.size.ceil_div(group_size) {
+    var bounds = Bounds { low: first, high: first }
+    for lane in 0..group_size {
+      look = condition.look(band[min(group * group_size + lane, band.size - 1)])
+      view.groups[group].put(lane, look)
+      bounds = if lane == 0 { Bounds { low: look, high: look } } else { bounds.around(look) }
+    }
+
+    view.lows[group / group_size].put(group % group_size, bounds.low)
+    view.highs[group / group_size].put(group % group_size, bounds.high)
+    view.whole = view.whole.around(bounds.low).around(bounds.high)
+  }
+
+  view
+}
+
+inline fn Bounds.around(self, look: Look) -> Bounds {
+  Bounds {
+    low: Look {
+      lightness: min(@low.lightness, look.lightness),
+      a: min(@low.a, look.a),
+      b: min(@low.b, look.b),
+    },
+    high: Look {
+      lightness: max(@high.lightness, look.lightness),
+      a: max(@high.a, look.a),
+      b: max(@high.b, look.b),
+    },
+  }
+}
+
+inline fn Looks.put(edit self, lane: Size, look: Look) {
+  (@lightness_and_a[lane], @b[lane]) = packed(look)
+}
+
+inline fn packed(look: Look) -> (u32, u32) {
+  (u32(u16.wrap(look.lightness)) | (u32(u16.wrap(look.a)) << 16), u32(u16.wrap(look.b)))
+}
+
+inline fn Looks.lane(self, lane: Size) -> (u32, u32) { (@lightness_and_a[lane], @b[lane]) }
+
+// The answers for two bands. The masks have a word for each group of the first band, and a bit for
+// each group of the second. In a tile that's in neither mask, no two candidates clash.
+pub type Comparison {
+  pub readonly full: [u32; band_groups] = [0; band_groups],   // All clash.
+  pub readonly mixed: [u32; band_groups] = [0; band_groups],  // Some do.
+
+  // Only a mixed tile is filled in. It has a word for each candidate of the second band's group.
+  pub readonly tiles: [[Tile; band_groups]; band_groups] =
+    [[[0; group_size]; band_groups]; band_groups],
+
+  // The groups that are near each other under one condition, and that no box has settled yet.
+  doubts: List<Doubt> = [],
+}
+
+data Doubt { condition: Size, group: u32, others: u32 }
+
+pub fn Comparison.new() -> Comparison { Comparison {} }
+
+// A band's view under each condition, and a bit for each group that it has.
+pub data Band { views: List<View>, groups: u32 }
+
+pub fn Band.new(colors: [Rgb], conditions: [Condition]) -> Band {
+  Band {
+    views: conditions.map(condition => View(colors, condition)),
+    groups: u32((1 << colors.size.ceil_div(group_size)) - 1),
+  }
+}
+
+// Compares every candidate of one band with every candidate of another, under all conditions. Two
+// clash if the square of their distance is ever below `limit`. Their groups' boxes are compared
+// first, which settles a tile if they're wholly near or wholly far.
+pub simd fn Comparison.compare(edit self, first: Band, second: Band, limit: i32) {
+  var full = [u32(0); band_groups], open = [u32(0); band_groups]
+  @doubts.clear()
+  for condition, own in first.views {
+    other = second.views[condition]
+    var groups =
+      against_box(own, packed(other.whole.low), packed(other.whole.high), limit).near & first.groups
+    while groups != 0 {
+      group = groups.trailing_zeros() % band_groups
+      groups &= groups - 1
+      (half, lane) = (group / group_size, group % group_size)
+      found = against_box(other, own.lows[half].lane(lane), own.highs[half].lane(lane), limit)
+      full[group] |= found.inside & second.groups
+      open[group] |= found.near & second.groups
+      @doubts.push(Doubt { condition, group: u32(group), others: found.near & second.groups })
+    }
+  }
+
+  var cleared = [u32(0); band_groups]
+  for group in 0..band_groups { open[group] &= ~full[group] }
+
+  for doubt in @doubts {
+    group = Int(doubt.group) % band_groups
+    own = first.views[doubt.condition].groups[group]
+    others = second.views[doubt.condition].groups
+    var left = doubt.others & open[group]
+    begun = cleared[group]
+    cleared[group] |= left
+    while left != 0 {
+      other = left.trailing_zeros() % band_groups
+      left &= left - 1
+      found = clash_tile(own, others[other], limit)
+      kept = u16(0) -% u16.wrap((begun >> other) & 1)
+      edit tile = @tiles[group][other]
+      for k in 0..group_size { tile[k] = (tile[k] & kept) | found[k] }
+    }
+  }
+
+  for group in 0..band_groups {
+    var left = open[group], some_clash = u32(0), all_clash = u32(0)
+    while left != 0 {
+      other = left.trailing_zeros() % band_groups
+      left &= left - 1
+      tile = @tiles[group][other]
+      some_clash |= u32(masks.bitmask_x16(k => tile[k] != 0) != 0) << other
+      all_clash |= u32(masks.bitmask_x16(k => tile[k] != 0xffff) == 0) << other
+    }
+
+    @full[group] = full[group] | all_clash
+    @mixed[group] = some_clash & ~all_clash
+  }
+}
+
+// A bit for each group that may have a look near one in a box, and for each that has no other kind.
+data Nearness { near: u32, inside: u32 }
+
+inline fn against_box(view: View, low: (u32, u32), high: (u32, u32), limit: i32) -> Nearness {
+  var near = u32(0), inside = u32(0)
+  for half in 0..2 {
+    (first_least, first_most) =
+      spans(view.lows[half].lightness_and_a, view.highs[half].lightness_and_a, low.0, high.0)
+    (second_least, second_most) = spans(view.lows[half].b, view.highs[half].b, low.1, high.1)
+    is_near = masks.bitmask_x16(k => squares(first_least, k) +% squares(second_least, k) < limit)
+    is_inside = masks.bitmask_x16(k => squares(first_most, k) +% squares(second_most, k) < limit)
+    near |= u32(is_near) << (16 * half)
+    inside |= u32(is_inside) << (16 * half)
+  }
+
+  Nearness { near, inside }
+}
+
+// Two coordinates of each lane.
+type Pairs = [i16; 2 * group_size]
+
+// The least and the most that a coordinate in each lane's box can differ from one in another box.
+inline fn spans(
+  lows: [u32; group_size],
+  highs: [u32; group_size],
+  low: u32,
+  high: u32,
+) -> (Pairs, Pairs) {
+  above = gaps(unpacked(lows), unpacked([high; group_size]))
+  below = gaps(unpacked([low; group_size]), unpacked(highs))
+  var least = above, most = above
+  for k in 0..2 * group_size { least[k] = max(max(above[k], below[k]), 0) }
+  for k in 0..2 * group_size { most[k] = min(above[k], below[k]) }
+  (least, most)
+}
+
+// Returns a word for each of `others`, with a bit for each of `own` that it clashes with.
+inline fn clash_tile(own: Looks, others: Looks, limit: i32) -> Tile {
+  var bits = [u32(0); group_size]
+  for lane in reverse 0..group_size {
+    first =
+      gaps(unpacked(others.lightness_and_a), unpacked([own.lightness_and_a[lane]; group_size]))
+    second = gaps(unpacked(others.b), unpacked([own.b[lane]; group_size]))
+    for k in 0..group_size {
+      excess = (0 -% limit) +% squares(first, k) +% squares(second, k)
+      bits[k] = (bits[k] <<% 1) | (u32.wrap(excess) >> 31)
+    }
+  }
+
+  var tile = [u16(0); group_size]
+  for k in 0..group_size { tile[k] = u16.wrap(bits[k]) }
+  tile
+}
+
+inline fn unpacked(lanes: [u32; group_size]) -> Pairs {
+  var pairs = [i16(0); 2 * group_size]
+  for k in 0..2 * group_size { pairs[k] = i16.wrap(lanes[k / 2] >> (16 * (k % 2))) }
+  pairs
+}
+
+inline fn gaps(first: Pairs, second: Pairs) -> Pairs {
+  var result = first
+  for k in 0..2 * group_size { result[k] = first[k] -% second[k] }
+  result
+}
+
+inline fn squares(pairs: Pairs, lane: Size) -> i32 {
+  require lane < group_size
+
+  (even, odd) = (i32(pairs[2 * lane]), i32(pairs[2 * lane + 1]))
+  even *% even +% odd *% odd
+}
+
+// Swaps a tile's rows and columns.
+pub inline fn transposed(tile: Tile) -> Tile {
+  swap_corners(
+    swap_corners(swap_corners(swap_corners(tile, 8, 0xff), 4, 0xf0f), 2, 0x3333),
+    1,
+    0x5555,
+  )
+}
+
+// In each square that's `2 * side` wide, swaps the two corners that are off the diagonal.
+inline fn swap_corners(tile: Tile, side: Size, left: u16) -> Tile {
+  require side <= 8
+
+  var across = tile, result = tile
+  for k in 0..group_size { across[k] = tile[(k ^ side) % group_size] }
+  for k in 0..group_size {
+    moved = if k & side == 0 { across[k] <<% side } else { across[k] >> side }
+    kept = if k & side == 0 { left } else { ~left }
+    result[k] = (tile[k] & kept) | (moved & ~kept)
+  }
+
+  result
+}
