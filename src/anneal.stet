@@ -1,7 +1,11 @@
 // Simulated annealing, for a cluster that's too tangled to search in full. Each slot in turn takes
 // the option that's cheapest once noise is added, and the noise fades as the work is spent.
+import masks
 import random
+import cpu/simd
+import ./bits { Bits, group_size, groups_in, no_bits }
 import ./board { Board, Solution }
+import ./options { Options }
 
 // How much noise there is at the start and at the end, where a clash weighs 1.
 const hottest = 0.35
@@ -19,27 +23,21 @@ pub fn search(
   clash_weight: Int,
   work_limit: Int,
 ) -> Solution {
-  largest_change = board.slots.map(slot => slot.largest_change()).max() else return start
-  most_options = board.slots.map(slot => slot.changes.size).max() else return start
+  largest_change = board.slots.map(slot => slot.options.largest_change()).max() else return start
+  most_options = board.slots.map(slot => slot.options.count()).max() else return start
   clash_size = F32(clash_weight * (largest_change + 1))
-  change_weights = board.slots.map(slot => slot.changes.map(change => F32(change) / clash_size))
 
   var rng = random.new(seed), best = start
-  noise = List.filled_by(noise_starts + most_options, _ => gumbel(edit rng))
-  var energies = List.filled(most_options, F32(0))
+  noise = gumbel_noise(edit rng, noise_starts + most_options)
+  least_noise = noise.min() else panic("there is noise")
+  var scratch = List.filled(board.table.band_count, no_bits)
   board.place_all(start.picks)
   while board.work < work_limit {
     heat = F32(hottest * (coldest / hottest).pow(F64(board.work) / F64(work_limit)))
-    for slot, weights in change_weights {
-      stretch = noise[rng.below(noise_starts)..][..weights.size]
-      option = lowest_energy(
-        board.clash_counts[slot],
-        weights,
-        stretch,
-        heat,
-        edit energies[..weights.size],
-      )
-      board.add_work(32 + weights.size)
+    for slot in 0..board.slots.size {
+      turn = Turn { clash_size, heat, noise: noise[rng.below(noise_starts)..], least_noise }
+      option = lowest_energy(board, slot, turn, edit scratch)
+      board.add_work(32 + board.slots[slot].options.count())
       if board.picks[slot] != option { board.place(slot, option) }
     }
 
@@ -51,32 +49,90 @@ pub fn search(
 }
 
 // With this noise, an option is picked with a chance that's in proportion to exp(-energy / heat).
-fn gumbel(edit rng: random.Rng) -> F32 {
-  inside_0_and_1 = (F64(rng.below(1 << 32)) + 0.5) / F64(1 << 32)
-  F32((-inside_0_and_1.ln()).ln())
+// It ends with a block of zeros, so that a whole block can be read from anywhere.
+simd fn gumbel_noise(edit rng: random.Rng, count: Size) -> List<F32> {
+  draws = List.filled_by(count, _ => F64(rng.below(1 << 32)))
+  var noise = List.filled(count + block_size, F32(0))
+  for k, draw in draws { noise[k] = F32((-((draw + 0.5) / F64(1 << 32)).ln()).ln()) }
+  noise
 }
 
-// Returns the option with the lowest energy. `energies` is scratch space.
-simd fn lowest_energy(
-  clashes: [i32],
-  weights: [F32],
-  noise: [F32],
-  heat: F32,
-  edit energies: [F32],
-) -> Size {
-  require weights.size == clashes.size, noise.size == clashes.size, energies.size == clashes.size
-  require clashes.size <= u32.max_value()
+// What decides the energies in one slot's turn. `noise` has an item for each option.
+type Turn { clash_size: F32, heat: F32, noise: [F32], least_noise: F32 }
 
-  var lowest = F32.infinity()
-  for k in 0..clashes.size {
-    energies[k] = F32(clashes[k]) + weights[k] + heat * noise[k]
-    lowest = lowest.min_ignoring_nan(energies[k])
+// This never falls as an argument rises, even by rounding. So lower bounds on those give one on it.
+inline fn Turn.energy(self, clashes: F32, change: u16, noise: F32) -> F32 {
+  clashes + F32(change) / @clash_size + @heat * noise
+}
+
+data Lowest { energy: F32, option: Size }
+
+// Returns the first option with the lowest energy. `scratch` has room for the slot's bands.
+simd fn lowest_energy(board: Board, slot: Size, turn: Turn, edit scratch: [Bits]) -> Size {
+  simd.enable_gathers()
+
+  options = board.slots[slot].options
+  edit least = scratch[..options.members.size]
+  least.copy_from(options.members)
+  fewest = board.keep_least(slot, edit least)
+  var group_count = 0
+  for set in least { group_count += groups_in(set).count_ones() }
+
+  // The winner nearly always has the fewest clashes. If many options do, a scan soon meets one.
+  if group_count * 40 > options.count() {
+    return scan(board, slot, turn, fewest, Lowest { energy: F32.infinity(), option: 0 })
   }
 
-  var position = u32.max_value()
-  for k in 0..clashes.size {
-    position = min(position, if energies[k] == lowest { u32(k) } else { u32.max_value() })
+  scan(board, slot, turn, fewest + 1, lowest_among(options, least, fewest, turn))
+}
+
+// Finds the lowest of some options that all have the same number of clashes.
+inline fn lowest_among(options: Options, sets: [Bits], clashes: Int, turn: Turn) -> Lowest {
+  var energies = [F32.infinity(); group_size], picks = [u32.max_value(); group_size]
+  options.each_group(sets, (group, lanes) => {
+    var noise = [F32(0); group_size]
+    for k in 0..group_size { noise[k] = turn.noise[Int(group.options[k])] }
+    for k in 0..group_size {
+      energy = turn.energy(F32(clashes), group.changes[k], noise[k])
+      is_lower = (energy < energies[k]) | ((energy == energies[k]) & (group.options[k] < picks[k]))
+      is_taken = is_lower & ((lanes >> k) & 1 == 1)
+      picks[k] = if is_taken { group.options[k] } else { picks[k] }
+      energies[k] = if is_taken { energy } else { energies[k] }
+    }
+  })
+
+  var energy = F32.infinity(), option = u32.max_value()
+  for k in 0..group_size { energy = energy.min_ignoring_nan(energies[k]) }
+  for k in 0..group_size {
+    option = min(option, if energies[k] == energy { picks[k] } else { u32.max_value() })
   }
 
-  position
+  Lowest { energy, option }
+}
+
+const block_size = 64
+
+// Returns the lowest of `known` and the options that have at least this many clashes. It only looks
+// up an option's clashes if its noise is low enough for it to win.
+inline fn scan(board: Board, slot: Size, turn: Turn, clashes: Int, known: Lowest) -> Size {
+  changes = board.slots[slot].options.changes
+  var lowest = known
+  for start in 0..changes.size by block_size {
+    if turn.energy(F32(clashes), changes[start], turn.least_noise) > lowest.energy { break }
+    noise = turn.noise[start..][..block_size]
+    (change, bar) = (changes[start], lowest.energy)
+    var left = masks.bitmask_x64(k => turn.energy(F32(clashes), change, noise[k]) <= bar)
+    while left != 0 {
+      option = start + masks.first_set_bit(left)
+      left = masks.clear_first_set_bit(left)
+      if option >= changes.size { break }
+      energy =
+        turn.energy(F32(board.clash_count(slot, option)), changes[option], turn.noise[option])
+      if energy < lowest.energy or (energy == lowest.energy and option < lowest.option) {
+        lowest = Lowest { energy, option }
+      }
+    }
+  }
+
+  lowest.option
 }

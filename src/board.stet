@@ -1,99 +1,235 @@
 // The state of a search: which option each color has been given so far, and what each of its other
 // options would cost.
+import parallel
+import ./bits { Bits, group_size, groups_in, no_bits, only_one }
 import ./clashes { Candidate, Clashes }
+import ./counts { Counts }
+import ./options { Options }
 
-// One color to choose. Its options are in order of their change, and option 0 keeps it as it is.
+// One color to choose.
 pub data Slot {
-  candidates: List<Candidate>,
-  changes: List<Int>,
-  // How many of the neighbors that can't change each option clashes with.
-  fixed_clashes: List<i32>,
-  neighbors: List<Size>,  // The other slots that this one must be told apart from.
-} where candidates.size > 0, changes.size == candidates.size, fixed_clashes.size == candidates.size
-
-pub fn Slot.largest_change(self) -> Int { @changes[@changes.size - 1] }
+  options: read Options,
+  fixed: List<Candidate>,  // The colors that it must be told apart from, and that can't change.
+  neighbors: List<Size>,   // The other slots that it must be told apart from.
+}
 
 // An option for each slot, and the cost of them all.
 pub data Solution { picks: List<Size>, cost: Int }
 
+// What a slot's moves affect.
+type Wiring {
+  first_counts: Size,  // Where its own bands start in the board's counts.
+  first_told: Size,    // Where its part of the board's `told` starts.
+  bands: List<u32>,    // The table's bands that hold an option of a neighbor.
+  listeners: List<Listener>,
+  work: Int,  // What it counts for to tell the neighbors of a move.
+}
+
+// One of a wiring's bands, and where a neighbor's counts for that band are.
+data Listener { band: u32, counts: u32 }
+
 pub type Board {
-  table: read Clashes,
+  pub readonly table: read Clashes,
   pub readonly slots: [Slot],
+  wirings: Frozen<List<Wiring>>,
 
   // The cost of one clash. It's more than all changes together, so fewer clashes always cost less.
   pub readonly penalty: Int,
   pub readonly picks: List<Size?>,
 
   // For each option of each slot, how many fixed or placed neighbors it clashes with.
-  pub readonly clash_counts: List<List<i32>>,
+  clash_counts: Counts,
+
+  // What each slot's pick clashes with in its wiring's bands, as the neighbors were last told.
+  told: List<Bits>,
 
   // The changes of the placed slots, and the penalties for their clashes.
   pub readonly cost: Int = 0,
 
-  // Roughly how many options have been looked at. A search is limited by this and not by the clock,
-  // so that it gives the same answer on every machine.
+  // How many options a plain search would have looked at by now, roughly. A search is limited by
+  // this and not by the clock, so that it gives the same answer on every machine.
   pub readonly work: Int = 0,
+  scratch: Scratch,
+}
+
+// Room for one move. Each list is long enough for any slot.
+type Scratch {
+  row: List<Bits>,
+  live: List<u32>,
+  has_changed: List<u8>,
+  listeners: List<Listener>,
+  least: List<Bits>,
 }
 
 // Returns a board on which no slot is placed.
-pub fn Board.new(table: read Clashes, slots: [Slot]) -> Board {
+pub simd fn Board.new(table: read Clashes, slots: [Slot]) -> Board {
+  var first_counts = List<Size>(), band_count: Size = 0, told_count: Size = 0
+  for slot in slots {
+    first_counts.push(band_count)
+    band_count += slot.options.bands.size
+  }
+
+  var wirings = parallel.filled_by(slots.size, slot => wiring_of(table, slots, first_counts, slot))
+  var most_bands = 0, most_listeners = 0, most_own = 0
+  var clash_counts = Counts(band_count)
+  for slot, edit wiring in wirings {
+    wiring.first_told = told_count
+    told_count += wiring.bands.size
+    most_bands = max(most_bands, wiring.bands.size)
+    most_listeners = max(most_listeners, wiring.listeners.size)
+    most_own = max(most_own, slots[slot].options.bands.size)
+    for fixed in slots[slot].fixed {
+      for own, band in slots[slot].options.bands {
+        clash_counts.step(wiring.first_counts + own, table.against(fixed, band), no_bits)
+      }
+    }
+  }
+
   Board {
     table,
     slots,
-    penalty: 1 + slots.sum(slot => slot.largest_change()),
+    wirings: Frozen.of(wirings),
+    penalty: 1 + slots.sum(slot => slot.options.largest_change()),
     picks: slots.map(_ => none),
-    clash_counts: slots.map(slot => slot.fixed_clashes),
+    clash_counts,
+    told: List.filled(told_count, no_bits),
+    scratch: Scratch {
+      row: List.filled(most_bands, no_bits),
+      live: List.filled(most_bands, u32(0)),
+      has_changed: List.filled(most_bands, u8(0)),
+      listeners: List.filled(most_listeners, Listener { band: 0, counts: 0 }),
+      least: List.filled(most_own, no_bits),
+    },
   }
+}
+
+fn wiring_of(table: Clashes, slots: [Slot], first_counts: [Size], slot: Size) -> Wiring {
+  var wiring = Wiring {
+    first_counts: first_counts[slot],
+    first_told: 0,
+    bands: [],
+    listeners: [],
+    work: 0,
+  }
+
+  var position_of = List<u32?>.filled(table.band_count, none)
+  for neighbor in slots[slot].neighbors {
+    wiring.work += 32 + slots[neighbor].options.count()
+    for own, band in slots[neighbor].options.bands {
+      position = position_of[band] else u32(wiring.bands.size)
+      if position == wiring.bands.size { wiring.bands.push(band) }
+      position_of[band] = position
+      wiring.listeners.push(Listener { band: position, counts: u32(first_counts[neighbor] + own) })
+    }
+  }
+
+  wiring
+}
+
+// How many fixed or placed neighbors an option clashes with.
+pub inline fn Board.clash_count(self, slot: Size, option: Size) -> Int {
+  @clash_counts.at(@wirings[slot].first_counts, @slots[slot].options.positions[option])
 }
 
 // What an option adds to the board's cost, given the other slots that are placed.
 pub fn Board.cost_of(self, slot: Size, option: Size) -> Int {
-  @clash_counts[slot][option] * @penalty + @slots[slot].changes[option]
+  @clash_count(slot, option) * @penalty + @slots[slot].options.changes[option]
+}
+
+// Takes some of a slot's options, keeps those with the fewest clashes, and returns how many that
+// is.
+pub inline fn Board.keep_least(self, slot: Size, edit sets: [Bits]) -> Int {
+  @clash_counts.keep_least(@wirings[slot].first_counts, edit sets)
 }
 
 // Returns the first of the options that cost least.
-pub fn Board.cheapest(self, slot: Size) -> Size { first_least(@clash_counts[slot]) }
+pub simd fn Board.cheapest(edit self, slot: Size) -> Size {
+  if @clash_count(slot, 0) == 0 { return 0 }
+  options = @slots[slot].options
+  edit least = @scratch.least[..options.members.size]
+  least.copy_from(options.members)
+  _ = @clash_counts.keep_least(@wirings[slot].first_counts, edit least)
+  var firsts = [u32.max_value(); group_size]
+  options.each_group(least, (group, lanes) => {
+    for k in 0..group_size {
+      firsts[k] =
+        min(firsts[k], if (lanes >> k) & 1 == 1 { group.options[k] } else { u32.max_value() })
+    }
+  })
+
+  var first = u32.max_value()
+  for option in firsts { first = min(first, option) }
+  first
+}
 
 pub fn Board.cheapest_first(edit self, slot: Size) -> List<Size> {
-  var options = List<Size>.filled_by(@clash_counts[slot].size, option => option)
-  options.sort_by_int(option => @clash_counts[slot][option])
+  counts = List.filled_by(@slots[slot].options.count(), option => @clash_count(slot, option))
+  var options = List<Size>.filled_by(counts.size, option => option)
+  options.sort_by_int(option => counts[option])
   @add_work(options.size * 8)
   options
 }
 
 // Whether an option of one slot clashes with an option of another.
 pub inline fn Board.clash(self, first: Size, option: Size, second: Size, other: Size) -> Bool {
-  @table.has(@slots[first].candidates[option], @slots[second].candidates[other])
+  @table.has(@slots[first].options.candidate(option), @slots[second].options.candidate(other))
 }
 
 pub fn Board.add_work(edit self, steps: Int) { @work += steps }
 
-simd fn first_least(counts: [i32]) -> Size {
-  if counts[0] == 0 { return 0 }
-  var least = i32.max_value()
-  for count in counts { least = min(least, count) }
-  counts.find(least) else panic("the least count is one of them")
-}
-
 // Gives a slot an option, in place of any that it had.
 pub fn Board.place(edit self, slot: Size, option: Size) {
-  @lift(slot)
+  @forget_pick(slot)
   @picks[slot] = option
   @cost += @cost_of(slot, option)
-  @tell_neighbors(slot, option, 1)
+  @work += @wirings[slot].work
+  @tell_neighbors(slot, option)
 }
 
 pub fn Board.lift(edit self, slot: Size) {
-  option = @picks[slot].take() else return
-  @cost -= @cost_of(slot, option)
-  @tell_neighbors(slot, option, -1)
+  if @picks[slot] is none { return }
+  @forget_pick(slot)
+  @tell_neighbors(slot, none)
 }
 
-fn Board.tell_neighbors(edit self, slot: Size, option: Size, step: i32) {
-  row = @table.row(@slots[slot].candidates[option])
-  for neighbor in @slots[slot].neighbors {
-    clashes.tally(row, @slots[neighbor].candidates, step, edit @clash_counts[neighbor])
-    @work += 32 + @clash_counts[neighbor].size
+fn Board.forget_pick(edit self, slot: Size) {
+  option = @picks[slot].take() else return
+  @cost -= @cost_of(slot, option)
+  @work += @wirings[slot].work
+}
+
+// Steps the neighbors' counts by the difference between a slot's pick and what they were last told.
+simd fn Board.tell_neighbors(edit self, slot: Size, pick: Size?) {
+  wiring = @wirings[slot]
+  edit row = @scratch.row[..wiring.bands.size]
+  if pick is some(option) {
+    @table.read_row(
+      @slots[slot].options.candidate(option),
+      wiring.bands,
+      edit row,
+      edit @scratch.live,
+    )
+  } else {
+    row.fill(no_bits)
+  }
+
+  edit told = @told[wiring.first_told..][..row.size]
+  edit has_changed = @scratch.has_changed[..row.size]
+  for band in 0..row.size {
+    (told[band], row[band]) = (row[band], told[band])
+    has_changed[band] = u8(groups_in(only_one(row[band], told[band])) != 0)
+  }
+
+  // Picking these out first takes no branch that's hard to predict.
+  var count: Size = 0
+  for listener in wiring.listeners {
+    @scratch.listeners[count] = listener
+    count += has_changed[listener.band]
+  }
+
+  for listener in @scratch.listeners[..count] {
+    before = row[listener.band]
+    @clash_counts.step(listener.counts, only_one(before, told[listener.band]), before)
   }
 }
 

@@ -5,12 +5,16 @@ fn gray_table() -> Clashes {
   Clashes(["#606060", "#707070", "#808080", "#909090"].map(text => hex(text)), [typical()], 8)
 }
 
+fn three_options() -> List<Options> {
+  [Options([1, 0, 2], [0, 5, 6]), Options([1, 2, 3], [0, 4, 9]), Options([2, 3, 0], [0, 3, 8])]
+}
+
 // The middle slot is a neighbor of the other two.
-fn three_slots() -> List<Slot> {
+fn three_slots(choices: [Options]) -> List<Slot> {
   [
-    Slot { candidates: [1, 0, 2], changes: [0, 5, 6], fixed_clashes: [0, 0, 1], neighbors: [1] },
-    Slot { candidates: [1, 2, 3], changes: [0, 4, 9], fixed_clashes: [0, 0, 0], neighbors: [0, 2] },
-    Slot { candidates: [2, 3, 0], changes: [0, 3, 8], fixed_clashes: [2, 0, 0], neighbors: [1] },
+    Slot { options: choices[0], fixed: [3], neighbors: [1] },
+    Slot { options: choices[1], fixed: [], neighbors: [0, 2] },
+    Slot { options: choices[2], fixed: [1, 2], neighbors: [1] },
   ]
 }
 
@@ -18,11 +22,12 @@ fn cost_from_scratch(slots: [Slot], picks: [Size?]) -> Int {
   var clashes = 0, change = 0
   for index, slot in slots {
     option = picks[index] else continue
-    change += slot.changes[option]
-    clashes += slot.fixed_clashes[option]
+    own = Int(slot.options.candidate(option))
+    change += slot.options.changes[option]
+    clashes += slot.fixed.count(other => (own - other).abs() <= 1)
     for neighbor in slot.neighbors {
-      other = slots[neighbor].candidates[picks[neighbor] else continue]
-      if index < neighbor and (Int(other) - slot.candidates[option]).abs() <= 1 { clashes += 1 }
+      other = slots[neighbor].options.candidate(picks[neighbor] else continue)
+      if index < neighbor and (own - other).abs() <= 1 { clashes += 1 }
     }
   }
 
@@ -32,7 +37,8 @@ fn cost_from_scratch(slots: [Slot], picks: [Size?]) -> Int {
 type OneOfThree = Size where it < 3
 
 test "the cost is right after any moves" (moves: List<(OneOfThree, OneOfThree?)>) {
-  (table, slots) = (gray_table(), three_slots())
+  (table, choices) = (gray_table(), three_options())
+  slots = three_slots(choices)
   var board = Board(table, slots)
   for (slot, option) in moves {
     if option is some(picked) { board.place(slot, picked) } else { board.lift(slot) }
@@ -41,7 +47,8 @@ test "the cost is right after any moves" (moves: List<(OneOfThree, OneOfThree?)>
 }
 
 test "no single move improves a settled board" {
-  (table, slots) = (gray_table(), three_slots())
+  (table, choices) = (gray_table(), three_options())
+  slots = three_slots(choices)
   var board = Board(table, slots)
   board.place_all([each(0..3), each(0..3), each(0..3)])
   before = board.cost

@@ -5,19 +5,14 @@
 // do. Only the other tiles take a bit for each answer.
 import masks
 import parallel
-import cpu/simd
+import ./bits { Bits, band_groups, band_of, band_size, group_of, group_size, lane_of, no_bits }
 import ./color { Rgb }
 import ./design { Threshold }
-import ./tiles { Band, Comparison, Tile, band_groups, band_size, group_size }
+import ./tiles { Band, Comparison, Tile }
 import ./vision { Condition }
 
 // A candidate's position in the list that the table was built from.
 pub type Candidate = u32
-
-// A bit for each candidate of a band, in a word for each group.
-pub type Bits = [u16; band_groups]
-
-pub const no_bits: Bits = [0; band_groups]
 
 // There's a panel for each two bands, in each order.
 pub type Clashes { pub readonly band_count: Size, panels: List<Panel> }
@@ -129,56 +124,55 @@ pub fn Clashes.has(self, first: Candidate, second: Candidate) -> Bool {
 // Returns a bit for each candidate of a band that clashes with this one.
 pub inline fn Clashes.against(self, candidate: Candidate, band: Size) -> Bits {
   panel = @panels[band_of(candidate) * @band_count + band]
-  if panel.strips.is_empty() { return no_bits }
-  strip = panel.strips[group_of(candidate)]
-  row = panel.words[strip.row_start(candidate)..][..band_groups]
-  var stored = no_bits, positions = no_bits, bits = no_bits
+  if panel.strips.is_empty() { no_bits } else { panel.row_of(candidate) }
+}
+
+// Does the same for several bands. `live` is scratch space, with room for each of them. The table
+// is seldom in a cache, so this asks for all the memory that it needs before it waits for any.
+pub inline fn Clashes.read_row(
+  self,
+  candidate: Candidate,
+  bands: [u32],
+  edit row: [Bits],
+  edit live: [u32],
+) {
+  require row.size == bands.size
+
+  panels = @panels[band_of(candidate) * @band_count..][..@band_count]
+  var count: Size = 0
+  for i, band in bands {
+    panels[band].strips.prefetch(group_of(candidate))
+    row[i] = no_bits
+    live[count] = u32(i)
+    count += Int(not panels[band].strips.is_empty())
+  }
+
+  for i in live[..count] {
+    panel = panels[bands[i]]
+    panel.words.prefetch(panel.strips[group_of(candidate)].row_start(candidate))
+  }
+
+  for i in live[..count] { row[i] = panels[bands[i]].row_of(candidate) }
+}
+
+inline fn Panel.row_of(self, candidate: Candidate) -> Bits {
+  strip = @strips[group_of(candidate)]
+  row = @words[strip.row_start(candidate)..][..band_groups]
+  var stored = no_bits, positions = no_bits, found = no_bits
   for k in 0..band_groups { stored[k] = row[k] }
   for k in 0..band_groups {
     positions[k] = u16.wrap((strip.mixed & ((u32(1) << k) - 1)).count_ones())
   }
 
-  for k in 0..band_groups { bits[k] = stored[Int(positions[k] & 31)] }
+  for k in 0..band_groups { found[k] = stored[Int(positions[k] & 31)] }
   for k in 0..band_groups {
     uniform: u16 = if (strip.full >> k) & 1 == 1 { 0xffff } else { 0 }
-    bits[k] = if (strip.mixed >> k) & 1 == 1 { bits[k] } else { uniform }
+    found[k] = if (strip.mixed >> k) & 1 == 1 { found[k] } else { uniform }
   }
 
-  bits
+  found
 }
 
 inline fn Strip.row_start(self, candidate: Candidate) -> Size {
   Int(@start) + lane_of(candidate) * @mixed.count_ones()
-}
-
-pub inline fn band_of(candidate: Candidate) -> Size { Int(candidate / band_size) }
-
-pub inline fn group_of(candidate: Candidate) -> masks.Lane32 {
-  Int(candidate / group_size % band_groups)
-}
-
-pub inline fn lane_of(candidate: Candidate) -> masks.Lane16 { Int(candidate % group_size) }
-
-// Returns a bit for each candidate that clashes with this one.
-pub simd fn Clashes.row(self, candidate: Candidate) -> List<u32> {
-  var row = List.filled(@band_count * band_groups / 2, u32(0))
-  for band in 0..@band_count {
-    bits = @against(candidate, band)
-    edit words = row[band * 16..][..16]
-    for k in 0..16 { words[k] = u32(bits[2 * k]) | (u32(bits[2 * k + 1]) << 16) }
-  }
-
-  row
-}
-
-// Adds `step` to the count of each of `others` that's in the row.
-pub simd fn tally(row: [u32], others: [Candidate], step: i32, edit counts: [i32]) {
-  require others.size == counts.size
-
-  simd.enable_gathers()
-
-  // A count is at most a color's number of neighbors, so it never wraps.
-  for k in 0..others.size {
-    counts[k] +%= i32.wrap((row[Int(others[k] / 32)] >> (others[k] % 32)) & 1) *% step
-  }
 }

@@ -45,16 +45,6 @@ test "no lane overflows at the corners of sRGB" {
   expect_plain_answers(corners.map(digits => hex("#{digits}")), [typical()], threshold)
 }
 
-test "a tally steps the count of just those that clash" {
-  var rng = random.new(2)
-  table = Clashes(List.filled_by(70, _ => random_color(edit rng)), [red_green()], 20)
-  others = List.filled_by(each(0, 7, 16, 45), _ => u32(rng.below(70)))
-  step = i32(each(1, -1))
-  var counts = List.filled(others.size, i32(5))
-  tally(table.row(69), others, step, edit counts)
-  expect counts == others.map(other => if table.has(69, other) { 5 + step } else { 5 })
-}
-
 // The candidates are arranged as they are in use, so that boxes settle many of the tiles.
 test "a table of several bands has the plain answers" {
   set_time_limit(120s)
@@ -68,12 +58,15 @@ test "a table of several bands has the plain answers" {
   threshold = Threshold.units(each(300, 3_000))
   table = Clashes(candidates, conditions, threshold)
   for i in 0..candidates.size by 5 {
-    for band in 0..table.band_count {
-      bits = table.against(u32(i), band)
-      for j in band * band_size..min((band + 1) * band_size, candidates.size) {
+    bands = List.filled_by(table.band_count, band => u32(band)).reversed()
+    var row = bands.map(_ => no_bits), scratch = copy bands
+    table.read_row(u32(i), bands, edit row, edit scratch)
+    for at, band in bands {
+      expect row[at] == table.against(u32(i), band)
+      for j in Int(band) * band_size..min((Int(band) + 1) * band_size, candidates.size) {
         is_near = [0, 1, 2].any(k => distance(looks[i][k], looks[j][k]) < threshold)
         expect table.has(u32(i), u32(j)) == is_near
-        expect Int((bits[group_of(u32(j))] >> lane_of(u32(j))) & 1) == Int(is_near)
+        expect bits.bit_at(row[at], u32(j)) == Int(is_near)
       }
     }
   }

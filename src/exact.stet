@@ -99,19 +99,19 @@ fn Search.disputes(edit self, wishes: [Size]) -> List<Dispute> {
 fn Search.price(edit self, first: Size, second: Size, wishes: [Size]) -> Int {
   first_least = @board.cost_of(first, wishes[first])
   second_least = @board.cost_of(second, wishes[second])
-  first_changes = @board.slots[first].changes
-  second_changes = @board.slots[second].changes
+  first_changes = @board.slots[first].options.changes
+  second_changes = @board.slots[second].options.changes
 
   // No option has fewer clashes than the wish, so each costs at least its extra change. Options are
   // in order of change, so both loops can stop early.
   var price = @board.penalty
   for option, change in first_changes {
-    if change - first_changes[wishes[first]] >= price { break }
+    if Int(change) - first_changes[wishes[first]] >= price { break }
     if @is_out_of_work() { return 0 }
     paid = @board.cost_of(first, option) - first_least
     var steps = 1
     for other, other_change in second_changes {
-      if paid + max(other_change - second_changes[wishes[second]], 0) >= price { break }
+      if paid + max(Int(other_change) - second_changes[wishes[second]], 0) >= price { break }
       steps += 1
       if not @board.clash(first, option, second, other) {
         price = min(price, paid + @board.cost_of(second, other) - second_least)

@@ -5,9 +5,10 @@ import ./clashes { Candidate, Clashes }
 import ./color { Rgb }
 import ./design { Design }
 import ./layout { Point }
-import ./tiles { band_size, group_size }
+import ./bits { band_size, group_size }
 import ./paints { Paint, Replacement, is_near, nearby }
-import ./search { Choice, Options }
+import ./options { Options }
+import ./search { Choice }
 import ./verdict { Unresolved }
 
 pub data Plan {
@@ -102,10 +103,13 @@ fn pick_options(
   var candidate_of = List<Candidate>.filled(range.size + design.roles.size, 0)
   for position, point in points { candidate_of[point.id] = u32(position) }
 
-  options = List.filled_by(design.roles.size, i => Options {
-    candidates: [candidate_of[range.size + i]] + allowed[i].map(near => candidate_of[near.paint]),
-    changes: [0] + allowed[i].map(near => near.change.units),
-  })
+  choices = parallel.filled_by(
+    design.roles.size,
+    i => Options(
+      [candidate_of[range.size + i]] + allowed[i].map(near => candidate_of[near.paint]),
+      [u16(0)] + allowed[i].map(near => u16(near.change.units)),
+    ),
+  )
 
   colors = points.map(point => {
     if point.id < range.size {
@@ -116,5 +120,5 @@ fn pick_options(
   })
 
   table = Clashes(colors, design.conditions, design.threshold)
-  search.choose(table, options, design.pairs, work_limit)
+  search.choose(table, choices, design.pairs, work_limit)
 }

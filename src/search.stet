@@ -3,13 +3,10 @@
 import parallel
 import ./anneal
 import ./board { Board, Slot, Solution }
-import ./clashes { Candidate, Clashes }
+import ./clashes { Clashes }
 import ./design { Pair }
 import ./exact { Outcome }
-
-// What a role may become, in order of change. The first option is its own color.
-pub data Options { candidates: List<Candidate>, changes: List<Int> }
-  where candidates.size > 0, changes.size == candidates.size
+import ./options { Options }
 
 // Roles that may change, and that are linked by pairs. No choice in one cluster affects another.
 data Cluster { roles: List<Size>, slots: List<Slot> }
@@ -19,10 +16,10 @@ pub data Choice { picks: List<Size>, is_best: Bool }
 
 // The clusters share `work_limit` by their sizes.
 pub fn choose(table: Clashes, options: [Options], pairs: [Pair], work_limit: Size) -> Choice {
-  clusters = clusters_of(table, options, pairs)
+  clusters = clusters_of(options, pairs)
   slot_count = clusters.sum(cluster => cluster.slots.size)
   outcomes = parallel.map(clusters, cluster => {
-    solve(table, cluster.slots, work_limit / slot_count * cluster.slots.size)
+    solve(Board(table, cluster.slots), work_limit / slot_count * cluster.slots.size)
   })
 
   var picks = List<Size>.filled(options.size, 0)
@@ -33,41 +30,38 @@ pub fn choose(table: Clashes, options: [Options], pairs: [Pair], work_limit: Siz
   Choice { picks, is_best: outcomes.all(outcome => outcome.is_best) }
 }
 
-fn solve(table: Clashes, slots: [Slot], work_limit: Int) -> Outcome {
-  start = settled(table, slots, slots.map(_ => 0))
-  var outcome = exact.search(Board(table, slots), start, work_limit / 20)
+fn solve(empty: Board, work_limit: Int) -> Outcome {
+  start = settled(empty, empty.slots.map(_ => 0))
+  var outcome = exact.search(empty, start, work_limit / 20)
   if not outcome.is_best {
     // The better the solution that it starts from, the more the exact search can rule out.
-    annealed = best_annealed(table, slots, outcome.solution, work_limit / 4)
-    outcome = exact.search(Board(table, slots), annealed, work_limit / 2)
+    annealed = best_annealed(empty, outcome.solution, work_limit / 4)
+    outcome = exact.search(empty, annealed, work_limit / 2)
   }
 
   // A search that was cut short may have left a change that's no longer needed.
-  Outcome { ..outcome, solution: settled(table, slots, outcome.solution.picks) }
+  Outcome { ..outcome, solution: settled(empty, outcome.solution.picks) }
 }
 
 // Light clashes let the colors move past each other, and heavy ones find the tightest fits. Neither
 // wins on all designs.
 const clash_weights = [3, 3, 3, 3, 10, 10, 10, 10]
 
-fn best_annealed(table: Clashes, slots: [Slot], start: Solution, work_per_run: Int) -> Solution {
+fn best_annealed(empty: Board, start: Solution, work_per_run: Int) -> Solution {
   runs = parallel.filled_by(clash_weights.size, run => {
-    anneal.search(Board(table, slots), start, u64(run), clash_weights[run], work_per_run)
+    anneal.search(empty, start, u64(run), clash_weights[run], work_per_run)
   })
 
   runs.min_by(solution => solution.cost) else panic("there are runs")
 }
 
-fn settled(table: Clashes, slots: [Slot], picks: [Size]) -> Solution {
-  var board = Board(table, slots)
+fn settled(take board: Board, picks: [Size]) -> Solution {
   board.place_all(picks)
   board.settle()
   board.solution()
 }
 
-fn Options.is_fixed(self) -> Bool { @candidates.size == 1 }
-
-fn clusters_of(table: Clashes, options: [Options], pairs: [Pair]) -> List<Cluster> {
+fn clusters_of(options: [Options], pairs: [Pair]) -> List<Cluster> {
   var neighbors = List.filled(options.size, List<Size>())
   for pair in pairs {
     neighbors[pair.first].push(pair.second)
@@ -76,16 +70,15 @@ fn clusters_of(table: Clashes, options: [Options], pairs: [Pair]) -> List<Cluste
 
   var clusters = List<Cluster>(), slot_of = List<Size?>.filled(options.size, none)
   for first in 0..options.size {
-    if options[first].is_fixed() or slot_of[first] is not none { continue }
+    if options[first].count() == 1 or slot_of[first] is not none { continue }
     var cluster = Cluster { roles: [first], slots: [] }
     slot_of[first] = 0
     while cluster.slots.size < cluster.roles.size {
       role = cluster.roles[cluster.slots.size]
-      var slot = slot_without_neighbors(options[role])
+      var slot = Slot { options: options[role], fixed: [], neighbors: [] }
       for other in neighbors[role] {
-        if options[other].is_fixed() {
-          row = table.row(options[other].candidates[0])
-          clashes.tally(row, slot.candidates, 1, edit slot.fixed_clashes)
+        if options[other].count() == 1 {
+          slot.fixed.push(options[other].candidate(0))
         } else if slot_of[other] is some(position) {
           slot.neighbors.push(position)
         } else {
@@ -102,13 +95,4 @@ fn clusters_of(table: Clashes, options: [Options], pairs: [Pair]) -> List<Cluste
   }
 
   clusters
-}
-
-fn slot_without_neighbors(options: Options) -> Slot {
-  Slot {
-    candidates: options.candidates,
-    changes: options.changes,
-    fixed_clashes: options.changes.map(_ => 0),
-    neighbors: [],
-  }
 }

@@ -1,3 +1,4 @@
+import ./clashes { Candidate }
 import ./samples { hex, typical }
 
 // Each gray clashes with itself and the ones next to it.
@@ -6,7 +7,7 @@ fn gray_table() -> Clashes {
 }
 
 fn among(candidates: [Candidate]) -> Options {
-  Options { candidates, changes: List.filled_by(candidates.size, position => position) }
+  Options(candidates, List.filled_by(candidates.size, position => u16(position)))
 }
 
 fn chain(length: Size) -> List<Pair> {
@@ -22,9 +23,9 @@ test "a color stays as it is if no option helps" {
 }
 
 test "a color that can't change separates two clusters" {
-  options = [among([0, 1]), among([0, 2]), among([1]), among([1, 3]), among([3, 0])]
-  clusters = clusters_of(gray_table(), options, chain(5))
+  choices = [among([0, 1]), among([0, 2]), among([1]), among([1, 3]), among([3, 0])]
+  clusters = clusters_of(choices, chain(5))
   expect clusters.map(cluster => cluster.roles) == [[0, 1], [3, 4]]
   expect clusters[1].slots.map(slot => slot.neighbors) == [[1], [0]]
-  expect clusters[1].slots.map(slot => slot.fixed_clashes) == [[1, 0], [0, 0]]
+  expect clusters[1].slots.map(slot => slot.fixed) == [[1], []]
 }

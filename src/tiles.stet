@@ -1,12 +1,9 @@
-// The SIMD comparisons. A *group* is 16 candidates, one in each lane, and a *band* is 32 groups.
-// Comparing one group with another gives a *tile* of 16 by 16 answers.
+// The SIMD comparisons. Comparing one group of candidates with another gives a *tile* of 16 by 16
+// answers.
 import masks
+import ./bits { band_groups, band_size, group_size }
 import ./color { Look, Rgb }
 import ./vision { Condition }
-
-pub const group_size = 16
-pub const band_groups = 32
-pub const band_size = group_size * band_groups
 
 // A word for each candidate of one group, with a bit for each candidate of the other.
 pub type Tile = [u16; group_size]

@@ -1,0 +1,53 @@
+// Sets of candidates. A *group* is 16 candidates, one for each lane of a vector, and a *band* is 32
+// groups, so a set within one band is a single vector.
+import masks
+
+pub const group_size = 16
+pub const band_groups = 32
+pub const band_size = group_size * band_groups
+
+// A bit for each candidate of a band, in a word for each group.
+pub type Bits = [u16; band_groups]
+
+pub const no_bits: Bits = [0; band_groups]
+
+// These take apart a position in a run of bands.
+pub inline fn band_of(position: u32) -> Size { Int(position / band_size) }
+pub inline fn group_of(position: u32) -> masks.Lane32 { Int(position / group_size % band_groups) }
+pub inline fn lane_of(position: u32) -> masks.Lane16 { Int(position % group_size) }
+
+// Returns 1 if a position's bit is set in its own band's bits.
+pub inline fn bit_at(set: Bits, position: u32) -> Int {
+  Int((set[group_of(position)] >> lane_of(position)) & 1)
+}
+
+pub inline fn flip(edit set: Bits, position: u32) {
+  set[group_of(position)] ^= u16(1) << lane_of(position)
+}
+
+// Returns a bit for each group that has a member.
+pub inline fn groups_in(set: Bits) -> u32 { masks.bitmask_x32(k => set[k] != 0) }
+
+pub inline fn both(first: Bits, second: Bits) -> Bits {
+  var result = first
+  for k in 0..band_groups { result[k] = first[k] & second[k] }
+  result
+}
+
+pub inline fn either(first: Bits, second: Bits) -> Bits {
+  var result = first
+  for k in 0..band_groups { result[k] = first[k] | second[k] }
+  result
+}
+
+pub inline fn only_one(first: Bits, second: Bits) -> Bits {
+  var result = first
+  for k in 0..band_groups { result[k] = first[k] ^ second[k] }
+  result
+}
+
+pub inline fn without(first: Bits, second: Bits) -> Bits {
+  var result = first
+  for k in 0..band_groups { result[k] = first[k] & ~second[k] }
+  result
+}

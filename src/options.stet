@@ -1,0 +1,86 @@
+// What a role may become. Options are numbered in order of their change, and option 0 is the role's
+// own color. They're also kept as sets, so that the search can deal with many at once.
+import ./bits { Bits, band_of, band_size, flip, group_of, group_size, groups_in, lane_of, no_bits }
+import ./clashes { Candidate }
+
+pub type Options {
+  pub readonly changes: List<u16>,  // In hundredths of a Distance.
+
+  // The table's bands that hold an option, in order, and the options in each.
+  pub readonly bands: List<u32>,
+  pub readonly members: List<Bits>,
+
+  // Where each option is in that run of bands.
+  pub readonly positions: List<u32>,
+
+  // An item for each group that holds an option, and where each band's items are.
+  groups: List<Group>,
+  band_indexes: List<BandIndex>,
+} where changes.size > 0, positions.size == changes.size, members.size == bands.size
+
+// The option in each lane, and its change. Both are 0 in a lane that has none.
+pub data Group { options: [u32; group_size], changes: [u16; group_size] }
+
+data BandIndex { groups: u32, first: u32 }
+
+// No candidate may be given twice.
+pub simd fn Options.new(take candidates: List<Candidate>, take changes: List<u16>) -> Options {
+  require candidates.size > 0, changes.size == candidates.size
+
+  var last = u32(0)
+  for candidate in candidates { last = max(last, candidate) }
+  var own_band = List.filled(band_of(last) + 1, u32(0)), bands = List<u32>()
+  for candidate in candidates { own_band[band_of(candidate)] = 1 }
+  for band, edit own in own_band {
+    if own == 0 { continue }
+    own = u32(bands.size)
+    bands.push(u32(band))
+  }
+
+  var positions = candidates, members = List.filled(bands.size, no_bits)
+  for edit position in positions {
+    position = own_band[band_of(position)] * band_size + position % band_size
+    flip(edit members[band_of(position)], position)
+  }
+
+  var group_count = 0, band_indexes = List<BandIndex>()
+  for set in members {
+    band_indexes.push(BandIndex { groups: groups_in(set), first: u32(group_count) })
+    group_count += groups_in(set).count_ones()
+  }
+
+  var groups =
+    List.filled(group_count, Group { options: [0; group_size], changes: [0; group_size] })
+  for option, position in positions {
+    edit group = groups[band_indexes[band_of(position)].of(group_of(position))]
+    group.options[lane_of(position)] = u32(option)
+    group.changes[lane_of(position)] = changes[option]
+  }
+
+  Options { changes, bands, members, positions, groups, band_indexes }
+}
+
+inline fn BandIndex.of(self, group: Size) -> Size {
+  Int(@first) + (@groups & ((u32(1) << group) - 1)).count_ones()
+}
+
+pub inline fn Options.count(self) -> Size { @changes.size }
+pub fn Options.largest_change(self) -> Int { Int(@changes[@changes.size - 1]) }
+
+pub inline fn Options.candidate(self, option: Size) -> Candidate {
+  position = @positions[option]
+  @bands[band_of(position)] * band_size + position % band_size
+}
+
+// Takes some of the members of each band, and visits each group that has any, with their lanes.
+pub inline fn Options.each_group(self, sets: [Bits], visit: fn(Group, u16)) {
+  for band, set in sets {
+    index = @band_indexes[band]
+    var left = groups_in(set)
+    while left != 0 {
+      group = left.trailing_zeros() % 32
+      left &= left - 1
+      visit(@groups[index.of(group)], set[group])
+    }
+  }
+}
