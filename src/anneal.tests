@@ -1,7 +1,6 @@
-import ./board { Slot }
 import ./clashes { Clashes }
 import ./color { Rgb }
-import ./samples { typical }
+import ./samples { all_neighbors, random_options, random_table, typical }
 
 // Six neighbors all want the darkest of six grays, and each gray clashes only with itself. Slot n
 // can reach only the first 6 - n grays, so there's just one way to have no clash.
@@ -12,16 +11,6 @@ fn staircase() -> (Clashes, List<Options>) {
   })
 
   (Clashes(grays, [typical()], 5), choices)
-}
-
-fn all_neighbors(choices: [Options]) -> List<Slot> {
-  var slots = List<Slot>()
-  for n in 0..choices.size {
-    neighbors = List<Size>.filled_by(choices.size, other => other).filter(other => other != n)
-    slots.push(Slot { options: choices[n], fixed: [], neighbors })
-  }
-
-  slots
 }
 
 test "annealing finds a solution that single moves don't" {
@@ -41,4 +30,24 @@ test "annealing never returns something worse than it was given" {
   slots = all_neighbors(choices)
   best = Solution { picks: [5, 4, 3, 2, 1, 0], cost: 150 }
   expect search(Board(table, slots), best, u64(each(0..20)), 3, each(0, 2_000)) == best
+}
+
+test "a turn picks the first option with the lowest energy" {
+  var rng = random.new(each(0..10)), scratch = [no_bits; 2]
+  table = random_table(edit rng)
+  for _ in 0..30 {
+    choices = random_options(edit rng)
+    slots = all_neighbors(choices)
+    var board = Board(table, slots)
+    for slot in 1..4 { board.place(slot, rng.below(choices[slot].count())) }
+
+    // These are round numbers, so that energies often tie.
+    noise = List.filled_by(200 + block_size, _ => F32(rng.between(-8, 2)))
+    turn = Turn { clash_size: 16.0, heat: F32(rng.below(9)) / 16.0, noise, least_noise: -8.0 }
+    energies = List.filled_by(choices[0].count(), k => {
+      F32(board.clash_count(0, k)) + F32(choices[0].changes[k]) / 16.0 + turn.heat * noise[k]
+    })
+
+    expect lowest_energy(board, 0, turn, edit scratch) == energies.find_min_by(energy => energy)
+  }
 }

@@ -1,7 +1,7 @@
 // The state of a search: which option each color has been given so far, and what each of its other
 // options would cost.
 import parallel
-import ./bits { Bits, group_size, groups_in, no_bits, only_one }
+import ./bits { Bits, groups_in, no_bits, only_one }
 import ./clashes { Candidate, Clashes }
 import ./counts { Counts }
 import ./options { Options }
@@ -149,17 +149,7 @@ pub simd fn Board.cheapest(edit self, slot: Size) -> Size {
   edit least = @scratch.least[..options.members.size]
   least.copy_from(options.members)
   _ = @clash_counts.keep_least(@wirings[slot].first_counts, edit least)
-  var firsts = [u32.max_value(); group_size]
-  options.each_group(least, (group, lanes) => {
-    for k in 0..group_size {
-      firsts[k] =
-        min(firsts[k], if (lanes >> k) & 1 == 1 { group.options[k] } else { u32.max_value() })
-    }
-  })
-
-  var first = u32.max_value()
-  for option in firsts { first = min(first, option) }
-  first
+  options.first_from(0, least)
 }
 
 pub fn Board.cheapest_first(edit self, slot: Size) -> List<Size> {
@@ -168,11 +158,6 @@ pub fn Board.cheapest_first(edit self, slot: Size) -> List<Size> {
   options.sort_by_int(option => counts[option])
   @add_work(options.size * 8)
   options
-}
-
-// Whether an option of one slot clashes with an option of another.
-pub inline fn Board.clash(self, first: Size, option: Size, second: Size, other: Size) -> Bool {
-  @table.has(@slots[first].options.candidate(option), @slots[second].options.candidate(other))
 }
 
 pub fn Board.add_work(edit self, steps: Int) { @work += steps }

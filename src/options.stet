@@ -84,3 +84,19 @@ pub inline fn Options.each_group(self, sets: [Bits], visit: fn(Group, u16)) {
     }
   }
 }
+
+// Returns the first option in some sets that aren't all empty. It counts from `start`, and goes
+// round to 0 after the last.
+pub inline fn Options.first_from(self, start: Size, sets: [Bits]) -> Size {
+  var offsets = [u32.max_value(); group_size]
+  @each_group(sets, (group, lanes) => {
+    for k in 0..group_size {
+      offset = if (lanes >> k) & 1 == 1 { group.options[k] -% u32(start) } else { u32.max_value() }
+      offsets[k] = min(offsets[k], offset)
+    }
+  })
+
+  var least = u32.max_value()
+  for offset in offsets { least = min(least, offset) }
+  least +% u32(start)
+}

@@ -1,7 +1,10 @@
 // Colors, conditions and designs that the tests of several modules share.
 import random
+import ./board { Slot }
+import ./clashes { Clashes }
 import ./color { Distance, Rgb }
 import ./design { Design, Pair, Role, Threshold }
+import ./options { Options }
 import ./vision { Condition, identity }
 
 pub fn hex(text: Str) -> Rgb { Rgb.read(text) else panic("the test's color is valid") }
@@ -41,4 +44,29 @@ pub fn all_apart(colors: [Str], threshold: Threshold = 10, max_change: Distance 
   }
 
   Design { threshold, max_change, roles, pairs, conditions: [typical(), red_green(), dim()] }
+}
+
+// The options of four slots, among 700 candidates that take two bands. Many of their changes tie.
+pub fn random_options(edit rng: random.Rng) -> List<Options> {
+  List.filled_by(4, _ => {
+    candidates = rng.sample(List.filled_by(700, i => u32(i)), rng.between(1, rng.between(1, 200)))
+    changes = List.filled_by(candidates.size, i => u16(if i == 0 { 0 } else { rng.below(60) }))
+    Options(candidates, changes.sorted())
+  })
+}
+
+pub fn random_table(edit rng: random.Rng) -> Clashes {
+  threshold = Threshold.units(rng.between(1_500, 6_000))
+  Clashes(List.filled_by(700, _ => random_color(edit rng)), [red_green()], threshold)
+}
+
+// Each slot must be told apart from all the others.
+pub fn all_neighbors(choices: [Options]) -> List<Slot> {
+  var slots = List<Slot>()
+  for n in 0..choices.size {
+    neighbors = List<Size>.filled_by(choices.size, other => other).filter(other => other != n)
+    slots.push(Slot { options: choices[n], fixed: [], neighbors })
+  }
+
+  slots
 }
