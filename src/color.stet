@@ -38,21 +38,27 @@ pub data Look { lightness: Lightness, a: Tint, b: Tint }
 pub type Lightness = i16 where 0 <= it <= 10_000
 pub type Tint = i16 where -4_000 <= it <= 4_000
 
-// Each amount has to be from 0 to 1. The coefficients are Björn Ottosson's definition of Oklab.
+// Each amount has to be from 0 to 1.
 pub fn Look.of(light: Light) -> Look {
+  [lightness, a, b] = oklab(light)
+  Look { lightness: coordinate(lightness), a: coordinate(a), b: coordinate(b) }
+}
+
+// The coefficients are Björn Ottosson's definition of Oklab.
+pub inline fn oklab(light: Light) -> [F64; 3] {
   [red, green, blue] = light
   long = (0.4122214708 * red + 0.5363325363 * green + 0.0514459929 * blue).cbrt()
   medium = (0.2119034982 * red + 0.6806995451 * green + 0.1073969566 * blue).cbrt()
   short = (0.0883024619 * red + 0.2817188376 * green + 0.6299787005 * blue).cbrt()
-  Look {
-    lightness: coordinate(0.2104542553 * long + 0.7936177850 * medium - 0.0040720468 * short),
-    a: coordinate(1.9779984951 * long - 2.4285922050 * medium + 0.4505937099 * short),
-    b: coordinate(0.0259040371 * long + 0.7827717662 * medium - 0.8086757660 * short),
-  }
+  [
+    0.2104542553 * long + 0.7936177850 * medium - 0.0040720468 * short,
+    1.9779984951 * long - 2.4285922050 * medium + 0.4505937099 * short,
+    0.0259040371 * long + 0.7827717662 * medium - 0.8086757660 * short,
+  ]
 }
 
-fn coordinate(oklab: F64) -> i16 {
-  i16((oklab * 10_000.0).round().to_int() else panic("light from 0 to 1 has a place in Oklab"))
+fn coordinate(amount: F64) -> i16 {
+  i16((amount * 10_000.0).round().to_int() else panic("light from 0 to 1 has a place in Oklab"))
 }
 
 // How the color looks to typical vision in neutral light.

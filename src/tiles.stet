@@ -1,21 +1,13 @@
 // The SIMD comparisons. Comparing one group of candidates with another gives a *tile* of 16 by 16
 // answers.
 import masks
-import ./bits { band_groups, band_size, group_size }
-import ./color { Look, Rgb }
+import ./bits { band_groups, group_size }
+import ./color { Rgb }
+import ./looks { Lane, Lights, Looks, Pairs, gaps, no_looks, squares, unpacked }
 import ./vision { Condition }
 
 // A word for each candidate of one group, with a bit for each candidate of the other.
 pub type Tile = [u16; group_size]
-
-// 16 looks. Coordinates are stored two to a 32-bit lane, because one instruction squares two
-// neighboring 16-bit numbers and adds them. Their ranges keep all of this arithmetic from wrapping.
-type Looks { lightness_and_a: [u32; group_size], b: [u32; group_size] }
-
-const no_looks = Looks { lightness_and_a: [0; group_size], b: [0; group_size] }
-
-// The lowest and highest corners of a box around some looks.
-data Bounds { low: Look, high: Look }
 
 // How a band looks under one condition.
 pub type View {
@@ -24,61 +16,26 @@ pub type View {
   // The corners of the box around each group, with a group in each lane.
   lows: [Looks; 2],
   highs: [Looks; 2],
-  whole: Bounds,
+
+  // The corners of the box around them all.
+  low: Lane,
+  high: Lane,
 }
 
-// The last group's spare lanes repeat its last color, which leaves its box as it is.
-pub simd fn View.new(band: [Rgb], condition: Condition) -> View {
-  require 0 < band.size <= band_size
+simd fn View.new(band: [Lights], condition: Condition) -> View {
+  require 0 < band.size <= band_groups
 
-  first = condition.look(band[0])
-  var view = View {
-    groups: [no_looks; band_groups],
-    lows: [no_looks; 2],
-    highs: [no_looks; 2],
-    whole: Bounds { low: first, high: first },
+  var groups = [no_looks; band_groups], lows = [no_looks; 2], highs = [no_looks; 2]
+  for group, lights in band {
+    groups[group] = lights.under(condition)
+    (low, high) = looks.corners(groups[group..group + 1])
+    lows[group / group_size].put(group % group_size, low)
+    highs[group / group_size].put(group % group_size, high)
   }
 
-  for group in 0..band.size.ceil_div(group_size) {
-    var bounds = Bounds { low: first, high: first }
-    for lane in 0..group_size {
-      look = condition.look(band[min(group * group_size + lane, band.size - 1)])
-      view.groups[group].put(lane, look)
-      bounds = if lane == 0 { Bounds { low: look, high: look } } else { bounds.around(look) }
-    }
-
-    view.lows[group / group_size].put(group % group_size, bounds.low)
-    view.highs[group / group_size].put(group % group_size, bounds.high)
-    view.whole = view.whole.around(bounds.low).around(bounds.high)
-  }
-
-  view
+  (low, high) = looks.corners(groups[..band.size])
+  View { groups, lows, highs, low, high }
 }
-
-inline fn Bounds.around(self, look: Look) -> Bounds {
-  Bounds {
-    low: Look {
-      lightness: min(@low.lightness, look.lightness),
-      a: min(@low.a, look.a),
-      b: min(@low.b, look.b),
-    },
-    high: Look {
-      lightness: max(@high.lightness, look.lightness),
-      a: max(@high.a, look.a),
-      b: max(@high.b, look.b),
-    },
-  }
-}
-
-inline fn Looks.put(edit self, lane: Size, look: Look) {
-  (@lightness_and_a[lane], @b[lane]) = packed(look)
-}
-
-inline fn packed(look: Look) -> (u32, u32) {
-  (u32(u16.wrap(look.lightness)) | (u32(u16.wrap(look.a)) << 16), u32(u16.wrap(look.b)))
-}
-
-inline fn Looks.lane(self, lane: Size) -> (u32, u32) { (@lightness_and_a[lane], @b[lane]) }
 
 // The answers for two bands. The masks have a word for each group of the first band, and a bit for
 // each group of the second. In a tile that's in neither mask, no two candidates clash.
@@ -102,9 +59,10 @@ pub fn Comparison.new() -> Comparison { Comparison {} }
 pub data Band { views: List<View>, groups: u32 }
 
 pub fn Band.new(colors: [Rgb], conditions: [Condition]) -> Band {
+  lights = colors.chunks(group_size).map(group => Lights(group))
   Band {
-    views: conditions.map(condition => View(colors, condition)),
-    groups: u32((1 << colors.size.ceil_div(group_size)) - 1),
+    views: conditions.map(condition => View(lights, condition)),
+    groups: u32((1 << lights.size) - 1),
   }
 }
 
@@ -116,8 +74,7 @@ pub simd fn Comparison.compare(edit self, first: Band, second: Band, limit: i32)
   @doubts.clear()
   for condition, own in first.views {
     other = second.views[condition]
-    var groups =
-      against_box(own, packed(other.whole.low), packed(other.whole.high), limit).near & first.groups
+    var groups = against_box(own, other.low, other.high, limit).near & first.groups
     while groups != 0 {
       group = groups.trailing_zeros() % band_groups
       groups &= groups - 1
@@ -167,12 +124,16 @@ pub simd fn Comparison.compare(edit self, first: Band, second: Band, limit: i32)
 // A bit for each group that may have a look near one in a box, and for each that has no other kind.
 data Nearness { near: u32, inside: u32 }
 
-inline fn against_box(view: View, low: (u32, u32), high: (u32, u32), limit: i32) -> Nearness {
+inline fn against_box(view: View, low: Lane, high: Lane, limit: i32) -> Nearness {
   var near = u32(0), inside = u32(0)
   for half in 0..2 {
-    (first_least, first_most) =
-      spans(view.lows[half].lightness_and_a, view.highs[half].lightness_and_a, low.0, high.0)
-    (second_least, second_most) = spans(view.lows[half].b, view.highs[half].b, low.1, high.1)
+    (first_least, first_most) = spans(
+      view.lows[half].lightness_and_a,
+      view.highs[half].lightness_and_a,
+      low.lightness_and_a,
+      high.lightness_and_a,
+    )
+    (second_least, second_most) = spans(view.lows[half].b, view.highs[half].b, low.b, high.b)
     is_near = masks.bitmask_x16(k => squares(first_least, k) +% squares(second_least, k) < limit)
     is_inside = masks.bitmask_x16(k => squares(first_most, k) +% squares(second_most, k) < limit)
     near |= u32(is_near) << (16 * half)
@@ -181,9 +142,6 @@ inline fn against_box(view: View, low: (u32, u32), high: (u32, u32), limit: i32)
 
   Nearness { near, inside }
 }
-
-// Two coordinates of each lane.
-type Pairs = [i16; 2 * group_size]
 
 // The least and the most that a coordinate in each lane's box can differ from one in another box.
 inline fn spans(
@@ -202,39 +160,15 @@ inline fn spans(
 
 // Returns a word for each of `others`, with a bit for each of `own` that it clashes with.
 inline fn clash_tile(own: Looks, others: Looks, limit: i32) -> Tile {
-  var bits = [u32(0); group_size]
+  var found = [u32(0); group_size]
   for lane in reverse 0..group_size {
-    first =
-      gaps(unpacked(others.lightness_and_a), unpacked([own.lightness_and_a[lane]; group_size]))
-    second = gaps(unpacked(others.b), unpacked([own.b[lane]; group_size]))
-    for k in 0..group_size {
-      excess = (0 -% limit) +% squares(first, k) +% squares(second, k)
-      bits[k] = (bits[k] <<% 1) | (u32.wrap(excess) >> 31)
-    }
+    excess = others.squared_distances(own.lane(lane), 0 -% limit)
+    for k in 0..group_size { found[k] = (found[k] <<% 1) | (u32.wrap(excess[k]) >> 31) }
   }
 
   var tile = [u16(0); group_size]
-  for k in 0..group_size { tile[k] = u16.wrap(bits[k]) }
+  for k in 0..group_size { tile[k] = u16.wrap(found[k]) }
   tile
-}
-
-inline fn unpacked(lanes: [u32; group_size]) -> Pairs {
-  var pairs = [i16(0); 2 * group_size]
-  for k in 0..2 * group_size { pairs[k] = i16.wrap(lanes[k / 2] >> (16 * (k % 2))) }
-  pairs
-}
-
-inline fn gaps(first: Pairs, second: Pairs) -> Pairs {
-  var result = first
-  for k in 0..2 * group_size { result[k] = first[k] -% second[k] }
-  result
-}
-
-inline fn squares(pairs: Pairs, lane: Size) -> i32 {
-  require lane < group_size
-
-  (even, odd) = (i32(pairs[2 * lane]), i32(pairs[2 * lane + 1]))
-  even *% even +% odd *% odd
 }
 
 // Swaps a tile's rows and columns.

@@ -12,26 +12,26 @@ pub const identity: Matrix = [[1.0, 0.0, 0.0], [0.0, 1.0, 0.0], [0.0, 0.0, 1.0]]
 
 pub data Condition { name: Text, vision: Matrix, lighting: Matrix = identity }
 
-fn apply(matrix: Matrix, light: Light) -> Light {
+inline fn apply(matrix: Matrix, light: Light) -> Light {
   [mix(matrix[0], light), mix(matrix[1], light), mix(matrix[2], light)]
 }
 
-fn mix(row: [Gain; 3], light: Light) -> F64 {
+inline fn mix(row: [Gain; 3], light: Light) -> F64 {
   row[0] * light[0] + row[1] * light[1] + row[2] * light[2]
 }
 
 // The lamp acts before the eye does. Published matrices take some colors a little outside sRGB, and
 // those are brought back to its edge, so the preview shows the color that was measured.
-fn Condition.light(self, color: Rgb) -> Light {
-  [red, green, blue] = apply(@vision, apply(@lighting, color.light()))
+pub inline fn Condition.seen(self, light: Light) -> Light {
+  [red, green, blue] = apply(@vision, apply(@lighting, light))
   [red.clamp(0.0, 1.0), green.clamp(0.0, 1.0), blue.clamp(0.0, 1.0)]
 }
 
-pub fn Condition.look(self, color: Rgb) -> Look { Look.of(@light(color)) }
+pub fn Condition.look(self, color: Rgb) -> Look { Look.of(@seen(color.light())) }
 
 // Returns the color that shows someone with typical vision what this one looks like.
 pub fn Condition.simulate(self, color: Rgb) -> Rgb {
-  [red, green, blue] = @light(color)
+  [red, green, blue] = @seen(color.light())
   Rgb { red: level_of(red), green: level_of(green), blue: level_of(blue) }
 }
 
