@@ -6,7 +6,7 @@
 import masks
 import parallel
 import ./bits { Bits, band_groups, band_of, band_size, group_of, group_size, lane_of, no_bits }
-import ./color { Rgb }
+import ./color { Rgb, beyond_all_looks }
 import ./design { Threshold }
 import ./tiles { Band, Comparison, Tile }
 import ./vision { Condition }
@@ -24,10 +24,6 @@ type Panel { strips: List<Strip> = [], words: List<u16> = [] }
 // A bit for each of a group's tiles in which all clash, and for each in which some do. From `start`
 // on, each of its candidates in turn has a word for each mixed tile.
 data Strip { full: u32, mixed: u32, start: u32 }
-
-// No two looks are this many hundredths apart, so any higher threshold gives the same table. Its
-// square fits in a lane.
-const beyond_all_looks = 20_000
 
 pub fn Clashes.new(candidates: [Rgb], conditions: [Condition], threshold: Threshold) -> Clashes {
   band_count = candidates.size.ceil_div(band_size)

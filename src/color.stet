@@ -32,6 +32,10 @@ pub fn Rgb.light(self) -> Light {
 // apart.
 pub type Distance = Decimal(2) where it >= 0
 
+// No two looks are this many hundredths apart, so any higher limit has the same effect. Its square
+// fits in an i32.
+pub const beyond_all_looks = 20_000
+
 // Where a color lies in Oklab, in hundredths of a Distance. These are whole numbers so that the
 // vector code and the plain code agree exactly, even on a pair that's right at the threshold.
 pub data Look { lightness: Lightness, a: Tint, b: Tint }

@@ -53,11 +53,11 @@ fn check_not_same(output: cli.File, input: cli.File) {
 fn run(options: Options) -> Bool {
   check_output(options)
   exhibit = read_input(options.design, design.parse)
-  range = if options.paints is some(file) { read_input(file, paints.parse) } else { [] }
+  range = if options.paints is some(file) { read_input(file, paints.parse) } else { paints.Range() }
   var proposal = plan.unchanged(exhibit)
   var text = report.of_design(exhibit, proposal.unresolved)
   if options.paints is not none and not proposal.unresolved.is_empty() {
-    proposal = plan.propose(exhibit, range, options.effort * work_per_effort)
+    proposal = plan.propose(exhibit, range.colors, options.effort * work_per_effort)
     text += "\n" + report.of_plan(exhibit, range, proposal)
   }
 

@@ -1,6 +1,7 @@
-import ./samples { hex }
-
-fn listed(source: Str) -> List<Text> { parse(source).map(paint => "{paint.name} {paint.color}") }
+fn listed(source: Str) -> List<Text> {
+  range = parse(source)
+  List.filled_by(range.colors.size, i => "{range.name(i)} {range.colors[i]}")
+}
 
 fn mistake(source: [u8]) -> Text {
   _ = parse(source) catch e { return e.message }
@@ -20,25 +21,4 @@ test "a mistake in a range is refused, and its place is named" {
   expect mistake("name\nRed\n") == "color: there's no column with this name, on line 1"
   expect mistake("name,color\n") == "has no paints"
   expect mistake([0xff]) == "must be UTF-8 text"
-}
-
-fn grays() -> List<Paint> {
-  ["#000000", "#909090", "#848484", "#ffffff", "#848484"].map(text => Paint(text, hex(text)))
-}
-
-fn positions(role: Role, max_change: Distance) -> List<Size> {
-  nearby(role, grays(), max_change).map(replacement => replacement.paint)
-}
-
-test "nearby paints come nearest first, and then in the range's order" {
-  expect positions(Role { name: "A", color: hex("#808080") }, 10) == [2, 4, 1]
-}
-
-test "a paint that's exactly as far as is allowed is nearby" {
-  black = Role { name: "A", color: hex("#000000") }
-  expect positions(black, 100).has(3) and not positions(black, 99.99).has(3)
-}
-
-test "a locked color has no replacements" {
-  expect positions(Role { name: "A", color: hex("#808080"), locked: true }, 100).is_empty()
 }

@@ -1,15 +1,26 @@
-// Proposes replacements. The search only picks among the paints that each role is allowed, and the
+// Proposes replacements. What the search picks is checked against the design's limits, and the
 // pairs are judged again afterward, so a mistake in the search can't break the claims here.
-import parallel
-import ./clashes { Candidate, Clashes }
-import ./color { Rgb }
-import ./design { Design }
-import ./layout { Point }
-import ./bits { band_size, group_size }
-import ./paints { Paint, Replacement, is_near, nearby }
-import ./options { Options }
+import ./candidates { Candidates }
+import ./clashes { Clashes }
+import ./color { Distance, Look, Rgb, distance }
+import ./design { Design, Role }
 import ./search { Choice }
 import ./verdict { Unresolved }
+
+// A paint, by its position in the range, and how far it is from the color that it replaces.
+pub data Replacement { paint: Size, change: Distance }
+
+// Whether a replacement is in the range, states its change truly, and stays within the limit.
+spec fn is_near(
+  replacement: Replacement,
+  original: Look,
+  range: [Rgb],
+  max_change: Distance,
+) -> Bool {
+  replacement.paint < range.size
+    and replacement.change == distance(original, range[replacement.paint].look())
+    and replacement.change <= max_change
+}
 
 pub data Plan {
   // These two have an item for each of the design's roles.
@@ -34,7 +45,7 @@ pub fn unchanged(design: Design) -> Plan {
   }
 }
 
-pub fn propose(design: Design, range: [Paint], work_limit: Size) -> Plan {
+pub fn propose(design: Design, range: [Rgb], work_limit: Size) -> Plan {
   claim result.replacements.size == design.roles.size, result.colors.size == design.roles.size
 
   // Locked colors never change.
@@ -49,22 +60,23 @@ pub fn propose(design: Design, range: [Paint], work_limit: Size) -> Plan {
     match result.replacements[i] {
       none => result.colors[i] == role.color
       some(replacement) => is_near(replacement, role.color.look(), range, design.max_change)
-        and result.colors[i] == range[replacement.paint].color
+        and result.colors[i] == range[replacement.paint]
     }
   }
 
   // The pairs are judged by the colors that are proposed.
   claim result.unresolved == verdict.unresolved(design, result.colors)
 
-  allowed = parallel.map(design.roles, role => nearby(role, range, design.max_change))
-  Choice { picks, is_best } = pick_options(design, range, allowed, work_limit)
-  replacements = List<Replacement?>.filled_by(design.roles.size, i => {
-    if picks[i] == 0 { none } else { allowed[i][picks[i] - 1] }
+  candidates = Candidates(design, range)
+  table = Clashes(candidates.colors, design.conditions, design.threshold)
+  Choice { picks, is_best } = search.choose(table, candidates.options, design.pairs, work_limit)
+  replacements = List.filled_by(design.roles.size, i => {
+    replacement_for(design.roles[i], range, candidates.paint(i, picks[i]), design.max_change)
   })
 
   colors = List.filled_by(design.roles.size, i => {
     if replacements[i] is some(replacement) {
-      range[replacement.paint].color
+      range[replacement.paint]
     } else {
       design.roles[i].color
     }
@@ -73,52 +85,15 @@ pub fn propose(design: Design, range: [Paint], work_limit: Size) -> Plan {
   Plan { replacements, colors, unresolved: verdict.unresolved(design, colors), is_best }
 }
 
-// Picks 0 for a role that keeps its color, and n for one that takes its nth allowed replacement.
-fn pick_options(
-  design: Design,
-  range: [Paint],
-  allowed: [List<Replacement>],
-  work_limit: Size,
-) -> Choice {
-  // The candidates are each paint that could replace a color, and then the design's colors.
-  var is_used = List.filled(range.size, false)
-  for replacements in allowed {
-    for replacement in replacements { is_used[replacement.paint] = true }
+fn replacement_for(role: Role, range: [Rgb], picked: Size?, max_change: Distance) -> Replacement? {
+  claim if role.locked { result is none }
+  claim if result is some(replacement) {
+    is_near(replacement, role.color.look(), range, max_change)
   }
 
-  var points = List<Point>()
-  for i, paint in range {
-    if is_used[i] { points.push(Point { look: paint.look, id: u32(i) }) }
-  }
-
-  // Colors that outnumber the paints are kept apart, or they'd scatter each role's options.
-  apart = if design.roles.size > points.size { points.size.round_up(band_size) } else { 0 }
-  for i, role in design.roles {
-    points.push(Point { look: role.color.look(), id: u32(range.size + i) })
-  }
-
-  split = min(apart, points.size)
-  layout.arrange(edit points[..split], group_size)
-  layout.arrange(edit points[split..], group_size)
-  var candidate_of = List<Candidate>.filled(range.size + design.roles.size, 0)
-  for position, point in points { candidate_of[point.id] = u32(position) }
-
-  choices = parallel.filled_by(
-    design.roles.size,
-    i => Options(
-      [candidate_of[range.size + i]] + allowed[i].map(near => candidate_of[near.paint]),
-      [u16(0)] + allowed[i].map(near => u16(near.change.units)),
-    ),
-  )
-
-  colors = points.map(point => {
-    if point.id < range.size {
-      range[point.id].color
-    } else {
-      design.roles[point.id - range.size].color
-    }
-  })
-
-  table = Clashes(colors, design.conditions, design.threshold)
-  search.choose(table, choices, design.pairs, work_limit)
+  if role.locked { return none }
+  paint = try picked
+  change = distance(role.color.look(), range[paint].look())
+  if change > max_change { panic("a role's options are all near it") }
+  Replacement { paint, change }
 }

@@ -1,12 +1,11 @@
 import random
-import ./color { Distance, distance }
-import ./design { Pair, Role }
+import ./design { Pair }
 import ./plain { Answer }
 import ./samples { all_apart, hex, random_color, red_green, typical }
 
 const plenty = 1_000_000_000
 
-fn range_of(colors: [Str]) -> List<Paint> { colors.map(text => Paint(text, hex(text))) }
+fn range_of(colors: [Str]) -> List<Rgb> { colors.map(text => hex(text)) }
 
 fn proposed(design: Design, range: [Str]) -> Text {
   propose(design, range_of(range), plenty).colors.map(each_color => "{each_color}").join(" ")
@@ -39,7 +38,7 @@ test "one color makes room for another" {
 }
 
 // The colors of a puzzle are crowded together, so that most choices affect others.
-data Puzzle { design: Design, range: List<Paint> }
+data Puzzle { design: Design, range: List<Rgb> }
 
 fn puzzle(seed: u64, role_count: Size, paint_count: Size) -> Puzzle {
   var rng = random.new(seed), roles = List<Role>(), pairs = List<Pair>()
@@ -58,7 +57,7 @@ fn puzzle(seed: u64, role_count: Size, paint_count: Size) -> Puzzle {
     conditions: [typical(), red_green()],
   }
 
-  Puzzle { design, range: List.filled_by(paint_count, i => Paint("{i}", middling(edit rng))) }
+  Puzzle { design, range: List.filled_by(paint_count, _ => middling(edit rng)) }
 }
 
 // There are few of these, so a paint is sometimes the same as another or as a role's color.
@@ -82,9 +81,8 @@ fn best_score(case: Puzzle, chosen: List<Rgb>) -> (Int, Int) {
   role = case.design.roles.get(chosen.size) else return score(case.design, chosen)
   var best = best_score(case, chosen + [role.color])
   for paint in case.range {
-    if not role.locked
-        and distance(role.color.look(), paint.color.look()) <= case.design.max_change {
-      best = min(best, best_score(case, chosen + [paint.color]))
+    if not role.locked and distance(role.color.look(), paint.look()) <= case.design.max_change {
+      best = min(best, best_score(case, chosen + [paint]))
     }
   }
 
@@ -124,7 +122,7 @@ fn expect_plain_answer(case: Puzzle, work_limit: Size) {
   plan = propose(case.design, case.range, work_limit)
   paints = plan.replacements.map(replacement => replacement?.paint)
   expect Answer { paints, is_best: plan.is_best }
-    == plain.propose(case.design, case.range.map(paint => paint.color), work_limit)
+    == plain.propose(case.design, case.range, work_limit)
 }
 
 type RoleCount = Size where 2 <= it <= 14
@@ -143,6 +141,6 @@ test "the proposal is the plain version's, on a large range" {
   set_time_limit(120s)
   seed = u64(each(0..4))
   var rng = random.new(seed), case = puzzle(seed, 10, 300)
-  for i in 0..1_000 { case.range.push(Paint("{i}", random_color(edit rng))) }
+  for _ in 0..1_000 { case.range.push(random_color(edit rng)) }
   expect_plain_answer(case, each(100_000, 2_000_000))
 }

@@ -2,8 +2,9 @@ import ./design { Role }
 import ./samples { all_apart, hex }
 
 fn drawn(design: Design, paint: Str) -> Text {
-  range = [Paint("Cloud", hex(paint))]
-  draw(design, range, plan.propose(design, range, 1_000_000))
+  var range = Range()
+  range.add("Cloud", hex(paint))
+  draw(design, range, plan.propose(design, range.colors, 1_000_000))
 }
 
 test "each color is drawn as each condition shows it, before and after" {

@@ -2,7 +2,7 @@
 import unicode
 import ./design { Design }
 import ./labels
-import ./paints { Paint }
+import ./paints { Range }
 import ./plan { Plan }
 import ./verdict { Unresolved }
 
@@ -17,7 +17,7 @@ pub fn of_design(design: Design, failing: [Unresolved]) -> Text {
 }
 
 // Says what to repaint, and which pairs fail even then.
-pub fn of_plan(design: Design, range: [Paint], plan: Plan) -> Text {
+pub fn of_plan(design: Design, range: Range, plan: Plan) -> Text {
   search_note = if plan.is_best {
     "No other choice of paints within {design.max_change} does better.\n"
   } else {
@@ -30,12 +30,16 @@ pub fn of_plan(design: Design, range: [Paint], plan: Plan) -> Text {
     + remaining_pairs(design, plan.unresolved)
 }
 
-fn replacement_table(design: Design, range: [Paint], plan: Plan) -> Text {
+fn replacement_table(design: Design, range: Range, plan: Plan) -> Text {
   var rows = List<List<Text>>()
   for i, role in design.roles {
     replacement = plan.replacements[i] else continue
-    paint = range[replacement.paint]
-    rows.push([role.name, "{role.color} -> {paint.color}", paint.name, "{replacement.change} away"])
+    rows.push([
+      role.name,
+      "{role.color} -> {plan.colors[i]}",
+      range.name(replacement.paint),
+      "{replacement.change} away",
+    ])
   }
 
   if rows.is_empty() { return "Replace nothing.\n" }
