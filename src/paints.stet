@@ -1,8 +1,9 @@
 // Reads the paint range.
 import csv
+import parallel
 import ./color { Rgb }
 import ./design { Mistake }
-import ./name { Name }
+import ./name { Name, is_name }
 
 // The paints, in the file's order. Their names are kept end to end.
 pub type Range { pub readonly colors: List<Rgb> = [], names: Text = "", name_ends: List<Size> = [] }
@@ -10,9 +11,19 @@ pub type Range { pub readonly colors: List<Rgb> = [], names: Text = "", name_end
 pub fn Range.new() -> Range { Range {} }
 
 pub fn Range.add(edit self, paint_name: Name, paint_color: Rgb) {
+  @add_checked(paint_name, paint_color)
+}
+
+inline fn Range.add_checked(edit self, paint_name: Str, paint_color: Rgb) {
   @colors.push(paint_color)
   @names.add(paint_name)
   @name_ends.push(@names.size)
+}
+
+fn Range.extend(edit self, more: Range) {
+  for end in more.name_ends { @name_ends.push(@names.size + end) }
+  @names.add(more.names)
+  @colors.extend(more.colors)
 }
 
 pub fn Range.name(self, paint: Size) -> Str {
@@ -26,12 +37,119 @@ Row is csv.Csv
 // Columns other than name and color are ignored.
 pub fn parse(source: [u8]) -> Range {
   text = source.utf8() else fail Mistake { message: "must be UTF-8 text" }
+  range = simple_range(text, usual_piece_size) else any_range(text)
+  if range.colors.is_empty() { fail Mistake { message: "has no paints" } }
+  range
+}
+
+fn any_range(text: Str) -> Range {
   rows = csv.decode<Row>(text, ',', csv.RecordOptions { trim_cells: true }) catch e {
     fail Mistake { message: "{e}" }
   }
 
-  if rows.is_empty() { fail Mistake { message: "has no paints" } }
   var range = Range()
   for row in rows { range.add(row.name, row.color) }
   range
+}
+
+// How many bytes one core reads at a time.
+const usual_piece_size = 1 << 16
+
+data Columns { count: Size, name: Size, color: Size }
+
+// Does what `any_range` does, but faster. It returns none if the file has a mistake, or a cell that
+// holds a quote or a line break.
+fn simple_range(text: Str, piece_size: Size) -> Range? {
+  require piece_size > 0
+
+  source = text.trim_prefix("\u{feff}")
+  var headings = List<Str>(), at: Size = 0
+  loop {
+    cell = try cell_at(source, at)
+    headings.push(source[cell.start..cell.end])
+    at = cell.next
+    if cell.is_last { break }
+  }
+
+  if Set.of(headings).size < headings.size { return none }
+  columns = Columns {
+    count: headings.size,
+    name: try headings.find("name"),
+    color: try headings.find("color"),
+  }
+
+  var pieces = List<Str>()
+  while at < source.size {
+    least = min(at + piece_size, source.size)
+    end = min(least + source.bytes[least..].find_or_end('\n') + 1, source.size)
+    pieces.push(source[at..end])
+    at = end
+  }
+
+  var range = Range()
+  parts = parallel.map(pieces, piece => simple_rows(piece, columns))
+  count = parts.sum(part => part?.colors.size else 0)
+  range.colors.reserve(count)
+  range.name_ends.reserve(count)
+  for part in parts { range.extend(try part) }
+  range
+}
+
+fn simple_rows(text: Str, columns: Columns) -> Range? {
+  var range = Range(), at: Size = 0
+  while at < text.size {
+    if line_end_at(text, at) is some(next) {
+      at = next
+      continue
+    }
+
+    var paint_name = text[..0], paint_color = text[..0]
+    for column in 0..columns.count {
+      cell = try cell_at(text, at)
+      if cell.is_last != (column == columns.count - 1) { return none }
+      if column == columns.name { paint_name = text[cell.start..cell.end] }
+      if column == columns.color { paint_color = text[cell.start..cell.end] }
+      at = cell.next
+    }
+
+    if not is_name(paint_name) { return none }
+    range.add_checked(paint_name, try Rgb.read(paint_color))
+  }
+
+  range
+}
+
+// Where a cell is without its quotes and blanks, where the next starts, and whether it ends its
+// row.
+data Cell { start: Size, end: Size, next: Size, is_last: Bool }
+
+const ends_bare_cell = ascii_set(",\"\r\n")
+const ends_quoted_cell = ascii_set("\"\r\n")
+
+inline fn cell_at(text: Str, at: Size) -> Cell? {
+  var start = at, end = at, after = at
+  if text.get(at) == '"' {
+    start = at + 1
+    end = start + try text.bytes[start..].find_in(ends_quoted_cell)
+    if text[end] != '"' { return none }
+    after = end + 1
+  } else {
+    end = at + (text.bytes[at..].find_in(ends_bare_cell) else text.size - at)
+    after = end
+  }
+
+  while start < end and text[start] is ' ' | '\t' { start += 1 }
+  while start < end and text[end - 1] is ' ' | '\t' { end -= 1 }
+  if text.get(after) == ',' { return Cell { start, end, next: after + 1, is_last: false } }
+  Cell { start, end, next: try line_end_at(text, after), is_last: true }
+}
+
+// If a line ends here, returns where the next one starts.
+inline fn line_end_at(text: Str, at: Size) -> Size? {
+  match text.get(at) {
+    none => at
+    some('\n') => at + 1
+    some('\r') if text.get(at + 1) == '\n' => at + 2
+    else => none
+  }
 }

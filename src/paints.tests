@@ -1,3 +1,5 @@
+import sim
+
 fn listed(source: Str) -> List<Text> {
   range = parse(source)
   List.filled_by(range.colors.size, i => "{range.name(i)} {range.colors[i]}")
@@ -21,4 +23,57 @@ test "a mistake in a range is refused, and its place is named" {
   expect mistake("name\nRed\n") == "color: there's no column with this name, on line 1"
   expect mistake("name,color\n") == "has no paints"
   expect mistake([0xff]) == "must be UTF-8 text"
+}
+
+test "a usual file takes the fast path" {
+  text =
+    each("name,color\nA,#000000", "\u{feff}color, x ,name\r\n\"#000000\",,\" Grün, matt\"\r\n\r\n")
+  expect simple_range(text, 4) == any_range(text)
+}
+
+// Most choices are valid, so that a file often has just one oddity.
+fn any_file() -> Text {
+  headings = sim.one_of(["name,color", "color,x,name", "\"name\", color\t,", "name,color,x,x"])
+  var text = sim.one_of(["", "", "", "\u{feff}", "\n"]) + headings
+  for _ in 0..Sim.below(5) {
+    text += sim.one_of(["\n", "\n", "\r\n", "\n\n"])
+    text += headings.split(',').map(heading => any_cell(heading)).join(",")
+  }
+
+  text += sim.one_of(["", "\n", "\r\n"])
+  if Sim.below(2) == 0 { return text }
+  at = text.first_bytes(Sim.below(text.size + 1)).size
+  text.insert(at, sim.one_of([
+    "\"",
+    "\"\"",
+    ",",
+    "\n",
+    "\r",
+    " ",
+    "\t",
+    "\u{feff}",
+    "\u{1b}",
+    "\u{a0}",
+  ]))
+  text
+}
+
+fn any_cell(heading: Str) -> Text {
+  cell = if heading.contains("color") {
+    sim.one_of(["#1a80c4", " #FFFFFF\t"])
+  } else if heading.contains("name") {
+    sim.one_of(["A", " Sky 4 ", "Grün", "'=1"])
+  } else {
+    sim.one_of(["", "12"])
+  }
+
+  if Sim.below(3) == 0 { "\"{cell}\"" } else { cell }
+}
+
+test "the fast path reads what the CSV library does, or leaves the file to it" (piece_size: u8) {
+  for _ in 0..100 {
+    text = any_file()
+    range = simple_range(text, 1 + Int(piece_size)) else continue
+    expect range == any_range(text)
+  }
 }
