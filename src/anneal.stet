@@ -4,7 +4,7 @@ import masks
 import random
 import cpu/simd
 import ./bits { Bits, group_size, groups_in, no_bits }
-import ./board { Board, Solution }
+import ./board { Board, Slot, Solution }
 import ./options { Options }
 
 // How much noise there is at the start and at the end, where a clash weighs 1.
@@ -31,21 +31,51 @@ pub fn search(
   noise = gumbel_noise(edit rng, noise_starts + most_options)
   least_noise = noise.min() else panic("there is noise")
   var scratch = List.filled(board.table.band_count, no_bits)
+  steps = schedule(board.slots)
+  var offsets = steps.map(_ => 0)
   board.place_all(start.picks)
   while board.work < work_limit {
     heat = F32(hottest * (coldest / hottest).pow(F64(board.work) / F64(work_limit)))
-    for slot in 0..board.slots.size {
-      turn = Turn { clash_size, heat, noise: noise[rng.below(noise_starts)..], least_noise }
-      option = lowest_energy(board, slot, turn, edit scratch)
-      board.add_work(32 + board.slots[slot].options.count())
-      if board.picks[slot] != option { board.place(slot, option) }
+    for edit offset in offsets { offset = rng.below(noise_starts) }
+    for step in steps {
+      if step.follows_neighbor { board.finish_move() }
+      turn = Turn { clash_size, heat, noise: noise[offsets[step.slot]..], least_noise }
+      option = lowest_energy(board, step.slot, turn, edit scratch)
+      board.add_work(32 + board.slots[step.slot].options.count())
+      if board.picks[step.slot] != option {
+        board.start_move(step.slot, option)
+      } else {
+        board.finish_move()
+      }
     }
 
+    board.finish_move()
     if board.cost < best.cost { best = board.solution() }
   }
 
   board.settle()
   if board.cost < best.cost { board.solution() } else { best }
+}
+
+data Step { slot: Size, follows_neighbor: Bool }
+
+// Turns only affect neighbors, so any order that keeps each two neighbors in order has the same
+// result. In this one a slot seldom follows a neighbor, so its turn can overlap the last one's
+// move.
+fn schedule(slots: [Slot]) -> List<Step> {
+  var depths = List.filled(slots.size, 0)
+  for i, slot in slots {
+    for neighbor in slot.neighbors {
+      if neighbor < i { depths[i] = max(depths[i], depths[neighbor] + 1) }
+    }
+  }
+
+  var order = List<Size>.filled_by(slots.size, slot => slot)
+  order.sort_by_int(slot => depths[slot])
+  List.filled_by(order.size, i => Step {
+    slot: order[i],
+    follows_neighbor: i > 0 and slots[order[i]].neighbors.has(order[i - 1]),
+  })
 }
 
 // With this noise, an option is picked with a chance that's in proportion to exp(-energy / heat).
@@ -65,7 +95,17 @@ inline fn Turn.energy(self, clashes: F32, change: u16, noise: F32) -> F32 {
   clashes + F32(change) / @clash_size + @heat * noise
 }
 
-data Lowest { energy: F32, option: Size }
+// An energy and an option in one number, which is in order of energy and then of option.
+type Ranked = u64
+
+inline fn ranked(energy: F32, option: u32) -> Ranked {
+  (u64(energy.ordered_bits()) << 32) | u64(option)
+}
+
+inline fn energy_of(found: Ranked) -> F32 { F32.from_ordered_bits(u32(found >> 32)) }
+
+// Scanning this many options takes about as long as working out the energies of one group.
+const options_per_group = 16
 
 // Returns the first option with the lowest energy. `scratch` has room for the slot's bands.
 simd fn lowest_energy(board: Board, slot: Size, turn: Turn, edit scratch: [Bits]) -> Size {
@@ -79,15 +119,15 @@ simd fn lowest_energy(board: Board, slot: Size, turn: Turn, edit scratch: [Bits]
   for set in least { group_count += groups_in(set).count_ones() }
 
   // The winner nearly always has the fewest clashes. If many options do, a scan soon meets one.
-  if group_count * 40 > options.count() {
-    return scan(board, slot, turn, fewest, Lowest { energy: F32.infinity(), option: 0 })
+  if group_count * options_per_group > options.count() {
+    return scan(board, slot, turn, fewest, ranked(F32.infinity(), 0))
   }
 
   scan(board, slot, turn, fewest + 1, lowest_among(options, least, fewest, turn))
 }
 
 // Finds the lowest of some options that all have the same number of clashes.
-inline fn lowest_among(options: Options, sets: [Bits], clashes: Int, turn: Turn) -> Lowest {
+inline fn lowest_among(options: Options, sets: [Bits], clashes: Int, turn: Turn) -> Ranked {
   var energies = [F32.infinity(); group_size], picks = [u32.max_value(); group_size]
   options.each_group(sets, (group, lanes) => {
     var noise = [F32(0); group_size]
@@ -107,32 +147,37 @@ inline fn lowest_among(options: Options, sets: [Bits], clashes: Int, turn: Turn)
     option = min(option, if energies[k] == energy { picks[k] } else { u32.max_value() })
   }
 
-  Lowest { energy, option }
+  ranked(energy, option)
 }
 
 const block_size = 64
 
 // Returns the lowest of `known` and the options that have at least this many clashes. It only looks
 // up an option's clashes if its noise is low enough for it to win.
-inline fn scan(board: Board, slot: Size, turn: Turn, clashes: Int, known: Lowest) -> Size {
+inline fn scan(board: Board, slot: Size, turn: Turn, clashes: Int, known: Ranked) -> Size {
   changes = board.slots[slot].options.changes
   var lowest = known
   for start in 0..changes.size by block_size {
-    if turn.energy(F32(clashes), changes[start], turn.least_noise) > lowest.energy { break }
+    (change, bar) = (changes[start], energy_of(lowest))
+    if turn.energy(F32(clashes), change, turn.least_noise) > bar { break }
     noise = turn.noise[start..][..block_size]
-    (change, bar) = (changes[start], lowest.energy)
-    var left = masks.bitmask_x64(k => turn.energy(F32(clashes), change, noise[k]) <= bar)
+    var left = u64(0)
+    for part in 0..block_size / group_size {
+      found = masks.bitmask_x16(
+        k => turn.energy(F32(clashes), change, noise[part * group_size + k]) <= bar
+      )
+      left |= u64(found) << (part * group_size)
+    }
+
     while left != 0 {
       option = start + masks.first_set_bit(left)
       left = masks.clear_first_set_bit(left)
       if option >= changes.size { break }
       energy =
         turn.energy(F32(board.clash_count(slot, option)), changes[option], turn.noise[option])
-      if energy < lowest.energy or (energy == lowest.energy and option < lowest.option) {
-        lowest = Lowest { energy, option }
-      }
+      lowest = min(lowest, ranked(energy, u32(option)))
     }
   }
 
-  lowest.option
+  u32.wrap(lowest)
 }

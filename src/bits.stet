@@ -11,6 +11,9 @@ pub type Bits = [u16; band_groups]
 
 pub const no_bits: Bits = [0; band_groups]
 
+// A band, and a bit for some of its groups.
+pub data Groups { band: u32, groups: u32 }
+
 // These take apart a position in a run of bands.
 pub inline fn band_of(position: u32) -> Size { Int(position / band_size) }
 pub inline fn group_of(position: u32) -> masks.Lane32 { Int(position / group_size % band_groups) }
@@ -27,6 +30,15 @@ pub inline fn flip(edit set: Bits, position: u32) {
 
 // Returns a bit for each group that has a member.
 pub inline fn groups_in(set: Bits) -> u32 { masks.bitmask_x32(k => set[k] != 0) }
+
+pub inline fn whole_groups(groups: u32) -> Bits {
+  var result = no_bits
+  for k in 0..band_groups {
+    result[k] = if (groups >> k) & 1 == 1 { 0xffff } else { 0 }
+  }
+
+  result
+}
 
 pub inline fn both(first: Bits, second: Bits) -> Bits {
   var result = first

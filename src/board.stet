@@ -1,7 +1,7 @@
 // The state of a search: which option each color has been given so far, and what each of its other
 // options would cost.
 import parallel
-import ./bits { Bits, groups_in, no_bits, only_one }
+import ./bits { Bits, Groups, both, whole_groups, without, groups_in, no_bits, only_one }
 import ./clashes { Candidate, Clashes }
 import ./counts { Counts }
 import ./options { Options }
@@ -18,15 +18,15 @@ pub data Solution { picks: List<Size>, cost: Int }
 
 // What a slot's moves affect.
 type Wiring {
-  first_counts: Size,  // Where its own bands start in the board's counts.
-  first_told: Size,    // Where its part of the board's `told` starts.
-  bands: List<u32>,    // The table's bands that hold an option of a neighbor.
+  first_counts: Size,   // Where its own bands start in the board's counts.
+  first_told: Size,     // Where its part of the board's `told` starts.
+  bands: List<Groups>,  // The table's groups that hold an option of a neighbor.
   listeners: List<Listener>,
   work: Int,  // What it counts for to tell the neighbors of a move.
 }
 
-// One of a wiring's bands, and where a neighbor's counts for that band are.
-data Listener { band: u32, counts: u32 }
+// One of a wiring's bands, a neighbor's groups in it, and where its counts for that band are.
+data Listener { band: u32, groups: u32, counts: u32 }
 
 pub type Board {
   pub readonly table: read Clashes,
@@ -49,15 +49,19 @@ pub type Board {
   // How many options a plain search would have looked at by now, roughly. A search is limited by
   // this and not by the clock, so that it gives the same answer on every machine.
   pub readonly work: Int = 0,
+  unfinished: Move? = none,
   scratch: Scratch,
 }
+
+// A move that the neighbors haven't been told of, and how many of its bands are still to be read.
+data Move { slot: Size, candidate: Candidate, pending_count: Size }
 
 // Room for one move. Each list is long enough for any slot.
 type Scratch {
   row: List<Bits>,
-  live: List<u32>,
-  has_changed: List<u8>,
-  listeners: List<Listener>,
+  pending: List<u32>,
+  changed_groups: List<u32>,
+  affected: List<u32>,
   least: List<Bits>,
 }
 
@@ -95,9 +99,9 @@ pub simd fn Board.new(table: read Clashes, slots: [Slot]) -> Board {
     told: List.filled(told_count, no_bits),
     scratch: Scratch {
       row: List.filled(most_bands, no_bits),
-      live: List.filled(most_bands, u32(0)),
-      has_changed: List.filled(most_bands, u8(0)),
-      listeners: List.filled(most_listeners, Listener { band: 0, counts: 0 }),
+      pending: List.filled(most_bands, u32(0)),
+      changed_groups: List.filled(most_bands, u32(0)),
+      affected: List.filled(most_listeners, u32(0)),
       least: List.filled(most_own, no_bits),
     },
   }
@@ -117,9 +121,15 @@ fn wiring_of(table: Clashes, slots: [Slot], first_counts: [Size], slot: Size) ->
     wiring.work += 32 + slots[neighbor].options.count()
     for own, band in slots[neighbor].options.bands {
       position = position_of[band] else u32(wiring.bands.size)
-      if position == wiring.bands.size { wiring.bands.push(band) }
+      if position == wiring.bands.size { wiring.bands.push(Groups { band, groups: 0 }) }
+      groups = slots[neighbor].options.groups_in_band(own)
+      wiring.bands[position].groups |= groups
       position_of[band] = position
-      wiring.listeners.push(Listener { band: position, counts: u32(first_counts[neighbor] + own) })
+      wiring.listeners.push(Listener {
+        band: position,
+        groups,
+        counts: u32(first_counts[neighbor] + own),
+      })
     }
   }
 
@@ -164,17 +174,38 @@ pub fn Board.add_work(edit self, steps: Int) { @work += steps }
 
 // Gives a slot an option, in place of any that it had.
 pub fn Board.place(edit self, slot: Size, option: Size) {
+  @start_move(slot, option)
+  @finish_move()
+}
+
+// Does the first half of `place`, so that the caller can work while the table is fetched. The
+// neighbors' counts are out of date until the move is finished, as it is when another starts.
+pub simd fn Board.start_move(edit self, slot: Size, option: Size) {
+  @finish_move()
+  wiring = @wirings[slot]
+  candidate = @slots[slot].options.candidate(option)
+  edit row = @scratch.row[..wiring.bands.size]
+  pending_count = @table.start_row(candidate, wiring.bands, edit row, edit @scratch.pending)
+  @unfinished = Move { slot, candidate, pending_count }
   @forget_pick(slot)
   @picks[slot] = option
   @cost += @cost_of(slot, option)
   @work += @wirings[slot].work
-  @tell_neighbors(slot, option)
+}
+
+pub simd fn Board.finish_move(edit self) {
+  move = @unfinished.take() else return
+  pending = @scratch.pending[..move.pending_count]
+  @table.finish_row(move.candidate, @wirings[move.slot].bands, edit @scratch.row, pending)
+  @tell_neighbors(move.slot)
 }
 
 pub fn Board.lift(edit self, slot: Size) {
+  @finish_move()
   if @picks[slot] is none { return }
   @forget_pick(slot)
-  @tell_neighbors(slot, none)
+  @scratch.row[..@wirings[slot].bands.size].fill(no_bits)
+  @tell_neighbors(slot)
 }
 
 fn Board.forget_pick(edit self, slot: Size) {
@@ -183,38 +214,32 @@ fn Board.forget_pick(edit self, slot: Size) {
   @work += @wirings[slot].work
 }
 
-// Steps the neighbors' counts by the difference between a slot's pick and what they were last told.
-simd fn Board.tell_neighbors(edit self, slot: Size, pick: Size?) {
+// Steps the neighbors' counts by the difference between the scratch row and what they were last
+// told.
+simd fn Board.tell_neighbors(edit self, slot: Size) {
   wiring = @wirings[slot]
   edit row = @scratch.row[..wiring.bands.size]
-  if pick is some(option) {
-    @table.read_row(
-      @slots[slot].options.candidate(option),
-      wiring.bands,
-      edit row,
-      edit @scratch.live,
-    )
-  } else {
-    row.fill(no_bits)
-  }
-
   edit told = @told[wiring.first_told..][..row.size]
-  edit has_changed = @scratch.has_changed[..row.size]
+  edit changed_groups = @scratch.changed_groups[..row.size]
   for band in 0..row.size {
-    (told[band], row[band]) = (row[band], told[band])
-    has_changed[band] = u8(groups_in(only_one(row[band], told[band])) != 0)
+    changed = only_one(row[band], told[band])
+    told[band] = only_one(told[band], changed)
+    row[band] = changed
+    changed_groups[band] = groups_in(changed)
   }
 
   // Picking these out first takes no branch that's hard to predict.
+  edit affected = @scratch.affected[..wiring.listeners.size]
   var count: Size = 0
-  for listener in wiring.listeners {
-    @scratch.listeners[count] = listener
-    count += has_changed[listener.band]
+  for i, listener in wiring.listeners {
+    affected[count] = u32(i)
+    count += Int(changed_groups[listener.band] & listener.groups != 0)
   }
 
-  for listener in @scratch.listeners[..count] {
-    before = row[listener.band]
-    @clash_counts.step(listener.counts, only_one(before, told[listener.band]), before)
+  for i in affected[..count] {
+    listener = wiring.listeners[i]
+    changed = both(row[listener.band], whole_groups(listener.groups))
+    @clash_counts.step(listener.counts, changed, without(changed, told[listener.band]))
   }
 }
 

@@ -5,7 +5,9 @@
 // do. Only the other tiles take a bit for each answer.
 import masks
 import parallel
-import ./bits { Bits, band_groups, band_of, band_size, group_of, group_size, lane_of, no_bits }
+import ./bits {
+  Bits, Groups, band_groups, band_of, band_size, group_of, group_size, lane_of, no_bits,
+}
 import ./color { Rgb, beyond_all_looks }
 import ./design { Threshold }
 import ./tiles { Band, Comparison, Tile }
@@ -123,32 +125,55 @@ pub inline fn Clashes.against(self, candidate: Candidate, band: Size) -> Bits {
   if panel.strips.is_empty() { no_bits } else { panel.row_of(candidate) }
 }
 
-// Does the same for several bands. `live` is scratch space, with room for each of them. The table
-// is seldom in a cache, so this asks for all the memory that it needs before it waits for any.
-pub inline fn Clashes.read_row(
+// These two do the same for some groups of several bands, and what they give for other groups means
+// nothing. The table is seldom in a cache, so the first only asks for the memory that the second
+// will read. It lists the bands that are left to do in `pending`, and returns how many there are.
+pub inline fn Clashes.start_row(
   self,
   candidate: Candidate,
-  bands: [u32],
+  wanted: [Groups],
   edit row: [Bits],
-  edit live: [u32],
-) {
-  require row.size == bands.size
+  edit pending: [u32],
+) -> Size {
+  require row.size == wanted.size
 
   panels = @panels[band_of(candidate) * @band_count..][..@band_count]
-  var count: Size = 0
-  for i, band in bands {
-    panels[band].strips.prefetch(group_of(candidate))
+  var with_strips: Size = 0, with_words: Size = 0
+  for i, part in wanted {
+    strips = panels[part.band].strips
+    strips.prefetch(group_of(candidate))
     row[i] = no_bits
-    live[count] = u32(i)
-    count += Int(not panels[band].strips.is_empty())
+    pending[with_strips] = u32(i)
+    with_strips += Int(not strips.is_empty())
   }
 
-  for i in live[..count] {
-    panel = panels[bands[i]]
-    panel.words.prefetch(panel.strips[group_of(candidate)].row_start(candidate))
+  for at in 0..with_strips {
+    i = pending[at]
+    strip = panels[wanted[i].band].strips[group_of(candidate)]
+    row[i] = bits.whole_groups(strip.full)
+    pending[with_words] = i
+    with_words += Int(strip.mixed & wanted[i].groups != 0)
   }
 
-  for i in live[..count] { row[i] = panels[bands[i]].row_of(candidate) }
+  for i in pending[..with_words] {
+    panel = panels[wanted[i].band]
+    start = panel.strips[group_of(candidate)].row_start(candidate)
+    panel.words.prefetch(start)
+    panel.words.prefetch(start + band_groups - 1)
+  }
+
+  with_words
+}
+
+pub inline fn Clashes.finish_row(
+  self,
+  candidate: Candidate,
+  wanted: [Groups],
+  edit row: [Bits],
+  pending: [u32],
+) {
+  panels = @panels[band_of(candidate) * @band_count..][..@band_count]
+  for i in pending { row[i] = panels[wanted[i].band].row_of(candidate) }
 }
 
 inline fn Panel.row_of(self, candidate: Candidate) -> Bits {

@@ -59,8 +59,10 @@ test "a table of several bands has the plain answers" {
   table = Clashes(candidates, conditions, threshold)
   for i in 0..candidates.size by 5 {
     bands = List.filled_by(table.band_count, band => u32(band)).reversed()
-    var row = bands.map(_ => no_bits), scratch = copy bands
-    table.read_row(u32(i), bands, edit row, edit scratch)
+    wanted = bands.map(band => Groups { band, groups: u32.max_value() })
+    var row = bands.map(_ => no_bits), pending = copy bands
+    count = table.start_row(u32(i), wanted, edit row, edit pending)
+    table.finish_row(u32(i), wanted, edit row, pending[..count])
     for at, band in bands {
       expect row[at] == table.against(u32(i), band)
       for j in Int(band) * band_size..min((Int(band) + 1) * band_size, candidates.size) {

@@ -46,8 +46,15 @@ simd fn Counts.step_high(edit self, band: Size, changed: Bits, falling: Bits) {
 // Returns the count at a position in the run of bands that starts at `first_band`.
 pub inline fn Counts.at(self, first_band: Size, position: u32) -> Int {
   band = first_band + band_of(position)
-  var count = 0
-  for place in 0..low_digits { count |= bit_at(@low[band][place], position) << place }
+  (low, group) = (@low[band], bits.group_of(position))
+  words = u64(low[0][group])
+    | (u64(low[1][group]) << 16)
+    | (u64(low[2][group]) << 32)
+    | (u64(low[3][group]) << 48)
+
+  // The product moves bits 0, 16, 32 and 48 to the top four.
+  spread = (words >> bits.lane_of(position)) & 0x0001_0001_0001_0001
+  var count = Int((spread *% 0x1000_2000_4000_8000) >> 60)
   for place, digits in @high {
     count |= bit_at(digits[band], position) << (low_digits + place)
   }

@@ -1,5 +1,6 @@
 // The command line, the files and the exit codes. No other module uses a port.
 import cli
+import cores
 import io
 import system
 import ./design
@@ -79,6 +80,7 @@ fn report_error(exit_code: u8, message: Str) -> u8 {
 }
 
 fn main() -> u8 {
+  cores.use_huge_pages()
   options = cli.read<Options>("exhibit-colors") catch e { return cli.report(e) }
   all_pass = run(options) catch failure {
     return match failure {

@@ -64,6 +64,8 @@ inline fn BandIndex.of(self, group: Size) -> Size {
   Int(@first) + (@groups & ((u32(1) << group) - 1)).count_ones()
 }
 
+pub fn Options.groups_in_band(self, own_band: Size) -> u32 { @band_indexes[own_band].groups }
+
 pub inline fn Options.count(self) -> Size { @changes.size }
 pub fn Options.largest_change(self) -> Int { Int(@changes[@changes.size - 1]) }
 
