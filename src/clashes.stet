@@ -11,6 +11,7 @@ import ./bits {
 import ./color { Rgb, beyond_all_looks }
 import ./design { Threshold }
 import ./tiles { Band, Comparison, Tile }
+import ./transpose
 import ./vision { Condition }
 
 // A candidate's position in the list that the table was built from.
@@ -60,14 +61,10 @@ simd fn panels_of(comparison: Comparison) -> (Panel, Panel) {
     return (Panel {}, Panel {})
   }
 
-  (
-    panel_of(comparison.full, comparison.mixed, (own, other) => {
-      tiles.transposed(comparison.tiles[own][other])
-    }),
-    panel_of(flipped(comparison.full), flipped(comparison.mixed), (own, other) => {
-      comparison.tiles[other][own]
-    }),
-  )
+  forward =
+    panel_of(comparison.full, comparison.mixed, true, (own, other) => comparison.tiles[own][other])
+  (full, mixed) = (flipped(comparison.full), flipped(comparison.mixed))
+  (forward, panel_of(full, mixed, false, (own, other) => comparison.tiles[other][own]))
 }
 
 inline fn flipped(rows: [u32; band_groups]) -> [u32; band_groups] {
@@ -80,9 +77,11 @@ inline fn flipped(rows: [u32; band_groups]) -> [u32; band_groups] {
   columns
 }
 
+// If `is_crosswise`, the tiles have a bit for each of this band's candidates, and not a word.
 inline fn panel_of(
   full: [u32; band_groups],
   mixed: [u32; band_groups],
+  is_crosswise: Bool,
   tile_at: fn(masks.Lane32, masks.Lane32) -> Tile,
 ) -> Panel {
   var size = 0
@@ -92,17 +91,28 @@ inline fn panel_of(
     Strip { full: full[own], mixed: mixed[own], start }
   })
 
-  // The spare words let a whole vector be read from any row.
+  // The spare words let a whole vector be written or read at any row.
   var words = List.filled(size + band_groups, u16(0))
-  for own in 0..band_groups {
-    var left = mixed[own], at = Int(strips[own].start)
+  var packed = [[u16(0); group_size]; band_groups]
+  var owns = masks.bitmask_x32(own => mixed[own] != 0)
+  while owns != 0 {
+    own = owns.trailing_zeros() % band_groups
+    owns &= owns - 1
+    var left = mixed[own]
     width = left.count_ones()
-    while left != 0 {
-      tile = tile_at(own, left.trailing_zeros() % band_groups)
+    for i in 0..width {
+      packed[i] = tile_at(own, left.trailing_zeros() % band_groups)
       left &= left - 1
-      edit column = words[at..][..(group_size - 1) * width + 1]
-      for lane in 0..group_size { column[lane * width] = tile[lane] }
-      at += 1
+    }
+
+    var rows = transpose.rows_of(packed)
+    if is_crosswise { rows = transpose.each_tile(rows) }
+
+    // Each row overwrites what the last one wrote past its end.
+    edit strip = words[strips[own].start..][..(group_size - 1) * width + band_groups]
+    for lane in 0..group_size {
+      edit row = strip[lane * width..][..band_groups]
+      for k in 0..band_groups { row[k] = rows[lane][k] }
     }
   }
 

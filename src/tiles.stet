@@ -170,27 +170,3 @@ inline fn clash_tile(own: Looks, others: Looks, limit: i32) -> Tile {
   for k in 0..group_size { tile[k] = u16.wrap(found[k]) }
   tile
 }
-
-// Swaps a tile's rows and columns.
-pub inline fn transposed(tile: Tile) -> Tile {
-  swap_corners(
-    swap_corners(swap_corners(swap_corners(tile, 8, 0xff), 4, 0xf0f), 2, 0x3333),
-    1,
-    0x5555,
-  )
-}
-
-// In each square that's `2 * side` wide, swaps the two corners that are off the diagonal.
-inline fn swap_corners(tile: Tile, side: Size, left: u16) -> Tile {
-  require side <= 8
-
-  var across = tile, result = tile
-  for k in 0..group_size { across[k] = tile[(k ^ side) % group_size] }
-  for k in 0..group_size {
-    moved = if k & side == 0 { across[k] <<% side } else { across[k] >> side }
-    kept = if k & side == 0 { left } else { ~left }
-    result[k] = (tile[k] & kept) | (moved & ~kept)
-  }
-
-  result
-}
