@@ -135,9 +135,22 @@ pub inline fn Clashes.against(self, candidate: Candidate, band: Size) -> Bits {
   if panel.strips.is_empty() { no_bits } else { panel.row_of(candidate) }
 }
 
-// These two do the same for some groups of several bands, and what they give for other groups means
-// nothing. The table is seldom in a cache, so the first only asks for the memory that the second
-// will read. It lists the bands that are left to do in `pending`, and returns how many there are.
+// Returns those of a set that don't clash with the candidate.
+pub inline fn Clashes.free_of(self, candidate: Candidate, band: Size, set: Bits) -> Bits {
+  panel = @panels[band_of(candidate) * @band_count + band]
+  if panel.strips.is_empty() { return set }
+  strip = panel.strips[group_of(candidate)]
+  is_settled = strip.mixed & bits.groups_in(set) == 0
+  bits.without(
+    set,
+    if is_settled { bits.whole_groups(strip.full) } else { panel.row_of(candidate) },
+  )
+}
+
+// These two do what `against` does for some groups of several bands, and what they give for other
+// groups means nothing. The table is seldom in a cache, so the first only asks for the memory that
+// the second will read. It lists the bands that are left to do in `pending`, and returns how many
+// there are.
 pub inline fn Clashes.start_row(
   self,
   candidate: Candidate,

@@ -7,7 +7,19 @@ import ./options { Options }
 // An open slot's wish, and its *contenders*, which are the options that cost less than a penalty
 // more. They come cheapest first: those with no more clashes than the wish, starting with the wish,
 // and then those with one more clash but less change.
-pub type Contenders { slot: Size, wish: Size, options: List<u32>, equal_count: Size }
+pub type Contenders {
+  slot: Size,
+  wish: Size,
+  options: List<u32>,
+  equal_count: Size,
+
+  // The same options as sets, and the bands that hold any, in order of their cheapest.
+  sets: List<Bits>,
+  bands: List<Entry>,
+}
+
+// One of a slot's bands, and how many contenders come before the first that it holds.
+data Entry { band: Size, after: Size }
 
 pub simd fn Contenders.new(board: Board, slot: Size, wish: Size) -> Contenders {
   options = board.slots[slot].options
@@ -25,7 +37,17 @@ pub simd fn Contenders.new(board: Board, slot: Size, wish: Size) -> Contenders {
     }
   }
 
-  Contenders { slot, wish, options: copy found[..count], equal_count }
+  var sets = List.filled(least.size, no_bits), bands = List<Entry>()
+  var is_entered = List.filled(least.size, false)
+  for after, option in found[..count] {
+    position = options.positions[option]
+    flip(edit sets[band_of(position)], position)
+    if not replace(edit is_entered[band_of(position)], true) {
+      bands.push(Entry { band: band_of(position), after })
+    }
+  }
+
+  Contenders { slot, wish, options: copy found[..count], equal_count, sets, bands }
 }
 
 // Writes the options from `start` up to `end` that are in the sets, and returns how many there are.
@@ -40,13 +62,12 @@ fn pick_out(options: Options, sets: [Bits], start: Size, end: Size, edit found: 
 }
 
 // One side of a dispute.
-type Side { options: read Options, contenders: [u32], wish: Size, wish_change: Int, penalty: Int }
+type Side { options: read Options, wish: Size, wish_change: Int, penalty: Int }
 
 inline fn Side.new(board: read Board, contenders: read Contenders) -> Side {
   options = board.slots[contenders.slot].options
   Side {
     options,
-    contenders: contenders.options,
     wish: contenders.wish,
     wish_change: options.changes[contenders.wish],
     penalty: board.penalty,
@@ -60,44 +81,60 @@ inline fn Side.extra_cost(self, option: Size) -> Int {
   @extra_change(option) + (if option < @wish { @penalty } else { 0 })
 }
 
-// The second slot's options that are within a budget, which mostly changes a little at a time.
+// The second slot's options that are within a budget.
 type Affordable {
-  // How many options add less change than the budget.
-  near_count: Size = 0,
+  budget: Int = 0,
+  near_count: Size = 0,  // How many options add less change than the budget.
 
   // The contenders that cost less than the budget: how many, and as sets.
   count: Size = 0,
   sets: List<Bits>,
-
-  // How many of them each band holds, and the bands that hold any, in order of their cheapest.
-  band_counts: List<u32>,
-  bands: List<Size> = [],
 }
 
-inline fn Affordable.fit(edit self, side: Side, budget: Int) {
-  while @count < side.contenders.size and side.extra_cost(side.contenders[@count]) < budget {
-    position = side.options.positions[side.contenders[@count]]
-    if @band_counts[band_of(position)] == 0 { @bands.push(band_of(position)) }
-    @band_counts[band_of(position)] += 1
+inline fn Affordable.fit(edit self, side: Side, all: Contenders, budget: Int) {
+  if budget == @budget { return }
+  @budget = budget
+  @near_count = if budget == 0 {
+    0
+  } else {
+    boundary(side.options.count(), @near_count, option => side.extra_change(option) < budget)
+  }
+
+  count = boundary(all.options.size, @count, i => side.extra_cost(all.options[i]) < budget)
+  if count == all.options.size and @count < count {
+    @sets.copy_from(all.sets)
+    @count = count
+  } else if count < @count - count {
+    @sets.fill(no_bits)
+    @count = 0
+  }
+
+  for option in all.options[min(count, @count)..max(count, @count)] {
+    position = side.options.positions[option]
     flip(edit @sets[band_of(position)], position)
-    @count += 1
   }
 
-  while @count > 0 and side.extra_cost(side.contenders[@count - 1]) >= budget {
-    @count -= 1
-    position = side.options.positions[side.contenders[@count]]
-    flip(edit @sets[band_of(position)], position)
-    @band_counts[band_of(position)] -= 1
-    if @band_counts[band_of(position)] == 0 { @bands.pop() }
+  @count = count
+}
+
+// Returns how many of `0..size` pass a test, given that those come first. It's quickest if that's
+// `guess` or a little less, as it is while the budget falls.
+inline fn boundary(size: Size, guess: Size, passes: fn(Size) -> Bool) -> Size {
+  var low = guess, high = size
+  if guess == size or not passes(guess) {
+    var stride = 1
+    high = guess
+    while low > 0 and not passes(low - 1) {
+      (low, high, stride) = (max(low - stride, 0), low - 1, 2 * stride)
+    }
   }
 
-  while @near_count < side.options.count() and side.extra_change(@near_count) < budget {
-    @near_count += 1
+  while low < high {
+    middle = (low + high) / 2
+    (low, high) = if passes(middle) { (middle + 1, high) } else { (low, middle) }
   }
 
-  while @near_count > 0 and max(side.extra_change(@near_count - 1), 0) >= budget {
-    @near_count -= 1
-  }
+  low
 }
 
 // A price, and the steps that the plain search takes to find it. For each option of the first slot
@@ -108,11 +145,7 @@ pub data Quote { price: Int, steps: Int, last_options_steps: Int }
 pub simd fn quote(board: Board, first: Contenders, second: Contenders) -> Quote {
   (own, other) = (Side(board, first), Side(board, second))
   band_count = other.options.bands.size
-  var affordable = Affordable {
-    sets: List.filled(band_count, no_bits),
-    band_counts: List.filled(band_count, u32(0)),
-  }
-
+  var affordable = Affordable { sets: List.filled(band_count, no_bits) }
   var free = List.filled(band_count, no_bits)
   var price = board.penalty, tries = 0, visited = 0, last_option = -1, last_tries = 0
 
@@ -121,22 +154,23 @@ pub simd fn quote(board: Board, first: Contenders, second: Contenders) -> Quote 
     for option in part {
       paid = own.extra_cost(option)
       if paid >= price { break }
-      affordable.fit(other, price - paid)
+      affordable.fit(other, second, price - paid)
       (last_option, last_tries) = (Int(option), affordable.near_count)
 
       candidate = own.options.candidate(option)
       var any_free = no_bits
-      for band in affordable.bands {
-        clashing = board.table.against(candidate, other.options.bands[band])
-        free[band] = without(affordable.sets[band], clashing)
-        any_free = either(any_free, free[band])
+      for entry in second.bands {
+        if entry.after >= affordable.count { break }
+        band = other.options.bands[entry.band]
+        free[entry.band] = board.table.free_of(candidate, band, affordable.sets[entry.band])
+        any_free = either(any_free, free[entry.band])
       }
 
       if groups_in(any_free) != 0 {
         best = other.options.first_from(other.wish, free)
-        for band in affordable.bands { free[band] = no_bits }
+        free.fill(no_bits)
         price = paid + other.extra_cost(best)
-        affordable.fit(other, price - paid)
+        affordable.fit(other, second, price - paid)
         (visited, last_tries) = (Int(option) + 1, max(best + 1, affordable.near_count))
       }
 
