@@ -18,7 +18,7 @@ const row_height = 34
 const letter_width = 8
 
 // What has been drawn so far, how far right it reaches, and where the next row goes.
-type Sheet { shapes: List<Html> = [], width: Int = 0, y: Int = 0 }
+type Sheet { shapes: Html = "", width: Int = 0, y: Int = 0 }
 
 // A swatch with a label shows its color's number in the key.
 data Swatch { color: Rgb, label: Int? = none }
@@ -80,7 +80,7 @@ fn center_of_column(column: Size) -> Int { margin + column * swatch_width + swat
 
 fn Sheet.heading(edit self, title: Str) {
   @y += 48
-  @shapes.push("<text x='{margin}' y='{@y - 14}' font-size='16' font-weight='bold'>{title}</text>")
+  @shapes.add("<text x='{margin}' y='{@y - 14}' font-size='16' font-weight='bold'>{title}</text>")
   @width = max(@width, margin + title.size * (letter_width + 2))
 }
 
@@ -88,12 +88,12 @@ fn Sheet.row(edit self, swatches: [Swatch], caption: Str) {
   for column, swatch in swatches {
     x = margin + column * swatch_width
     Rgb { red, green, blue } = swatch.color
-    @shapes.push(
+    @shapes.add(
       "<rect x='{x}' y='{@y}' width='{swatch_width}' height='{swatch_height}' fill='rgb({red},{green},{blue})'/>"
     )
     label = swatch.label else continue
     center = center_of_column(column)
-    @shapes.push(
+    @shapes.add(
       "<rect x='{center - 16}' y='{@y + 6}' width='32' height='18' rx='9' fill='white' stroke='black'/>"
     )
     @number(label, center, @y + 19)
@@ -101,17 +101,17 @@ fn Sheet.row(edit self, swatches: [Swatch], caption: Str) {
 
   // The outline shows where a white swatch ends.
   width = swatches.size * swatch_width
-  @shapes.push(
+  @shapes.add(
     "<rect x='{margin}' y='{@y}' width='{width}' height='{swatch_height}' fill='none' stroke='silver'/>"
   )
   left = margin + width + 12
-  @shapes.push("<text x='{left}' y='{@y + 20}'>{caption}</text>")
+  @shapes.add("<text x='{left}' y='{@y + 20}'>{caption}</text>")
   @width = max(@width, left + unicode.display_width(caption) * letter_width)
   @y += row_height
 }
 
 fn Sheet.number(edit self, number: Int, x: Int, y: Int) {
-  @shapes.push("<text x='{x}' y='{y}' font-size='12' text-anchor='middle'>{number}</text>")
+  @shapes.add("<text x='{x}' y='{y}' font-size='12' text-anchor='middle'>{number}</text>")
 }
 
 fn Sheet.svg(self) -> Text {

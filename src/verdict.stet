@@ -25,7 +25,21 @@ pub fn closest(first: Rgb, second: Rgb, conditions: [Condition]) -> Closest {
     result.distance <= distance(condition.look(first), condition.look(second))
   }
 
-  distances = conditions.map(condition => distance(condition.look(first), condition.look(second)))
+  closest_of(looks_of(first, conditions), looks_of(second, conditions))
+}
+
+fn looks_of(seen: Rgb, conditions: [Condition]) -> List<Look> {
+  conditions.map(condition => condition.look(seen))
+}
+
+// Does the same, given each color's look under each condition.
+fn closest_of(first: [Look], second: [Look]) -> Closest {
+  require first.size > 0, second.size == first.size
+  claim result.condition < first.size
+  claim result.distance == distance(first[result.condition], second[result.condition])
+  claim every k in 0..first.size { result.distance <= distance(first[k], second[k]) }
+
+  distances = List.filled_by(first.size, k => distance(first[k], second[k]))
   position = distances.find_min_by(apart => apart) else panic("there is a condition")
   Closest { condition: position, distance: distances[position] }
 }
@@ -49,8 +63,18 @@ fn defeat(design: Design, first: Rgb, second: Rgb) -> Closest? {
       )
   }
 
-  worst = closest(first, second, design.conditions)
-  if worst.distance < design.threshold { worst } else { none }
+  defeat_of(
+    design.threshold,
+    looks_of(first, design.conditions),
+    looks_of(second, design.conditions),
+  )
+}
+
+fn defeat_of(threshold: Threshold, first: [Look], second: [Look]) -> Closest? {
+  require first.size > 0, second.size == first.size
+
+  worst = closest_of(first, second)
+  if worst.distance < threshold { worst } else { none }
 }
 
 // Returns the pairs that fail when each of the design's roles has the color at its position.
@@ -69,8 +93,9 @@ pub fn unresolved(design: Design, colors: [Rgb]) -> List<Unresolved> {
       and defeat(design, colors[listed.pair.first], colors[listed.pair.second]) == listed.closest
   }
 
+  looks = colors.map(seen => looks_of(seen, design.conditions))
   design.pairs.filter_map(pair => Unresolved {
     pair,
-    closest: try defeat(design, colors[pair.first], colors[pair.second]),
+    closest: try defeat_of(design.threshold, looks[pair.first], looks[pair.second]),
   })
 }
