@@ -180,8 +180,9 @@ fn Search.known_quote(self, dispute: Dispute) -> Quote? {
 // This many disputes are priced at once, though the work may run out before all are needed.
 const batch_size = 64
 
-// With fewer options than this among them, disputes aren't worth sharing between cores.
+// Disputes are only shared between cores if they have this many options in all, and this many each.
 const least_to_share = 8_000
+const least_for_each = 500
 
 fn Search.get_quotes(edit self, batch: [Dispute]) {
   disputes = batch.filter(dispute => @known_quote(dispute) is none)
@@ -193,7 +194,7 @@ fn Search.get_quotes(edit self, batch: [Dispute]) {
     }
   }
 
-  is_large = option_count >= least_to_share
+  is_large = option_count >= max(least_to_share, least_for_each * disputes.size)
   found = map_on_cores(slots, is_large, slot => Contenders(@board, slot, @outlook(slot).wish))
   for i, contenders in take found { @outlook(slots[i]).contenders = contenders }
 
