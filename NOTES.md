@@ -8,6 +8,10 @@
 - **Which changes are the "small" ones?** Here resolving pairs comes first, and then the least total
   change. So two slight repaints beat one larger one, and a pair that passes today may be given up
   if that leaves fewer unresolved in all.
+- **Must every candidate be compared with every other?** The spec says so, and here they all are,
+  though many are settled 16 by 16 from their bounds. The search never reads most of the answers.
+  With 100,000 paints, that table is about 40% of the time and most of the memory, and comparing
+  only on demand would give the same proposals.
 
 ## Rules that must always hold
 1. A color that I locked never changes.

@@ -66,23 +66,36 @@ The paint range is a CSV file with the columns `name` and `color`, such as
 ## How it chooses
 It looks for the fewest unresolved pairs, and then for the least total change. The candidates are
 your colors and every paint within `max_change` of an unlocked one. SIMD code compares each with
-every other under all conditions, and keeps one bit for each answer. A branch-and-bound search
-works from those bits, and usually finishes for up to about ten colors that all depend on each
-other. Beyond that, annealing finds a good answer that may not be the best.
+every other under all conditions. It takes candidates that look alike 16 at a time, and the boxes
+around two such groups usually show that all of their pairs pass or that all fail. It compares the
+rest pair by pair, and keeps one bit for each of those answers. A branch-and-bound search works from
+that table, and usually finishes for up to about ten colors that all depend on each other. Beyond
+that, annealing finds a good answer that may not be the best.
 
-On four cores, 200 colors with 30,000 paints under 8 conditions take under 3 seconds and about
-180 MB. Memory grows with the square of the number of candidates.
+On four cores with AVX-512, a design of 200 colors under 12 conditions, with a preview, takes:
+
+| Paints | Time | Memory |
+|-|-|-|
+| 30,000 | 0.05 s | 48 MB |
+| 100,000 | 0.09 s | 225 MB |
+
+With AVX2 alone it takes about half as long again. Most of the memory is the table, which grows
+about threefold when the candidates double. [test/museum.py](test/museum.py) makes those inputs.
 
 ## What's proved and what's tested
 These are proved of the proposal, for every design and range:
 - A locked color never changes.
-- Every replacement is an exact entry of the range, and is within `max_change`.
+- Every replacement is an exact entry of the range.
 - A pair passes only if its final colors meet the threshold under every condition.
 - Every other pair is listed, with a condition that really defeats it.
 - Each unresolved pair has a color that's chosen for a pattern or a label.
 
+That a replacement is within `max_change` is checked on every run, and the command would stop rather
+than propose one that isn't. Finding the paints that are within it is only tested.
+
 The proofs take as given how a color looks under a condition. That arithmetic is only tested, as are
 reading the files, printing the report and drawing the preview. So are these:
 - The SIMD comparison gives the same answers as a plain one.
+- The search gives the same proposal as the plain one in [src/plain.tests](src/plain.tests).
 - A proposal that's called the best does as well as trying every combination, on small designs.
 - A proposal never has more failing pairs than the design, and needs each of its replacements.

@@ -47,10 +47,11 @@ pub type Comparison {
   pub readonly tiles: [[Tile; band_groups]; band_groups] =
     [[[0; group_size]; band_groups]; band_groups],
 
-  // The groups that are near each other under one condition, and that no box has settled yet.
+  // Scratch space.
   doubts: List<Doubt> = [],
 }
 
+// A group of the first band, and those of the second whose boxes are near it under a condition.
 data Doubt { condition: Size, group: u32, others: u32 }
 
 pub fn Comparison.new() -> Comparison { Comparison {} }
@@ -86,26 +87,29 @@ pub simd fn Comparison.compare(edit self, first: Band, second: Band, limit: i32)
     }
   }
 
-  var cleared = [u32(0); band_groups]
   for group in 0..band_groups { open[group] &= ~full[group] }
 
+  // Each open tile gathers the clashes under each condition that's in doubt. Until it's started, it
+  // holds the last comparison's answers, which aren't kept.
+  var started = [u32(0); band_groups]
   for doubt in @doubts {
     group = Int(doubt.group) % band_groups
     own = first.views[doubt.condition].groups[group]
     others = second.views[doubt.condition].groups
     var left = doubt.others & open[group]
-    begun = cleared[group]
-    cleared[group] |= left
+    earlier = started[group]
+    started[group] |= left
     while left != 0 {
       other = left.trailing_zeros() % band_groups
       left &= left - 1
       found = clash_tile(own, others[other], limit)
-      kept = u16(0) -% u16.wrap((begun >> other) & 1)
+      kept = u16(0) -% u16.wrap((earlier >> other) & 1)
       edit tile = @tiles[group][other]
       for k in 0..group_size { tile[k] = (tile[k] & kept) | found[k] }
     }
   }
 
+  // A box is loose, so an open tile may turn out to be full or empty after all.
   for group in 0..band_groups {
     var left = open[group], some_clash = u32(0), all_clash = u32(0)
     while left != 0 {
@@ -144,6 +148,7 @@ inline fn against_box(view: View, low: Lane, high: Lane, limit: i32) -> Nearness
 }
 
 // The least and the most that a coordinate in each lane's box can differ from one in another box.
+// The most is negated, which its square hides.
 inline fn spans(
   lows: [u32; group_size],
   highs: [u32; group_size],

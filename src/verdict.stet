@@ -44,7 +44,8 @@ fn closest_of(first: [Look], second: [Look]) -> Closest {
   Closest { condition: position, distance: distances[position] }
 }
 
-// Returns what defeats two colors, or none if they pass.
+// Returns what defeats two colors, or none if they pass. `unresolved` is proved to agree with this,
+// though it works out each color's looks only once.
 fn defeat(design: Design, first: Rgb, second: Rgb) -> Closest? {
   // They pass only if they meet the threshold under every condition.
   claim if result is none {
