@@ -2,7 +2,7 @@
 import json { Json }
 import ./color { Distance, Rgb }
 import ./name { Name }
-import ./vision { Condition, Matrix }
+import ./vision { Condition, Matrix, identity }
 
 pub type Threshold = Distance where it > 0
 
@@ -38,8 +38,66 @@ DesignFile is Json
 
 pub data Mistake { message: Text }
 
+// Whether some group names both roles.
+spec fn are_grouped(groups: [Group], first: Role, second: Role) -> Bool {
+  any group in groups { group.has(first.name) and group.has(second.name) }
+}
+
+// Whether the pairs are exactly the roles that share a group, with none listed twice.
+spec fn are_pairs_of(pairs: [Pair], groups: [Group], roles: [Role]) -> Bool {
+  (every pair in pairs { pair.second < roles.size })
+    and (every pair: Pair {
+      if pair.second < roles.size {
+        pairs.has(pair) == are_grouped(groups, roles[pair.first], roles[pair.second])
+      }
+    })
+    and (every j in 0..pairs.size {
+      every i in 0..j { pairs[i] != pairs[j] }
+    })
+}
+
+// Whether there's a condition for each kind of vision under each light, and no more than that.
+spec fn are_conditions_of(
+  conditions: [Condition],
+  eyes: [NamedMatrix],
+  lamps: [NamedMatrix],
+) -> Bool {
+  conditions.size == eyes.size * max(lamps.size, 1)
+    and every eye in eyes { has_each_light(conditions, eye, lamps) }
+}
+
+// With no lights, a kind of vision is a condition by itself.
+spec fn has_each_light(conditions: [Condition], eye: NamedMatrix, lamps: [NamedMatrix]) -> Bool {
+  if lamps.is_empty() {
+    return has_condition(conditions, eye.name, eye.matrix, identity)
+  }
+
+  every lamp in lamps {
+    has_condition(conditions, eye.name + " in " + lamp.name, eye.matrix, lamp.matrix)
+  }
+}
+
+spec fn has_condition(conditions: [Condition], name: [u8], eye: Matrix, lamp: Matrix) -> Bool {
+  any condition in conditions {
+    condition.name.bytes == name
+      and identical(condition.vision, eye)
+      and identical(condition.lighting, lamp)
+  }
+}
+
 // Unknown fields are refused, or a misspelled "locked" would leave its color free to change.
 pub fn parse(source: [u8]) -> Design {
+  // The design has the file's limits and colors, all of its pairs and all of its conditions.
+  // - Reading the JSON is only tested.
+  claim if succeeds {
+    json.decode_strict<DesignFile>(source) returns file
+      and result.threshold == file.threshold
+      and result.max_change == file.max_change
+      and result.roles == file.colors
+      and are_pairs_of(result.pairs, file.tell_apart, file.colors)
+      and are_conditions_of(result.conditions, file.vision, file.lighting)
+  }
+
   file = json.decode_strict<DesignFile>(source) catch e { fail Mistake { message: "{e}" } }
   positions = positions_by_name("colors", file.colors.map(role => role.name))
   _ = positions_by_name("vision", file.vision.map(kind => kind.name))
@@ -53,9 +111,18 @@ pub fn parse(source: [u8]) -> Design {
   }
 }
 
+spec fn is_index_of(positions: Map<Text, Size>, names: [Name]) -> Bool {
+  (every i, each_name in names { positions.get(each_name) == i })
+    and every each_name, i in positions { i < names.size and names[i] == each_name }
+}
+
 fn positions_by_name(field: Str, names: [Name]) -> Map<Text, Size> {
+  claim if succeeds { is_index_of(result, names) }
+
   var positions = Map<Text, Size>()
   for position, each_name in names {
+    invariant is_index_of(positions, names[..position])
+
     if positions.has(each_name) {
       fail Mistake { message: "{field} has \"{each_name}\" twice" }
     }
@@ -66,10 +133,31 @@ fn positions_by_name(field: Str, names: [Name]) -> Map<Text, Size> {
   positions
 }
 
+spec fn joins(group: Group, positions: Map<Text, Size>, pair: Pair) -> Bool {
+  (any member in group { positions.get(member) == pair.first })
+    and any member in group { positions.get(member) == pair.second }
+}
+
 // Every two colors in a group are a pair. The pairs come in the order of the design's colors.
 fn pairs_in(groups: [Group], positions: Map<Text, Size>) -> List<Pair> {
+  claim every pair: Pair {
+    if succeeds {
+      result.has(pair) == any group in groups { joins(group, positions, pair) }
+    }
+  }
+
+  claim if succeeds {
+    every j in 0..result.size {
+      every i in 0..j { result[i] != result[j] }
+    }
+  }
+
   var pairs = Set<Pair>()
   for index, group in groups {
+    invariant every pair: Pair {
+      pairs.has(pair) == any done in groups[..index] { joins(done, positions, pair) }
+    }
+
     field = "tell_apart[{index}]"
     _ = positions_by_name(field, group)
     members = group.map(member => {
@@ -77,18 +165,40 @@ fn pairs_in(groups: [Group], positions: Map<Text, Size>) -> List<Pair> {
         else fail Mistake { message: "{field} has \"{member}\", which isn't in colors" }
     })
 
-    for first in members {
-      for second in members {
-        if first < second { pairs.add(Pair { first, second }) }
-      }
-    }
+    add_pairs(edit pairs, members)
   }
 
   pairs.keys().sorted_by(pair => (pair.first, pair.second))
 }
 
+fn add_pairs(edit pairs: Set<Pair>, members: [Size]) {
+  claim every pair: Pair {
+    pairs.has(pair)
+      == ((old pairs).has(pair) or (members.has(pair.first) and members.has(pair.second)))
+  }
+
+  for i, first in members {
+    invariant every pair: Pair {
+      pairs.has(pair)
+        == ((old pairs).has(pair) or (members[..i].has(pair.first) and members.has(pair.second)))
+    }
+
+    spec earlier = pairs
+    for j, second in members {
+      invariant every pair: Pair {
+        pairs.has(pair)
+          == (earlier.has(pair) or (pair.first == first and members[..j].has(pair.second)))
+      }
+
+      if first < second { pairs.add(Pair { first, second }) }
+    }
+  }
+}
+
 // Each kind of vision under each light is a condition.
 fn conditions_of(visions: [NamedMatrix], lights: [NamedMatrix]) -> List<Condition> {
+  claim are_conditions_of(result, visions, lights)
+
   if lights.is_empty() {
     return visions.map(eye => Condition { name: eye.name, vision: eye.matrix })
   }
