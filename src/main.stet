@@ -58,13 +58,13 @@ fn run(options: Options) -> Bool {
   var proposal = plan.unchanged(exhibit)
   var text = report.of_design(exhibit, proposal.unresolved)
   if options.paints is not none and not proposal.unresolved.is_empty() {
-    proposal = plan.propose(exhibit, range.colors, options.effort * work_per_effort)
-    text += "\n" + report.of_plan(exhibit, range, proposal)
+    proposal = plan.propose(exhibit, range, options.effort * work_per_effort)
+    text += "\n" + report.of_plan(exhibit, proposal)
   }
 
   // This comes first, so that a reader who closes the report early still gets the preview.
   if options.preview is some(file) {
-    picture = preview.draw(exhibit, range, proposal)
+    picture = preview.draw(exhibit, proposal)
     io.save_or_print(file.path(), add => add(picture)) catch e {
       fail Failure.output_lost(e.unquoted())
     }

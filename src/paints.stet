@@ -5,8 +5,31 @@ import ./color { Rgb }
 import ./design { Mistake }
 import ./name { Name, is_name }
 
+pub data Paint { name: Text, color: Rgb }
+
 // The paints, in the file's order. Their names are kept end to end.
-pub type Range { pub readonly colors: List<Rgb> = [], names: Text = "", name_ends: List<Size> = [] }
+pub type Range {
+  pub readonly colors: List<Rgb> = [],
+  names: Text = "",
+  name_ends: List<Size> = [],
+
+  // Each name with the color that it came with.
+  pub readonly paints: ProofOnly<List<Paint>> = proof_only([]),
+}
+  // The colors and the names stay in step with those.
+  claim @colors.size == @paints.size and every i, paint in @paints { @colors[i] == paint.color }
+  claim are_end_to_end(@names, @name_ends, @paints)
+
+spec fn start_of(ends: [Size], paint: Int) -> Int { ends.get(paint - 1) else 0 }
+
+spec fn are_end_to_end(names: [u8], ends: [Size], paints: [Paint]) -> Bool {
+  ends.size == paints.size
+    and start_of(ends, ends.size) == names.size
+    and every i, paint in paints {
+      start_of(ends, i) <= ends[i] <= names.size
+        and names[start_of(ends, i)..ends[i]] == paint.name.bytes
+    }
+}
 
 pub fn Range.new() -> Range { Range {} }
 
@@ -15,18 +38,26 @@ pub fn Range.add(edit self, paint_name: Name, paint_color: Rgb) {
 }
 
 inline fn Range.add_checked(edit self, paint_name: Str, paint_color: Rgb) {
+  claim @paints == old @paints + [Paint { name: paint_name, color: paint_color }]
+
   @colors.push(paint_color)
   @names.add(paint_name)
   @name_ends.push(@names.size)
+  @paints = proof_only(@paints + [Paint { name: paint_name, color: paint_color }])
 }
 
 fn Range.extend(edit self, more: Range) {
+  claim @paints == old @paints + more.paints
+
   for end in more.name_ends { @name_ends.push(@names.size + end) }
   @names.add(more.names)
   @colors.extend(more.colors)
+  @paints = proof_only(@paints + more.paints)
 }
 
 pub fn Range.name(self, paint: Size) -> Str {
+  claim paint < @paints.size and result == @paints[paint].name
+
   @names[(if paint == 0 { 0 } else { @name_ends[paint - 1] })..@name_ends[paint]]
 }
 
@@ -43,6 +74,11 @@ pub fn parse(source: [u8]) -> Range {
 }
 
 fn any_range(text: Str) -> Range {
+  claim if succeeds {
+    csv.decode<Row>(text, ',', csv.RecordOptions { trim_cells: true }) returns rows
+      and result.paints == rows.map(row => Paint { name: row.name, color: row.color })
+  }
+
   rows = csv.decode<Row>(text, ',', csv.RecordOptions { trim_cells: true }) catch e {
     fail Mistake { message: "{e}" }
   }

@@ -1,9 +1,8 @@
 import sim
 
-fn listed(source: Str) -> List<Text> {
-  range = parse(source)
-  List.filled_by(range.colors.size, i => "{range.name(i)} {range.colors[i]}")
-}
+fn Range.listed(self) -> List<Text> { List.filled_by(@colors.size, i => "{@name(i)} {@colors[i]}") }
+
+fn listed(source: Str) -> List<Text> { parse(source).listed() }
 
 fn mistake(source: [u8]) -> Text {
   _ = parse(source) catch e { return e.message }
@@ -28,7 +27,7 @@ test "a mistake in a range is refused, and its place is named" {
 test "a usual file takes the fast path" {
   text =
     each("name,color\nA,#000000", "\u{feff}color, x ,name\r\n\"#000000\",,\" Grün, matt\"\r\n\r\n")
-  expect simple_range(text, 4) == any_range(text)
+  expect simple_range(text, 4)?.listed() == any_range(text).listed()
 }
 
 // Most choices are valid, so that a file often has just one oddity.
@@ -74,6 +73,13 @@ test "the fast path reads what the CSV library does, or leaves the file to it" (
   for _ in 0..100 {
     text = any_file()
     range = simple_range(text, 1 + Int(piece_size)) else continue
-    expect range == any_range(text)
+    expect range.listed() == any_range(text).listed()
   }
+}
+
+test "each name stays with its color, wherever the file is cut into pieces" {
+  rows = List.filled_by(40, i => "{"Grün ".repeat(i % 4)}{i} #0000{i.zero_pad(2)}")
+  text = "name,color\n" + rows.map(row => row.replace(" #", ",#")).join("\n")
+  range = simple_range(text, each(1..60)) else panic("the file is a usual one")
+  expect range.listed() == rows
 }

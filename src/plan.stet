@@ -4,21 +4,25 @@ import ./candidates { Candidates }
 import ./clashes { Clashes }
 import ./color { Distance, Look, Rgb, distance }
 import ./design { Design, Role }
+import ./paints { Range }
 import ./search { Choice }
 import ./verdict { Unresolved }
 
-// A paint, by its position in the range, and how far it is from the color that it replaces.
-pub data Replacement { paint: Size, change: Distance }
+// A paint, by its position in the range and its name, and how far it is from the color that it
+// replaces.
+pub data Replacement { paint: Size, name: Text, change: Distance }
 
-// Whether a replacement is in the range, states its change truly, and stays within the limit.
+// Whether a replacement has the name of a paint in the range, states that paint's change truly, and
+// stays within the limit.
 spec fn is_near(
   replacement: Replacement,
   original: Look,
-  range: [Rgb],
+  range: Range,
   max_change: Distance,
 ) -> Bool {
-  replacement.paint < range.size
-    and replacement.change == distance(original, range[replacement.paint].look())
+  replacement.paint < range.paints.size
+    and replacement.name == range.paints[replacement.paint].name
+    and replacement.change == distance(original, range.paints[replacement.paint].color.look())
     and replacement.change <= max_change
 }
 
@@ -45,7 +49,7 @@ pub fn unchanged(design: Design) -> Plan {
   }
 }
 
-pub fn propose(design: Design, range: [Rgb], work_limit: Size) -> Plan {
+pub fn propose(design: Design, range: Range, work_limit: Size) -> Plan {
   claim result.replacements.size == design.roles.size, result.colors.size == design.roles.size
 
   // Locked colors never change.
@@ -55,19 +59,19 @@ pub fn propose(design: Design, range: [Rgb], work_limit: Size) -> Plan {
     }
   }
 
-  // Every color is the design's own, or exactly that of a nearby paint in the range.
+  // Every color is the design's own, or exactly that of the nearby paint that it names.
   claim every i, role in design.roles {
     match result.replacements[i] {
       none => result.colors[i] == role.color
       some(replacement) => is_near(replacement, role.color.look(), range, design.max_change)
-        and result.colors[i] == range[replacement.paint]
+        and result.colors[i] == range.paints[replacement.paint].color
     }
   }
 
   // The pairs are judged by the colors that are proposed.
   claim result.unresolved == verdict.unresolved(design, result.colors)
 
-  candidates = Candidates(design, range)
+  candidates = Candidates(design, range.colors)
   table = Clashes(candidates.colors, design.conditions, design.threshold)
   Choice { picks, is_best } = search.choose(table, candidates.options, design.pairs, work_limit)
   replacements = List.filled_by(design.roles.size, i => {
@@ -76,7 +80,7 @@ pub fn propose(design: Design, range: [Rgb], work_limit: Size) -> Plan {
 
   colors = List.filled_by(design.roles.size, i => {
     if replacements[i] is some(replacement) {
-      range[replacement.paint]
+      range.colors[replacement.paint]
     } else {
       design.roles[i].color
     }
@@ -85,7 +89,7 @@ pub fn propose(design: Design, range: [Rgb], work_limit: Size) -> Plan {
   Plan { replacements, colors, unresolved: verdict.unresolved(design, colors), is_best }
 }
 
-fn replacement_for(role: Role, range: [Rgb], picked: Size?, max_change: Distance) -> Replacement? {
+fn replacement_for(role: Role, range: Range, picked: Size?, max_change: Distance) -> Replacement? {
   claim if role.locked { result is none }
   claim if result is some(replacement) {
     is_near(replacement, role.color.look(), range, max_change)
@@ -93,7 +97,7 @@ fn replacement_for(role: Role, range: [Rgb], picked: Size?, max_change: Distance
 
   if role.locked { return none }
   paint = try picked
-  change = distance(role.color.look(), range[paint].look())
+  change = distance(role.color.look(), range.colors[paint].look())
   if change > max_change { panic("a role's options are all near it") }
-  Replacement { paint, change }
+  Replacement { paint, name: range.name(paint), change }
 }

@@ -5,7 +5,14 @@ import ./samples { all_apart, hex, random_color, red_green, typical }
 
 const plenty = 1_000_000_000
 
-fn range_of(colors: [Str]) -> List<Rgb> { colors.map(text => hex(text)) }
+// Each paint is named for its position and its color.
+fn named(colors: [Rgb]) -> Range {
+  var range = Range()
+  for i, paint_color in colors { range.add("{i} {paint_color}", paint_color) }
+  range
+}
+
+fn range_of(colors: [Str]) -> Range { named(colors.map(text => hex(text))) }
 
 fn proposed(design: Design, range: [Str]) -> Text {
   propose(design, range_of(range), plenty).colors.map(each_color => "{each_color}").join(" ")
@@ -15,6 +22,11 @@ const grays = ["#505050", "#707070", "#909090", "#b0b0b0", "#c0c0c0"]
 
 test "the nearest paint that resolves a pair is proposed" {
   expect proposed(all_apart(["#808080!", "#888888"]), grays) == "#808080 #b0b0b0"
+}
+
+test "a replacement is named, and of two paints of one color it's the earlier" {
+  plan = propose(all_apart(["#808080!", "#888888"]), range_of(grays + ["#b0b0b0"]), plenty)
+  expect plan.replacements[1]?.name == "3 #b0b0b0"
 }
 
 test "a design that passes is left alone, even if its colors are in the range" {
@@ -91,17 +103,17 @@ fn best_score(case: Puzzle, chosen: List<Rgb>) -> (Int, Int) {
 
 test "a finished search does as well as trying every combination" {
   case = puzzle(u64(each(0..150)), 5, 5)
-  plan = propose(case.design, case.range, plenty)
+  plan = propose(case.design, named(case.range), plenty)
   expect plan.is_best and score(case.design, plan.colors) == best_score(case, [])
 }
 
 test "a search that's cut short does no harm, and says it's the best only if it is" {
   case = puzzle(u64(each(0..60)), 7, 12)
-  plan = propose(case.design, case.range, each(0, 3_000, 30_000))
+  plan = propose(case.design, named(case.range), each(0, 3_000, 30_000))
   reached = score(case.design, plan.colors)
   expect reached <= score(case.design, case.design.colors())
   if plan.is_best {
-    expect reached == score(case.design, propose(case.design, case.range, plenty).colors)
+    expect reached == score(case.design, propose(case.design, named(case.range), plenty).colors)
   }
 
   // Undoing any one replacement leaves more pairs unresolved.
@@ -119,7 +131,7 @@ test "a search with no work to spend admits that it stopped" {
 }
 
 fn expect_plain_answer(case: Puzzle, work_limit: Size) {
-  plan = propose(case.design, case.range, work_limit)
+  plan = propose(case.design, named(case.range), work_limit)
   paints = plan.replacements.map(replacement => replacement?.paint)
   expect Answer { paints, is_best: plan.is_best }
     == plain.propose(case.design, case.range, work_limit)

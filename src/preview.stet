@@ -5,7 +5,6 @@ import unicode
 import ./color { Rgb }
 import ./design { Design }
 import ./labels
-import ./paints { Range }
 import ./plan { Plan }
 import ./vision { Condition }
 
@@ -23,7 +22,7 @@ type Sheet { shapes: Html = "", width: Int = 0, y: Int = 0 }
 // A swatch with a label shows its color's number in the key.
 data Swatch { color: Rgb, label: Int? = none }
 
-pub fn draw(design: Design, range: Range, plan: Plan) -> Text {
+pub fn draw(design: Design, plan: Plan) -> Text {
   has_label = labels.needed(design.roles, plan.unresolved)
   proposed = List.filled_by(design.roles.size, i => Swatch {
     color: plan.colors[i],
@@ -36,7 +35,7 @@ pub fn draw(design: Design, range: Range, plan: Plan) -> Text {
     var caption = "{i + 1}. {role.name}: {role.color}"
     if role.locked { caption += ", locked" }
     if plan.replacements[i] is some(replacement) {
-      caption += " becomes {range.name(replacement.paint)}, {plan.colors[i]}"
+      caption += " becomes {replacement.name}, {plan.colors[i]}"
     }
 
     if has_label[i] { caption += ". Needs a pattern or a label" }

@@ -1,10 +1,11 @@
 import ./design { Role }
+import ./paints { Range }
 import ./samples { all_apart, hex }
 
 fn drawn(design: Design, paint: Str) -> Text {
   var range = Range()
   range.add("Cloud", hex(paint))
-  draw(design, range, plan.propose(design, range.colors, 1_000_000))
+  draw(design, plan.propose(design, range, 1_000_000))
 }
 
 test "each color is drawn as each condition shows it, before and after" {

@@ -2,7 +2,6 @@
 import unicode
 import ./design { Design }
 import ./labels
-import ./paints { Range }
 import ./plan { Plan }
 import ./verdict { Unresolved }
 
@@ -17,27 +16,24 @@ pub fn of_design(design: Design, failing: [Unresolved]) -> Text {
 }
 
 // Says what to repaint, and which pairs fail even then.
-pub fn of_plan(design: Design, range: Range, plan: Plan) -> Text {
+pub fn of_plan(design: Design, plan: Plan) -> Text {
   search_note = if plan.is_best {
     "No other choice of paints within {design.max_change} does better.\n"
   } else {
     "The search stopped at its limit, so a higher --effort may do better.\n"
   }
 
-  replacement_table(design, range, plan)
-    + search_note
-    + "\n"
-    + remaining_pairs(design, plan.unresolved)
+  replacement_table(design, plan) + search_note + "\n" + remaining_pairs(design, plan.unresolved)
 }
 
-fn replacement_table(design: Design, range: Range, plan: Plan) -> Text {
+fn replacement_table(design: Design, plan: Plan) -> Text {
   var rows = List<List<Text>>()
   for i, role in design.roles {
     replacement = plan.replacements[i] else continue
     rows.push([
       role.name,
       "{role.color} -> {plan.colors[i]}",
-      range.name(replacement.paint),
+      replacement.name,
       "{replacement.change} away",
     ])
   }
