@@ -8,7 +8,6 @@ import ./design { Design, Role }
 import ./layout { Point }
 import ./looks { Lane, Lights, Looks, no_looks }
 import ./options { Options }
-import ./vision { Condition, identity }
 
 // The candidates are each paint that could replace a color, and the design's own colors.
 pub type Candidates {
@@ -88,11 +87,10 @@ type Batch = [Looks; batch_size / group_size]
 
 // How the paints look to typical vision in neutral light.
 fn looks_of(range: [Rgb]) -> List<Batch> {
-  neutral = Condition { name: "", vision: identity }
   parallel.filled_by(range.size.ceil_div(batch_size), batch => {
     var groups = [no_looks; batch_size / group_size]
     for i, colors in range[batch * batch_size..].first_items(batch_size).chunks(group_size) {
-      groups[i] = Lights(colors).under(neutral)
+      groups[i] = Lights(colors).looks()
     }
 
     groups

@@ -3,6 +3,7 @@ import ./samples { dim, random_color, red_green, typical }
 
 fn expect_plain_looks(colors: [Rgb], condition: Condition) {
   found = Lights(colors).under(condition)
+  for k, seen in colors { expect Lights(colors).looks().look(k) == seen.look() }
   for k, seen in colors { expect found.lane(k).look() == condition.look(seen) }
 }
 
