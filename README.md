@@ -85,13 +85,12 @@ about threefold when the candidates double. [test/museum.py](test/museum.py) mak
 ## What's proved and what's tested
 These are proved of the proposal, for every design and range:
 - A locked color never changes.
-- Every replacement is an exact entry of the range.
+- Every replacement has the name and the color of one entry of the range, and is within
+  `max_change`.
+- The search is offered every paint that's within `max_change` of an unlocked color.
 - A pair passes only if its final colors meet the threshold under every condition.
 - Every other pair is listed, with a condition that really defeats it.
 - Each unresolved pair has a color that's chosen for a pattern or a label.
-
-That a replacement is within `max_change` is checked on every run, and the command would stop rather
-than propose one that isn't. Finding the paints that are within it is only tested.
 
 The proofs take as given how a color looks under a condition. That arithmetic is only tested, as are
 reading the files, printing the report and drawing the preview. So are these:

@@ -12,6 +12,7 @@ const least_to_share = 4_096
 // Makes each run of `leaf` points a compact box, and likewise each aligned 2, 4 or 8 such runs.
 pub fn arrange(edit points: [Point], leaf: Size) {
   require leaf > 0
+  claim is_permutation(points, old points)
 
   if points.size <= leaf { return }
   var middle = leaf
@@ -58,6 +59,8 @@ fn widest_axis(points: [Point]) -> Axis {
 // Moves the `count` points with the lowest keys to the front. Each pass halves the range of keys
 // that's in doubt, so there are few passes whatever the order.
 inline fn select(edit points: [Point], count: Size, key: fn(Point) -> i16) {
+  claim is_permutation(points, old points)
+
   var low = i16.max_value(), high = i16.min_value()
   for point in points { (low, high) = (min(low, key(point)), max(high, key(point))) }
 

@@ -81,20 +81,27 @@ pub fn Lights.new(colors: [Rgb]) -> Lights {
 
 // How the colors look to typical vision in neutral light.
 pub simd fn Lights.looks(self) -> Looks {
-  claim every k in 0..group_size { result.look(k) == Look.of(@lane(k)) }
+  claim every k in 0..group_size {
+    Look.of(@lane(k)) returns _ and result.look(k) == Look.of(@lane(k))
+  }
 
   looks_of(k => @lane(k))
 }
 
 pub simd fn Lights.under(self, condition: Condition) -> Looks {
-  claim every k in 0..group_size { result.look(k) == Look.of(condition.seen(@lane(k))) }
+  claim every k in 0..group_size {
+    Look.of(condition.seen(@lane(k))) returns _
+      and result.look(k) == Look.of(condition.seen(@lane(k)))
+  }
 
   looks_of(k => condition.seen(@lane(k)))
 }
 
 // Each lane does the arithmetic of `Look.of`, in the same order, so it gets the same answer.
 inline fn looks_of(light_in: pure fn(masks.Lane16) -> Light) -> Looks {
-  claim every k in 0..group_size { result.look(k) == Look.of(light_in(k)) }
+  claim every k in 0..group_size {
+    Look.of(light_in(k)) returns _ and result.look(k) == Look.of(light_in(k))
+  }
 
   var lightness = [0.0; group_size], a = [0.0; group_size], b = [0.0; group_size]
   for k in 0..group_size {

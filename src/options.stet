@@ -23,22 +23,45 @@ pub data Group { options: [u32; group_size], changes: [u16; group_size] }
 
 data BandIndex { groups: u32, first: u32 }
 
+// The candidate at a position in a run of bands.
+spec fn candidate_at(bands: [u32], position: u32) -> Int {
+  (bands.get(position / band_size) else 0) * band_size + position % band_size
+}
+
+// The candidate that each option stands for.
+pub spec fn Options.candidates(self) -> [Int] {
+  @positions.map(position => candidate_at(@bands, position))
+}
+
 // No candidate may be given twice.
 pub simd fn Options.new(take candidates: List<Candidate>, take changes: List<u16>) -> Options {
   require candidates.size > 0, changes.size == candidates.size
+  claim result.changes == old changes
+  claim every option, given in old candidates { result.candidates()[option] == given }
 
   var last = u32(0)
   for candidate in candidates { last = max(last, candidate) }
   var own_band = List.filled(band_of(last) + 1, u32(0)), bands = List<u32>()
   for candidate in candidates { own_band[band_of(candidate)] = 1 }
+  spec is_held = own_band
+  prove every candidate in candidates { is_held[band_of(candidate)] != 0 }
   for band, edit own in own_band {
+    invariant every later in band..own_band.size { own_band[later] == is_held[later] }
+    invariant every done in 0..band {
+      if is_held[done] != 0 { bands.get(own_band[done]) is some(held) and held == done }
+    }
+
     if own == 0 { continue }
     own = u32(bands.size)
     bands.push(u32(band))
   }
 
+  spec given = candidates
   var positions = candidates, members = List.filled(bands.size, no_bits)
-  for edit position in positions {
+  for option, edit position in positions {
+    invariant every later in option..positions.size { positions[later] == given[later] }
+    invariant every done in 0..option { candidate_at(bands, positions[done]) == given[done] }
+
     position = own_band[band_of(position)] * band_size + position % band_size
     flip(edit members[band_of(position)], position)
   }
@@ -70,6 +93,8 @@ pub inline fn Options.count(self) -> Size { @changes.size }
 pub fn Options.largest_change(self) -> Int { Int(@changes[@changes.size - 1]) }
 
 pub inline fn Options.candidate(self, option: Size) -> Candidate {
+  claim option < @count() and result == @candidates()[option]
+
   position = @positions[option]
   @bands[band_of(position)] * band_size + position % band_size
 }

@@ -1,5 +1,5 @@
-// Proposes replacements. What the search picks is checked against the design's limits, and the
-// pairs are judged again afterward, so a mistake in the search can't break the claims here.
+// Proposes replacements. The search can only pick among options that are within the design's
+// limits, and the pairs are judged again afterward, so a mistake in it can't break the claims here.
 import ./candidates { Candidates }
 import ./clashes { Clashes }
 import ./color { Distance, Look, Rgb, distance }
@@ -75,7 +75,7 @@ pub fn propose(design: Design, range: Range, work_limit: Size) -> Plan {
   table = Clashes(candidates.colors, design.conditions, design.threshold)
   Choice { picks, is_best } = search.choose(table, candidates.options, design.pairs, work_limit)
   replacements = List.filled_by(design.roles.size, i => {
-    replacement_for(design.roles[i], range, candidates.paint(i, picks[i]), design.max_change)
+    candidates.paint(i, picks[i]).map(paint => replacement_for(design.roles[i], range, paint))
   })
 
   colors = List.filled_by(design.roles.size, i => {
@@ -89,15 +89,7 @@ pub fn propose(design: Design, range: Range, work_limit: Size) -> Plan {
   Plan { replacements, colors, unresolved: verdict.unresolved(design, colors), is_best }
 }
 
-fn replacement_for(role: Role, range: Range, picked: Size?, max_change: Distance) -> Replacement? {
-  claim if role.locked { result is none }
-  claim if result is some(replacement) {
-    is_near(replacement, role.color.look(), range, max_change)
-  }
-
-  if role.locked { return none }
-  paint = try picked
+fn replacement_for(role: Role, range: Range, paint: Size) -> Replacement {
   change = distance(role.color.look(), range.colors[paint].look())
-  if change > max_change { panic("a role's options are all near it") }
   Replacement { paint, name: range.name(paint), change }
 }
