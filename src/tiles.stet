@@ -1,9 +1,11 @@
 // The SIMD comparisons. Comparing one group of candidates with another gives a *tile* of 16 by 16
 // answers.
-import masks
-import ./bits { band_groups, group_size }
-import ./color { Rgb }
-import ./looks { Lane, Lights, Looks, Pairs, gaps, no_looks, squares, unpacked }
+import masks { Lane16, Lane32 }
+import ./bits { band_groups, band_size, group_size }
+import ./color { Look, Rgb, squared_distance }
+import ./looks {
+  Lane, Lights, Looks, Pairs, gaps, high_half, is_in_box, low_half, no_looks, squares, unpacked,
+}
 import ./vision { Condition }
 
 // A word for each candidate of one group, with a bit for each candidate of the other.
@@ -20,13 +22,45 @@ pub type View {
   // The corners of the box around them all.
   low: Lane,
   high: Lane,
+
+  group_count: ProofOnly<Int>,
+}
+  claim are_boxed(@groups, @lows, @highs, band_groups)
+  claim every group in 0..band_groups {
+    if group < @group_count { @groups[group].is_within(@low.look(), @high.look()) }
+  }
+
+inline fn corner(corners: [Looks; 2], group: Lane32) -> Lane {
+  corners[group / group_size].lane(group % group_size)
+}
+
+spec fn are_boxed(
+  groups: [Looks; band_groups],
+  lows: [Looks; 2],
+  highs: [Looks; 2],
+  count: Int,
+) -> Bool {
+  every group in 0..band_groups {
+    if group < count {
+      groups[group].is_within(corner(lows, group).look(), corner(highs, group).look())
+    }
+  }
 }
 
 simd fn View.new(band: [Lights], condition: Condition) -> View {
   require 0 < band.size <= band_groups
+  claim result.group_count == band.size
+  claim every group, lights in band {
+    lights.under(condition) returns _ and result.groups[group] == lights.under(condition)
+  }
 
   var groups = [no_looks; band_groups], lows = [no_looks; 2], highs = [no_looks; 2]
   for group, lights in band {
+    invariant are_boxed(groups, lows, highs, band_groups)
+    invariant every done in 0..group {
+      band[done].under(condition) returns _ and groups[done] == band[done].under(condition)
+    }
+
     groups[group] = lights.under(condition)
     (low, high) = looks.corners(groups[group..group + 1])
     lows[group / group_size].put(group % group_size, low)
@@ -34,7 +68,7 @@ simd fn View.new(band: [Lights], condition: Condition) -> View {
   }
 
   (low, high) = looks.corners(groups[..band.size])
-  View { groups, lows, highs, low, high }
+  View { groups, lows, highs, low, high, group_count: proof_only(band.size) }
 }
 
 // The answers for two bands. The masks have a word for each group of the first band, and a bit for
@@ -57,14 +91,45 @@ data Doubt { condition: Size, group: u32, others: u32 }
 pub fn Comparison.new() -> Comparison { Comparison {} }
 
 // A band's view under each condition, and a bit for each group that it has.
-pub data Band { views: List<View>, groups: u32 }
+pub type Band { pub readonly views: List<View>, pub readonly groups: u32 }
+  claim every view in @views {
+    every group in 0..band_groups { has_bit(@groups, group) == (group < view.group_count) }
+  }
+
+pub spec fn Band.look(self, condition: Int, group: Lane32, lane: Lane16) -> Look {
+  (@views.get(condition)?.groups[group] else no_looks).look(lane)
+}
 
 pub fn Band.new(colors: [Rgb], conditions: [Condition]) -> Band {
-  lights = colors.chunks(group_size).map(group => Lights(group))
+  require 0 < colors.size <= band_size
+  claim result.views.size == conditions.size
+  claim every i in 0..colors.size { has_bit(result.groups, i / group_size) }
+  claim every k, condition in conditions {
+    every i, seen in colors {
+      condition.look(seen) returns _
+        and result.look(k, i / group_size, i % group_size) == condition.look(seen)
+    }
+  }
+
+  lights = List.filled_by(colors.size.ceil_div(group_size), group => {
+    Lights(colors[group * group_size..].first_items(group_size))
+  })
+
+  prove every i, seen in colors {
+    identical(lights[i / group_size].lane(i % group_size), seen.light())
+  }
+
   Band {
     views: conditions.map(condition => View(lights, condition)),
-    groups: u32((1 << lights.size) - 1),
+    groups: first_bits(lights.size),
   }
+}
+
+fn first_bits(count: Size) -> u32 {
+  require count <= band_groups
+  claim every k in 0..band_groups { has_bit(result, k) == (k < count) }
+
+  u32((u64(1) << count) - 1)
 }
 
 // Compares every candidate of one band with every candidate of another, under all conditions. Two
@@ -128,23 +193,110 @@ pub simd fn Comparison.compare(edit self, first: Band, second: Band, limit: i32)
 // A bit for each group that may have a look near one in a box, and for each that has no other kind.
 data Nearness { near: u32, inside: u32 }
 
+spec fn Nearness.allows(self, group: Int, is_near: Bool) -> Bool {
+  if is_near { has_bit(@near, group) } else { not has_bit(@inside, group) }
+}
+
 inline fn against_box(view: View, low: Lane, high: Lane, limit: i32) -> Nearness {
-  var near = u32(0), inside = u32(0)
-  for half in 0..2 {
-    (first_least, first_most) = spans(
-      view.lows[half].lightness_and_a,
-      view.highs[half].lightness_and_a,
-      low.lightness_and_a,
-      high.lightness_and_a,
+  // The boxes never settle a pair wrongly.
+  claim every group in 0..band_groups {
+    every lane in 0..group_size {
+      every look: Look {
+        if is_in_box(look, low.look(), high.look()) {
+          result.allows(group, squared_distance(view.groups[group].look(lane), look) < limit)
+        }
+      }
+    }
+  } by {
+    boxes_bound_distance(
+      view.groups[group].look(lane),
+      corner(view.lows, group).look(),
+      corner(view.highs, group).look(),
+      look,
+      low.look(),
+      high.look(),
     )
-    (second_least, second_most) = spans(view.lows[half].b, view.highs[half].b, low.b, high.b)
-    is_near = masks.bitmask_x16(k => squares(first_least, k) +% squares(second_least, k) < limit)
-    is_inside = masks.bitmask_x16(k => squares(first_most, k) +% squares(second_most, k) < limit)
-    near |= u32(is_near) << (16 * half)
-    inside |= u32(is_inside) << (16 * half)
   }
 
-  Nearness { near, inside }
+  (first_near, first_inside) = against_half(view.lows[0], view.highs[0], low, high, limit)
+  (second_near, second_inside) = against_half(view.lows[1], view.highs[1], low, high, limit)
+  Nearness { near: joined(first_near, second_near), inside: joined(first_inside, second_inside) }
+}
+
+inline fn joined(low: u16, high: u16) -> u32 {
+  claim every k in 0..32 {
+    has_bit(result, k) == if k < 16 { has_bit(low, k) } else { has_bit(high, k - 16) }
+  }
+
+  u32(low) | (u32(high) << 16)
+}
+
+inline fn against_half(lows: Looks, highs: Looks, low: Lane, high: Lane, limit: i32) -> (u16, u16) {
+  claim every k in 0..group_size {
+    has_bit(result.0, k)
+      == (least_square(lows.look(k), highs.look(k), low.look(), high.look()) < limit)
+  }
+
+  claim every k in 0..group_size {
+    has_bit(result.1, k)
+      == (most_square(lows.look(k), highs.look(k), low.look(), high.look()) < limit)
+  }
+
+  (first_least, first_most) =
+    spans(lows.lightness_and_a, highs.lightness_and_a, low.lightness_and_a, high.lightness_and_a)
+  (second_least, second_most) = spans(lows.b, highs.b, low.b, high.b)
+  (
+    masks.bitmask_x16(k => squares(first_least, k) +% squares(second_least, k) < limit),
+    masks.bitmask_x16(k => squares(first_most, k) +% squares(second_most, k) < limit),
+  )
+}
+
+spec fn square(number: Int) -> Int { number * number }
+
+spec fn least_gap(low: Int, high: Int, other_low: Int, other_high: Int) -> Int {
+  max(max(low - other_high, other_low - high), 0)
+}
+
+spec fn most_gap(low: Int, high: Int, other_low: Int, other_high: Int) -> Int {
+  min(low - other_high, other_low - high)
+}
+
+spec fn least_square(low: Look, high: Look, other_low: Look, other_high: Look) -> Int {
+  square(least_gap(low.lightness, high.lightness, other_low.lightness, other_high.lightness))
+    + square(least_gap(low.a, high.a, other_low.a, other_high.a))
+    + square(least_gap(low.b, high.b, other_low.b, other_high.b))
+}
+
+spec fn most_square(low: Look, high: Look, other_low: Look, other_high: Look) -> Int {
+  square(most_gap(low.lightness, high.lightness, other_low.lightness, other_high.lightness))
+    + square(most_gap(low.a, high.a, other_low.a, other_high.a))
+    + square(most_gap(low.b, high.b, other_low.b, other_high.b))
+}
+
+proof fn gap_is_bounded(x: Int, low: Int, high: Int, y: Int, other_low: Int, other_high: Int) {
+  require low <= x <= high, other_low <= y <= other_high
+  claim square(least_gap(low, high, other_low, other_high)) <= (x - y) * (x - y)
+  claim (x - y) * (x - y) <= square(most_gap(low, high, other_low, other_high))
+}
+
+proof fn boxes_bound_distance(
+  look: Look,
+  low: Look,
+  high: Look,
+  other: Look,
+  other_low: Look,
+  other_high: Look,
+) {
+  require is_in_box(look, low, high), is_in_box(other, other_low, other_high)
+  claim least_square(low, high, other_low, other_high) <= squared_distance(look, other)
+  claim squared_distance(look, other) <= most_square(low, high, other_low, other_high)
+
+  gap_is_bounded(
+    look.lightness, low.lightness, high.lightness, other.lightness, other_low.lightness,
+    other_high.lightness,
+  )
+  gap_is_bounded(look.a, low.a, high.a, other.a, other_low.a, other_high.a)
+  gap_is_bounded(look.b, low.b, high.b, other.b, other_low.b, other_high.b)
 }
 
 // The least and the most that a coordinate in each lane's box can differ from one in another box.
@@ -165,13 +317,37 @@ inline fn spans(
 
 // Returns a word for each of `others`, with a bit for each of `own` that it clashes with.
 inline fn clash_tile(own: Looks, others: Looks, limit: i32) -> Tile {
+  claim if limit >= 0 {
+    every k in 0..group_size {
+      every lane in 0..group_size {
+        has_bit(result[k], lane) == (squared_distance(others.look(k), own.look(lane)) < limit)
+      }
+    }
+  }
+
   var found = [u32(0); group_size]
   for lane in reverse 0..group_size {
+    invariant if limit >= 0 {
+      every k in 0..group_size {
+        every bit in 0..group_size - lane {
+          has_bit(found[k], bit) == (squared_distance(others.look(k), own.look(lane + bit)) < limit)
+        }
+      }
+    }
+
     excess = others.squared_distances(own.lane(lane), 0 -% limit)
-    for k in 0..group_size { found[k] = (found[k] <<% 1) | (u32.wrap(excess[k]) >> 31) }
+    for k in 0..group_size { found[k] = with_sign(found[k], excess[k]) }
   }
 
   var tile = [u16(0); group_size]
   for k in 0..group_size { tile[k] = u16.wrap(found[k]) }
   tile
+}
+
+// Shifts in a bit that says whether a number is negative.
+inline fn with_sign(word: u32, number: i32) -> u32 {
+  claim has_bit(result, 0) == (number < 0)
+  claim every k in 1..32 { has_bit(result, k) == has_bit(word, k - 1) }
+
+  (word <<% 1) | (u32.wrap(number) >> 31)
 }
