@@ -28,6 +28,19 @@ pub inline fn flip(edit set: Bits, position: u32) {
   set[group_of(position)] ^= u16(1) << lane_of(position)
 }
 
+// Removes the first of some groups, and returns it.
+pub inline fn pop_first(edit groups: u32) -> masks.Lane32 {
+  proved require groups != 0
+  claim has_bit(old groups, result) and every k in 0..result { not has_bit(old groups, k) }
+  claim every k in 0..band_groups {
+    has_bit(groups, k) == (has_bit(old groups, k) and k != result)
+  }
+
+  first = groups.trailing_zeros() % band_groups
+  groups &= groups - 1
+  first
+}
+
 // Returns a bit for each group that has a member.
 pub inline fn groups_in(set: Bits) -> u32 { masks.bitmask_x32(k => set[k] != 0) }
 

@@ -1,7 +1,7 @@
 // The SIMD comparisons. Comparing one group of candidates with another gives a *tile* of 16 by 16
 // answers.
 import masks { Lane16, Lane32 }
-import ./bits { band_groups, band_size, group_size }
+import ./bits { band_groups, band_size, group_size, pop_first }
 import ./color { Look, Rgb, squared_distance }
 import ./looks {
   Lane, Lights, Looks, Pairs, gaps, high_half, is_in_box, low_half, no_looks, squares, unpacked,
@@ -10,6 +10,11 @@ import ./vision { Condition }
 
 // A word for each candidate of one group, with a bit for each candidate of the other.
 pub type Tile = [u16; group_size]
+
+// These are for two bands. They have an item for each group of the first, which has a bit or a tile
+// for each group of the second.
+pub type Masks = [u32; band_groups]
+pub type Tiles = [[Tile; band_groups]; band_groups]
 
 // How a band looks under one condition.
 pub type View {
@@ -71,15 +76,13 @@ simd fn View.new(band: [Lights], condition: Condition) -> View {
   View { groups, lows, highs, low, high, group_count: proof_only(band.size) }
 }
 
-// The answers for two bands. The masks have a word for each group of the first band, and a bit for
-// each group of the second. In a tile that's in neither mask, no two candidates clash.
+// The answers for two bands. In a tile that's in neither mask, no two candidates clash.
 pub type Comparison {
-  pub readonly full: [u32; band_groups] = [0; band_groups],   // All clash.
-  pub readonly mixed: [u32; band_groups] = [0; band_groups],  // Some do.
+  pub readonly full: Masks = [0; band_groups],   // All clash.
+  pub readonly mixed: Masks = [0; band_groups],  // Some do.
 
   // Only a mixed tile is filled in. It has a word for each candidate of the second band's group.
-  pub readonly tiles: [[Tile; band_groups]; band_groups] =
-    [[[0; group_size]; band_groups]; band_groups],
+  pub readonly tiles: Tiles = [[[0; group_size]; band_groups]; band_groups],
 
   // Scratch space.
   doubts: List<Doubt> = [],
@@ -132,62 +135,353 @@ fn first_bits(count: Size) -> u32 {
   u32((u64(1) << count) - 1)
 }
 
+// A candidate of the first band and one of the second, each by its group and its lane.
+pub data Cell { group: Lane32, lane: Lane16, other: Lane32, other_lane: Lane16 }
+
+// Whether both bands have the cell's groups, and a condition brings its two candidates too close.
+pub spec fn is_near(first: Band, second: Band, limit: Int, cell: Cell, condition: Int) -> Bool {
+  has_bit(first.groups, cell.group)
+    and has_bit(second.groups, cell.other)
+    and squared_distance(
+      second.look(condition, cell.other, cell.other_lane),
+      first.look(condition, cell.group, cell.lane),
+    ) < limit
+}
+
+pub spec fn is_ever_near(first: Band, second: Band, limit: Int, cell: Cell) -> Bool {
+  any condition in 0..first.views.size { is_near(first, second, limit, cell, condition) }
+}
+
+spec fn in_masks(rows: Masks, cell: Cell) -> Bool { has_bit(rows[cell.group], cell.other) }
+
+spec fn in_tiles(tiles: Tiles, cell: Cell) -> Bool {
+  has_bit(tiles[cell.group][cell.other][cell.other_lane], cell.lane)
+}
+
+// Whether the comparison says that a cell's candidates clash.
+pub spec fn Comparison.says(self, cell: Cell) -> Bool {
+  if in_masks(@mixed, cell) { in_tiles(@tiles, cell) } else { in_masks(@full, cell) }
+}
+
 // Compares every candidate of one band with every candidate of another, under all conditions. Two
 // clash if the square of their distance is ever below `limit`. Their groups' boxes are compared
 // first, which settles a tile if they're wholly near or wholly far.
 pub simd fn Comparison.compare(edit self, first: Band, second: Band, limit: i32) {
-  var full = [u32(0); band_groups], open = [u32(0); band_groups]
-  @doubts.clear()
-  for condition, own in first.views {
-    other = second.views[condition]
-    var groups = against_box(own, other.low, other.high, limit).near & first.groups
-    while groups != 0 {
-      group = groups.trailing_zeros() % band_groups
-      groups &= groups - 1
-      (half, lane) = (group / group_size, group % group_size)
-      found = against_box(other, own.lows[half].lane(lane), own.highs[half].lane(lane), limit)
-      full[group] |= found.inside & second.groups
-      open[group] |= found.near & second.groups
-      @doubts.push(Doubt { condition, group: u32(group), others: found.near & second.groups })
-    }
-  }
+  proved require limit >= 0, second.views.size == first.views.size
+  claim every cell: Cell { @says(cell) == is_ever_near(first, second, limit, cell) }
 
-  for group in 0..band_groups { open[group] &= ~full[group] }
-
-  // Each open tile gathers the clashes under each condition that's in doubt. Until it's started, it
-  // holds the last comparison's answers, which aren't kept.
-  var started = [u32(0); band_groups]
-  for doubt in @doubts {
-    group = Int(doubt.group) % band_groups
-    own = first.views[doubt.condition].groups[group]
-    others = second.views[doubt.condition].groups
-    var left = doubt.others & open[group]
-    earlier = started[group]
-    started[group] |= left
-    while left != 0 {
-      other = left.trailing_zeros() % band_groups
-      left &= left - 1
-      found = clash_tile(own, others[other], limit)
-      kept = u16(0) -% u16.wrap((earlier >> other) & 1)
-      edit tile = @tiles[group][other]
-      for k in 0..group_size { tile[k] = (tile[k] & kept) | found[k] }
-    }
+  full = compare_boxes(first, second, limit, edit @doubts)
+  open = fill_tiles(first, second, limit, @doubts, full, edit @tiles)
+  prove every cell: Cell {
+    is_ever_near(first, second, limit, cell)
+      == (in_masks(full, cell) or (in_masks(open, cell) and in_tiles(@tiles, cell)))
   }
 
   // A box is loose, so an open tile may turn out to be full or empty after all.
   for group in 0..band_groups {
-    var left = open[group], some_clash = u32(0), all_clash = u32(0)
-    while left != 0 {
-      other = left.trailing_zeros() % band_groups
-      left &= left - 1
-      tile = @tiles[group][other]
-      some_clash |= u32(masks.bitmask_x16(k => tile[k] != 0) != 0) << other
-      all_clash |= u32(masks.bitmask_x16(k => tile[k] != 0xffff) == 0) << other
+    invariant every cell: Cell {
+      if cell.group < group { @says(cell) == is_ever_near(first, second, limit, cell) }
     }
 
+    (some_clash, all_clash) = classify(@tiles[group], open[group])
     @full[group] = full[group] | all_clash
     @mixed[group] = some_clash & ~all_clash
   }
+}
+
+spec fn Doubt.covers(self, cell: Cell) -> Bool {
+  @group == cell.group and has_bit(@others, cell.other)
+}
+
+spec fn is_doubted(doubts: [Doubt], cell: Cell, condition: Int) -> Bool {
+  any doubt in doubts { doubt.condition == condition and doubt.covers(cell) }
+}
+
+// Returns the tiles that a condition puts wholly near, and lists those that one puts near at all.
+inline fn compare_boxes(first: Band, second: Band, limit: i32, edit doubts: List<Doubt>) -> Masks {
+  proved require second.views.size == first.views.size
+  claim every cell: Cell {
+    if in_masks(result, cell) { is_ever_near(first, second, limit, cell) }
+  }
+
+  claim are_possible(doubts, first, second)
+  claim every cell: Cell {
+    every condition in 0..first.views.size {
+      if is_near(first, second, limit, cell, condition) { is_doubted(doubts, cell, condition) }
+    }
+  }
+
+  var full = [u32(0); band_groups]
+  doubts.clear()
+  for condition in 0..first.views.size {
+    invariant every cell: Cell {
+      if in_masks(full, cell) { is_ever_near(first, second, limit, cell) }
+    }
+
+    invariant are_possible(doubts, first, second)
+    invariant every cell: Cell {
+      every done in 0..condition {
+        if is_near(first, second, limit, cell, done) { is_doubted(doubts, cell, done) }
+      }
+    }
+
+    var groups = groups_near(first, second, limit, condition)
+    while groups != 0 {
+      invariant every k in 0..band_groups {
+        if has_bit(groups, k) { has_bit(first.groups, k) }
+      }
+
+      invariant every cell: Cell {
+        if in_masks(full, cell) { is_ever_near(first, second, limit, cell) }
+      }
+
+      invariant are_possible(doubts, first, second)
+      invariant every cell: Cell {
+        every done in 0..condition {
+          if is_near(first, second, limit, cell, done) { is_doubted(doubts, cell, done) }
+        }
+      }
+
+      invariant every cell: Cell {
+        if is_near(first, second, limit, cell, condition) {
+          has_bit(groups, cell.group) or is_doubted(doubts, cell, condition)
+        }
+      }
+
+      group = pop_first(edit groups)
+      found = against_group(first, second, limit, condition, group)
+      full[group] |= found.inside
+      doubts.push(Doubt { condition, group: u32(group), others: found.near })
+    }
+  }
+
+  full
+}
+
+spec fn are_possible(doubts: [Doubt], first: Band, second: Band) -> Bool {
+  every doubt in doubts {
+    doubt.condition < first.views.size
+      and doubt.group < band_groups
+      and has_bit(first.groups, doubt.group)
+      and every k in 0..band_groups {
+        if has_bit(doubt.others, k) { has_bit(second.groups, k) }
+      }
+  }
+}
+
+// Returns the first band's groups that a condition may put near the second band.
+inline fn groups_near(first: Band, second: Band, limit: i32, condition: Size) -> u32 {
+  claim every k in 0..band_groups {
+    if has_bit(result, k) { has_bit(first.groups, k) }
+  }
+
+  claim every cell: Cell {
+    if is_near(first, second, limit, cell, condition) { has_bit(result, cell.group) }
+  }
+
+  other = second.views[condition]
+  found = against_box(first.views[condition], other.low, other.high, limit)
+  prove every cell: Cell {
+    if has_bit(second.groups, cell.other) {
+      is_in_box(
+        second.look(condition, cell.other, cell.other_lane),
+        other.low.look(),
+        other.high.look(),
+      )
+    }
+  }
+
+  found.near & first.groups
+}
+
+// Compares the box around one of the first band's groups with those of the second band.
+inline fn against_group(
+  first: Band,
+  second: Band,
+  limit: i32,
+  condition: Size,
+  group: Lane32,
+) -> Nearness {
+  proved require has_bit(first.groups, group)
+  claim every k in 0..band_groups {
+    if has_bit(result.near, k) { has_bit(second.groups, k) }
+  }
+
+  claim every cell: Cell {
+    if cell.group == group {
+      result.allows(cell.other, is_near(first, second, limit, cell, condition))
+    }
+  }
+
+  own = first.views[condition]
+  (low, high) = (corner(own.lows, group), corner(own.highs, group))
+  found = against_box(second.views[condition], low, high, limit)
+  prove every cell: Cell {
+    if cell.group == group {
+      is_in_box(first.look(condition, cell.group, cell.lane), low.look(), high.look())
+    }
+  }
+
+  Nearness { near: found.near & second.groups, inside: found.inside & second.groups }
+}
+
+spec fn is_found(doubts: [Doubt], first: Band, second: Band, limit: Int, cell: Cell) -> Bool {
+  any doubt in doubts {
+    doubt.covers(cell) and is_near(first, second, limit, cell, doubt.condition)
+  }
+}
+
+// Each tile that isn't full gathers the clashes under each condition that's in doubt. Until it's
+// opened, it holds the last comparison's answers, which aren't kept. Returns those that were
+// opened.
+inline fn fill_tiles(
+  first: Band,
+  second: Band,
+  limit: i32,
+  doubts: [Doubt],
+  full: Masks,
+  edit tiles: Tiles,
+) -> Masks {
+  proved require limit >= 0, are_possible(doubts, first, second)
+  claim every cell: Cell { not (in_masks(result, cell) and in_masks(full, cell)) }
+  claim every cell: Cell {
+    in_masks(full, cell)
+      or (in_masks(result, cell) and in_tiles(tiles, cell))
+        == is_found(doubts, first, second, limit, cell)
+  }
+
+  var open = [u32(0); band_groups]
+  for done, doubt in doubts {
+    invariant every cell: Cell { not (in_masks(open, cell) and in_masks(full, cell)) }
+    invariant every cell: Cell {
+      in_masks(full, cell)
+        or (in_masks(open, cell) and in_tiles(tiles, cell))
+          == is_found(doubts[..done], first, second, limit, cell)
+    }
+
+    group = Int(doubt.group) % band_groups
+    own = first.views[doubt.condition].groups[group]
+    others = second.views[doubt.condition].groups
+    wanted = doubt.others & ~full[group]
+    spec (earlier_tiles, earlier_open) = (tiles, open)
+    gather(own, others, limit, wanted, open[group], edit tiles[group])
+    open[group] |= wanted
+    prove every cell: Cell {
+      in_masks(full, cell)
+        or (in_masks(open, cell) and in_tiles(tiles, cell))
+          == ((in_masks(earlier_open, cell) and in_tiles(earlier_tiles, cell))
+            or (doubt.covers(cell) and is_near(first, second, limit, cell, doubt.condition)))
+    }
+  }
+
+  open
+}
+
+// Compares a group with the wanted ones of another band, and adds to the tiles that are open.
+inline fn gather(
+  own: Looks,
+  others: [Looks; band_groups],
+  limit: i32,
+  wanted: u32,
+  open: u32,
+  edit tiles: [Tile; band_groups],
+) {
+  proved require limit >= 0
+  claim every other in 0..band_groups {
+    if has_bit(wanted, other) {
+      is_gathered(tiles[other], (old tiles)[other], has_bit(open, other), own, others[other], limit)
+    } else {
+      tiles[other] == (old tiles)[other]
+    }
+  }
+
+  var left = wanted
+  while left != 0 {
+    invariant every k in 0..band_groups {
+      if has_bit(left, k) { has_bit(wanted, k) }
+    }
+
+    invariant every k in 0..band_groups {
+      if has_bit(wanted, k) and not has_bit(left, k) {
+        is_gathered(tiles[k], (old tiles)[k], has_bit(open, k), own, others[k], limit)
+      } else {
+        tiles[k] == (old tiles)[k]
+      }
+    }
+
+    other = pop_first(edit left)
+    add_to(edit tiles[other], clash_tile(own, others[other], limit), open, other)
+  }
+}
+
+spec fn is_gathered(
+  tile: Tile,
+  earlier: Tile,
+  is_open: Bool,
+  own: Looks,
+  others: Looks,
+  limit: Int,
+) -> Bool {
+  every k in 0..group_size {
+    every lane in 0..group_size {
+      has_bit(tile[k], lane)
+        == ((is_open and has_bit(earlier[k], lane))
+          or squared_distance(others.look(k), own.look(lane)) < limit)
+    }
+  }
+}
+
+inline fn add_to(edit tile: Tile, found: Tile, open: u32, other: Lane32) {
+  claim every k in 0..group_size {
+    tile[k] == if has_bit(open, other) { (old tile)[k] | found[k] } else { found[k] }
+  }
+
+  kept = u16(0) -% u16.wrap((open >> other) & 1)
+  for k in 0..group_size { tile[k] = (tile[k] & kept) | found[k] }
+}
+
+// Returns a bit for each open tile in which some clash, and for each in which all do.
+inline fn classify(tiles: [Tile; band_groups], open: u32) -> (u32, u32) {
+  claim every k in 0..band_groups {
+    has_bit(result.0, k) == (has_bit(open, k) and not is_all(tiles[k], 0))
+  }
+
+  claim every k in 0..band_groups {
+    has_bit(result.1, k) == (has_bit(open, k) and is_all(tiles[k], 0xffff))
+  }
+
+  var left = open, some_clash = u32(0), all_clash = u32(0)
+  while left != 0 {
+    invariant every k in 0..band_groups {
+      if has_bit(left, k) { has_bit(open, k) }
+    }
+
+    invariant every k in 0..band_groups {
+      has_bit(some_clash, k)
+        == (has_bit(open, k) and not has_bit(left, k) and not is_all(tiles[k], 0))
+    }
+
+    invariant every k in 0..band_groups {
+      has_bit(all_clash, k)
+        == (has_bit(open, k) and not has_bit(left, k) and is_all(tiles[k], 0xffff))
+    }
+
+    other = pop_first(edit left)
+    some_clash |= u32(not has_only(tiles[other], 0)) << other
+    all_clash |= u32(has_only(tiles[other], 0xffff)) << other
+  }
+
+  (some_clash, all_clash)
+}
+
+spec fn is_all(tile: Tile, word: u16) -> Bool {
+  every k in 0..group_size { tile[k] == word }
+}
+
+inline fn has_only(tile: Tile, word: u16) -> Bool {
+  claim result == is_all(tile, word)
+
+  masks.bitmask_x16(k => tile[k] != word) == 0
 }
 
 // A bit for each group that may have a look near one in a box, and for each that has no other kind.
