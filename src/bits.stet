@@ -41,6 +41,11 @@ pub inline fn pop_first(edit groups: u32) -> masks.Lane32 {
   first
 }
 
+// Returns how many of some groups come before this one.
+pub inline fn rank(groups: u32, group: masks.Lane32) -> masks.Lane32 {
+  (groups & ((u32(1) << group) - 1)).count_ones()
+}
+
 // Returns a bit for each group that has a member.
 pub inline fn groups_in(set: Bits) -> u32 { masks.bitmask_x32(k => set[k] != 0) }
 

@@ -152,9 +152,9 @@ pub spec fn is_ever_near(first: Band, second: Band, limit: Int, cell: Cell) -> B
   any condition in 0..first.views.size { is_near(first, second, limit, cell, condition) }
 }
 
-spec fn in_masks(rows: Masks, cell: Cell) -> Bool { has_bit(rows[cell.group], cell.other) }
+pub spec fn in_masks(rows: Masks, cell: Cell) -> Bool { has_bit(rows[cell.group], cell.other) }
 
-spec fn in_tiles(tiles: Tiles, cell: Cell) -> Bool {
+pub spec fn in_tiles(tiles: Tiles, cell: Cell) -> Bool {
   has_bit(tiles[cell.group][cell.other][cell.other_lane], cell.lane)
 }
 

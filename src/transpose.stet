@@ -1,5 +1,6 @@
 // Rearranges 32 tiles at once, from the order in which they're compared to that in which they're
 // read.
+import masks { Lane16, Lane32 }
 import ./bits { Bits, band_groups, group_size, no_bits }
 import ./tiles { Tile }
 
@@ -7,6 +8,10 @@ import ./tiles { Tile }
 pub type Rows = [Bits; group_size]
 
 pub inline fn rows_of(tiles: [Tile; band_groups]) -> Rows {
+  claim every row in 0..group_size {
+    every k in 0..band_groups { result[row][k] == tiles[k][row] }
+  }
+
   var rows = [no_bits; group_size]
   for row in 0..group_size {
     for k in 0..band_groups {
@@ -30,8 +35,18 @@ inline fn dealt(rows: Rows) -> Rows {
   result
 }
 
+pub spec fn is_swapped(after: Rows, before: Rows, tile: Lane32) -> Bool {
+  every row: Lane16 {
+    every column: Lane16 {
+      has_bit(after[row][tile], column) == has_bit(before[column][tile], row)
+    }
+  }
+}
+
 // Swaps the rows and columns of each tile.
 pub inline fn each_tile(rows: Rows) -> Rows {
+  claim every k in 0..band_groups { is_swapped(result, rows, k) }
+
   halves = swap_corners(swap_corners(rows, 8, 0x00ff), 4, 0x0f0f)
   swap_corners(swap_corners(halves, 2, 0x3333), 1, 0x5555)
 }

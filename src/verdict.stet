@@ -11,8 +11,15 @@ pub data Closest { condition: Size, distance: Distance }
 pub data Unresolved { pair: Pair, closest: Closest }
 
 // This compares squares, so it doesn't depend on how a distance is rounded.
-spec fn meets(threshold: Threshold, first: Look, second: Look) -> Bool {
+pub spec fn meets(threshold: Threshold, first: Look, second: Look) -> Bool {
   squared_distance(first, second) >= threshold.units * threshold.units
+}
+
+// Two colors *clash* if some condition brings them closer than the threshold.
+pub spec fn clash(conditions: [Condition], threshold: Threshold, first: Rgb, second: Rgb) -> Bool {
+  any condition in conditions {
+    not meets(threshold, condition.look(first), condition.look(second))
+  }
 }
 
 // If several conditions tie, this names the first.
@@ -53,6 +60,9 @@ fn defeat(design: Design, first: Rgb, second: Rgb) -> Closest? {
       meets(design.threshold, condition.look(first), condition.look(second))
     }
   }
+
+  // They fail just when the search's table says that they do.
+  claim (result is not none) == clash(design.conditions, design.threshold, first, second)
 
   // The condition that's named really defeats them.
   claim if result is some(worst) {
