@@ -107,9 +107,85 @@ test "a finished search does as well as trying every combination" {
   expect plan.is_best and score(case.design, plan.colors) == best_score(case, [])
 }
 
-test "a search that's cut short does no harm, and says it's the best only if it is" {
-  case = puzzle(u64(each(0..60)), 7, 12)
-  plan = propose(case.design, named(case.range), each(0, 3_000, 30_000))
+// A color that a role could have, with its change and its look under each condition.
+data Possibility { change: Int, looks: List<Look> }
+
+fn possibilities(case: Puzzle, role: Role) -> List<Possibility> {
+  change_to = case.range.map(paint => distance(role.color.look(), paint.look()))
+  var colors: List<(Int, Rgb)> = [(0, role.color)]
+  for i, paint in case.range {
+    if not role.locked and change_to[i] <= case.design.max_change {
+      colors.push((change_to[i].units, paint))
+    }
+  }
+
+  colors.map(((change, seen)) => Possibility {
+    change,
+    looks: case.design.conditions.map(condition => condition.look(seen)),
+  })
+}
+
+// Whether some way to go on from `chosen` scores less than the bar. It only skips a combination if
+// its first few colors already score too much, so it shares none of the search's reasoning.
+fn can_beat(
+  bar: (Int, Int),
+  design: Design,
+  all: [List<Possibility>],
+  edit chosen: List<Size>,
+  so_far: (Int, Int),
+) -> Bool {
+  if so_far >= bar { return false }
+  role = chosen.size
+  if role == all.size { return true }
+  earlier = design.pairs.filter(pair => pair.second == role).map(pair => pair.first)
+  for position, own in all[role] {
+    change = so_far.1 + own.change
+    if (so_far.0, change) >= bar { continue }
+    failures = earlier.count(other => fails_with(own, all[other][chosen[other]], design.threshold))
+    chosen.push(position)
+    if can_beat(bar, design, all, edit chosen, (so_far.0 + failures, change)) { return true }
+    _ = chosen.pop()
+  }
+
+  false
+}
+
+fn fails_with(first: Possibility, second: Possibility, threshold: Distance) -> Bool {
+  for k, look in first.looks {
+    if distance(look, second.looks[k]) < threshold { return true }
+  }
+
+  false
+}
+
+fn expect_unbeaten(case: Puzzle) {
+  plan = propose(case.design, named(case.range), plenty)
+  reached = score(case.design, plan.colors)
+  all = case.design.roles.map(role => possibilities(case, role))
+  var chosen = List<Size>()
+  expect plan.is_best and not can_beat(reached, case.design, all, edit chosen, (0, 0))
+
+  // The check does find a combination when there is one.
+  expect can_beat((reached.0, reached.1 + 1), case.design, all, edit chosen, (0, 0))
+}
+
+test "nothing beats a finished search, among several groups of paints" (seed: u64) {
+  set_time_limit(120s)
+  expect_unbeaten(puzzle(seed, 5, 70))
+}
+
+test "nothing beats a finished search, among several bands of paints" {
+  set_time_limit(120s)
+  seed = u64(each(0..12))
+  var rng = random.new(seed), case = puzzle(seed, 4, 0)
+  case.range = List.filled_by(2_500, _ => random_color(edit rng))
+  case.design.max_change = 25
+  expect Candidates(case.design, case.range).colors.size > 1_024
+  expect_unbeaten(case)
+}
+
+fn expect_no_harm(case: Puzzle, work_limit: Size) {
+  plan = propose(case.design, named(case.range), work_limit)
   reached = score(case.design, plan.colors)
   expect reached <= score(case.design, case.design.colors())
   if plan.is_best {
@@ -123,6 +199,19 @@ test "a search that's cut short does no harm, and says it's the best only if it 
     colors[i] = role.color
     expect score(case.design, colors).0 > reached.0
   }
+}
+
+test "a search that's cut short does no harm, and says it's the best only if it is" {
+  expect_no_harm(puzzle(u64(each(0..60)), 7, 12), each(0, 3_000, 30_000))
+}
+
+// With 24 colors, an option can have more clashes than the counts' low digits hold.
+test "a search that's cut short does no harm, on a crowded design and a large range" {
+  set_time_limit(120s)
+  seed = u64(each(0..4))
+  var rng = random.new(seed), case = puzzle(seed, 24, 100)
+  for _ in 0..1_000 { case.range.push(random_color(edit rng)) }
+  expect_no_harm(case, each(0, 1_000_000))
 }
 
 test "a search with no work to spend admits that it stopped" {
