@@ -66,6 +66,12 @@ pub inline fn rank(groups: u32, group: masks.Lane32) -> masks.Lane32 {
   (groups & ((u32(1) << group) - 1)).count_ones()
 }
 
+pub proof fn rank_rises(groups: u32, group: masks.Lane32, later: masks.Lane32) {
+  require has_bit(groups, group)
+  claim rank(groups, group) < groups.count_ones()
+  claim if group < later { rank(groups, group) < rank(groups, later) }
+}
+
 // Returns a bit for each group that has a member.
 pub inline fn groups_in(set: Bits) -> u32 {
   claim every k in 0..band_groups { has_bit(result, k) == (set[k] != 0) }

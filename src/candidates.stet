@@ -7,7 +7,7 @@ import ./color { Distance, Look, Rgb, beyond_all_looks, distance, squared_distan
 import ./design { Design, Role }
 import ./layout { Point }
 import ./looks { Lane, Lights, Looks, no_looks }
-import ./options { Options }
+import ./options { Options, are_distinct }
 
 // The candidates are each paint that could replace a color, and the design's own colors.
 pub type Candidates {
@@ -91,9 +91,13 @@ pub fn Candidates.new(design: Design, range: [Rgb]) -> Candidates {
   found
 }
 
+spec fn has_own_place(ids: [u32], positions: [Candidate], id: Int) -> Bool {
+  positions.get(id) is some(position) and ids.get(position) is some(found) and found == id
+}
+
 // Returns where each id below `id_count` is in the list, if it's there.
 fn positions_of(ids: [u32], id_count: Size) -> List<Candidate> {
-  claim every id in ids { result.get(id) is some(position) and ids.get(position) == id }
+  claim every id in ids { has_own_place(ids, result, id) }
 
   var positions = List<Candidate>.filled(id_count, 0)
   for position, id in ids {
@@ -108,6 +112,13 @@ fn positions_of(ids: [u32], id_count: Size) -> List<Candidate> {
 }
 
 fn options_of(own_id: Size, allowed: [Near], candidate_of: [Candidate]) -> Options {
+  proved require are_in_order(allowed)
+  proved require every j, near in allowed {
+    candidate_of.get(near.paint) != candidate_of.get(own_id) and every i in 0..j {
+      candidate_of.get(allowed[i].paint) != candidate_of.get(near.paint)
+    }
+  }
+
   claim result.changes.size == 1 + allowed.size
   claim candidate_of.get(own_id) is some(own)
     and result.candidates()[0] == own
@@ -238,6 +249,15 @@ fn batch_of(colors: [Rgb]) -> Batch {
 // A paint, by its position in the range, and how many hundredths it is from a color.
 data Near { paint: u32, change: u16 }
 
+// Whether they come nearest first, and no paint comes twice.
+spec fn are_in_order(paints: [Near]) -> Bool {
+  every j in 0..paints.size {
+    every i in 0..j {
+      paints[i].change <= paints[j].change and paints[i].paint != paints[j].paint
+    }
+  }
+}
+
 // Returns all that a role may be given, nearest first, and then in the range's order.
 simd fn nearby(
   role: Role,
@@ -252,6 +272,7 @@ simd fn nearby(
       and near.change == distance(role.color.look(), look_at(paint_looks, near.paint)).units
   }
 
+  claim are_in_order(result)
   claim every paint in 0..paint_count {
     if may_take(role, look_at(paint_looks, paint), max_change) {
       any near in result { near.paint == paint }
@@ -302,6 +323,7 @@ spec fn are_closer(
 ) -> Bool {
   0 <= end <= paint_looks.size * batch_size
     and squares.size == paints.size
+    and are_distinct(paints)
     and (every i, paint in paints {
       paint < end
         and squares[i] < limit

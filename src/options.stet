@@ -1,7 +1,13 @@
 // What a role may become. Options are numbered in order of their change, and option 0 is the role's
 // own color. They're also kept as sets, so that the search can deal with many at once.
-import ./bits { Bits, band_of, band_size, flip, group_of, group_size, groups_in, lane_of, no_bits }
+import masks
+import ./bits {
+  Bits, Spot, band_of, band_size, flip, group_of, group_size, groups_in, has_in, lane_of, no_bits,
+  pop_first, rank, spot_of,
+}
 import ./clashes { Candidate }
+
+part proofs/options
 
 pub type Options {
   pub readonly changes: List<u16>,  // In hundredths of a Distance.
@@ -17,6 +23,40 @@ pub type Options {
   groups: List<Group>,
   band_indexes: List<BandIndex>,
 } where changes.size > 0, positions.size == changes.size, members.size == bands.size
+  claim @changes[0] == 0 and is_rising(@changes)
+  claim are_members(@members, @positions, @positions.size)
+  claim are_indexes(@band_indexes, @members)
+  claim are_grouped(@groups, @band_indexes, @positions, @positions.size)
+
+pub spec fn is_rising(changes: [u16]) -> Bool {
+  every j in 0..changes.size {
+    every i in 0..j { changes[i] <= changes[j] }
+  }
+}
+
+pub spec fn are_distinct(numbers: [u32]) -> Bool {
+  every j in 0..numbers.size {
+    every i in 0..j { numbers[i] != numbers[j] }
+  }
+}
+
+spec fn has_position(sets: [Bits], position: u32) -> Bool {
+  has_in(sets, band_of(position), spot_of(position))
+}
+
+// Whether some sets, one for each of the options' bands, hold this option.
+pub spec fn Options.is_in(self, sets: [Bits], option: Int) -> Bool {
+  @positions.get(option) is some(position) and has_position(sets, position)
+}
+
+// Whether the sets hold nothing but options.
+pub spec fn Options.covers(self, sets: [Bits]) -> Bool {
+  sets.size == @members.size and every band in 0..sets.size {
+    every spot: Spot {
+      if has_in(sets, band, spot) { has_in(@members, band, spot) }
+    }
+  }
+}
 
 // The option in each lane, and its change. Both are 0 in a lane that has none.
 pub data Group { options: [u32; group_size], changes: [u16; group_size] }
@@ -33,18 +73,30 @@ pub spec fn Options.candidates(self) -> [Int] {
   @positions.map(position => candidate_at(@bands, position))
 }
 
-// No candidate may be given twice.
 pub simd fn Options.new(take candidates: List<Candidate>, take changes: List<u16>) -> Options {
   require candidates.size > 0, changes.size == candidates.size
+  proved require are_distinct(candidates), changes[0] == 0, is_rising(changes)
   claim result.changes == old changes
   claim every option, given in old candidates { result.candidates()[option] == given }
 
+  var positions = candidates
+  bands = renumber(edit positions)
+  members = members_of(positions, bands.size)
+  (band_indexes, group_count) = indexes_of(members)
+  groups = groups_of(positions, changes, band_indexes, group_count, proof_only(members))
+  Options { changes, bands, members, positions, groups, band_indexes }
+}
+
+// Turns candidates into positions in the run of bands that hold any, and returns those bands.
+inline fn renumber(edit positions: [u32]) -> List<u32> {
+  claim every i, candidate in old positions { candidate_at(result, positions[i]) == candidate }
+
   var last = u32(0)
-  for candidate in candidates { last = max(last, candidate) }
+  for candidate in positions { last = max(last, candidate) }
   var own_band = List.filled(band_of(last) + 1, u32(0)), bands = List<u32>()
-  for candidate in candidates { own_band[band_of(candidate)] = 1 }
+  for candidate in positions { own_band[band_of(candidate)] = 1 }
   spec is_held = own_band
-  prove every candidate in candidates { is_held[band_of(candidate)] != 0 }
+  prove every candidate in positions { is_held[band_of(candidate)] != 0 }
   for band, edit own in own_band {
     invariant every later in band..own_band.size { own_band[later] == is_held[later] }
     invariant every done in 0..band {
@@ -56,38 +108,90 @@ pub simd fn Options.new(take candidates: List<Candidate>, take changes: List<u16
     bands.push(u32(band))
   }
 
-  spec given = candidates
-  var positions = candidates, members = List.filled(bands.size, no_bits)
-  for option, edit position in positions {
-    invariant every later in option..positions.size { positions[later] == given[later] }
-    invariant every done in 0..option { candidate_at(bands, positions[done]) == given[done] }
+  for i, edit position in positions {
+    invariant every later in i..positions.size { positions[later] == (old positions)[later] }
+    invariant every done in 0..i {
+      candidate_at(bands, positions[done]) == (old positions)[done]
+    }
 
     position = own_band[band_of(position)] * band_size + position % band_size
+  }
+
+  bands
+}
+
+inline fn members_of(positions: [u32], band_count: Size) -> List<Bits> {
+  proved require are_distinct(positions)
+  claim result.size == band_count, are_members(result, positions, positions.size)
+
+  var members = List.filled(band_count, no_bits)
+  for done, position in positions {
+    invariant are_members(members, positions, done)
+
+    prove every other: u32 {
+      if band_of(other) == band_of(position) and spot_of(other) == spot_of(position) {
+        other == position
+      }
+    }
+
     flip(edit members[band_of(position)], position)
   }
 
-  var group_count = 0, band_indexes = List<BandIndex>()
-  for set in members {
-    band_indexes.push(BandIndex { groups: groups_in(set), first: u32(group_count) })
-    group_count += groups_in(set).count_ones()
+  members
+}
+
+// Also returns how many groups there are in all.
+inline fn indexes_of(members: [Bits]) -> (List<BandIndex>, Size) {
+  claim are_indexes(result.0, members)
+
+  var indexes = List<BandIndex>(), count: Size = 0
+  for done, set in members {
+    invariant are_indexes(indexes, members[..done])
+      and every index in indexes { index.end() <= count }
+
+    indexes.push(BandIndex { groups: groups_in(set), first: u32(count) })
+    count += groups_in(set).count_ones()
   }
 
-  var groups =
-    List.filled(group_count, Group { options: [0; group_size], changes: [0; group_size] })
+  (indexes, count)
+}
+
+inline fn groups_of(
+  positions: [u32],
+  changes: [u16],
+  indexes: [BandIndex],
+  count: Size,
+  members: ProofOnly<List<Bits>>,
+) -> List<Group> {
+  proved require are_members(members, positions, positions.size), are_indexes(indexes, members)
+  claim are_grouped(result, indexes, positions, positions.size)
+
+  var groups = List.filled(count, Group { options: [0; group_size], changes: [0; group_size] })
   for option, position in positions {
-    edit group = groups[band_indexes[band_of(position)].of(group_of(position))]
+    invariant are_grouped(groups, indexes, positions, option)
+
+    prove every done in 0..option {
+      group_index(indexes, positions[done]) != group_index(indexes, position)
+        or lane_of(positions[done]) != lane_of(position)
+    } by {
+      lanes_differ(indexes, members, positions[done], position)
+    }
+
+    edit group = groups[indexes[band_of(position)].of(group_of(position))]
     group.options[lane_of(position)] = u32(option)
     group.changes[lane_of(position)] = changes[option]
   }
 
-  Options { changes, bands, members, positions, groups, band_indexes }
+  groups
 }
 
-inline fn BandIndex.of(self, group: Size) -> Size {
-  Int(@first) + (@groups & ((u32(1) << group) - 1)).count_ones()
-}
+inline fn BandIndex.of(self, group: masks.Lane32) -> Size { Int(@first) + rank(@groups, group) }
 
-pub fn Options.groups_in_band(self, own_band: Size) -> u32 { @band_indexes[own_band].groups }
+pub fn Options.groups_in_band(self, own_band: Size) -> u32 {
+  claim own_band < @members.size and result == groups_in(@members[own_band])
+
+  @band_indexes[own_band].groups
+}
 
 pub inline fn Options.count(self) -> Size { @changes.size }
 pub fn Options.largest_change(self) -> Int { Int(@changes[@changes.size - 1]) }
@@ -105,25 +209,87 @@ pub inline fn Options.each_group(self, sets: [Bits], visit: fn(Group, u16)) {
     index = @band_indexes[band]
     var left = groups_in(set)
     while left != 0 {
-      group = left.trailing_zeros() % 32
-      left &= left - 1
+      group = pop_first(edit left)
       visit(@groups[index.of(group)], set[group])
     }
   }
 }
 
+// How far an option is after `start`, counting round to 0 after the last.
+pub spec fn turn_of(option: Int, start: Int) -> Int {
+  if option >= start { option - start } else { option - start + (1 << 32) }
+}
+
 // Returns the first option in some sets that aren't all empty. It counts from `start`, and goes
 // round to 0 after the last.
 pub inline fn Options.first_from(self, start: Size, sets: [Bits]) -> Size {
-  var offsets = [u32.max_value(); group_size]
-  @each_group(sets, (group, lanes) => {
-    for k in 0..group_size {
-      offset = if (lanes >> k) & 1 == 1 { group.options[k] -% u32(start) } else { u32.max_value() }
-      offsets[k] = min(offsets[k], offset)
+  claim if @covers(sets) {
+    every option in 0..@count() {
+      if @is_in(sets, option) {
+        @is_in(sets, result) and turn_of(result, start) <= turn_of(option, start)
+      }
     }
-  })
+  }
+
+  from = u32(start)
+  var offsets = [u32.max_value(); group_size]
+  for band, set in sets {
+    invariant if @covers(sets) { @are_turns(offsets, sets, start) }
+    invariant every option, position in @positions {
+      if @covers(sets) and band_of(position) < band and @is_in(sets, option) {
+        offsets[lane_of(position)] <= turn_of(option, start)
+      }
+    }
+
+    index = @band_indexes[band]
+    var left = groups_in(set)
+    while left != 0 {
+      invariant if @covers(sets) { @are_turns(offsets, sets, start) }
+      invariant every option, position in @positions {
+        if @covers(sets)
+            and (band_of(position) < band
+              or (band_of(position) == band and not has_bit(left, group_of(position))))
+            and @is_in(sets, option) {
+          offsets[lane_of(position)] <= turn_of(option, start)
+        }
+      }
+
+      group = pop_first(edit left)
+      own = @groups[index.of(group)]
+      prove every k in 0..group_size {
+        if @covers(sets) and has_bit(set[group], k) { @is_in(sets, own.options[k]) }
+      } by {
+        prove has_in(sets, band, Spot { group, lane: k })
+      }
+
+      keep_earliest(edit offsets, own, set[group], from)
+    }
+  }
+
+  earliest(offsets) +% from
+}
+
+inline fn keep_earliest(edit offsets: [u32; group_size], group: Group, lanes: u16, start: u32) {
+  claim every k in 0..group_size {
+    offsets[k]
+      == if has_bit(lanes, k) {
+        min((old offsets)[k], turn_of(group.options[k], start))
+      } else {
+        (old offsets)[k]
+      }
+  }
+
+  for k in 0..group_size {
+    offset = if (lanes >> k) & 1 == 1 { group.options[k] -% start } else { u32.max_value() }
+    offsets[k] = min(offsets[k], offset)
+  }
+}
+
+inline fn earliest(offsets: [u32; group_size]) -> u32 {
+  claim every k in 0..group_size { result <= offsets[k] }
+  claim any k in 0..group_size { result == offsets[k] }
 
   var least = u32.max_value()
   for offset in offsets { least = min(least, offset) }
-  least +% u32(start)
+  least
 }
