@@ -3,6 +3,7 @@
 import parallel
 import ./bits { Bits, Groups, both, whole_groups, without, groups_in, no_bits, only_one }
 import ./clashes { Candidate, Clashes }
+import ./costs { Problem }
 import ./counts { Counts }
 import ./options { Options }
 
@@ -64,6 +65,8 @@ type Scratch {
   affected: List<u32>,
   least: List<Bits>,
 }
+
+pub spec fn Board.problem(self) -> Problem { Problem { table: @table, slots: @slots } }
 
 // Returns a board on which no slot is placed.
 pub simd fn Board.new(table: read Clashes, slots: [Slot]) -> Board {

@@ -23,6 +23,39 @@ pub type Candidate = u32
 
 // There's a panel for each two bands, in each order.
 pub type Clashes { pub readonly band_count: Size, panels: List<Panel> }
+  claim are_mutual(@panels, @band_count)
+
+spec fn are_mutual(panels: [Panel], band_count: Int) -> Bool {
+  panels.size == band_count * band_count and every i in 0..band_count {
+    every j in 0..band_count {
+      is_mirror(panel_at(panels, band_count, i, j), panel_at(panels, band_count, j, i))
+    }
+  }
+}
+
+spec fn panel_at(panels: [Panel], band_count: Int, first: Int, second: Int) -> Panel {
+  opaque
+
+  panels.get(first * band_count + second) else Panel {}
+}
+
+spec fn is_mirror(first: Panel, second: Panel) -> Bool {
+  opaque
+
+  every cell: Cell { first.says(cell) == second.says(mirrored(cell)) }
+}
+
+pub proof fn is_mutual(table: Clashes, first: Candidate, second: Candidate) {
+  claim table.says(first, second) == table.says(second, first)
+
+  spec (i, j, count) = (band_of(first), band_of(second), table.band_count)
+  if i < count and j < count {
+    spec (forward, backward) =
+      (panel_at(table.panels, count, i, j), panel_at(table.panels, count, j, i))
+    prove is_mirror(forward, backward)
+    prove forward.says(cell_of(first, second)) == backward.says(cell_of(second, first))
+  }
+}
 
 // The answers for the candidates of one band, against those of another. It has a strip for each
 // group of the first, or no strips if nothing clashes.
@@ -64,6 +97,7 @@ spec fn mirrored(cell: Cell) -> Cell {
 
 // A bit for each candidate in a group of a band that clashes with this one.
 pub spec fn Clashes.word(self, candidate: Candidate, band: Int, group: Lane32) -> u16 {
+  if not (0 <= band < @band_count) { return 0 }
   panel = @panels.get(band_of(candidate) * @band_count + band) else return 0
   panel.word(group_of(candidate), lane_of(candidate), group)
 }
@@ -195,7 +229,7 @@ spec fn are_alike(bands: [Band]) -> Bool {
 // of their panels.
 fn compare_all(bands: [Band], limit: i32) -> List<Panel> {
   proved require limit >= 0, are_alike(bands)
-  claim result.size == bands.size * bands.size
+  claim are_mutual(result, bands.size)
   claim every i, first in bands {
     every j, second in bands { result[i * bands.size + j].compares(first, second, limit) }
   }
@@ -248,7 +282,37 @@ fn compare_all(bands: [Band], limit: i32) -> List<Panel> {
     }
   }
 
+  prove every i in 0..bands.size {
+    every j in 0..bands.size {
+      is_mirror(panels[i * bands.size + j], panels[j * bands.size + i])
+    }
+  } by {
+    comparisons_mirror(
+      panels[i * bands.size + j],
+      panels[j * bands.size + i],
+      bands[i],
+      bands[j],
+      limit,
+    )
+  }
+
   panels
+}
+
+proof fn comparisons_mirror(
+  forward: Panel,
+  backward: Panel,
+  first: Band,
+  second: Band,
+  limit: Int,
+) {
+  require first.views.size == second.views.size
+  require forward.compares(first, second, limit), backward.compares(second, first, limit)
+  claim is_mirror(forward, backward)
+
+  prove every cell: Cell {
+    is_ever_near(first, second, limit, cell) == is_ever_near(second, first, limit, mirrored(cell))
+  }
 }
 
 // Returns a band's panel against each of some others, and each one's against it.
@@ -509,10 +573,14 @@ inline fn write_rows(edit words: [u16], start: Size, width: Size, rows: Rows) {
   }
 }
 
+inline fn Clashes.panels_for(self, candidate: Candidate) -> [Panel] {
+  @panels[band_of(candidate) * @band_count..][..@band_count]
+}
+
 pub fn Clashes.has(self, first: Candidate, second: Candidate) -> Bool {
   claim result == @says(first, second)
 
-  panel = @panels[band_of(first) * @band_count + band_of(second)]
+  panel = @panels_for(first)[band_of(second)]
   if panel.strips.is_empty() { return false }
   strip = panel.strips[group_of(first)]
   tile = u32(1) << group_of(second)
@@ -525,7 +593,7 @@ pub fn Clashes.has(self, first: Candidate, second: Candidate) -> Bool {
 pub inline fn Clashes.against(self, candidate: Candidate, band: Size) -> Bits {
   claim every k in 0..band_groups { result[k] == @word(candidate, band, k) }
 
-  panel = @panels[band_of(candidate) * @band_count + band]
+  panel = @panels_for(candidate)[band]
   if panel.strips.is_empty() { no_bits } else { panel.row_of(candidate) }
 }
 
@@ -533,7 +601,7 @@ pub inline fn Clashes.against(self, candidate: Candidate, band: Size) -> Bits {
 pub inline fn Clashes.free_of(self, candidate: Candidate, band: Size, set: Bits) -> Bits {
   claim every k in 0..band_groups { result[k] == set[k] & ~@word(candidate, band, k) }
 
-  panel = @panels[band_of(candidate) * @band_count + band]
+  panel = @panels_for(candidate)[band]
   if panel.strips.is_empty() { return set }
   strip = panel.strips[group_of(candidate)]
   is_settled = strip.mixed & bits.groups_in(set) == 0
@@ -567,7 +635,7 @@ pub inline fn Clashes.start_row(
     @has_wanted(candidate, part, row[i]) or any left in pending[..result] { left == i }
   }
 
-  panels = @panels[band_of(candidate) * @band_count..][..@band_count]
+  panels = @panels_for(candidate)
   var with_strips: Size = 0, with_words: Size = 0
   for i, part in wanted {
     invariant with_strips <= i and with_strips <= pending.size
@@ -623,7 +691,7 @@ pub inline fn Clashes.finish_row(
     }
   }
 
-  panels = @panels[band_of(candidate) * @band_count..][..@band_count]
+  panels = @panels_for(candidate)
   for i in pending { row[i] = panels[wanted[i].band].row_of(candidate) }
 }
 

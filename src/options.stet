@@ -24,6 +24,7 @@ pub type Options {
   band_indexes: List<BandIndex>,
 } where changes.size > 0, positions.size == changes.size, members.size == bands.size
   claim @changes[0] == 0 and is_rising(@changes)
+  claim every position in @positions { candidate_at(@bands, position) < 1 << 32 }
   claim are_members(@members, @positions, @positions.size)
   claim are_indexes(@band_indexes, @members)
   claim are_grouped(@groups, @band_indexes, @positions, @positions.size)
@@ -71,6 +72,20 @@ spec fn candidate_at(bands: [u32], position: u32) -> Int {
 // The candidate that each option stands for.
 pub spec fn Options.candidates(self) -> [Int] {
   @positions.map(position => candidate_at(@bands, position))
+}
+
+// The same for one option, which has its candidate's spot, and its candidate's band among its own.
+pub spec fn Options.given(self, option: Int) -> Candidate {
+  opaque
+
+  claim if @positions.get(option) is some(position) {
+    result == @candidates()[option]
+      and spot_of(result) == spot_of(position)
+      and @bands.get(band_of(position)) is some(band)
+      and band == band_of(result)
+  }
+
+  u32.wrap(@candidates().get(option) else 0)
 }
 
 pub simd fn Options.new(take candidates: List<Candidate>, take changes: List<u16>) -> Options {
@@ -197,7 +212,7 @@ pub inline fn Options.count(self) -> Size { @changes.size }
 pub fn Options.largest_change(self) -> Int { Int(@changes[@changes.size - 1]) }
 
 pub inline fn Options.candidate(self, option: Size) -> Candidate {
-  claim option < @count() and result == @candidates()[option]
+  claim option < @count() and result == @given(option)
 
   position = @positions[option]
   @bands[band_of(position)] * band_size + position % band_size

@@ -1,0 +1,306 @@
+// What the search's choices cost, said plainly. Nothing here runs. The board and the searches are
+// proved against it.
+import ./board { Slot }
+import ./clashes { Candidate, Clashes }
+
+// A cluster of colors to choose. Its *picks* are an option for each slot that's placed.
+pub data Problem { table: read Clashes, slots: [Slot] }
+
+// Whether to be a neighbor is mutual, and no slot is its own.
+pub spec fn Problem.is_valid(self) -> Bool {
+  every a, slot in @slots {
+    (every b in slot.neighbors { b < @slots.size and b != a })
+      and every b in 0..@slots.size { @links(a, b) == @links(b, a) }
+  }
+}
+
+pub spec fn Problem.links(self, slot: Int, other: Int) -> Int {
+  own = @slots.get(slot) else return 0
+  own.neighbors.count(neighbor => neighbor == other)
+}
+
+pub spec fn Problem.option_count(self, slot: Int) -> Int {
+  own = @slots.get(slot) else return 0
+  own.options.changes.size
+}
+
+pub spec fn Problem.candidate(self, slot: Int, option: Int) -> Candidate {
+  own = @slots.get(slot) else return 0
+  own.options.given(option)
+}
+
+pub spec fn Problem.change(self, slot: Int, option: Int) -> Int {
+  own = @slots.get(slot) else return 0
+  own.options.changes.get(option) else 0
+}
+
+// Whether there's an item for each slot, and each pick is one of its slot's options.
+pub spec fn Problem.allows(self, picks: [Size?]) -> Bool {
+  picks.size == @slots.size and every slot, pick in picks {
+    if pick is some(option) { option < @option_count(slot) }
+  }
+}
+
+pub spec fn is_full(picks: [Size?]) -> Bool {
+  every pick in picks { pick is not none }
+}
+
+// Whether a slot is placed, and clashes with a candidate.
+pub spec fn Problem.hits(self, picks: [Size?], slot: Int, candidate: Candidate) -> Bool {
+  picks.get(slot) is some(some(option)) and @table.says(@candidate(slot, option), candidate)
+}
+
+// How many of a slot's fixed colors and placed neighbors before `end` clash with one of its
+// options.
+pub spec fn Problem.clashes_before(self, picks: [Size?], slot: Int, option: Int, end: Int) -> Int {
+  claim result >= 0
+
+  own = @slots.get(slot) else return 0
+  candidate = own.options.given(option)
+  own.fixed.count(other => @table.says(other, candidate))
+    + own.neighbors.count(other => other < end and @hits(picks, other, candidate))
+}
+
+pub spec fn Problem.clashes(self, picks: [Size?], slot: Int, option: Int) -> Int {
+  opaque
+
+  claim result >= 0
+
+  @clashes_before(picks, slot, option, @slots.size)
+}
+
+// That count for each of a slot's options.
+pub spec fn Problem.counts(self, picks: [Size?], slot: Int) -> [Int] {
+  opaque
+
+  claim result.size == @option_count(slot)
+  claim every option, count in result { count == @clashes(picks, slot, option) }
+
+  range_list(0, @option_count(slot)).map(option => @clashes(picks, slot, option))
+}
+
+// Whether an option is the first of those with the fewest clashes.
+pub spec fn is_wish(counts: [Int], wish: Int) -> Bool {
+  0 <= wish < counts.size and every option, count in counts {
+    if option < wish { count > counts[wish] } else { count >= counts[wish] }
+  }
+}
+
+// The clashes and the changes of the placed slots before `end`. Each clash is counted once.
+pub spec fn Problem.total_clashes(self, picks: [Size?], end: Int) -> Int {
+  decreases end
+
+  if end <= 0 { return 0 }
+  @total_clashes(picks, end - 1)
+    + if picks.get(end - 1) is some(some(option)) {
+      @clashes_before(picks, end - 1, option, end - 1)
+    } else {
+      0
+    }
+}
+
+pub spec fn Problem.total_change(self, picks: [Size?], end: Int) -> Int {
+  decreases end
+  claim 0 <= result <= @most_change(end)
+
+  if end <= 0 { return 0 }
+  @total_change(picks, end - 1)
+    + if picks.get(end - 1) is some(some(option)) { @change(end - 1, option) } else { 0 }
+}
+
+pub spec fn Problem.most_change(self, end: Int) -> Int {
+  decreases end
+  claim result >= 0
+  claim every slot in 0..end { @change(slot, @option_count(slot) - 1) <= result }
+
+  if end <= 0 {
+    0
+  } else {
+    @most_change(end - 1) + @change(end - 1, @option_count(end - 1) - 1)
+  }
+}
+
+// One clash costs more than all changes together.
+pub spec fn Problem.penalty(self) -> Int { 1 + @most_change(@slots.size) }
+
+pub spec fn Problem.cost(self, picks: [Size?]) -> Int {
+  opaque
+
+  @total_clashes(picks, @slots.size) * @penalty() + @total_change(picks, @slots.size)
+}
+
+// What an option adds to the cost, given the other slots that are placed.
+pub spec fn Problem.cost_of(self, picks: [Size?], slot: Int, option: Int) -> Int {
+  @clashes(picks, slot, option) * @penalty() + @change(slot, option)
+}
+
+pub spec fn Problem.cost_of_pick(self, picks: [Size?], slot: Int, pick: Size?) -> Int {
+  if pick is some(option) { @cost_of(picks, slot, option) } else { 0 }
+}
+
+spec fn Problem.clashes_of_pick(self, picks: [Size?], slot: Int, pick: Size?, end: Int) -> Int {
+  if pick is some(option) { @clashes_before(picks, slot, option, end) } else { 0 }
+}
+
+pub spec fn Problem.change_of_pick(self, slot: Int, pick: Size?) -> Int {
+  if pick is some(option) { @change(slot, option) } else { 0 }
+}
+
+// How moving one slot changes another's clashes.
+pub proof fn move_changes_clashes(
+  problem: Problem,
+  picks: [Size?],
+  moved: Int,
+  pick: Size?,
+  slot: Int,
+  option: Int,
+  end: Int,
+) {
+  require 0 <= moved < picks.size
+
+  spec after = picks.with_item_at(moved, pick)
+  spec candidate = problem.candidate(slot, option)
+  spec links = if moved < end { problem.links(slot, moved) } else { 0 }
+  spec was = if problem.hits(picks, moved, candidate) { links } else { 0 }
+  spec is_now = if problem.hits(after, moved, candidate) { links } else { 0 }
+  claim problem.clashes_before(after, slot, option, end)
+    == problem.clashes_before(picks, slot, option, end) - was + is_now
+  claim problem.clashes_before(picks, slot, option, end) >= was
+
+  if problem.slots.get(slot) is some(own) {
+    hits_differ(problem, own.neighbors, picks, after, moved, candidate, end)
+  }
+}
+
+proof fn hits_differ(
+  problem: Problem,
+  neighbors: [Size],
+  picks: [Size?],
+  after: [Size?],
+  moved: Int,
+  candidate: Candidate,
+  end: Int,
+) {
+  require after.size == picks.size,
+    every slot, pick in picks { slot == moved or after[slot] == pick }
+
+  spec before_count =
+    neighbors.count(other => other < end and problem.hits(picks, other, candidate))
+  spec links = if moved < end { neighbors.count(other => other == moved) } else { 0 }
+  spec was = if problem.hits(picks, moved, candidate) { links } else { 0 }
+  claim before_count >= was
+  claim neighbors.count(other => other < end and problem.hits(after, other, candidate))
+    == before_count - was + if problem.hits(after, moved, candidate) { links } else { 0 }
+}
+
+// A slot's counts only depend on its neighbors.
+pub proof fn move_keeps_counts(
+  problem: Problem,
+  picks: [Size?],
+  moved: Int,
+  pick: Size?,
+  slot: Int,
+) {
+  require 0 <= moved < picks.size, problem.links(slot, moved) == 0
+
+  spec after = picks.with_item_at(moved, pick)
+  claim problem.counts(after, slot) == problem.counts(picks, slot)
+
+  prove every option in 0..problem.option_count(slot) {
+    problem.clashes(after, slot, option) == problem.clashes(picks, slot, option)
+  } by {
+    move_changes_clashes(problem, picks, moved, pick, slot, option, problem.slots.size)
+  }
+}
+
+proof fn next_neighbor(problem: Problem, picks: [Size?], slot: Int, option: Int, end: Int) {
+  claim problem.clashes_before(picks, slot, option, end + 1)
+    == problem.clashes_before(picks, slot, option, end)
+      + if problem.hits(picks, end, problem.candidate(slot, option)) {
+        problem.links(slot, end)
+      } else {
+        0
+      }
+}
+
+proof fn move_changes_total(problem: Problem, picks: [Size?], moved: Int, pick: Size?, end: Int) {
+  require problem.is_valid(),
+    picks.size == problem.slots.size,
+    0 <= moved < picks.size,
+    0 <= end <= picks.size
+  decreases end
+
+  spec after = picks.with_item_at(moved, pick)
+  claim problem.total_clashes(after, end)
+    == problem.total_clashes(picks, end)
+      + if moved < end {
+        problem.clashes_of_pick(picks, moved, pick, end)
+          - problem.clashes_of_pick(picks, moved, picks[moved], end)
+      } else {
+        0
+      }
+
+  if end == 0 { return }
+  spec last = end - 1
+  move_changes_total(problem, picks, moved, pick, last)
+  prove problem.links(moved, moved) == 0
+    and problem.links(moved, last) == problem.links(last, moved)
+  if after[last] is some(option) {
+    move_changes_clashes(problem, picks, moved, pick, last, option, last)
+  }
+
+  if pick is some(option) {
+    next_neighbor(problem, picks, moved, option, last)
+    clashes.is_mutual(
+      problem.table,
+      problem.candidate(moved, option),
+      problem.candidate(last, picks[last] else 0),
+    )
+  }
+
+  if picks[moved] is some(option) {
+    next_neighbor(problem, picks, moved, option, last)
+    clashes.is_mutual(
+      problem.table,
+      problem.candidate(moved, option),
+      problem.candidate(last, picks[last] else 0),
+    )
+  }
+}
+
+proof fn move_changes_change(problem: Problem, picks: [Size?], moved: Int, pick: Size?, end: Int) {
+  require 0 <= moved < picks.size
+  decreases end
+  claim problem.total_change(picks.with_item_at(moved, pick), end)
+    == problem.total_change(picks, end)
+      + if moved < end {
+        problem.change_of_pick(moved, pick) - problem.change_of_pick(moved, picks[moved])
+      } else {
+        0
+      }
+
+  if end > 0 { move_changes_change(problem, picks, moved, pick, end - 1) }
+}
+
+// To move a slot takes off what its old pick cost, and adds what its new one does.
+pub proof fn move_changes_cost(problem: Problem, picks: [Size?], moved: Int, pick: Size?) {
+  require problem.is_valid(), picks.size == problem.slots.size, 0 <= moved < picks.size
+  claim problem.cost(picks.with_item_at(moved, pick))
+    == problem.cost(picks)
+      + problem.cost_of_pick(picks, moved, pick)
+      - problem.cost_of_pick(picks, moved, picks[moved])
+
+  move_changes_total(problem, picks, moved, pick, picks.size)
+  move_changes_change(problem, picks, moved, pick, picks.size)
+}
+
+// Fewer clashes always cost less, so a slot's wish is its cheapest option.
+pub proof fn wish_is_cheapest(problem: Problem, picks: [Size?], slot: Int, wish: Int, option: Int) {
+  require is_wish(problem.counts(picks, slot), wish), 0 <= option < problem.option_count(slot)
+  claim problem.cost_of(picks, slot, wish) <= problem.cost_of(picks, slot, option)
+
+  prove problem.counts(picks, slot)[option] >= problem.counts(picks, slot)[wish]
+  prove problem.change(slot, wish)
+    <= problem.change(slot, problem.option_count(slot) - 1)
+    < problem.penalty()
+}
