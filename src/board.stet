@@ -1,11 +1,11 @@
 // The state of a search: which option each color has been given so far, and what each of its other
 // options would cost.
-import parallel
-import ./bits { Bits, Groups, both, whole_groups, without, groups_in, no_bits, only_one }
+import ./bits { Bits, no_bits }
 import ./clashes { Candidate, Clashes }
 import ./costs { Problem }
 import ./counts { Counts }
 import ./options { Options }
+import ./wiring { Room, Wiring, tell, wirings_of }
 
 // One color to choose.
 pub data Slot {
@@ -16,18 +16,6 @@ pub data Slot {
 
 // An option for each slot, and the cost of them all.
 pub data Solution { picks: List<Size>, cost: Int }
-
-// What a slot's moves affect.
-type Wiring {
-  first_counts: Size,   // Where its own bands start in the board's counts.
-  first_told: Size,     // Where its part of the board's `told` starts.
-  bands: List<Groups>,  // The table's groups that hold an option of a neighbor.
-  listeners: List<Listener>,
-  work: Int,  // What it counts for to tell the neighbors of a move.
-}
-
-// One of a wiring's bands, a neighbor's groups in it, and where its counts for that band are.
-data Listener { band: u32, groups: u32, counts: u32 }
 
 pub type Board {
   pub readonly table: read Clashes,
@@ -58,29 +46,16 @@ pub type Board {
 data Move { slot: Size, candidate: Candidate, pending_count: Size }
 
 // Room for one move. Each list is long enough for any slot.
-type Scratch {
-  row: List<Bits>,
-  pending: List<u32>,
-  changed_groups: List<u32>,
-  affected: List<u32>,
-  least: List<Bits>,
-}
+type Scratch { row: List<Bits>, pending: List<u32>, room: Room, least: List<Bits> }
 
 pub spec fn Board.problem(self) -> Problem { Problem { table: @table, slots: @slots } }
 
 // Returns a board on which no slot is placed.
 pub simd fn Board.new(table: read Clashes, slots: [Slot]) -> Board {
-  var first_counts = List<Size>(), band_count: Size = 0, told_count: Size = 0
-  for slot in slots {
-    first_counts.push(band_count)
-    band_count += slot.options.bands.size
-  }
-
-  var wirings = parallel.filled_by(slots.size, slot => wiring_of(table, slots, first_counts, slot))
-  var most_bands = 0, most_listeners = 0, most_own = 0
-  var clash_counts = Counts(band_count)
-  for slot, edit wiring in wirings {
-    wiring.first_told = told_count
+  wirings = wirings_of(slots, table.band_count)
+  var most_bands = 0, most_listeners = 0, most_own = 0, told_count = 0
+  var clash_counts = Counts(slots.sum(slot => slot.options.bands.size))
+  for slot, wiring in wirings {
     told_count += wiring.bands.size
     most_bands = max(most_bands, wiring.bands.size)
     most_listeners = max(most_listeners, wiring.listeners.size)
@@ -103,40 +78,13 @@ pub simd fn Board.new(table: read Clashes, slots: [Slot]) -> Board {
     scratch: Scratch {
       row: List.filled(most_bands, no_bits),
       pending: List.filled(most_bands, u32(0)),
-      changed_groups: List.filled(most_bands, u32(0)),
-      affected: List.filled(most_listeners, u32(0)),
+      room: Room {
+        changed_groups: List.filled(most_bands, u32(0)),
+        affected: List.filled(most_listeners, u32(0)),
+      },
       least: List.filled(most_own, no_bits),
     },
   }
-}
-
-fn wiring_of(table: Clashes, slots: [Slot], first_counts: [Size], slot: Size) -> Wiring {
-  var wiring = Wiring {
-    first_counts: first_counts[slot],
-    first_told: 0,
-    bands: [],
-    listeners: [],
-    work: 0,
-  }
-
-  var position_of = List<u32?>.filled(table.band_count, none)
-  for neighbor in slots[slot].neighbors {
-    wiring.work += 32 + slots[neighbor].options.count()
-    for own, band in slots[neighbor].options.bands {
-      position = position_of[band] else u32(wiring.bands.size)
-      if position == wiring.bands.size { wiring.bands.push(Groups { band, groups: 0 }) }
-      groups = slots[neighbor].options.groups_in_band(own)
-      wiring.bands[position].groups |= groups
-      position_of[band] = position
-      wiring.listeners.push(Listener {
-        band: position,
-        groups,
-        counts: u32(first_counts[neighbor] + own),
-      })
-    }
-  }
-
-  wiring
 }
 
 // How many fixed or placed neighbors an option clashes with.
@@ -219,31 +167,11 @@ fn Board.forget_pick(edit self, slot: Size) {
 
 // Steps the neighbors' counts by the difference between the scratch row and what they were last
 // told.
-simd fn Board.tell_neighbors(edit self, slot: Size) {
+inline fn Board.tell_neighbors(edit self, slot: Size) {
   wiring = @wirings[slot]
   edit row = @scratch.row[..wiring.bands.size]
   edit told = @told[wiring.first_told..][..row.size]
-  edit changed_groups = @scratch.changed_groups[..row.size]
-  for band in 0..row.size {
-    changed = only_one(row[band], told[band])
-    told[band] = only_one(told[band], changed)
-    row[band] = changed
-    changed_groups[band] = groups_in(changed)
-  }
-
-  // Picking these out first takes no branch that's hard to predict.
-  edit affected = @scratch.affected[..wiring.listeners.size]
-  var count: Size = 0
-  for i, listener in wiring.listeners {
-    affected[count] = u32(i)
-    count += Int(changed_groups[listener.band] & listener.groups != 0)
-  }
-
-  for i in affected[..count] {
-    listener = wiring.listeners[i]
-    changed = both(row[listener.band], whole_groups(listener.groups))
-    @clash_counts.step(listener.counts, changed, without(changed, told[listener.band]))
-  }
+  tell(wiring.listeners, edit row, edit told, edit @clash_counts, edit @scratch.room)
 }
 
 pub fn Board.place_all(edit self, picks: [Size]) {
