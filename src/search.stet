@@ -3,10 +3,13 @@
 import parallel
 import ./anneal
 import ./board { Board, Slot, Solution }
-import ./clashes { Clashes }
+import ./clashes { Candidate, Clashes }
+import ./costs { Problem }
 import ./design { Pair }
 import ./exact { Outcome }
 import ./options { Options }
+
+part proofs/search
 
 // Roles that may change, and that are linked by pairs. No choice in one cluster affects another.
 data Cluster { roles: List<Size>, slots: List<Slot> }
@@ -17,6 +20,10 @@ pub data Choice { picks: List<Size>, is_best: Bool }
 // The clusters share `work_limit` by their sizes.
 pub fn choose(table: Clashes, options: [Options], pairs: [Pair], work_limit: Size) -> Choice {
   clusters = clusters_of(options, pairs)
+  prove every cluster in clusters { Problem { table, slots: cluster.slots }.is_valid() } by {
+    cluster_is_valid(table, cluster, options, pairs)
+  }
+
   slot_count = clusters.sum(cluster => cluster.slots.size)
   outcomes = parallel.map(clusters, cluster => {
     solve(Board(table, cluster.slots), work_limit / slot_count * cluster.slots.size)
@@ -62,37 +69,117 @@ fn settled(take board: Board, picks: [Size]) -> Solution {
 }
 
 fn clusters_of(options: [Options], pairs: [Pair]) -> List<Cluster> {
-  var neighbors = List.filled(options.size, List<Size>())
-  for pair in pairs {
+  claim are_clusters(result, options, pairs)
+
+  neighbors = neighbors_of(options.size, pairs)
+  var clusters = List<Cluster>(), slot_of = List<Size?>.filled(options.size, none)
+  for first in 0..options.size {
+    invariant is_closed(slot_of, options, pairs) and are_apart(clusters)
+    invariant every cluster in clusters { cluster.is_whole(options, pairs) }
+    invariant every role in 0..options.size {
+      (slot_of[role] is not none) == is_in_any(clusters, role)
+    }
+
+    invariant every role in 0..first { is_fixed(options, role) or slot_of[role] is not none }
+
+    if options[first].count() == 1 or slot_of[first] is not none { continue }
+    clusters.push(cluster_from(first, options, neighbors, edit slot_of, proof_only(pairs)))
+  }
+
+  clusters
+}
+
+fn neighbors_of(role_count: Size, pairs: [Pair]) -> List<List<Size>> {
+  claim result.size == role_count, are_neighbors(result, pairs)
+
+  var neighbors = List.filled(role_count, List<Size>())
+  for done, pair in pairs {
+    invariant are_neighbors(neighbors, pairs[..done])
+
     neighbors[pair.first].push(pair.second)
     neighbors[pair.second].push(pair.first)
   }
 
-  var clusters = List<Cluster>(), slot_of = List<Size?>.filled(options.size, none)
-  for first in 0..options.size {
-    if options[first].count() == 1 or slot_of[first] is not none { continue }
-    var cluster = Cluster { roles: [first], slots: [] }
-    slot_of[first] = 0
-    while cluster.slots.size < cluster.roles.size {
-      role = cluster.roles[cluster.slots.size]
-      var slot = Slot { options: options[role], fixed: [], neighbors: [] }
-      for other in neighbors[role] {
-        if options[other].count() == 1 {
-          slot.fixed.push(options[other].candidate(0))
-        } else if slot_of[other] is some(position) {
-          slot.neighbors.push(position)
-        } else {
-          slot_of[other] = cluster.roles.size
-          slot.neighbors.push(cluster.roles.size)
-          cluster.roles.push(other)
-        }
-      }
+  neighbors
+}
 
-      cluster.slots.push(slot)
+// Gathers the roles that are linked to the first, and notes each one's slot.
+fn cluster_from(
+  first: Size,
+  options: [Options],
+  neighbors: [List<Size>],
+  edit slot_of: [Size?],
+  pairs: ProofOnly<List<Pair>>,
+) -> Cluster {
+  proved require neighbors.size == options.size,
+    are_neighbors(neighbors, pairs),
+    is_closed(slot_of, options, pairs)
+  proved require first < options.size, not is_fixed(options, first), slot_of[first] is none
+  claim result.is_whole(options, pairs), result.roles.has(first), is_closed(slot_of, options, pairs)
+  claim are_noted(result.roles, old slot_of, slot_of, options)
+
+  var roles: List<Size> = [first], slots = List<Slot>()
+  slot_of[first] = 0
+  while slots.size < roles.size {
+    invariant slots.size <= roles.size
+      and roles.has(first)
+      and are_noted(roles, old slot_of, slot_of, options)
+    invariant every i, slot in slots {
+      is_slot(slot, roles[i], others_of(pairs, roles[i]), roles, options)
     }
 
-    clusters.push(cluster)
+    role = roles[slots.size]
+    spec earlier = roles
+    slot =
+      slot_for(role, neighbors[role], options, edit roles, edit slot_of, proof_only(old slot_of))
+    prove every i, done in slots {
+      is_slot(done, roles[i], others_of(pairs, roles[i]), roles, options)
+    } by {
+      prove is_slot(done, earlier[i], others_of(pairs, earlier[i]), earlier, options)
+      prove done.neighbors.map(n => roles.get(n) else 0)
+        == done.neighbors.map(n => earlier.get(n) else 0)
+    }
+
+    slots.push(slot)
   }
 
-  clusters
+  cluster = Cluster { roles, slots }
+  proof stays_closed(cluster, old slot_of, slot_of, options, pairs)
+  cluster
+}
+
+// Makes a role's slot, and adds those of its neighbors that are new to the cluster.
+fn slot_for(
+  role: Size,
+  others: [Size],
+  options: [Options],
+  edit roles: List<Size>,
+  edit slot_of: [Size?],
+  taken: ProofOnly<List<Size?>>,
+) -> Slot {
+  proved require are_noted(roles, taken, slot_of, options)
+  proved require every other in others { other < taken.size and taken[other] is none }
+  claim are_noted(roles, taken, slot_of, options), (old roles).is_prefix_of(roles)
+  claim is_slot(result, role, others, roles, options)
+
+  var fixed = List<Candidate>(), linked = List<Size>()
+  for done, other in others {
+    invariant are_noted(roles, taken, slot_of, options) and (old roles).is_prefix_of(roles)
+    invariant fixed == fixed_among(others[..done], options)
+    invariant every slot in linked { slot < roles.size }
+    invariant linked.size == free_among(others[..done], options).size
+    invariant every k, slot in linked { roles[slot] == free_among(others[..done], options)[k] }
+
+    if options[other].count() == 1 {
+      fixed.push(options[other].candidate(0))
+    } else if slot_of[other] is some(position) {
+      linked.push(position)
+    } else {
+      slot_of[other] = roles.size
+      linked.push(roles.size)
+      roles.push(other)
+    }
+  }
+
+  Slot { options: options[role], fixed, neighbors: linked }
 }

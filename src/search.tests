@@ -1,4 +1,3 @@
-import ./clashes { Candidate }
 import ./samples { hex, typical }
 
 // Each gray clashes with itself and the ones next to it.
