@@ -1,11 +1,13 @@
 // The state of a search: which option each color has been given so far, and what each of its other
 // options would cost.
-import ./bits { Bits, no_bits }
+import ./bits { Bits, Groups, Spot, band_of, has_in, no_bits, spot_of }
 import ./clashes { Candidate, Clashes }
-import ./costs { Problem }
-import ./counts { Counts }
-import ./options { Options }
-import ./wiring { Room, Wiring, tell, wirings_of }
+import ./costs { Problem, is_full, is_wish }
+import ./counts { Counts, has_any, is_kept }
+import ./options { Options, has_some_option }
+import ./wiring { Listener, Room, Wiring, are_wired, is_told, steppers, tell, wirings_of }
+
+part proofs/board
 
 // One color to choose.
 pub data Slot {
@@ -16,6 +18,13 @@ pub data Slot {
 
 // An option for each slot, and the cost of them all.
 pub data Solution { picks: List<Size>, cost: Int }
+
+pub spec fn placed(picks: [Size]) -> [Size?] { picks.map(pick => some(pick)) }
+
+// Whether it has an option for each slot, and states their cost truly.
+pub spec fn Solution.solves(self, problem: Problem) -> Bool {
+  problem.allows(placed(@picks)) and @cost == problem.cost(placed(@picks))
+}
 
 pub type Board {
   pub readonly table: read Clashes,
@@ -38,43 +47,73 @@ pub type Board {
   // How many options a plain search would have looked at by now, roughly. A search is limited by
   // this and not by the clock, so that it gives the same answer on every machine.
   pub readonly work: Int = 0,
-  unfinished: Move? = none,
+  pub readonly unfinished: Move? = none,
   scratch: Scratch,
+
+  // The picks as the neighbors were last told. Only an unfinished move's is out of date.
+  heard: ProofOnly<List<Size?>>,
 }
+  // The cost is that of the picks.
+  claim Problem { table: @table, slots: @slots }.is_valid()
+  claim Problem { table: @table, slots: @slots }.allows(@picks)
+  claim @penalty == Problem { table: @table, slots: @slots }.penalty()
+  claim @cost == Problem { table: @table, slots: @slots }.cost(@picks)
+
+  // The counts are those of what the neighbors have heard.
+  claim are_wired(@wirings, @slots)
+  claim are_counted(Problem { table: @table, slots: @slots }, @wirings, @clash_counts, @heard)
+  claim are_told(Problem { table: @table, slots: @slots }, @wirings, @told, @heard)
+  claim match @unfinished {
+    none => @heard == @picks
+    some(move) => is_under_way(
+      Problem { table: @table, slots: @slots },
+      @wirings,
+      move,
+      @scratch.row,
+      @scratch.pending,
+      @heard,
+      @picks,
+    )
+  }
 
 // A move that the neighbors haven't been told of, and how many of its bands are still to be read.
-data Move { slot: Size, candidate: Candidate, pending_count: Size }
+// It has no candidate if the slot was lifted.
+pub type Move { slot: Size, candidate: Candidate?, pending_count: Size }
 
 // Room for one move. Each list is long enough for any slot.
 type Scratch { row: List<Bits>, pending: List<u32>, room: Room, least: List<Bits> }
 
 pub spec fn Board.problem(self) -> Problem { Problem { table: @table, slots: @slots } }
 
+pub inline fn Board.is_up_to_date(self) -> Bool { @unfinished is none }
+
+pub spec fn Board.is_empty(self) -> Bool {
+  @is_up_to_date() and every pick in @picks { pick is none }
+}
+
+pub spec fn Board.counts(self, slot: Int) -> [Int] { @problem().counts(@picks, slot) }
+
 // Returns a board on which no slot is placed.
 pub simd fn Board.new(table: read Clashes, slots: [Slot]) -> Board {
-  wirings = wirings_of(slots, table.band_count)
-  var most_bands = 0, most_listeners = 0, most_own = 0, told_count = 0
-  var clash_counts = Counts(slots.sum(slot => slot.options.bands.size))
-  for slot, wiring in wirings {
-    told_count += wiring.bands.size
-    most_bands = max(most_bands, wiring.bands.size)
-    most_listeners = max(most_listeners, wiring.listeners.size)
-    most_own = max(most_own, slots[slot].options.bands.size)
-    for fixed in slots[slot].fixed {
-      for own, band in slots[slot].options.bands {
-        clash_counts.step(wiring.first_counts + own, table.against(fixed, band), no_bits)
-      }
-    }
-  }
+  spec problem = Problem { table, slots }
+  proved require problem.is_valid()
+  claim identical(result.problem(), problem), result.is_empty()
 
+  wirings = wirings_of(slots, table.band_count)
+  picks = List<Size?>.filled(slots.size, none)
+  most_bands = wirings.map(wiring => wiring.bands.size).max() else 0
+  most_listeners = wirings.map(wiring => wiring.listeners.size).max() else 0
+  most_own = slots.map(slot => slot.options.bands.size).max() else 0
+  proof costs.empty_costs_nothing(problem, picks, slots.size)
   Board {
     table,
     slots,
+    penalty: penalty_of(table, slots),
+    clash_counts: fixed_counts(table, slots, wirings, picks),
+    told: List.filled(wirings.sum(wiring => wiring.bands.size), no_bits),
     wirings: Frozen.of(wirings),
-    penalty: 1 + slots.sum(slot => slot.options.largest_change()),
-    picks: slots.map(_ => none),
-    clash_counts,
-    told: List.filled(told_count, no_bits),
+    heard: proof_only(picks),
+    picks,
     scratch: Scratch {
       row: List.filled(most_bands, no_bits),
       pending: List.filled(most_bands, u32(0)),
@@ -87,37 +126,197 @@ pub simd fn Board.new(table: read Clashes, slots: [Slot]) -> Board {
   }
 }
 
+fn penalty_of(table: read Clashes, slots: [Slot]) -> Int {
+  claim result == Problem { table, slots }.penalty()
+
+  var total = 1
+  for done, slot in slots {
+    invariant total == 1 + Problem { table, slots }.most_change(done)
+
+    total += slot.options.largest_change()
+  }
+
+  total
+}
+
+// Counts each option's clashes with the colors that can't change.
+inline fn fixed_counts(
+  table: read Clashes,
+  slots: [Slot],
+  wirings: [Wiring],
+  picks: [Size?],
+) -> Counts {
+  proved require are_wired(wirings, slots),
+    picks.size == slots.size,
+    every pick in picks { pick is none }
+  claim are_counted(Problem { table, slots }, wirings, result, picks)
+
+  var counts = Counts(slots.sum(slot => slot.options.bands.size))
+  for i, slot in slots {
+    invariant every done in 0..i {
+      has_fixed(table, slots[done], wirings[done].first_counts, counts, slots[done].fixed)
+    }
+
+    invariant every later in i..slots.size { is_zero_from(counts, wirings[later].first_counts) }
+
+    count_fixed(table, slot, wirings[i].first_counts, edit counts)
+  }
+
+  prove every i, slot in slots {
+    every option, position in slot.options.positions {
+      counts.value(wirings[i].first_counts + band_of(position), spot_of(position))
+        == Problem { table, slots }.clashes(picks, i, option)
+    }
+  } by {
+    fixed_are_all(Problem { table, slots }, picks, i, option, wirings[i].first_counts, counts)
+  }
+
+  counts
+}
+
+inline fn count_fixed(table: Clashes, slot: Slot, first: Size, edit counts: Counts) {
+  proved require is_zero_from(counts, first), first + slot.options.bands.size <= 1 << 56
+  claim has_fixed(table, slot, first, counts, slot.fixed)
+  claim keeps_others(old counts, counts, first, first + slot.options.bands.size)
+
+  for own, band in slot.options.bands {
+    invariant keeps_others(old counts, counts, first, first + own)
+    invariant every done in 0..own {
+      counts_band(table, slot.options.bands[done], slot.fixed, counts, first + done)
+    }
+
+    spec before = counts
+    prove every spot: Spot { counts.value(first + own, spot) == 0 }
+    for done, fixed in slot.fixed {
+      invariant keeps_others(before, counts, first + own, first + own + 1)
+      invariant counts_band(table, band, slot.fixed[..done], counts, first + own)
+
+      counts.step(first + own, table.against(fixed, band), no_bits)
+    }
+  }
+}
+
 // How many fixed or placed neighbors an option clashes with.
 pub inline fn Board.clash_count(self, slot: Size, option: Size) -> Int {
+  claim if @is_up_to_date() {
+    option < @counts(slot).size and result == @counts(slot)[option]
+  }
+
   @clash_counts.at(@wirings[slot].first_counts, @slots[slot].options.positions[option])
 }
 
 // What an option adds to the board's cost, given the other slots that are placed.
 pub fn Board.cost_of(self, slot: Size, option: Size) -> Int {
+  claim option < @problem().option_count(slot)
+  claim if @is_up_to_date() { result == @problem().cost_of(@picks, slot, option) }
+
   @clash_count(slot, option) * @penalty + @slots[slot].options.changes[option]
+}
+
+// Whether some sets have kept just those of their options whose count is least.
+pub spec fn keeps_least(
+  options: Options,
+  counts: [Int],
+  before: [Bits],
+  after: [Bits],
+  least: Int,
+) -> Bool {
+  options.covers(after)
+    and (every option, count in counts {
+      is_kept(options.is_in(before, option), options.is_in(after, option), count, least)
+    })
+    and every option in 0..counts.size {
+      if options.is_in(before, option) {
+        any kept in 0..counts.size { options.is_in(after, kept) }
+      }
+    }
 }
 
 // Takes some of a slot's options, keeps those with the fewest clashes, and returns how many that
 // is.
 pub inline fn Board.keep_least(self, slot: Size, edit sets: [Bits]) -> Int {
-  @clash_counts.keep_least(@wirings[slot].first_counts, edit sets)
+  claim slot < @slots.size
+  claim if @is_up_to_date() and @slots[slot].options.covers(old sets) {
+    keeps_least(@slots[slot].options, @counts(slot), old sets, sets, result)
+  }
+
+  least = @clash_counts.keep_least(@wirings[slot].first_counts, edit sets)
+  proof if @is_up_to_date() and @slots[slot].options.covers(old sets) {
+    kept_options(
+      @slots[slot].options,
+      @counts(slot),
+      @clash_counts,
+      @wirings[slot].first_counts,
+      old sets,
+      sets,
+      least,
+    )
+  }
+
+  least
 }
 
 // Returns the first of the options that cost least.
 pub simd fn Board.cheapest(edit self, slot: Size) -> Size {
+  require @is_up_to_date()
+  claim is_wish(@counts(slot), result)
+
   if @clash_count(slot, 0) == 0 { return 0 }
   options = @slots[slot].options
   edit least = @scratch.least[..options.members.size]
   least.copy_from(options.members)
-  _ = @clash_counts.keep_least(@wirings[slot].first_counts, edit least)
+  fewest = @clash_counts.keep_least(@wirings[slot].first_counts, edit least)
+  spec counts = Problem { table: @table, slots: @slots }.counts(@picks, slot)
+  proof kept_options(
+    options,
+    counts,
+    @clash_counts,
+    @wirings[slot].first_counts,
+    options.members,
+    least,
+    fewest,
+  )
+  prove every option in 0..counts.size { options.is_in(options.members, option) }
   options.first_from(0, least)
 }
 
 pub fn Board.cheapest_first(edit self, slot: Size) -> List<Size> {
+  require @is_up_to_date()
+  claim every option in 0..@counts(slot).size {
+    any listed in result { listed == option }
+  }
+
+  claim every option in result { option < @counts(slot).size }
+  claim every j in 0..result.size {
+    every i in 0..j { comes_first(@counts(slot), result[i], result[j]) }
+  }
+
   counts = List.filled_by(@slots[slot].options.count(), option => @clash_count(slot, option))
-  var options = List<Size>.filled_by(counts.size, option => option)
-  options.sort_by_int(option => counts[option])
+  prove counts == @counts(slot)
+  options = in_order_of(counts)
   @add_work(options.size * 8)
+  options
+}
+
+pub spec fn comes_first(counts: [Int], first: Int, second: Int) -> Bool {
+  counts.get(first) is some(own)
+    and counts.get(second) is some(other)
+    and (own < other or (own == other and first <= second))
+}
+
+fn in_order_of(counts: [Int]) -> List<Size> {
+  claim every option in 0..counts.size {
+    any listed in result { listed == option }
+  }
+
+  claim every option in result { option < counts.size }
+  claim every j in 0..result.size {
+    every i in 0..j { comes_first(counts, result[i], result[j]) }
+  }
+
+  var options = List<Size>.filled_by(counts.size, option => option)
+  prove every option in 0..counts.size { options[option] == option }
+  options.sort_by_int(option => counts[option])
   options
 }
 
@@ -125,6 +324,8 @@ pub fn Board.add_work(edit self, steps: Int) { @work += steps }
 
 // Gives a slot an option, in place of any that it had.
 pub fn Board.place(edit self, slot: Size, option: Size) {
+  claim slot < @picks.size and @picks == (old @picks).with_item_at(slot, option), @is_up_to_date()
+
   @start_move(slot, option)
   @finish_move()
 }
@@ -132,69 +333,170 @@ pub fn Board.place(edit self, slot: Size, option: Size) {
 // Does the first half of `place`, so that the caller can work while the table is fetched. The
 // neighbors' counts are out of date until the move is finished, as it is when another starts.
 pub simd fn Board.start_move(edit self, slot: Size, option: Size) {
+  claim slot < @picks.size and @picks == (old @picks).with_item_at(slot, option)
+
   @finish_move()
   wiring = @wirings[slot]
   candidate = @slots[slot].options.candidate(option)
   edit row = @scratch.row[..wiring.bands.size]
   pending_count = @table.start_row(candidate, wiring.bands, edit row, edit @scratch.pending)
-  @unfinished = Move { slot, candidate, pending_count }
-  @forget_pick(slot)
-  @picks[slot] = option
-  @cost += @cost_of(slot, option)
-  @work += @wirings[slot].work
-}
-
-pub simd fn Board.finish_move(edit self) {
-  move = @unfinished.take() else return
-  pending = @scratch.pending[..move.pending_count]
-  @table.finish_row(move.candidate, @wirings[move.slot].bands, edit @scratch.row, pending)
-  @tell_neighbors(move.slot)
+  @begin(Move { slot, candidate, pending_count }, option)
 }
 
 pub fn Board.lift(edit self, slot: Size) {
+  claim slot < @picks.size and @picks == (old @picks).with_item_at(slot, none), @is_up_to_date()
+
   @finish_move()
   if @picks[slot] is none { return }
-  @forget_pick(slot)
   @scratch.row[..@wirings[slot].bands.size].fill(no_bits)
-  @tell_neighbors(slot)
+  @begin(Move { slot, candidate: none, pending_count: 0 }, none)
+  @finish_move()
 }
 
-fn Board.forget_pick(edit self, slot: Size) {
-  option = @picks[slot].take() else return
-  @cost -= @cost_of(slot, option)
-  @work += @wirings[slot].work
+// Makes a move's change to the picks, the cost and the work.
+inline fn Board.begin(edit self, move: Move, pick: Size?) {
+  proved require @is_up_to_date(), move.slot < @picks.size
+  proved require is_under_way(
+    @problem(),
+    @wirings,
+    move,
+    @scratch.row,
+    @scratch.pending,
+    @picks,
+    @picks.with_item_at(move.slot, pick),
+  )
+  claim @picks == (old @picks).with_item_at(move.slot, pick)
+
+  proof costs.move_changes_cost(@problem(), @picks, move.slot, pick)
+  var cost = @cost, work = @work
+  if @picks[move.slot] is some(option) {
+    cost -= @cost_of(move.slot, option)
+    work += @wirings[move.slot].work
+  }
+
+  if pick is some(option) {
+    cost += @cost_of(move.slot, option)
+    work += @wirings[move.slot].work
+  }
+
+  (@picks[move.slot], @cost, @work, @unfinished) = (pick, cost, work, move)
 }
 
-// Steps the neighbors' counts by the difference between the scratch row and what they were last
-// told.
-inline fn Board.tell_neighbors(edit self, slot: Size) {
-  wiring = @wirings[slot]
+pub simd fn Board.finish_move(edit self) {
+  claim @is_up_to_date()
+
+  spec (problem, was_told, was_counted) = (@problem(), @told, @clash_counts)
+  move = @unfinished.take() else return
+  wiring = @wirings[move.slot]
   edit row = @scratch.row[..wiring.bands.size]
+  if move.candidate is some(candidate) {
+    @table.finish_row(candidate, wiring.bands, edit row, @scratch.pending[..move.pending_count])
+  }
+
+  spec new_row = row
+  prove is_row(problem, @picks, move.slot, wiring.bands, new_row, 0)
   edit told = @told[wiring.first_told..][..row.size]
+  spec old_row = told
+  prove is_row(problem, @heard, move.slot, wiring.bands, was_told, wiring.first_told)
+  prove is_row(problem, @heard, move.slot, wiring.bands, old_row, 0)
   tell(wiring.listeners, edit row, edit told, edit @clash_counts, edit @scratch.room)
+  proof counts_follow_move(
+    problem,
+    @wirings,
+    was_counted,
+    @clash_counts,
+    @heard,
+    move.slot,
+    @picks[move.slot],
+    new_row,
+    old_row,
+  )
+  proof told_follows_move(
+    problem,
+    @wirings,
+    was_told,
+    @told,
+    @heard,
+    move.slot,
+    @picks[move.slot],
+    new_row,
+  )
+  @heard = proof_only(@picks)
 }
 
 pub fn Board.place_all(edit self, picks: [Size]) {
+  require @is_up_to_date(), picks.size == @picks.size
+  claim @picks == placed(picks), @is_up_to_date()
+
   for slot, option in picks {
+    invariant @is_up_to_date() and every done in 0..slot { @picks[done] == picks[done] }
+
     if @picks[slot] != option { @place(slot, option) }
   }
+}
+
+// Whether a slot has the first of its cheapest options.
+pub spec fn has_wish(problem: Problem, picks: [Size?], slot: Int) -> Bool {
+  picks.get(slot) is some(some(option)) and is_wish(problem.counts(picks, slot), option)
 }
 
 // Moves slots of a full board to their cheapest options, until each has its cheapest. It looks
 // at a slot again only when a neighbor has moved.
 pub fn Board.settle(edit self) {
-  var waiting = Set.of(List<Size>.filled_by(@slots.size, slot => slot))
+  require @is_up_to_date(), @picks.all(pick => pick is not none)
+  claim @is_up_to_date(), @cost <= old @cost
+  claim every slot in 0..@slots.size { has_wish(@problem(), @picks, slot) }
+
+  all = List<Size>.filled_by(@slots.size, slot => slot)
+  prove every slot in 0..@slots.size { all[slot] == slot }
+  var waiting = Set.of(all)
   while not waiting.is_empty() {
+    invariant @is_up_to_date() and is_full(@picks) and @cost <= old @cost
+    invariant every slot in 0..@slots.size {
+      waiting.has(slot) or has_wish(@problem(), @picks, slot)
+    }
+
     round = replace(edit waiting, Set<Size>())
     for slot in round {
-      option = @cheapest(slot)
-      if @picks[slot] == option { continue }
-      @place(slot, option)
-      waiting.extend(@slots[slot].neighbors)
+      invariant @is_up_to_date() and is_full(@picks) and @cost <= old @cost
+      invariant every other in 0..@slots.size {
+        _rest.has(other) or waiting.has(other) or has_wish(@problem(), @picks, other)
+      }
+
+      if @grant_wish(slot) { waiting.extend(@slots[slot].neighbors) }
     }
   }
 }
 
+// Returns whether that moved the slot.
+fn Board.grant_wish(edit self, slot: Size) -> Bool {
+  proved require @is_up_to_date(), is_full(@picks)
+  claim @is_up_to_date(), is_full(@picks), @cost <= old @cost
+  claim has_wish(@problem(), @picks, slot)
+  claim every other in 0..@slots.size {
+    if has_wish(@problem(), old @picks, other) {
+      has_wish(@problem(), @picks, other) or (result and @slots[slot].neighbors.has(other))
+    }
+  }
+
+  option = @cheapest(slot)
+  if @picks[slot] == option { return false }
+  spec before = @picks
+  proof costs.wish_is_cheapest(@problem(), @picks, slot, option, @picks[slot] else 0)
+  proof costs.move_changes_cost(@problem(), @picks, slot, option)
+  @place(slot, option)
+  prove every other in 0..@slots.size {
+    if not @slots[slot].neighbors.has(other) { @counts(other) == @problem().counts(before, other) }
+  } by {
+    prove @problem().links(slot, other) == 0
+    costs.move_keeps_counts(@problem(), before, slot, option, other)
+  }
+
+  true
+}
+
 pub fn Board.solution(self) -> Solution {
+  claim placed(result.picks) == @picks, result.cost == @cost, result.solves(@problem())
+
   Solution { picks: @picks.map(pick => pick else panic("the board is full")), cost: @cost }
 }

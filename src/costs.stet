@@ -304,3 +304,11 @@ pub proof fn wish_is_cheapest(problem: Problem, picks: [Size?], slot: Int, wish:
     <= problem.change(slot, problem.option_count(slot) - 1)
     < problem.penalty()
 }
+
+pub proof fn empty_costs_nothing(problem: Problem, picks: [Size?], end: Int) {
+  require every pick in picks { pick is none }
+  decreases end
+  claim problem.total_clashes(picks, end) == 0, problem.total_change(picks, end) == 0
+
+  if end > 0 { empty_costs_nothing(problem, picks, end - 1) }
+}

@@ -6,6 +6,7 @@ import ./bits {
   pop_first, rank, spot_of,
 }
 import ./clashes { Candidate }
+import ./counts
 
 part proofs/options
 
@@ -228,6 +229,12 @@ pub inline fn Options.each_group(self, sets: [Bits], visit: fn(Group, u16)) {
       visit(@groups[index.of(group)], set[group])
     }
   }
+}
+
+pub proof fn has_some_option(options: Options, sets: [Bits]) {
+  require options.covers(sets)
+  claim counts.has_any(sets)
+    == any option in 0..options.positions.size { options.is_in(sets, option) }
 }
 
 // How far an option is after `start`, counting round to 0 after the last.

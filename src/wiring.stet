@@ -22,9 +22,11 @@ pub data Listener { band: u32, groups: u32, counts: u32 }
 
 // Whether runs of these sizes, from these starts, come one after another.
 pub spec fn are_in_a_row(starts: [Size], sizes: [Int]) -> Bool {
-  starts.size == sizes.size and every j in 0..starts.size {
-    every i in 0..j { starts[i] + sizes[i] <= starts[j] }
-  }
+  starts.size == sizes.size
+    and (every i, start in starts { start + sizes[i] <= 1 << 56 })
+    and every j in 0..starts.size {
+      every i in 0..j { starts[i] + sizes[i] <= starts[j] }
+    }
 }
 
 fn starts_of(sizes: [Int]) -> List<Size> {
@@ -66,6 +68,9 @@ pub spec fn Wiring.reaches(self, at: Int, slot: Slot, own: Int, times: Int) -> B
 // counts.
 pub spec fn are_wired(wirings: [Wiring], slots: [Slot]) -> Bool {
   wirings.size == slots.size
+    and (every i, wiring in wirings {
+      wiring.first_counts + slots[i].options.bands.size <= 1 << 56
+    })
     and (every j in 0..slots.size {
       every i in 0..j {
         wirings[i].first_counts + slots[i].options.bands.size <= wirings[j].first_counts
