@@ -312,3 +312,46 @@ pub proof fn empty_costs_nothing(problem: Problem, picks: [Size?], end: Int) {
 
   if end > 0 { empty_costs_nothing(problem, picks, end - 1) }
 }
+
+pub spec fn wish_of(counts: [Int]) -> Int {
+  opaque
+
+  claim every wish in 0..counts.size {
+    if is_wish(counts, wish) { result == wish }
+  }
+
+  range_list(0, counts.size).find_where(option => is_wish(counts, option)) else 0
+}
+
+// How much more an option costs than its slot's wish.
+pub spec fn Problem.regret(self, slot: Int, counts: [Int], option: Int) -> Int {
+  wish = wish_of(counts)
+  ((counts.get(option) else 0) - (counts.get(wish) else 0)) * @penalty()
+    + @change(slot, option)
+    - @change(slot, wish)
+}
+
+// Whether two slots with these counts pay at least this much over their wishes, whatever they pick.
+pub spec fn Problem.is_price(
+  self,
+  first: Int,
+  first_counts: [Int],
+  second: Int,
+  second_counts: [Int],
+  price: Int,
+) -> Bool {
+  opaque
+
+  every own in 0..@option_count(first) {
+    every other in 0..@option_count(second) {
+      price
+        <= @regret(first, first_counts, own)
+          + @regret(second, second_counts, other)
+          + if @table.says(@candidate(first, own), @candidate(second, other)) {
+            @penalty()
+          } else {
+            0
+          }
+    }
+  }
+}

@@ -237,6 +237,24 @@ pub proof fn has_some_option(options: Options, sets: [Bits]) {
     == any option in 0..options.positions.size { options.is_in(sets, option) }
 }
 
+// Adds an option to some sets, or takes it out.
+pub inline fn Options.toggle(self, edit sets: [Bits], option: Size) {
+  claim if @covers(old sets) { @covers(sets) }
+  claim every other in 0..@count() {
+    @is_in(sets, other) == (@is_in(old sets, other) != (other == option))
+  }
+
+  position = @positions[option]
+  prove @is_in(@members, option)
+  prove every other: u32 {
+    if band_of(other) == band_of(position) and spot_of(other) == spot_of(position) {
+      other == position
+    }
+  }
+
+  flip(edit sets[band_of(position)], position)
+}
+
 // How far an option is after `start`, counting round to 0 after the last.
 pub spec fn turn_of(option: Int, start: Int) -> Int {
   if option >= start { option - start } else { option - start + (1 << 32) }

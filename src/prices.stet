@@ -1,14 +1,18 @@
 // The price of a dispute. Two open slots whose wishes clash either pay the penalty, or move to
 // options that don't clash, and the price is the least that this adds to their costs.
-import ./bits { Bits, band_of, bit_at, either, flip, groups_in, no_bits, without }
+import ./bits { Bits, Spot, band_of, bit_at, either, has, has_in, is_empty, no_bits, without }
 import ./board { Board }
-import ./options { Options }
+import ./clashes { Candidate, Clashes }
+import ./costs { Problem, is_wish }
+import ./options { Options, has_some_option, turn_of }
+
+part proofs/prices
 
 // An open slot's wish, and its *contenders*, which are the options that cost less than a penalty
 // more. They come cheapest first: those with no more clashes than the wish, starting with the wish,
 // and then those with one more clash but less change.
 pub type Contenders {
-  slot: Size,
+  pub readonly slot: Size,
   wish: Size,
   options: List<u32>,
   equal_count: Size,
@@ -21,44 +25,173 @@ pub type Contenders {
 // One of a slot's bands, and how many contenders come before the first that it holds.
 data Entry { band: Size, after: Size }
 
+// Whether these are the contenders of a slot with these options and counts.
+pub spec fn Contenders.are_for(self, all: Options, counts: [Int]) -> Bool {
+  counts.size == all.changes.size
+    and is_wish(counts, @wish)
+    and are_in_turn(@options, @wish, counts.size)
+    and (every option in 0..counts.size {
+      if is_contender(all, counts, @wish, option) { is_listed(@options, option) }
+    })
+    and holds_first(all, @options, @sets, @options.size)
+    and are_entries(all, @options, @bands, @options.size)
+}
+
 pub simd fn Contenders.new(board: Board, slot: Size, wish: Size) -> Contenders {
+  claim result.slot == slot
+  claim if board.is_up_to_date() and is_wish(board.counts(slot), wish) {
+    result.are_for(board.slots[slot].options, board.counts(slot))
+  }
+
+  options = board.slots[slot].options
+  (found, equal_count) = list_contenders(board, slot, wish)
+  (sets, bands) = sets_of(options, found)
+  Contenders { slot, wish, options: found, equal_count, sets, bands }
+}
+
+// Also returns how many have no more clashes than the wish.
+inline fn list_contenders(board: Board, slot: Size, wish: Size) -> (List<u32>, Size) {
+  spec counts = board.counts(slot)
+  spec is_fair = board.is_up_to_date() and is_wish(counts, wish)
+  claim slot < board.slots.size and are_in_turn(result.0, wish, counts.size)
+  claim every option in 0..counts.size {
+    if is_fair and is_contender(board.slots[slot].options, counts, wish, option) {
+      is_listed(result.0, option)
+    }
+  }
+
   options = board.slots[slot].options
   var least = copy options.members
   fewest = board.keep_least(slot, edit least)
+  prove every option in 0..counts.size { options.is_in(options.members, option) }
+  prove if is_fair {
+    options.is_in(options.members, wish) and fewest == counts[wish]
+  }
+
+  spec equal = least
   var found = List.filled(options.count(), u32(0))
   equal_count = pick_out(options, least, wish, options.count(), edit found)
+  spec first_part = found[..equal_count]
 
   var count = equal_count
-  nearer = options.changes.partition_point(change => change < options.changes[wish])
+  nearer = count_nearer(options, wish)
   if nearer > 0 {
-    for band, edit set in least { set = without(options.members[band], set) }
-    if board.keep_least(slot, edit least) == fewest + 1 {
+    invert(options, edit least)
+    spec others = least
+    prove every option, clashes in counts {
+      if is_fair { options.is_in(others, option) == (clashes > fewest) }
+    }
+
+    next = board.keep_least(slot, edit least)
+    prove every option, clashes in counts {
+      if is_fair and options.is_in(least, option) { next > fewest and clashes == next }
+    }
+
+    prove every option in 0..counts.size {
+      if is_fair and counts[option] == fewest + 1 {
+        options.is_in(others, option) and next == fewest + 1 and options.is_in(least, option)
+      }
+    }
+
+    if next == fewest + 1 {
       count += pick_out(options, least, 0, nearer, edit found[count..])
     }
   }
 
-  var sets = List.filled(least.size, no_bits), bands = List<Entry>()
-  var is_entered = List.filled(least.size, false)
-  for after, option in found[..count] {
-    position = options.positions[option]
-    flip(edit sets[band_of(position)], position)
-    if not replace(edit is_entered[band_of(position)], true) {
-      bands.push(Entry { band: band_of(position), after })
+  prove found[..count] == first_part + found[equal_count..count]
+  prove every option in 0..counts.size {
+    if is_fair and is_contender(options, counts, wish, option) {
+      is_listed(first_part, option) or is_listed(found[equal_count..count], option)
     }
   }
 
-  Contenders { slot, wish, options: copy found[..count], equal_count, sets, bands }
+  proof parts_are_in_turn(first_part, found[equal_count..count], wish, nearer, counts.size)
+  (copy found[..count], equal_count)
+}
+
+// Returns how many options change less than this one.
+inline fn count_nearer(options: Options, option: Size) -> Size {
+  claim result <= option < options.changes.size
+  claim every i, change in options.changes { (i < result) == (change < options.changes[option]) }
+
+  limit = options.changes[option]
+  nearer = options.changes.partition_point(change => change < limit)
+  prove nearer == 0 or options.changes[nearer - 1] < limit
+  prove nearer == options.changes.size or options.changes[nearer] >= limit
+  nearer
+}
+
+// Leaves the sets with the options that they didn't hold.
+inline fn invert(options: Options, edit sets: [Bits]) {
+  require sets.size == options.members.size
+  claim options.covers(sets)
+  claim every option in 0..options.count() {
+    options.is_in(sets, option) != options.is_in(old sets, option)
+  }
+
+  for band, edit set in sets {
+    invariant every later in band..sets.size { identical(sets[later], (old sets)[later]) }
+    invariant every done in 0..band {
+      every spot: Spot {
+        has_in(sets, done, spot)
+          == (has_in(options.members, done, spot) and not has_in(old sets, done, spot))
+      }
+    }
+
+    set = without(options.members[band], set)
+  }
 }
 
 // Writes the options from `start` up to `end` that are in the sets, and returns how many there are.
 fn pick_out(options: Options, sets: [Bits], start: Size, end: Size, edit found: [u32]) -> Size {
+  claim result <= found.size and rise_within(found[..result], start, end)
+  claim every option in start..end {
+    if options.is_in(sets, option) { is_listed(found[..result], option) }
+  }
+
   var count: Size = 0
   for i, position in options.positions[start..end] {
+    invariant count <= found.size and rise_within(found[..count], start, start + i)
+    invariant every option in start..start + i {
+      if options.is_in(sets, option) { is_listed(found[..count], option) }
+    }
+
+    spec before = found[..count]
     found[count] = u32(start + i)
     count += bit_at(sets[band_of(position)], position)
+    prove found[..count]
+      == if options.is_in(sets, start + i) { before + [u32(start + i)] } else { before }
   }
 
   count
+}
+
+inline fn sets_of(options: Options, listed: [u32]) -> (List<Bits>, List<Entry>) {
+  proved require every j, option in listed {
+    option < options.count() and every i in 0..j { listed[i] != option }
+  }
+
+  claim holds_first(options, listed, result.0, listed.size),
+    are_entries(options, listed, result.1, listed.size)
+
+  var sets = List.filled(options.members.size, no_bits), bands = List<Entry>()
+  var is_entered = List.filled(sets.size, false)
+  for after, option in listed {
+    invariant holds_first(options, listed, sets, after)
+      and are_entries(options, listed, bands, after)
+    invariant every entry in bands { entry.after < after }
+    invariant every band, is_in in is_entered {
+      if is_in {
+        any entry in bands { entry.band == band }
+      }
+    }
+
+    options.toggle(edit sets, option)
+    band = band_of(options.positions[option])
+    if not replace(edit is_entered[band], true) { bands.push(Entry { band, after }) }
+  }
+
+  (sets, bands)
 }
 
 // One side of a dispute.
@@ -78,6 +211,8 @@ inline fn Side.extra_change(self, option: Size) -> Int { @options.changes[option
 
 // How much more a contender costs than the wish.
 inline fn Side.extra_cost(self, option: Size) -> Int {
+  claim result == @extra(option)
+
   @extra_change(option) + (if option < @wish { @penalty } else { 0 })
 }
 
@@ -92,6 +227,9 @@ type Affordable {
 }
 
 inline fn Affordable.fit(edit self, side: Side, all: Contenders, budget: Int) {
+  proved require side.suits(all), @are_within_budget(side, all)
+  claim @budget == budget, @are_within_budget(side, all)
+
   if budget == @budget { return }
   @budget = budget
   @near_count = if budget == 0 {
@@ -100,6 +238,7 @@ inline fn Affordable.fit(edit self, side: Side, all: Contenders, budget: Int) {
     boundary(side.options.count(), @near_count, option => side.extra_change(option) < budget)
   }
 
+  proof extras_rise(side, all)
   count = boundary(all.options.size, @count, i => side.extra_cost(all.options[i]) < budget)
   if count == all.options.size and @count < count {
     @sets.copy_from(all.sets)
@@ -109,27 +248,54 @@ inline fn Affordable.fit(edit self, side: Side, all: Contenders, budget: Int) {
     @count = 0
   }
 
-  for option in all.options[min(count, @count)..max(count, @count)] {
-    position = side.options.positions[option]
-    flip(edit @sets[band_of(position)], position)
+  recount(side.options, all.options, @count, count, edit @sets)
+  @count = count
+}
+
+// Changes sets that hold the first `from` of some options to hold the first `to`.
+inline fn recount(options: Options, listed: [u32], from: Size, to: Size, edit sets: [Bits]) {
+  proved require every j, option in listed {
+    option < options.count() and every i in 0..j { listed[i] != option }
   }
 
-  @count = count
+  proved require holds_first(options, listed, sets, from)
+  claim holds_first(options, listed, sets, to)
+
+  start = min(from, to)
+  for done, option in listed[start..max(from, to)] {
+    invariant holds_only(options, listed, sets)
+    invariant every k, each in listed {
+      options.is_in(sets, each) == ((k < from) != (start <= k < start + done))
+    }
+
+    options.toggle(edit sets, option)
+  }
 }
 
 // Returns how many of `0..size` pass a test, given that those come first. It's quickest if that's
 // `guess` or a little less, as it is while the budget falls.
-inline fn boundary(size: Size, guess: Size, passes: fn(Size) -> Bool) -> Size {
-  var low = guess, high = size
+inline fn boundary(size: Size, guess: Size, passes: pure fn(Size) -> Bool) -> Size {
+  require guess <= size
+  claim result <= size
+  claim result == 0 or passes(result - 1)
+  claim result == size or not passes(result)
+
+  var low = guess + 1, high = size
   if guess == size or not passes(guess) {
     var stride = 1
-    high = guess
+    (low, high) = (guess, guess)
     while low > 0 and not passes(low - 1) {
+      invariant stride >= 1 and low <= high <= size and (high == size or not passes(high))
+
       (low, high, stride) = (max(low - stride, 0), low - 1, 2 * stride)
     }
   }
 
   while low < high {
+    invariant low <= high <= size
+      and (low == 0 or passes(low - 1))
+      and (high == size or not passes(high))
+
     middle = (low + high) / 2
     (low, high) = if passes(middle) { (middle + 1, high) } else { (low, middle) }
   }
@@ -142,47 +308,199 @@ inline fn boundary(size: Size, guess: Size, passes: fn(Size) -> Bool) -> Size {
 // loops stop at the first option whose change alone would cost the price so far.
 pub data Quote { price: Int, steps: Int, last_options_steps: Int }
 
+// A quote as it's worked out.
+type Pricing {
+  price: Int,
+  tries: Int = 0,
+  visited: Int = 0,
+  last_option: Int = -1,
+  last_tries: Int = 0,
+  affordable: Affordable,
+  free: List<Bits>,  // Scratch space, which is left empty.
+}
+
+pub spec fn Contenders.are_on(self, board: Board) -> Bool {
+  @slot < board.slots.size and @are_for(board.slots[@slot].options, board.counts(@slot))
+}
+
 pub simd fn quote(board: Board, first: Contenders, second: Contenders) -> Quote {
+  proved require first.are_on(board), second.are_on(board)
+
+  // The price is never too high, so it rules out no solution that could be the best.
+  claim board.problem().is_price(
+    first.slot,
+    board.counts(first.slot),
+    second.slot,
+    board.counts(second.slot),
+    result.price,
+  )
+
+  claim result.price >= 0
+
   (own, other) = (Side(board, first), Side(board, second))
-  band_count = other.options.bands.size
-  var affordable = Affordable { sets: List.filled(band_count, no_bits) }
-  var free = List.filled(band_count, no_bits)
-  var price = board.penalty, tries = 0, visited = 0, last_option = -1, last_tries = 0
+  prove own.suits(first) and other.suits(second)
+  proof extras_rise(own, first)
+  proof extras_rise(other, second)
+  none_yet = List.filled(other.options.bands.size, no_bits)
+  var pricing = Pricing {
+    price: board.penalty,
+    affordable: Affordable { sets: none_yet },
+    free: none_yet,
+  }
 
   // This is in order of change, and each part is also in order of cost.
-  for part in [first.options[first.equal_count..], first.options[..first.equal_count]] {
-    for option in part {
-      paid = own.extra_cost(option)
-      if paid >= price { break }
-      affordable.fit(other, second, price - paid)
-      (last_option, last_tries) = (Int(option), affordable.near_count)
-
-      candidate = own.options.candidate(option)
-      var any_free = no_bits
-      for entry in second.bands {
-        if entry.after >= affordable.count { break }
-        band = other.options.bands[entry.band]
-        free[entry.band] = board.table.free_of(candidate, band, affordable.sets[entry.band])
-        any_free = either(any_free, free[entry.band])
-      }
-
-      if groups_in(any_free) != 0 {
-        best = other.options.first_from(other.wish, free)
-        free.fill(no_bits)
-        price = paid + other.extra_cost(best)
-        affordable.fit(other, second, price - paid)
-        (visited, last_tries) = (Int(option) + 1, max(best + 1, affordable.near_count))
-      }
-
-      tries += last_tries
+  pricing.try_each(first.options[first.equal_count..], board.table, own, other, second)
+  pricing.try_each(first.options[..first.equal_count], board.table, own, other, second)
+  price = pricing.price
+  prove every k, option in first.options {
+    is_enough(price, board.table, own, option, other, second)
+  } by {
+    if k < first.equal_count {
+      prove first.options[..first.equal_count][k] == option
+    } else {
+      prove first.options[first.equal_count..][k - first.equal_count] == option
     }
   }
 
-  visited =
-    max(visited, own.options.changes.partition_point(change => change - own.wish_change < price))
+  proof contenders_set_price(
+    board.problem(),
+    own,
+    first,
+    board.counts(first.slot),
+    other,
+    second,
+    board.counts(second.slot),
+    price,
+  )
+
+  visited = max(
+    pricing.visited,
+    own.options.changes.partition_point(change => change - own.wish_change < price),
+  )
+
   Quote {
     price,
-    steps: visited + tries,
-    last_options_steps: 1 + (if last_option == visited - 1 { last_tries } else { 0 }),
+    steps: visited + pricing.tries,
+    last_options_steps: 1
+      + (if pricing.last_option == visited - 1 { pricing.last_tries } else { 0 }),
   }
+}
+
+// Lowers the price to what each of some options would pay, with the cheapest that it doesn't clash
+// with.
+inline fn Pricing.try_each(
+  edit self,
+  part: [u32],
+  table: Clashes,
+  own: Side,
+  other: Side,
+  second: Contenders,
+) {
+  proved require other.suits(second), @is_ready(other, second)
+  proved require every j in 0..part.size {
+    every i in 0..j { own.extra(part[i]) <= own.extra(part[j]) }
+  }
+
+  proved require every option in part { own.extra(option) >= 0 }
+  claim @is_ready(other, second), @price <= old @price
+  claim every option in part { is_enough(@price, table, own, option, other, second) }
+
+  proof extras_rise(other, second)
+  for done, option in part {
+    invariant @is_ready(other, second) and @price <= old @price
+    invariant every earlier in part[..done] {
+      is_enough(@price, table, own, earlier, other, second)
+    }
+
+    paid = own.extra_cost(option)
+    if paid >= @price { break }
+    @affordable.fit(other, second, @price - paid)
+    (@last_option, @last_tries) = (Int(option), @affordable.near_count)
+    candidate = own.options.candidate(option)
+    if first_free(table, candidate, other.options, second, @affordable, edit @free) is some(best) {
+      prove every each in second.options {
+        if turn_of(best, other.wish) <= turn_of(each, other.wish) {
+          other.extra(best) <= other.extra(each)
+        }
+      }
+
+      @price = paid + other.extra_cost(best)
+      @affordable.fit(other, second, @price - paid)
+      (@visited, @last_tries) = (Int(option) + 1, max(best + 1, @affordable.near_count))
+    }
+
+    prove is_enough(@price, table, own, option, other, second)
+    @tries += @last_tries
+  }
+}
+
+// Returns the first affordable contender that doesn't clash with a candidate.
+inline fn first_free(
+  table: Clashes,
+  candidate: Candidate,
+  options: Options,
+  all: Contenders,
+  affordable: Affordable,
+  edit free: [Bits],
+) -> Size? {
+  proved require holds_first(options, all.options, affordable.sets, affordable.count),
+    are_entries(options, all.options, all.bands, all.options.size)
+  proved require is_blank(free, options.members.size)
+  claim is_blank(free, options.members.size)
+  claim if result is some(best) {
+    any k, option in all.options { k < affordable.count and option == best }
+  }
+
+  claim every k, option in all.options {
+    if k < affordable.count and not table.says(candidate, options.given(option)) {
+      result is some(best) and turn_of(best, all.wish) <= turn_of(option, all.wish)
+    }
+  }
+
+  var any_free = no_bits
+  spec var entered = 0
+  for done, entry in all.bands {
+    invariant entered == done and free.size == options.members.size
+    invariant is_part_of(free, affordable.sets)
+    invariant every spot: Spot {
+      has(any_free, spot) == any band in 0..free.size { has_in(free, band, spot) }
+    }
+
+    invariant every band in 0..free.size {
+      is_unwritten(free, band) or is_free(table, candidate, options, affordable.sets, free, band)
+    }
+
+    invariant every earlier in all.bands[..done] {
+      is_free(table, candidate, options, affordable.sets, free, earlier.band)
+    }
+
+    if entry.after >= affordable.count { break }
+    band = options.bands[entry.band]
+    free[entry.band] = table.free_of(candidate, band, affordable.sets[entry.band])
+    any_free = either(any_free, free[entry.band])
+    spec entered += 1
+  }
+
+  prove options.covers(free)
+  prove every k, option in all.options {
+    if k < affordable.count and not table.says(candidate, options.given(option)) {
+      options.is_in(free, option)
+    }
+  } by {
+    prove is_free(
+      table,
+      candidate,
+      options,
+      affordable.sets,
+      free,
+      band_of(options.positions[option]),
+    )
+  }
+
+  if is_empty(any_free) { return none }
+  proof has_some_option(options, free)
+  best = options.first_from(all.wish, free)
+  prove options.is_in(free, best) and options.is_in(affordable.sets, best)
+  free.fill(no_bits)
+  best
 }
