@@ -1,6 +1,7 @@
 // A branch-and-bound search, which finds the best solution if it's allowed the work to finish.
 import parallel
 import ./board { Board, Solution }
+import ./bounds
 import ./prices { Contenders, Quote }
 
 // The search gives up here, rather than run out of stack in a cluster of many thousands of colors.
