@@ -5,6 +5,7 @@ import random
 import cpu/simd
 import ./bits { Bits, group_size, groups_in, no_bits }
 import ./board { Board, Slot, Solution }
+import ./costs { is_full }
 import ./options { Options }
 
 // How much noise there is at the start and at the end, where a clash weighs 1.
@@ -23,6 +24,10 @@ pub fn search(
   clash_weight: Int,
   work_limit: Int,
 ) -> Solution {
+  spec problem = old board.problem()
+  proved require board.is_empty(), start.solves(board.problem())
+  claim result.solves(problem), result.cost <= start.cost
+
   largest_change = board.slots.map(slot => slot.options.largest_change()).max() else return start
   most_options = board.slots.map(slot => slot.options.count()).max() else return start
   clash_size = F32(clash_weight * (largest_change + 1))
@@ -35,9 +40,14 @@ pub fn search(
   var offsets = steps.map(_ => 0)
   board.place_all(start.picks)
   while board.work < work_limit {
+    invariant board.is_up_to_date() and is_full(board.picks)
+    invariant best.solves(problem) and best.cost <= start.cost
+
     heat = F32(hottest * (coldest / hottest).pow(F64(board.work) / F64(work_limit)))
     for edit offset in offsets { offset = rng.below(noise_starts) }
     for step in steps {
+      invariant is_full(board.picks)
+
       if step.follows_neighbor { board.finish_move() }
       turn = Turn { clash_size, heat, noise: noise[offsets[step.slot]..], least_noise }
       option = lowest_energy(board, step.slot, turn, edit scratch)

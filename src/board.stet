@@ -47,7 +47,7 @@ pub type Board {
   // How many options a plain search would have looked at by now, roughly. A search is limited by
   // this and not by the clock, so that it gives the same answer on every machine.
   pub readonly work: Int = 0,
-  pub readonly unfinished: Move? = none,
+  unfinished: Move? = none,
   scratch: Scratch,
 
   // The picks as the neighbors were last told. Only an unfinished move's is out of date.
@@ -78,14 +78,14 @@ pub type Board {
 
 // A move that the neighbors haven't been told of, and how many of its bands are still to be read.
 // It has no candidate if the slot was lifted.
-pub type Move { slot: Size, candidate: Candidate?, pending_count: Size }
+type Move { slot: Size, candidate: Candidate?, pending_count: Size }
 
 // Room for one move. Each list is long enough for any slot.
 type Scratch { row: List<Bits>, pending: List<u32>, room: Room, least: List<Bits> }
 
 pub spec fn Board.problem(self) -> Problem { Problem { table: @table, slots: @slots } }
 
-pub inline fn Board.is_up_to_date(self) -> Bool { @unfinished is none }
+pub spec fn Board.is_up_to_date(self) -> Bool { @unfinished is none }
 
 pub spec fn Board.is_empty(self) -> Bool {
   @is_up_to_date() and every pick in @picks { pick is none }
@@ -258,7 +258,7 @@ pub inline fn Board.keep_least(self, slot: Size, edit sets: [Bits]) -> Int {
 
 // Returns the first of the options that cost least.
 pub simd fn Board.cheapest(edit self, slot: Size) -> Size {
-  require @is_up_to_date()
+  proved require @is_up_to_date()
   claim is_wish(@counts(slot), result)
 
   if @clash_count(slot, 0) == 0 { return 0 }
@@ -281,7 +281,7 @@ pub simd fn Board.cheapest(edit self, slot: Size) -> Size {
 }
 
 pub fn Board.cheapest_first(edit self, slot: Size) -> List<Size> {
-  require @is_up_to_date()
+  proved require @is_up_to_date()
   claim every option in 0..@counts(slot).size {
     any listed in result { listed == option }
   }
@@ -425,7 +425,7 @@ pub simd fn Board.finish_move(edit self) {
 }
 
 pub fn Board.place_all(edit self, picks: [Size]) {
-  require @is_up_to_date(), picks.size == @picks.size
+  proved require @is_up_to_date(), picks.size == @picks.size
   claim @picks == placed(picks), @is_up_to_date()
 
   for slot, option in picks {
@@ -443,7 +443,7 @@ pub spec fn has_wish(problem: Problem, picks: [Size?], slot: Int) -> Bool {
 // Moves slots of a full board to their cheapest options, until each has its cheapest. It looks
 // at a slot again only when a neighbor has moved.
 pub fn Board.settle(edit self) {
-  require @is_up_to_date(), @picks.all(pick => pick is not none)
+  proved require @is_up_to_date(), is_full(@picks)
   claim @is_up_to_date(), @cost <= old @cost
   claim every slot in 0..@slots.size { has_wish(@problem(), @picks, slot) }
 

@@ -2,7 +2,8 @@
 // least.
 import parallel
 import ./anneal
-import ./board { Board, Slot, Solution }
+import ./board { Board, Slot, Solution, has_wish, placed }
+import ./bounds { is_bound }
 import ./clashes { Candidate, Clashes }
 import ./costs { Problem }
 import ./design { Pair }
@@ -38,12 +39,23 @@ pub fn choose(table: Clashes, options: [Options], pairs: [Pair], work_limit: Siz
 }
 
 fn solve(empty: Board, work_limit: Int) -> Outcome {
-  start = settled(empty, empty.slots.map(_ => 0))
+  proved require empty.is_empty()
+  claim is_solved(empty.problem(), result)
+
+  as_designed = List<Size>.filled(empty.slots.size, 0)
+  start = settled(empty, as_designed)
   var outcome = exact.search(empty, start, work_limit / 20)
   if not outcome.is_best {
     // The better the solution that it starts from, the more the exact search can rule out.
     annealed = best_annealed(empty, outcome.solution, work_limit / 4)
     outcome = exact.search(empty, annealed, work_limit / 2)
+  }
+
+  prove every rival: List<Size> {
+    if empty.problem().allows(placed(rival)) {
+      bounds.is_way_to_fill(empty.problem(), empty.picks, placed(rival))
+        and if is_unchanged(rival) { rival == as_designed }
+    }
   }
 
   // A search that was cut short may have left a change that's no longer needed.
@@ -55,6 +67,9 @@ fn solve(empty: Board, work_limit: Int) -> Outcome {
 const clash_weights = [3, 3, 3, 3, 10, 10, 10, 10]
 
 fn best_annealed(empty: Board, start: Solution, work_per_run: Int) -> Solution {
+  proved require empty.is_empty(), start.solves(empty.problem())
+  claim result.solves(empty.problem()), result.cost <= start.cost
+
   runs = parallel.filled_by(clash_weights.size, run => {
     anneal.search(empty, start, u64(run), clash_weights[run], work_per_run)
   })
@@ -63,6 +78,11 @@ fn best_annealed(empty: Board, start: Solution, work_per_run: Int) -> Solution {
 }
 
 fn settled(take board: Board, picks: [Size]) -> Solution {
+  spec problem = old board.problem()
+  proved require board.is_empty(), picks.size == board.slots.size
+  claim result.solves(problem), result.cost <= problem.cost(placed(picks))
+  claim every slot in 0..picks.size { has_wish(problem, placed(result.picks), slot) }
+
   board.place_all(picks)
   board.settle()
   board.solution()

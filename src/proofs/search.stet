@@ -184,3 +184,19 @@ proof fn cluster_is_valid(table: Clashes, cluster: Cluster, options: [Options], 
 
   prove every a in 0..size { problem.links(a, a) == 0 }
 }
+
+// What `solve` finds for one cluster.
+spec fn is_solved(problem: Problem, outcome: Outcome) -> Bool {
+  picks = placed(outcome.solution.picks)
+  outcome.solution.solves(problem)
+    and (every slot in 0..picks.size { has_wish(problem, picks, slot) })
+    and every rival: List<Size> {
+      if problem.allows(placed(rival)) and (outcome.is_best or is_unchanged(rival)) {
+        problem.cost(picks) <= problem.cost(placed(rival))
+      }
+    }
+}
+
+pub spec fn is_unchanged(picks: [Size]) -> Bool {
+  every pick in picks { pick == 0 }
+}
