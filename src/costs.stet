@@ -138,7 +138,7 @@ pub spec fn Problem.cost_of_pick(self, picks: [Size?], slot: Int, pick: Size?) -
   if pick is some(option) { @cost_of(picks, slot, option) } else { 0 }
 }
 
-spec fn Problem.clashes_of_pick(self, picks: [Size?], slot: Int, pick: Size?, end: Int) -> Int {
+pub spec fn Problem.clashes_of_pick(self, picks: [Size?], slot: Int, pick: Size?, end: Int) -> Int {
   if pick is some(option) { @clashes_before(picks, slot, option, end) } else { 0 }
 }
 
@@ -223,7 +223,13 @@ proof fn next_neighbor(problem: Problem, picks: [Size?], slot: Int, option: Int,
       }
 }
 
-proof fn move_changes_total(problem: Problem, picks: [Size?], moved: Int, pick: Size?, end: Int) {
+pub proof fn move_changes_total(
+  problem: Problem,
+  picks: [Size?],
+  moved: Int,
+  pick: Size?,
+  end: Int,
+) {
   require problem.is_valid(),
     picks.size == problem.slots.size,
     0 <= moved < picks.size,
@@ -268,7 +274,13 @@ proof fn move_changes_total(problem: Problem, picks: [Size?], moved: Int, pick: 
   }
 }
 
-proof fn move_changes_change(problem: Problem, picks: [Size?], moved: Int, pick: Size?, end: Int) {
+pub proof fn move_changes_change(
+  problem: Problem,
+  picks: [Size?],
+  moved: Int,
+  pick: Size?,
+  end: Int,
+) {
   require 0 <= moved < picks.size
   decreases end
   claim problem.total_change(picks.with_item_at(moved, pick), end)

@@ -10,7 +10,7 @@ import ./design { Pair }
 import ./exact { Outcome }
 import ./options { Options }
 
-part proofs/search
+part proofs/search, proofs/scores
 
 // Roles that may change, and that are linked by pairs. No choice in one cluster affects another.
 data Cluster { roles: List<Size>, slots: List<Slot> }
@@ -18,8 +18,66 @@ data Cluster { roles: List<Size>, slots: List<Slot> }
 // The position of one option for each role, and whether the search showed that none are better.
 pub data Choice { picks: List<Size>, is_best: Bool }
 
+// How many pairs fail, and the total change.
+pub spec data Score { failures: Int, change: Int }
+
+pub spec fn Score.is_no_worse_than(self, other: Score) -> Bool {
+  @failures < other.failures or (@failures == other.failures and @change <= other.change)
+}
+
+// Whether there's one of its options for each role.
+pub spec fn are_picks(options: [Options], picks: [Size]) -> Bool {
+  picks.size == options.size and every role, pick in picks { pick < options[role].changes.size }
+}
+
+pub spec fn is_unchanged(picks: [Size]) -> Bool {
+  every pick in picks { pick == 0 }
+}
+
+pub spec fn candidate_of(options: [Options], role: Int, option: Int) -> Candidate {
+  own = options.get(role) else return 0
+  own.given(option)
+}
+
+pub spec fn change_of(options: [Options], role: Int, option: Int) -> Int {
+  own = options.get(role) else return 0
+  own.changes.get(option) else 0
+}
+
+pub spec fn picks_clash(table: Clashes, options: [Options], picks: [Size], pair: Pair) -> Bool {
+  table.says(
+    candidate_of(options, pair.first, picks.get(pair.first) else 0),
+    candidate_of(options, pair.second, picks.get(pair.second) else 0),
+  )
+}
+
+pub spec fn score_of(table: Clashes, options: [Options], pairs: [Pair], picks: [Size]) -> Score {
+  Score {
+    failures: pairs.count(pair => picks_clash(table, options, picks, pair)),
+    change: range_list(0, options.size)
+      .sum(role => change_of(options, role, picks.get(role) else 0)),
+  }
+}
+
 // The clusters share `work_limit` by their sizes.
 pub fn choose(table: Clashes, options: [Options], pairs: [Pair], work_limit: Size) -> Choice {
+  spec score = score_of(table, options, pairs, result.picks)
+  claim are_picks(options, result.picks)
+
+  // It's no worse than to change nothing. If it's called the best, it's no worse than any other.
+  claim every rival: List<Size> {
+    if are_picks(options, rival) and (result.is_best or is_unchanged(rival)) {
+      score.is_no_worse_than(score_of(table, options, pairs, rival))
+    }
+  }
+
+  // To undo any one change would leave more pairs failing.
+  claim every role, pick in result.picks {
+    pick == 0
+      or score_of(table, options, pairs, result.picks.with_item_at(role, 0)).failures
+        > score.failures
+  }
+
   clusters = clusters_of(options, pairs)
   prove every cluster in clusters { Problem { table, slots: cluster.slots }.is_valid() } by {
     cluster_is_valid(table, cluster, options, pairs)
@@ -30,12 +88,53 @@ pub fn choose(table: Clashes, options: [Options], pairs: [Pair], work_limit: Siz
     solve(Board(table, cluster.slots), work_limit / slot_count * cluster.slots.size)
   })
 
-  var picks = List<Size>.filled(options.size, 0)
-  for index, cluster in clusters {
-    for slot, role in cluster.roles { picks[role] = outcomes[index].solution.picks[slot] }
+  prove are_solved(table, clusters, outcomes)
+  picks = gathered(clusters, outcomes, options.size)
+  is_best = outcomes.all(outcome => outcome.is_best)
+  proof gathering_gives_picks(table, options, pairs, clusters, outcomes, picks)
+  prove every rival: List<Size> {
+    if are_picks(options, rival) and (is_best or is_unchanged(rival)) {
+      score_of(table, options, pairs, picks)
+        .is_no_worse_than(score_of(table, options, pairs, rival))
+    }
+  } by {
+    outcomes_beat_rival(table, options, pairs, clusters, outcomes, picks, rival)
   }
 
-  Choice { picks, is_best: outcomes.all(outcome => outcome.is_best) }
+  prove every role, pick in picks {
+    if pick != 0 {
+      score_of(table, options, pairs, picks.with_item_at(role, 0)).failures
+        > score_of(table, options, pairs, picks).failures
+    }
+  } by {
+    change_is_needed(table, options, pairs, clusters, outcomes, picks, role)
+  }
+
+  Choice { picks, is_best }
+}
+
+// Returns each role's pick. One that's in no cluster keeps its color.
+fn gathered(clusters: [Cluster], outcomes: [Outcome], role_count: Size) -> List<Size> {
+  proved require are_apart(clusters), every cluster in clusters { cluster.has_no_repeats() }
+  claim result.size == role_count, are_gathered(result, clusters, outcomes)
+
+  var picks = List<Size>.filled(role_count, 0)
+  for index, cluster in clusters {
+    invariant picks.size == role_count and are_gathered(picks, clusters[..index], outcomes)
+
+    spec before = picks
+    for slot, role in cluster.roles {
+      invariant picks.size == role_count
+        and every other, pick in picks { cluster.has(other) or pick == before[other] }
+      invariant every done in 0..slot {
+        has_pick(picks, cluster.roles[done], outcomes, index, done)
+      }
+
+      picks[role] = outcomes[index].solution.picks[slot]
+    }
+  }
+
+  picks
 }
 
 fn solve(empty: Board, work_limit: Int) -> Outcome {

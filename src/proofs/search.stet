@@ -1,4 +1,4 @@
-// The terms and lemmas that only the proofs in search.stet use.
+// What it means for the roles to be split into clusters.
 part of search
 
 // The roles that one must be told apart from.
@@ -33,11 +33,6 @@ spec fn is_fixed(options: [Options], role: Int) -> Bool {
   options.get(role) is some(own) and own.changes.size == 1
 }
 
-spec fn candidate_of(options: [Options], role: Int, option: Int) -> Candidate {
-  own = options.get(role) else return 0
-  own.given(option)
-}
-
 spec fn fixed_among(others: [Size], options: [Options]) -> [Candidate] {
   others.filter(other => is_fixed(options, other)).map(other => candidate_of(options, other, 0))
 }
@@ -63,6 +58,12 @@ spec fn Cluster.is_whole(self, options: [Options], pairs: [Pair]) -> Bool {
     and every i, slot in @slots {
       is_slot(slot, @roles[i], others_of(pairs, @roles[i]), @roles, options)
     }
+}
+
+spec fn Cluster.has_no_repeats(self) -> Bool {
+  every j, role in @roles {
+    every i in 0..j { @roles[i] != role }
+  }
 }
 
 spec fn is_in_any(clusters: [Cluster], role: Int) -> Bool {
@@ -183,20 +184,4 @@ proof fn cluster_is_valid(table: Clashes, cluster: Cluster, options: [Options], 
   }
 
   prove every a in 0..size { problem.links(a, a) == 0 }
-}
-
-// What `solve` finds for one cluster.
-spec fn is_solved(problem: Problem, outcome: Outcome) -> Bool {
-  picks = placed(outcome.solution.picks)
-  outcome.solution.solves(problem)
-    and (every slot in 0..picks.size { has_wish(problem, picks, slot) })
-    and every rival: List<Size> {
-      if problem.allows(placed(rival)) and (outcome.is_best or is_unchanged(rival)) {
-        problem.cost(picks) <= problem.cost(placed(rival))
-      }
-    }
-}
-
-pub spec fn is_unchanged(picks: [Size]) -> Bool {
-  every pick in picks { pick == 0 }
 }

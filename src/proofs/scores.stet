@@ -1,0 +1,434 @@
+// Why the best picks for each cluster are the best for the whole design.
+part of search
+
+// What `solve` finds for one cluster.
+spec fn is_solved(problem: Problem, outcome: Outcome) -> Bool {
+  picks = placed(outcome.solution.picks)
+  outcome.solution.solves(problem)
+    and (every slot in 0..picks.size { has_wish(problem, picks, slot) })
+    and every rival: List<Size> {
+      if problem.allows(placed(rival)) and (outcome.is_best or is_unchanged(rival)) {
+        problem.cost(picks) <= problem.cost(placed(rival))
+      }
+    }
+}
+
+spec fn are_solved(table: Clashes, clusters: [Cluster], outcomes: [Outcome]) -> Bool {
+  outcomes.size == clusters.size and every i, cluster in clusters {
+    is_solved(Problem { table, slots: cluster.slots }, outcomes[i])
+  }
+}
+
+spec fn has_pick(picks: [Size], role: Int, outcomes: [Outcome], cluster: Int, slot: Int) -> Bool {
+  picks.get(role) is some(pick)
+    and outcomes.get(cluster) is some(outcome)
+    and outcome.solution.picks.get(slot) == pick
+}
+
+spec fn are_gathered(picks: [Size], clusters: [Cluster], outcomes: [Outcome]) -> Bool {
+  (every i, cluster in clusters {
+    every slot, role in cluster.roles { has_pick(picks, role, outcomes, i, slot) }
+  }) and every role, pick in picks { pick == 0 or is_in_any(clusters, role) }
+}
+
+// A cluster's part of the picks.
+spec fn Cluster.part(self, picks: [Size]) -> List<Size> {
+  opaque
+
+  claim result.size == @roles.size,
+    every slot, role in @roles { result[slot] == (picks.get(role) else 0) }
+
+  @roles.map(role => picks.get(role) else 0)
+}
+
+spec fn Cluster.score(self, table: Clashes, picks: [Size]) -> Score {
+  problem = Problem { table, slots: @slots }
+  Score {
+    failures: problem.total_clashes(placed(@part(picks)), @slots.size),
+    change: problem.total_change(placed(@part(picks)), @slots.size),
+  }
+}
+
+// How many of some others clash with a candidate.
+spec fn clashes_among(
+  table: Clashes,
+  options: [Options],
+  picks: [Size],
+  others: [Size],
+  candidate: Candidate,
+) -> Int {
+  others.count(
+    other => table.says(candidate_of(options, other, picks.get(other) else 0), candidate)
+  )
+}
+
+proof fn move_changes_failures(
+  table: Clashes,
+  options: [Options],
+  pairs: [Pair],
+  picks: [Size],
+  role: Int,
+  option: Size,
+) {
+  require 0 <= role < picks.size
+
+  spec after = picks.with_item_at(role, option)
+  spec others = others_of(pairs, role)
+  claim pairs.count(pair => picks_clash(table, options, after, pair))
+      - pairs.count(pair => picks_clash(table, options, picks, pair))
+    == clashes_among(table, options, picks, others, candidate_of(options, role, option))
+      - clashes_among(table, options, picks, others, candidate_of(options, role, picks[role]))
+
+  if pairs.last() is some(pair) {
+    move_changes_failures(table, options, pairs[..pairs.size - 1], picks, role, option)
+    spec second = candidate_of(options, pair.second, picks.get(pair.second) else 0)
+    clashes.is_mutual(table, second, candidate_of(options, role, option))
+    clashes.is_mutual(table, second, candidate_of(options, role, picks[role]))
+  }
+}
+
+// A slot's count of clashes leaves out none of its role's pairs.
+proof fn slot_counts_all(
+  table: Clashes,
+  options: [Options],
+  pairs: [Pair],
+  cluster: Cluster,
+  picks: [Size],
+  slot: Int,
+  option: Int,
+) {
+  require cluster.is_whole(options, pairs),
+    are_picks(options, picks),
+    0 <= slot < cluster.roles.size
+
+  spec problem = Problem { table, slots: cluster.slots }
+  spec others = others_of(pairs, cluster.roles[slot])
+  spec candidate = candidate_of(options, cluster.roles[slot], option)
+  claim problem.clashes_before(placed(cluster.part(picks)), slot, option, cluster.slots.size)
+    == clashes_among(table, options, picks, others, candidate)
+
+  spec (own, part) = (cluster.slots[slot], placed(cluster.part(picks)))
+  prove is_slot(own, cluster.roles[slot], others, cluster.roles, options)
+  fixed_and_free_are_all(table, options, picks, others, candidate)
+  prove every other in own.neighbors {
+    problem.hits(part, other, candidate) == table.says(
+      candidate_of(
+        options,
+        cluster.roles.get(other) else 0,
+        picks.get(cluster.roles.get(other) else 0) else 0,
+      ),
+      candidate,
+    )
+  } by {
+    prove is_slot(
+      cluster.slots[other],
+      cluster.roles[other],
+      others_of(pairs, cluster.roles[other]),
+      cluster.roles,
+      options,
+    )
+  }
+
+  prove own.neighbors.count(
+    other => other < cluster.slots.size and problem.hits(part, other, candidate)
+  )
+    == clashes_among(
+      table,
+      options,
+      picks,
+      own.neighbors.map(other => cluster.roles.get(other) else 0),
+      candidate,
+    )
+}
+
+proof fn fixed_and_free_are_all(
+  table: Clashes,
+  options: [Options],
+  picks: [Size],
+  others: [Size],
+  candidate: Candidate,
+) {
+  require are_picks(options, picks)
+  claim clashes_among(table, options, picks, others, candidate)
+    == fixed_among(others, options).count(other => table.says(other, candidate))
+      + clashes_among(table, options, picks, free_among(others, options), candidate)
+
+  if others.size > 0 {
+    fixed_and_free_are_all(table, options, picks, others[..others.size - 1], candidate)
+  }
+}
+
+// Whether going from one set of picks to another changes the design's score just as it does a
+// cluster's.
+spec fn differ_alike(
+  table: Clashes,
+  options: [Options],
+  pairs: [Pair],
+  cluster: Cluster,
+  first: [Size],
+  second: [Size],
+) -> Bool {
+  (whole, other_whole) =
+    (score_of(table, options, pairs, first), score_of(table, options, pairs, second))
+  (part, other_part) = (cluster.score(table, first), cluster.score(table, second))
+  whole.failures - other_whole.failures == part.failures - other_part.failures
+    and whole.change - other_whole.change == part.change - other_part.change
+}
+
+proof fn move_changes_both(
+  table: Clashes,
+  options: [Options],
+  pairs: [Pair],
+  cluster: Cluster,
+  picks: [Size],
+  slot: Int,
+  option: Size,
+) {
+  require cluster.is_whole(options, pairs),
+    are_picks(options, picks),
+    0 <= slot < cluster.roles.size
+
+  spec role = cluster.roles[slot]
+  claim role < picks.size
+    and differ_alike(table, options, pairs, cluster, picks, picks.with_item_at(role, option))
+
+  spec (problem, part) = (Problem { table, slots: cluster.slots }, placed(cluster.part(picks)))
+  prove is_slot(cluster.slots[slot], role, others_of(pairs, role), cluster.roles, options)
+  spec after = picks.with_item_at(role, option)
+  prove placed(cluster.part(after)) == part.with_item_at(slot, option)
+  cluster_is_valid(table, cluster, options, pairs)
+  costs.move_changes_total(problem, part, slot, option, part.size)
+  costs.move_changes_change(problem, part, slot, option, part.size)
+  slot_counts_all(table, options, pairs, cluster, picks, slot, option)
+  slot_counts_all(table, options, pairs, cluster, picks, slot, picks[role])
+  move_changes_failures(table, options, pairs, picks, role, option)
+  move_changes_sum(options, picks, role, option, options.size)
+}
+
+proof fn move_changes_sum(options: [Options], picks: [Size], moved: Int, option: Size, end: Int) {
+  require 0 <= moved < picks.size, end >= 0
+  decreases end
+
+  spec after = picks.with_item_at(moved, option)
+  claim range_list(0, end).sum(role => change_of(options, role, after.get(role) else 0))
+    == range_list(0, end).sum(role => change_of(options, role, picks.get(role) else 0))
+      + if moved < end {
+        change_of(options, moved, option) - change_of(options, moved, picks[moved])
+      } else {
+        0
+      }
+
+  if end > 0 { move_changes_sum(options, picks, moved, option, end - 1) }
+}
+
+// It goes from the rival's picks to ours a slot at a time.
+proof fn moves_change_both(
+  table: Clashes,
+  options: [Options],
+  pairs: [Pair],
+  cluster: Cluster,
+  picks: [Size],
+  rival: [Size],
+  end: Int,
+) {
+  require cluster.is_whole(options, pairs),
+    are_picks(options, picks),
+    are_picks(options, rival),
+    0 <= end <= cluster.roles.size
+  require every role, pick in picks {
+    pick == rival[role] or any slot in 0..end { cluster.roles[slot] == role }
+  }
+
+  decreases end
+  claim differ_alike(table, options, pairs, cluster, picks, rival)
+
+  if end == 0 {
+    prove picks == rival
+  } else {
+    spec role = cluster.roles[end - 1]
+    move_changes_both(table, options, pairs, cluster, rival, end - 1, picks.get(role) else 0)
+    moves_change_both(
+      table,
+      options,
+      pairs,
+      cluster,
+      picks,
+      rival.with_item_at(role, picks[role]),
+      end - 1,
+    )
+  }
+}
+
+// And here a cluster at a time.
+proof fn clusters_add_up(
+  table: Clashes,
+  options: [Options],
+  pairs: [Pair],
+  clusters: [Cluster],
+  picks: [Size],
+  rival: [Size],
+) {
+  require are_apart(clusters), are_picks(options, picks), are_picks(options, rival)
+  require every cluster in clusters {
+    cluster.is_whole(options, pairs)
+      and cluster.score(table, picks).is_no_worse_than(cluster.score(table, rival))
+  }
+
+  require every role, pick in picks { pick == rival[role] or is_in_any(clusters, role) }
+  decreases clusters.size
+  claim score_of(table, options, pairs, picks)
+    .is_no_worse_than(score_of(table, options, pairs, rival))
+
+  if clusters.size == 0 {
+    prove picks == rival
+    return
+  }
+
+  spec (last, rest) = (clusters[clusters.size - 1], clusters[..clusters.size - 1])
+  spec mixed = last.mixed(picks, rival)
+  prove last.part(mixed) == last.part(picks)
+  prove every cluster in rest { cluster.part(mixed) == cluster.part(rival) }
+  moves_change_both(table, options, pairs, last, mixed, rival, last.roles.size)
+  clusters_add_up(table, options, pairs, rest, picks, mixed)
+}
+
+spec fn Cluster.mixed(self, inside: [Size], outside: [Size]) -> [Size] {
+  opaque
+
+  claim result.size == outside.size
+  claim every role, pick in result {
+    pick == if @has(role) { inside.get(role) else 0 } else { outside[role] }
+  }
+
+  range_list(0, outside.size)
+    .map(role => if @has(role) { inside.get(role) else 0 } else { outside.get(role) else 0 })
+}
+
+spec fn is_finished(
+  table: Clashes,
+  options: [Options],
+  pairs: [Pair],
+  clusters: [Cluster],
+  outcomes: [Outcome],
+  picks: [Size],
+) -> Bool {
+  are_clusters(clusters, options, pairs)
+    and are_solved(table, clusters, outcomes)
+    and picks.size == options.size
+    and are_gathered(picks, clusters, outcomes)
+}
+
+proof fn gathering_gives_picks(
+  table: Clashes,
+  options: [Options],
+  pairs: [Pair],
+  clusters: [Cluster],
+  outcomes: [Outcome],
+  picks: [Size],
+) {
+  require is_finished(table, options, pairs, clusters, outcomes, picks)
+  claim every i, cluster in clusters { cluster.part(picks) == outcomes[i].solution.picks }
+  claim are_picks(options, picks)
+
+  prove every i, cluster in clusters {
+    every slot, role in cluster.roles {
+      role < picks.size
+        and picks[role] < options[role].changes.size
+        and cluster.part(picks)[slot] == outcomes[i].solution.picks[slot]
+    }
+  } by {
+    prove has_pick(picks, role, outcomes, i, slot)
+    prove is_slot(cluster.slots[slot], role, others_of(pairs, role), cluster.roles, options)
+    prove is_solved(Problem { table, slots: cluster.slots }, outcomes[i])
+    prove placed(outcomes[i].solution.picks)[slot] == picks[role]
+  }
+}
+
+proof fn outcomes_beat_rival(
+  table: Clashes,
+  options: [Options],
+  pairs: [Pair],
+  clusters: [Cluster],
+  outcomes: [Outcome],
+  picks: [Size],
+  rival: [Size],
+) {
+  require is_finished(table, options, pairs, clusters, outcomes, picks), are_picks(options, rival)
+  require is_unchanged(rival) or every outcome in outcomes { outcome.is_best }
+  claim score_of(table, options, pairs, picks)
+    .is_no_worse_than(score_of(table, options, pairs, rival))
+
+  gathering_gives_picks(table, options, pairs, clusters, outcomes, picks)
+  prove every i, cluster in clusters {
+    cluster.score(table, picks).is_no_worse_than(cluster.score(table, rival))
+  } by {
+    outcome_beats_rival(table, options, pairs, cluster, outcomes[i], picks, rival)
+  }
+
+  clusters_add_up(table, options, pairs, clusters, picks, rival)
+}
+
+proof fn outcome_beats_rival(
+  table: Clashes,
+  options: [Options],
+  pairs: [Pair],
+  cluster: Cluster,
+  outcome: Outcome,
+  picks: [Size],
+  rival: [Size],
+) {
+  spec problem = Problem { table, slots: cluster.slots }
+
+  require cluster.is_whole(options, pairs),
+    is_solved(problem, outcome),
+    cluster.part(picks) == outcome.solution.picks
+  require are_picks(options, rival), is_unchanged(rival) or outcome.is_best
+
+  claim cluster.score(table, picks).is_no_worse_than(cluster.score(table, rival))
+
+  prove every slot, role in cluster.roles {
+    cluster.part(rival)[slot] < problem.option_count(slot)
+  } by {
+    prove is_slot(cluster.slots[slot], role, others_of(pairs, role), cluster.roles, options)
+  }
+
+  prove problem.allows(placed(cluster.part(rival)))
+    and if is_unchanged(rival) { is_unchanged(cluster.part(rival)) }
+  prove problem.cost(placed(cluster.part(picks))) <= problem.cost(placed(cluster.part(rival)))
+  spec (own, other) = (cluster.score(table, picks), cluster.score(table, rival))
+  prove own.failures * problem.penalty() + own.change
+    <= other.failures * problem.penalty() + other.change
+  prove 0 <= own.change and other.change < problem.penalty()
+}
+
+proof fn change_is_needed(
+  table: Clashes,
+  options: [Options],
+  pairs: [Pair],
+  clusters: [Cluster],
+  outcomes: [Outcome],
+  picks: [Size],
+  role: Int,
+) {
+  require is_finished(table, options, pairs, clusters, outcomes, picks),
+    0 <= role < picks.size,
+    picks[role] != 0
+
+  spec is_needed = score_of(table, options, pairs, picks.with_item_at(role, 0)).failures
+    > score_of(table, options, pairs, picks).failures
+  claim is_needed
+
+  gathering_gives_picks(table, options, pairs, clusters, outcomes, picks)
+  move_changes_failures(table, options, pairs, picks, role, 0)
+  prove every i, cluster in clusters {
+    every slot, member in cluster.roles {
+      if member == role { is_needed }
+    }
+  } by {
+    spec (problem, part) = (Problem { table, slots: cluster.slots }, placed(cluster.part(picks)))
+    prove is_solved(problem, outcomes[i]) and has_wish(problem, part, slot)
+    prove problem.counts(part, slot)[0] > problem.counts(part, slot)[picks[role]]
+    slot_counts_all(table, options, pairs, cluster, picks, slot, 0)
+    slot_counts_all(table, options, pairs, cluster, picks, slot, picks[role])
+  }
+}
