@@ -22,7 +22,7 @@ pub type Candidates {
 
 // Whether a role may be given this paint.
 pub spec fn may_take(role: Role, paint: Look, max_change: Distance) -> Bool {
-  not role.locked and distance(role.color.look(), paint) <= max_change
+  not role.locked and distance(role.color.appearance(), paint) <= max_change
 }
 
 // An option as a user would see it: the id and the color of its candidate, and its change.
@@ -43,12 +43,12 @@ pub spec fn Candidates.offers(self, own: Options) -> [Offer] {
 pub spec fn are_all_near(offers: [Offer], role: Role, range: [Rgb], max_change: Distance) -> Bool {
   (every offer in offers {
     range.get(offer.id) is some(paint)
-      and may_take(role, paint.look(), max_change)
+      and may_take(role, paint.appearance(), max_change)
       and offer.color == paint
-      and offer.change == distance(role.color.look(), paint.look()).units
+      and offer.change == distance(role.color.appearance(), paint.appearance()).units
   })
     and every id, paint in range {
-      if may_take(role, paint.look(), max_change) {
+      if may_take(role, paint.appearance(), max_change) {
         any offer in offers { offer.id == id }
       }
     }
@@ -223,7 +223,7 @@ inline fn look_at(paint_looks: [Batch], paint: Size) -> Look {
 // How the paints look to typical vision in neutral light.
 fn looks_of(range: [Rgb]) -> List<Batch> {
   claim result.size * batch_size >= range.size
-  claim every paint, seen in range { look_at(result, paint) == seen.look() }
+  claim every paint, seen in range { look_at(result, paint) == seen.appearance() }
 
   parallel.filled_by(range.size.ceil_div(batch_size), batch => {
     batch_of(range[batch * batch_size..].first_items(batch_size))
@@ -232,12 +232,14 @@ fn looks_of(range: [Rgb]) -> List<Batch> {
 
 fn batch_of(colors: [Rgb]) -> Batch {
   require colors.size <= batch_size
-  claim every i, seen in colors { result[i / group_size].look(i % group_size) == seen.look() }
+  claim every i, seen in colors {
+    result[i / group_size].look(i % group_size) == seen.appearance()
+  }
 
   var groups = [no_looks; batch_size / group_size]
   for group in 0..colors.size.ceil_div(group_size) {
     invariant every i in 0..min(group * group_size, colors.size) {
-      groups[i / group_size].look(i % group_size) == colors[i].look()
+      groups[i / group_size].look(i % group_size) == colors[i].appearance()
     }
 
     groups[group] = Lights(colors[group * group_size..].first_items(group_size)).looks()
@@ -269,7 +271,7 @@ simd fn nearby(
   claim every near in result {
     near.paint < paint_count
       and may_take(role, look_at(paint_looks, near.paint), max_change)
-      and near.change == distance(role.color.look(), look_at(paint_looks, near.paint)).units
+      and near.change == distance(role.color.appearance(), look_at(paint_looks, near.paint)).units
   }
 
   claim are_in_order(result)

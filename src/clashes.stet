@@ -148,8 +148,7 @@ spec fn holds(band: Band, at: Candidate, seen: Rgb, conditions: [Condition]) -> 
   band.views.size == conditions.size
     and has_bit(band.groups, group_of(at))
     and every k, condition in conditions {
-      condition.look(seen) returns _
-        and band.look(k, group_of(at), lane_of(at)) == condition.look(seen)
+      band.look(k, group_of(at), lane_of(at)) == condition.appearance(seen)
     }
 }
 
@@ -205,10 +204,17 @@ proof fn near_is_clash(
     == clash(conditions, threshold, candidates[i], candidates[j])
 
   prove every k, condition in conditions {
-    is_near(first, second, reach * reach, cell_of(i, j), k)
-      == not meets(threshold, condition.look(candidates[i]), condition.look(candidates[j]))
+    is_near(first, second, reach * reach, cell_of(i, j), k) == not meets(
+      threshold,
+      condition.appearance(candidates[i]),
+      condition.appearance(candidates[j]),
+    )
   } by {
-    limit_is_threshold(condition.look(candidates[i]), condition.look(candidates[j]), threshold)
+    limit_is_threshold(
+      condition.appearance(candidates[i]),
+      condition.appearance(candidates[j]),
+      threshold,
+    )
   }
 }
 

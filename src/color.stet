@@ -42,8 +42,24 @@ pub data Look { lightness: Lightness, a: Tint, b: Tint }
 pub type Lightness = i16 where 0 <= it <= 10_000
 pub type Tint = i16 where -4_000 <= it <= 4_000
 
+// What claims say in place of `Look.of`, which would panic on a coordinate that's out of range.
+pub spec fn appearance_of(light: Light) -> Look {
+  opaque
+
+  [lightness, a, b] = oklab(light)
+  Look {
+    lightness: i16((lightness * 10_000.0).round().to_int_clamped(0, 10_000)),
+    a: i16((a * 10_000.0).round().to_int_clamped(-4_000, 4_000)),
+    b: i16((b * 10_000.0).round().to_int_clamped(-4_000, 4_000)),
+  }
+}
+
+pub spec fn Rgb.appearance(self) -> Look { appearance_of(@light()) }
+
 // Each amount has to be from 0 to 1.
 pub fn Look.of(light: Light) -> Look {
+  claim result == appearance_of(light)
+
   [lightness, a, b] = oklab(light)
   Look { lightness: coordinate(lightness), a: coordinate(a), b: coordinate(b) }
 }

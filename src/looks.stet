@@ -1,7 +1,7 @@
 // The looks of a group of 16 colors, with one in each lane of a vector.
 import masks
 import ./bits { group_size }
-import ./color { Light, Look, Rgb, squared_distance }
+import ./color { Light, Look, Rgb, appearance_of, squared_distance }
 import ./vision { Condition }
 
 // Coordinates are stored two to a 32-bit lane, because one instruction squares two neighboring
@@ -81,27 +81,24 @@ pub fn Lights.new(colors: [Rgb]) -> Lights {
 
 // How the colors look to typical vision in neutral light.
 pub simd fn Lights.looks(self) -> Looks {
-  claim every k in 0..group_size {
-    Look.of(@lane(k)) returns _ and result.look(k) == Look.of(@lane(k))
-  }
+  claim every k in 0..group_size { result.look(k) == appearance_of(@lane(k)) }
 
   looks_of(k => @lane(k))
 }
 
+pub spec fn Lights.appear_as(self, looks: Looks, condition: Condition) -> Bool {
+  every k in 0..group_size { looks.look(k) == appearance_of(condition.seen(@lane(k))) }
+}
+
 pub simd fn Lights.under(self, condition: Condition) -> Looks {
-  claim every k in 0..group_size {
-    Look.of(condition.seen(@lane(k))) returns _
-      and result.look(k) == Look.of(condition.seen(@lane(k)))
-  }
+  claim @appear_as(result, condition)
 
   looks_of(k => condition.seen(@lane(k)))
 }
 
 // Each lane does the arithmetic of `Look.of`, in the same order, so it gets the same answer.
 inline fn looks_of(light_in: pure fn(masks.Lane16) -> Light) -> Looks {
-  claim every k in 0..group_size {
-    Look.of(light_in(k)) returns _ and result.look(k) == Look.of(light_in(k))
-  }
+  claim every k in 0..group_size { result.look(k) == appearance_of(light_in(k)) }
 
   var lightness = [0.0; group_size], a = [0.0; group_size], b = [0.0; group_size]
   for k in 0..group_size {

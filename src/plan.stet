@@ -1,12 +1,14 @@
-// Proposes replacements. The search can only pick among options that are within the design's
-// limits, and the pairs are judged again afterward, so a mistake in it can't break the claims here.
-import ./candidates { Candidates }
-import ./clashes { Clashes }
+// Proposes replacements. The claims of `propose` are the rules that a user relies on.
+import ./candidates { Candidates, Offer, are_all_near, may_take }
+import ./clashes { Candidate, Clashes }
 import ./color { Distance, Look, Rgb, distance }
-import ./design { Design, Role }
+import ./design { Design, Pair, Role }
+import ./options { Options }
 import ./paints { Range }
-import ./search { Choice }
-import ./verdict { Unresolved }
+import ./search { Choice, Score, are_picks, change_of, is_unchanged, picks_clash, score_of }
+import ./verdict { Unresolved, clash, failure_count, pair_fails }
+
+part proofs/plan
 
 // A paint, by its position in the range and its name, and how far it is from the color that it
 // replaces.
@@ -22,8 +24,29 @@ spec fn is_near(
 ) -> Bool {
   replacement.paint < range.paints.size
     and replacement.name == range.paints[replacement.paint].name
-    and replacement.change == distance(original, range.paints[replacement.paint].color.look())
+    and replacement.change == distance(original, range.paints[replacement.paint].color.appearance())
     and replacement.change <= max_change
+}
+
+// Whether each color is the design's own, or a paint in the range that it may take.
+spec fn is_allowed(design: Design, range: [Rgb], colors: [Rgb]) -> Bool {
+  colors.size == design.roles.size and every i, role in design.roles {
+    colors[i] == role.color
+      or (range.has(colors[i]) and may_take(role, colors[i].appearance(), design.max_change))
+  }
+}
+
+spec fn change_at(design: Design, colors: [Rgb], position: Int) -> Int {
+  role = design.roles.get(position) else return 0
+  chosen = colors.get(position) else return 0
+  distance(role.color.appearance(), chosen.appearance()).units
+}
+
+spec fn score_with(design: Design, colors: [Rgb]) -> Score {
+  Score {
+    failures: failure_count(design, colors),
+    change: range_list(0, design.roles.size).sum(i => change_at(design, colors, i)),
+  }
 }
 
 pub data Plan {
@@ -63,13 +86,31 @@ pub fn propose(design: Design, range: Range, work_limit: Size) -> Plan {
   claim every i, role in design.roles {
     match result.replacements[i] {
       none => result.colors[i] == role.color
-      some(replacement) => is_near(replacement, role.color.look(), range, design.max_change)
+      some(replacement) => is_near(replacement, role.color.appearance(), range, design.max_change)
         and result.colors[i] == range.paints[replacement.paint].color
     }
   }
 
   // The pairs are judged by the colors that are proposed.
   claim result.unresolved == verdict.unresolved(design, result.colors)
+
+  // No more pairs fail than as designed.
+  claim result.unresolved.size <= failure_count(design, design.colors())
+
+  // No color is repainted for nothing: without any one replacement, more pairs would fail.
+  claim every i, role in design.roles {
+    result.replacements[i] is none
+      or failure_count(design, result.colors.with_item_at(i, role.color)) > result.unresolved.size
+  }
+
+  // It's called the best only if no choice leaves fewer pairs failing, or as few with less change.
+  claim if result.is_best {
+    every rival: List<Rgb> {
+      if is_allowed(design, range.colors, rival) {
+        score_with(design, result.colors).is_no_worse_than(score_with(design, rival))
+      }
+    }
+  }
 
   candidates = Candidates(design, range.colors)
   table = Clashes(candidates.colors, design.conditions, design.threshold)
@@ -85,6 +126,39 @@ pub fn propose(design: Design, range: Range, work_limit: Size) -> Plan {
       design.roles[i].color
     }
   })
+
+  prove is_set_up(design, range.colors, candidates, table)
+  prove stand_for(candidates, picks, colors) by {
+    prove every i, pick in picks { color_of(candidates, i, pick) == colors[i] } by {
+      option_is_true(design, range.colors, candidates, table, i, pick)
+    }
+  }
+
+  proof scores_agree(design, range.colors, candidates, table, picks, colors)
+  proof rival_is_offered(design, range.colors, candidates, table, design.colors())
+  prove is_unchanged(picks_for(candidates, design.colors()))
+  prove every i, role in design.roles {
+    failure_count(design, colors.with_item_at(i, role.color))
+      == score_of(table, candidates.options, design.pairs, picks.with_item_at(i, 0)).failures
+  } by {
+    option_is_true(design, range.colors, candidates, table, i, 0)
+    scores_agree(
+      design,
+      range.colors,
+      candidates,
+      table,
+      picks.with_item_at(i, 0),
+      colors.with_item_at(i, role.color),
+    )
+  }
+
+  prove every rival: List<Rgb> {
+    if is_best and is_allowed(design, range.colors, rival) {
+      score_with(design, colors).is_no_worse_than(score_with(design, rival))
+    }
+  } by {
+    rival_is_offered(design, range.colors, candidates, table, rival)
+  }
 
   Plan { replacements, colors, unresolved: verdict.unresolved(design, colors), is_best }
 }

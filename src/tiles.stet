@@ -55,16 +55,12 @@ spec fn are_boxed(
 simd fn View.new(band: [Lights], condition: Condition) -> View {
   require 0 < band.size <= band_groups
   claim result.group_count == band.size
-  claim every group, lights in band {
-    lights.under(condition) returns _ and result.groups[group] == lights.under(condition)
-  }
+  claim every group, lights in band { lights.appear_as(result.groups[group], condition) }
 
   var groups = [no_looks; band_groups], lows = [no_looks; 2], highs = [no_looks; 2]
   for group, lights in band {
     invariant are_boxed(groups, lows, highs, band_groups)
-    invariant every done in 0..group {
-      band[done].under(condition) returns _ and groups[done] == band[done].under(condition)
-    }
+    invariant every done in 0..group { band[done].appear_as(groups[done], condition) }
 
     groups[group] = lights.under(condition)
     (low, high) = looks.corners(groups[group..group + 1])
@@ -109,8 +105,7 @@ pub fn Band.new(colors: [Rgb], conditions: [Condition]) -> Band {
   claim every i in 0..colors.size { has_bit(result.groups, i / group_size) }
   claim every k, condition in conditions {
     every i, seen in colors {
-      condition.look(seen) returns _
-        and result.look(k, i / group_size, i % group_size) == condition.look(seen)
+      result.look(k, i / group_size, i % group_size) == condition.appearance(seen)
     }
   }
 

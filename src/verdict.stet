@@ -18,7 +18,7 @@ pub spec fn meets(threshold: Threshold, first: Look, second: Look) -> Bool {
 // Two colors *clash* if some condition brings them closer than the threshold.
 pub spec fn clash(conditions: [Condition], threshold: Threshold, first: Rgb, second: Rgb) -> Bool {
   any condition in conditions {
-    not meets(threshold, condition.look(first), condition.look(second))
+    not meets(threshold, condition.appearance(first), condition.appearance(second))
   }
 }
 
@@ -26,16 +26,20 @@ pub spec fn clash(conditions: [Condition], threshold: Threshold, first: Rgb, sec
 pub fn closest(first: Rgb, second: Rgb, conditions: [Condition]) -> Closest {
   require conditions.size > 0
   claim result.condition < conditions.size
-  claim result.distance
-    == distance(conditions[result.condition].look(first), conditions[result.condition].look(second))
+  claim result.distance == distance(
+    conditions[result.condition].appearance(first),
+    conditions[result.condition].appearance(second),
+  )
   claim every condition in conditions {
-    result.distance <= distance(condition.look(first), condition.look(second))
+    result.distance <= distance(condition.appearance(first), condition.appearance(second))
   }
 
   closest_of(looks_of(first, conditions), looks_of(second, conditions))
 }
 
 fn looks_of(seen: Rgb, conditions: [Condition]) -> List<Look> {
+  claim result == conditions.map(condition => condition.appearance(seen))
+
   conditions.map(condition => condition.look(seen))
 }
 
@@ -57,7 +61,7 @@ fn defeat(design: Design, first: Rgb, second: Rgb) -> Closest? {
   // They pass only if they meet the threshold under every condition.
   claim if result is none {
     every condition in design.conditions {
-      meets(design.threshold, condition.look(first), condition.look(second))
+      meets(design.threshold, condition.appearance(first), condition.appearance(second))
     }
   }
 
@@ -69,8 +73,8 @@ fn defeat(design: Design, first: Rgb, second: Rgb) -> Closest? {
     worst.condition < design.conditions.size
       and not meets(
         design.threshold,
-        design.conditions[worst.condition].look(first),
-        design.conditions[worst.condition].look(second),
+        design.conditions[worst.condition].appearance(first),
+        design.conditions[worst.condition].appearance(second),
       )
   }
 
@@ -86,6 +90,16 @@ fn defeat_of(threshold: Threshold, first: [Look], second: [Look]) -> Closest? {
 
   worst = closest_of(first, second)
   if worst.distance < threshold { worst } else { none }
+}
+
+pub spec fn pair_fails(design: Design, colors: [Rgb], pair: Pair) -> Bool {
+  colors.get(pair.first) is some(first)
+    and colors.get(pair.second) is some(second)
+    and clash(design.conditions, design.threshold, first, second)
+}
+
+pub spec fn failure_count(design: Design, colors: [Rgb]) -> Int {
+  design.pairs.count(pair => pair_fails(design, colors, pair))
 }
 
 // Returns the pairs that fail when each of the design's roles has the color at its position.
@@ -104,7 +118,17 @@ pub fn unresolved(design: Design, colors: [Rgb]) -> List<Unresolved> {
       and defeat(design, colors[listed.pair.first], colors[listed.pair.second]) == listed.closest
   }
 
+  claim result.size == failure_count(design, colors)
+
   looks = colors.map(seen => looks_of(seen, design.conditions))
+  prove every pair in design.pairs {
+    (defeat_of(design.threshold, looks[pair.first], looks[pair.second]) is not none)
+      == pair_fails(design, colors, pair)
+  } by {
+    prove defeat_of(design.threshold, looks[pair.first], looks[pair.second])
+      == defeat(design, colors[pair.first], colors[pair.second])
+  }
+
   design.pairs.filter_map(pair => Unresolved {
     pair,
     closest: try defeat_of(design.threshold, looks[pair.first], looks[pair.second]),

@@ -1,6 +1,6 @@
 // The conditions under which a color is seen: a kind of vision, in a kind of light.
 import colors
-import ./color { Light, Look, Rgb }
+import ./color { Light, Look, Rgb, appearance_of }
 
 // This range rules out NaN, and any number so large that two matrices in a row would overflow.
 pub type Gain = F64 where -1e100 <= it <= 1e100
@@ -26,6 +26,8 @@ pub inline fn Condition.seen(self, light: Light) -> Light {
   [red, green, blue] = apply(@vision, apply(@lighting, light))
   [red.clamp(0.0, 1.0), green.clamp(0.0, 1.0), blue.clamp(0.0, 1.0)]
 }
+
+pub spec fn Condition.appearance(self, color: Rgb) -> Look { appearance_of(@seen(color.light())) }
 
 pub fn Condition.look(self, color: Rgb) -> Look { Look.of(@seen(color.light())) }
 

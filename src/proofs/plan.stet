@@ -1,0 +1,182 @@
+// Why what's proved of the search's options and table holds of the paints themselves.
+part of plan
+
+spec fn offers_all(
+  candidates: Candidates,
+  role: Role,
+  i: Int,
+  range: [Rgb],
+  max_change: Distance,
+) -> Bool {
+  own = candidates.options.get(i) else return false
+  candidates.offers(own)[0] == Offer { id: range.size + i, color: role.color, change: 0 }
+    and are_all_near(candidates.offers(own)[1..], role, range, max_change)
+}
+
+spec fn is_set_up(design: Design, range: [Rgb], candidates: Candidates, table: Clashes) -> Bool {
+  candidates.options.size == design.roles.size
+    and (every i, role in design.roles {
+      offers_all(candidates, role, i, range, design.max_change)
+    })
+    and every first: Candidate {
+      every second: Candidate {
+        if first < candidates.colors.size and second < candidates.colors.size {
+          table.says(first, second) == clash(
+            design.conditions,
+            design.threshold,
+            candidates.colors[first],
+            candidates.colors[second],
+          )
+        }
+      }
+    }
+}
+
+spec fn color_of(candidates: Candidates, role: Int, option: Int) -> Rgb? {
+  candidates.colors.get(search.candidate_of(candidates.options, role, option))
+}
+
+// Whether the picks give each role these colors.
+spec fn stand_for(candidates: Candidates, picks: [Size], colors: [Rgb]) -> Bool {
+  are_picks(candidates.options, picks)
+    and colors.size == picks.size
+    and every i, pick in picks { color_of(candidates, i, pick) == colors[i] }
+}
+
+proof fn option_is_true(
+  design: Design,
+  range: [Rgb],
+  candidates: Candidates,
+  table: Clashes,
+  i: Int,
+  option: Int,
+) {
+  require is_set_up(design, range, candidates, table), 0 <= i < design.roles.size
+  require 0 <= option < candidates.options[i].changes.size
+
+  spec role = design.roles[i]
+  spec offer = candidates.offers(candidates.options[i])[option]
+  claim color_of(candidates, i, option) == offer.color
+  claim offer.color == if option == 0 { role.color } else { range.get(offer.id) }
+  claim offer.color is some(chosen)
+    and change_of(candidates.options, i, option)
+      == distance(role.color.appearance(), chosen.appearance()).units
+
+  prove offers_all(candidates, role, i, range, design.max_change)
+  prove if option > 0 {
+    candidates.offers(candidates.options[i])[1..][option - 1] == offer
+  }
+}
+
+proof fn scores_agree(
+  design: Design,
+  range: [Rgb],
+  candidates: Candidates,
+  table: Clashes,
+  picks: [Size],
+  colors: [Rgb],
+) {
+  require is_set_up(design, range, candidates, table), stand_for(candidates, picks, colors)
+  claim score_of(table, candidates.options, design.pairs, picks) == score_with(design, colors)
+
+  prove every pair in design.pairs {
+    picks_clash(table, candidates.options, picks, pair) == pair_fails(design, colors, pair)
+  } by {
+    prove color_of(candidates, pair.first, picks[pair.first]) == colors[pair.first]
+    prove color_of(candidates, pair.second, picks[pair.second]) == colors[pair.second]
+  }
+
+  prove every i in 0..picks.size {
+    change_of(candidates.options, i, picks.get(i) else 0) == change_at(design, colors, i)
+  } by {
+    option_is_true(design, range, candidates, table, i, picks[i])
+  }
+
+  failures_agree(design, candidates.options, table, picks, colors, design.pairs)
+  changes_agree(design, candidates.options, picks, colors, picks.size)
+}
+
+proof fn failures_agree(
+  design: Design,
+  options: [Options],
+  table: Clashes,
+  picks: [Size],
+  colors: [Rgb],
+  pairs: [Pair],
+) {
+  require every pair in pairs {
+    picks_clash(table, options, picks, pair) == pair_fails(design, colors, pair)
+  }
+
+  claim pairs.count(pair => picks_clash(table, options, picks, pair))
+    == pairs.count(pair => pair_fails(design, colors, pair))
+
+  if pairs.size > 0 {
+    failures_agree(design, options, table, picks, colors, pairs[..pairs.size - 1])
+  }
+}
+
+proof fn changes_agree(design: Design, options: [Options], picks: [Size], colors: [Rgb], end: Int) {
+  require end >= 0,
+    every i in 0..end {
+      change_of(options, i, picks.get(i) else 0) == change_at(design, colors, i)
+    }
+
+  decreases end
+  claim range_list(0, end).sum(i => change_of(options, i, picks.get(i) else 0))
+    == range_list(0, end).sum(i => change_at(design, colors, i))
+
+  if end > 0 { changes_agree(design, options, picks, colors, end - 1) }
+}
+
+// The first option of a role that has this color.
+spec fn option_for(candidates: Candidates, i: Int, chosen: Rgb) -> Size {
+  own = candidates.options.get(i) else return 0
+  candidates.offers(own).find_where(offer => offer.color == chosen) else 0
+}
+
+spec fn picks_for(candidates: Candidates, colors: [Rgb]) -> [Size] {
+  opaque
+
+  claim result.size == colors.size,
+    every i, chosen in colors { result[i] == option_for(candidates, i, chosen) }
+
+  range_list(0, colors.size)
+    .map(i => if colors.get(i) is some(chosen) { option_for(candidates, i, chosen) } else { 0 })
+}
+
+// The search could have picked any colors that are allowed.
+proof fn rival_is_offered(
+  design: Design,
+  range: [Rgb],
+  candidates: Candidates,
+  table: Clashes,
+  rival: [Rgb],
+) {
+  require is_set_up(design, range, candidates, table), is_allowed(design, range, rival)
+
+  spec picks = picks_for(candidates, rival)
+  claim are_picks(candidates.options, picks)
+  claim score_of(table, candidates.options, design.pairs, picks) == score_with(design, rival)
+  claim every i, role in design.roles {
+    if rival[i] == role.color { picks[i] == 0 }
+  }
+
+  prove every i, role in design.roles {
+    picks[i] < candidates.options[i].changes.size
+      and color_of(candidates, i, picks[i]) == rival[i]
+      and if rival[i] == role.color { picks[i] == 0 }
+  } by {
+    spec offers = candidates.offers(candidates.options[i])
+    prove offers_all(candidates, role, i, range, design.max_change)
+    prove any offer in offers { offer.color == rival[i] } by {
+      if rival[i] != role.color {
+        prove any offer in offers[1..] { offer.color == rival[i] }
+      }
+    }
+
+    option_is_true(design, range, candidates, table, i, picks[i])
+  }
+
+  scores_agree(design, range, candidates, table, picks, rival)
+}
