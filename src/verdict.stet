@@ -22,6 +22,12 @@ pub spec fn clash(conditions: [Condition], threshold: Threshold, first: Rgb, sec
   }
 }
 
+// Whether what's said to be closest agrees with how far apart two colors are under one condition.
+spec fn is_closest(worst: Closest, condition: Int, apart: Distance) -> Bool {
+  if condition < worst.condition { return worst.distance < apart }
+  if condition == worst.condition { worst.distance == apart } else { worst.distance <= apart }
+}
+
 // If several conditions tie, this names the first.
 pub fn closest(first: Rgb, second: Rgb, conditions: [Condition]) -> Closest {
   require conditions.size > 0
@@ -48,7 +54,7 @@ fn closest_of(first: [Look], second: [Look]) -> Closest {
   require first.size > 0, second.size == first.size
   claim result.condition < first.size
   claim result.distance == distance(first[result.condition], second[result.condition])
-  claim every k in 0..first.size { result.distance <= distance(first[k], second[k]) }
+  claim every k in 0..first.size { is_closest(result, k, distance(first[k], second[k])) }
 
   distances = List.filled_by(first.size, k => distance(first[k], second[k]))
   position = distances.find_min_by(apart => apart) else panic("there is a condition")
@@ -76,6 +82,13 @@ fn defeat(design: Design, first: Rgb, second: Rgb) -> Closest? {
         design.conditions[worst.condition].appearance(first),
         design.conditions[worst.condition].appearance(second),
       )
+  }
+
+  // It's the one that brings them closest, or the first of a tie, and the distance is theirs.
+  claim if result is some(worst) {
+    every k, condition in design.conditions {
+      is_closest(worst, k, distance(condition.appearance(first), condition.appearance(second)))
+    }
   }
 
   defeat_of(
@@ -118,6 +131,7 @@ pub fn unresolved(design: Design, colors: [Rgb]) -> List<Unresolved> {
       and defeat(design, colors[listed.pair.first], colors[listed.pair.second]) == listed.closest
   }
 
+  // Nothing more is listed.
   claim result.size == failure_count(design, colors)
 
   looks = colors.map(seen => looks_of(seen, design.conditions))
