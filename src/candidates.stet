@@ -9,6 +9,8 @@ import ./layout { Point }
 import ./looks { Lane, Lights, Looks, no_looks }
 import ./options { Options, are_distinct }
 
+part proofs/candidates
+
 // The candidates are each paint that could replace a color, and the design's own colors.
 pub type Candidates {
   pub readonly colors: List<Rgb>,
@@ -91,10 +93,6 @@ pub fn Candidates.new(design: Design, range: [Rgb]) -> Candidates {
   found
 }
 
-spec fn has_own_place(ids: [u32], positions: [Candidate], id: Int) -> Bool {
-  positions.get(id) is some(position) and ids.get(position) is some(found) and found == id
-}
-
 // Returns where each id below `id_count` is in the list, if it's there.
 fn positions_of(ids: [u32], id_count: Size) -> List<Candidate> {
   claim every id in ids { has_own_place(ids, result, id) }
@@ -144,10 +142,6 @@ pub fn Candidates.paint(self, role: Size, option: Size) -> Size? {
   claim if result is some(paint) { @offers(@options[role]).get(option)?.id == paint }
 
   if option == 0 { none } else { @ids[@options[role].candidate(option)] }
-}
-
-spec fn has_id(points: [Point], id: Int) -> Bool {
-  any point in points { point.id == id }
 }
 
 fn arranged(
@@ -251,15 +245,6 @@ fn batch_of(colors: [Rgb]) -> Batch {
 // A paint, by its position in the range, and how many hundredths it is from a color.
 data Near { paint: u32, change: u16 }
 
-// Whether they come nearest first, and no paint comes twice.
-spec fn are_in_order(paints: [Near]) -> Bool {
-  every j in 0..paints.size {
-    every i in 0..j {
-      paints[i].change <= paints[j].change and paints[i].paint != paints[j].paint
-    }
-  }
-}
-
 // Returns all that a role may be given, nearest first, and then in the range's order.
 simd fn nearby(
   role: Role,
@@ -306,36 +291,6 @@ simd fn nearby(
 
   found.sort_by_int(near => near.change)
   found
-}
-
-proof fn is_under_limit(own: Look, paint: Look, max_change: Distance) {
-  spec reach = min(max_change.units, beyond_all_looks) + 1
-  claim (squared_distance(paint, own) < reach * reach) == (distance(own, paint) <= max_change)
-}
-
-// Whether these are the paints before `end` whose squared distance is below the limit, and those
-// squares.
-spec fn are_closer(
-  paints: [u32],
-  squares: [i32],
-  limit: Int,
-  own: Look,
-  paint_looks: [Batch],
-  end: Int,
-) -> Bool {
-  0 <= end <= paint_looks.size * batch_size
-    and squares.size == paints.size
-    and are_distinct(paints)
-    and (every i, paint in paints {
-      paint < end
-        and squares[i] < limit
-        and squares[i] == squared_distance(look_at(paint_looks, paint), own)
-    })
-    and every paint in 0..end {
-      if squared_distance(look_at(paint_looks, paint), own) < limit {
-        any found in paints { found == paint }
-      }
-    }
 }
 
 inline fn closer_than(

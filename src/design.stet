@@ -4,6 +4,8 @@ import ./color { Distance, Rgb }
 import ./name { Name }
 import ./vision { Condition, Matrix, identity }
 
+part proofs/design
+
 pub type Threshold = Distance where it > 0
 
 // One meaning on the exhibit, such as a route, and its color today.
@@ -111,11 +113,6 @@ pub fn parse(source: [u8]) -> Design {
   }
 }
 
-spec fn is_index_of(positions: Map<Text, Size>, names: [Name]) -> Bool {
-  (every i, each_name in names { positions.get(each_name) == i })
-    and every each_name, i in positions { i < names.size and names[i] == each_name }
-}
-
 fn positions_by_name(field: Str, names: [Name]) -> Map<Text, Size> {
   claim if succeeds { is_index_of(result, names) }
 
@@ -131,11 +128,6 @@ fn positions_by_name(field: Str, names: [Name]) -> Map<Text, Size> {
   }
 
   positions
-}
-
-spec fn joins(group: Group, positions: Map<Text, Size>, pair: Pair) -> Bool {
-  (any member in group { positions.get(member) == pair.first })
-    and any member in group { positions.get(member) == pair.second }
 }
 
 // Every two colors in a group are a pair. The pairs come in the order of the design's colors.

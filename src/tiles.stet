@@ -8,6 +8,8 @@ import ./looks {
 }
 import ./vision { Condition }
 
+part proofs/tiles
+
 // A word for each candidate of one group, with a bit for each candidate of the other.
 pub type Tile = [u16; group_size]
 
@@ -37,19 +39,6 @@ pub type View {
 
 inline fn corner(corners: [Looks; 2], group: Lane32) -> Lane {
   corners[group / group_size].lane(group % group_size)
-}
-
-spec fn are_boxed(
-  groups: [Looks; band_groups],
-  lows: [Looks; 2],
-  highs: [Looks; 2],
-  count: Int,
-) -> Bool {
-  every group in 0..band_groups {
-    if group < count {
-      groups[group].is_within(corner(lows, group).look(), corner(highs, group).look())
-    }
-  }
 }
 
 simd fn View.new(band: [Lights], condition: Condition) -> View {
@@ -184,14 +173,6 @@ pub simd fn Comparison.compare(edit self, first: Band, second: Band, limit: i32)
   }
 }
 
-spec fn Doubt.covers(self, cell: Cell) -> Bool {
-  @group == cell.group and has_bit(@others, cell.other)
-}
-
-spec fn is_doubted(doubts: [Doubt], cell: Cell, condition: Int) -> Bool {
-  any doubt in doubts { doubt.condition == condition and doubt.covers(cell) }
-}
-
 // Returns the tiles that a condition puts wholly near, and lists those that one puts near at all.
 inline fn compare_boxes(first: Band, second: Band, limit: i32, edit doubts: List<Doubt>) -> Masks {
   proved require second.views.size == first.views.size
@@ -253,17 +234,6 @@ inline fn compare_boxes(first: Band, second: Band, limit: i32, edit doubts: List
   full
 }
 
-spec fn are_possible(doubts: [Doubt], first: Band, second: Band) -> Bool {
-  every doubt in doubts {
-    doubt.condition < first.views.size
-      and doubt.group < band_groups
-      and has_bit(first.groups, doubt.group)
-      and every k in 0..band_groups {
-        if has_bit(doubt.others, k) { has_bit(second.groups, k) }
-      }
-  }
-}
-
 // Returns the first band's groups that a condition may put near the second band.
 inline fn groups_near(first: Band, second: Band, limit: i32, condition: Size) -> u32 {
   claim every k in 0..band_groups {
@@ -318,12 +288,6 @@ inline fn against_group(
   }
 
   Nearness { near: found.near & second.groups, inside: found.inside & second.groups }
-}
-
-spec fn is_found(doubts: [Doubt], first: Band, second: Band, limit: Int, cell: Cell) -> Bool {
-  any doubt in doubts {
-    doubt.covers(cell) and is_near(first, second, limit, cell, doubt.condition)
-  }
 }
 
 // Each tile that isn't full gathers the clashes under each condition that's in doubt. Until it's
@@ -409,23 +373,6 @@ inline fn gather(
   }
 }
 
-spec fn is_gathered(
-  tile: Tile,
-  earlier: Tile,
-  is_open: Bool,
-  own: Looks,
-  others: Looks,
-  limit: Int,
-) -> Bool {
-  every k in 0..group_size {
-    every lane in 0..group_size {
-      has_bit(tile[k], lane)
-        == ((is_open and has_bit(earlier[k], lane))
-          or squared_distance(others.look(k), own.look(lane)) < limit)
-    }
-  }
-}
-
 inline fn add_to(edit tile: Tile, found: Tile, open: u32, other: Lane32) {
   claim every k in 0..group_size {
     tile[k] == if has_bit(open, other) { (old tile)[k] | found[k] } else { found[k] }
@@ -469,10 +416,6 @@ inline fn classify(tiles: [Tile; band_groups], open: u32) -> (u32, u32) {
   (some_clash, all_clash)
 }
 
-spec fn is_all(tile: Tile, word: u16) -> Bool {
-  every k in 0..group_size { tile[k] == word }
-}
-
 inline fn has_only(tile: Tile, word: u16) -> Bool {
   claim result == is_all(tile, word)
 
@@ -481,10 +424,6 @@ inline fn has_only(tile: Tile, word: u16) -> Bool {
 
 // A bit for each group that may have a look near one in a box, and for each that has no other kind.
 data Nearness { near: u32, inside: u32 }
-
-spec fn Nearness.allows(self, group: Int, is_near: Bool) -> Bool {
-  if is_near { has_bit(@near, group) } else { not has_bit(@inside, group) }
-}
 
 inline fn against_box(view: View, low: Lane, high: Lane, limit: i32) -> Nearness {
   // The boxes never settle a pair wrongly.
@@ -538,54 +477,6 @@ inline fn against_half(lows: Looks, highs: Looks, low: Lane, high: Lane, limit: 
     masks.bitmask_x16(k => squares(first_least, k) +% squares(second_least, k) < limit),
     masks.bitmask_x16(k => squares(first_most, k) +% squares(second_most, k) < limit),
   )
-}
-
-spec fn square(number: Int) -> Int { number * number }
-
-spec fn least_gap(low: Int, high: Int, other_low: Int, other_high: Int) -> Int {
-  max(max(low - other_high, other_low - high), 0)
-}
-
-spec fn most_gap(low: Int, high: Int, other_low: Int, other_high: Int) -> Int {
-  min(low - other_high, other_low - high)
-}
-
-spec fn least_square(low: Look, high: Look, other_low: Look, other_high: Look) -> Int {
-  square(least_gap(low.lightness, high.lightness, other_low.lightness, other_high.lightness))
-    + square(least_gap(low.a, high.a, other_low.a, other_high.a))
-    + square(least_gap(low.b, high.b, other_low.b, other_high.b))
-}
-
-spec fn most_square(low: Look, high: Look, other_low: Look, other_high: Look) -> Int {
-  square(most_gap(low.lightness, high.lightness, other_low.lightness, other_high.lightness))
-    + square(most_gap(low.a, high.a, other_low.a, other_high.a))
-    + square(most_gap(low.b, high.b, other_low.b, other_high.b))
-}
-
-proof fn gap_is_bounded(x: Int, low: Int, high: Int, y: Int, other_low: Int, other_high: Int) {
-  require low <= x <= high, other_low <= y <= other_high
-  claim square(least_gap(low, high, other_low, other_high)) <= (x - y) * (x - y)
-  claim (x - y) * (x - y) <= square(most_gap(low, high, other_low, other_high))
-}
-
-proof fn boxes_bound_distance(
-  look: Look,
-  low: Look,
-  high: Look,
-  other: Look,
-  other_low: Look,
-  other_high: Look,
-) {
-  require is_in_box(look, low, high), is_in_box(other, other_low, other_high)
-  claim least_square(low, high, other_low, other_high) <= squared_distance(look, other)
-  claim squared_distance(look, other) <= most_square(low, high, other_low, other_high)
-
-  gap_is_bounded(
-    look.lightness, low.lightness, high.lightness, other.lightness, other_low.lightness,
-    other_high.lightness,
-  )
-  gap_is_bounded(look.a, low.a, high.a, other.a, other_low.a, other_high.a)
-  gap_is_bounded(look.b, low.b, high.b, other.b, other_low.b, other_high.b)
 }
 
 // The least and the most that a coordinate in each lane's box can differ from one in another box.
