@@ -40,7 +40,6 @@ pub fn search(
   var offsets = steps.map(_ => 0)
   board.place_all(start.picks)
   while board.work < work_limit {
-    invariant board.is_up_to_date() and is_full(board.picks)
     invariant best.solves(problem) and best.cost <= start.cost
 
     heat = F32(hottest * (coldest / hottest).pow(F64(board.work) / F64(work_limit)))

@@ -130,11 +130,7 @@ fn penalty_of(table: read Clashes, slots: [Slot]) -> Int {
   claim result == Problem { table, slots }.penalty()
 
   var total = 1
-  for done, slot in slots {
-    invariant total == 1 + Problem { table, slots }.most_change(done)
-
-    total += slot.options.largest_change()
-  }
+  for slot in slots { total += slot.options.largest_change() }
 
   total
 }
@@ -153,12 +149,6 @@ inline fn fixed_counts(
 
   var counts = Counts(slots.sum(slot => slot.options.bands.size))
   for i, slot in slots {
-    invariant every done in 0..i {
-      has_fixed(table, slots[done], wirings[done].first_counts, counts, slots[done].fixed)
-    }
-
-    invariant every later in i..slots.size { is_zero_from(counts, wirings[later].first_counts) }
-
     count_fixed(table, slot, wirings[i].first_counts, edit counts)
   }
 
@@ -180,13 +170,7 @@ inline fn count_fixed(table: Clashes, slot: Slot, first: Size, edit counts: Coun
   claim keeps_others(old counts, counts, first, first + slot.options.bands.size)
 
   for own, band in slot.options.bands {
-    invariant keeps_others(old counts, counts, first, first + own)
-    invariant every done in 0..own {
-      counts_band(table, slot.options.bands[done], slot.fixed, counts, first + done)
-    }
-
     spec before = counts
-    prove every spot: Spot { counts.value(first + own, spot) == 0 }
     for done, fixed in slot.fixed {
       invariant keeps_others(before, counts, first + own, first + own + 1)
       invariant counts_band(table, band, slot.fixed[..done], counts, first + own)
@@ -292,7 +276,6 @@ pub fn Board.cheapest_first(edit self, slot: Size) -> List<Size> {
   }
 
   counts = List.filled_by(@slots[slot].options.count(), option => @clash_count(slot, option))
-  prove counts == @counts(slot)
   options = in_order_of(counts)
   @add_work(options.size * 8)
   options
@@ -315,7 +298,6 @@ fn in_order_of(counts: [Int]) -> List<Size> {
   }
 
   var options = List<Size>.filled_by(counts.size, option => option)
-  prove every option in 0..counts.size { options[option] == option }
   options.sort_by_int(option => counts[option])
   options
 }
@@ -394,11 +376,8 @@ pub simd fn Board.finish_move(edit self) {
   }
 
   spec new_row = row
-  prove is_row(problem, @picks, move.slot, wiring.bands, new_row, 0)
   edit told = @told[wiring.first_told..][..row.size]
   spec old_row = told
-  prove is_row(problem, @heard, move.slot, wiring.bands, was_told, wiring.first_told)
-  prove is_row(problem, @heard, move.slot, wiring.bands, old_row, 0)
   tell(wiring.listeners, edit row, edit told, edit @clash_counts, edit @scratch.room)
   proof counts_follow_move(
     problem,
@@ -448,17 +427,14 @@ pub fn Board.settle(edit self) {
   claim every slot in 0..@slots.size { has_wish(@problem(), @picks, slot) }
 
   all = List<Size>.filled_by(@slots.size, slot => slot)
-  prove every slot in 0..@slots.size { all[slot] == slot }
   var waiting = Set.of(all)
   while not waiting.is_empty() {
-    invariant @is_up_to_date() and is_full(@picks) and @cost <= old @cost
     invariant every slot in 0..@slots.size {
       waiting.has(slot) or has_wish(@problem(), @picks, slot)
     }
 
     round = replace(edit waiting, Set<Size>())
     for slot in round {
-      invariant @is_up_to_date() and is_full(@picks) and @cost <= old @cost
       invariant every other in 0..@slots.size {
         _rest.has(other) or waiting.has(other) or has_wish(@problem(), @picks, other)
       }
@@ -488,7 +464,6 @@ fn Board.grant_wish(edit self, slot: Size) -> Bool {
   prove every other in 0..@slots.size {
     if not @slots[slot].neighbors.has(other) { @counts(other) == @problem().counts(before, other) }
   } by {
-    prove @problem().links(slot, other) == 0
     costs.move_keeps_counts(@problem(), before, slot, option, other)
   }
 

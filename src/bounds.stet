@@ -174,7 +174,6 @@ proof fn placing_raises_floor(
 
   prove is_wish(problem.counts(start, slot), wishes[slot])
   prove regret == problem.cost_of(start, slot, option) - problem.cost_of(start, slot, wishes[slot])
-  costs.wish_is_cheapest(problem, start, slot, wishes[slot], option)
   costs.move_changes_cost(problem, picks, slot, option)
   placing_takes_wish(problem, start, picks, slot, option, picks.size)
   hits_add_up(problem, start, picks, problem.slots[slot].neighbors, problem.candidate(slot, option))
@@ -198,14 +197,6 @@ proof fn hits_add_up(
     ) + neighbors.count(other => is_open(start, other) and problem.hits(picks, other, candidate))
 }
 
-proof fn nothing_is_wished(problem: Problem, start: [Size?], picks: [Size?], end: Int) {
-  require is_full(picks)
-  decreases end
-  claim wished(problem, start, picks, end) == 0
-
-  if end > 0 { nothing_is_wished(problem, start, picks, end - 1) }
-}
-
 proof fn floor_is_bound(
   problem: Problem,
   start: [Size?],
@@ -221,10 +212,8 @@ proof fn floor_is_bound(
   decreases end
   claim problem.cost(full) >= floor_of(problem, start, picks)
 
-  if end == 0 {
-    prove picks == full
-    nothing_is_wished(problem, start, picks, picks.size)
-  } else if picks[end - 1] is not none {
+  if end == 0 { return }
+  if picks[end - 1] is not none {
     floor_is_bound(problem, start, wishes, picks, full, end - 1)
   } else {
     spec option = full[end - 1] else 0
@@ -288,12 +277,6 @@ proof fn tolls_add_up(
     spec paid = picks.with_item_at(toll.first, own).with_item_at(toll.second, other)
     toll_is_paid(problem, start, wishes, picks, toll, own, other)
     tolls_add_up(problem, start, wishes, paid, full, rest)
-    prove every each in rest {
-      is_open(paid, each.first) == is_open(picks, each.first)
-        and is_open(paid, each.second) == is_open(picks, each.second)
-    }
-
-    prove unpaid(paid, rest) == unpaid(picks, rest)
   } else {
     tolls_add_up(problem, start, wishes, picks, full, rest)
   }
@@ -306,7 +289,6 @@ pub proof fn tolls_give_bound(problem: Problem, picks: [Size?], wishes: [Size], 
   spec bound = floor_of(problem, picks, picks) + tolls.sum(toll => toll.price)
   claim is_bound(problem, picks, bound)
 
-  prove unpaid(picks, tolls) == tolls.sum(toll => toll.price)
   prove every full: List<Size?> {
     if is_way_to_fill(problem, picks, full) { problem.cost(full) >= bound }
   } by {
@@ -336,12 +318,7 @@ pub proof fn tolls_bound_branch(
     + problem.cost_of(picks, slot, option)
   claim is_bound_after(problem, picks, slot, option, bound)
 
-  prove every toll in tolls {
-    (is_open(after, toll.first) and is_open(after, toll.second)) == not toll.has(slot)
-  }
-
   prove unpaid(after, tolls) == tolls.sum(toll => toll.price) - price_at(tolls, slot)
-  prove is_wish(problem.counts(picks, slot), wishes[slot])
   costs.move_changes_cost(problem, picks, slot, option)
   placing_takes_wish(problem, picks, picks, slot, option, picks.size)
   prove every full: List<Size?> {
@@ -349,8 +326,6 @@ pub proof fn tolls_bound_branch(
   } by {
     tolls_add_up(problem, picks, wishes, after, full, tolls)
   }
-
-  placing_gives_bound(problem, picks, slot, option, bound)
 }
 
 pub proof fn placing_gives_bound(
@@ -362,12 +337,6 @@ pub proof fn placing_gives_bound(
 ) {
   require is_open(picks, slot), is_bound(problem, picks.with_item_at(slot, option), bound)
   claim is_bound_after(problem, picks, slot, option, bound)
-
-  prove every full: List<Size?> {
-    if is_way_to_fill(problem, picks, full) and full[slot] == option {
-      is_way_to_fill(problem, picks.with_item_at(slot, option), full)
-    }
-  }
 }
 
 // A bound on each of a slot's options is a bound.
@@ -427,14 +396,11 @@ pub proof fn peace_costs_floor(
   claim problem.cost(placed(wishes)) == floor_of(problem, start, picks)
 
   spec last = end - 1
-  if end == 0 {
-    prove picks == placed(wishes)
-    nothing_is_wished(problem, start, picks, picks.size)
-  } else if picks[last] is not none {
+  if end == 0 { return }
+  if picks[last] is not none {
     peace_costs_floor(problem, start, wishes, picks, last)
   } else {
     spec (own, candidate) = (problem.slots[last], problem.candidate(last, wishes[last]))
-    prove is_at_peace(problem, start, wishes, last, own.neighbors)
     prove every other in own.neighbors {
       not (is_open(start, other) and problem.hits(picks, other, candidate))
     } by {

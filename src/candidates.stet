@@ -98,13 +98,7 @@ fn positions_of(ids: [u32], id_count: Size) -> List<Candidate> {
   claim every id in ids { has_own_place(ids, result, id) }
 
   var positions = List<Candidate>.filled(id_count, 0)
-  for position, id in ids {
-    invariant every done in ids[..position] {
-      positions.get(done) is some(found) and ids.get(found) == done
-    }
-
-    positions[id] = u32(position)
-  }
+  for position, id in ids { positions[id] = u32(position) }
 
   positions
 }
@@ -172,10 +166,6 @@ fn arranged(
   // Colors that outnumber the paints are kept apart, or they'd scatter each role's options.
   apart = if design.roles.size > points.size { points.size.round_up(band_size) } else { 0 }
   for i, role in design.roles {
-    invariant every done in 0..paint_count {
-      if is_used[done] { has_id(points, done) }
-    }
-
     invariant every done in 0..i { has_id(points, paint_count + done) }
 
     points.push(Point { look: role.color.look(), id: u32(paint_count + i) })
@@ -232,10 +222,6 @@ fn batch_of(colors: [Rgb]) -> Batch {
 
   var groups = [no_looks; batch_size / group_size]
   for group in 0..colors.size.ceil_div(group_size) {
-    invariant every i in 0..min(group * group_size, colors.size) {
-      groups[i / group_size].look(i % group_size) == colors[i].appearance()
-    }
-
     groups[group] = Lights(colors[group * group_size..].first_items(group_size)).looks()
   }
 
@@ -353,10 +339,6 @@ inline fn measure(groups: Batch, own: Lane, limit: i32, edit all: [i32; batch_si
 
   var below = u64(0)
   for i in 0..groups.size {
-    invariant every k in 0..i * group_size {
-      all[k] == squared_distance(groups[k / group_size].look(k % group_size), own.look())
-    }
-
     invariant every k in 0..batch_size {
       has_bit(below, k) == (k < i * group_size and all[k] < limit)
     }

@@ -137,14 +137,6 @@ fn band_at(candidates: [Rgb], band: Size, conditions: [Condition]) -> Band {
 
   colors = candidates[band * band_size..].first_items(band_size)
   found = Band(colors, conditions)
-  prove every at: Candidate {
-    if at < candidates.size and band_of(at) == band { holds(found, at, candidates[at], conditions) }
-  } by {
-    spec i = Int(at) % band_size
-    prove colors[i] == candidates[at]
-      and group_of(at) == i / group_size
-      and lane_of(at) == i % group_size
-  }
 
   found
 }
@@ -164,22 +156,9 @@ fn compare_all(bands: [Band], limit: i32) -> List<Panel> {
   var panels = List<Panel>()
   panels.reserve(bands.size * bands.size)
   for first in 0..bands.size {
-    invariant found.size == all.size and every i, row in found { row.size == all[i].size }
-    invariant every i, row in found {
-      every k, both in row {
-        (i < first or both.0 == all[i][k].0) and (i + k < first or both.1 == all[i][k].1)
-      }
-    }
-
     invariant panels.size == first * bands.size
-    invariant every i in 0..first {
-      every j in 0..bands.size {
-        panels[i * bands.size + j].compares(bands[i], bands[j], limit)
-      }
-    }
 
     for second in 0..bands.size {
-      invariant found.size == all.size and every i, row in found { row.size == all[i].size }
       invariant every i, row in found {
         every k, both in row {
           (i < first or (i == first and i + k < second) or both.0 == all[i][k].0)
@@ -187,7 +166,6 @@ fn compare_all(bands: [Band], limit: i32) -> List<Panel> {
         }
       }
 
-      invariant panels.size == first * bands.size + second
       invariant every i in 0..first {
         every j in 0..bands.size {
           panels[i * bands.size + j].compares(bands[i], bands[j], limit)
@@ -264,10 +242,6 @@ inline fn flipped(rows: Masks) -> Masks {
 
   var columns = rows
   for column in 0..band_groups {
-    invariant every done in 0..column {
-      every row in 0..band_groups { has_bit(columns[done], row) == has_bit(rows[row], done) }
-    }
-
     bit = u32(1) << column
     columns[column] = masks.bitmask_x32(row => rows[row] & bit != 0)
   }
@@ -363,12 +337,6 @@ inline fn rows_of(
 
   pack(mixed, tiles, own, is_first, edit packed)
   rows = transpose.rows_of(packed)
-  prove every cell: Cell {
-    if has_bit(mixed, cell.other) {
-      rows[cell.other_lane][rank(mixed, cell.other)]
-        == tile_at(tiles, own, cell.other, is_first)[cell.other_lane]
-    }
-  }
 
   if not is_first { return rows }
   swapped = transpose.each_tile(rows)
@@ -438,11 +406,6 @@ inline fn write_rows(edit words: [u16], start: Size, width: Size, rows: Rows) {
   }
 
   for lane in 0..group_size {
-    invariant every at in 0..start { words.get(at) == (old words).get(at) }
-    invariant every done in 0..lane {
-      every k in 0..width { words.get(start + done * width + k) == rows[done][k] }
-    }
-
     edit row = words[start + lane * width..][..band_groups]
     for k in 0..band_groups { row[k] = rows[lane][k] }
   }

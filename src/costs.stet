@@ -166,31 +166,6 @@ pub proof fn move_changes_clashes(
   claim problem.clashes_before(after, slot, option, end)
     == problem.clashes_before(picks, slot, option, end) - was + is_now
   claim problem.clashes_before(picks, slot, option, end) >= was
-
-  if problem.slots.get(slot) is some(own) {
-    hits_differ(problem, own.neighbors, picks, after, moved, candidate, end)
-  }
-}
-
-proof fn hits_differ(
-  problem: Problem,
-  neighbors: [Size],
-  picks: [Size?],
-  after: [Size?],
-  moved: Int,
-  candidate: Candidate,
-  end: Int,
-) {
-  require after.size == picks.size,
-    every slot, pick in picks { slot == moved or after[slot] == pick }
-
-  spec before_count =
-    neighbors.count(other => other < end and problem.hits(picks, other, candidate))
-  spec links = if moved < end { neighbors.count(other => other == moved) } else { 0 }
-  spec was = if problem.hits(picks, moved, candidate) { links } else { 0 }
-  claim before_count >= was
-  claim neighbors.count(other => other < end and problem.hits(after, other, candidate))
-    == before_count - was + if problem.hits(after, moved, candidate) { links } else { 0 }
 }
 
 // A slot's counts only depend on its neighbors.
@@ -205,12 +180,6 @@ pub proof fn move_keeps_counts(
 
   spec after = picks.with_item_at(moved, pick)
   claim problem.counts(after, slot) == problem.counts(picks, slot)
-
-  prove every option in 0..problem.option_count(slot) {
-    problem.clashes(after, slot, option) == problem.clashes(picks, slot, option)
-  } by {
-    move_changes_clashes(problem, picks, moved, pick, slot, option, problem.slots.size)
-  }
 }
 
 proof fn next_neighbor(problem: Problem, picks: [Size?], slot: Int, option: Int, end: Int) {
@@ -310,11 +279,6 @@ pub proof fn move_changes_cost(problem: Problem, picks: [Size?], moved: Int, pic
 pub proof fn wish_is_cheapest(problem: Problem, picks: [Size?], slot: Int, wish: Int, option: Int) {
   require is_wish(problem.counts(picks, slot), wish), 0 <= option < problem.option_count(slot)
   claim problem.cost_of(picks, slot, wish) <= problem.cost_of(picks, slot, option)
-
-  prove problem.counts(picks, slot)[option] >= problem.counts(picks, slot)[wish]
-  prove problem.change(slot, wish)
-    <= problem.change(slot, problem.option_count(slot) - 1)
-    < problem.penalty()
 }
 
 pub proof fn empty_costs_nothing(problem: Problem, picks: [Size?], end: Int) {

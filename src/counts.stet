@@ -83,6 +83,7 @@ inline fn step_low(edit digits: [Bits; low_digits], changed: Bits, falling: Bits
 
   var carry = changed
   for place in 0..low_digits {
+    // The carry stands for the part of the step that the digits haven't taken yet.
     invariant every spot: Spot {
       low_value(digits, spot) + (1 << place) * step_of(carry, falling, spot)
         == low_value(old digits, spot) + step_of(changed, falling, spot)
@@ -130,7 +131,6 @@ simd fn step_high(
       and carries.size == place + 1
       and carries[0] == changed
       and carries[place] == carry
-    invariant every later in place..high.size { high[later] == (old high)[later] }
     invariant every done in 0..place {
       is_carried((old high)[done], high[done], band, carries[done], carries[done + 1], falling)
     }
@@ -205,7 +205,6 @@ pub inline fn Counts.keep_least(self, first_band: Size, edit sets: [Bits]) -> In
 
   var least = 0
   for place, digits in reverse @high {
-    invariant has_any(sets) == has_any(old sets)
     invariant every band in 0..sets.size {
       every spot: Spot {
         is_kept(
@@ -223,7 +222,6 @@ pub inline fn Counts.keep_least(self, first_band: Size, edit sets: [Bits]) -> In
 
   low = @low[first_band..][..sets.size]
   for place in reverse 0..low_digits {
-    invariant has_any(sets) == has_any(old sets)
     invariant every band in 0..sets.size {
       every spot: Spot {
         is_kept(
@@ -235,13 +233,6 @@ pub inline fn Counts.keep_least(self, first_band: Size, edit sets: [Bits]) -> In
       }
     }
 
-    prove every band in 0..sets.size {
-      every spot: Spot {
-        @value_from(place, first_band + band, spot)
-          == Int(has(low[band][place], spot)) + 2 * @value_from(place + 1, first_band + band, spot)
-      }
-    }
-
     least = 2 * least + keep_zeros(edit sets, band => low[band][place])
   }
 
@@ -249,8 +240,6 @@ pub inline fn Counts.keep_least(self, first_band: Size, edit sets: [Bits]) -> In
     every spot: Spot {
       @value_from(0, first_band + band, spot) == @value(first_band + band, spot)
     }
-  } by {
-    unfold @value_from(0, first_band + band, spot) 5
   }
 
   least
@@ -295,7 +284,6 @@ inline fn keep_zeros(edit sets: [Bits], digit_of: pure fn(Size) -> Bits) -> Int 
 
   if is_empty(zeros) { return 1 }
   for band in 0..sets.size {
-    invariant every later in band..sets.size { sets[later] == (old sets)[later] }
     invariant every done in 0..band {
       every spot: Spot {
         has_in(sets, done, spot) == (has_in(old sets, done, spot) and not has(digit_of(done), spot))

@@ -118,8 +118,6 @@ fn positions_by_name(field: Str, names: [Name]) -> Map<Text, Size> {
 
   var positions = Map<Text, Size>()
   for position, each_name in names {
-    invariant is_index_of(positions, names[..position])
-
     if positions.has(each_name) {
       fail Mistake { message: "{field} has \"{each_name}\" twice" }
     }
@@ -169,12 +167,7 @@ fn add_pairs(edit pairs: Set<Pair>, members: [Size]) {
       == ((old pairs).has(pair) or (members.has(pair.first) and members.has(pair.second)))
   }
 
-  for i, first in members {
-    invariant every pair: Pair {
-      pairs.has(pair)
-        == ((old pairs).has(pair) or (members[..i].has(pair.first) and members.has(pair.second)))
-    }
-
+  for first in members {
     spec earlier = pairs
     for j, second in members {
       invariant every pair: Pair {

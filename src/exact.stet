@@ -85,8 +85,6 @@ fn Search.explore(edit self, depth: Size) {
   options = @board.cheapest_first(branch.slot)
   for done, option in options {
     invariant identical(@board.problem(), problem) and @has_left(picks, old @stamps, branch.slot)
-    invariant (old @history).is_prefix_of(@history) and @best.cost <= old @best.cost
-    invariant @gave_up or not old @gave_up
     invariant @gave_up or every tried in options[..done] {
       is_bound_after(problem, picks, branch.slot, tried, @best.cost)
     }
@@ -99,8 +97,6 @@ fn Search.explore(edit self, depth: Size) {
       branch.slot,
     )
     if max(branch.bound, branch.others + @board.cost_of(branch.slot, option)) >= @best.cost {
-      prove problem.counts(@board.picks, branch.slot)[option]
-        == problem.counts(picks, branch.slot)[option]
       prove every later in options[done..] {
         is_bound_after(problem, picks, branch.slot, later, @best.cost)
       } by {
@@ -112,9 +108,10 @@ fn Search.explore(edit self, depth: Size) {
 
     if @is_out_of_work() or depth == deepest { @gave_up = true }
     if @gave_up { break }
-    proof stamps_outlast(problem, old @history, @history, old @stamps, picks)
     @place(branch.slot, option, proof_only(picks), proof_only(old @stamps))
     @explore(depth + 1)
+
+    // Nothing with this option beats the best solution now.
     proof if not @gave_up {
       bounds.placing_gives_bound(problem, picks, branch.slot, option, @best.cost)
     }
@@ -126,7 +123,6 @@ fn Search.explore(edit self, depth: Size) {
 
   @board.lift(branch.slot)
   for i, neighbor in neighbors {
-    invariant @stamps.size == (old @stamps).size
     invariant every slot, stamp in @stamps {
       stamp == (old @stamps)[slot] or neighbors[i..].has(slot)
     }
@@ -166,7 +162,6 @@ fn Search.place(
     @stamps[neighbor] = @placements
   }
 
-  proof stamps_outlast(@board.problem(), earlier, @history, stamps, picks)
   proof placing_keeps_stamps(@board.problem(), @history, stamps, @stamps, picks, slot, option)
 }
 
@@ -203,7 +198,6 @@ fn Search.next_branch(edit self) -> Branch? {
   counted = count_prices(disputes, wishes.size)
   prove are_separate(problem, picks, counted.tolls)
   bound = floor + counted.total
-  proof bounds.tolls_give_bound(problem, picks, wishes, counted.tolls)
   if bound >= @best.cost { return none }
   slot = most_disputed(disputes, wishes.size)
   others = bound - @board.cost_of(slot, wishes[slot]) - (counted.by_slot[slot] else 0)
@@ -228,7 +222,6 @@ fn Search.wishes(edit self) -> (List<Size>, Int) {
 
   var wishes = List<Size>(), floor = @board.cost
   for slot in 0..@board.slots.size {
-    invariant @is_as_before(old self) and @has_outlooks(slot)
     invariant wishes.size == slot and are_wishes(problem, picks, wishes)
     invariant floor == problem.cost(picks) + wished(problem, picks, picks, slot)
 
@@ -251,7 +244,6 @@ fn Search.wish_and_cost(edit self, slot: Size) -> (Size, Int) {
   claim is_wish(@board.counts(slot), result.0),
     result.1 == @board.problem().cost_of(@board.picks, slot, result.0)
 
-  prove @board.counts(slot) == counts_at(@board.problem(), @history, @stamps[slot], slot)
   if @outlooks[slot] is some(outlook) and outlook.stamp == @stamps[slot] {
     return (outlook.wish, outlook.cost)
   }
@@ -272,8 +264,6 @@ fn count_prices(disputes: [Dispute], slot_count: Size) -> Counted {
 
   var counted = Counted { total: 0, by_slot: List.filled(slot_count, none), tolls: proof_only([]) }
   for dispute in disputes {
-    invariant counted.by_slot.size == slot_count and counted.is_from(disputes)
-
     if counted.by_slot[dispute.first] is none and counted.by_slot[dispute.second] is none {
       counted.by_slot[dispute.first] = dispute.price
       counted.by_slot[dispute.second] = dispute.price
@@ -316,9 +306,6 @@ fn Search.disputes(edit self, wishes: [Size]) -> List<Dispute> {
 
   var found = unpriced
   for i in 0..found.size {
-    invariant @is_as_before(old self) and @has_outlooks(picks.size)
-    invariant every dispute in found { dispute.is_priced(problem, picks) }
-
     @board.add_work(found[i].work_to_find)
     if @is_out_of_work() { break }
     if @known_quote(found[i]) is none { @get_quotes(found[i..].first_items(batch_size)) }
@@ -361,7 +348,6 @@ fn find_disputes(board: Board, wishes: [Size]) -> (List<Dispute>, Int) {
     work += 4 * neighbors.size
     spec was_empty = found.is_empty()
     for place, second in neighbors {
-      invariant every dispute in found { dispute.is_open(problem, picks) and dispute.price == 0 }
       invariant if found.is_empty() {
         was_empty and is_at_peace(problem, picks, wishes, first, neighbors[..place])
       }
@@ -386,7 +372,6 @@ fn Search.known_quote(self, dispute: Dispute) -> Quote? {
     dispute.has_price(@board.problem(), @board.picks, quote.price)
   }
 
-  proof stamp_has_counts(@board.problem(), @history, @stamps, @board.picks, dispute)
   remembered = try try @quotes[dispute.first].get(dispute.place)
   if remembered.stamp == @stamp_of(dispute) { remembered.quote } else { none }
 }
@@ -410,8 +395,6 @@ fn Search.get_quotes(edit self, batch: [Dispute]) {
   prove every dispute in disputes { dispute.is_open(problem, picks) }
   var slots = List<Size>(), option_count = 0
   for dispute in disputes {
-    invariant every slot in slots { is_open(picks, slot) }
-
     option_count += @board.slots[dispute.first].options.count()
       + @board.slots[dispute.second].options.count()
     @note_if_unlisted(dispute.first, edit slots)
@@ -421,11 +404,7 @@ fn Search.get_quotes(edit self, batch: [Dispute]) {
   is_large = option_count >= max(least_to_share, least_for_each * disputes.size)
   @find_contenders(slots, is_large)
   quotes = map_on_cores(disputes, is_large, dispute => @quote(dispute))
-  for i, dispute in disputes {
-    invariant @is_as_before(old self) and @has_outlooks(picks.size)
-
-    @remember(dispute, quotes[i])
-  }
+  for i, dispute in disputes { @remember(dispute, quotes[i]) }
 }
 
 fn Search.note_if_unlisted(self, slot: Size, edit slots: List<Size>) {
@@ -453,7 +432,6 @@ fn Search.new_contenders(self, slot: Size) -> Contenders {
   proved require @is_stamped(), @has_outlooks(@board.picks.size), is_open(@board.picks, slot)
   claim result.slot == slot, result.are_on(@board)
 
-  prove @board.counts(slot) == counts_at(@board.problem(), @history, @stamps[slot], slot)
   Contenders(@board, slot, @outlook(slot).wish)
 }
 
@@ -462,7 +440,6 @@ fn Search.keep_contenders(edit self, slot: Size, take contenders: Contenders) {
   proved require contenders.slot == slot, contenders.are_on(@board)
   claim @is_as_before(old self), @has_outlooks(@board.picks.size)
 
-  prove @board.counts(slot) == counts_at(@board.problem(), @history, @stamps[slot], slot)
   edit outlook = @outlooks[slot] else panic("an open slot has made its wish")
   outlook.contenders = contenders
 }
@@ -473,10 +450,6 @@ fn Search.quote(self, dispute: Dispute) -> Quote {
     dispute.is_open(@board.problem(), @board.picks)
   claim dispute.has_price(@board.problem(), @board.picks, result.price)
 
-  prove @board.counts(dispute.first)
-    == counts_at(@board.problem(), @history, @stamps[dispute.first], dispute.first)
-  prove @board.counts(dispute.second)
-    == counts_at(@board.problem(), @history, @stamps[dispute.second], dispute.second)
   prices.quote(@board, @contenders(dispute.first), @contenders(dispute.second))
 }
 
@@ -484,7 +457,6 @@ fn Search.remember(edit self, dispute: Dispute, quote: Quote) {
   proved require @is_stamped(), dispute.is_open(@board.problem(), @board.picks)
   proved require dispute.has_price(@board.problem(), @board.picks, quote.price)
 
-  proof stamp_has_counts(@board.problem(), @history, @stamps, @board.picks, dispute)
   remembered = Remembered { stamp: @stamp_of(dispute), quote }
   @quotes[dispute.first].grow_to(dispute.place + 1, none)
   @quotes[dispute.first][dispute.place] = remembered
@@ -508,12 +480,10 @@ fn most_disputed(disputes: [Dispute], slot_count: Size) -> Size {
   claim any dispute in disputes { dispute.toll().has(result) }
 
   var stakes = List.filled(slot_count, 0)
-  for done, dispute in disputes {
+  for dispute in disputes {
     invariant every slot, stake in stakes {
       stake == 0 or (stake > 0 and any each in disputes { each.toll().has(slot) })
     }
-
-    invariant done == 0 or (stakes.get(disputes[0].first) else 0) > 0
 
     // The 1 makes a slot whose disputes are free still count for more than one with none.
     stakes[dispute.first] += dispute.price + 1

@@ -70,8 +70,6 @@ pub fn Lights.new(colors: [Rgb]) -> Lights {
 
   var lights = Lights { red: [0.0; group_size], green: [0.0; group_size], blue: [0.0; group_size] }
   for k in 0..group_size {
-    invariant every i in 0..min(k, colors.size) { identical(lights.lane(i), colors[i].light()) }
-
     [red, green, blue] = colors[min(k, colors.size - 1)].light()
     (lights.red[k], lights.green[k], lights.blue[k]) = (red, green, blue)
   }
@@ -102,10 +100,6 @@ inline fn looks_of(light_in: pure fn(masks.Lane16) -> Light) -> Looks {
 
   var lightness = [0.0; group_size], a = [0.0; group_size], b = [0.0; group_size]
   for k in 0..group_size {
-    invariant every i in 0..k {
-      identical([lightness[i], a[i], b[i]], color.oklab(light_in(i)))
-    }
-
     amounts = color.oklab(light_in(k))
     (lightness[k], a[k], b[k]) = (amounts[0], amounts[1], amounts[2])
   }
@@ -114,10 +108,6 @@ inline fn looks_of(light_in: pure fn(masks.Lane16) -> Light) -> Looks {
   (reds, yellows) = (coordinates(a, -4_000, 4_000), coordinates(b, -4_000, 4_000))
   var looks = no_looks
   for k in 0..group_size {
-    invariant every i in 0..k {
-      looks.look(i) == Look { lightness: lightnesses[i], a: reds[i], b: yellows[i] }
-    }
-
     looks.lightness_and_a[k] = paired(lightnesses[k], reds[k])
     looks.b[k] = paired(yellows[k], 0)
   }

@@ -112,9 +112,7 @@ inline fn renumber(edit positions: [u32]) -> List<u32> {
   var own_band = List.filled(band_of(last) + 1, u32(0)), bands = List<u32>()
   for candidate in positions { own_band[band_of(candidate)] = 1 }
   spec is_held = own_band
-  prove every candidate in positions { is_held[band_of(candidate)] != 0 }
   for band, edit own in own_band {
-    invariant every later in band..own_band.size { own_band[later] == is_held[later] }
     invariant every done in 0..band {
       if is_held[done] != 0 { bands.get(own_band[done]) is some(held) and held == done }
     }
@@ -124,12 +122,7 @@ inline fn renumber(edit positions: [u32]) -> List<u32> {
     bands.push(u32(band))
   }
 
-  for i, edit position in positions {
-    invariant every later in i..positions.size { positions[later] == (old positions)[later] }
-    invariant every done in 0..i {
-      candidate_at(bands, positions[done]) == (old positions)[done]
-    }
-
+  for edit position in positions {
     position = own_band[band_of(position)] * band_size + position % band_size
   }
 
@@ -141,17 +134,7 @@ inline fn members_of(positions: [u32], band_count: Size) -> List<Bits> {
   claim result.size == band_count, are_members(result, positions, positions.size)
 
   var members = List.filled(band_count, no_bits)
-  for done, position in positions {
-    invariant are_members(members, positions, done)
-
-    prove every other: u32 {
-      if band_of(other) == band_of(position) and spot_of(other) == spot_of(position) {
-        other == position
-      }
-    }
-
-    flip(edit members[band_of(position)], position)
-  }
+  for position in positions { flip(edit members[band_of(position)], position) }
 
   members
 }
@@ -161,10 +144,7 @@ inline fn indexes_of(members: [Bits]) -> (List<BandIndex>, Size) {
   claim are_indexes(result.0, members)
 
   var indexes = List<BandIndex>(), count: Size = 0
-  for done, set in members {
-    invariant are_indexes(indexes, members[..done])
-      and every index in indexes { index.end() <= count }
-
+  for set in members {
     indexes.push(BandIndex { groups: groups_in(set), first: u32(count) })
     count += groups_in(set).count_ones()
   }
@@ -184,8 +164,6 @@ inline fn groups_of(
 
   var groups = List.filled(count, Group { options: [0; group_size], changes: [0; group_size] })
   for option, position in positions {
-    invariant are_grouped(groups, indexes, positions, option)
-
     prove every done in 0..option {
       group_index(indexes, positions[done]) != group_index(indexes, position)
         or lane_of(positions[done]) != lane_of(position)
@@ -245,12 +223,6 @@ pub inline fn Options.toggle(self, edit sets: [Bits], option: Size) {
   }
 
   position = @positions[option]
-  prove @is_in(@members, option)
-  prove every other: u32 {
-    if band_of(other) == band_of(position) and spot_of(other) == spot_of(position) {
-      other == position
-    }
-  }
 
   flip(edit sets[band_of(position)], position)
 }

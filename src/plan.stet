@@ -127,6 +127,8 @@ pub fn propose(design: Design, range: Range, work_limit: Size) -> Plan {
     }
   })
 
+  // The search had every allowed paint and the true verdicts, so its scores are those of the
+  // colors.
   prove is_set_up(design, range.colors, candidates, table)
   prove stand_for(candidates, picks, colors) by {
     prove every i, pick in picks { color_of(candidates, i, pick) == colors[i] } by {
@@ -136,7 +138,6 @@ pub fn propose(design: Design, range: Range, work_limit: Size) -> Plan {
 
   proof scores_agree(design, range.colors, candidates, table, picks, colors)
   proof rival_is_offered(design, range.colors, candidates, table, design.colors())
-  prove is_unchanged(picks_for(candidates, design.colors()))
   prove every i, role in design.roles {
     failure_count(design, colors.with_item_at(i, role.color))
       == score_of(table, candidates.options, design.pairs, picks.with_item_at(i, 0)).failures

@@ -63,7 +63,6 @@ inline fn list_contenders(board: Board, slot: Size, wish: Size) -> (List<u32>, S
   options = board.slots[slot].options
   var least = copy options.members
   fewest = board.keep_least(slot, edit least)
-  prove every option in 0..counts.size { options.is_in(options.members, option) }
   prove if is_fair {
     options.is_in(options.members, wish) and fewest == counts[wish]
   }
@@ -105,7 +104,6 @@ inline fn list_contenders(board: Board, slot: Size, wish: Size) -> (List<u32>, S
     }
   }
 
-  proof parts_are_in_turn(first_part, found[equal_count..count], wish, nearer, counts.size)
   (copy found[..count], equal_count)
 }
 
@@ -116,8 +114,6 @@ inline fn count_nearer(options: Options, option: Size) -> Size {
 
   limit = options.changes[option]
   nearer = options.changes.partition_point(change => change < limit)
-  prove nearer == 0 or options.changes[nearer - 1] < limit
-  prove nearer == options.changes.size or options.changes[nearer] >= limit
   nearer
 }
 
@@ -130,7 +126,6 @@ inline fn invert(options: Options, edit sets: [Bits]) {
   }
 
   for band, edit set in sets {
-    invariant every later in band..sets.size { identical(sets[later], (old sets)[later]) }
     invariant every done in 0..band {
       every spot: Spot {
         has_in(sets, done, spot)
@@ -152,15 +147,9 @@ fn pick_out(options: Options, sets: [Bits], start: Size, end: Size, edit found: 
   var count: Size = 0
   for i, position in options.positions[start..end] {
     invariant count <= found.size and rise_within(found[..count], start, start + i)
-    invariant every option in start..start + i {
-      if options.is_in(sets, option) { is_listed(found[..count], option) }
-    }
 
-    spec before = found[..count]
     found[count] = u32(start + i)
     count += bit_at(sets[band_of(position)], position)
-    prove found[..count]
-      == if options.is_in(sets, start + i) { before + [u32(start + i)] } else { before }
   }
 
   count
@@ -263,7 +252,6 @@ inline fn recount(options: Options, listed: [u32], from: Size, to: Size, edit se
 
   start = min(from, to)
   for done, option in listed[start..max(from, to)] {
-    invariant holds_only(options, listed, sets)
     invariant every k, each in listed {
       options.is_in(sets, each) == ((k < from) != (start <= k < start + done))
     }
@@ -339,8 +327,6 @@ pub simd fn quote(board: Board, first: Contenders, second: Contenders) -> Quote 
 
   (own, other) = (Side(board, first), Side(board, second))
   prove own.suits(first) and other.suits(second)
-  proof extras_rise(own, first)
-  proof extras_rise(other, second)
   none_yet = List.filled(other.options.bands.size, no_bits)
   var pricing = Pricing {
     price: board.penalty,
@@ -352,15 +338,6 @@ pub simd fn quote(board: Board, first: Contenders, second: Contenders) -> Quote 
   pricing.try_each(first.options[first.equal_count..], board.table, own, other, second)
   pricing.try_each(first.options[..first.equal_count], board.table, own, other, second)
   price = pricing.price
-  prove every k, option in first.options {
-    is_enough(price, board.table, own, option, other, second)
-  } by {
-    if k < first.equal_count {
-      prove first.options[..first.equal_count][k] == option
-    } else {
-      prove first.options[first.equal_count..][k - first.equal_count] == option
-    }
-  }
 
   proof contenders_set_price(
     board.problem(),
@@ -405,31 +382,18 @@ inline fn Pricing.try_each(
   claim @is_ready(other, second), @price <= old @price
   claim every option in part { is_enough(@price, table, own, option, other, second) }
 
-  proof extras_rise(other, second)
-  for done, option in part {
-    invariant @is_ready(other, second) and @price <= old @price
-    invariant every earlier in part[..done] {
-      is_enough(@price, table, own, earlier, other, second)
-    }
-
+  for option in part {
     paid = own.extra_cost(option)
     if paid >= @price { break }
     @affordable.fit(other, second, @price - paid)
     (@last_option, @last_tries) = (Int(option), @affordable.near_count)
     candidate = own.options.candidate(option)
     if first_free(table, candidate, other.options, second, @affordable, edit @free) is some(best) {
-      prove every each in second.options {
-        if turn_of(best, other.wish) <= turn_of(each, other.wish) {
-          other.extra(best) <= other.extra(each)
-        }
-      }
-
       @price = paid + other.extra_cost(best)
       @affordable.fit(other, second, @price - paid)
       (@visited, @last_tries) = (Int(option) + 1, max(best + 1, @affordable.near_count))
     }
 
-    prove is_enough(@price, table, own, option, other, second)
     @tries += @last_tries
   }
 }
@@ -461,7 +425,6 @@ inline fn first_free(
   spec var entered = 0
   for done, entry in all.bands {
     invariant entered == done and free.size == options.members.size
-    invariant is_part_of(free, affordable.sets)
     invariant every spot: Spot {
       has(any_free, spot) == any band in 0..free.size { has_in(free, band, spot) }
     }
@@ -481,20 +444,10 @@ inline fn first_free(
     spec entered += 1
   }
 
-  prove options.covers(free)
   prove every k, option in all.options {
     if k < affordable.count and not table.says(candidate, options.given(option)) {
       options.is_in(free, option)
     }
-  } by {
-    prove is_free(
-      table,
-      candidate,
-      options,
-      affordable.sets,
-      free,
-      band_of(options.positions[option]),
-    )
   }
 
   if is_empty(any_free) { return none }

@@ -120,15 +120,10 @@ fn gathered(clusters: [Cluster], outcomes: [Outcome], role_count: Size) -> List<
 
   var picks = List<Size>.filled(role_count, 0)
   for index, cluster in clusters {
-    invariant picks.size == role_count and are_gathered(picks, clusters[..index], outcomes)
-
     spec before = picks
     for slot, role in cluster.roles {
       invariant picks.size == role_count
         and every other, pick in picks { cluster.has(other) or pick == before[other] }
-      invariant every done in 0..slot {
-        has_pick(picks, cluster.roles[done], outcomes, index, done)
-      }
 
       picks[role] = outcomes[index].solution.picks[slot]
     }
@@ -194,7 +189,6 @@ fn clusters_of(options: [Options], pairs: [Pair]) -> List<Cluster> {
   var clusters = List<Cluster>(), slot_of = List<Size?>.filled(options.size, none)
   for first in 0..options.size {
     invariant is_closed(slot_of, options, pairs) and are_apart(clusters)
-    invariant every cluster in clusters { cluster.is_whole(options, pairs) }
     invariant every role in 0..options.size {
       (slot_of[role] is not none) == is_in_any(clusters, role)
     }
@@ -212,9 +206,7 @@ fn neighbors_of(role_count: Size, pairs: [Pair]) -> List<List<Size>> {
   claim result.size == role_count, are_neighbors(result, pairs)
 
   var neighbors = List.filled(role_count, List<Size>())
-  for done, pair in pairs {
-    invariant are_neighbors(neighbors, pairs[..done])
-
+  for pair in pairs {
     neighbors[pair.first].push(pair.second)
     neighbors[pair.second].push(pair.first)
   }
@@ -240,24 +232,13 @@ fn cluster_from(
   var roles: List<Size> = [first], slots = List<Slot>()
   slot_of[first] = 0
   while slots.size < roles.size {
-    invariant slots.size <= roles.size
-      and roles.has(first)
-      and are_noted(roles, old slot_of, slot_of, options)
     invariant every i, slot in slots {
       is_slot(slot, roles[i], others_of(pairs, roles[i]), roles, options)
     }
 
     role = roles[slots.size]
-    spec earlier = roles
     slot =
       slot_for(role, neighbors[role], options, edit roles, edit slot_of, proof_only(old slot_of))
-    prove every i, done in slots {
-      is_slot(done, roles[i], others_of(pairs, roles[i]), roles, options)
-    } by {
-      prove is_slot(done, earlier[i], others_of(pairs, earlier[i]), earlier, options)
-      prove done.neighbors.map(n => roles.get(n) else 0)
-        == done.neighbors.map(n => earlier.get(n) else 0)
-    }
 
     slots.push(slot)
   }
@@ -283,11 +264,8 @@ fn slot_for(
 
   var fixed = List<Candidate>(), linked = List<Size>()
   for done, other in others {
-    invariant are_noted(roles, taken, slot_of, options) and (old roles).is_prefix_of(roles)
     invariant fixed == fixed_among(others[..done], options)
-    invariant every slot in linked { slot < roles.size }
     invariant linked.size == free_among(others[..done], options).size
-    invariant every k, slot in linked { roles[slot] == free_among(others[..done], options)[k] }
 
     if options[other].count() == 1 {
       fixed.push(options[other].candidate(0))

@@ -156,10 +156,6 @@ pub simd fn Comparison.compare(edit self, first: Band, second: Band, limit: i32)
 
   full = compare_boxes(first, second, limit, edit @doubts)
   open = fill_tiles(first, second, limit, @doubts, full, edit @tiles)
-  prove every cell: Cell {
-    is_ever_near(first, second, limit, cell)
-      == (in_masks(full, cell) or (in_masks(open, cell) and in_tiles(@tiles, cell)))
-  }
 
   // A box is loose, so an open tile may turn out to be full or empty after all.
   for group in 0..band_groups {
@@ -190,10 +186,6 @@ inline fn compare_boxes(first: Band, second: Band, limit: i32, edit doubts: List
   var full = [u32(0); band_groups]
   doubts.clear()
   for condition in 0..first.views.size {
-    invariant every cell: Cell {
-      if in_masks(full, cell) { is_ever_near(first, second, limit, cell) }
-    }
-
     invariant are_possible(doubts, first, second)
     invariant every cell: Cell {
       every done in 0..condition {
@@ -207,11 +199,6 @@ inline fn compare_boxes(first: Band, second: Band, limit: i32, edit doubts: List
         if has_bit(groups, k) { has_bit(first.groups, k) }
       }
 
-      invariant every cell: Cell {
-        if in_masks(full, cell) { is_ever_near(first, second, limit, cell) }
-      }
-
-      invariant are_possible(doubts, first, second)
       invariant every cell: Cell {
         every done in 0..condition {
           if is_near(first, second, limit, cell, done) { is_doubted(doubts, cell, done) }
@@ -310,14 +297,7 @@ inline fn fill_tiles(
   }
 
   var open = [u32(0); band_groups]
-  for done, doubt in doubts {
-    invariant every cell: Cell { not (in_masks(open, cell) and in_masks(full, cell)) }
-    invariant every cell: Cell {
-      in_masks(full, cell)
-        or (in_masks(open, cell) and in_tiles(tiles, cell))
-          == is_found(doubts[..done], first, second, limit, cell)
-    }
-
+  for doubt in doubts {
     group = Int(doubt.group) % band_groups
     own = first.views[doubt.condition].groups[group]
     others = second.views[doubt.condition].groups

@@ -119,7 +119,6 @@ fn wiring_of(slots: [Slot], first_counts: [Size], slot: Size, band_count: Size) 
 
   var position_of = List<u32?>.filled(band_count, none)
   for done, neighbor in slots[slot].neighbors {
-    invariant wiring.first_counts == first_counts[slot] and are_positions(position_of, wiring.bands)
     invariant wiring.connects(slots, first_counts, slots[slot].neighbors[..done])
 
     wiring.work += 32 + slots[neighbor].options.count()
@@ -136,18 +135,6 @@ fn wiring_of(slots: [Slot], first_counts: [Size], slot: Size, band_count: Size) 
       }
     } by {
       spec times = slots[slot].neighbors[..done].count(n => n == other)
-      prove before.reaches(first_counts[other] + own, each, own, times)
-      prove other == neighbor
-        or not (0
-          <= first_counts[other] + own - first_counts[neighbor]
-          < slots[neighbor].options.bands.size)
-      prove adds_listeners(
-        before,
-        wiring,
-        slots[neighbor],
-        first_counts[neighbor],
-        slots[neighbor].options.bands.size,
-      )
       adding_reaches(
         before,
         wiring,
@@ -171,9 +158,6 @@ fn Wiring.add(edit self, neighbor: Slot, first_counts: Size, edit position_of: [
   claim adds_listeners(old self, self, neighbor, first_counts, neighbor.options.bands.size)
 
   for own, band in neighbor.options.bands {
-    invariant are_positions(position_of, @bands)
-    invariant adds_listeners(old self, self, neighbor, first_counts, own)
-
     groups = neighbor.options.groups_in_band(own)
     position = want(edit @bands, Groups { band, groups }, edit position_of)
     @listeners.push(Listener { band: position, groups, counts: u32(first_counts + own) })
@@ -265,27 +249,13 @@ pub simd fn tell(
     }
 
     listener = listeners[i]
-    prove listener == affected[done]
     changed = both(row[listener.band], whole_groups(listener.groups))
     falling = without(changed, told[listener.band])
     prove every spot: Spot {
       step_of(changed, falling, spot) == listener.effect(old row, old told, spot)
     }
 
-    spec before = counts
     counts.step(listener.counts, changed, falling)
-    prove every band: Size {
-      every spot: Spot {
-        is_told(old counts, counts, affected[..done + 1], old row, old told, band, spot)
-      }
-    } by {
-      prove is_told(old counts, before, affected[..done], old row, old told, band, spot)
-      prove is_stepped(
-        before.value(band, spot),
-        if band == listener.counts { listener.effect(old row, old told, spot) } else { 0 },
-        counts.value(band, spot),
-      )
-    }
   }
 
   prove every band: Size {
@@ -297,9 +267,6 @@ pub simd fn tell(
     prove every listener in listeners {
       listener.is_affected(changed_groups) or listener.effect(old row, old told, spot) == 0
     }
-
-    others_do_nothing(listeners, changed_groups, old row, old told, band, spot, 1)
-    others_do_nothing(listeners, changed_groups, old row, old told, band, spot, -1)
   }
 }
 
@@ -310,14 +277,6 @@ inline fn take_difference(edit row: [Bits], edit told: [Bits], edit changed_grou
   }
 
   for band in 0..row.size {
-    invariant every later in band..row.size {
-      row[later] == (old row)[later] and told[later] == (old told)[later]
-    }
-
-    invariant every done in 0..band {
-      is_difference(row[done], told[done], changed_groups[done], (old row)[done], (old told)[done])
-    }
-
     changed = only_one(row[band], told[band])
     told[band] = only_one(told[band], changed)
     row[band] = changed
@@ -341,7 +300,6 @@ inline fn pick_affected(
     spec so_far = listeners[..i].filter(each => each.is_affected(changed_groups))
 
     invariant count == so_far.size and count <= affected.size
-    invariant every k in 0..count { listeners.get(affected[k]) == so_far[k] }
 
     affected[count] = u32(i)
     count += Int(changed_groups[listener.band] & listener.groups != 0)

@@ -164,9 +164,6 @@ proof fn kept_options(
   claim keeps_least(options, counts, before, after, least)
 
   prove options.covers(after)
-
-  has_some_option(options, after)
-  has_some_option(options, before)
 }
 
 proof fn counts_follow_move(
@@ -209,15 +206,8 @@ proof fn counts_follow_move(
     spec listeners = wirings[moved].listeners
     spec step =
       Int(problem.hits(next, moved, candidate)) - Int(problem.hits(picks, moved, candidate))
-    prove wirings.map(each => each.first_counts)[i] == wirings[i].first_counts
     prove wirings[moved].reaches(at, slot, band_of(position), problem.links(moved, i))
-    prove has_bit(bits.groups_in(slot.options.members[band_of(position)]), spot.group) by {
-      prove slot.options.is_in(slot.options.members, option)
-    }
-
-    prove every listener in listeners {
-      if listener.counts == at { listener.effect(row, told, spot) == step }
-    }
+    prove has_bit(bits.groups_in(slot.options.members[band_of(position)]), spot.group)
 
     all_step_alike(listeners, row, told, at, spot, step, 1)
     all_step_alike(listeners, row, told, at, spot, step, -1)
@@ -268,14 +258,4 @@ proof fn told_follows_move(
   }
 
   claim are_told(problem, wirings, after, next)
-
-  prove every slot, wiring in wirings {
-    is_row(problem, next, slot, wiring.bands, after, wiring.first_told)
-  } by {
-    prove is_row(problem, picks, slot, wiring.bands, before, wiring.first_told)
-    prove slot == moved
-      or wiring.first_told + wiring.bands.size <= start
-      or start + size <= wiring.first_told
-    cases slot == moved
-  }
 }

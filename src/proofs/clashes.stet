@@ -129,8 +129,4 @@ proof fn rank_falls(groups: u32, later: Lane32) {
   claim if below != 0 {
     rank(groups & (groups -% 1), later) == rank(groups, later) - 1
   }
-
-  prove if below != 0 {
-    groups & (groups -% 1) & ((u32(1) << later) - 1) == below & (below -% 1)
-  } by bits
 }

@@ -84,17 +84,6 @@ spec fn Search.is_stamped(self) -> Bool {
   are_stamps(@board.problem(), @history, @stamps, @board.picks)
 }
 
-proof fn stamps_outlast(
-  problem: Problem,
-  earlier: [List<Size?>],
-  history: [List<Size?>],
-  stamps: [Int],
-  picks: [Size?],
-) {
-  require earlier.is_prefix_of(history), are_stamps(problem, earlier, stamps, picks)
-  claim are_stamps(problem, history, stamps, picks)
-}
-
 proof fn placing_keeps_stamps(
   problem: Problem,
   history: [List<Size?>],
@@ -122,29 +111,7 @@ proof fn placing_keeps_stamps(
   prove every slot in 0..stamps.size {
     problem.slots[moved].neighbors.has(slot)
       or problem.counts(after, slot) == problem.counts(picks, slot)
-  } by {
-    if not problem.slots[moved].neighbors.has(slot) {
-      prove problem.links(moved, slot) == 0
-      costs.move_keeps_counts(problem, picks, moved, option, slot)
-    }
   }
-}
-
-proof fn stamp_has_counts(
-  problem: Problem,
-  history: [List<Size?>],
-  stamps: [Int],
-  picks: [Size?],
-  dispute: Dispute,
-) {
-  require are_stamps(problem, history, stamps, picks),
-    dispute.first < stamps.size,
-    dispute.second < stamps.size
-
-  spec stamp = max(stamps[dispute.first], stamps[dispute.second])
-  claim 0 <= stamp < history.size
-  claim problem.counts(picks, dispute.first) == counts_at(problem, history, stamp, dispute.first)
-  claim problem.counts(picks, dispute.second) == counts_at(problem, history, stamp, dispute.second)
 }
 
 // Whether only one slot has moved from these picks, and only its neighbors from these stamps.
@@ -198,15 +165,6 @@ proof fn rules_out_later(
   require max(branch.bound, branch.others + problem.cost_of(picks, branch.slot, option)) >= best
 
   claim is_bound_after(problem, picks, branch.slot, later, best)
-
-  prove problem.change(branch.slot, option)
-    <= problem.change(branch.slot, counts.size - 1)
-    < problem.penalty()
-  prove if counts[option] < counts[later] {
-    (counts[option] + 1) * problem.penalty() <= counts[later] * problem.penalty()
-  }
-
-  prove problem.cost_of(picks, branch.slot, option) <= problem.cost_of(picks, branch.slot, later)
 }
 
 spec fn Dispute.toll(self) -> Toll { Toll { first: @first, second: @second, price: @price } }
@@ -241,7 +199,6 @@ proof fn zero_is_a_price(problem: Problem, picks: [Size?], wishes: [Size], dispu
   claim dispute.has_price(problem, picks, 0)
 
   no_regret_is_negative(problem, picks, dispute.first, wishes[dispute.first])
-  no_regret_is_negative(problem, picks, dispute.second, wishes[dispute.second])
 }
 
 proof fn no_regret_is_negative(problem: Problem, picks: [Size?], slot: Int, wish: Int) {
@@ -249,9 +206,7 @@ proof fn no_regret_is_negative(problem: Problem, picks: [Size?], slot: Int, wish
 
   require is_wish(counts, wish)
 
-  claim every option in 0..counts.size { problem.regret(slot, counts, option) >= 0 } by {
-    costs.wish_is_cheapest(problem, picks, slot, wish, option)
-  }
+  claim every option in 0..counts.size { problem.regret(slot, counts, option) >= 0 }
 }
 
 // Whether the tolls are those of some disputes that share no slot, and the prices are theirs.

@@ -48,9 +48,6 @@ proof fn lanes_differ(indexes: [BandIndex], members: [Bits], first: u32, second:
   claim group_index(indexes, first) != group_index(indexes, second)
     or lane_of(first) != lane_of(second)
 
-  prove has_bit(indexes[band_of(first)].groups, group_of(first))
-  prove has_bit(indexes[band_of(second)].groups, group_of(second))
-
   bits.rank_rises(indexes[band_of(first)].groups, group_of(first), group_of(second))
   bits.rank_rises(indexes[band_of(second)].groups, group_of(second), group_of(first))
 }

@@ -61,11 +61,6 @@ proof fn option_is_true(
   claim offer.color is some(chosen)
     and change_of(candidates.options, i, option)
       == distance(role.color.appearance(), chosen.appearance()).units
-
-  prove offers_all(candidates, role, i, range, design.max_change)
-  prove if option > 0 {
-    candidates.offers(candidates.options[i])[1..][option - 1] == offer
-  }
 }
 
 proof fn scores_agree(
@@ -81,9 +76,6 @@ proof fn scores_agree(
 
   prove every pair in design.pairs {
     picks_clash(table, candidates.options, picks, pair) == pair_fails(design, colors, pair)
-  } by {
-    prove color_of(candidates, pair.first, picks[pair.first]) == colors[pair.first]
-    prove color_of(candidates, pair.second, picks[pair.second]) == colors[pair.second]
   }
 
   prove every i in 0..picks.size {
@@ -91,42 +83,6 @@ proof fn scores_agree(
   } by {
     option_is_true(design, range, candidates, table, i, picks[i])
   }
-
-  failures_agree(design, candidates.options, table, picks, colors, design.pairs)
-  changes_agree(design, candidates.options, picks, colors, picks.size)
-}
-
-proof fn failures_agree(
-  design: Design,
-  options: [Options],
-  table: Clashes,
-  picks: [Size],
-  colors: [Rgb],
-  pairs: [Pair],
-) {
-  require every pair in pairs {
-    picks_clash(table, options, picks, pair) == pair_fails(design, colors, pair)
-  }
-
-  claim pairs.count(pair => picks_clash(table, options, picks, pair))
-    == pairs.count(pair => pair_fails(design, colors, pair))
-
-  if pairs.size > 0 {
-    failures_agree(design, options, table, picks, colors, pairs[..pairs.size - 1])
-  }
-}
-
-proof fn changes_agree(design: Design, options: [Options], picks: [Size], colors: [Rgb], end: Int) {
-  require end >= 0,
-    every i in 0..end {
-      change_of(options, i, picks.get(i) else 0) == change_at(design, colors, i)
-    }
-
-  decreases end
-  claim range_list(0, end).sum(i => change_of(options, i, picks.get(i) else 0))
-    == range_list(0, end).sum(i => change_at(design, colors, i))
-
-  if end > 0 { changes_agree(design, options, picks, colors, end - 1) }
 }
 
 // The first option of a role that has this color.
@@ -168,12 +124,7 @@ proof fn rival_is_offered(
       and if rival[i] == role.color { picks[i] == 0 }
   } by {
     spec offers = candidates.offers(candidates.options[i])
-    prove offers_all(candidates, role, i, range, design.max_change)
-    prove any offer in offers { offer.color == rival[i] } by {
-      if rival[i] != role.color {
-        prove any offer in offers[1..] { offer.color == rival[i] }
-      }
-    }
+    prove any offer in offers { offer.color == rival[i] }
 
     option_is_true(design, range, candidates, table, i, picks[i])
   }

@@ -27,13 +27,6 @@ spec fn rise_within(listed: [u32], start: Int, end: Int) -> Bool {
   }
 }
 
-proof fn parts_are_in_turn(first: [u32], second: [u32], wish: Int, nearer: Int, option_count: Int) {
-  require rise_within(first, wish, option_count),
-    rise_within(second, 0, nearer),
-    nearer <= wish < option_count
-  claim are_in_turn(first + second, wish, option_count)
-}
-
 spec fn holds_only(options: Options, listed: [u32], sets: [Bits]) -> Bool {
   options.covers(sets) and every option in 0..options.changes.size {
     if options.is_in(sets, option) { is_listed(listed, option) }
@@ -80,8 +73,6 @@ proof fn extras_rise(side: Side, all: Contenders) {
       all.options[i] != option and side.extra(all.options[i]) <= side.extra(option)
     }
   }
-
-  prove every change in side.options.changes { change < side.penalty }
 }
 
 spec fn Affordable.are_within_budget(self, side: Side, all: Contenders) -> Bool {
@@ -95,14 +86,6 @@ spec fn is_blank(sets: [Bits], size: Int) -> Bool {
 
 spec fn is_unwritten(sets: [Bits], band: Int) -> Bool {
   every spot: Spot { not has_in(sets, band, spot) }
-}
-
-spec fn is_part_of(part: [Bits], whole: [Bits]) -> Bool {
-  every band in 0..part.size {
-    every spot: Spot {
-      if has_in(part, band, spot) { has_in(whole, band, spot) }
-    }
-  }
 }
 
 // Whether one band of `free` has those of `sets` that don't clash with the candidate.
@@ -159,13 +142,6 @@ proof fn regret_of(problem: Problem, side: Side, all: Contenders, counts: [Int],
   spec regret = problem.regret(all.slot, counts, option)
   claim regret >= side.extra(option) >= 0
   claim regret >= problem.penalty() or is_listed(all.options, option)
-
-  spec (more, changes) = (counts[option] - counts[all.wish], side.options.changes)
-  prove changes[option] < side.penalty and changes[all.wish] < side.penalty
-  prove regret == more * side.penalty + changes[option] - changes[all.wish]
-  prove more >= Int(option < all.wish)
-  prove if more >= 2 { more * side.penalty >= 2 * side.penalty }
-  prove if is_contender(side.options, counts, all.wish, option) { is_listed(all.options, option) }
 }
 
 // Any other option costs a whole penalty, so only the contenders have to be tried.
@@ -205,6 +181,5 @@ proof fn contenders_set_price(
   } by {
     regret_of(problem, own, first, own_counts, a)
     regret_of(problem, other, second, other_counts, b)
-    prove if is_listed(first.options, a) { is_enough(price, problem.table, own, a, other, second) }
   }
 }

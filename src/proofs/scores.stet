@@ -193,7 +193,6 @@ proof fn move_changes_both(
     and differ_alike(table, options, pairs, cluster, picks, picks.with_item_at(role, option))
 
   spec (problem, part) = (Problem { table, slots: cluster.slots }, placed(cluster.part(picks)))
-  prove is_slot(cluster.slots[slot], role, others_of(pairs, role), cluster.roles, options)
   spec after = picks.with_item_at(role, option)
   prove placed(cluster.part(after)) == part.with_item_at(slot, option)
   cluster_is_valid(table, cluster, options, pairs)
@@ -242,9 +241,7 @@ proof fn moves_change_both(
   decreases end
   claim differ_alike(table, options, pairs, cluster, picks, rival)
 
-  if end == 0 {
-    prove picks == rival
-  } else {
+  if end > 0 {
     spec role = cluster.roles[end - 1]
     move_changes_both(table, options, pairs, cluster, rival, end - 1, picks.get(role) else 0)
     moves_change_both(
@@ -279,10 +276,7 @@ proof fn clusters_add_up(
   claim score_of(table, options, pairs, picks)
     .is_no_worse_than(score_of(table, options, pairs, rival))
 
-  if clusters.size == 0 {
-    prove picks == rival
-    return
-  }
+  if clusters.size == 0 { return }
 
   spec (last, rest) = (clusters[clusters.size - 1], clusters[..clusters.size - 1])
   spec mixed = last.mixed(picks, rival)
@@ -337,10 +331,7 @@ proof fn gathering_gives_picks(
         and cluster.part(picks)[slot] == outcomes[i].solution.picks[slot]
     }
   } by {
-    prove has_pick(picks, role, outcomes, i, slot)
-    prove is_slot(cluster.slots[slot], role, others_of(pairs, role), cluster.roles, options)
     prove is_solved(Problem { table, slots: cluster.slots }, outcomes[i])
-    prove placed(outcomes[i].solution.picks)[slot] == picks[role]
   }
 }
 
@@ -386,19 +377,8 @@ proof fn outcome_beats_rival(
 
   claim cluster.score(table, picks).is_no_worse_than(cluster.score(table, rival))
 
-  prove every slot, role in cluster.roles {
-    cluster.part(rival)[slot] < problem.option_count(slot)
-  } by {
-    prove is_slot(cluster.slots[slot], role, others_of(pairs, role), cluster.roles, options)
-  }
-
   prove problem.allows(placed(cluster.part(rival)))
     and if is_unchanged(rival) { is_unchanged(cluster.part(rival)) }
-  prove problem.cost(placed(cluster.part(picks))) <= problem.cost(placed(cluster.part(rival)))
-  spec (own, other) = (cluster.score(table, picks), cluster.score(table, rival))
-  prove own.failures * problem.penalty() + own.change
-    <= other.failures * problem.penalty() + other.change
-  prove 0 <= own.change and other.change < problem.penalty()
 }
 
 proof fn change_is_needed(

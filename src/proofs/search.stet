@@ -131,11 +131,9 @@ proof fn stays_closed(
       }
     }
   } by {
-    prove before[role] is none and other < before.size and before[other] is none
     if slot_of[other] is some(i) {
       others_are_mutual(pairs, role, other)
       links_are_pairs(cluster, options, pairs, i, role)
-      prove others_of(pairs, role).count(each => each == other) > 0
       prove cluster.slots[i].neighbors.count(n => (cluster.roles.get(n) else 0) == role) > 0
     }
   }
@@ -156,7 +154,6 @@ proof fn links_are_pairs(
   claim cluster.slots[slot].neighbors.count(n => (cluster.roles.get(n) else 0) == role)
     == others.count(other => other == role)
 
-  prove is_slot(cluster.slots[slot], cluster.roles[slot], others, cluster.roles, options)
   prove free_among(others, options).count(other => other == role)
     == others.count(other => other == role)
 }
@@ -174,7 +171,6 @@ proof fn cluster_is_valid(table: Clashes, cluster: Cluster, options: [Options], 
     }
   } by {
     links_are_pairs(cluster, options, pairs, a, roles[b])
-    prove every n in cluster.slots[a].neighbors { ((roles.get(n) else 0) == roles[b]) == (n == b) }
   }
 
   prove every a in 0..size {

@@ -73,31 +73,6 @@ proof fn adding_reaches(
 
   spec added = after.listeners[before.listeners.size..]
   counts_once(added, first, at)
-  prove after.listeners == before.listeners + added
-}
-
-proof fn others_do_nothing(
-  listeners: [Listener],
-  changed_groups: [u32],
-  row: [Bits],
-  told: [Bits],
-  band: Int,
-  spot: Spot,
-  step: Int,
-) {
-  require step != 0,
-    every listener in listeners {
-      listener.is_affected(changed_groups) or listener.effect(row, told, spot) == 0
-    }
-
-  claim steppers(
-    listeners.filter(listener => listener.is_affected(changed_groups)),
-    row,
-    told,
-    band,
-    spot,
-    step,
-  ) == steppers(listeners, row, told, band, spot, step)
 }
 
 spec fn is_difference(changed: Bits, told: Bits, groups: u32, row: Bits, was_told: Bits) -> Bool {
