@@ -87,14 +87,38 @@ These are proved of the proposal, for every design and range:
 - A locked color never changes.
 - Every replacement has the name and the color of one entry of the range, and is within
   `max_change`.
-- The search is offered every paint that's within `max_change` of an unlocked color.
 - A pair passes only if its final colors meet the threshold under every condition.
-- Every other pair is listed, with a condition that really defeats it.
+- Every other pair is listed, with the condition that brings it closest and its distance there.
 - Each unresolved pair has a color that's chosen for a pattern or a label.
+- It never has more failing pairs than the design, and without any one of its replacements, more
+  pairs would fail.
+- If it's called the best, no other choice of paints within `max_change` leaves fewer pairs failing,
+  or as few with less total change.
 
-The proofs take as given how a color looks under a condition. That arithmetic is only tested, as are
-reading the files, printing the report and drawing the preview. So are these:
-- The SIMD comparison gives the same answers as a plain one.
-- The search gives the same proposal as the plain one in [src/plain.tests](src/plain.tests).
-- A proposal that's called the best does as well as trying every combination, on small designs.
-- A proposal never has more failing pairs than the design, and needs each of its replacements.
+The last two rest on proofs of the code that really runs: that a color's options are every paint
+within `max_change`, that the SIMD comparison and its table give each two candidates the plain
+verdict, and that the search's counts and bounds are true. None of these rules is kept by a check at
+run time.
+
+These are proved of what's read:
+- A design has its file's colors and limits. Its pairs are just the colors that share a group of
+  `tell_apart`, and its conditions are each kind of vision under each light.
+- A paint's name stays with the color that it was read with.
+
+The proofs stop at these, which are only tested:
+- **How a color looks.** The proofs take the matrices' arithmetic and Oklab's as given. Tests
+  compare them with a separate version.
+- **Reading the files:** turning JSON and CSV into values, and accepting each valid file. That
+  includes the fast CSV reader's taking a name and a color from the same row, which is compared with
+  the CSV library.
+- **What's shown:** the report, the preview and the exit code. [test/large.py](test/large.py) checks
+  the printed pairs, paints and labels against a separate model.
+- **How well the search does.** No proof says that it finishes, or that it improves anything if it's
+  cut short. Tests compare it with the plain search in [src/plain.tests](src/plain.tests), and with
+  an exhaustive one on up to 2,500 paints.
+- **That no label is spare,** and that the earlier of two paints of one color is proposed.
+- **That the command doesn't panic.** The proofs are about runs that finish. Indexes, overflow and
+  the range of a look are checked as it runs.
+
+The proposal's claims are on `propose` in [src/plan.stet](src/plan.stet). The lemmas are in
+src/proofs/, src/costs.stet and src/bounds.stet, and none of them is compiled.
