@@ -97,8 +97,7 @@ These are proved of the proposal, for every design and range:
 
 The last two rest on proofs of the code that really runs: that a color's options are every paint
 within `max_change`, that the SIMD comparison and its table give each two candidates the plain
-verdict, and that the search's counts and bounds are true. None of these rules is kept by a check at
-run time.
+verdict, and that the search's counts and bounds are true.
 
 These are proved of what's read:
 - A design has its file's colors and limits. Its pairs are just the colors that share a group of
