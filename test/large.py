@@ -3,6 +3,7 @@
 
 The color arithmetic here is written separately from the program's.
 """
+import functools
 import itertools
 import json
 import math
@@ -61,16 +62,42 @@ def failures(colors, pairs, threshold):
     return found
 
 
+@functools.cache
+def clash(first, second, threshold):
+    return any(distance(first, second, matrices) < threshold for matrices in CONDITIONS.values())
+
+
+def spare_group(name, designed, proposed, pairs, threshold):
+    """Returns repainted colors that could all go back with this one and break no pair, if any."""
+    passing = [(a, b) for a, b in pairs if not clash(proposed[a], proposed[b], threshold)]
+    group = {name}
+    while True:
+        colors = proposed | {member: designed[member] for member in group}
+        in_broken = {end for a, b in passing if clash(colors[a], colors[b], threshold)
+                     for end in (a, b)}
+        if not in_broken:
+            return group
+        more = {other for other in in_broken if colors[other] != designed[other]}
+        if not more:
+            return None
+        group |= more
+
+
 def listed_pairs(section):
     return re.findall(r"^  (\S+) / (\S+) +(\S+) apart  under (.+)$", section, re.M)
 
 
-def check(color_count, group_size, paint_count, threshold, max_change):
+def check(color_count, group_size, paint_count, threshold, max_change, passing_pairs=0):
     rng = random.Random(color_count)
     colors = {f"c{i:03}": f"#{rng.getrandbits(24):06x}" for i in range(color_count)}
     paints = {f"p{i}": f"#{rng.getrandbits(24):06x}" for i in range(paint_count)}
     locked = set(list(colors)[::7])
-    groups = [rng.sample(list(colors), group_size) for _ in range(color_count)]
+    if passing_pairs:
+        passing = [(a, b) for a, b in itertools.combinations(colors, 2)
+                   if not clash(colors[a], colors[b], threshold)]
+        groups = rng.sample(passing, passing_pairs) + [rng.sample(list(colors), group_size)]
+    else:
+        groups = [rng.sample(list(colors), group_size) for _ in range(color_count)]
     pairs = sorted({pair for group in groups for pair in itertools.combinations(sorted(group), 2)})
     Path("design.json").write_text(json.dumps({
         **EXAMPLE,
@@ -95,6 +122,7 @@ def check(color_count, group_size, paint_count, threshold, max_change):
 
     *rows, search_note = replaced.splitlines()[1:]
     assert search_note == "The search stopped at its limit, so a higher --effort may do better."
+    designed = dict(colors)
     for row in rows:
         name, old, _, new, paint, change, _ = row.split()
         assert name not in locked and old == colors[name] and new == paints[paint], row
@@ -105,6 +133,11 @@ def check(color_count, group_size, paint_count, threshold, max_change):
     assert listed_pairs(unresolved) == after
     assert len(after) < len(before) / 2
 
+    for name in colors:
+        if colors[name] != designed[name]:
+            group = spare_group(name, designed, colors, pairs, threshold)
+            assert group is None, f"{sorted(group)} are repainted for nothing"
+
     labels = {line.strip() for line in labeled.splitlines()[1:]}
     assert all(first in labels or second in labels for first, second, _, _ in after)
 
@@ -114,3 +147,8 @@ check(color_count=200, group_size=4, paint_count=30_000, threshold=10, max_chang
 
 # One crowded map, on which every color must differ from every other.
 check(color_count=24, group_size=24, paint_count=3_000, threshold=6, max_change=10)
+
+# A museum whose many pairs pass, but for those of one new map. Making room for that map tempts the
+# search to shuffle colors that were fine.
+check(color_count=130, group_size=12, paint_count=3_000, threshold=10, max_change=30,
+      passing_pairs=3_000)
