@@ -49,6 +49,13 @@ spec fn score_with(design: Design, colors: [Rgb]) -> Score {
   }
 }
 
+// Whether `fewer` is what's left of a proposal's colors when one or more go back to the design's.
+spec fn has_some_undone(design: Design, proposed: [Rgb], fewer: [Rgb]) -> Bool {
+  fewer != proposed
+    and fewer.size == design.roles.size
+    and every i, role in design.roles { fewer[i] == proposed.get(i) or fewer[i] == role.color }
+}
+
 pub data Plan {
   // These two have an item for each of the design's roles.
   replacements: List<Replacement?>,
@@ -101,6 +108,15 @@ pub fn propose(design: Design, range: Range, work_limit: Size) -> Plan {
   claim every i, role in design.roles {
     result.replacements[i] is none
       or failure_count(design, result.colors.with_item_at(i, role.color)) > result.unresolved.size
+  }
+
+  // Nor is a group of them: without any of the replacements, a pair that passes would fail.
+  claim every fewer: List<Rgb> {
+    if has_some_undone(design, result.colors, fewer) {
+      any pair in design.pairs {
+        pair_fails(design, fewer, pair) and not pair_fails(design, result.colors, pair)
+      }
+    }
   }
 
   // It's called the best only if no choice leaves fewer pairs failing, or as few with less change.

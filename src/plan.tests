@@ -214,6 +214,41 @@ test "a search that's cut short does no harm, on a crowded design and a large ra
   expect_no_harm(case, each(0, 1_000_000))
 }
 
+// Most pairs pass, and the colors are among the paints, so that they can easily trade places.
+fn nearly_solved(seed: u64) -> Puzzle {
+  var rng = random.new(seed), pairs = List<Pair>()
+  shades = ["#707070", "#787878", "#808080"].map(text => hex(text))
+  roles = List.filled_by(18, i => Role { name: "{i}", color: shades[rng.below(3)] })
+  for second in 0..roles.size {
+    for first in 0..second {
+      passes = roles[first].color != roles[second].color
+      if rng.chance(if passes { 0.3 } else { 0.1 }) { pairs.push(Pair { first, second }) }
+    }
+  }
+
+  Puzzle {
+    design: Design { threshold: 2, max_change: 100, roles, pairs, conditions: [typical()] },
+    range: shades + [hex("#ffffff")],
+  }
+}
+
+test "without any group of a cut-short search's replacements, a pair that passes would fail" {
+  set_time_limit(120s)
+  Puzzle { design, range } = nearly_solved(u64(each(0..150)))
+  plan = propose(design, named(range), each(3_000, 30_000))
+  repainted =
+    List<Size>.filled_by(plan.colors.size, i => i).filter(i => plan.replacements[i] is not none)
+  for group in 1..1 << repainted.size {
+    var colors = copy plan.colors
+    for bit, i in repainted {
+      if (group >> bit) & 1 == 1 { colors[i] = design.roles[i].color }
+    }
+
+    expect verdict.unresolved(design, colors)
+      .any(listed => plan.unresolved.all(known => known.pair != listed.pair))
+  }
+}
+
 test "a search with no work to spend admits that it stopped" {
   design = all_apart(["#404040!", "#484848", "#787878"])
   expect not propose(design, range_of(["#707070", "#a0a0a0"]), 0).is_best
