@@ -20,7 +20,8 @@
 3. A pair passes only if it meets my threshold under every condition.
 4. Every pair that's left unresolved is listed, with the condition that defeats it.
 5. Every unresolved pair has a color that I'm told to give a pattern or a label.
-6. The proposal never has more failing pairs than my design, and never repaints a color for nothing.
+6. The proposal never has more failing pairs than my design, and never repaints a color, or a group
+   of colors, for nothing.
 7. I'm told that a proposal is the best possible only if it is.
 
 ## Other rules that a user would notice

@@ -70,7 +70,8 @@ every other under all conditions. It takes candidates that look alike 16 at a ti
 around two such groups usually show that all of their pairs pass or that all fail. It compares the
 rest pair by pair, and keeps one bit for each of those answers. A branch-and-bound search works from
 that table, and usually finishes for up to about ten colors that all depend on each other. Beyond
-that, annealing finds a good answer that may not be the best.
+that, annealing finds a good answer that may not be the best. Last, it takes back any replacements
+that have only made room for each other.
 
 On four cores with AVX-512, a design of 200 colors under 12 conditions, with a preview, takes:
 
@@ -91,7 +92,7 @@ These are proved of the proposal, for every design and range:
 - Every other pair is listed, with the condition that brings it closest and its distance there.
 - Each unresolved pair has a color that's chosen for a pattern or a label.
 - It never has more failing pairs than the design, and without any one of its replacements, more
-  pairs would fail.
+  pairs would fail. Without any group of them, some pair that passes would fail.
 - If it's called the best, no other choice of paints within `max_change` leaves fewer pairs failing,
   or as few with less total change.
 

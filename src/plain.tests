@@ -2,7 +2,7 @@
 // limited by a count of its work, so a fast one has to count as this does to give its answers.
 import random
 import ./color { Look, Rgb, distance }
-import ./design { Design }
+import ./design { Design, Pair }
 
 // The position of each role's new paint, if it has one, and whether no choice is better.
 pub data Answer { paints: List<Size?>, is_best: Bool }
@@ -15,18 +15,49 @@ pub fn propose(design: Design, range: [Rgb], work_limit: Int) -> Answer {
   options = List.filled_by(design.roles.size, role => options_of(design, role, range))
   clusters = clusters_of(design, options)
   slot_count = clusters.sum(((roles, _)) => roles.size)
-  var answer = Answer { paints: options.map(_ => none), is_best: true }
+  var picks = List<Size>.filled(options.size, 0), all_are_best = true
   for (roles, slots) in clusters {
     board = Board(slots, design.threshold.units)
     (solution, is_best) = solve(board, work_limit / slot_count * slots.size)
-    for slot, role in roles {
-      answer.paints[role] = options[role][solution.picks[slot]].paint
-    }
-
-    if not is_best { answer.is_best = false }
+    for slot, role in roles { picks[role] = solution.picks[slot] }
+    if not is_best { all_are_best = false }
   }
 
-  answer
+  loop {
+    before = picks
+    for role in 0..picks.size { picks = without_spare(design, options, picks, role) }
+    if picks == before { break }
+  }
+
+  Answer {
+    paints: List.filled_by(picks.size, role => options[role][picks[role]].paint),
+    is_best: all_are_best,
+  }
+}
+
+// Undoes a role's change if no more pairs then fail, or if undoing others too breaks no pair.
+fn without_spare(design: Design, options: [List<Option>], picks: [Size], role: Size) -> List<Size> {
+  if picks[role] == 0 { return copy picks }
+  known = failing(design, options, picks)
+  var fewer = copy picks
+  fewer[role] = 0
+  if failing(design, options, fewer).size <= known.size { return fewer }
+  while failing(design, options, fewer).first_where(pair => not known.has(pair)) is some(broken) {
+    if fewer[broken.first] == 0 and fewer[broken.second] == 0 { return copy picks }
+    (fewer[broken.first], fewer[broken.second]) = (0, 0)
+  }
+
+  fewer
+}
+
+fn failing(design: Design, options: [List<Option>], picks: [Size]) -> List<Pair> {
+  design.pairs.filter(
+    pair => clash(
+      options[pair.first][picks[pair.first]],
+      options[pair.second][picks[pair.second]],
+      design.threshold.units,
+    )
+  )
 }
 
 fn options_of(design: Design, position: Size, range: [Rgb]) -> List<Option> {

@@ -56,6 +56,12 @@ spec fn has_some_undone(design: Design, proposed: [Rgb], fewer: [Rgb]) -> Bool {
     and every i, role in design.roles { fewer[i] == proposed.get(i) or fewer[i] == role.color }
 }
 
+spec fn breaks_a_pair(design: Design, before: [Rgb], after: [Rgb]) -> Bool {
+  any pair in design.pairs {
+    pair_fails(design, after, pair) and not pair_fails(design, before, pair)
+  }
+}
+
 pub data Plan {
   // These two have an item for each of the design's roles.
   replacements: List<Replacement?>,
@@ -112,11 +118,7 @@ pub fn propose(design: Design, range: Range, work_limit: Size) -> Plan {
 
   // Nor is a group of them: without any of the replacements, a pair that passes would fail.
   claim every fewer: List<Rgb> {
-    if has_some_undone(design, result.colors, fewer) {
-      any pair in design.pairs {
-        pair_fails(design, fewer, pair) and not pair_fails(design, result.colors, pair)
-      }
-    }
+    if has_some_undone(design, result.colors, fewer) { breaks_a_pair(design, result.colors, fewer) }
   }
 
   // It's called the best only if no choice leaves fewer pairs failing, or as few with less change.
@@ -167,6 +169,12 @@ pub fn propose(design: Design, range: Range, work_limit: Size) -> Plan {
       picks.with_item_at(i, 0),
       colors.with_item_at(i, role.color),
     )
+  }
+
+  prove every fewer: List<Rgb> {
+    if has_some_undone(design, colors, fewer) { breaks_a_pair(design, colors, fewer) }
+  } by {
+    undoing_agrees(design, range.colors, candidates, table, picks, colors, fewer)
   }
 
   prove every rival: List<Rgb> {

@@ -280,3 +280,7 @@ test "the proposal is the plain version's, on a large range" {
   for _ in 0..1_000 { case.range.push(random_color(edit rng)) }
   expect_plain_answer(case, each(100_000, 2_000_000))
 }
+
+test "the proposal is the plain version's, where some replacements are taken back" {
+  expect_plain_answer(nearly_solved(u64(each(130..145))), each(3_000, 30_000))
+}

@@ -10,7 +10,7 @@ import ./design { Pair }
 import ./exact { Outcome }
 import ./options { Options }
 
-part proofs/search, proofs/scores
+part spares, proofs/search, proofs/scores, proofs/spares
 
 // Roles that may change, and that are linked by pairs. No choice in one cluster affects another.
 data Cluster { roles: List<Size>, slots: List<Slot> }
@@ -32,6 +32,11 @@ pub spec fn are_picks(options: [Options], picks: [Size]) -> Bool {
 
 pub spec fn is_unchanged(picks: [Size]) -> Bool {
   every pick in picks { pick == 0 }
+}
+
+// Whether each of `fewer` is the same as in `picks`, or else the role's own color.
+pub spec fn only_undoes(picks: [Size], fewer: [Size]) -> Bool {
+  fewer.size == picks.size and every role, pick in picks { fewer[role] == pick or fewer[role] == 0 }
 }
 
 pub spec fn candidate_of(options: [Options], role: Int, option: Int) -> Candidate {
@@ -78,6 +83,16 @@ pub fn choose(table: Clashes, options: [Options], pairs: [Pair], work_limit: Siz
         > score.failures
   }
 
+  // To undo any number of them would break a pair that passes.
+  claim every fewer: List<Size> {
+    if only_undoes(result.picks, fewer) and fewer != result.picks {
+      any pair in pairs {
+        picks_clash(table, options, fewer, pair)
+          and not picks_clash(table, options, result.picks, pair)
+      }
+    }
+  }
+
   clusters = clusters_of(options, pairs)
   prove every cluster in clusters { Problem { table, slots: cluster.slots }.is_valid() } by {
     cluster_is_valid(table, cluster, options, pairs)
@@ -89,7 +104,7 @@ pub fn choose(table: Clashes, options: [Options], pairs: [Pair], work_limit: Siz
   })
 
   prove are_solved(table, clusters, outcomes)
-  picks = gathered(clusters, outcomes, options.size)
+  var picks = gathered(clusters, outcomes, options.size)
   is_best = outcomes.all(outcome => outcome.is_best)
   proof gathering_gives_picks(table, options, pairs, clusters, outcomes, picks)
   prove every rival: List<Size> {
@@ -101,15 +116,9 @@ pub fn choose(table: Clashes, options: [Options], pairs: [Pair], work_limit: Siz
     outcomes_beat_rival(table, options, pairs, clusters, outcomes, picks, rival)
   }
 
-  prove every role, pick in picks {
-    if pick != 0 {
-      score_of(table, options, pairs, picks.with_item_at(role, 0)).failures
-        > score_of(table, options, pairs, picks).failures
-    }
-  } by {
-    change_is_needed(table, options, pairs, clusters, outcomes, picks, role)
-  }
-
+  network = Network(table, options, pairs)
+  network.undo_spares(edit picks)
+  proof every_group_is_needed(network, picks)
   Choice { picks, is_best }
 }
 

@@ -28,3 +28,20 @@ test "a color that can't change separates two clusters" {
   expect clusters[1].slots.map(slot => slot.neighbors) == [[1], [0]]
   expect clusters[1].slots.map(slot => slot.fixed) == [[1], []]
 }
+
+fn without_spares(choices: [Options], take picks: List<Size>) -> List<Size> {
+  Network(gray_table(), choices, chain(choices.size)).undo_spares(edit picks)
+  picks
+}
+
+test "colors that have only made room for each other all go back" {
+  expect without_spares([among([0, 3]), among([3, 0]), among([0, 3])], [1, 1, 1]) == [0, 0, 0]
+}
+
+test "a color stays repainted if it makes room for one that had to move" {
+  expect without_spares([among([0, 3]), among([3, 0]), among([3])], [1, 1, 0]) == [1, 1, 0]
+}
+
+test "a color goes back if it only swaps one failing pair for another" {
+  expect without_spares([among([0]), among([0, 3]), among([3])], [0, 1, 0]) == [0, 0, 0]
+}

@@ -67,20 +67,18 @@ def clash(first, second, threshold):
     return any(distance(first, second, matrices) < threshold for matrices in CONDITIONS.values())
 
 
-def spare_group(name, designed, proposed, pairs, threshold):
+def spare_group(name, designed, proposed, passing, threshold):
     """Returns repainted colors that could all go back with this one and break no pair, if any."""
-    passing = [(a, b) for a, b in pairs if not clash(proposed[a], proposed[b], threshold)]
     group = {name}
     while True:
         colors = proposed | {member: designed[member] for member in group}
-        in_broken = {end for a, b in passing if clash(colors[a], colors[b], threshold)
-                     for end in (a, b)}
-        if not in_broken:
+        broken = [(a, b) for a, b in passing
+                  if (a in group or b in group) and clash(colors[a], colors[b], threshold)]
+        if not broken:
             return group
-        more = {other for other in in_broken if colors[other] != designed[other]}
-        if not more:
+        if any(colors[a] == designed[a] and colors[b] == designed[b] for a, b in broken):
             return None
-        group |= more
+        group.update(*broken)
 
 
 def listed_pairs(section):
@@ -133,9 +131,10 @@ def check(color_count, group_size, paint_count, threshold, max_change, passing_p
     assert listed_pairs(unresolved) == after
     assert len(after) < len(before) / 2
 
+    passing = set(pairs) - {(first, second) for first, second, _, _ in after}
     for name in colors:
         if colors[name] != designed[name]:
-            group = spare_group(name, designed, colors, pairs, threshold)
+            group = spare_group(name, designed, colors, passing, threshold)
             assert group is None, f"{sorted(group)} are repainted for nothing"
 
     labels = {line.strip() for line in labeled.splitlines()[1:]}

@@ -131,3 +131,43 @@ proof fn rival_is_offered(
 
   scores_agree(design, range, candidates, table, picks, rival)
 }
+
+// The picks that are left when some colors go back to the design's.
+spec fn picks_left(picks: [Size], colors: [Rgb], fewer: [Rgb]) -> [Size] {
+  opaque
+
+  claim result.size == picks.size
+  claim every i, pick in picks {
+    result[i] == if fewer.get(i) == colors.get(i) { pick } else { 0 }
+  }
+
+  range_list(0, picks.size)
+    .map(i => if fewer.get(i) == colors.get(i) { picks.get(i) else 0 } else { 0 })
+}
+
+// To undo some colors is to undo their picks, and the same pairs break.
+proof fn undoing_agrees(
+  design: Design,
+  range: [Rgb],
+  candidates: Candidates,
+  table: Clashes,
+  picks: [Size],
+  colors: [Rgb],
+  fewer: [Rgb],
+) {
+  require is_set_up(design, range, candidates, table), stand_for(candidates, picks, colors)
+  require has_some_undone(design, colors, fewer)
+
+  spec left = picks_left(picks, colors, fewer)
+  claim search.only_undoes(picks, left), left != picks
+  claim every pair in design.pairs {
+    picks_clash(table, candidates.options, picks, pair) == pair_fails(design, colors, pair)
+      and picks_clash(table, candidates.options, left, pair) == pair_fails(design, fewer, pair)
+  }
+
+  prove every i, pick in left { color_of(candidates, i, pick) == fewer[i] } by {
+    option_is_true(design, range, candidates, table, i, 0)
+  }
+
+  prove stand_for(candidates, left, fewer)
+}

@@ -380,35 +380,3 @@ proof fn outcome_beats_rival(
   prove problem.allows(placed(cluster.part(rival)))
     and if is_unchanged(rival) { is_unchanged(cluster.part(rival)) }
 }
-
-proof fn change_is_needed(
-  table: Clashes,
-  options: [Options],
-  pairs: [Pair],
-  clusters: [Cluster],
-  outcomes: [Outcome],
-  picks: [Size],
-  role: Int,
-) {
-  require is_finished(table, options, pairs, clusters, outcomes, picks),
-    0 <= role < picks.size,
-    picks[role] != 0
-
-  spec is_needed = score_of(table, options, pairs, picks.with_item_at(role, 0)).failures
-    > score_of(table, options, pairs, picks).failures
-  claim is_needed
-
-  gathering_gives_picks(table, options, pairs, clusters, outcomes, picks)
-  move_changes_failures(table, options, pairs, picks, role, 0)
-  prove every i, cluster in clusters {
-    every slot, member in cluster.roles {
-      if member == role { is_needed }
-    }
-  } by {
-    spec (problem, part) = (Problem { table, slots: cluster.slots }, placed(cluster.part(picks)))
-    prove is_solved(problem, outcomes[i]) and has_wish(problem, part, slot)
-    prove problem.counts(part, slot)[0] > problem.counts(part, slot)[picks[role]]
-    slot_counts_all(table, options, pairs, cluster, picks, slot, 0)
-    slot_counts_all(table, options, pairs, cluster, picks, slot, picks[role])
-  }
-}

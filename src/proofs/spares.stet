@@ -1,0 +1,176 @@
+// Why a group of replacements is found whenever one could be undone.
+part of search
+
+spec fn Network.score(self, picks: [Size]) -> Score { score_of(@table, @options, @pairs, picks) }
+
+spec fn Network.says(self, first: Int, first_option: Int, second: Int, second_option: Int) -> Bool {
+  @table.says(
+    candidate_of(@options, first, first_option),
+    candidate_of(@options, second, second_option),
+  )
+}
+
+spec fn Network.breaks(self, picks: [Size], fewer: [Size], pair: Pair) -> Bool {
+  picks_clash(@table, @options, fewer, pair) and not picks_clash(@table, @options, picks, pair)
+}
+
+spec fn Network.breaks_a_pair(self, picks: [Size], fewer: [Size]) -> Bool {
+  any pair in @pairs { @breaks(picks, fewer, pair) }
+}
+
+spec fn with_undone(picks: [Size], group: Set<Size>) -> [Size] {
+  opaque
+
+  claim result.size == picks.size
+  claim every role, pick in picks {
+    result[role] == if group.has(role) { 0 } else { pick }
+  }
+
+  range_list(0, picks.size)
+    .map(role => if Size.of(role) is some(r) and group.has(r) { 0 } else { picks.get(role) else 0 })
+}
+
+// Whether `fewer` undoes some changes, any of this role's among them, and breaks no pair.
+spec fn Network.does_without(self, picks: [Size], role: Int, fewer: [Size]) -> Bool {
+  only_undoes(picks, fewer) and fewer.get(role) == 0 and not @breaks_a_pair(picks, fewer)
+}
+
+spec fn Network.cannot_go_back(self, picks: [Size], role: Int) -> Bool {
+  every fewer: List<Size> { not @does_without(picks, role, fewer) }
+}
+
+// Whether the role can't go back unless the other does too.
+spec fn Network.must_follow(self, picks: [Size], role: Int, other: Int) -> Bool {
+  every fewer: List<Size> {
+    if @does_without(picks, role, fewer) { fewer.get(other) == 0 }
+  }
+}
+
+// Whether any change to a role is needed, both by itself and as one of a group.
+spec fn Network.needs(self, picks: [Size], role: Int) -> Bool {
+  pick = picks.get(role) else return true
+  pick == 0
+    or (@score(picks.with_item_at(role, 0)).failures > @score(picks).failures
+      and @cannot_go_back(picks, role))
+}
+
+// Whether a pair that passes would fail if `next` went back with a group.
+spec fn Network.is_in_way(self, picks: [Size], group: Set<Size>, next: Int, other: Size) -> Bool {
+  pick = picks.get(other) else 0
+  @says(next, 0, other, if group.has(other) { 0 } else { pick })
+    and not @says(next, picks.get(next) else 0, other, pick)
+}
+
+// Whether each pair that would break if the group went back has a role that's waiting to join it.
+spec fn Network.awaits(self, picks: [Size], group: Set<Size>, waiting: [Size]) -> Bool {
+  every pair in @pairs {
+    if @breaks(picks, with_undone(picks, group), pair) {
+      (waiting.has(pair.first) and not group.has(pair.first))
+        or (waiting.has(pair.second) and not group.has(pair.second))
+    }
+  }
+}
+
+proof fn others_are_paired(pairs: [Pair], role: Int, other: Size) {
+  claim others_of(pairs, role).has(other) == any pair in pairs {
+    (pair.first == role and pair.second == other) or (pair.first == other and pair.second == role)
+  }
+
+  if pairs.size > 0 { others_are_paired(pairs[..pairs.size - 1], role, other) }
+}
+
+proof fn is_mutual(network: Network, first: Int, option: Int, second: Int, other_option: Int) {
+  claim network.says(first, option, second, other_option)
+    == network.says(second, other_option, first, option)
+
+  clashes.is_mutual(
+    network.table,
+    candidate_of(network.options, first, option),
+    candidate_of(network.options, second, other_option),
+  )
+}
+
+// If `next` goes back, then a neighbor can't keep an option that's in its way.
+proof fn neighbor_follows(
+  network: Network,
+  picks: [Size],
+  role: Int,
+  next: Size,
+  other: Size,
+  option: Size,
+) {
+  require next < picks.size, other < picks.size, others_of(network.pairs, next).has(other)
+  require network.must_follow(picks, role, next)
+  require network.says(next, 0, other, option),
+    not network.says(next, picks[next], other, picks[other])
+  claim every fewer: List<Size> {
+    if network.does_without(picks, role, fewer) { fewer.get(other) != option }
+  }
+
+  others_are_paired(network.pairs, next, other)
+  is_mutual(network, next, 0, other, option)
+  is_mutual(network, next, picks[next], other, picks[other])
+}
+
+proof fn still_awaits(
+  network: Network,
+  picks: [Size],
+  next: Size,
+  group_before: Set<Size>,
+  waiting_before: [Size],
+  group: Set<Size>,
+  waiting: [Size],
+) {
+  require next < picks.size,
+    picks.size == network.options.size,
+    network.awaits(picks, group_before, waiting_before)
+  require every other: Size {
+    group.has(other) == (other == next or group_before.has(other))
+  }
+
+  require every other in waiting_before { other == next or waiting.has(other) }
+  require every other in others_of(network.pairs, next) {
+    if network.is_in_way(picks, group_before, next, other) {
+      waiting.has(other) and not group_before.has(other)
+    }
+  }
+
+  claim network.awaits(picks, group, waiting)
+
+  prove every pair in network.pairs {
+    if network.breaks(picks, with_undone(picks, group), pair) {
+      (waiting.has(pair.first) and not group.has(pair.first))
+        or (waiting.has(pair.second) and not group.has(pair.second))
+    }
+  } by {
+    others_are_paired(network.pairs, next, pair.first)
+    others_are_paired(network.pairs, next, pair.second)
+    is_mutual(network, next, 0, pair.first, with_undone(picks, group_before)[pair.first])
+    is_mutual(network, next, picks[next], pair.first, picks[pair.first])
+  }
+}
+
+proof fn undoing_lowers_change(network: Network, picks: [Size], fewer: [Size]) {
+  require are_picks(network.options, picks), only_undoes(picks, fewer)
+  claim are_picks(network.options, fewer),
+    network.score(fewer).change <= network.score(picks).change
+
+  prove every role in 0..picks.size {
+    change_of(network.options, role, fewer.get(role) else 0)
+      <= change_of(network.options, role, picks.get(role) else 0)
+  }
+}
+
+proof fn every_group_is_needed(network: Network, picks: [Size]) {
+  require every role in 0..picks.size { network.needs(picks, role) }
+  claim every fewer: List<Size> {
+    if only_undoes(picks, fewer) and fewer != picks { network.breaks_a_pair(picks, fewer) }
+  } by {
+    prove any role in 0..picks.size { fewer[role] != picks[role] }
+    prove every role in 0..picks.size {
+      if fewer[role] != picks[role] { network.breaks_a_pair(picks, fewer) }
+    } by {
+      prove network.needs(picks, role) and not network.does_without(picks, role, fewer)
+    }
+  }
+}
