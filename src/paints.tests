@@ -14,6 +14,10 @@ test "a range is read as a spreadsheet saves it" {
     == ["Red, gloss #ff0000", "Blue #0000ff"]
 }
 
+test "columns that are ignored may share a heading" {
+  expect listed("name,note,color,note\nRed,gloss,#ff0000,new\n") == ["Red #ff0000"]
+}
+
 test "a mistake in a range is refused, and its place is named" {
   expect mistake("name,color\nRed,#ff0000\nBlue,blue\n")
     == "color: must be a color such as #1a80c4, on line 3"
