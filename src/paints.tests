@@ -18,6 +18,20 @@ test "columns that are ignored may share a heading" {
   expect listed("name,note,color,note\nRed,gloss,#ff0000,new\n") == ["Red #ff0000"]
 }
 
+// Quotes a cell as a spreadsheet does.
+fn quoted(cell: Str) -> Text { "\"{cell.replace("\"", "\"\"")}\"" }
+
+test "other columns change nothing, whatever they're called and hold" (heading: Text, cell: Text) {
+  var rows: List<List<Text>> = [["name", "color"], ["Red", "#ff0000"], ["Blue", "#0000ff"]]
+  for _ in 0..Sim.below(5) {
+    at = Sim.below(rows[0].size + 1)
+    rows[0].insert(at, sim.one_of(["", "note", " note", "Name", quoted("x{heading}")]))
+    for edit row in rows[1..] { row.insert(at, sim.one_of(["", "#00ff00", quoted(cell)])) }
+  }
+
+  expect listed(rows.map(row => row.join(",")).join("\n")) == ["Red #ff0000", "Blue #0000ff"]
+}
+
 test "a mistake in a range is refused, and its place is named" {
   expect mistake("name,color\nRed,#ff0000\nBlue,blue\n")
     == "color: must be a color such as #1a80c4, on line 3"
