@@ -33,6 +33,7 @@
 - A locked color may be told to take a pattern or a label. No label is spare, but a different set
   might be smaller.
 - A design is refused if it has an unknown field, a repeated name, or nothing to check. So is a
-  range with no paints, and a name that's blank or holds a control character.
+  range with no paints or with two columns called `name` or `color`, and a name that's blank or
+  holds a control character.
 - A threshold is above 0, and it and `max_change` have at most two decimal places.
 - `--preview` refuses to overwrite an input.

@@ -73,19 +73,41 @@ pub fn parse(source: [u8]) -> Range {
   range
 }
 
+const trimmed = csv.RecordOptions { trim_cells: true }
+
 fn any_range(text: Str) -> Range {
   claim if succeeds {
-    csv.decode<Row>(text, ',', csv.RecordOptions { trim_cells: true }) returns rows
+    csv.decode_with<Row>(text, csv_options(text), records: trimmed) returns rows
       and result.paints == rows.map(row => Paint { name: row.name, color: row.color })
   }
 
-  rows = csv.decode<Row>(text, ',', csv.RecordOptions { trim_cells: true }) catch e {
+  rows = csv.decode_with<Row>(text, csv_options(text), records: trimmed) catch e {
     fail Mistake { message: "{e}" }
   }
 
+  check_headings(text)
   var range = Range()
   for row in rows { range.add(row.name, row.color) }
   range
+}
+
+// The columns that are ignored may share a heading, and their cells may be of any size.
+fn csv_options(text: Str) -> csv.Options {
+  csv.Options {
+    header_rules: csv.HeaderRules { duplicate_names: :first },
+    max_row_bytes: text.size,
+  }
+}
+
+// With two columns for the name or the color, there's no telling which is meant.
+fn check_headings(text: Str) {
+  var header = csv.reader(text, ',')
+  _ = header.next() catch e { fail Mistake { message: "{e}" } }
+  for column in csv.column_names<Row>() {
+    if header.row.count(heading => heading.trim() == column) > 1 {
+      fail Mistake { message: "{column}: two columns have this name" }
+    }
+  }
 }
 
 // How many bytes one core reads at a time.

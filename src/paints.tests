@@ -38,6 +38,10 @@ test "a mistake in a range is refused, and its place is named" {
   expect mistake("name,color\n,#ff0000\n")
     == "name: can't be blank or hold a control character, on line 2"
   expect mistake("name\nRed\n") == "color: there's no column with this name, on line 1"
+  expect mistake("color,name,color\n#ff0000,Red,#0000ff\n") == "color: two columns have this name"
+  expect mistake("\u{feff}name,color,\"name\"\nRed,#ff0000,Blue\n")
+    == "name: two columns have this name"
+  expect mistake("") == "name: there's no column with this name, on line 1"
   expect mistake("name,color\n") == "has no paints"
   expect mistake([0xff]) == "must be UTF-8 text"
 }
