@@ -154,3 +154,12 @@ test "a preview that can't be saved exits with 3" with scenarios {
     }
   })
 }
+
+test "a preview in a folder that's closed to the user exits with 3" with scenarios {
+  with_tool(() => {
+    write_file("closed/a.svg", "")
+    scenarios.main_host().edit_disk(disk => { disk.denied = ["closed", "closed/a.svg"] })
+    expect run_command("routes.json --preview closed/a.svg")
+      == CommandResult { exit_code: 3, stderr: "exhibit-colors: closed/a.svg: access is denied\n" }
+  })
+}
