@@ -163,3 +163,13 @@ test "a preview in a folder that's closed to the user exits with 3" with scenari
       == CommandResult { exit_code: 3, stderr: "exhibit-colors: closed/a.svg: access is denied\n" }
   })
 }
+
+test "the exit code says which file is at fault, whichever can't be used" with scenarios {
+  (path, exit_code) = each(("routes.json", 2), ("greens.csv", 2), ("a.svg", 3))
+  with_tool(() => {
+    if each(false, true) { write_file("a.svg", "an earlier preview") }
+    scenarios.main_host().edit_disk(disk => { disk.denied = [path] })
+    expect run_command("routes.json greens.csv --preview a.svg")
+      == CommandResult { exit_code, stderr: "exhibit-colors: {path}: access is denied\n" }
+  })
+}
