@@ -40,9 +40,10 @@ fn check_output(options: Options) {
   if options.paints is some(file) { check_not_same(output, file) }
 }
 
+// The input has been read by now, so if either path can't be reached, it's the output.
 fn check_not_same(output: cli.File, input: cli.File) {
   is_same = io.is_same_file(output.path(), input.path()) catch e {
-    fail Failure.bad_input(e.unquoted())
+    fail Failure.output_lost(e.unquoted())
   }
 
   if is_same {
@@ -52,9 +53,9 @@ fn check_not_same(output: cli.File, input: cli.File) {
 
 // Returns whether every pair passes, once any replacements are made.
 fn run(options: Options) -> Bool {
-  check_output(options)
   exhibit = read_input(options.design, design.parse)
   range = if options.paints is some(file) { read_input(file, paints.parse) } else { paints.Range() }
+  check_output(options)
   var proposal = plan.unchanged(exhibit)
   var text = report.of_design(exhibit, proposal.unresolved)
   if options.paints is not none and not proposal.unresolved.is_empty() {
