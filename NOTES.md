@@ -8,6 +8,17 @@
 - **Which changes are the "small" ones?** Here resolving pairs comes first, and then the least total
   change. So two slight repaints beat one larger one, and a pair that passes today may be given up
   if that leaves fewer unresolved in all.
+- **May a proposal make a pair worse?** Here it may, even a pair with a locked color such as a fire
+  exit. The pair is listed as unresolved, but nothing marks it as newly failing. A pair that fails
+  either way may get closer too, as Dinosaurs / Rainforest does in the example. Forbidding both would
+  be safer, but would leave more pairs unresolved.
+- **Is a color that's in no group a mistake?** The spec says both "every pair" and "which ones must
+  be told apart". Here such a color is compared with nothing, and there's no warning.
+- **When are two names the same?** Here only if they match byte for byte, so "Oceans" and "Oceans "
+  can be two colors that look alike in the report. They could be refused as a repeat.
+- **Which way should a distance be rounded?** Here the limits apply to the distance as it's printed.
+  So by unrounded Oklab, a pair that passes can be up to 0.02 under the threshold, and a replacement
+  up to 0.03 beyond `max_change`. A margin would rule that out, and fail pairs that just pass.
 - **Must every candidate be compared with every other?** The spec says so, and here they all are,
   though many are settled 16 by 16 from their bounds. The search never reads most of the answers.
   With 100,000 paints, that table is about 40% of the time and most of the memory, and comparing

@@ -69,9 +69,10 @@ your colors and every paint within `max_change` of an unlocked one. SIMD code co
 every other under all conditions. It takes candidates that look alike 16 at a time, and the boxes
 around two such groups usually show that all of their pairs pass or that all fail. It compares the
 rest pair by pair, and keeps one bit for each of those answers. A branch-and-bound search works from
-that table, and usually finishes for up to about ten colors that all depend on each other. Beyond
-that, annealing finds a good answer that may not be the best. Last, it takes back any replacements
-that have only made room for each other.
+that table. If the colors all depend on each other, it usually finishes for ten of them with 150
+paints, or eight with 3,000, but only half the time for six with 30,000. If it doesn't, annealing
+finds a good answer that may not be the best, and that a higher `--effort` usually improves, but can
+make worse. Last, any replacements that have only made room for each other are taken back.
 
 On four cores with AVX-512, a design of 200 colors under 12 conditions, with a preview, takes:
 
@@ -117,6 +118,7 @@ The proofs stop at these, which are only tested:
   cut short. Tests compare it with the plain search in [src/plain.tests](src/plain.tests), and with
   an exhaustive one on up to 2,500 paints.
 - **That no label is spare,** and that the earlier of two paints of one color is proposed.
+- **That `--preview` never overwrites an input.**
 - **That the command doesn't panic.** The proofs are about runs that finish. Indexes, overflow and
   the range of a look are checked as it runs.
 
