@@ -10,8 +10,8 @@
   if that leaves fewer unresolved in all.
 - **May a proposal make a pair worse?** Here it may, even a pair with a locked color such as a fire
   exit. The pair is listed as unresolved, but nothing marks it as newly failing. A pair that fails
-  either way may get closer too, as Dinosaurs / Rainforest does in the example. Forbidding both would
-  be safer, but would leave more pairs unresolved.
+  either way may get closer too, as Dinosaurs / Rainforest does in the example. Forbidding both
+  would be safer, but would leave more pairs unresolved.
 - **Is a color that's in no group a mistake?** The spec says both "every pair" and "which ones must
   be told apart". Here such a color is compared with nothing, and there's no warning.
 - **When are two names the same?** Here only if they match byte for byte, so "Oceans" and "Oceans "

@@ -24,7 +24,6 @@ fn Network.undo_spares(self, edit picks: [Size]) {
 
     var is_done = true
     for role in 0..picks.size {
-      invariant are_picks(@options, picks) and @score(picks).is_no_worse_than(@score(old picks))
       invariant if is_done {
         every earlier in 0..role { @needs(picks, earlier) }
       }
@@ -111,7 +110,6 @@ fn Network.followers(
 
   var found = List<Size>()
   for done, other in @neighbors[next] {
-    invariant every earlier in found { earlier < picks.size and @must_follow(picks, role, earlier) }
     invariant every earlier in @neighbors[next][..done] {
       if @is_in_way(picks, group, next, earlier) { found.has(earlier) and not group.has(earlier) }
     }

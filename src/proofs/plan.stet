@@ -168,6 +168,4 @@ proof fn undoing_agrees(
   prove every i, pick in left { color_of(candidates, i, pick) == fewer[i] } by {
     option_is_true(design, range, candidates, table, i, 0)
   }
-
-  prove stand_for(candidates, left, fewer)
 }

@@ -109,7 +109,6 @@ proof fn neighbor_follows(
 
   others_are_paired(network.pairs, next, other)
   is_mutual(network, next, 0, other, option)
-  is_mutual(network, next, picks[next], other, picks[other])
 }
 
 proof fn still_awaits(
@@ -154,23 +153,11 @@ proof fn undoing_lowers_change(network: Network, picks: [Size], fewer: [Size]) {
   require are_picks(network.options, picks), only_undoes(picks, fewer)
   claim are_picks(network.options, fewer),
     network.score(fewer).change <= network.score(picks).change
-
-  prove every role in 0..picks.size {
-    change_of(network.options, role, fewer.get(role) else 0)
-      <= change_of(network.options, role, picks.get(role) else 0)
-  }
 }
 
 proof fn every_group_is_needed(network: Network, picks: [Size]) {
   require every role in 0..picks.size { network.needs(picks, role) }
   claim every fewer: List<Size> {
     if only_undoes(picks, fewer) and fewer != picks { network.breaks_a_pair(picks, fewer) }
-  } by {
-    prove any role in 0..picks.size { fewer[role] != picks[role] }
-    prove every role in 0..picks.size {
-      if fewer[role] != picks[role] { network.breaks_a_pair(picks, fewer) }
-    } by {
-      prove network.needs(picks, role) and not network.does_without(picks, role, fewer)
-    }
   }
 }
