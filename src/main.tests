@@ -173,3 +173,83 @@ test "the exit code says which file is at fault, whichever can't be used" with s
       == CommandResult { exit_code, stderr: "exhibit-colors: {path}: access is denied\n" }
   })
 }
+
+// Writes design.json, in which the colors named in `group` must be told apart. A color that ends in
+// ! is locked.
+fn write_design(colors: [(Str, Str)], group: [Str]) {
+  entries = colors.map(((name, color)) => {
+    hex = color.trim_suffix("!")
+    "\{ \"name\": \"{name}\", \"color\": \"{hex}\", \"locked\": {color.ends_with("!")} }"
+  })
+
+  names = group.map(name => "\"{name}\"")
+  write_file(
+    "design.json",
+    """
+      \{
+        "threshold": 10,
+        "max_change": 12,
+        "colors": [{entries.join(", ")}],
+        "tell_apart": [[{names.join(", ")}]],
+        "vision": [
+          \{ "name": "typical vision", "matrix": [[1, 0, 0], [0, 1, 0], [0, 0, 1]] },
+          \{ "name": "deuteranopia", "matrix": [
+            [0.367322, 0.860646, -0.227968],
+            [0.280085, 0.672501, 0.047413],
+            [-0.01182, 0.04294, 0.968881]
+          ] }
+        ]
+      }
+      """,
+  )
+}
+
+const exhibits: [Str] = ["Fire exit", "Dinosaurs", "Rainforest", "Oceans", "Space"]
+
+// Writes a design that gives the first few exhibits these colors, and a range of two paints.
+fn write_museum(colors: [Str], first_paint: Str, second_paint: Str) {
+  write_design(List.filled_by(colors.size, i => (exhibits[i], colors[i])), exhibits[..colors.size])
+  write_file("paints.csv", "name,color\nPaint 1,{first_paint}\nPaint 2,{second_paint}\n")
+}
+
+// The best proposal for this one brings Rainforest too close to the fire exit.
+fn write_green_museum() {
+  write_museum(["#20e854!", "#3fab82", "#1fbd79", "#80932e"], "#85bb31", "#3f9b58")
+}
+
+// Reads a preview back as a line for each heading, and for each row's swatches and caption.
+fn outline(picture: Str) -> Text {
+  var lines = ""
+  for element in picture.split('<') {
+    if element.cut_text("fill='rgb").1 is some(rest) { lines += "{rest.cut(')').0}) " }
+    if element.starts_with("text ") and not element.contains("text-anchor") {
+      lines += "{element.cut('>').1 else panic("a tag ends")}\n"
+    }
+  }
+
+  lines
+}
+
+test "the preview shows the colors that were judged" with scenarios {
+  with_tool(() => {
+    write_green_museum()
+    expect run_command("design.json paints.csv --preview map.svg").exit_code == 1
+    expect outline(read_file("map.svg") else panic("it's saved")) == """
+      Colors, as designed and as proposed
+      (32,232,84) (32,232,84) 1. Fire exit: #20e854, locked
+      (63,171,130) (63,171,130) 2. Dinosaurs: #3fab82
+      (31,189,121) (133,187,49) 3. Rainforest: #1fbd79 becomes Paint 1, #85bb31. Needs a pattern or a label
+      (128,147,46) (128,147,46) 4. Oceans: #80932e. Needs a pattern or a label
+      As designed
+      (32,232,84) (63,171,130) (31,189,121) (128,147,46) typical vision
+      (215,196,97) (153,149,133) (170,161,126) (154,139,54) deuteranopia
+      As proposed
+      (32,232,84) (63,171,130) (133,187,49) (128,147,46) typical vision
+      (215,196,97) (153,149,133) (189,170,62) (154,139,54) deuteranopia
+      Unresolved, at a threshold of 10.00
+      (215,196,97) (189,170,62) Fire exit / Rainforest: 8.24 apart under deuteranopia
+      (153,149,133) (154,139,54) Dinosaurs / Oceans: 8.99 apart under deuteranopia
+
+      """
+  })
+}
