@@ -35,6 +35,8 @@ Give each of these a pattern or a label of its own:
 ```
 
 - Leave out the paints to only check a design: `./exhibit-colors example/map.json`.
+- A color that's in no group of `tell_apart` is compared with nothing. The report lists any such
+  colors after its first line.
 - `--preview FILE` draws an SVG of the colors under every condition, before and after.
 - `--effort N` searches up to N times as long. The report says if that could help.
 

@@ -24,6 +24,31 @@ pub data Design {
 
 pub fn Design.colors(self) -> List<Rgb> { @roles.map(role => role.color) }
 
+// Returns the positions of the roles that are compared with no other.
+pub fn Design.unchecked(self) -> List<Size> {
+  // Every color is either compared with another or listed, and never both.
+  claim every i in 0..@roles.size {
+    result.has(i) != any pair in @pairs { pair.first == i or pair.second == i }
+  }
+
+  // Each is listed once, in the design's order.
+  claim every j, position in result {
+    position < @roles.size and every earlier in result[..j] { earlier < position }
+  }
+
+  var is_compared = List.filled(@roles.size, false)
+  for at, pair in @pairs {
+    invariant every i in 0..@roles.size {
+      is_compared[i] == any done in @pairs[..at] { done.first == i or done.second == i }
+    }
+
+    is_compared[pair.first] = true
+    is_compared[pair.second] = true
+  }
+
+  List<Size>.filled_by(@roles.size, i => i).filter(i => not is_compared[i])
+}
+
 data DesignFile {
   threshold: Threshold,
   max_change: Distance = 10,

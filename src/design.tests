@@ -36,6 +36,18 @@ test "every two colors in a group are a pair, and each pair is listed once" {
   expect parse(sample).pairs.map(pair => "{pair.first}{pair.second}") == ["01", "02", "03", "12"]
 }
 
+test "a color is unchecked just if no group names it" {
+  (groups, unchecked) = each(
+    (`["D", "A"], ["C", "B"]`, ""),
+    (`["D", "A"]`, "BC"),
+    (`["C", "B"]`, "AD"),
+    (`["D", "B"], ["B", "A"]`, "C"),
+  )
+
+  design = parse(sample.replace(`["D", "A"], ["C", "B", "A"], ["A", "B"]`, groups))
+  expect design.unchecked().map(i => design.roles[i].name).join("") == unchecked
+}
+
 test "each kind of vision is paired with each light" {
   conditions = parse(sample.replace(`"vision"`, lighting)).conditions
   expect conditions.map(condition => condition.name)

@@ -253,3 +253,50 @@ test "the preview shows the colors that were judged" with scenarios {
       """
   })
 }
+
+test "a color in no group is listed, even if every pair passes" with scenarios {
+  with_tool(() => {
+    write_design(
+      [("Floor", "#f4efe6!"), ("Oceans", "#2e86c1"), ("Space", "#2e86c1")],
+      ["Floor", "Oceans"],
+    )
+
+    expect run_command(each("design.json", "design.json greens.csv")) == CommandResult {
+      stdout: """
+        Checked 1 pair under 2 conditions, at a threshold of 10.00.
+
+        1 color is in no group, so not checked:
+          Space
+
+        Every pair passes as designed.
+
+        """,
+    }
+  })
+}
+
+test "colors in no group are listed in order, locked or not, and change nothing else"
+    with scenarios {
+  with_tool(() => {
+    write_green_museum()
+    command = each("design.json", "design.json paints.csv")
+    plain = run_command(command)
+    write_design(
+      [
+        ("Wall", "#f4efe6!"),
+        ("Fire exit", "#20e854!"),
+        ("Dinosaurs", "#3fab82"),
+        ("Rainforest", "#1fbd79"),
+        ("Oceans", "#80932e"),
+        ("Cafe", "#20e854"),
+      ],
+      exhibits[..4],
+    )
+
+    first_line = "Checked 6 pairs under 2 conditions, at a threshold of 10.00.\n\n"
+    section = "2 colors are in no group, so not checked:\n  Wall\n  Cafe\n\n"
+    rest = plain.stdout.strip_prefix(first_line) else panic("the report starts with that line")
+    expect run_command(command)
+      == CommandResult { exit_code: 1, stdout: first_line + section + rest }
+  })
+}

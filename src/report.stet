@@ -5,14 +5,22 @@ import ./labels
 import ./plan { Plan }
 import ./verdict { Unresolved }
 
-// Says which pairs fail with the design's own colors.
+// Says what was checked and what wasn't, and which pairs fail with the design's own colors.
 pub fn of_design(design: Design, failing: [Unresolved]) -> Text {
   pairs = design.pairs.size.with_noun("pair", "pairs")
   conditions = design.conditions.size.with_noun("condition", "conditions")
   heading = "Checked {pairs} under {conditions}, at a threshold of {design.threshold}.\n\n"
+    + unchecked_colors(design)
   if failing.is_empty() { return heading + "Every pair passes as designed.\n" }
   pairs_fail = failing.size.with_noun("pair fails", "pairs fail")
   heading + "{pairs_fail} as designed:\n" + pair_table(design, failing)
+}
+
+fn unchecked_colors(design: Design) -> Text {
+  lines = design.unchecked().map(i => "  {design.roles[i].name}\n")
+  if lines.is_empty() { return "" }
+  colors_are = lines.size.with_noun("color is", "colors are")
+  "{colors_are} in no group, so not checked:\n" + lines.join("") + "\n"
 }
 
 // Says what to repaint, and which pairs fail even then.

@@ -112,7 +112,11 @@ def check(color_count, group_size, paint_count, threshold, max_change, passing_p
     run = subprocess.run(command, capture_output=True, text=True)
     print(f"{color_count} colors and {paint_count} paints: {time.monotonic() - started:.1f} s")
     assert (run.returncode, run.stderr) == (1, ""), run
-    _, as_designed, replaced, unresolved, labeled = run.stdout.split("\n\n")
+    _, *sections = run.stdout.split("\n\n")
+    ungrouped = [name for name in colors if not any(name in group for group in groups)]
+    if ungrouped:
+        assert sections.pop(0).splitlines()[1:] == [f"  {name}" for name in ungrouped]
+    as_designed, replaced, unresolved, labeled = sections
     ElementTree.parse("preview.svg")
 
     before = failures(colors, pairs, threshold)
