@@ -29,11 +29,16 @@ No other choice of paints within 12.00 does better.
   Fire exit / Museum red  4.96 apart  under deuteranopia in daylight
   Dinosaurs / Rainforest  2.60 apart  under deuteranopia in dim warm light
 
+The replacements make 1 pair worse:
+  Dinosaurs / Rainforest  3.93 as designed  2.60 as proposed  already failing
+
 Give each of these a pattern or a label of its own:
   Museum red
   Rainforest
 ```
 
+- A proposal may give up a pair to resolve others. Each unresolved pair that it brings closer is
+  listed as worse, and as `newly failing` if it passed as designed.
 - Leave out the paints to only check a design: `./exhibit-colors example/map.json`.
 - A color that's in no group of `tell_apart` is compared with nothing. The report lists any such
   colors after its first line.

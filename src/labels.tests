@@ -6,6 +6,7 @@ fn failing(pairs: [(Size, Size)]) -> List<Unresolved> {
   pairs.map(((first, second)) => Unresolved {
     pair: Pair { first, second },
     closest: Closest { condition: 0, distance: 0 },
+    as_designed: 0,
   })
 }
 

@@ -1,6 +1,6 @@
 // The text that the command prints.
 import unicode
-import ./design { Design }
+import ./design { Design, Pair }
 import ./labels
 import ./plan { Plan }
 import ./verdict { Unresolved }
@@ -23,7 +23,7 @@ fn unchecked_colors(design: Design) -> Text {
   "{colors_are} in no group, so not checked:\n" + lines.join("") + "\n"
 }
 
-// Says what to repaint, and which pairs fail even then.
+// Says what to repaint, which pairs fail even then, and which of those it makes worse.
 pub fn of_plan(design: Design, plan: Plan) -> Text {
   search_note = if plan.is_best {
     "No other choice of paints within {design.max_change} does better.\n"
@@ -31,7 +31,11 @@ pub fn of_plan(design: Design, plan: Plan) -> Text {
     "The search stopped at its limit, so a higher --effort may do better.\n"
   }
 
-  replacement_table(design, plan) + search_note + "\n" + remaining_pairs(design, plan.unresolved)
+  replacement_table(design, plan)
+    + search_note
+    + "\n"
+    + remaining_pairs(design, plan.unresolved)
+    + worse_pairs(design, plan.unresolved)
 }
 
 fn replacement_table(design: Design, plan: Plan) -> Text {
@@ -58,6 +62,19 @@ fn remaining_pairs(design: Design, unresolved: [Unresolved]) -> Text {
   "{pairs_are} left unresolved:\n" + pair_table(design, unresolved)
 }
 
+fn worse_pairs(design: Design, unresolved: [Unresolved]) -> Text {
+  rows: List<List<Text>> = verdict.made_worse(design.threshold, unresolved).map(listed => [
+    names_of(design, listed.pair),
+    "{listed.as_designed} as designed",
+    "{listed.closest.distance} as proposed",
+    if listed.is_newly_failing(design.threshold) { "newly failing" } else { "already failing" },
+  ])
+
+  if rows.is_empty() { return "" }
+  pairs = rows.size.with_noun("pair", "pairs")
+  "\nThe replacements make {pairs} worse:\n" + indented_table(rows, [:left, :right, :right])
+}
+
 // Says where a pattern or a label is needed, if it is anywhere.
 pub fn of_labels(design: Design, unresolved: [Unresolved]) -> Text {
   if unresolved.is_empty() { return "" }
@@ -72,12 +89,16 @@ pub fn of_labels(design: Design, unresolved: [Unresolved]) -> Text {
 fn pair_table(design: Design, pairs: [Unresolved]) -> Text {
   indented_table(
     pairs.map(listed => [
-      "{design.roles[listed.pair.first].name} / {design.roles[listed.pair.second].name}",
+      names_of(design, listed.pair),
       "{listed.closest.distance} apart",
       "under {design.conditions[listed.closest.condition].name}",
     ]),
     [:left, :right],
   )
+}
+
+fn names_of(design: Design, pair: Pair) -> Text {
+  "{design.roles[pair.first].name} / {design.roles[pair.second].name}"
 }
 
 fn indented_table(rows: [List<Text>], alignments: [unicode.Align]) -> Text {

@@ -8,7 +8,15 @@ import ./vision { Condition }
 // are under it.
 pub data Closest { condition: Size, distance: Distance }
 
-pub data Unresolved { pair: Pair, closest: Closest }
+pub data Unresolved {
+  pair: Pair,
+  closest: Closest,
+  as_designed: Distance,  // The least distance between the design's own two colors.
+}
+
+pub fn Unresolved.is_worse(self) -> Bool { @closest.distance < @as_designed }
+
+pub fn Unresolved.is_newly_failing(self, threshold: Threshold) -> Bool { @as_designed >= threshold }
 
 // This compares squares, so it doesn't depend on how a distance is rounded.
 pub spec fn meets(threshold: Threshold, first: Look, second: Look) -> Bool {
@@ -135,6 +143,7 @@ pub fn unresolved(design: Design, colors: [Rgb]) -> List<Unresolved> {
   claim result.size == failure_count(design, colors)
 
   looks = colors.map(seen => looks_of(seen, design.conditions))
+  designed = design.roles.map(role => looks_of(role.color, design.conditions))
   prove every pair in design.pairs {
     (defeat_of(design.threshold, looks[pair.first], looks[pair.second]) is not none)
       == pair_fails(design, colors, pair)
@@ -146,5 +155,14 @@ pub fn unresolved(design: Design, colors: [Rgb]) -> List<Unresolved> {
   design.pairs.filter_map(pair => Unresolved {
     pair,
     closest: try defeat_of(design.threshold, looks[pair.first], looks[pair.second]),
+    as_designed: closest_of(designed[pair.first], designed[pair.second]).distance,
   })
+}
+
+// Returns the pairs that are closer than as designed. Those that are newly failing come first, and
+// each kind keeps its order.
+pub fn made_worse(threshold: Threshold, failing: [Unresolved]) -> List<Unresolved> {
+  worse = failing.filter(listed => listed.is_worse())
+  worse.filter(listed => listed.is_newly_failing(threshold))
+    + worse.filter(listed => not listed.is_newly_failing(threshold))
 }

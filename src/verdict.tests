@@ -1,4 +1,4 @@
-import ./samples { all_apart, typical }
+import ./samples { all_apart, hex, typical }
 
 fn failures(design: Design) -> List<Text> {
   unresolved(design, design.colors()).map(listed => {
@@ -29,4 +29,18 @@ test "colors that needn't be told apart may be the same" {
 test "the order of two colors doesn't matter" (first: Rgb, second: Rgb, condition: Condition) {
   expect closest(first, second, [typical(), condition])
     == closest(second, first, [typical(), condition])
+}
+
+test "a pair that was exactly at the threshold is newly failing once it's closer" {
+  design = Design { ..all_apart(["#000000", "#ffffff"]), conditions: [typical()] }
+  (threshold, is_new) = each((Threshold.units(10_000), true), (Threshold.units(10_001), false))
+  failing = unresolved(Design { ..design, threshold }, [hex("#000000"), hex("#fefefe")])
+  [worse] = made_worse(threshold, failing) else panic("the pair is closer")
+  expect worse.as_designed == 100 and worse.is_newly_failing(threshold) == is_new
+}
+
+test "two colors that trade places are no worse" {
+  design = all_apart(["#808080", "#909090"])
+  failing = unresolved(design, design.colors().reversed())
+  expect failing.size == 1 and made_worse(design.threshold, failing).is_empty()
 }

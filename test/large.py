@@ -62,6 +62,21 @@ def failures(colors, pairs, threshold):
     return found
 
 
+def worsened(designed, unresolved, threshold):
+    """Returns the report's rows for the pairs that are made worse, without their padding."""
+    newly, already = [], []
+    for first, second, now, _ in unresolved:
+        was = min(distance(designed[first], designed[second], matrices)
+                  for matrices in CONDITIONS.values())
+        if float(now) < was:
+            row = f"{first} / {second} {was:.2f} as designed {now} as proposed"
+            if was < threshold:
+                already.append(f"{row} already failing")
+            else:
+                newly.append(f"{row} newly failing")
+    return newly + already
+
+
 @functools.cache
 def clash(first, second, threshold):
     return any(distance(first, second, matrices) < threshold for matrices in CONDITIONS.values())
@@ -116,7 +131,7 @@ def check(color_count, group_size, paint_count, threshold, max_change, passing_p
     ungrouped = [name for name in colors if not any(name in group for group in groups)]
     if ungrouped:
         assert sections.pop(0).splitlines()[1:] == [f"  {name}" for name in ungrouped]
-    as_designed, replaced, unresolved, labeled = sections
+    as_designed, replaced, unresolved, made_worse, labeled = sections
     ElementTree.parse("preview.svg")
 
     before = failures(colors, pairs, threshold)
@@ -134,6 +149,13 @@ def check(color_count, group_size, paint_count, threshold, max_change, passing_p
     after = failures(colors, pairs, threshold)
     assert listed_pairs(unresolved) == after
     assert len(after) < len(before) / 2
+
+    worse = worsened(designed, after, threshold)
+    heading, *rows = made_worse.splitlines()
+    count = "1 pair" if len(worse) == 1 else f"{len(worse)} pairs"
+    assert heading == f"The replacements make {count} worse:"
+    assert [" ".join(row.split()) for row in rows] == worse
+    assert len({(row.index(" as designed"), row.index(" as proposed")) for row in rows}) == 1
 
     passing = set(pairs) - {(first, second) for first, second, _, _ in after}
     for name in colors:

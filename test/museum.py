@@ -42,5 +42,5 @@ def check(paint_count, expected_digest):
     assert digest == expected_digest, digest
 
 
-check(30_000, "0a7a95bcbe700fc3")
-check(100_000, "56604d32e8760e4c")
+check(30_000, "4b515f9c041b2099")
+check(100_000, "0b5cbc9112286bbe")
