@@ -247,7 +247,7 @@ test "the preview shows the colors that were judged" with scenarios {
       (32,232,84) (63,171,130) (133,187,49) (128,147,46) typical vision
       (215,196,97) (153,149,133) (189,170,62) (154,139,54) deuteranopia
       Unresolved, at a threshold of 10.00
-      (215,196,97) (189,170,62) Fire exit / Rainforest: 8.24 apart under deuteranopia
+      (215,196,97) (189,170,62) Fire exit / Rainforest: 8.24 apart under deuteranopia. It was 13.08 as designed
       (153,149,133) (154,139,54) Dinosaurs / Oceans: 8.99 apart under deuteranopia
 
       """

@@ -52,10 +52,9 @@ pub fn draw(design: Design, plan: Plan) -> Text {
     (first, second) = (listed.pair.first, listed.pair.second)
     condition = design.conditions[listed.closest.condition]
     names = "{design.roles[first].name} / {design.roles[second].name}"
-    sheet.row(
-      [proposed[first].under(condition), proposed[second].under(condition)],
-      "{names}: {listed.closest.distance} apart under {condition.name}",
-    )
+    var caption = "{names}: {listed.closest.distance} apart under {condition.name}"
+    if listed.is_worse() { caption += ". It was {listed.as_designed} as designed" }
+    sheet.row([proposed[first].under(condition), proposed[second].under(condition)], caption)
   }
 
   sheet.svg()

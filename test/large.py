@@ -132,7 +132,6 @@ def check(color_count, group_size, paint_count, threshold, max_change, passing_p
     if ungrouped:
         assert sections.pop(0).splitlines()[1:] == [f"  {name}" for name in ungrouped]
     as_designed, replaced, unresolved, made_worse, labeled = sections
-    ElementTree.parse("preview.svg")
 
     before = failures(colors, pairs, threshold)
     assert listed_pairs(as_designed) == before
@@ -156,6 +155,13 @@ def check(color_count, group_size, paint_count, threshold, max_change, passing_p
     assert heading == f"The replacements make {count} worse:"
     assert [" ".join(row.split()) for row in rows] == worse
     assert len({(row.index(" as designed"), row.index(" as proposed")) for row in rows}) == 1
+
+    captions = [text for text in ElementTree.parse("preview.svg").getroot().itertext()
+                if " apart under " in text]
+    notes = {(words[0], words[2]): f". It was {words[3]} as designed"
+             for words in map(str.split, worse)}
+    assert captions == [f"{a} / {b}: {apart} apart under {condition}" + notes.get((a, b), "")
+                        for a, b, apart, condition in after]
 
     passing = set(pairs) - {(first, second) for first, second, _, _ in after}
     for name in colors:

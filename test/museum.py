@@ -42,5 +42,5 @@ def check(paint_count, expected_digest):
     assert digest == expected_digest, digest
 
 
-check(30_000, "4b515f9c041b2099")
-check(100_000, "0b5cbc9112286bbe")
+check(30_000, "6157e9c6828bb9a3")
+check(100_000, "b30dc3075278f1c4")
