@@ -98,6 +98,8 @@ These are proved of the proposal, for every design and range:
   `max_change`.
 - A pair passes only if its final colors meet the threshold under every condition.
 - Every other pair is listed, with the condition that brings it closest and its distance there.
+- Every unresolved pair that's closer than as designed is listed as worse, with its least distance
+  before and after, and no other pair is. It's newly failing just if it passed as designed.
 - Each unresolved pair has a color that's chosen for a pattern or a label.
 - It never has more failing pairs than the design, and without any one of its replacements, more
   pairs would fail. Without any group of them, some pair that passes would fail.
@@ -111,6 +113,7 @@ verdict, and that the search's counts and bounds are true.
 These are proved of what's read:
 - A design has its file's colors and limits. Its pairs are just the colors that share a group of
   `tell_apart`, and its conditions are each kind of vision under each light.
+- Each color is either in one of those pairs or listed as not checked, and never both.
 - A paint's name stays with the color that it was read with.
 
 The proofs stop at these, which are only tested:
@@ -119,15 +122,19 @@ The proofs stop at these, which are only tested:
 - **Reading the files:** turning JSON and CSV into values, and accepting each valid file. That
   includes the fast CSV reader's taking a name and a color from the same row, which is compared with
   the CSV library.
-- **What's shown:** the report, the preview and the exit code. [test/large.py](test/large.py) checks
-  the printed pairs, paints and labels against a separate model.
+- **What's shown:** the report, the preview and the exit code. What's proved above is of the lists
+  that they're made from. [test/large.py](test/large.py) checks the printed pairs and their order,
+  the unchecked colors, the paints, the labels and the unresolved pairs' captions against a separate
+  model. Another test reads back every swatch of one preview.
 - **How well the search does.** No proof says that it finishes, or that it improves anything if it's
   cut short. Tests compare it with the plain search in [src/plain.tests](src/plain.tests), and with
   an exhaustive one on up to 2,500 paints.
+- **That a higher `--effort` searches for longer.**
 - **That no label is spare,** and that the earlier of two paints of one color is proposed.
 - **That `--preview` never overwrites an input.**
 - **That the command doesn't panic.** The proofs are about runs that finish. Indexes, overflow and
   the range of a look are checked as it runs.
 
-The proposal's claims are on `propose` in [src/plan.stet](src/plan.stet). The lemmas are in
+The proposal's claims are on `propose` in [src/plan.stet](src/plan.stet), and those about worse
+pairs are on `worse_pairs_are_listed` in [src/verdict.stet](src/verdict.stet). The lemmas are in
 src/proofs/, src/costs.stet and src/bounds.stet, and none of them is compiled.

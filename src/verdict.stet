@@ -4,6 +4,8 @@ import ./color { Distance, Look, Rgb, distance, squared_distance }
 import ./design { Design, Pair, Threshold }
 import ./vision { Condition }
 
+part proofs/verdict
+
 // The condition under which two colors look most alike, by its position, and how far apart they
 // are under it.
 pub data Closest { condition: Size, distance: Distance }
@@ -123,6 +125,27 @@ pub spec fn failure_count(design: Design, colors: [Rgb]) -> Int {
   design.pairs.count(pair => pair_fails(design, colors, pair))
 }
 
+// Whether two colors are this far apart under some condition, and no closer under any.
+spec fn is_least(conditions: [Condition], first: Rgb, second: Rgb, apart: Distance) -> Bool {
+  (any condition in conditions {
+    apart == distance(condition.appearance(first), condition.appearance(second))
+  })
+    and every condition in conditions {
+      apart <= distance(condition.appearance(first), condition.appearance(second))
+    }
+}
+
+spec fn is_apart(design: Design, colors: [Rgb], pair: Pair, apart: Distance) -> Bool {
+  colors.get(pair.first) is some(first)
+    and colors.get(pair.second) is some(second)
+    and is_least(design.conditions, first, second, apart)
+}
+
+spec fn has_true_distances(design: Design, colors: [Rgb], listed: Unresolved) -> Bool {
+  is_apart(design, colors, listed.pair, listed.closest.distance)
+    and is_apart(design, design.colors(), listed.pair, listed.as_designed)
+}
+
 // Returns the pairs that fail when each of the design's roles has the color at its position.
 pub fn unresolved(design: Design, colors: [Rgb]) -> List<Unresolved> {
   require colors.size == design.roles.size
@@ -139,6 +162,9 @@ pub fn unresolved(design: Design, colors: [Rgb]) -> List<Unresolved> {
       and defeat(design, colors[listed.pair.first], colors[listed.pair.second]) == listed.closest
   }
 
+  // Its distances are the least under any condition, with these colors and with the design's own.
+  claim every listed in result { has_true_distances(design, colors, listed) }
+
   // Nothing more is listed.
   claim result.size == failure_count(design, colors)
 
@@ -152,6 +178,16 @@ pub fn unresolved(design: Design, colors: [Rgb]) -> List<Unresolved> {
       == defeat(design, colors[pair.first], colors[pair.second])
   }
 
+  prove every pair in design.pairs {
+    is_apart(design, colors, pair, closest_of(looks[pair.first], looks[pair.second]).distance)
+      and is_apart(
+        design,
+        design.colors(),
+        pair,
+        closest_of(designed[pair.first], designed[pair.second]).distance,
+      )
+  }
+
   design.pairs.filter_map(pair => Unresolved {
     pair,
     closest: try defeat_of(design.threshold, looks[pair.first], looks[pair.second]),
@@ -162,7 +198,86 @@ pub fn unresolved(design: Design, colors: [Rgb]) -> List<Unresolved> {
 // Returns the pairs that are closer than as designed. Those that are newly failing come first, and
 // each kind keeps its order.
 pub fn made_worse(threshold: Threshold, failing: [Unresolved]) -> List<Unresolved> {
+  claim every listed: Unresolved {
+    result.has(listed) == (failing.has(listed) and listed.closest.distance < listed.as_designed)
+  }
+
+  // None is listed twice.
+  claim result.size == failing.count(listed => listed.closest.distance < listed.as_designed)
+
   worse = failing.filter(listed => listed.is_worse())
   worse.filter(listed => listed.is_newly_failing(threshold))
     + worse.filter(listed => not listed.is_newly_failing(threshold))
+}
+
+// What the report lists as worse, whatever colors are proposed.
+pub proof fn worse_pairs_are_listed(
+  design: Design,
+  colors: [Rgb],
+  failing: List<Unresolved>,
+  worse: List<Unresolved>,
+) {
+  require colors.size == design.roles.size
+  require failing == unresolved(design, colors), worse == made_worse(design.threshold, failing)
+
+  // Every pair that fails and is closer than as designed is listed.
+  claim every pair in design.pairs {
+    every now: Distance {
+      every before: Distance {
+        if is_apart(design, colors, pair, now)
+            and is_apart(design, design.colors(), pair, before)
+            and now < before
+            and pair_fails(design, colors, pair) {
+          worse.any(listed => listed.pair == pair)
+        }
+      }
+    }
+  }
+
+  // No other pair is, and the distances are true.
+  claim every listed in worse {
+    design.pairs.has(listed.pair)
+      and pair_fails(design, colors, listed.pair)
+      and has_true_distances(design, colors, listed)
+      and listed.closest.distance < listed.as_designed
+  }
+
+  // It's called newly failing just if it passed as designed.
+  claim every listed in worse {
+    listed.is_newly_failing(design.threshold) != pair_fails(design, design.colors(), listed.pair)
+  }
+
+  // No pair is given up silently.
+  claim every pair in design.pairs {
+    if pair_fails(design, colors, pair) and not pair_fails(design, design.colors(), pair) {
+      worse.any(listed => listed.pair == pair and listed.is_newly_failing(design.threshold))
+    }
+  }
+
+  prove every pair in design.pairs {
+    if pair_fails(design, colors, pair) { failing.any(listed => listed.pair == pair) }
+  }
+
+  prove every listed in failing {
+    every now: Distance {
+      if is_apart(design, colors, listed.pair, now) { now == listed.closest.distance }
+    }
+  } by {
+    least_decides(design, colors, listed.pair, listed.closest.distance)
+  }
+
+  prove every listed in failing {
+    (every before: Distance {
+      if is_apart(design, design.colors(), listed.pair, before) { before == listed.as_designed }
+    })
+      and pair_fails(design, design.colors(), listed.pair)
+        == (listed.as_designed < design.threshold)
+  } by {
+    least_decides(design, design.colors(), listed.pair, listed.as_designed)
+  }
+
+  prove every listed in failing {
+    listed.closest.distance < design.threshold
+      and if listed.closest.distance < listed.as_designed { worse.has(listed) }
+  }
 }
