@@ -262,8 +262,6 @@ pub proof fn worse_pairs_are_listed(
     every now: Distance {
       if is_apart(design, colors, listed.pair, now) { now == listed.closest.distance }
     }
-  } by {
-    least_decides(design, colors, listed.pair, listed.closest.distance)
   }
 
   prove every listed in failing {
