@@ -10,17 +10,31 @@ None.
 3. A pair passes only if it meets my threshold under every condition.
 4. Every pair that's left unresolved is listed, with the condition that defeats it.
 5. Every unresolved pair has a color that I'm told to give a pattern or a label.
-6. The proposal never has more failing pairs than my design, and never repaints a color, or a group
-   of colors, for nothing.
-7. I'm told that a proposal is the best possible only if it is.
+6. The proposal never has more failing essential pairs than my design. It has more failing pairs in
+   all only if it has fewer failing essential ones.
+7. I'm told that a proposal is the best possible only if it is. Of the choices that make no
+   essential pair worse, the best has the fewest unresolved essential pairs, then the fewest
+   unresolved pairs in all, and then the least total change.
 8. Every unresolved pair that the proposal brings closer is listed as worse, with its true
    distances, and no other pair is.
 9. Every color is either compared with another or listed as not checked.
+10. No essential pair is ever made worse, even when the search stops at its limit. One that passes
+    as designed still passes, and one that fails ends at least as far apart.
+11. Nothing is repainted in vain. Without any one replacement, an essential pair would be made
+    worse, or more essential pairs would fail, or as many of those and more pairs in all. Without
+    any group of them, an essential pair would be made worse, or a pair that passes would fail.
 
 ## Other rules that a user would notice
 - The condition that's named for a pair is the one that brings it closest, or the first of a tie.
 - A proposal may give up a pair that passes, even one with a locked color, or bring a failing pair
-  closer, if that leaves fewer unresolved in all.
+  closer, so long as that pair isn't essential.
+- A pair that's given several ways counts once, and is essential if any of them says so.
+- An essential color isn't locked and adds no pair, so one that's in no group is still not checked.
+- If any pair is essential, the report's first line counts them.
+- Essential pairs come first among those that fail as designed, those that are left unresolved and
+  the preview's unresolved rows. Each kind is in the order of the design's colors. They're marked in
+  a fourth column, and their captions end with ". Essential".
+- No line is padded at its end. A name is printed as it's given, even if it ends in a space.
 - A pair is made worse if it's left unresolved and its distance is less than as designed. Both are
   the least under any condition, as printed, and the two conditions may differ.
 - The pairs made worse are listed after the unresolved ones and before the labels. Those that are
@@ -39,8 +53,8 @@ None.
 - The search is limited by a count of its work, so the same input always gives the same proposal.
 - A locked color may be told to take a pattern or a label. No label is spare, but a different set
   might be smaller.
-- A design is refused if it has an unknown field, a repeated name, or nothing to check. So is a
-  range with no paints or with two columns called `name` or `color`, and a name that's blank or
-  holds a control character.
+- A design is refused if it has an unknown field, a repeated name, or no group in either
+  `tell_apart` or `essential`. So is a range with no paints or with two columns called `name` or
+  `color`, and a name that's blank or holds a control character.
 - A threshold is above 0, and it and `max_change` have at most two decimal places.
 - `--preview` refuses to overwrite an input.
