@@ -8,8 +8,9 @@ part proofs/design
 
 pub type Threshold = Distance where it > 0
 
-// One meaning on the exhibit, such as a route, and its color today.
-pub data Role { name: Name, color: Rgb, locked: Bool = false }
+// One meaning on the exhibit, such as a route, and its color today. If it's essential, so is every
+// pair that it's in.
+pub data Role { name: Name, color: Rgb, locked: Bool = false, essential: Bool = false }
 
 // Two roles that must be told apart, by their positions in the design.
 pub data Pair { first: Size, second: Size } where first < second
@@ -18,7 +19,8 @@ pub data Design {
   threshold: Threshold,
   max_change: Distance,  // How far a replacement may be from the color that it replaces.
   roles: List<Role>,
-  pairs: List<Pair>,  // No pair is listed twice.
+  pairs: List<Pair>,             // No pair is listed twice.
+  essential: Set<Pair> = Set(),  // Those of the pairs that are never made worse, and come first.
   conditions: List<Condition>,
 } where conditions.size > 0, every pair in pairs { pair.second < roles.size }
 
@@ -53,7 +55,8 @@ data DesignFile {
   threshold: Threshold,
   max_change: Distance = 10,
   colors: List<Role>,
-  tell_apart: List<Group> where it.size > 0, "needs at least one group of colors",
+  tell_apart: List<Group> = [],
+  essential: List<Group> = [],
   vision: List<NamedMatrix> where it.size > 0, "needs at least one kind of vision",
   lighting: List<NamedMatrix> = [],
 }
@@ -81,6 +84,20 @@ spec fn are_pairs_of(pairs: [Pair], groups: [Group], roles: [Role]) -> Bool {
     and (every j in 0..pairs.size {
       every i in 0..j { pairs[i] != pairs[j] }
     })
+}
+
+// Whether the file makes two roles an essential pair, in either way.
+spec fn are_essential(file: DesignFile, first: Role, second: Role) -> Bool {
+  are_grouped(file.essential, first, second)
+    or (are_grouped(file.tell_apart, first, second) and (first.essential or second.essential))
+}
+
+spec fn is_essential_of(essential: Set<Pair>, file: DesignFile) -> Bool {
+  every pair: Pair {
+    essential.has(pair)
+      == (pair.second < file.colors.size
+        and are_essential(file, file.colors[pair.first], file.colors[pair.second]))
+  }
 }
 
 // Whether there's a condition for each kind of vision under each light, and no more than that.
@@ -121,19 +138,31 @@ pub fn parse(source: [u8]) -> Design {
       and result.threshold == file.threshold
       and result.max_change == file.max_change
       and result.roles == file.colors
-      and are_pairs_of(result.pairs, file.tell_apart, file.colors)
+      and are_pairs_of(result.pairs, file.tell_apart + file.essential, file.colors)
+      and is_essential_of(result.essential, file)
       and are_conditions_of(result.conditions, file.vision, file.lighting)
   }
 
   file = json.decode_strict<DesignFile>(source) catch e { fail Mistake { message: "{e}" } }
+  if file.tell_apart.is_empty() and file.essential.is_empty() {
+    fail Mistake { message: `"tell_apart": needs at least one group of colors` }
+  }
+
   positions = positions_by_name("colors", file.colors.map(role => role.name))
   _ = positions_by_name("vision", file.vision.map(kind => kind.name))
   _ = positions_by_name("lighting", file.lighting.map(kind => kind.name))
+  var pairs = pairs_in("tell_apart", file.tell_apart, positions)
+  var essential = pairs_in("essential", file.essential, positions)
+  essential.add_all(
+    pairs.filter(pair => file.colors[pair.first].essential or file.colors[pair.second].essential)
+  )
+  pairs.add_all(essential)
   Design {
     threshold: file.threshold,
     max_change: file.max_change,
     roles: file.colors,
-    pairs: pairs_in(file.tell_apart, positions),
+    pairs: in_order(pairs),
+    essential,
     conditions: conditions_of(file.vision, file.lighting),
   }
 }
@@ -153,17 +182,11 @@ fn positions_by_name(field: Str, names: [Name]) -> Map<Text, Size> {
   positions
 }
 
-// Every two colors in a group are a pair. The pairs come in the order of the design's colors.
-fn pairs_in(groups: [Group], positions: Map<Text, Size>) -> List<Pair> {
+// Every two colors in a group are a pair.
+fn pairs_in(list_name: Str, groups: [Group], positions: Map<Text, Size>) -> Set<Pair> {
   claim every pair: Pair {
     if succeeds {
       result.has(pair) == any group in groups { joins(group, positions, pair) }
-    }
-  }
-
-  claim if succeeds {
-    every j in 0..result.size {
-      every i in 0..j { result[i] != result[j] }
     }
   }
 
@@ -173,7 +196,7 @@ fn pairs_in(groups: [Group], positions: Map<Text, Size>) -> List<Pair> {
       pairs.has(pair) == any done in groups[..index] { joins(done, positions, pair) }
     }
 
-    field = "tell_apart[{index}]"
+    field = "{list_name}[{index}]"
     _ = positions_by_name(field, group)
     members = group.map(member => {
       positions.get(member)
@@ -181,6 +204,16 @@ fn pairs_in(groups: [Group], positions: Map<Text, Size>) -> List<Pair> {
     })
 
     add_pairs(edit pairs, members)
+  }
+
+  pairs
+}
+
+// Lists the pairs in the order of the design's colors.
+fn in_order(pairs: Set<Pair>) -> List<Pair> {
+  claim every pair: Pair { result.has(pair) == pairs.has(pair) }
+  claim every j in 0..result.size {
+    every i in 0..j { result[i] != result[j] }
   }
 
   pairs.keys().sorted_by(pair => (pair.first, pair.second))

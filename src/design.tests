@@ -36,6 +36,35 @@ test "every two colors in a group are a pair, and each pair is listed once" {
   expect parse(sample).pairs.map(pair => "{pair.first}{pair.second}") == ["01", "02", "03", "12"]
 }
 
+const sample_groups = `"tell_apart": [["D", "A"], ["C", "B", "A"], ["A", "B"]],`
+
+// Lists the pairs, with a ! after each that's essential.
+fn pairs_of(source: Str) -> Text {
+  design = parse(source)
+  expect design.essential.all(pair => design.pairs.has(pair))
+  design.pairs
+    .map(pair => "{pair.first}{pair.second}" + if design.essential.has(pair) { "!" } else { "" })
+    .join(" ")
+}
+
+test "an essential color makes its pairs essential, and adds none" {
+  source = sample.replace(`"B", "color"`, `"B", "essential": true, "color"`)
+  expect pairs_of(source) == "01! 02 03 12!" and not parse(source).roles[1].locked
+  expect pairs_of(source.replace(`"essential": true`, `"essential": false`)) == "01 02 03 12"
+}
+
+test "an essential group adds its pairs, and one that's given several ways counts once" {
+  groups = sample_groups + `"essential": [["D", "C"], ["B", "A"], ["C", "D"]],`
+  expect pairs_of(sample.replace(sample_groups, groups)) == "01! 02 03 12 23!"
+}
+
+test "either list of groups may be empty or left out" {
+  only_essential = each("", `"tell_apart": [],`) + `"essential": [["D", "B", "A"]],`
+  expect pairs_of(sample.replace(sample_groups, only_essential)) == "01! 03! 13!"
+  expect pairs_of(sample.replace(sample_groups, sample_groups + `"essential": [],`))
+    == "01 02 03 12"
+}
+
 test "a color is unchecked just if no group names it" {
   (groups, unchecked) = each(
     (`["D", "A"], ["C", "B"]`, ""),
@@ -84,7 +113,20 @@ test "a name has to mean one thing" {
   expect mistake(`["D", "A"]`, `["D", "E"]`) == `tell_apart[0] has "E", which isn't in colors`
 }
 
+test "an essential group is refused for the same mistakes as any other" {
+  (group, message) = each(
+    (`["D"]`, `"essential[1]": needs at least two colors`),
+    (`["D", "D"]`, `essential[1] has "D" twice`),
+    (`["D", "E"]`, `essential[1] has "E", which isn't in colors`),
+  )
+
+  expect mistake(sample_groups, "{sample_groups} \"essential\": [[\"A\", \"B\"], {group}],")
+    == message
+}
+
 test "a design that would check nothing is refused" {
+  expect mistake(sample_groups, each("", `"essential": [],`, `"tell_apart": [], "essential": [],`))
+    == `"tell_apart": needs at least one group of colors`
   expect mistake(`["D", "A"], ["C", "B", "A"], ["A", "B"]`, "")
     == `"tell_apart": needs at least one group of colors`
   expect mistake(sample.cut_text(`"vision"`).1 else panic("it has vision"), ": [] }")
