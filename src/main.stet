@@ -51,8 +51,8 @@ fn check_not_same(output: cli.File, input: cli.File) {
   }
 }
 
-// Returns whether every pair passes, once any replacements are made.
-fn run(options: Options) -> Bool {
+// Returns the exit code, which says what's unresolved once any replacements are made.
+fn run(options: Options) -> u8 {
   exhibit = read_input(options.design, design.parse)
   range = if options.paints is some(file) { read_input(file, paints.parse) } else { paints.Range() }
   check_output(options)
@@ -73,7 +73,8 @@ fn run(options: Options) -> Bool {
 
   text += report.of_labels(exhibit, proposal.unresolved)
   io.write_stdout(text) catch e { fail Failure.output_lost(e.unquoted()) }
-  proposal.unresolved.is_empty()
+  if proposal.unresolved.is_empty() { return 0 }
+  if proposal.unresolved.any(listed => exhibit.essential.has(listed.pair)) { 4 } else { 1 }
 }
 
 fn report_error(exit_code: u8, message: Str) -> u8 {
@@ -83,12 +84,10 @@ fn report_error(exit_code: u8, message: Str) -> u8 {
 fn main() -> u8 {
   cores.use_huge_pages()
   options = cli.read<Options>("exhibit-colors") catch e { return cli.report(e) }
-  all_pass = run(options) catch failure {
-    return match failure {
+  run(options) catch failure {
+    match failure {
       :bad_input(message) => report_error(2, message)
       :output_lost(message) => report_error(3, message)
     }
   }
-
-  if all_pass { 0 } else { 1 }
 }

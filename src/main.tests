@@ -174,15 +174,21 @@ test "the exit code says which file is at fault, whichever can't be used" with s
   })
 }
 
-// Writes design.json, in which the colors named in `group` must be told apart. A color that ends in
-// ! is locked.
+// Writes design.json, in which the colors named in `group` must be told apart.
 fn write_design(colors: [(Str, Str)], group: [Str]) {
+  write_groups(colors, "\"tell_apart\": [{quoted(group)}]")
+}
+
+fn quoted(group: [Str]) -> Text { "[{group.map(name => "\"{name}\"").join(", ")}]" }
+
+// Writes design.json with these fields for its groups. A color that's followed by ! is locked, and
+// one that's followed by * is essential.
+fn write_groups(colors: [(Str, Str)], fields: Str) {
   entries = colors.map(((name, color)) => {
-    hex = color.trim_suffix("!")
-    "\{ \"name\": \"{name}\", \"color\": \"{hex}\", \"locked\": {color.ends_with("!")} }"
+    marks = "\"locked\": {color.has('!')}, \"essential\": {color.has('*')}"
+    "\{ \"name\": \"{name}\", \"color\": \"{color.first_bytes(7)}\", {marks} }"
   })
 
-  names = group.map(name => "\"{name}\"")
   write_file(
     "design.json",
     """
@@ -190,7 +196,7 @@ fn write_design(colors: [(Str, Str)], group: [Str]) {
         "threshold": 10,
         "max_change": 12,
         "colors": [{entries.join(", ")}],
-        "tell_apart": [[{names.join(", ")}]],
+        {fields},
         "vision": [
           \{ "name": "typical vision", "matrix": [[1, 0, 0], [0, 1, 0], [0, 0, 1]] },
           \{ "name": "deuteranopia", "matrix": [
@@ -431,5 +437,82 @@ test "a failing pair that's no closer than as designed isn't listed as worse" wi
 
         """,
     }
+  })
+}
+
+fn write_signs(essential: Str) {
+  write_groups(
+    [
+      ("Dinosaurs", "#d98324"),
+      ("Rainforest", "#6aa84f"),
+      ("First aid", "#f4efe6*"),
+      ("Oceans", "#2e86c1"),
+      ("Fire exit", "#1e8449!"),
+      ("No entry", "#c0392b!"),
+    ],
+    `"tell_apart": [["Dinosaurs", "Rainforest", "Oceans"], ["Oceans", "Fire exit"]], "essential": `
+      + essential,
+  )
+}
+
+test "essential pairs are counted, marked and listed first, and one that fails exits with 4"
+    with scenarios {
+  with_tool(() => {
+    write_signs(`[["No entry", "Fire exit"], ["Fire exit", "Oceans"], ["Fire exit", "No entry"]]`)
+    expect run_command("design.json --preview map.svg") == CommandResult {
+      exit_code: 4,
+      stdout: """
+        Checked 5 pairs (2 essential) under 2 conditions, at a threshold of 10.00.
+
+        1 color is in no group, so not checked:
+          First aid
+
+        2 pairs fail as designed:
+          Fire exit / No entry    4.96 apart  under deuteranopia  essential
+          Dinosaurs / Rainforest  5.44 apart  under deuteranopia
+
+        Give each of these a pattern or a label of its own:
+          Rainforest
+          No entry
+
+        """,
+    }
+
+    expect unresolved_captions() == [
+      "Fire exit / No entry: 4.96 apart under deuteranopia. Essential",
+      "Dinosaurs / Rainforest: 5.44 apart under deuteranopia",
+    ]
+  })
+}
+
+fn unresolved_captions() -> List<Text> {
+  outline(read_file("map.svg") else panic("it's saved"))
+    .lines()
+    .filter(line => line.contains(" apart under "))
+    .map(line => "{(line.cut_last(')').1 else panic("a row has swatches")).trim()}")
+}
+
+test "the exit code is 1 if only other pairs fail" with scenarios {
+  with_tool(() => {
+    write_signs(`[["Fire exit", "Oceans"]]`)
+    expect run_command("design.json").exit_code == 1
+  })
+}
+
+test "2 and 3 keep their meanings where an essential pair fails" with scenarios {
+  with_tool(() => {
+    write_signs(`[["Fire exit", "No Entry"]]`)
+    expect run_command("design.json")
+      == refusal(`design.json: essential[0] has "No Entry", which isn't in colors`)
+    write_signs(`[["Fire exit", "No entry"]]`)
+    expect run_command("design.json --preview none/a.svg").exit_code == 3
+  })
+}
+
+test "the count of essential pairs is written as the others are" with scenarios {
+  with_tool(() => {
+    names = List.filled_by(50, i => "Route {i}")
+    write_design(names.map(name => (name[..], "#808080*"[..])), names.map(name => name[..]))
+    expect run_command("design.json").stdout.starts_with("Checked 1,225 pairs (1,225 essential) ")
   })
 }

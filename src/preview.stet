@@ -54,6 +54,7 @@ pub fn draw(design: Design, plan: Plan) -> Text {
     names = "{design.roles[first].name} / {design.roles[second].name}"
     var caption = "{names}: {listed.closest.distance} apart under {condition.name}"
     if listed.is_worse() { caption += ". It was {listed.as_designed} as designed" }
+    if design.essential.has(listed.pair) { caption += ". Essential" }
     sheet.row([proposed[first].under(condition), proposed[second].under(condition)], caption)
   }
 

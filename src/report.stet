@@ -7,7 +7,11 @@ import ./verdict { Unresolved }
 
 // Says what was checked and what wasn't, and which pairs fail with the design's own colors.
 pub fn of_design(design: Design, failing: [Unresolved]) -> Text {
-  pairs = design.pairs.size.with_noun("pair", "pairs")
+  var pairs = design.pairs.size.with_noun("pair", "pairs")
+  if design.essential.size > 0 {
+    pairs += " ({design.essential.size.with_commas()} essential)"
+  }
+
   conditions = design.conditions.size.with_noun("condition", "conditions")
   heading = "Checked {pairs} under {conditions}, at a threshold of {design.threshold}.\n\n"
     + unchecked_colors(design)
@@ -87,14 +91,18 @@ pub fn of_labels(design: Design, unresolved: [Unresolved]) -> Text {
 }
 
 fn pair_table(design: Design, pairs: [Unresolved]) -> Text {
-  indented_table(
-    pairs.map(listed => [
+  rows = pairs.map(listed => {
+    var row: List<Text> = [
       names_of(design, listed.pair),
       "{listed.closest.distance} apart",
       "under {design.conditions[listed.closest.condition].name}",
-    ]),
-    [:left, :right],
-  )
+    ]
+
+    if design.essential.has(listed.pair) { row.push("essential") }
+    row
+  })
+
+  indented_table(rows, [:left, :right])
 }
 
 fn names_of(design: Design, pair: Pair) -> Text {

@@ -146,7 +146,8 @@ spec fn has_true_distances(design: Design, colors: [Rgb], listed: Unresolved) ->
     and is_apart(design, design.colors(), listed.pair, listed.as_designed)
 }
 
-// Returns the pairs that fail when each of the design's roles has the color at its position.
+// Returns the pairs that fail when each of the design's roles has the color at its position. The
+// essential ones come first, and each kind is in the design's order.
 pub fn unresolved(design: Design, colors: [Rgb]) -> List<Unresolved> {
   require colors.size == design.roles.size
 
@@ -188,11 +189,14 @@ pub fn unresolved(design: Design, colors: [Rgb]) -> List<Unresolved> {
       )
   }
 
-  design.pairs.filter_map(pair => Unresolved {
+  failing = design.pairs.filter_map(pair => Unresolved {
     pair,
     closest: try defeat_of(design.threshold, looks[pair.first], looks[pair.second]),
     as_designed: closest_of(designed[pair.first], designed[pair.second]).distance,
   })
+
+  if design.essential.is_empty() { return failing }
+  failing.sorted_by(listed => not design.essential.has(listed.pair))
 }
 
 // Returns the pairs that are closer than as designed. Those that are newly failing come first, and
