@@ -114,7 +114,7 @@ pub fn Clashes.new(candidates: [Rgb], conditions: [Condition], threshold: Thresh
   Clashes { band_count: bands.size, panels: compare_all(bands, limit) }
 }
 
-fn bands_of(candidates: [Rgb], conditions: [Condition]) -> List<Band> {
+pub fn bands_of(candidates: [Rgb], conditions: [Condition]) -> List<Band> {
   claim result.size == candidates.size.ceil_div(band_size)
   claim every band in result { band.views.size == conditions.size }
   claim every at: Candidate {

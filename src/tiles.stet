@@ -1,7 +1,7 @@
 // The SIMD comparisons. Comparing one group of candidates with another gives a *tile* of 16 by 16
 // answers.
 import masks { Lane16, Lane32 }
-import ./bits { band_groups, band_size, group_size, pop_first }
+import ./bits { Bits, Spot, band_groups, band_size, group_size, groups_in, has, pop_first }
 import ./color { Look, Rgb, squared_distance }
 import ./looks {
   Lane, Lights, Looks, Pairs, gaps, high_half, is_in_box, low_half, no_looks, squares, unpacked,
@@ -110,6 +110,31 @@ pub fn Band.new(colors: [Rgb], conditions: [Condition]) -> Band {
     views: conditions.map(condition => View(lights, condition)),
     groups: first_bits(lights.size),
   }
+}
+
+pub inline fn Band.lane(self, condition: Size, group: Lane32, lane: Lane16) -> Lane {
+  claim result.look() == @look(condition, group, lane)
+
+  @views[condition].groups[group].lane(lane)
+}
+
+// Returns those of a set whose squared distance from a look, under one condition, meets a limit.
+pub inline fn Band.far_from(self, own: Lane, condition: Size, set: Bits, limit: i32) -> Bits {
+  claim every spot: Spot {
+    has(result, spot)
+      == (has(set, spot)
+        and squared_distance(@look(condition, spot.group, spot.lane), own.look()) >= limit)
+  }
+
+  view = @views[condition]
+  var far = set, left = groups_in(set) & against_box(view, own, own, limit).near
+  while left != 0 {
+    group = pop_first(edit left)
+    found = view.groups[group].squared_distances(own)
+    far[group] &= ~masks.bitmask_x16(k => found[k] < limit)
+  }
+
+  far
 }
 
 fn first_bits(count: Size) -> u32 {

@@ -135,7 +135,7 @@ spec fn is_least(conditions: [Condition], first: Rgb, second: Rgb, apart: Distan
     }
 }
 
-spec fn is_apart(design: Design, colors: [Rgb], pair: Pair, apart: Distance) -> Bool {
+pub spec fn is_apart(design: Design, colors: [Rgb], pair: Pair, apart: Distance) -> Bool {
   colors.get(pair.first) is some(first)
     and colors.get(pair.second) is some(second)
     and is_least(design.conditions, first, second, apart)
@@ -144,6 +144,32 @@ spec fn is_apart(design: Design, colors: [Rgb], pair: Pair, apart: Distance) -> 
 spec fn has_true_distances(design: Design, colors: [Rgb], listed: Unresolved) -> Bool {
   is_apart(design, colors, listed.pair, listed.closest.distance)
     and is_apart(design, design.colors(), listed.pair, listed.as_designed)
+}
+
+// Whether some condition brings two colors closer than any brings the design's own for this pair.
+pub spec fn is_closer_than_designed(design: Design, pair: Pair, first: Rgb, second: Rgb) -> Bool {
+  own = design.roles.get(pair.first) else return false
+  other = design.roles.get(pair.second) else return false
+  any now in design.conditions {
+    every before in design.conditions {
+      distance(now.appearance(first), now.appearance(second))
+        < distance(before.appearance(own.color), before.appearance(other.color))
+    }
+  }
+}
+
+// Returns each essential pair's least distance as designed.
+pub fn essential_distances(design: Design) -> Map<Pair, Distance> {
+  claim every pair: Pair { result.has(pair) == design.essential.has(pair) }
+  claim every pair, apart in result { is_apart(design, design.colors(), pair, apart) }
+
+  designed = design.roles.map(role => looks_of(role.color, design.conditions))
+  var distances = Map<Pair, Distance>()
+  for pair in design.essential {
+    distances[pair] = closest_of(designed[pair.first], designed[pair.second]).distance
+  }
+
+  distances
 }
 
 // Returns the pairs that fail when each of the design's roles has the color at its position. The

@@ -1,0 +1,184 @@
+// Says what's wrong with a pair once its roles are given two candidates. The table knows if they
+// clash, but what that costs depends on the pair.
+import ./bits { Bits, Spot, band_of, bit_at, both, flip, group_of, has, is_empty, lane_of, no_bits }
+import ./clashes { Candidate, Clashes }
+import ./color { Distance, Rgb, squared_distance }
+import ./design { Design, Pair }
+import ./tiles { Band }
+import ./verdict { clash, is_closer_than_designed }
+
+// Each of these is graver than the one before, and a pair that has it has that one too.
+pub type Fault =
+  | clash            // The pair fails.
+  | essential_clash  // It's essential.
+  | harm             // It's closer than as designed, which no proposal may allow.
+
+// A role, and the candidate that it's given.
+pub data Painted { role: Size, candidate: Candidate }
+
+// Whether a pair is essential, and if so, how it does as designed.
+pub type Standing =
+  | ordinary
+  | passing
+  | failing(i32)  // The square of its least distance.
+
+pub type Judge {
+  pub readonly table: Clashes,
+  standings: Map<Pair, Standing>,  // Just those of the essential pairs.
+
+  // How the candidates look, if any pair is essential. Each pair that fails as designed has a limit
+  // of its own, so no table could keep those answers.
+  bands: List<Band>,
+  condition_count: Size,
+}
+
+// Whether a pair of the design would have a fault in these two colors.
+pub spec fn is_at_fault(design: Design, fault: Fault, pair: Pair, first: Rgb, second: Rgb) -> Bool {
+  clash(design.conditions, design.threshold, first, second) and match fault {
+    :clash => true
+    :essential_clash => design.essential.has(pair)
+    :harm => design.essential.has(pair) and is_closer_than_designed(design, pair, first, second)
+  }
+}
+
+// Whether the judge is right about each of a design's pairs, with any two of the candidates.
+pub spec fn Judge.is_true_to(self, design: Design, candidates: [Rgb]) -> Bool {
+  every fault: Fault {
+    every first: Painted {
+      every second: Painted {
+        if first.role < second.role < design.roles.size
+            and first.candidate < candidates.size
+            and second.candidate < candidates.size {
+          @finds(fault, first, second) == is_at_fault(
+            design,
+            fault,
+            Pair { first: first.role, second: second.role },
+            candidates[first.candidate],
+            candidates[second.candidate],
+          )
+        }
+      }
+    }
+  }
+}
+
+pub fn Judge.new(design: Design, candidates: [Rgb]) -> Judge {
+  claim result.is_true_to(design, candidates)
+
+  table = Clashes(candidates, design.conditions, design.threshold)
+  if design.essential.is_empty() { return Judge.plain(table) }
+  var standings = Map<Pair, Standing>()
+  for pair, apart in verdict.essential_distances(design) {
+    standings[pair] = if apart < design.threshold {
+      :failing(i32(apart.units * apart.units))
+    } else {
+      :passing
+    }
+  }
+
+  bands = clashes.bands_of(candidates, design.conditions)
+  Judge { table, standings, bands, condition_count: design.conditions.size }
+}
+
+// Returns a judge to whom no pair is essential.
+pub fn Judge.plain(take table: Clashes) -> Judge {
+  Judge { table, standings: Map(), bands: [], condition_count: 0 }
+}
+
+pub inline fn Judge.has_essentials(self) -> Bool { not @standings.is_empty() }
+
+pub fn Judge.standing(self, role: Size, other: Size) -> Standing {
+  if role == other { return :ordinary }
+  @standings.get(Pair { first: min(role, other), second: max(role, other) }) else :ordinary
+}
+
+pub spec fn Judge.finds(self, fault: Fault, first: Painted, second: Painted) -> Bool {
+  @says(fault, @standing(first.role, second.role), first.candidate, second.candidate)
+}
+
+// The same, for any pair of this standing.
+pub spec fn Judge.says(
+  self,
+  fault: Fault,
+  standing: Standing,
+  first: Candidate,
+  second: Candidate,
+) -> Bool {
+  @table.says(first, second)
+    and (fault is :clash or match standing {
+      :ordinary => false
+      :passing => true
+      :failing(limit) => fault is :essential_clash or @are_nearer(first, second, limit)
+    })
+}
+
+spec fn Judge.look(self, candidate: Candidate, condition: Int) -> color.Look {
+  band = @bands.get(band_of(candidate)) else return color.Look { lightness: 0, a: 0, b: 0 }
+  band.look(condition, group_of(candidate), lane_of(candidate))
+}
+
+spec fn Judge.are_nearer(self, first: Candidate, second: Candidate, limit: Int) -> Bool {
+  any condition in 0..@condition_count {
+    squared_distance(@look(second, condition), @look(first, condition)) < limit
+  }
+}
+
+pub inline fn Judge.has(self, fault: Fault, first: Painted, second: Painted) -> Bool {
+  claim result == @finds(fault, first, second)
+
+  @table.has(first.candidate, second.candidate)
+    and (fault is :clash or (@has_essentials() and @has_by_set(fault, first, second)))
+}
+
+simd fn Judge.has_by_set(self, fault: Fault, first: Painted, second: Painted) -> Bool {
+  claim result == @finds(fault, first, second)
+
+  var set = no_bits
+  flip(edit set, second.candidate)
+  standing = @standing(first.role, second.role)
+  found = @among(fault, standing, first.candidate, band_of(second.candidate), set)
+  bit_at(found, second.candidate) == 1
+}
+
+// Returns those of a band's set that have a fault with the candidate, in a pair of this standing.
+pub inline fn Judge.among(
+  self,
+  fault: Fault,
+  standing: Standing,
+  candidate: Candidate,
+  band: Size,
+  set: Bits,
+) -> Bits {
+  claim every other: Candidate {
+    if band_of(other) == band {
+      has(result, bits.spot_of(other))
+        == (has(set, bits.spot_of(other)) and @says(fault, standing, candidate, other))
+    }
+  }
+
+  clashing = both(set, @table.against(candidate, band))
+  match (fault, standing) {
+    (:clash, _) => clashing
+    (_, :ordinary) => no_bits
+    (:harm, :failing(limit)) if not is_empty(clashing) => @nearer(candidate, band, clashing, limit)
+    else => clashing
+  }
+}
+
+// Returns those of a band's set whose squared distance from the candidate is ever below the limit.
+simd fn Judge.nearer(self, candidate: Candidate, band: Size, set: Bits, limit: i32) -> Bits {
+  claim every other: Candidate {
+    if band_of(other) == band {
+      has(result, bits.spot_of(other))
+        == (has(set, bits.spot_of(other)) and @are_nearer(candidate, other, limit))
+    }
+  }
+
+  var left = set
+  for condition in 0..@condition_count {
+    own = @bands[band_of(candidate)].lane(condition, group_of(candidate), lane_of(candidate))
+    left = @bands[band].far_from(own, condition, left, limit)
+  }
+
+  bits.without(set, left)
+}
