@@ -35,7 +35,7 @@ pub fn search(
   var rng = random.new(seed), best = start
   noise = gumbel_noise(edit rng, noise_starts + most_options)
   least_noise = noise.min() else panic("there is noise")
-  var scratch = List.filled(board.table.band_count, no_bits)
+  var scratch = List.filled(board.judge.table.band_count, no_bits)
   steps = schedule(board.slots)
   var offsets = steps.map(_ => 0)
   board.place_all(start.picks)

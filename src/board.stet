@@ -4,6 +4,7 @@ import ./bits { Bits, Groups, Spot, band_of, has_in, no_bits, spot_of }
 import ./clashes { Candidate, Clashes }
 import ./costs { Problem, is_full, is_wish }
 import ./counts { Counts, has_any, is_kept }
+import ./judge { Judge, Painted }
 import ./options { Options, has_some_option }
 import ./wiring { Listener, Room, Wiring, are_wired, is_told, steppers, tell, wirings_of }
 
@@ -11,13 +12,17 @@ part proofs/board
 
 // One color to choose.
 pub data Slot {
+  role: Size,
   options: read Options,
-  fixed: List<Candidate>,  // The colors that it must be told apart from, and that can't change.
-  neighbors: List<Size>,   // The other slots that it must be told apart from.
+  fixed: List<Painted>,   // The colors that it must be told apart from, and that can't change.
+  neighbors: List<Size>,  // The other slots that it must be told apart from.
 }
 
+// A count of clashes times the penalty for one can be too large for an Int.
+pub type Cost = i128
+
 // An option for each slot, and the cost of them all.
-pub data Solution { picks: List<Size>, cost: Int }
+pub data Solution { picks: List<Size>, cost: Cost }
 
 pub spec fn placed(picks: [Size]) -> [Size?] { picks.map(pick => some(pick)) }
 
@@ -27,7 +32,7 @@ pub spec fn Solution.solves(self, problem: Problem) -> Bool {
 }
 
 pub type Board {
-  pub readonly table: read Clashes,
+  pub readonly judge: read Judge,
   pub readonly slots: [Slot],
   wirings: Frozen<List<Wiring>>,
 
@@ -42,7 +47,7 @@ pub type Board {
   told: List<Bits>,
 
   // The changes of the placed slots, and the penalties for their clashes.
-  pub readonly cost: Int = 0,
+  pub readonly cost: Cost = 0,
 
   // How many options a plain search would have looked at by now, roughly. A search is limited by
   // this and not by the clock, so that it gives the same answer on every machine.
@@ -54,19 +59,19 @@ pub type Board {
   heard: ProofOnly<List<Size?>>,
 }
   // The cost is that of the picks.
-  claim Problem { table: @table, slots: @slots }.is_valid()
-  claim Problem { table: @table, slots: @slots }.allows(@picks)
-  claim @penalty == Problem { table: @table, slots: @slots }.penalty()
-  claim @cost == Problem { table: @table, slots: @slots }.cost(@picks)
+  claim Problem { judge: @judge, slots: @slots }.is_valid()
+  claim Problem { judge: @judge, slots: @slots }.allows(@picks)
+  claim @penalty == Problem { judge: @judge, slots: @slots }.penalty()
+  claim @cost == Problem { judge: @judge, slots: @slots }.cost(@picks)
 
   // The counts are those of what the neighbors have heard.
   claim are_wired(@wirings, @slots)
-  claim are_counted(Problem { table: @table, slots: @slots }, @wirings, @clash_counts, @heard)
-  claim are_told(Problem { table: @table, slots: @slots }, @wirings, @told, @heard)
+  claim are_counted(Problem { judge: @judge, slots: @slots }, @wirings, @clash_counts, @heard)
+  claim are_told(Problem { judge: @judge, slots: @slots }, @wirings, @told, @heard)
   claim match @unfinished {
     none => @heard == @picks
     some(move) => is_under_way(
-      Problem { table: @table, slots: @slots },
+      Problem { judge: @judge, slots: @slots },
       @wirings,
       move,
       @scratch.row,
@@ -83,7 +88,7 @@ type Move { slot: Size, candidate: Candidate?, pending_count: Size }
 // Room for one move. Each list is long enough for any slot.
 type Scratch { row: List<Bits>, pending: List<u32>, room: Room, least: List<Bits> }
 
-pub spec fn Board.problem(self) -> Problem { Problem { table: @table, slots: @slots } }
+pub spec fn Board.problem(self) -> Problem { Problem { judge: @judge, slots: @slots } }
 
 pub spec fn Board.is_up_to_date(self) -> Bool { @unfinished is none }
 
@@ -94,22 +99,22 @@ pub spec fn Board.is_empty(self) -> Bool {
 pub spec fn Board.counts(self, slot: Int) -> [Int] { @problem().counts(@picks, slot) }
 
 // Returns a board on which no slot is placed.
-pub simd fn Board.new(table: read Clashes, slots: [Slot]) -> Board {
-  spec problem = Problem { table, slots }
+pub simd fn Board.new(judge: read Judge, slots: [Slot]) -> Board {
+  spec problem = Problem { judge, slots }
   proved require problem.is_valid()
   claim identical(result.problem(), problem), result.is_empty()
 
-  wirings = wirings_of(slots, table.band_count)
+  wirings = wirings_of(slots, judge.table.band_count)
   picks = List<Size?>.filled(slots.size, none)
   most_bands = wirings.map(wiring => wiring.bands.size).max() else 0
   most_listeners = wirings.map(wiring => wiring.listeners.size).max() else 0
   most_own = slots.map(slot => slot.options.bands.size).max() else 0
   proof costs.empty_costs_nothing(problem, picks, slots.size)
   Board {
-    table,
+    judge,
     slots,
-    penalty: penalty_of(table, slots),
-    clash_counts: fixed_counts(table, slots, wirings, picks),
+    penalty: penalty_of(judge, slots),
+    clash_counts: fixed_counts(judge, slots, wirings, picks),
     told: List.filled(wirings.sum(wiring => wiring.bands.size), no_bits),
     wirings: Frozen.of(wirings),
     heard: proof_only(picks),
@@ -126,8 +131,8 @@ pub simd fn Board.new(table: read Clashes, slots: [Slot]) -> Board {
   }
 }
 
-fn penalty_of(table: read Clashes, slots: [Slot]) -> Int {
-  claim result == Problem { table, slots }.penalty()
+fn penalty_of(judge: read Judge, slots: [Slot]) -> Int {
+  claim result == Problem { judge, slots }.penalty()
 
   var total = 1
   for slot in slots { total += slot.options.largest_change() }
@@ -137,7 +142,7 @@ fn penalty_of(table: read Clashes, slots: [Slot]) -> Int {
 
 // Counts each option's clashes with the colors that can't change.
 inline fn fixed_counts(
-  table: read Clashes,
+  judge: read Judge,
   slots: [Slot],
   wirings: [Wiring],
   picks: [Size?],
@@ -145,20 +150,20 @@ inline fn fixed_counts(
   proved require are_wired(wirings, slots),
     picks.size == slots.size,
     every pick in picks { pick is none }
-  claim are_counted(Problem { table, slots }, wirings, result, picks)
+  claim are_counted(Problem { judge, slots }, wirings, result, picks)
 
   var counts = Counts(slots.sum(slot => slot.options.bands.size))
   for i, slot in slots {
-    count_fixed(table, slot, wirings[i].first_counts, edit counts)
+    count_fixed(judge.table, slot, wirings[i].first_counts, edit counts)
   }
 
   prove every i, slot in slots {
     every option, position in slot.options.positions {
       counts.value(wirings[i].first_counts + band_of(position), spot_of(position))
-        == Problem { table, slots }.clashes(picks, i, option)
+        == Problem { judge, slots }.clashes(picks, i, option)
     }
   } by {
-    fixed_are_all(Problem { table, slots }, picks, i, option, wirings[i].first_counts, counts)
+    fixed_are_all(Problem { judge, slots }, picks, i, option, wirings[i].first_counts, counts)
   }
 
   counts
@@ -175,7 +180,7 @@ inline fn count_fixed(table: Clashes, slot: Slot, first: Size, edit counts: Coun
       invariant keeps_others(before, counts, first + own, first + own + 1)
       invariant counts_band(table, band, slot.fixed[..done], counts, first + own)
 
-      counts.step(first + own, table.against(fixed, band), no_bits)
+      counts.step(first + own, table.against(fixed.candidate, band), no_bits)
     }
   }
 }
@@ -190,7 +195,7 @@ pub inline fn Board.clash_count(self, slot: Size, option: Size) -> Int {
 }
 
 // What an option adds to the board's cost, given the other slots that are placed.
-pub fn Board.cost_of(self, slot: Size, option: Size) -> Int {
+pub fn Board.cost_of(self, slot: Size, option: Size) -> Cost {
   claim option < @problem().option_count(slot)
   claim if @is_up_to_date() { result == @problem().cost_of(@picks, slot, option) }
 
@@ -250,7 +255,7 @@ pub simd fn Board.cheapest(edit self, slot: Size) -> Size {
   edit least = @scratch.least[..options.members.size]
   least.copy_from(options.members)
   fewest = @clash_counts.keep_least(@wirings[slot].first_counts, edit least)
-  spec counts = Problem { table: @table, slots: @slots }.counts(@picks, slot)
+  spec counts = Problem { judge: @judge, slots: @slots }.counts(@picks, slot)
   proof kept_options(
     options,
     counts,
@@ -321,7 +326,7 @@ pub simd fn Board.start_move(edit self, slot: Size, option: Size) {
   wiring = @wirings[slot]
   candidate = @slots[slot].options.candidate(option)
   edit row = @scratch.row[..wiring.bands.size]
-  pending_count = @table.start_row(candidate, wiring.bands, edit row, edit @scratch.pending)
+  pending_count = @judge.table.start_row(candidate, wiring.bands, edit row, edit @scratch.pending)
   @begin(Move { slot, candidate, pending_count }, option)
 }
 
@@ -372,7 +377,12 @@ pub simd fn Board.finish_move(edit self) {
   wiring = @wirings[move.slot]
   edit row = @scratch.row[..wiring.bands.size]
   if move.candidate is some(candidate) {
-    @table.finish_row(candidate, wiring.bands, edit row, @scratch.pending[..move.pending_count])
+    @judge.table.finish_row(
+      candidate,
+      wiring.bands,
+      edit row,
+      @scratch.pending[..move.pending_count],
+    )
   }
 
   spec new_row = row

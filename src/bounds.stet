@@ -243,8 +243,10 @@ proof fn toll_is_paid(
   prove problem.links(toll.first, toll.first) == 0 and problem.links(toll.second, toll.first) > 0
   placing_raises_floor(problem, start, wishes, picks, toll.first, own)
   placing_raises_floor(problem, start, wishes, half, toll.second, other)
-  spec clash =
-    problem.table.says(problem.candidate(toll.first, own), problem.candidate(toll.second, other))
+  spec clash = problem.judge.table.says(
+    problem.candidate(toll.first, own),
+    problem.candidate(toll.second, other),
+  )
   prove new_clashes(problem, start, half, toll.second, other) >= Int(clash)
   prove new_clashes(problem, start, half, toll.second, other) * problem.penalty()
     >= if clash { problem.penalty() } else { 0 }
@@ -368,7 +370,7 @@ pub spec fn is_at_peace(
     other < slot
       or not is_open(picks, slot)
       or not is_open(picks, other)
-      or not problem.table.says(
+      or not problem.judge.table.says(
         problem.candidate(slot, wishes.get(slot) else 0),
         problem.candidate(other, wishes.get(other) else 0),
       )
@@ -405,7 +407,7 @@ pub proof fn peace_costs_floor(
       not (is_open(start, other) and problem.hits(picks, other, candidate))
     } by {
       clashes.is_mutual(
-        problem.table,
+        problem.judge.table,
         candidate,
         problem.candidate(other, wishes.get(other) else 0),
       )

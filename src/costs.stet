@@ -1,10 +1,11 @@
 // What the search's choices cost, said plainly. Nothing here runs. The board and the searches are
 // proved against it.
 import ./board { Slot }
-import ./clashes { Candidate, Clashes }
+import ./clashes { Candidate }
+import ./judge { Judge }
 
 // A cluster of colors to choose. Its *picks* are an option for each slot that's placed.
-pub data Problem { table: read Clashes, slots: [Slot] }
+pub data Problem { judge: read Judge, slots: [Slot] }
 
 // Whether to be a neighbor is mutual, and no slot is its own.
 pub spec fn Problem.is_valid(self) -> Bool {
@@ -47,7 +48,7 @@ pub spec fn is_full(picks: [Size?]) -> Bool {
 
 // Whether a slot is placed, and clashes with a candidate.
 pub spec fn Problem.hits(self, picks: [Size?], slot: Int, candidate: Candidate) -> Bool {
-  picks.get(slot) is some(some(option)) and @table.says(@candidate(slot, option), candidate)
+  picks.get(slot) is some(some(option)) and @judge.table.says(@candidate(slot, option), candidate)
 }
 
 // How many of a slot's fixed colors and placed neighbors before `end` clash with one of its
@@ -57,7 +58,7 @@ pub spec fn Problem.clashes_before(self, picks: [Size?], slot: Int, option: Int,
 
   own = @slots.get(slot) else return 0
   candidate = own.options.given(option)
-  own.fixed.count(other => @table.says(other, candidate))
+  own.fixed.count(other => @judge.table.says(other.candidate, candidate))
     + own.neighbors.count(other => other < end and @hits(picks, other, candidate))
 }
 
@@ -227,7 +228,7 @@ pub proof fn move_changes_total(
   if pick is some(option) {
     next_neighbor(problem, picks, moved, option, last)
     clashes.is_mutual(
-      problem.table,
+      problem.judge.table,
       problem.candidate(moved, option),
       problem.candidate(last, picks[last] else 0),
     )
@@ -236,7 +237,7 @@ pub proof fn move_changes_total(
   if picks[moved] is some(option) {
     next_neighbor(problem, picks, moved, option, last)
     clashes.is_mutual(
-      problem.table,
+      problem.judge.table,
       problem.candidate(moved, option),
       problem.candidate(last, picks[last] else 0),
     )
@@ -323,7 +324,7 @@ pub spec fn Problem.is_price(
       price
         <= @regret(first, first_counts, own)
           + @regret(second, second_counts, other)
-          + if @table.says(@candidate(first, own), @candidate(second, other)) {
+          + if @judge.table.says(@candidate(first, own), @candidate(second, other)) {
             @penalty()
           } else {
             0

@@ -1,6 +1,6 @@
 // A branch-and-bound search, which finds the best solution if it's allowed the work to finish.
 import parallel
-import ./board { Board, Solution, comes_first }
+import ./board { Board, Cost, Solution, comes_first }
 import ./bounds {
   Toll, are_separate, are_wishes, floor_of, is_at_peace, is_bound, is_bound_after, is_open,
   price_at, wished,
@@ -40,7 +40,7 @@ type Search {
   claim are_outlooks(@board.problem(), @history, @outlooks)
   claim are_quotes(@board.problem(), @history, @quotes)
 
-data Outlook { stamp: Int, wish: Size, cost: Int, contenders: Contenders? = none }
+data Outlook { stamp: Int, wish: Size, cost: Cost, contenders: Contenders? = none }
 
 // `stamp` is the higher of the two slots'.
 data Remembered { stamp: Int, quote: Quote }
@@ -169,7 +169,7 @@ fn Search.is_out_of_work(self) -> Bool { @board.work > @work_limit }
 
 // The slot to place next. No way to fill the board costs less than `bound`, or less than `others`
 // plus the cost of this slot's option.
-data Branch { slot: Size, bound: Int, others: Int }
+data Branch { slot: Size, bound: Cost, others: Cost }
 
 // Returns none if there's nothing left to try from this board. If that's because the best way to
 // fill it is plain, it records that solution.
@@ -211,7 +211,7 @@ fn Search.next_branch(edit self) -> Branch? {
 }
 
 // Each open slot wishes for its cheapest option. This also returns the cost if none of those clash.
-fn Search.wishes(edit self) -> (List<Size>, Int) {
+fn Search.wishes(edit self) -> (List<Size>, Cost) {
   spec problem = old @board.problem()
   spec picks = old @board.picks
   proved require @is_stamped()
@@ -238,7 +238,7 @@ fn Search.wishes(edit self) -> (List<Size>, Int) {
   (wishes, floor)
 }
 
-fn Search.wish_and_cost(edit self, slot: Size) -> (Size, Int) {
+fn Search.wish_and_cost(edit self, slot: Size) -> (Size, Cost) {
   proved require @is_stamped(), @has_outlooks(slot), slot < @board.slots.size
   claim @is_as_before(old self), @has_outlooks(slot + 1)
   claim is_wish(@board.counts(slot), result.0),
@@ -255,7 +255,7 @@ fn Search.wish_and_cost(edit self, slot: Size) -> (Size, Int) {
 }
 
 // The prices that count toward a bound: in all, and for each slot.
-data Counted { total: Int, by_slot: List<Int?>, tolls: ProofOnly<List<Toll>> }
+data Counted { total: Cost, by_slot: List<Int?>, tolls: ProofOnly<List<Toll>> }
 
 // Disputes that share no slot are paid for separately, so their prices add up.
 fn count_prices(disputes: [Dispute], slot_count: Size) -> Counted {
@@ -353,7 +353,7 @@ fn find_disputes(board: Board, wishes: [Size]) -> (List<Dispute>, Int) {
       }
 
       if second < first or board.picks[second] is not none { continue }
-      if board.table.has(candidates[first], candidates[second]) {
+      if board.judge.table.has(candidates[first], candidates[second]) {
         found.push(Dispute { first, second, place, work_to_find: replace(edit work, 0) })
       }
     }
@@ -479,7 +479,7 @@ fn most_disputed(disputes: [Dispute], slot_count: Size) -> Size {
   proved require disputes.size > 0, every dispute in disputes { dispute.price >= 0 }
   claim any dispute in disputes { dispute.toll().has(result) }
 
-  var stakes = List.filled(slot_count, 0)
+  var stakes = List<Cost>.filled(slot_count, 0)
   for dispute in disputes {
     invariant every slot, stake in stakes {
       stake == 0 or (stake > 0 and any each in disputes { each.toll().has(slot) })

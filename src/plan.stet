@@ -1,8 +1,9 @@
 // Proposes replacements. The claims of `propose` are the rules that a user relies on.
 import ./candidates { Candidates, Offer, are_all_near, may_take }
-import ./clashes { Candidate, Clashes }
+import ./clashes { Candidate }
 import ./color { Distance, Look, Rgb, distance }
 import ./design { Design, Pair, Role }
+import ./judge { Judge }
 import ./options { Options }
 import ./paints { Range }
 import ./search { Choice, Score, are_picks, change_of, is_unchanged, picks_clash, score_of }
@@ -131,8 +132,8 @@ pub fn propose(design: Design, range: Range, work_limit: Size) -> Plan {
   }
 
   candidates = Candidates(design, range.colors)
-  table = Clashes(candidates.colors, design.conditions, design.threshold)
-  Choice { picks, is_best } = search.choose(table, candidates.options, design.pairs, work_limit)
+  judge = Judge(design, candidates.colors)
+  Choice { picks, is_best } = search.choose(judge, candidates.options, design.pairs, work_limit)
   replacements = List.filled_by(design.roles.size, i => {
     candidates.paint(i, picks[i]).map(paint => replacement_for(design.roles[i], range, paint))
   })
@@ -147,25 +148,25 @@ pub fn propose(design: Design, range: Range, work_limit: Size) -> Plan {
 
   // The search had every allowed paint and the true verdicts, so its scores are those of the
   // colors.
-  prove is_set_up(design, range.colors, candidates, table)
+  prove is_set_up(design, range.colors, candidates, judge)
   prove stand_for(candidates, picks, colors) by {
     prove every i, pick in picks { color_of(candidates, i, pick) == colors[i] } by {
-      option_is_true(design, range.colors, candidates, table, i, pick)
+      option_is_true(design, range.colors, candidates, judge, i, pick)
     }
   }
 
-  proof scores_agree(design, range.colors, candidates, table, picks, colors)
-  proof rival_is_offered(design, range.colors, candidates, table, design.colors())
+  proof scores_agree(design, range.colors, candidates, judge, picks, colors)
+  proof rival_is_offered(design, range.colors, candidates, judge, design.colors())
   prove every i, role in design.roles {
     failure_count(design, colors.with_item_at(i, role.color))
-      == score_of(table, candidates.options, design.pairs, picks.with_item_at(i, 0)).failures
+      == score_of(judge, candidates.options, design.pairs, picks.with_item_at(i, 0)).failures
   } by {
-    option_is_true(design, range.colors, candidates, table, i, 0)
+    option_is_true(design, range.colors, candidates, judge, i, 0)
     scores_agree(
       design,
       range.colors,
       candidates,
-      table,
+      judge,
       picks.with_item_at(i, 0),
       colors.with_item_at(i, role.color),
     )
@@ -174,7 +175,7 @@ pub fn propose(design: Design, range: Range, work_limit: Size) -> Plan {
   prove every fewer: List<Rgb> {
     if has_some_undone(design, colors, fewer) { breaks_a_pair(design, colors, fewer) }
   } by {
-    undoing_agrees(design, range.colors, candidates, table, picks, colors, fewer)
+    undoing_agrees(design, range.colors, candidates, judge, picks, colors, fewer)
   }
 
   prove every rival: List<Rgb> {
@@ -182,7 +183,7 @@ pub fn propose(design: Design, range: Range, work_limit: Size) -> Plan {
       score_with(design, colors).is_no_worse_than(score_with(design, rival))
     }
   } by {
-    rival_is_offered(design, range.colors, candidates, table, rival)
+    rival_is_offered(design, range.colors, candidates, judge, rival)
   }
 
   Plan { replacements, colors, unresolved: verdict.unresolved(design, colors), is_best }

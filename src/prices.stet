@@ -335,8 +335,8 @@ pub simd fn quote(board: Board, first: Contenders, second: Contenders) -> Quote 
   }
 
   // This is in order of change, and each part is also in order of cost.
-  pricing.try_each(first.options[first.equal_count..], board.table, own, other, second)
-  pricing.try_each(first.options[..first.equal_count], board.table, own, other, second)
+  pricing.try_each(first.options[first.equal_count..], board.judge.table, own, other, second)
+  pricing.try_each(first.options[..first.equal_count], board.judge.table, own, other, second)
   price = pricing.price
 
   proof contenders_set_price(

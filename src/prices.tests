@@ -1,5 +1,5 @@
 import random
-import ./samples { all_neighbors, random_options, random_table }
+import ./samples { all_neighbors, random_options, random_judge }
 
 fn plain_quote(board: Board, first: Size, wish: Size, second: Size, other_wish: Size) -> Quote {
   (own, others) = (board.slots[first].options, board.slots[second].options)
@@ -11,9 +11,9 @@ fn plain_quote(board: Board, first: Size, wish: Size, second: Size, other_wish: 
     for other, other_change in others.changes {
       if paid + max(Int(other_change) - others.changes[other_wish], 0) >= found.price { break }
       found.last_options_steps += 1
-      if not board.table.has(own.candidate(option), others.candidate(other)) {
+      if not board.judge.table.has(own.candidate(option), others.candidate(other)) {
         extra = board.cost_of(second, other) - board.cost_of(second, other_wish)
-        found.price = min(found.price, paid + extra)
+        found.price = Int(min(found.price, paid + extra))
       }
     }
 
@@ -25,11 +25,11 @@ fn plain_quote(board: Board, first: Size, wish: Size, second: Size, other_wish: 
 
 test "a quote has the plain search's price and steps" {
   var rng = random.new(each(0..10))
-  table = random_table(edit rng)
+  judge = random_judge(edit rng)
   for _ in 0..30 {
     choices = random_options(edit rng)
     slots = all_neighbors(choices)
-    var board = Board(table, slots)
+    var board = Board(judge, slots)
     for slot in 2..4 { board.place(slot, rng.below(choices[slot].count())) }
     wish = board.cheapest(0)
     other_wish = board.cheapest(1)

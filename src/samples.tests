@@ -4,6 +4,7 @@ import ./board { Slot }
 import ./clashes { Clashes }
 import ./color { Distance, Rgb }
 import ./design { Design, Pair, Role, Threshold }
+import ./judge { Judge }
 import ./options { Options }
 import ./vision { Condition, identity }
 
@@ -55,9 +56,9 @@ pub fn random_options(edit rng: random.Rng) -> List<Options> {
   })
 }
 
-pub fn random_table(edit rng: random.Rng) -> Clashes {
+pub fn random_judge(edit rng: random.Rng) -> Judge {
   threshold = Threshold.units(rng.between(1_500, 6_000))
-  Clashes(List.filled_by(700, _ => random_color(edit rng)), [red_green()], threshold)
+  Judge.plain(Clashes(List.filled_by(700, _ => random_color(edit rng)), [red_green()], threshold))
 }
 
 // Each slot must be told apart from all the others.
@@ -65,7 +66,7 @@ pub fn all_neighbors(choices: [Options]) -> List<Slot> {
   var slots = List<Slot>()
   for n in 0..choices.size {
     neighbors = List<Size>.filled_by(choices.size, other => other).filter(other => other != n)
-    slots.push(Slot { options: choices[n], fixed: [], neighbors })
+    slots.push(Slot { role: n, options: choices[n], fixed: [], neighbors })
   }
 
   slots

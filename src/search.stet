@@ -4,10 +4,11 @@ import parallel
 import ./anneal
 import ./board { Board, Slot, Solution, has_wish, placed }
 import ./bounds { is_bound }
-import ./clashes { Candidate, Clashes }
+import ./clashes { Candidate }
 import ./costs { Problem }
 import ./design { Pair }
 import ./exact { Outcome }
+import ./judge { Judge, Painted }
 import ./options { Options }
 
 part spares, proofs/search, proofs/scores, proofs/spares
@@ -49,37 +50,37 @@ pub spec fn change_of(options: [Options], role: Int, option: Int) -> Int {
   own.changes.get(option) else 0
 }
 
-pub spec fn picks_clash(table: Clashes, options: [Options], picks: [Size], pair: Pair) -> Bool {
-  table.says(
+pub spec fn picks_clash(judge: Judge, options: [Options], picks: [Size], pair: Pair) -> Bool {
+  judge.table.says(
     candidate_of(options, pair.first, picks.get(pair.first) else 0),
     candidate_of(options, pair.second, picks.get(pair.second) else 0),
   )
 }
 
-pub spec fn score_of(table: Clashes, options: [Options], pairs: [Pair], picks: [Size]) -> Score {
+pub spec fn score_of(judge: Judge, options: [Options], pairs: [Pair], picks: [Size]) -> Score {
   Score {
-    failures: pairs.count(pair => picks_clash(table, options, picks, pair)),
+    failures: pairs.count(pair => picks_clash(judge, options, picks, pair)),
     change: range_list(0, options.size)
       .sum(role => change_of(options, role, picks.get(role) else 0)),
   }
 }
 
 // The clusters share `work_limit` by their sizes.
-pub fn choose(table: Clashes, options: [Options], pairs: [Pair], work_limit: Size) -> Choice {
-  spec score = score_of(table, options, pairs, result.picks)
+pub fn choose(judge: Judge, options: [Options], pairs: [Pair], work_limit: Size) -> Choice {
+  spec score = score_of(judge, options, pairs, result.picks)
   claim are_picks(options, result.picks)
 
   // It's no worse than to change nothing. If it's called the best, it's no worse than any other.
   claim every rival: List<Size> {
     if are_picks(options, rival) and (result.is_best or is_unchanged(rival)) {
-      score.is_no_worse_than(score_of(table, options, pairs, rival))
+      score.is_no_worse_than(score_of(judge, options, pairs, rival))
     }
   }
 
   // To undo any one change would leave more pairs failing.
   claim every role, pick in result.picks {
     pick == 0
-      or score_of(table, options, pairs, result.picks.with_item_at(role, 0)).failures
+      or score_of(judge, options, pairs, result.picks.with_item_at(role, 0)).failures
         > score.failures
   }
 
@@ -87,36 +88,36 @@ pub fn choose(table: Clashes, options: [Options], pairs: [Pair], work_limit: Siz
   claim every fewer: List<Size> {
     if only_undoes(result.picks, fewer) and fewer != result.picks {
       any pair in pairs {
-        picks_clash(table, options, fewer, pair)
-          and not picks_clash(table, options, result.picks, pair)
+        picks_clash(judge, options, fewer, pair)
+          and not picks_clash(judge, options, result.picks, pair)
       }
     }
   }
 
   clusters = clusters_of(options, pairs)
-  prove every cluster in clusters { Problem { table, slots: cluster.slots }.is_valid() } by {
-    cluster_is_valid(table, cluster, options, pairs)
+  prove every cluster in clusters { Problem { judge, slots: cluster.slots }.is_valid() } by {
+    cluster_is_valid(judge, cluster, options, pairs)
   }
 
   slot_count = clusters.sum(cluster => cluster.slots.size)
   outcomes = parallel.map(clusters, cluster => {
-    solve(Board(table, cluster.slots), work_limit / slot_count * cluster.slots.size)
+    solve(Board(judge, cluster.slots), work_limit / slot_count * cluster.slots.size)
   })
 
-  prove are_solved(table, clusters, outcomes)
+  prove are_solved(judge, clusters, outcomes)
   var picks = gathered(clusters, outcomes, options.size)
   is_best = outcomes.all(outcome => outcome.is_best)
-  proof gathering_gives_picks(table, options, pairs, clusters, outcomes, picks)
+  proof gathering_gives_picks(judge, options, pairs, clusters, outcomes, picks)
   prove every rival: List<Size> {
     if are_picks(options, rival) and (is_best or is_unchanged(rival)) {
-      score_of(table, options, pairs, picks)
-        .is_no_worse_than(score_of(table, options, pairs, rival))
+      score_of(judge, options, pairs, picks)
+        .is_no_worse_than(score_of(judge, options, pairs, rival))
     }
   } by {
-    outcomes_beat_rival(table, options, pairs, clusters, outcomes, picks, rival)
+    outcomes_beat_rival(judge, options, pairs, clusters, outcomes, picks, rival)
   }
 
-  network = Network(table, options, pairs)
+  network = Network(judge, options, pairs)
   network.undo_spares(edit picks)
   proof every_group_is_needed(network, picks)
   Choice { picks, is_best }
@@ -271,13 +272,13 @@ fn slot_for(
   claim are_noted(roles, taken, slot_of, options), (old roles).is_prefix_of(roles)
   claim is_slot(result, role, others, roles, options)
 
-  var fixed = List<Candidate>(), linked = List<Size>()
+  var fixed = List<Painted>(), linked = List<Size>()
   for done, other in others {
     invariant fixed == fixed_among(others[..done], options)
     invariant linked.size == free_among(others[..done], options).size
 
     if options[other].count() == 1 {
-      fixed.push(options[other].candidate(0))
+      fixed.push(Painted { role: other, candidate: options[other].candidate(0) })
     } else if slot_of[other] is some(position) {
       linked.push(position)
     } else {
@@ -287,5 +288,5 @@ fn slot_for(
     }
   }
 
-  Slot { options: options[role], fixed, neighbors: linked }
+  Slot { role, options: options[role], fixed, neighbors: linked }
 }

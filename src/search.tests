@@ -1,8 +1,10 @@
+import ./clashes { Clashes }
 import ./samples { hex, typical }
 
 // Each gray clashes with itself and the ones next to it.
-fn gray_table() -> Clashes {
-  Clashes(["#606060", "#707070", "#808080", "#909090"].map(text => hex(text)), [typical()], 8)
+fn gray_judge() -> Judge {
+  grays = ["#606060", "#707070", "#808080", "#909090"].map(text => hex(text))
+  Judge.plain(Clashes(grays, [typical()], 8))
 }
 
 fn among(candidates: [Candidate]) -> Options {
@@ -14,11 +16,11 @@ fn chain(length: Size) -> List<Pair> {
 }
 
 test "a color takes its nearest option that doesn't clash" {
-  expect choose(gray_table(), [among([0]), among([0, 1, 2, 3])], chain(2), 1_000).picks == [0, 2]
+  expect choose(gray_judge(), [among([0]), among([0, 1, 2, 3])], chain(2), 1_000).picks == [0, 2]
 }
 
 test "a color stays as it is if no option helps" {
-  expect choose(gray_table(), [among([1]), among([1, 0, 2])], chain(2), 1_000).picks == [0, 0]
+  expect choose(gray_judge(), [among([1]), among([1, 0, 2])], chain(2), 1_000).picks == [0, 0]
 }
 
 test "a color that can't change separates two clusters" {
@@ -26,11 +28,11 @@ test "a color that can't change separates two clusters" {
   clusters = clusters_of(choices, chain(5))
   expect clusters.map(cluster => cluster.roles) == [[0, 1], [3, 4]]
   expect clusters[1].slots.map(slot => slot.neighbors) == [[1], [0]]
-  expect clusters[1].slots.map(slot => slot.fixed) == [[1], []]
+  expect clusters[1].slots.map(slot => slot.fixed) == [[Painted { role: 2, candidate: 1 }], []]
 }
 
 fn without_spares(choices: [Options], take picks: List<Size>) -> List<Size> {
-  Network(gray_table(), choices, chain(choices.size)).undo_spares(edit picks)
+  Network(gray_judge(), choices, chain(choices.size)).undo_spares(edit picks)
   picks
 }
 

@@ -3,14 +3,14 @@
 part of search
 
 // Which roles must be told apart, and which of their options clash.
-type Network { table: read Clashes, options: [Options], pairs: [Pair], neighbors: List<List<Size>> }
+type Network { judge: read Judge, options: [Options], pairs: [Pair], neighbors: List<List<Size>> }
   claim @neighbors.size == @options.size, are_neighbors(@neighbors, @pairs)
   claim every pair in @pairs { pair.second < @options.size }
 
-fn Network.new(table: read Clashes, options: [Options], pairs: [Pair]) -> Network {
+fn Network.new(judge: read Judge, options: [Options], pairs: [Pair]) -> Network {
   require every pair in pairs { pair.second < options.size }
 
-  Network { table, options, pairs, neighbors: neighbors_of(options.size, pairs) }
+  Network { judge, options, pairs, neighbors: neighbors_of(options.size, pairs) }
 }
 
 // Sends roles back to their own colors, until each change that's left is needed.
@@ -43,7 +43,7 @@ fn Network.undo_if_spare(self, edit picks: [Size], role: Size) -> Bool {
 
   if picks[role] == 0 { return false }
   spec before = picks
-  proof move_changes_failures(@table, @options, @pairs, picks, role, 0)
+  proof move_changes_failures(@judge, @options, @pairs, picks, role, 0)
   if @clash_count(picks, role, 0) <= @clash_count(picks, role, picks[role]) {
     picks[role] = 0
     proof undoing_lowers_change(self, before, picks)
@@ -129,7 +129,7 @@ fn Network.followers(
 fn Network.clash_count(self, picks: [Size], role: Size, option: Size) -> Int {
   proved require are_picks(@options, picks), role < picks.size, option < @options[role].count()
   claim result == clashes_among(
-    @table,
+    @judge,
     @options,
     picks,
     others_of(@pairs, role),
@@ -142,5 +142,8 @@ fn Network.clash_count(self, picks: [Size], role: Size, option: Size) -> Int {
 fn Network.clash(self, first: Size, first_option: Size, second: Size, second_option: Size) -> Bool {
   claim result == @says(first, first_option, second, second_option)
 
-  @table.has(@options[first].candidate(first_option), @options[second].candidate(second_option))
+  @judge.table.has(
+    @options[first].candidate(first_option),
+    @options[second].candidate(second_option),
+  )
 }

@@ -14,7 +14,10 @@ spec fn are_counted(problem: Problem, wirings: [Wiring], counts: Counts, picks: 
 // Whether a slot is placed, and clashes with the candidate at this spot of a band.
 spec fn hits_spot(problem: Problem, picks: [Size?], slot: Int, band: Int, spot: Spot) -> Bool {
   picks.get(slot) is some(some(option))
-    and has_bit(problem.table.word(problem.candidate(slot, option), band, spot.group), spot.lane)
+    and has_bit(
+      problem.judge.table.word(problem.candidate(slot, option), band, spot.group),
+      spot.lane,
+    )
 }
 
 // Whether the sets from `start` on have a slot's clashes, in the groups that are wanted.
@@ -64,23 +67,17 @@ spec fn is_under_way(
       some(candidate) => picks[move.slot] is some(option)
         and candidate == problem.candidate(move.slot, option)
         and every i, part in wanted {
-          problem.table.has_wanted(candidate, part, row[i])
+          problem.judge.table.has_wanted(candidate, part, row[i])
             or any left in pending[..move.pending_count] { left == i }
         }
     }
 }
 
 // Whether the counts at `at` are of some fixed colors' clashes with a band.
-spec fn counts_band(
-  table: Clashes,
-  band: Int,
-  fixed: [Candidate],
-  counts: Counts,
-  at: Int,
-) -> Bool {
+spec fn counts_band(table: Clashes, band: Int, fixed: [Painted], counts: Counts, at: Int) -> Bool {
   every spot: Spot {
     counts.value(at, spot)
-      == fixed.count(other => has_bit(table.word(other, band, spot.group), spot.lane))
+      == fixed.count(other => has_bit(table.word(other.candidate, band, spot.group), spot.lane))
   }
 }
 
@@ -89,7 +86,7 @@ spec fn has_fixed(
   slot: Slot,
   first: Int,
   counts: Counts,
-  fixed: [Candidate],
+  fixed: [Painted],
 ) -> Bool {
   every own, band in slot.options.bands { counts_band(table, band, fixed, counts, first + own) }
 }
@@ -121,14 +118,20 @@ proof fn fixed_are_all(
   spec own = problem.slots[slot]
 
   require 0 <= option < own.options.positions.size,
-    has_fixed(problem.table, own, first, counts, own.fixed)
+    has_fixed(problem.judge.table, own, first, counts, own.fixed)
 
   spec position = own.options.positions[option]
   claim counts.value(first + band_of(position), spot_of(position))
     == problem.clashes(picks, slot, option)
 
   spec candidate = own.options.given(option)
-  prove counts_band(problem.table, band_of(candidate), own.fixed, counts, first + band_of(position))
+  prove counts_band(
+    problem.judge.table,
+    band_of(candidate),
+    own.fixed,
+    counts,
+    first + band_of(position),
+  )
   prove own.neighbors.count(
     other => other < problem.slots.size and problem.hits(picks, other, candidate)
   ) == 0

@@ -13,7 +13,7 @@ spec fn offers_all(
     and are_all_near(candidates.offers(own)[1..], role, range, max_change)
 }
 
-spec fn is_set_up(design: Design, range: [Rgb], candidates: Candidates, table: Clashes) -> Bool {
+spec fn is_set_up(design: Design, range: [Rgb], candidates: Candidates, judge: Judge) -> Bool {
   candidates.options.size == design.roles.size
     and (every i, role in design.roles {
       offers_all(candidates, role, i, range, design.max_change)
@@ -21,7 +21,7 @@ spec fn is_set_up(design: Design, range: [Rgb], candidates: Candidates, table: C
     and every first: Candidate {
       every second: Candidate {
         if first < candidates.colors.size and second < candidates.colors.size {
-          table.says(first, second) == clash(
+          judge.table.says(first, second) == clash(
             design.conditions,
             design.threshold,
             candidates.colors[first],
@@ -47,11 +47,11 @@ proof fn option_is_true(
   design: Design,
   range: [Rgb],
   candidates: Candidates,
-  table: Clashes,
+  judge: Judge,
   i: Int,
   option: Int,
 ) {
-  require is_set_up(design, range, candidates, table), 0 <= i < design.roles.size
+  require is_set_up(design, range, candidates, judge), 0 <= i < design.roles.size
   require 0 <= option < candidates.options[i].changes.size
 
   spec role = design.roles[i]
@@ -67,21 +67,21 @@ proof fn scores_agree(
   design: Design,
   range: [Rgb],
   candidates: Candidates,
-  table: Clashes,
+  judge: Judge,
   picks: [Size],
   colors: [Rgb],
 ) {
-  require is_set_up(design, range, candidates, table), stand_for(candidates, picks, colors)
-  claim score_of(table, candidates.options, design.pairs, picks) == score_with(design, colors)
+  require is_set_up(design, range, candidates, judge), stand_for(candidates, picks, colors)
+  claim score_of(judge, candidates.options, design.pairs, picks) == score_with(design, colors)
 
   prove every pair in design.pairs {
-    picks_clash(table, candidates.options, picks, pair) == pair_fails(design, colors, pair)
+    picks_clash(judge, candidates.options, picks, pair) == pair_fails(design, colors, pair)
   }
 
   prove every i in 0..picks.size {
     change_of(candidates.options, i, picks.get(i) else 0) == change_at(design, colors, i)
   } by {
-    option_is_true(design, range, candidates, table, i, picks[i])
+    option_is_true(design, range, candidates, judge, i, picks[i])
   }
 }
 
@@ -106,14 +106,14 @@ proof fn rival_is_offered(
   design: Design,
   range: [Rgb],
   candidates: Candidates,
-  table: Clashes,
+  judge: Judge,
   rival: [Rgb],
 ) {
-  require is_set_up(design, range, candidates, table), is_allowed(design, range, rival)
+  require is_set_up(design, range, candidates, judge), is_allowed(design, range, rival)
 
   spec picks = picks_for(candidates, rival)
   claim are_picks(candidates.options, picks)
-  claim score_of(table, candidates.options, design.pairs, picks) == score_with(design, rival)
+  claim score_of(judge, candidates.options, design.pairs, picks) == score_with(design, rival)
   claim every i, role in design.roles {
     if rival[i] == role.color { picks[i] == 0 }
   }
@@ -126,10 +126,10 @@ proof fn rival_is_offered(
     spec offers = candidates.offers(candidates.options[i])
     prove any offer in offers { offer.color == rival[i] }
 
-    option_is_true(design, range, candidates, table, i, picks[i])
+    option_is_true(design, range, candidates, judge, i, picks[i])
   }
 
-  scores_agree(design, range, candidates, table, picks, rival)
+  scores_agree(design, range, candidates, judge, picks, rival)
 }
 
 // The picks that are left when some colors go back to the design's.
@@ -150,22 +150,22 @@ proof fn undoing_agrees(
   design: Design,
   range: [Rgb],
   candidates: Candidates,
-  table: Clashes,
+  judge: Judge,
   picks: [Size],
   colors: [Rgb],
   fewer: [Rgb],
 ) {
-  require is_set_up(design, range, candidates, table), stand_for(candidates, picks, colors)
+  require is_set_up(design, range, candidates, judge), stand_for(candidates, picks, colors)
   require has_some_undone(design, colors, fewer)
 
   spec left = picks_left(picks, colors, fewer)
   claim search.only_undoes(picks, left), left != picks
   claim every pair in design.pairs {
-    picks_clash(table, candidates.options, picks, pair) == pair_fails(design, colors, pair)
-      and picks_clash(table, candidates.options, left, pair) == pair_fails(design, fewer, pair)
+    picks_clash(judge, candidates.options, picks, pair) == pair_fails(design, colors, pair)
+      and picks_clash(judge, candidates.options, left, pair) == pair_fails(design, fewer, pair)
   }
 
   prove every i, pick in left { color_of(candidates, i, pick) == fewer[i] } by {
-    option_is_true(design, range, candidates, table, i, 0)
+    option_is_true(design, range, candidates, judge, i, 0)
   }
 }

@@ -159,7 +159,7 @@ proof fn contenders_set_price(
     other.is_of(problem, second, other_counts),
     price <= problem.penalty()
   require every option in first.options {
-    is_enough(price, problem.table, own, option, other, second)
+    is_enough(price, problem.judge.table, own, option, other, second)
   }
 
   claim problem.is_price(first.slot, own_counts, second.slot, other_counts, price)
@@ -169,7 +169,7 @@ proof fn contenders_set_price(
       price
         <= problem.regret(first.slot, own_counts, a)
           + problem.regret(second.slot, other_counts, b)
-          + if problem.table.says(
+          + if problem.judge.table.says(
             problem.candidate(first.slot, a),
             problem.candidate(second.slot, b),
           ) {

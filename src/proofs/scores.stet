@@ -13,9 +13,9 @@ spec fn is_solved(problem: Problem, outcome: Outcome) -> Bool {
     }
 }
 
-spec fn are_solved(table: Clashes, clusters: [Cluster], outcomes: [Outcome]) -> Bool {
+spec fn are_solved(judge: Judge, clusters: [Cluster], outcomes: [Outcome]) -> Bool {
   outcomes.size == clusters.size and every i, cluster in clusters {
-    is_solved(Problem { table, slots: cluster.slots }, outcomes[i])
+    is_solved(Problem { judge, slots: cluster.slots }, outcomes[i])
   }
 }
 
@@ -41,8 +41,8 @@ spec fn Cluster.part(self, picks: [Size]) -> List<Size> {
   @roles.map(role => picks.get(role) else 0)
 }
 
-spec fn Cluster.score(self, table: Clashes, picks: [Size]) -> Score {
-  problem = Problem { table, slots: @slots }
+spec fn Cluster.score(self, judge: Judge, picks: [Size]) -> Score {
+  problem = Problem { judge, slots: @slots }
   Score {
     failures: problem.total_clashes(placed(@part(picks)), @slots.size),
     change: problem.total_change(placed(@part(picks)), @slots.size),
@@ -51,19 +51,19 @@ spec fn Cluster.score(self, table: Clashes, picks: [Size]) -> Score {
 
 // How many of some others clash with a candidate.
 spec fn clashes_among(
-  table: Clashes,
+  judge: Judge,
   options: [Options],
   picks: [Size],
   others: [Size],
   candidate: Candidate,
 ) -> Int {
   others.count(
-    other => table.says(candidate_of(options, other, picks.get(other) else 0), candidate)
+    other => judge.table.says(candidate_of(options, other, picks.get(other) else 0), candidate)
   )
 }
 
 proof fn move_changes_failures(
-  table: Clashes,
+  judge: Judge,
   options: [Options],
   pairs: [Pair],
   picks: [Size],
@@ -74,22 +74,22 @@ proof fn move_changes_failures(
 
   spec after = picks.with_item_at(role, option)
   spec others = others_of(pairs, role)
-  claim pairs.count(pair => picks_clash(table, options, after, pair))
-      - pairs.count(pair => picks_clash(table, options, picks, pair))
-    == clashes_among(table, options, picks, others, candidate_of(options, role, option))
-      - clashes_among(table, options, picks, others, candidate_of(options, role, picks[role]))
+  claim pairs.count(pair => picks_clash(judge, options, after, pair))
+      - pairs.count(pair => picks_clash(judge, options, picks, pair))
+    == clashes_among(judge, options, picks, others, candidate_of(options, role, option))
+      - clashes_among(judge, options, picks, others, candidate_of(options, role, picks[role]))
 
   if pairs.last() is some(pair) {
-    move_changes_failures(table, options, pairs[..pairs.size - 1], picks, role, option)
+    move_changes_failures(judge, options, pairs[..pairs.size - 1], picks, role, option)
     spec second = candidate_of(options, pair.second, picks.get(pair.second) else 0)
-    clashes.is_mutual(table, second, candidate_of(options, role, option))
-    clashes.is_mutual(table, second, candidate_of(options, role, picks[role]))
+    clashes.is_mutual(judge.table, second, candidate_of(options, role, option))
+    clashes.is_mutual(judge.table, second, candidate_of(options, role, picks[role]))
   }
 }
 
 // A slot's count of clashes leaves out none of its role's pairs.
 proof fn slot_counts_all(
-  table: Clashes,
+  judge: Judge,
   options: [Options],
   pairs: [Pair],
   cluster: Cluster,
@@ -101,17 +101,17 @@ proof fn slot_counts_all(
     are_picks(options, picks),
     0 <= slot < cluster.roles.size
 
-  spec problem = Problem { table, slots: cluster.slots }
+  spec problem = Problem { judge, slots: cluster.slots }
   spec others = others_of(pairs, cluster.roles[slot])
   spec candidate = candidate_of(options, cluster.roles[slot], option)
   claim problem.clashes_before(placed(cluster.part(picks)), slot, option, cluster.slots.size)
-    == clashes_among(table, options, picks, others, candidate)
+    == clashes_among(judge, options, picks, others, candidate)
 
   spec (own, part) = (cluster.slots[slot], placed(cluster.part(picks)))
   prove is_slot(own, cluster.roles[slot], others, cluster.roles, options)
-  fixed_and_free_are_all(table, options, picks, others, candidate)
+  fixed_and_free_are_all(judge, options, picks, others, candidate)
   prove every other in own.neighbors {
-    problem.hits(part, other, candidate) == table.says(
+    problem.hits(part, other, candidate) == judge.table.says(
       candidate_of(
         options,
         cluster.roles.get(other) else 0,
@@ -133,7 +133,7 @@ proof fn slot_counts_all(
     other => other < cluster.slots.size and problem.hits(part, other, candidate)
   )
     == clashes_among(
-      table,
+      judge,
       options,
       picks,
       own.neighbors.map(other => cluster.roles.get(other) else 0),
@@ -142,26 +142,26 @@ proof fn slot_counts_all(
 }
 
 proof fn fixed_and_free_are_all(
-  table: Clashes,
+  judge: Judge,
   options: [Options],
   picks: [Size],
   others: [Size],
   candidate: Candidate,
 ) {
   require are_picks(options, picks)
-  claim clashes_among(table, options, picks, others, candidate)
-    == fixed_among(others, options).count(other => table.says(other, candidate))
-      + clashes_among(table, options, picks, free_among(others, options), candidate)
+  claim clashes_among(judge, options, picks, others, candidate)
+    == fixed_among(others, options).count(other => judge.table.says(other.candidate, candidate))
+      + clashes_among(judge, options, picks, free_among(others, options), candidate)
 
   if others.size > 0 {
-    fixed_and_free_are_all(table, options, picks, others[..others.size - 1], candidate)
+    fixed_and_free_are_all(judge, options, picks, others[..others.size - 1], candidate)
   }
 }
 
 // Whether going from one set of picks to another changes the design's score just as it does a
 // cluster's.
 spec fn differ_alike(
-  table: Clashes,
+  judge: Judge,
   options: [Options],
   pairs: [Pair],
   cluster: Cluster,
@@ -169,14 +169,14 @@ spec fn differ_alike(
   second: [Size],
 ) -> Bool {
   (whole, other_whole) =
-    (score_of(table, options, pairs, first), score_of(table, options, pairs, second))
-  (part, other_part) = (cluster.score(table, first), cluster.score(table, second))
+    (score_of(judge, options, pairs, first), score_of(judge, options, pairs, second))
+  (part, other_part) = (cluster.score(judge, first), cluster.score(judge, second))
   whole.failures - other_whole.failures == part.failures - other_part.failures
     and whole.change - other_whole.change == part.change - other_part.change
 }
 
 proof fn move_changes_both(
-  table: Clashes,
+  judge: Judge,
   options: [Options],
   pairs: [Pair],
   cluster: Cluster,
@@ -190,17 +190,17 @@ proof fn move_changes_both(
 
   spec role = cluster.roles[slot]
   claim role < picks.size
-    and differ_alike(table, options, pairs, cluster, picks, picks.with_item_at(role, option))
+    and differ_alike(judge, options, pairs, cluster, picks, picks.with_item_at(role, option))
 
-  spec (problem, part) = (Problem { table, slots: cluster.slots }, placed(cluster.part(picks)))
+  spec (problem, part) = (Problem { judge, slots: cluster.slots }, placed(cluster.part(picks)))
   spec after = picks.with_item_at(role, option)
   prove placed(cluster.part(after)) == part.with_item_at(slot, option)
-  cluster_is_valid(table, cluster, options, pairs)
+  cluster_is_valid(judge, cluster, options, pairs)
   costs.move_changes_total(problem, part, slot, option, part.size)
   costs.move_changes_change(problem, part, slot, option, part.size)
-  slot_counts_all(table, options, pairs, cluster, picks, slot, option)
-  slot_counts_all(table, options, pairs, cluster, picks, slot, picks[role])
-  move_changes_failures(table, options, pairs, picks, role, option)
+  slot_counts_all(judge, options, pairs, cluster, picks, slot, option)
+  slot_counts_all(judge, options, pairs, cluster, picks, slot, picks[role])
+  move_changes_failures(judge, options, pairs, picks, role, option)
   move_changes_sum(options, picks, role, option, options.size)
 }
 
@@ -222,7 +222,7 @@ proof fn move_changes_sum(options: [Options], picks: [Size], moved: Int, option:
 
 // It goes from the rival's picks to ours a slot at a time.
 proof fn moves_change_both(
-  table: Clashes,
+  judge: Judge,
   options: [Options],
   pairs: [Pair],
   cluster: Cluster,
@@ -239,13 +239,13 @@ proof fn moves_change_both(
   }
 
   decreases end
-  claim differ_alike(table, options, pairs, cluster, picks, rival)
+  claim differ_alike(judge, options, pairs, cluster, picks, rival)
 
   if end > 0 {
     spec role = cluster.roles[end - 1]
-    move_changes_both(table, options, pairs, cluster, rival, end - 1, picks.get(role) else 0)
+    move_changes_both(judge, options, pairs, cluster, rival, end - 1, picks.get(role) else 0)
     moves_change_both(
-      table,
+      judge,
       options,
       pairs,
       cluster,
@@ -258,7 +258,7 @@ proof fn moves_change_both(
 
 // And here a cluster at a time.
 proof fn clusters_add_up(
-  table: Clashes,
+  judge: Judge,
   options: [Options],
   pairs: [Pair],
   clusters: [Cluster],
@@ -268,13 +268,13 @@ proof fn clusters_add_up(
   require are_apart(clusters), are_picks(options, picks), are_picks(options, rival)
   require every cluster in clusters {
     cluster.is_whole(options, pairs)
-      and cluster.score(table, picks).is_no_worse_than(cluster.score(table, rival))
+      and cluster.score(judge, picks).is_no_worse_than(cluster.score(judge, rival))
   }
 
   require every role, pick in picks { pick == rival[role] or is_in_any(clusters, role) }
   decreases clusters.size
-  claim score_of(table, options, pairs, picks)
-    .is_no_worse_than(score_of(table, options, pairs, rival))
+  claim score_of(judge, options, pairs, picks)
+    .is_no_worse_than(score_of(judge, options, pairs, rival))
 
   if clusters.size == 0 { return }
 
@@ -282,8 +282,8 @@ proof fn clusters_add_up(
   spec mixed = last.mixed(picks, rival)
   prove last.part(mixed) == last.part(picks)
   prove every cluster in rest { cluster.part(mixed) == cluster.part(rival) }
-  moves_change_both(table, options, pairs, last, mixed, rival, last.roles.size)
-  clusters_add_up(table, options, pairs, rest, picks, mixed)
+  moves_change_both(judge, options, pairs, last, mixed, rival, last.roles.size)
+  clusters_add_up(judge, options, pairs, rest, picks, mixed)
 }
 
 spec fn Cluster.mixed(self, inside: [Size], outside: [Size]) -> [Size] {
@@ -299,7 +299,7 @@ spec fn Cluster.mixed(self, inside: [Size], outside: [Size]) -> [Size] {
 }
 
 spec fn is_finished(
-  table: Clashes,
+  judge: Judge,
   options: [Options],
   pairs: [Pair],
   clusters: [Cluster],
@@ -307,20 +307,20 @@ spec fn is_finished(
   picks: [Size],
 ) -> Bool {
   are_clusters(clusters, options, pairs)
-    and are_solved(table, clusters, outcomes)
+    and are_solved(judge, clusters, outcomes)
     and picks.size == options.size
     and are_gathered(picks, clusters, outcomes)
 }
 
 proof fn gathering_gives_picks(
-  table: Clashes,
+  judge: Judge,
   options: [Options],
   pairs: [Pair],
   clusters: [Cluster],
   outcomes: [Outcome],
   picks: [Size],
 ) {
-  require is_finished(table, options, pairs, clusters, outcomes, picks)
+  require is_finished(judge, options, pairs, clusters, outcomes, picks)
   claim every i, cluster in clusters { cluster.part(picks) == outcomes[i].solution.picks }
   claim are_picks(options, picks)
 
@@ -331,12 +331,12 @@ proof fn gathering_gives_picks(
         and cluster.part(picks)[slot] == outcomes[i].solution.picks[slot]
     }
   } by {
-    prove is_solved(Problem { table, slots: cluster.slots }, outcomes[i])
+    prove is_solved(Problem { judge, slots: cluster.slots }, outcomes[i])
   }
 }
 
 proof fn outcomes_beat_rival(
-  table: Clashes,
+  judge: Judge,
   options: [Options],
   pairs: [Pair],
   clusters: [Cluster],
@@ -344,23 +344,23 @@ proof fn outcomes_beat_rival(
   picks: [Size],
   rival: [Size],
 ) {
-  require is_finished(table, options, pairs, clusters, outcomes, picks), are_picks(options, rival)
+  require is_finished(judge, options, pairs, clusters, outcomes, picks), are_picks(options, rival)
   require is_unchanged(rival) or every outcome in outcomes { outcome.is_best }
-  claim score_of(table, options, pairs, picks)
-    .is_no_worse_than(score_of(table, options, pairs, rival))
+  claim score_of(judge, options, pairs, picks)
+    .is_no_worse_than(score_of(judge, options, pairs, rival))
 
-  gathering_gives_picks(table, options, pairs, clusters, outcomes, picks)
+  gathering_gives_picks(judge, options, pairs, clusters, outcomes, picks)
   prove every i, cluster in clusters {
-    cluster.score(table, picks).is_no_worse_than(cluster.score(table, rival))
+    cluster.score(judge, picks).is_no_worse_than(cluster.score(judge, rival))
   } by {
-    outcome_beats_rival(table, options, pairs, cluster, outcomes[i], picks, rival)
+    outcome_beats_rival(judge, options, pairs, cluster, outcomes[i], picks, rival)
   }
 
-  clusters_add_up(table, options, pairs, clusters, picks, rival)
+  clusters_add_up(judge, options, pairs, clusters, picks, rival)
 }
 
 proof fn outcome_beats_rival(
-  table: Clashes,
+  judge: Judge,
   options: [Options],
   pairs: [Pair],
   cluster: Cluster,
@@ -368,14 +368,14 @@ proof fn outcome_beats_rival(
   picks: [Size],
   rival: [Size],
 ) {
-  spec problem = Problem { table, slots: cluster.slots }
+  spec problem = Problem { judge, slots: cluster.slots }
 
   require cluster.is_whole(options, pairs),
     is_solved(problem, outcome),
     cluster.part(picks) == outcome.solution.picks
   require are_picks(options, rival), is_unchanged(rival) or outcome.is_best
 
-  claim cluster.score(table, picks).is_no_worse_than(cluster.score(table, rival))
+  claim cluster.score(judge, picks).is_no_worse_than(cluster.score(judge, rival))
 
   prove problem.allows(placed(cluster.part(rival)))
     and if is_unchanged(rival) { is_unchanged(cluster.part(rival)) }

@@ -33,8 +33,10 @@ spec fn is_fixed(options: [Options], role: Int) -> Bool {
   options.get(role) is some(own) and own.changes.size == 1
 }
 
-spec fn fixed_among(others: [Size], options: [Options]) -> [Candidate] {
-  others.filter(other => is_fixed(options, other)).map(other => candidate_of(options, other, 0))
+spec fn fixed_among(others: [Size], options: [Options]) -> [Painted] {
+  others
+    .filter(other => is_fixed(options, other))
+    .map(other => Painted { role: other, candidate: candidate_of(options, other, 0) })
 }
 
 spec fn free_among(others: [Size], options: [Options]) -> [Size] {
@@ -44,6 +46,7 @@ spec fn free_among(others: [Size], options: [Options]) -> [Size] {
 // Whether a slot has a role's options, and all the others that it must be told apart from.
 spec fn is_slot(slot: Slot, role: Int, others: [Size], roles: [Size], options: [Options]) -> Bool {
   0 <= role < options.size
+    and slot.role == role
     and identical(slot.options, options[role])
     and slot.fixed == fixed_among(others, options)
     and (every neighbor in slot.neighbors { neighbor < roles.size })
@@ -158,10 +161,10 @@ proof fn links_are_pairs(
     == others.count(other => other == role)
 }
 
-proof fn cluster_is_valid(table: Clashes, cluster: Cluster, options: [Options], pairs: [Pair]) {
+proof fn cluster_is_valid(judge: Judge, cluster: Cluster, options: [Options], pairs: [Pair]) {
   require cluster.is_whole(options, pairs)
 
-  spec problem = Problem { table, slots: cluster.slots }
+  spec problem = Problem { judge, slots: cluster.slots }
   claim problem.is_valid()
 
   spec (roles, size) = (cluster.roles, cluster.roles.size)

@@ -1,17 +1,17 @@
 // Why a group of replacements is found whenever one could be undone.
 part of search
 
-spec fn Network.score(self, picks: [Size]) -> Score { score_of(@table, @options, @pairs, picks) }
+spec fn Network.score(self, picks: [Size]) -> Score { score_of(@judge, @options, @pairs, picks) }
 
 spec fn Network.says(self, first: Int, first_option: Int, second: Int, second_option: Int) -> Bool {
-  @table.says(
+  @judge.table.says(
     candidate_of(@options, first, first_option),
     candidate_of(@options, second, second_option),
   )
 }
 
 spec fn Network.breaks(self, picks: [Size], fewer: [Size], pair: Pair) -> Bool {
-  picks_clash(@table, @options, fewer, pair) and not picks_clash(@table, @options, picks, pair)
+  picks_clash(@judge, @options, fewer, pair) and not picks_clash(@judge, @options, picks, pair)
 }
 
 spec fn Network.breaks_a_pair(self, picks: [Size], fewer: [Size]) -> Bool {
@@ -84,7 +84,7 @@ proof fn is_mutual(network: Network, first: Int, option: Int, second: Int, other
     == network.says(second, other_option, first, option)
 
   clashes.is_mutual(
-    network.table,
+    network.judge.table,
     candidate_of(network.options, first, option),
     candidate_of(network.options, second, other_option),
   )
