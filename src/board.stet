@@ -1,14 +1,14 @@
 // The state of a search: which option each color has been given so far, and what each of its other
 // options would cost.
-import ./bits { Bits, Groups, Spot, band_of, has_in, no_bits, spot_of }
+import ./bits { Bits, Groups, Spot, band_of, has_in, no_bits, only_one, spot_of }
 import ./clashes { Candidate, Clashes }
-import ./costs { Problem, is_full, is_wish }
-import ./counts { Counts, has_any, is_kept }
-import ./judge { Judge, Painted }
+import ./costs { Problem, is_full, is_wish, weighed }
+import ./counts { Counts, has_any, is_kept, is_stepped }
+import ./judge { Fault, Judge, Painted, Standing }
 import ./options { Options, has_some_option }
 import ./wiring { Listener, Room, Wiring, are_wired, is_told, steppers, tell, wirings_of }
 
-part proofs/board
+part essentials, proofs/board
 
 // One color to choose.
 pub data Slot {
@@ -38,10 +38,16 @@ pub type Board {
 
   // The cost of one clash. It's more than all changes together, so fewer clashes always cost less.
   pub readonly penalty: Int,
+
+  // A fault counts as this many of the next lesser kind, which is more than there can be.
+  pub readonly base: Int,
   pub readonly picks: List<Size?>,
 
-  // For each option of each slot, how many fixed or placed neighbors it clashes with.
+  // For each option of each slot, how many fixed or placed neighbors it has each fault with. The
+  // last two are empty if no pair is essential.
   clash_counts: Counts,
+  essential_counts: Counts,
+  harm_counts: Counts,
 
   // What each slot's pick clashes with in its wiring's bands, as the neighbors were last told.
   told: List<Bits>,
@@ -62,11 +68,26 @@ pub type Board {
   claim Problem { judge: @judge, slots: @slots }.is_valid()
   claim Problem { judge: @judge, slots: @slots }.allows(@picks)
   claim @penalty == Problem { judge: @judge, slots: @slots }.penalty()
+  claim @base == Problem { judge: @judge, slots: @slots }.base()
   claim @cost == Problem { judge: @judge, slots: @slots }.cost(@picks)
 
   // The counts are those of what the neighbors have heard.
   claim are_wired(@wirings, @slots)
-  claim are_counted(Problem { judge: @judge, slots: @slots }, @wirings, @clash_counts, @heard)
+  claim are_counted(
+    Problem { judge: @judge, slots: @slots },
+    :clash,
+    @wirings,
+    @clash_counts,
+    @heard,
+  )
+  claim are_counted(
+    Problem { judge: @judge, slots: @slots },
+    :essential_clash,
+    @wirings,
+    @essential_counts,
+    @heard,
+  )
+  claim are_counted(Problem { judge: @judge, slots: @slots }, :harm, @wirings, @harm_counts, @heard)
   claim are_told(Problem { judge: @judge, slots: @slots }, @wirings, @told, @heard)
   claim match @unfinished {
     none => @heard == @picks
@@ -82,8 +103,8 @@ pub type Board {
   }
 
 // A move that the neighbors haven't been told of, and how many of its bands are still to be read.
-// It has no candidate if the slot was lifted.
-type Move { slot: Size, candidate: Candidate?, pending_count: Size }
+// It has no candidate if the slot was lifted, and `was` is the pick that the slot had.
+type Move { slot: Size, was: Size?, candidate: Candidate?, pending_count: Size }
 
 // Room for one move. Each list is long enough for any slot.
 type Scratch { row: List<Bits>, pending: List<u32>, room: Room, least: List<Bits> }
@@ -114,7 +135,10 @@ pub simd fn Board.new(judge: read Judge, slots: [Slot]) -> Board {
     judge,
     slots,
     penalty: penalty_of(judge, slots),
+    base: base_of(judge, slots),
     clash_counts: fixed_counts(judge, slots, wirings, picks),
+    essential_counts: fixed_faults(judge, :essential_clash, slots, wirings, proof_only(picks)),
+    harm_counts: fixed_faults(judge, :harm, slots, wirings, proof_only(picks)),
     told: List.filled(wirings.sum(wiring => wiring.bands.size), no_bits),
     wirings: Frozen.of(wirings),
     heard: proof_only(picks),
@@ -140,6 +164,15 @@ fn penalty_of(judge: read Judge, slots: [Slot]) -> Int {
   total
 }
 
+fn base_of(judge: read Judge, slots: [Slot]) -> Int {
+  claim result == Problem { judge, slots }.base()
+
+  var total = 1
+  for slot in slots { total += slot.fixed.size + slot.neighbors.size }
+
+  total
+}
+
 // Counts each option's clashes with the colors that can't change.
 inline fn fixed_counts(
   judge: read Judge,
@@ -150,7 +183,7 @@ inline fn fixed_counts(
   proved require are_wired(wirings, slots),
     picks.size == slots.size,
     every pick in picks { pick is none }
-  claim are_counted(Problem { judge, slots }, wirings, result, picks)
+  claim are_counted(Problem { judge, slots }, :clash, wirings, result, picks)
 
   var counts = Counts(slots.sum(slot => slot.options.bands.size))
   for i, slot in slots {
@@ -160,7 +193,7 @@ inline fn fixed_counts(
   prove every i, slot in slots {
     every option, position in slot.options.positions {
       counts.value(wirings[i].first_counts + band_of(position), spot_of(position))
-        == Problem { judge, slots }.clashes(picks, i, option)
+        == Problem { judge, slots }.faults(:clash, picks, i, option)
     }
   } by {
     fixed_are_all(Problem { judge, slots }, picks, i, option, wirings[i].first_counts, counts)
@@ -185,13 +218,16 @@ inline fn count_fixed(table: Clashes, slot: Slot, first: Size, edit counts: Coun
   }
 }
 
-// How many fixed or placed neighbors an option clashes with.
+// How many fixed or placed neighbors an option clashes with, where a graver fault counts as many.
 pub inline fn Board.clash_count(self, slot: Size, option: Size) -> Int {
   claim if @is_up_to_date() {
     option < @counts(slot).size and result == @counts(slot)[option]
   }
 
-  @clash_counts.at(@wirings[slot].first_counts, @slots[slot].options.positions[option])
+  (first, position) = (@wirings[slot].first_counts, @slots[slot].options.positions[option])
+  all = @clash_counts.at(first, position)
+  if all == 0 or not @judge.has_essentials() { return all }
+  (@harm_counts.at(first, position) * @base + @essential_counts.at(first, position)) * @base + all
 }
 
 // What an option adds to the board's cost, given the other slots that are placed.
@@ -229,17 +265,16 @@ pub inline fn Board.keep_least(self, slot: Size, edit sets: [Bits]) -> Int {
     keeps_least(@slots[slot].options, @counts(slot), old sets, sets, result)
   }
 
-  least = @clash_counts.keep_least(@wirings[slot].first_counts, edit sets)
+  first = @wirings[slot].first_counts
+  var graver = 0
+  if @judge.has_essentials() {
+    harms = @harm_counts.keep_least(first, edit sets)
+    graver = harms * @base + @essential_counts.keep_least(first, edit sets)
+  }
+
+  least = graver * @base + @clash_counts.keep_least(first, edit sets)
   proof if @is_up_to_date() and @slots[slot].options.covers(old sets) {
-    kept_options(
-      @slots[slot].options,
-      @counts(slot),
-      @clash_counts,
-      @wirings[slot].first_counts,
-      old sets,
-      sets,
-      least,
-    )
+    kept_options(@slots[slot].options, @counts(slot), @clash_counts, first, old sets, sets, least)
   }
 
   least
@@ -252,21 +287,14 @@ pub simd fn Board.cheapest(edit self, slot: Size) -> Size {
 
   if @clash_count(slot, 0) == 0 { return 0 }
   options = @slots[slot].options
-  edit least = @scratch.least[..options.members.size]
+  var room = replace(edit @scratch.least, [])
+  edit least = room[..options.members.size]
   least.copy_from(options.members)
-  fewest = @clash_counts.keep_least(@wirings[slot].first_counts, edit least)
-  spec counts = Problem { judge: @judge, slots: @slots }.counts(@picks, slot)
-  proof kept_options(
-    options,
-    counts,
-    @clash_counts,
-    @wirings[slot].first_counts,
-    options.members,
-    least,
-    fewest,
-  )
-  prove every option in 0..counts.size { options.is_in(options.members, option) }
-  options.first_from(0, least)
+  _ = @keep_least(slot, edit least)
+  prove every option in 0..@counts(slot).size { options.is_in(options.members, option) }
+  wish = options.first_from(0, least)
+  @scratch.least = room
+  wish
 }
 
 pub fn Board.cheapest_first(edit self, slot: Size) -> List<Size> {
@@ -327,7 +355,7 @@ pub simd fn Board.start_move(edit self, slot: Size, option: Size) {
   candidate = @slots[slot].options.candidate(option)
   edit row = @scratch.row[..wiring.bands.size]
   pending_count = @judge.table.start_row(candidate, wiring.bands, edit row, edit @scratch.pending)
-  @begin(Move { slot, candidate, pending_count }, option)
+  @begin(Move { slot, was: @picks[slot], candidate, pending_count }, option)
 }
 
 pub fn Board.lift(edit self, slot: Size) {
@@ -336,7 +364,7 @@ pub fn Board.lift(edit self, slot: Size) {
   @finish_move()
   if @picks[slot] is none { return }
   @scratch.row[..@wirings[slot].bands.size].fill(no_bits)
-  @begin(Move { slot, candidate: none, pending_count: 0 }, none)
+  @begin(Move { slot, was: @picks[slot], candidate: none, pending_count: 0 }, none)
   @finish_move()
 }
 
@@ -410,6 +438,12 @@ pub simd fn Board.finish_move(edit self) {
     @picks[move.slot],
     new_row,
   )
+  if @judge.has_essentials() {
+    shift = Shift { slot: move.slot, from: move.was, to: @picks[move.slot] }
+    follow(@judge, :essential_clash, @slots, @wirings, shift, edit @essential_counts, @heard)
+    follow(@judge, :harm, @slots, @wirings, shift, edit @harm_counts, @heard)
+  }
+
   @heard = proof_only(@picks)
 }
 

@@ -1,4 +1,5 @@
-import ./samples { hex, typical }
+import random
+import ./samples { all_neighbors, essential_judge, hex, random_options, typical }
 
 // Each gray clashes with itself and the ones next to it.
 fn gray_judge() -> Judge {
@@ -63,5 +64,38 @@ test "no single move improves a settled board" {
       picks[slot] = option
       expect cost_from_scratch(slots, picks) >= board.cost
     }
+  }
+}
+
+// An option's harms, essential clashes and clashes in all, asked of the judge a pair at a time.
+fn faults_of(board: Board, slot: Size, option: Size) -> List<Int> {
+  own = board.slots[slot]
+  painted = own.painted(option) else panic("it has a pick")
+  others =
+    own.fixed + own.neighbors.filter_map(other => board.slots[other].painted(board.picks[other]))
+  Fault.all.reversed().map(fault => others.count(other => board.judge.has(fault, other, painted)))
+}
+
+test "after any moves, a graver fault counts for more than all of the lesser ones" {
+  var rng = random.new(each(0..10))
+  judge = essential_judge(edit rng)
+  choices = random_options(edit rng)
+  slots =
+    all_neighbors(choices).map(slot => Slot { ..slot, fixed: [Painted { role: 4, candidate: 4 }] })
+  var board = Board(judge, slots)
+  for _ in 0..40 {
+    (moved, slot) = (rng.below(4), rng.below(4))
+    if rng.chance(0.2) {
+      board.lift(moved)
+    } else {
+      board.place(moved, rng.below(choices[moved].count()))
+    }
+
+    faults = List.filled_by(choices[slot].count(), option => faults_of(board, slot, option))
+    for option, found in faults {
+      expect board.clash_count(slot, option) == (found[0] * 17 + found[1]) * 17 + found[2]
+    }
+
+    expect board.cheapest(slot) == faults.find_min_by(found => (found[0], found[1], found[2]))
   }
 }

@@ -1,7 +1,7 @@
 // Why the exact search may rule out the rest of a board. Nothing here runs.
 import ./board { placed }
-import ./clashes
-import ./costs { Problem, is_full, is_wish, wish_of }
+import ./costs { Problem, is_full, is_wish, weighed, wish_of }
+import ./judge { Fault, Painted }
 
 // Whether `later` has each pick that `earlier` has.
 pub spec fn keeps_picks(earlier: [Size?], later: [Size?]) -> Bool {
@@ -138,9 +138,10 @@ proof fn placing_takes_wish(
   }
 }
 
-// How many of a slot's neighbors that were open at the start now clash with an option.
-spec fn new_clashes(
+// How many of a slot's neighbors that were open at the start now have a fault with an option.
+spec fn new_faults(
   problem: Problem,
+  fault: Fault,
   start: [Size?],
   picks: [Size?],
   slot: Int,
@@ -148,7 +149,23 @@ spec fn new_clashes(
 ) -> Int {
   own = problem.slots.get(slot) else return 0
   own.neighbors.count(
-    other => is_open(start, other) and problem.hits(picks, other, own.options.given(option))
+    other => is_open(start, other)
+      and problem.hits(fault, picks, other, problem.painted(slot, option))
+  )
+}
+
+spec fn new_clashes(
+  problem: Problem,
+  start: [Size?],
+  picks: [Size?],
+  slot: Int,
+  option: Int,
+) -> Int {
+  weighed(
+    problem.base(),
+    new_faults(problem, :harm, start, picks, slot, option),
+    new_faults(problem, :essential_clash, start, picks, slot, option),
+    new_faults(problem, :clash, start, picks, slot, option),
   )
 }
 
@@ -176,25 +193,43 @@ proof fn placing_raises_floor(
   prove regret == problem.cost_of(start, slot, option) - problem.cost_of(start, slot, wishes[slot])
   costs.move_changes_cost(problem, picks, slot, option)
   placing_takes_wish(problem, start, picks, slot, option, picks.size)
-  hits_add_up(problem, start, picks, problem.slots[slot].neighbors, problem.candidate(slot, option))
+  prove every fault: Fault {
+    problem.faults(fault, picks, slot, option)
+      == problem.faults(fault, start, slot, option)
+        + new_faults(problem, fault, start, picks, slot, option)
+  } by {
+    hits_add_up(
+      problem,
+      fault,
+      start,
+      picks,
+      problem.slots[slot].neighbors,
+      problem.painted(slot, option),
+    )
+  }
+
   prove problem.clashes(picks, slot, option)
     == problem.clashes(start, slot, option) + new_clashes(problem, start, picks, slot, option)
 }
 
 proof fn hits_add_up(
   problem: Problem,
+  fault: Fault,
   start: [Size?],
   picks: [Size?],
   neighbors: [Size],
-  candidate: u32,
+  painted: Painted,
 ) {
   require keeps_picks(start, picks), start.size == problem.slots.size
   claim neighbors.count(
-    other => other < problem.slots.size and problem.hits(picks, other, candidate)
+    other => other < problem.slots.size and problem.hits(fault, picks, other, painted)
   )
     == neighbors.count(
-      other => other < problem.slots.size and problem.hits(start, other, candidate)
-    ) + neighbors.count(other => is_open(start, other) and problem.hits(picks, other, candidate))
+      other => other < problem.slots.size and problem.hits(fault, start, other, painted)
+    )
+      + neighbors.count(
+        other => is_open(start, other) and problem.hits(fault, picks, other, painted)
+      )
 }
 
 proof fn floor_is_bound(
@@ -402,15 +437,11 @@ pub proof fn peace_costs_floor(
   if picks[last] is not none {
     peace_costs_floor(problem, start, wishes, picks, last)
   } else {
-    spec (own, candidate) = (problem.slots[last], problem.candidate(last, wishes[last]))
+    spec (own, painted) = (problem.slots[last], problem.painted(last, wishes[last]))
     prove every other in own.neighbors {
-      not (is_open(start, other) and problem.hits(picks, other, candidate))
+      not (is_open(start, other) and problem.hits(:clash, picks, other, painted))
     } by {
-      clashes.is_mutual(
-        problem.judge.table,
-        candidate,
-        problem.candidate(other, wishes.get(other) else 0),
-      )
+      problem.judge.is_mutual(painted, problem.painted(other, wishes.get(other) else 0))
     }
 
     prove new_clashes(problem, start, picks, last, wishes[last]) == 0

@@ -2,7 +2,7 @@
 // proved against it.
 import ./board { Slot }
 import ./clashes { Candidate }
-import ./judge { Judge }
+import ./judge { Fault, Judge, Painted }
 
 // A cluster of colors to choose. Its *picks* are an option for each slot that's placed.
 pub data Problem { judge: read Judge, slots: [Slot] }
@@ -46,20 +46,61 @@ pub spec fn is_full(picks: [Size?]) -> Bool {
   every pick in picks { pick is not none }
 }
 
-// Whether a slot is placed, and clashes with a candidate.
-pub spec fn Problem.hits(self, picks: [Size?], slot: Int, candidate: Candidate) -> Bool {
-  picks.get(slot) is some(some(option)) and @judge.table.says(@candidate(slot, option), candidate)
+pub spec fn Problem.painted(self, slot: Int, option: Int) -> Painted {
+  Painted { role: @slots.get(slot)?.role else 0, candidate: @candidate(slot, option) }
 }
 
-// How many of a slot's fixed colors and placed neighbors before `end` clash with one of its
+// Whether a slot is placed, and has a fault with another role's candidate.
+pub spec fn Problem.hits(self, fault: Fault, picks: [Size?], slot: Int, other: Painted) -> Bool {
+  picks.get(slot) is some(some(option)) and @judge.finds(fault, @painted(slot, option), other)
+}
+
+// How many of a slot's fixed colors and placed neighbors before `end` have a fault with one of its
 // options.
-pub spec fn Problem.clashes_before(self, picks: [Size?], slot: Int, option: Int, end: Int) -> Int {
-  claim result >= 0
+pub spec fn Problem.faults_before(
+  self,
+  fault: Fault,
+  picks: [Size?],
+  slot: Int,
+  option: Int,
+  end: Int,
+) -> Int {
+  claim 0 <= result <= @pair_count(slot)
 
   own = @slots.get(slot) else return 0
-  candidate = own.options.given(option)
-  own.fixed.count(other => @judge.table.says(other.candidate, candidate))
-    + own.neighbors.count(other => other < end and @hits(picks, other, candidate))
+  painted = @painted(slot, option)
+  own.fixed.count(other => @judge.finds(fault, other, painted))
+    + own.neighbors.count(other => other < end and @hits(fault, picks, other, painted))
+}
+
+pub spec fn Problem.faults(self, fault: Fault, picks: [Size?], slot: Int, option: Int) -> Int {
+  opaque
+
+  claim 0 <= result <= @pair_count(slot)
+
+  @faults_before(fault, picks, slot, option, @slots.size)
+}
+
+pub spec fn Problem.pair_count(self, slot: Int) -> Int {
+  own = @slots.get(slot) else return 0
+  own.fixed.size + own.neighbors.size
+}
+
+pub spec fn Problem.most_faults(self, end: Int) -> Int {
+  decreases end
+  claim result >= 0
+  claim every slot in 0..end { @pair_count(slot) <= result }
+
+  if end <= 0 { 0 } else { @most_faults(end - 1) + @pair_count(end - 1) }
+}
+
+// No count of faults reaches this.
+pub spec fn Problem.base(self) -> Int { 1 + @most_faults(@slots.size) }
+
+// Counts of each fault as the digits of one number, so that a graver fault outweighs any number of
+// the others. From here on, that's what's meant by a number of clashes.
+pub spec fn weighed(base: Int, harms: Int, essential: Int, all: Int) -> Int {
+  (harms * base + essential) * base + all
 }
 
 pub spec fn Problem.clashes(self, picks: [Size?], slot: Int, option: Int) -> Int {
@@ -67,7 +108,12 @@ pub spec fn Problem.clashes(self, picks: [Size?], slot: Int, option: Int) -> Int
 
   claim result >= 0
 
-  @clashes_before(picks, slot, option, @slots.size)
+  weighed(
+    @base(),
+    @faults(:harm, picks, slot, option),
+    @faults(:essential_clash, picks, slot, option),
+    @faults(:clash, picks, slot, option),
+  )
 }
 
 // That count for each of a slot's options.
@@ -87,17 +133,27 @@ pub spec fn is_wish(counts: [Int], wish: Int) -> Bool {
   }
 }
 
-// The clashes and the changes of the placed slots before `end`. Each clash is counted once.
-pub spec fn Problem.total_clashes(self, picks: [Size?], end: Int) -> Int {
+// The faults and the changes of the placed slots before `end`. Each fault is counted once.
+pub spec fn Problem.total_faults(self, fault: Fault, picks: [Size?], end: Int) -> Int {
   decreases end
+  claim 0 <= result <= @most_faults(end)
 
   if end <= 0 { return 0 }
-  @total_clashes(picks, end - 1)
+  @total_faults(fault, picks, end - 1)
     + if picks.get(end - 1) is some(some(option)) {
-      @clashes_before(picks, end - 1, option, end - 1)
+      @faults_before(fault, picks, end - 1, option, end - 1)
     } else {
       0
     }
+}
+
+pub spec fn Problem.total_clashes(self, picks: [Size?]) -> Int {
+  weighed(
+    @base(),
+    @total_faults(:harm, picks, @slots.size),
+    @total_faults(:essential_clash, picks, @slots.size),
+    @total_faults(:clash, picks, @slots.size),
+  )
 }
 
 pub spec fn Problem.total_change(self, picks: [Size?], end: Int) -> Int {
@@ -127,7 +183,7 @@ pub spec fn Problem.penalty(self) -> Int { 1 + @most_change(@slots.size) }
 pub spec fn Problem.cost(self, picks: [Size?]) -> Int {
   opaque
 
-  @total_clashes(picks, @slots.size) * @penalty() + @total_change(picks, @slots.size)
+  @total_clashes(picks) * @penalty() + @total_change(picks, @slots.size)
 }
 
 // What an option adds to the cost, given the other slots that are placed.
@@ -139,17 +195,25 @@ pub spec fn Problem.cost_of_pick(self, picks: [Size?], slot: Int, pick: Size?) -
   if pick is some(option) { @cost_of(picks, slot, option) } else { 0 }
 }
 
-pub spec fn Problem.clashes_of_pick(self, picks: [Size?], slot: Int, pick: Size?, end: Int) -> Int {
-  if pick is some(option) { @clashes_before(picks, slot, option, end) } else { 0 }
+pub spec fn Problem.faults_of_pick(
+  self,
+  fault: Fault,
+  picks: [Size?],
+  slot: Int,
+  pick: Size?,
+  end: Int,
+) -> Int {
+  if pick is some(option) { @faults_before(fault, picks, slot, option, end) } else { 0 }
 }
 
 pub spec fn Problem.change_of_pick(self, slot: Int, pick: Size?) -> Int {
   if pick is some(option) { @change(slot, option) } else { 0 }
 }
 
-// How moving one slot changes another's clashes.
-pub proof fn move_changes_clashes(
+// How moving one slot changes another's faults.
+pub proof fn move_changes_faults(
   problem: Problem,
+  fault: Fault,
   picks: [Size?],
   moved: Int,
   pick: Size?,
@@ -160,13 +224,13 @@ pub proof fn move_changes_clashes(
   require 0 <= moved < picks.size
 
   spec after = picks.with_item_at(moved, pick)
-  spec candidate = problem.candidate(slot, option)
+  spec painted = problem.painted(slot, option)
   spec links = if moved < end { problem.links(slot, moved) } else { 0 }
-  spec was = if problem.hits(picks, moved, candidate) { links } else { 0 }
-  spec is_now = if problem.hits(after, moved, candidate) { links } else { 0 }
-  claim problem.clashes_before(after, slot, option, end)
-    == problem.clashes_before(picks, slot, option, end) - was + is_now
-  claim problem.clashes_before(picks, slot, option, end) >= was
+  spec was = if problem.hits(fault, picks, moved, painted) { links } else { 0 }
+  spec is_now = if problem.hits(fault, after, moved, painted) { links } else { 0 }
+  claim problem.faults_before(fault, after, slot, option, end)
+    == problem.faults_before(fault, picks, slot, option, end) - was + is_now
+  claim problem.faults_before(fault, picks, slot, option, end) >= was
 }
 
 // A slot's counts only depend on its neighbors.
@@ -183,10 +247,17 @@ pub proof fn move_keeps_counts(
   claim problem.counts(after, slot) == problem.counts(picks, slot)
 }
 
-proof fn next_neighbor(problem: Problem, picks: [Size?], slot: Int, option: Int, end: Int) {
-  claim problem.clashes_before(picks, slot, option, end + 1)
-    == problem.clashes_before(picks, slot, option, end)
-      + if problem.hits(picks, end, problem.candidate(slot, option)) {
+proof fn next_neighbor(
+  problem: Problem,
+  fault: Fault,
+  picks: [Size?],
+  slot: Int,
+  option: Int,
+  end: Int,
+) {
+  claim problem.faults_before(fault, picks, slot, option, end + 1)
+    == problem.faults_before(fault, picks, slot, option, end)
+      + if problem.hits(fault, picks, end, problem.painted(slot, option)) {
         problem.links(slot, end)
       } else {
         0
@@ -195,6 +266,7 @@ proof fn next_neighbor(problem: Problem, picks: [Size?], slot: Int, option: Int,
 
 pub proof fn move_changes_total(
   problem: Problem,
+  fault: Fault,
   picks: [Size?],
   moved: Int,
   pick: Size?,
@@ -207,39 +279,37 @@ pub proof fn move_changes_total(
   decreases end
 
   spec after = picks.with_item_at(moved, pick)
-  claim problem.total_clashes(after, end)
-    == problem.total_clashes(picks, end)
+  claim problem.total_faults(fault, after, end)
+    == problem.total_faults(fault, picks, end)
       + if moved < end {
-        problem.clashes_of_pick(picks, moved, pick, end)
-          - problem.clashes_of_pick(picks, moved, picks[moved], end)
+        problem.faults_of_pick(fault, picks, moved, pick, end)
+          - problem.faults_of_pick(fault, picks, moved, picks[moved], end)
       } else {
         0
       }
 
   if end == 0 { return }
   spec last = end - 1
-  move_changes_total(problem, picks, moved, pick, last)
+  move_changes_total(problem, fault, picks, moved, pick, last)
   prove problem.links(moved, moved) == 0
     and problem.links(moved, last) == problem.links(last, moved)
   if after[last] is some(option) {
-    move_changes_clashes(problem, picks, moved, pick, last, option, last)
+    move_changes_faults(problem, fault, picks, moved, pick, last, option, last)
   }
 
   if pick is some(option) {
-    next_neighbor(problem, picks, moved, option, last)
-    clashes.is_mutual(
-      problem.judge.table,
-      problem.candidate(moved, option),
-      problem.candidate(last, picks[last] else 0),
+    next_neighbor(problem, fault, picks, moved, option, last)
+    problem.judge.is_mutual(
+      problem.painted(moved, option),
+      problem.painted(last, picks[last] else 0),
     )
   }
 
   if picks[moved] is some(option) {
-    next_neighbor(problem, picks, moved, option, last)
-    clashes.is_mutual(
-      problem.judge.table,
-      problem.candidate(moved, option),
-      problem.candidate(last, picks[last] else 0),
+    next_neighbor(problem, fault, picks, moved, option, last)
+    problem.judge.is_mutual(
+      problem.painted(moved, option),
+      problem.painted(last, picks[last] else 0),
     )
   }
 }
@@ -272,7 +342,9 @@ pub proof fn move_changes_cost(problem: Problem, picks: [Size?], moved: Int, pic
       + problem.cost_of_pick(picks, moved, pick)
       - problem.cost_of_pick(picks, moved, picks[moved])
 
-  move_changes_total(problem, picks, moved, pick, picks.size)
+  move_changes_total(problem, :clash, picks, moved, pick, picks.size)
+  move_changes_total(problem, :essential_clash, picks, moved, pick, picks.size)
+  move_changes_total(problem, :harm, picks, moved, pick, picks.size)
   move_changes_change(problem, picks, moved, pick, picks.size)
 }
 
@@ -285,7 +357,8 @@ pub proof fn wish_is_cheapest(problem: Problem, picks: [Size?], slot: Int, wish:
 pub proof fn empty_costs_nothing(problem: Problem, picks: [Size?], end: Int) {
   require every pick in picks { pick is none }
   decreases end
-  claim problem.total_clashes(picks, end) == 0, problem.total_change(picks, end) == 0
+  claim every fault: Fault { problem.total_faults(fault, picks, end) == 0 }
+  claim problem.total_change(picks, end) == 0
 
   if end > 0 { empty_costs_nothing(problem, picks, end - 1) }
 }

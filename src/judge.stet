@@ -96,7 +96,13 @@ pub spec fn Judge.finds(self, fault: Fault, first: Painted, second: Painted) -> 
   @says(fault, @standing(first.role, second.role), first.candidate, second.candidate)
 }
 
-// The same, for any pair of this standing.
+pub proof fn Judge.is_mutual(self, first: Painted, second: Painted) {
+  claim every fault: Fault { @finds(fault, first, second) == @finds(fault, second, first) }
+
+  clashes.is_mutual(@table, first.candidate, second.candidate)
+}
+
+// Whether there's a fault in any pair of this standing.
 pub spec fn Judge.says(
   self,
   fault: Fault,

@@ -61,6 +61,15 @@ pub fn random_judge(edit rng: random.Rng) -> Judge {
   Judge.plain(Clashes(List.filled_by(700, _ => random_color(edit rng)), [red_green()], threshold))
 }
 
+// Judges five roles among 700 candidates. About half of their pairs are essential.
+pub fn essential_judge(edit rng: random.Rng) -> Judge {
+  candidates = List.filled_by(700, _ => random_color(edit rng))
+  colors = candidates[..5].map(seen => "{seen}")
+  var design = all_apart(colors.map(text => text[..]), Threshold.units(rng.between(1_500, 4_000)))
+  design.essential = Set.of(design.pairs.filter(_ => rng.chance(0.5)))
+  Judge(design, candidates)
+}
+
 // Each slot must be told apart from all the others.
 pub fn all_neighbors(choices: [Options]) -> List<Slot> {
   var slots = List<Slot>()

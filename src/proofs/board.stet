@@ -1,12 +1,18 @@
 // The terms and lemmas that only the proofs in board.stet use.
 part of board
 
-// Whether each option's count is how many clashes it has with these picks.
-spec fn are_counted(problem: Problem, wirings: [Wiring], counts: Counts, picks: [Size?]) -> Bool {
+// Whether each option's count is how often it has a fault with these picks.
+spec fn are_counted(
+  problem: Problem,
+  fault: Fault,
+  wirings: [Wiring],
+  counts: Counts,
+  picks: [Size?],
+) -> Bool {
   wirings.size == problem.slots.size and every i, slot in problem.slots {
     every option, position in slot.options.positions {
       counts.value(wirings[i].first_counts + band_of(position), spot_of(position))
-        == problem.clashes(picks, i, option)
+        == problem.faults(fault, picks, i, option)
     }
   }
 }
@@ -60,6 +66,7 @@ spec fn is_under_way(
 
   wanted = wirings[move.slot].bands
   picks == heard.with_item_at(move.slot, picks[move.slot])
+    and heard[move.slot] == move.was
     and wanted.size <= row.size
     and move.pending_count <= pending.size
     and match move.candidate {
@@ -122,7 +129,7 @@ proof fn fixed_are_all(
 
   spec position = own.options.positions[option]
   claim counts.value(first + band_of(position), spot_of(position))
-    == problem.clashes(picks, slot, option)
+    == problem.faults(:clash, picks, slot, option)
 
   spec candidate = own.options.given(option)
   prove counts_band(
@@ -133,7 +140,8 @@ proof fn fixed_are_all(
     first + band_of(position),
   )
   prove own.neighbors.count(
-    other => other < problem.slots.size and problem.hits(picks, other, candidate)
+    other => other < problem.slots.size
+      and problem.hits(:clash, picks, other, problem.painted(slot, option))
   ) == 0
 }
 
@@ -187,7 +195,7 @@ proof fn counts_follow_move(
 
   spec next = picks.with_item_at(moved, pick)
 
-  require are_counted(problem, wirings, before, picks)
+  require are_counted(problem, :clash, wirings, before, picks)
   require is_row(problem, next, moved, wirings[moved].bands, row, 0),
     is_row(problem, picks, moved, wirings[moved].bands, told, 0)
   require every band: Size {
@@ -196,19 +204,19 @@ proof fn counts_follow_move(
     }
   }
 
-  claim are_counted(problem, wirings, after, next)
+  claim are_counted(problem, :clash, wirings, after, next)
 
   prove every i, slot in problem.slots {
     every option, position in slot.options.positions {
       after.value(wirings[i].first_counts + band_of(position), spot_of(position))
-        == problem.clashes(next, i, option)
+        == problem.faults(:clash, next, i, option)
     }
   } by {
-    spec (at, spot, candidate) =
-      (wirings[i].first_counts + band_of(position), spot_of(position), slot.options.given(option))
+    spec (at, spot, painted) =
+      (wirings[i].first_counts + band_of(position), spot_of(position), problem.painted(i, option))
     spec listeners = wirings[moved].listeners
-    spec step =
-      Int(problem.hits(next, moved, candidate)) - Int(problem.hits(picks, moved, candidate))
+    spec step = Int(problem.hits(:clash, next, moved, painted))
+      - Int(problem.hits(:clash, picks, moved, painted))
     prove wirings[moved].reaches(at, slot, band_of(position), problem.links(moved, i))
     prove has_bit(bits.groups_in(slot.options.members[band_of(position)]), spot.group)
 
@@ -216,7 +224,7 @@ proof fn counts_follow_move(
     all_step_alike(listeners, row, told, at, spot, step, -1)
     prove is_told(before, after, listeners, row, told, at, spot)
     prove problem.links(moved, i) == problem.links(i, moved)
-    costs.move_changes_clashes(problem, picks, moved, pick, i, option, problem.slots.size)
+    costs.move_changes_faults(problem, :clash, picks, moved, pick, i, option, problem.slots.size)
   }
 }
 

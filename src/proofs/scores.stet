@@ -44,7 +44,7 @@ spec fn Cluster.part(self, picks: [Size]) -> List<Size> {
 spec fn Cluster.score(self, judge: Judge, picks: [Size]) -> Score {
   problem = Problem { judge, slots: @slots }
   Score {
-    failures: problem.total_clashes(placed(@part(picks)), @slots.size),
+    failures: problem.total_faults(:clash, placed(@part(picks)), @slots.size),
     change: problem.total_change(placed(@part(picks)), @slots.size),
   }
 }
@@ -104,14 +104,14 @@ proof fn slot_counts_all(
   spec problem = Problem { judge, slots: cluster.slots }
   spec others = others_of(pairs, cluster.roles[slot])
   spec candidate = candidate_of(options, cluster.roles[slot], option)
-  claim problem.clashes_before(placed(cluster.part(picks)), slot, option, cluster.slots.size)
+  claim problem.faults_before(:clash, placed(cluster.part(picks)), slot, option, cluster.slots.size)
     == clashes_among(judge, options, picks, others, candidate)
 
   spec (own, part) = (cluster.slots[slot], placed(cluster.part(picks)))
   prove is_slot(own, cluster.roles[slot], others, cluster.roles, options)
   fixed_and_free_are_all(judge, options, picks, others, candidate)
   prove every other in own.neighbors {
-    problem.hits(part, other, candidate) == judge.table.says(
+    problem.hits(:clash, part, other, problem.painted(slot, option)) == judge.table.says(
       candidate_of(
         options,
         cluster.roles.get(other) else 0,
@@ -130,7 +130,8 @@ proof fn slot_counts_all(
   }
 
   prove own.neighbors.count(
-    other => other < cluster.slots.size and problem.hits(part, other, candidate)
+    other => other < cluster.slots.size
+      and problem.hits(:clash, part, other, problem.painted(slot, option))
   )
     == clashes_among(
       judge,
@@ -196,7 +197,7 @@ proof fn move_changes_both(
   spec after = picks.with_item_at(role, option)
   prove placed(cluster.part(after)) == part.with_item_at(slot, option)
   cluster_is_valid(judge, cluster, options, pairs)
-  costs.move_changes_total(problem, part, slot, option, part.size)
+  costs.move_changes_total(problem, :clash, part, slot, option, part.size)
   costs.move_changes_change(problem, part, slot, option, part.size)
   slot_counts_all(judge, options, pairs, cluster, picks, slot, option)
   slot_counts_all(judge, options, pairs, cluster, picks, slot, picks[role])
