@@ -132,8 +132,10 @@ spec fn Judge.are_nearer(self, first: Candidate, second: Candidate, limit: Int) 
 pub inline fn Judge.has(self, fault: Fault, first: Painted, second: Painted) -> Bool {
   claim result == @finds(fault, first, second)
 
-  @table.has(first.candidate, second.candidate)
-    and (fault is :clash or (@has_essentials() and @has_by_set(fault, first, second)))
+  if fault is :clash { return @table.has(first.candidate, second.candidate) }
+  @has_essentials()
+    and @table.has(first.candidate, second.candidate)
+    and @has_by_set(fault, first, second)
 }
 
 simd fn Judge.has_by_set(self, fault: Fault, first: Painted, second: Painted) -> Bool {

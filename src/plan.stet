@@ -1,13 +1,14 @@
 // Proposes replacements. The claims of `propose` are the rules that a user relies on.
 import ./candidates { Candidates, Offer, are_all_near, may_take }
-import ./clashes { Candidate }
 import ./color { Distance, Look, Rgb, distance }
 import ./design { Design, Pair, Role }
-import ./judge { Judge }
+import ./judge { Fault, Judge }
 import ./options { Options }
 import ./paints { Range }
-import ./search { Choice, Score, are_picks, change_of, is_unchanged, picks_clash, score_of }
-import ./verdict { Unresolved, clash, failure_count, pair_fails }
+import ./search { Choice, Score, are_picks, change_of, is_unchanged, has_fault, score_of }
+import ./verdict {
+  Unresolved, essential_failure_count, failure_count, is_apart, is_harmed, pair_fails,
+}
 
 part proofs/plan
 
@@ -43,10 +44,16 @@ spec fn change_at(design: Design, colors: [Rgb], position: Int) -> Int {
   distance(role.color.appearance(), chosen.appearance()).units
 }
 
+spec fn total_change(design: Design, colors: [Rgb]) -> Int {
+  range_list(0, design.roles.size).sum(i => change_at(design, colors, i))
+}
+
 spec fn score_with(design: Design, colors: [Rgb]) -> Score {
   Score {
+    harms: design.pairs.count(pair => is_harmed(design, colors, pair)),
+    essential: essential_failure_count(design, colors),
     failures: failure_count(design, colors),
-    change: range_list(0, design.roles.size).sum(i => change_at(design, colors, i)),
+    change: total_change(design, colors),
   }
 }
 
@@ -55,6 +62,16 @@ spec fn has_some_undone(design: Design, proposed: [Rgb], fewer: [Rgb]) -> Bool {
   fewer != proposed
     and fewer.size == design.roles.size
     and every i, role in design.roles { fewer[i] == proposed.get(i) or fewer[i] == role.color }
+}
+
+spec fn does_harm(design: Design, colors: [Rgb]) -> Bool {
+  any pair in design.pairs { is_harmed(design, colors, pair) }
+}
+
+// Whether `first` leaves more essential pairs failing than `second`, or as many and more in all.
+spec fn fails_more(design: Design, first: [Rgb], second: [Rgb]) -> Bool {
+  extra = essential_failure_count(design, first) - essential_failure_count(design, second)
+  extra > 0 or (extra == 0 and failure_count(design, first) > failure_count(design, second))
 }
 
 spec fn breaks_a_pair(design: Design, before: [Rgb], after: [Rgb]) -> Bool {
@@ -69,7 +86,7 @@ pub data Plan {
   colors: List<Rgb>,
   unresolved: List<Unresolved>,
 
-  // Whether it's known that no plan leaves fewer pairs unresolved, or as few with less change.
+  // Whether it's known that no plan is better, with essential pairs put first.
   is_best: Bool = false,
 }
 
@@ -108,25 +125,44 @@ pub fn propose(design: Design, range: Range, work_limit: Size) -> Plan {
   // The pairs are judged by the colors that are proposed.
   claim result.unresolved == verdict.unresolved(design, result.colors)
 
-  // No more pairs fail than as designed.
-  claim result.unresolved.size <= failure_count(design, design.colors())
+  // No essential pair is made worse, however little work the search is allowed.
+  claim not does_harm(design, result.colors)
 
-  // No color is repainted for nothing: without any one replacement, more pairs would fail.
+  // So one that's left unresolved was failing as designed, and is at least as far apart now.
+  claim every listed in result.unresolved {
+    if design.essential.has(listed.pair) {
+      pair_fails(design, design.colors(), listed.pair)
+        and listed.closest.distance >= listed.as_designed
+    }
+  }
+
+  // No more essential pairs fail than as designed. If as many do, no more fail in all.
+  claim not fails_more(design, result.colors, design.colors())
+
+  // No color is repainted in vain: without any one replacement, an essential pair would be made
+  // worse, or more would fail.
   claim every i, role in design.roles {
     result.replacements[i] is none
-      or failure_count(design, result.colors.with_item_at(i, role.color)) > result.unresolved.size
+      or does_harm(design, result.colors.with_item_at(i, role.color))
+      or fails_more(design, result.colors.with_item_at(i, role.color), result.colors)
   }
 
-  // Nor is a group of them: without any of the replacements, a pair that passes would fail.
+  // Nor is a group of them: without any of the replacements, an essential pair would be made worse,
+  // or a pair that passes would fail.
   claim every fewer: List<Rgb> {
-    if has_some_undone(design, result.colors, fewer) { breaks_a_pair(design, result.colors, fewer) }
+    if has_some_undone(design, result.colors, fewer) {
+      does_harm(design, fewer) or breaks_a_pair(design, result.colors, fewer)
+    }
   }
 
-  // It's called the best only if no choice leaves fewer pairs failing, or as few with less change.
+  // It's called the best only if each other choice that does no harm leaves more failing, or as
+  // many with no less change.
   claim if result.is_best {
     every rival: List<Rgb> {
-      if is_allowed(design, range.colors, rival) {
-        score_with(design, result.colors).is_no_worse_than(score_with(design, rival))
+      if is_allowed(design, range.colors, rival) and not does_harm(design, rival) {
+        fails_more(design, rival, result.colors)
+          or (not fails_more(design, result.colors, rival)
+            and total_change(design, result.colors) <= total_change(design, rival))
       }
     }
   }
@@ -158,8 +194,8 @@ pub fn propose(design: Design, range: Range, work_limit: Size) -> Plan {
   proof scores_agree(design, range.colors, candidates, judge, picks, colors)
   proof rival_is_offered(design, range.colors, candidates, judge, design.colors())
   prove every i, role in design.roles {
-    failure_count(design, colors.with_item_at(i, role.color))
-      == score_of(judge, candidates.options, design.pairs, picks.with_item_at(i, 0)).failures
+    score_with(design, colors.with_item_at(i, role.color))
+      == score_of(judge, candidates.options, design.pairs, picks.with_item_at(i, 0))
   } by {
     option_is_true(design, range.colors, candidates, judge, i, 0)
     scores_agree(
@@ -173,7 +209,9 @@ pub fn propose(design: Design, range: Range, work_limit: Size) -> Plan {
   }
 
   prove every fewer: List<Rgb> {
-    if has_some_undone(design, colors, fewer) { breaks_a_pair(design, colors, fewer) }
+    if has_some_undone(design, colors, fewer) {
+      does_harm(design, fewer) or breaks_a_pair(design, colors, fewer)
+    }
   } by {
     undoing_agrees(design, range.colors, candidates, judge, picks, colors, fewer)
   }

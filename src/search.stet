@@ -1,5 +1,5 @@
-// Chooses an option for each color, so that the fewest pairs clash and then the total change is
-// least.
+// Chooses an option for each color, so that no essential pair is harmed, the fewest of them clash,
+// then the fewest pairs in all, and then the total change is least.
 import parallel
 import ./anneal
 import ./board { Board, Slot, Solution, has_wish, placed }
@@ -8,7 +8,7 @@ import ./clashes { Candidate }
 import ./costs { Problem }
 import ./design { Pair }
 import ./exact { Outcome }
-import ./judge { Judge, Painted }
+import ./judge { Fault, Judge, Painted }
 import ./options { Options }
 
 part spares, proofs/search, proofs/scores, proofs/spares
@@ -19,11 +19,18 @@ data Cluster { roles: List<Size>, slots: List<Slot> }
 // The position of one option for each role, and whether the search showed that none are better.
 pub data Choice { picks: List<Size>, is_best: Bool }
 
-// How many pairs fail, and the total change.
-pub spec data Score { failures: Int, change: Int }
+// How many pairs have each fault, and the total change. Each matters more than the next.
+pub spec data Score { harms: Int, essential: Int, failures: Int, change: Int }
+
+pub spec fn Score.has_worse_faults_than(self, other: Score) -> Bool {
+  if @harms != other.harms { return @harms > other.harms }
+  if @essential != other.essential { return @essential > other.essential }
+  @failures > other.failures
+}
 
 pub spec fn Score.is_no_worse_than(self, other: Score) -> Bool {
-  @failures < other.failures or (@failures == other.failures and @change <= other.change)
+  other.has_worse_faults_than(self)
+    or (not @has_worse_faults_than(other) and @change <= other.change)
 }
 
 // Whether there's one of its options for each role.
@@ -50,16 +57,53 @@ pub spec fn change_of(options: [Options], role: Int, option: Int) -> Int {
   own.changes.get(option) else 0
 }
 
-pub spec fn picks_clash(judge: Judge, options: [Options], picks: [Size], pair: Pair) -> Bool {
-  judge.table.says(
-    candidate_of(options, pair.first, picks.get(pair.first) else 0),
-    candidate_of(options, pair.second, picks.get(pair.second) else 0),
+pub spec fn painted_as(options: [Options], role: Size, option: Int) -> Painted {
+  Painted { role, candidate: candidate_of(options, role, option) }
+}
+
+pub spec fn has_fault(
+  judge: Judge,
+  fault: Fault,
+  options: [Options],
+  picks: [Size],
+  pair: Pair,
+) -> Bool {
+  judge.finds(
+    fault,
+    painted_as(options, pair.first, picks.get(pair.first) else 0),
+    painted_as(options, pair.second, picks.get(pair.second) else 0),
   )
+}
+
+// Whether a pair has a fault with the later picks that it doesn't have with the earlier.
+pub spec fn gains_fault(
+  judge: Judge,
+  options: [Options],
+  earlier: [Size],
+  later: [Size],
+  pair: Pair,
+) -> Bool {
+  any fault: Fault {
+    has_fault(judge, fault, options, later, pair)
+      and not has_fault(judge, fault, options, earlier, pair)
+  }
+}
+
+pub spec fn fault_count(
+  judge: Judge,
+  fault: Fault,
+  options: [Options],
+  pairs: [Pair],
+  picks: [Size],
+) -> Int {
+  pairs.count(pair => has_fault(judge, fault, options, picks, pair))
 }
 
 pub spec fn score_of(judge: Judge, options: [Options], pairs: [Pair], picks: [Size]) -> Score {
   Score {
-    failures: pairs.count(pair => picks_clash(judge, options, picks, pair)),
+    harms: fault_count(judge, :harm, options, pairs, picks),
+    essential: fault_count(judge, :essential_clash, options, pairs, picks),
+    failures: fault_count(judge, :clash, options, pairs, picks),
     change: range_list(0, options.size)
       .sum(role => change_of(options, role, picks.get(role) else 0)),
   }
@@ -77,20 +121,17 @@ pub fn choose(judge: Judge, options: [Options], pairs: [Pair], work_limit: Size)
     }
   }
 
-  // To undo any one change would leave more pairs failing.
+  // To undo any one change would leave worse faults.
   claim every role, pick in result.picks {
     pick == 0
-      or score_of(judge, options, pairs, result.picks.with_item_at(role, 0)).failures
-        > score.failures
+      or score_of(judge, options, pairs, result.picks.with_item_at(role, 0))
+        .has_worse_faults_than(score)
   }
 
-  // To undo any number of them would break a pair that passes.
+  // To undo any number of them would give some pair a new fault.
   claim every fewer: List<Size> {
     if only_undoes(result.picks, fewer) and fewer != result.picks {
-      any pair in pairs {
-        picks_clash(judge, options, fewer, pair)
-          and not picks_clash(judge, options, result.picks, pair)
-      }
+      any pair in pairs { gains_fault(judge, options, result.picks, fewer, pair) }
     }
   }
 

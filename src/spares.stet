@@ -43,8 +43,8 @@ fn Network.undo_if_spare(self, edit picks: [Size], role: Size) -> Bool {
 
   if picks[role] == 0 { return false }
   spec before = picks
-  proof move_changes_failures(@judge, @options, @pairs, picks, role, 0)
-  if @clash_count(picks, role, 0) <= @clash_count(picks, role, picks[role]) {
+  proof move_changes_faults(@judge, @options, @pairs, picks, role, 0)
+  if @faults(picks, role, 0) <= @faults(picks, role, picks[role]) {
     picks[role] = 0
     proof undoing_lowers_change(self, before, picks)
     return true
@@ -60,8 +60,8 @@ fn Network.undo_if_spare(self, edit picks: [Size], role: Size) -> Bool {
   true
 }
 
-// Returns the fewest roles, this one among them, that can go back together and break no pair. It's
-// none if there are no such roles.
+// Returns the fewest roles, this one among them, that can go back together and *break* no pair,
+// which is to give it a new fault. It's none if there are no such roles.
 fn Network.spare_group(self, picks: [Size], role: Size) -> Set<Size>? {
   proved require are_picks(@options, picks), role < picks.size
   claim match result {
@@ -115,7 +115,7 @@ fn Network.followers(
     }
 
     option = if group.has(other) { 0 } else { picks[other] }
-    if @clash(next, 0, other, option) and not @clash(next, picks[next], other, picks[other]) {
+    if @blocks(picks, next, other, option) {
       proof neighbor_follows(self, picks, role, next, other, option)
       if option == 0 { return none }
       found.push(other)
@@ -125,25 +125,41 @@ fn Network.followers(
   found
 }
 
-// How many of a role's neighbors clash with one of its options.
-fn Network.clash_count(self, picks: [Size], role: Size, option: Size) -> Int {
-  proved require are_picks(@options, picks), role < picks.size, option < @options[role].count()
-  claim result == clashes_among(
+// How many of a role's neighbors have each fault with one of its options, the gravest first.
+fn Network.faults(self, picks: [Size], role: Size, option: Size) -> (Int, Int, Int) {
+  (
+    @count(:harm, picks, role, option),
+    @count(:essential_clash, picks, role, option),
+    @count(:clash, picks, role, option),
+  )
+}
+
+fn Network.count(self, fault: Fault, picks: [Size], role: Size, option: Size) -> Int {
+  claim result == faults_among(
     @judge,
+    fault,
     @options,
     picks,
     others_of(@pairs, role),
-    candidate_of(@options, role, option),
+    painted_as(@options, role, option),
   )
 
-  @neighbors[role].count(other => @clash(other, picks[other], role, option))
+  own = @painted(role, option)
+  @neighbors[role].count(other => @judge.has(fault, @painted(other, picks[other]), own))
 }
 
-fn Network.clash(self, first: Size, first_option: Size, second: Size, second_option: Size) -> Bool {
-  claim result == @says(first, first_option, second, second_option)
+// Whether a pair would gain a fault if one role went back, and the other had this option.
+fn Network.blocks(self, picks: [Size], role: Size, other: Size, option: Size) -> Bool {
+  claim result == @is_blocked(picks, role, other, option)
 
-  @judge.table.has(
-    @options[first].candidate(first_option),
-    @options[second].candidate(second_option),
-  )
+  Fault.all.any(fault => {
+    @judge.has(fault, @painted(role, 0), @painted(other, option))
+      and not @judge.has(fault, @painted(role, picks[role]), @painted(other, picks[other]))
+  })
+}
+
+inline fn Network.painted(self, role: Size, option: Size) -> Painted {
+  claim result == painted_as(@options, role, option)
+
+  Painted { role, candidate: @options[role].candidate(option) }
 }

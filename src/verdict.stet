@@ -158,6 +158,19 @@ pub spec fn is_closer_than_designed(design: Design, pair: Pair, first: Rgb, seco
   }
 }
 
+pub spec fn essential_failure_count(design: Design, colors: [Rgb]) -> Int {
+  design.pairs.count(pair => design.essential.has(pair) and pair_fails(design, colors, pair))
+}
+
+// Whether a pair is essential, and these colors make it worse.
+pub spec fn is_harmed(design: Design, colors: [Rgb], pair: Pair) -> Bool {
+  design.essential.has(pair)
+    and pair_fails(design, colors, pair)
+    and colors.get(pair.first) is some(first)
+    and colors.get(pair.second) is some(second)
+    and is_closer_than_designed(design, pair, first, second)
+}
+
 // Returns each essential pair's least distance as designed.
 pub fn essential_distances(design: Design) -> Map<Pair, Distance> {
   claim every pair: Pair { result.has(pair) == design.essential.has(pair) }

@@ -18,18 +18,7 @@ spec fn is_set_up(design: Design, range: [Rgb], candidates: Candidates, judge: J
     and (every i, role in design.roles {
       offers_all(candidates, role, i, range, design.max_change)
     })
-    and every first: Candidate {
-      every second: Candidate {
-        if first < candidates.colors.size and second < candidates.colors.size {
-          judge.table.says(first, second) == clash(
-            design.conditions,
-            design.threshold,
-            candidates.colors[first],
-            candidates.colors[second],
-          )
-        }
-      }
-    }
+    and judge.is_true_to(design, candidates.colors)
 }
 
 spec fn color_of(candidates: Candidates, role: Int, option: Int) -> Rgb? {
@@ -63,6 +52,21 @@ proof fn option_is_true(
       == distance(role.color.appearance(), chosen.appearance()).units
 }
 
+// Whether the judge finds the faults in some picks that a pair has in these colors.
+spec fn faults_agree(
+  design: Design,
+  candidates: Candidates,
+  judge: Judge,
+  picks: [Size],
+  colors: [Rgb],
+  pair: Pair,
+) -> Bool {
+  has_fault(judge, :clash, candidates.options, picks, pair) == pair_fails(design, colors, pair)
+    and has_fault(judge, :essential_clash, candidates.options, picks, pair)
+      == (design.essential.has(pair) and pair_fails(design, colors, pair))
+    and has_fault(judge, :harm, candidates.options, picks, pair) == is_harmed(design, colors, pair)
+}
+
 proof fn scores_agree(
   design: Design,
   range: [Rgb],
@@ -74,9 +78,7 @@ proof fn scores_agree(
   require is_set_up(design, range, candidates, judge), stand_for(candidates, picks, colors)
   claim score_of(judge, candidates.options, design.pairs, picks) == score_with(design, colors)
 
-  prove every pair in design.pairs {
-    picks_clash(judge, candidates.options, picks, pair) == pair_fails(design, colors, pair)
-  }
+  prove every pair in design.pairs { faults_agree(design, candidates, judge, picks, colors, pair) }
 
   prove every i in 0..picks.size {
     change_of(candidates.options, i, picks.get(i) else 0) == change_at(design, colors, i)
@@ -161,8 +163,8 @@ proof fn undoing_agrees(
   spec left = picks_left(picks, colors, fewer)
   claim search.only_undoes(picks, left), left != picks
   claim every pair in design.pairs {
-    picks_clash(judge, candidates.options, picks, pair) == pair_fails(design, colors, pair)
-      and picks_clash(judge, candidates.options, left, pair) == pair_fails(design, fewer, pair)
+    faults_agree(design, candidates, judge, picks, colors, pair)
+      and faults_agree(design, candidates, judge, left, fewer, pair)
   }
 
   prove every i, pick in left { color_of(candidates, i, pick) == fewer[i] } by {

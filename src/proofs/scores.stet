@@ -44,52 +44,59 @@ spec fn Cluster.part(self, picks: [Size]) -> List<Size> {
 spec fn Cluster.score(self, judge: Judge, picks: [Size]) -> Score {
   problem = Problem { judge, slots: @slots }
   Score {
+    harms: problem.total_faults(:harm, placed(@part(picks)), @slots.size),
+    essential: problem.total_faults(:essential_clash, placed(@part(picks)), @slots.size),
     failures: problem.total_faults(:clash, placed(@part(picks)), @slots.size),
     change: problem.total_change(placed(@part(picks)), @slots.size),
   }
 }
 
-// How many of some others clash with a candidate.
-spec fn clashes_among(
+// How many of some others have a fault with a role's candidate.
+spec fn faults_among(
   judge: Judge,
+  fault: Fault,
   options: [Options],
   picks: [Size],
   others: [Size],
-  candidate: Candidate,
+  own: Painted,
 ) -> Int {
   others.count(
-    other => judge.table.says(candidate_of(options, other, picks.get(other) else 0), candidate)
+    other => judge.finds(fault, painted_as(options, other, picks.get(other) else 0), own)
   )
 }
 
-proof fn move_changes_failures(
+proof fn move_changes_faults(
   judge: Judge,
   options: [Options],
   pairs: [Pair],
   picks: [Size],
-  role: Int,
+  role: Size,
   option: Size,
 ) {
-  require 0 <= role < picks.size
+  require role < picks.size
 
   spec after = picks.with_item_at(role, option)
   spec others = others_of(pairs, role)
-  claim pairs.count(pair => picks_clash(judge, options, after, pair))
-      - pairs.count(pair => picks_clash(judge, options, picks, pair))
-    == clashes_among(judge, options, picks, others, candidate_of(options, role, option))
-      - clashes_among(judge, options, picks, others, candidate_of(options, role, picks[role]))
+  spec (was, now) = (painted_as(options, role, picks[role]), painted_as(options, role, option))
+  claim every fault: Fault {
+    fault_count(judge, fault, options, pairs, after)
+        - fault_count(judge, fault, options, pairs, picks)
+      == faults_among(judge, fault, options, picks, others, now)
+        - faults_among(judge, fault, options, picks, others, was)
+  }
 
   if pairs.last() is some(pair) {
-    move_changes_failures(judge, options, pairs[..pairs.size - 1], picks, role, option)
-    spec second = candidate_of(options, pair.second, picks.get(pair.second) else 0)
-    clashes.is_mutual(judge.table, second, candidate_of(options, role, option))
-    clashes.is_mutual(judge.table, second, candidate_of(options, role, picks[role]))
+    move_changes_faults(judge, options, pairs[..pairs.size - 1], picks, role, option)
+    spec second = painted_as(options, pair.second, picks.get(pair.second) else 0)
+    judge.is_mutual(second, now)
+    judge.is_mutual(second, was)
   }
 }
 
-// A slot's count of clashes leaves out none of its role's pairs.
+// A slot's count of faults leaves out none of its role's pairs.
 proof fn slot_counts_all(
   judge: Judge,
+  fault: Fault,
   options: [Options],
   pairs: [Pair],
   cluster: Cluster,
@@ -103,21 +110,22 @@ proof fn slot_counts_all(
 
   spec problem = Problem { judge, slots: cluster.slots }
   spec others = others_of(pairs, cluster.roles[slot])
-  spec candidate = candidate_of(options, cluster.roles[slot], option)
-  claim problem.faults_before(:clash, placed(cluster.part(picks)), slot, option, cluster.slots.size)
-    == clashes_among(judge, options, picks, others, candidate)
+  spec painted = painted_as(options, cluster.roles[slot], option)
+  claim problem.faults_before(fault, placed(cluster.part(picks)), slot, option, cluster.slots.size)
+    == faults_among(judge, fault, options, picks, others, painted)
 
   spec (own, part) = (cluster.slots[slot], placed(cluster.part(picks)))
   prove is_slot(own, cluster.roles[slot], others, cluster.roles, options)
-  fixed_and_free_are_all(judge, options, picks, others, candidate)
+  fixed_and_free_are_all(judge, fault, options, picks, others, painted)
   prove every other in own.neighbors {
-    problem.hits(:clash, part, other, problem.painted(slot, option)) == judge.table.says(
-      candidate_of(
+    problem.hits(fault, part, other, painted) == judge.finds(
+      fault,
+      painted_as(
         options,
         cluster.roles.get(other) else 0,
         picks.get(cluster.roles.get(other) else 0) else 0,
       ),
-      candidate,
+      painted,
     )
   } by {
     prove is_slot(
@@ -130,32 +138,33 @@ proof fn slot_counts_all(
   }
 
   prove own.neighbors.count(
-    other => other < cluster.slots.size
-      and problem.hits(:clash, part, other, problem.painted(slot, option))
+    other => other < cluster.slots.size and problem.hits(fault, part, other, painted)
   )
-    == clashes_among(
+    == faults_among(
       judge,
+      fault,
       options,
       picks,
       own.neighbors.map(other => cluster.roles.get(other) else 0),
-      candidate,
+      painted,
     )
 }
 
 proof fn fixed_and_free_are_all(
   judge: Judge,
+  fault: Fault,
   options: [Options],
   picks: [Size],
   others: [Size],
-  candidate: Candidate,
+  own: Painted,
 ) {
   require are_picks(options, picks)
-  claim clashes_among(judge, options, picks, others, candidate)
-    == fixed_among(others, options).count(other => judge.table.says(other.candidate, candidate))
-      + clashes_among(judge, options, picks, free_among(others, options), candidate)
+  claim faults_among(judge, fault, options, picks, others, own)
+    == fixed_among(others, options).count(other => judge.finds(fault, other, own))
+      + faults_among(judge, fault, options, picks, free_among(others, options), own)
 
   if others.size > 0 {
-    fixed_and_free_are_all(judge, options, picks, others[..others.size - 1], candidate)
+    fixed_and_free_are_all(judge, fault, options, picks, others[..others.size - 1], own)
   }
 }
 
@@ -172,7 +181,9 @@ spec fn differ_alike(
   (whole, other_whole) =
     (score_of(judge, options, pairs, first), score_of(judge, options, pairs, second))
   (part, other_part) = (cluster.score(judge, first), cluster.score(judge, second))
-  whole.failures - other_whole.failures == part.failures - other_part.failures
+  whole.harms - other_whole.harms == part.harms - other_part.harms
+    and whole.essential - other_whole.essential == part.essential - other_part.essential
+    and whole.failures - other_whole.failures == part.failures - other_part.failures
     and whole.change - other_whole.change == part.change - other_part.change
 }
 
@@ -197,11 +208,19 @@ proof fn move_changes_both(
   spec after = picks.with_item_at(role, option)
   prove placed(cluster.part(after)) == part.with_item_at(slot, option)
   cluster_is_valid(judge, cluster, options, pairs)
-  costs.move_changes_total(problem, :clash, part, slot, option, part.size)
   costs.move_changes_change(problem, part, slot, option, part.size)
-  slot_counts_all(judge, options, pairs, cluster, picks, slot, option)
-  slot_counts_all(judge, options, pairs, cluster, picks, slot, picks[role])
-  move_changes_failures(judge, options, pairs, picks, role, option)
+  move_changes_faults(judge, options, pairs, picks, role, option)
+  prove every fault: Fault {
+    fault_count(judge, fault, options, pairs, after)
+        - fault_count(judge, fault, options, pairs, picks)
+      == problem.total_faults(fault, part.with_item_at(slot, option), part.size)
+        - problem.total_faults(fault, part, part.size)
+  } by {
+    costs.move_changes_total(problem, fault, part, slot, option, part.size)
+    slot_counts_all(judge, fault, options, pairs, cluster, picks, slot, option)
+    slot_counts_all(judge, fault, options, pairs, cluster, picks, slot, picks[role])
+  }
+
   move_changes_sum(options, picks, role, option, options.size)
 }
 

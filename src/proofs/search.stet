@@ -34,9 +34,7 @@ spec fn is_fixed(options: [Options], role: Int) -> Bool {
 }
 
 spec fn fixed_among(others: [Size], options: [Options]) -> [Painted] {
-  others
-    .filter(other => is_fixed(options, other))
-    .map(other => Painted { role: other, candidate: candidate_of(options, other, 0) })
+  others.filter(other => is_fixed(options, other)).map(other => painted_as(options, other, 0))
 }
 
 spec fn free_among(others: [Size], options: [Options]) -> [Size] {

@@ -3,15 +3,30 @@ part of search
 
 spec fn Network.score(self, picks: [Size]) -> Score { score_of(@judge, @options, @pairs, picks) }
 
-spec fn Network.says(self, first: Int, first_option: Int, second: Int, second_option: Int) -> Bool {
-  @judge.table.says(
-    candidate_of(@options, first, first_option),
-    candidate_of(@options, second, second_option),
+spec fn Network.says(
+  self,
+  fault: Fault,
+  first: Size,
+  first_option: Int,
+  second: Size,
+  second_option: Int,
+) -> Bool {
+  @judge.finds(
+    fault,
+    painted_as(@options, first, first_option),
+    painted_as(@options, second, second_option),
   )
 }
 
+spec fn Network.is_blocked(self, picks: [Size], role: Size, other: Size, option: Int) -> Bool {
+  any fault: Fault {
+    @says(fault, role, 0, other, option)
+      and not @says(fault, role, picks.get(role) else 0, other, picks.get(other) else 0)
+  }
+}
+
 spec fn Network.breaks(self, picks: [Size], fewer: [Size], pair: Pair) -> Bool {
-  picks_clash(@judge, @options, fewer, pair) and not picks_clash(@judge, @options, picks, pair)
+  gains_fault(@judge, @options, picks, fewer, pair)
 }
 
 spec fn Network.breaks_a_pair(self, picks: [Size], fewer: [Size]) -> Bool {
@@ -50,15 +65,13 @@ spec fn Network.must_follow(self, picks: [Size], role: Int, other: Int) -> Bool 
 spec fn Network.needs(self, picks: [Size], role: Int) -> Bool {
   pick = picks.get(role) else return true
   pick == 0
-    or (@score(picks.with_item_at(role, 0)).failures > @score(picks).failures
+    or (@score(picks.with_item_at(role, 0)).has_worse_faults_than(@score(picks))
       and @cannot_go_back(picks, role))
 }
 
-// Whether a pair that passes would fail if `next` went back with a group.
-spec fn Network.is_in_way(self, picks: [Size], group: Set<Size>, next: Int, other: Size) -> Bool {
-  pick = picks.get(other) else 0
-  @says(next, 0, other, if group.has(other) { 0 } else { pick })
-    and not @says(next, picks.get(next) else 0, other, pick)
+// Whether a pair would gain a fault if `next` went back with a group.
+spec fn Network.is_in_way(self, picks: [Size], group: Set<Size>, next: Size, other: Size) -> Bool {
+  @is_blocked(picks, next, other, if group.has(other) { 0 } else { picks.get(other) else 0 })
 }
 
 // Whether each pair that would break if the group went back has a role that's waiting to join it.
@@ -79,14 +92,15 @@ proof fn others_are_paired(pairs: [Pair], role: Int, other: Size) {
   if pairs.size > 0 { others_are_paired(pairs[..pairs.size - 1], role, other) }
 }
 
-proof fn is_mutual(network: Network, first: Int, option: Int, second: Int, other_option: Int) {
-  claim network.says(first, option, second, other_option)
-    == network.says(second, other_option, first, option)
+proof fn is_mutual(network: Network, first: Size, option: Int, second: Size, other_option: Int) {
+  claim every fault: Fault {
+    network.says(fault, first, option, second, other_option)
+      == network.says(fault, second, other_option, first, option)
+  }
 
-  clashes.is_mutual(
-    network.judge.table,
-    candidate_of(network.options, first, option),
-    candidate_of(network.options, second, other_option),
+  network.judge.is_mutual(
+    painted_as(network.options, first, option),
+    painted_as(network.options, second, other_option),
   )
 }
 
@@ -101,14 +115,14 @@ proof fn neighbor_follows(
 ) {
   require next < picks.size, other < picks.size, others_of(network.pairs, next).has(other)
   require network.must_follow(picks, role, next)
-  require network.says(next, 0, other, option),
-    not network.says(next, picks[next], other, picks[other])
+  require network.is_blocked(picks, next, other, option)
   claim every fewer: List<Size> {
     if network.does_without(picks, role, fewer) { fewer.get(other) != option }
   }
 
   others_are_paired(network.pairs, next, other)
   is_mutual(network, next, 0, other, option)
+  is_mutual(network, next, picks[next], other, picks[other])
 }
 
 proof fn still_awaits(
