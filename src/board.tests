@@ -1,5 +1,6 @@
 import random
-import ./samples { all_neighbors, essential_judge, hex, random_options, typical }
+import ./design { Design }
+import ./samples { all_apart, all_neighbors, essential_judge, hex, random_options, typical }
 
 // Each gray clashes with itself and the ones next to it.
 fn gray_judge() -> Judge {
@@ -98,4 +99,15 @@ test "after any moves, a graver fault counts for more than all of the lesser one
 
     expect board.cheapest(slot) == faults.find_min_by(found => (found[0], found[1], found[2]))
   }
+}
+
+test "a cost can be too large for an Int" {
+  design = all_apart(["#000000", "#ffffff!"])
+  judge = Judge(Design { ..design, essential: Set.of(design.pairs) }, design.colors())
+  options = Options([0, 1], [0, 10_000])
+  fixed = List.filled(100_000, Painted { role: 1, candidate: 1 })
+  slots = [Slot { role: 0, options, fixed, neighbors: [] }]
+  var board = Board(judge, slots)
+  board.place(0, 1)
+  expect board.cost > Int.max_value()
 }

@@ -8,7 +8,14 @@ import ./design { Design, Pair }
 pub data Answer { paints: List<Size?>, is_best: Bool }
 
 data Option { paint: Size?, change: Int, looks: List<Look> }
-data Slot { options: List<Option>, fixed_clashes: List<Int>, neighbors: List<Size> = [] }
+
+data Slot {
+  options: List<Option>,
+  fixed: List<(Option, Int?)> = [],  // Each with its pair's floor.
+  neighbors: List<Size> = [],
+  floors: List<Int?> = [],  // One for each neighbor.
+}
+
 data Solution { picks: List<Size>, cost: Int }
 
 pub fn propose(design: Design, range: [Rgb], work_limit: Int) -> Answer {
@@ -35,29 +42,65 @@ pub fn propose(design: Design, range: [Rgb], work_limit: Int) -> Answer {
   }
 }
 
-// Undoes a role's change if no more pairs then fail, or if undoing others too breaks no pair.
+// Undoes a role's change if the pairs then fare no worse in all, or if undoing others too leaves no
+// pair faring worse.
 fn without_spare(design: Design, options: [List<Option>], picks: [Size], role: Size) -> List<Size> {
   if picks[role] == 0 { return copy picks }
-  known = failing(design, options, picks)
+  known = fates(design, options, picks)
   var fewer = copy picks
   fewer[role] = 0
-  if failing(design, options, fewer).size <= known.size { return fewer }
-  while failing(design, options, fewer).first_where(pair => not known.has(pair)) is some(broken) {
+  if tally(fates(design, options, fewer)) <= tally(known) { return fewer }
+  loop {
+    now = fates(design, options, fewer)
+    at = List<Size>.filled_by(now.size, i => i).first_where(i => Int(now[i]) > Int(known[i]))
+      else return fewer
+    broken = design.pairs[at]
     if fewer[broken.first] == 0 and fewer[broken.second] == 0 { return copy picks }
     (fewer[broken.first], fewer[broken.second]) = (0, 0)
   }
-
-  fewer
 }
 
-fn failing(design: Design, options: [List<Option>], picks: [Size]) -> List<Pair> {
-  design.pairs.filter(
-    pair => clash(
+// How a pair fares, from the best to the worst.
+type Fate = passes | unresolved | essential_unresolved | essential_made_worse
+
+fn fates(design: Design, options: [List<Option>], picks: [Size]) -> List<Fate> {
+  design.pairs.map(
+    pair => fate(
       options[pair.first][picks[pair.first]],
       options[pair.second][picks[pair.second]],
       design.threshold.units,
+      floor_of(design, options, pair),
     )
   )
+}
+
+fn tally(all: [Fate]) -> (Int, Int, Int) {
+  (
+    all.count(each_fate => each_fate is :essential_made_worse),
+    all.count(each_fate => each_fate is :essential_made_worse | :essential_unresolved),
+    all.count(each_fate => each_fate is not :passes),
+  )
+}
+
+// An essential pair's *floor* is its distance as designed. Other pairs have none.
+fn floor_of(design: Design, options: [List<Option>], pair: Pair) -> Int? {
+  if not design.essential.has(pair) { return none }
+  apart(options[pair.first][0], options[pair.second][0])
+}
+
+fn fate(first: Option, second: Option, threshold: Int, floor: Int?) -> Fate {
+  if not clash(first, second, threshold) { return :passes }
+  as_designed = floor else return :unresolved
+  if apart(first, second) < as_designed { :essential_made_worse } else { :essential_unresolved }
+}
+
+fn apart(first: Option, second: Option) -> Int {
+  var least = Int.max_value()
+  for condition, look in first.looks {
+    least = min(least, distance(look, second.looks[condition]).units)
+  }
+
+  least
 }
 
 fn options_of(design: Design, position: Size, range: [Rgb]) -> List<Option> {
@@ -94,18 +137,16 @@ fn clusters_of(design: Design, options: [List<Option>]) -> List<(List<Size>, Lis
     var roles: List<Size> = [first], slots = List<Slot>()
     while slots.size < roles.size {
       role = roles[slots.size]
-      var slot = Slot { options: options[role], fixed_clashes: options[role].map(_ => 0) }
+      var slot = Slot { options: options[role] }
       for pair in design.pairs {
         if pair.first != role and pair.second != role { continue }
         other = if pair.first == role { pair.second } else { pair.first }
         if options[other].size > 1 {
           roles.push_unique(other)
           slot.neighbors.push(roles.find(other) else panic("it was just added"))
-          continue
-        }
-
-        for k, option in options[role] {
-          slot.fixed_clashes[k] += Int(clash(option, options[other][0], design.threshold.units))
+          slot.floors.push(floor_of(design, options, pair))
+        } else {
+          slot.fixed.push((options[other][0], floor_of(design, options, pair)))
         }
       }
 
@@ -145,6 +186,7 @@ type Board {
   slots: [Slot],
   threshold: Int,
   penalty: Int,
+  base: Int,
   picks: List<Size?>,
   clash_counts: List<List<Int>>,
   cost: Int = 0,
@@ -154,12 +196,26 @@ type Board {
 fn Slot.largest_change(self) -> Int { @options[@options.size - 1].change }
 
 fn Board.new(slots: [Slot], threshold: Int) -> Board {
+  base = 1 + slots.sum(slot => slot.fixed.size + slot.neighbors.size)
   Board {
     slots,
     threshold,
+    base,
     penalty: 1 + slots.sum(slot => slot.largest_change()),
     picks: slots.map(_ => none),
-    clash_counts: slots.map(slot => slot.fixed_clashes),
+    clash_counts: slots.map(slot => slot.options.map(option => {
+      slot.fixed.sum(((other, floor)) => weight(fate(option, other, threshold, floor), base))
+    })),
+  }
+}
+
+// How many clashes a pair counts as.
+fn weight(of: Fate, base: Int) -> Int {
+  match of {
+    :passes => 0
+    :unresolved => 1
+    :essential_unresolved => 1 + base
+    :essential_made_worse => 1 + base + base * base
   }
 }
 
@@ -191,9 +247,11 @@ fn Board.lift(edit self, slot: Size) {
 }
 
 fn Board.tell_neighbors(edit self, slot: Size, option: Size, step: Int) {
-  for neighbor in @slots[slot].neighbors {
-    for other in 0..@slots[neighbor].options.size {
-      if @clash(slot, option, neighbor, other) { @clash_counts[neighbor][other] += step }
+  own = @slots[slot]
+  for i, neighbor in own.neighbors {
+    for k, other in @slots[neighbor].options {
+      found = fate(own.options[option], other, @threshold, own.floors[i])
+      @clash_counts[neighbor][k] += step * weight(found, @base)
     }
 
     @work += 32 + @slots[neighbor].options.size

@@ -72,24 +72,40 @@ fn puzzle(seed: u64, role_count: Size, paint_count: Size) -> Puzzle {
   Puzzle { design, range: List.filled_by(paint_count, _ => middling(edit rng)) }
 }
 
+// Makes about this share of a puzzle's pairs essential.
+fn Puzzle.with_essential(take self, share: F64) -> Puzzle {
+  var rng = random.new(@design.threshold.units + @design.pairs.size)
+  @design.essential = Set.of(@design.pairs.filter(_ => rng.chance(share)))
+  self
+}
+
+fn any_share() -> F64 { each(0.0, 0.3, 1.0) }
+
 // There are few of these, so a paint is sometimes the same as another or as a role's color.
 fn middling(edit rng: random.Rng) -> Rgb {
   levels = List.filled_by(3, _ => u8(80 + 25 * rng.below(5)))
   Rgb { red: levels[0], green: levels[1], blue: levels[2] }
 }
 
-// The number of unresolved pairs and then the total change. Less is better.
-fn score(design: Design, colors: [Rgb]) -> (Int, Int) {
+// How many essential pairs are made worse, how many of them are unresolved, how many pairs are
+// unresolved in all, and then the total change. Less is better.
+type Tally = (Int, Int, Int, Int)
+
+fn without_change(tally: Tally) -> (Int, Int, Int) { (tally.0, tally.1, tally.2) }
+
+fn score(design: Design, colors: [Rgb]) -> Tally {
   var change = 0
   for i, role in design.roles {
     change += distance(role.color.look(), colors[i].look()).units
   }
 
-  (verdict.unresolved(design, colors).size, change)
+  failing = verdict.unresolved(design, colors)
+  essential = failing.filter(listed => design.essential.has(listed.pair))
+  (essential.count(listed => listed.is_worse()), essential.size, failing.size, change)
 }
 
 // The plain version tries every combination of colors for the roles that come after `chosen`.
-fn best_score(case: Puzzle, chosen: List<Rgb>) -> (Int, Int) {
+fn best_score(case: Puzzle, chosen: List<Rgb>) -> Tally {
   role = case.design.roles.get(chosen.size) else return score(case.design, chosen)
   var best = best_score(case, chosen + [role.color])
   for paint in case.range {
@@ -102,7 +118,7 @@ fn best_score(case: Puzzle, chosen: List<Rgb>) -> (Int, Int) {
 }
 
 test "a finished search does as well as trying every combination" {
-  case = puzzle(u64(each(0..150)), 5, 5)
+  case = puzzle(u64(each(0..150)), 5, 5).with_essential(any_share())
   plan = propose(case.design, named(case.range), plenty)
   expect plan.is_best and score(case.design, plan.colors) == best_score(case, [])
 }
@@ -128,34 +144,44 @@ fn possibilities(case: Puzzle, role: Role) -> List<Possibility> {
 // Whether some way to go on from `chosen` scores less than the bar. It only skips a combination if
 // its first few colors already score too much, so it shares none of the search's reasoning.
 fn can_beat(
-  bar: (Int, Int),
+  bar: Tally,
   design: Design,
   all: [List<Possibility>],
   edit chosen: List<Size>,
-  so_far: (Int, Int),
+  so_far: Tally,
 ) -> Bool {
   if so_far >= bar { return false }
   role = chosen.size
   if role == all.size { return true }
-  earlier = design.pairs.filter(pair => pair.second == role).map(pair => pair.first)
+  earlier = design.pairs.filter(pair => pair.second == role)
   for position, own in all[role] {
-    change = so_far.1 + own.change
-    if (so_far.0, change) >= bar { continue }
-    failures = earlier.count(other => fails_with(own, all[other][chosen[other]], design.threshold))
+    var tally = so_far
+    tally.3 += own.change
+    if tally >= bar { continue }
+    for pair in earlier {
+      now = apart(own, all[pair.first][chosen[pair.first]])
+      if now >= design.threshold { continue }
+      tally.2 += 1
+      if not design.essential.has(pair) { continue }
+      tally.1 += 1
+      if now < apart(all[role][0], all[pair.first][0]) { tally.0 += 1 }
+    }
+
     chosen.push(position)
-    if can_beat(bar, design, all, edit chosen, (so_far.0 + failures, change)) { return true }
+    if can_beat(bar, design, all, edit chosen, tally) { return true }
     _ = chosen.pop()
   }
 
   false
 }
 
-fn fails_with(first: Possibility, second: Possibility, threshold: Distance) -> Bool {
-  for k, look in first.looks {
-    if distance(look, second.looks[k]) < threshold { return true }
+fn apart(first: Possibility, second: Possibility) -> Distance {
+  var least = distance(first.looks[0], second.looks[0])
+  for k in 1..first.looks.size {
+    least = min(least, distance(first.looks[k], second.looks[k]))
   }
 
-  false
+  least
 }
 
 fn expect_unbeaten(case: Puzzle) {
@@ -163,15 +189,21 @@ fn expect_unbeaten(case: Puzzle) {
   reached = score(case.design, plan.colors)
   all = case.design.roles.map(role => possibilities(case, role))
   var chosen = List<Size>()
-  expect plan.is_best and not can_beat(reached, case.design, all, edit chosen, (0, 0))
+  expect plan.is_best and not can_beat(reached, case.design, all, edit chosen, (0, 0, 0, 0))
 
   // The check does find a combination when there is one.
-  expect can_beat((reached.0, reached.1 + 1), case.design, all, edit chosen, (0, 0))
+  just_above = (0, reached.1, reached.2, reached.3 + 1)
+  expect can_beat(just_above, case.design, all, edit chosen, (0, 0, 0, 0))
 }
 
 test "nothing beats a finished search, among several groups of paints" (seed: u64) {
   set_time_limit(120s)
   expect_unbeaten(puzzle(seed, 5, 70))
+}
+
+test "nothing beats a finished search, with essential pairs put first" (seed: u64, is_all: Bool) {
+  set_time_limit(120s)
+  expect_unbeaten(puzzle(seed, 5, 70).with_essential(if is_all { 1.0 } else { 0.3 }))
 }
 
 test "nothing beats a finished search, among several bands of paints" {
@@ -181,28 +213,31 @@ test "nothing beats a finished search, among several bands of paints" {
   case.range = List.filled_by(2_500, _ => random_color(edit rng))
   case.design.max_change = 25
   expect Candidates(case.design, case.range).colors.size > 1_024
-  expect_unbeaten(case)
+  expect_unbeaten(case.with_essential(any_share()))
 }
 
 fn expect_no_harm(case: Puzzle, work_limit: Size) {
   plan = propose(case.design, named(case.range), work_limit)
   reached = score(case.design, plan.colors)
-  expect reached <= score(case.design, case.design.colors())
+  expect reached.0 == 0 and reached <= score(case.design, case.design.colors())
   if plan.is_best {
     expect reached == score(case.design, propose(case.design, named(case.range), plenty).colors)
   }
 
-  // Undoing any one replacement leaves more pairs unresolved.
+  // Undoing any one replacement makes an essential pair worse, or leaves more pairs unresolved.
   for i, role in case.design.roles {
     if plan.replacements[i] is none { continue }
     var colors = copy plan.colors
     colors[i] = role.color
-    expect score(case.design, colors).0 > reached.0
+    expect without_change(score(case.design, colors)) > without_change(reached)
   }
 }
 
 test "a search that's cut short does no harm, and says it's the best only if it is" {
-  expect_no_harm(puzzle(u64(each(0..60)), 7, 12), each(0, 3_000, 30_000))
+  expect_no_harm(
+    puzzle(u64(each(0..60)), 7, 12).with_essential(any_share()),
+    each(0, 3_000, 30_000),
+  )
 }
 
 // With 24 colors, an option can have more clashes than the counts' low digits hold.
@@ -211,7 +246,7 @@ test "a search that's cut short does no harm, on a crowded design and a large ra
   seed = u64(each(0..4))
   var rng = random.new(seed), case = puzzle(seed, 24, 100)
   for _ in 0..1_000 { case.range.push(random_color(edit rng)) }
-  expect_no_harm(case, each(0, 1_000_000))
+  expect_no_harm(case.with_essential(any_share()), each(0, 1_000_000))
 }
 
 // Most pairs pass, and the colors are among the paints, so that they can easily trade places.
@@ -232,9 +267,9 @@ fn nearly_solved(seed: u64) -> Puzzle {
   }
 }
 
-test "without any group of a cut-short search's replacements, a pair that passes would fail" {
+test "without any group of a cut-short search's replacements, some pair would suffer" {
   set_time_limit(120s)
-  Puzzle { design, range } = nearly_solved(u64(each(0..150)))
+  Puzzle { design, range } = nearly_solved(u64(each(0..150))).with_essential(any_share())
   plan = propose(design, named(range), each(3_000, 30_000))
   repainted =
     List<Size>.filled_by(plan.colors.size, i => i).filter(i => plan.replacements[i] is not none)
@@ -244,8 +279,10 @@ test "without any group of a cut-short search's replacements, a pair that passes
       if (group >> bit) & 1 == 1 { colors[i] = design.roles[i].color }
     }
 
-    expect verdict.unresolved(design, colors)
-      .any(listed => plan.unresolved.all(known => known.pair != listed.pair))
+    expect verdict.unresolved(design, colors).any(listed => {
+      plan.unresolved.all(known => known.pair != listed.pair)
+        or (design.essential.has(listed.pair) and listed.is_worse())
+    })
   }
 }
 
@@ -273,14 +310,28 @@ test "the proposal is the plain version's, wherever the work runs out" (
   expect_plain_answer(puzzle(seed, role_count, paint_count), 8 * Int(work))
 }
 
+test "the proposal is the plain version's, with some essential pairs" (
+  seed: u64,
+  role_count: RoleCount,
+  paint_count: PaintCount,
+  work: u16,
+  share: u8,
+) {
+  case = puzzle(seed, role_count, paint_count).with_essential(F64(share) / 255.0)
+  expect_plain_answer(case, 8 * Int(work))
+}
+
 test "the proposal is the plain version's, on a large range" {
   set_time_limit(120s)
   seed = u64(each(0..4))
   var rng = random.new(seed), case = puzzle(seed, 10, 300)
   for _ in 0..1_000 { case.range.push(random_color(edit rng)) }
-  expect_plain_answer(case, each(100_000, 2_000_000))
+  expect_plain_answer(case.with_essential(any_share()), each(100_000, 2_000_000))
 }
 
 test "the proposal is the plain version's, where some replacements are taken back" {
-  expect_plain_answer(nearly_solved(u64(each(130..145))), each(3_000, 30_000))
+  expect_plain_answer(
+    nearly_solved(u64(each(130..145))).with_essential(any_share()),
+    each(3_000, 30_000),
+  )
 }
