@@ -78,17 +78,18 @@ def worsened(designed, unresolved, threshold):
 
 
 @functools.cache
-def clash(first, second, threshold):
-    return any(distance(first, second, matrices) < threshold for matrices in CONDITIONS.values())
+def least_distance(first, second):
+    return min(distance(first, second, matrices) for matrices in CONDITIONS.values())
 
 
-def spare_group(name, designed, proposed, passing, threshold):
-    """Returns repainted colors that could all go back with this one and break no pair, if any."""
+def spare_group(name, designed, proposed, floors):
+    """Returns repainted colors that could all go back with this one, if there are any, and leave
+    each pair in `floors` at least that far apart."""
     group = {name}
     while True:
         colors = proposed | {member: designed[member] for member in group}
-        broken = [(a, b) for a, b in passing
-                  if (a in group or b in group) and clash(colors[a], colors[b], threshold)]
+        broken = [(a, b) for (a, b), floor in floors.items()
+                  if (a in group or b in group) and least_distance(colors[a], colors[b]) < floor]
         if not broken:
             return group
         if any(colors[a] == designed[a] and colors[b] == designed[b] for a, b in broken):
@@ -97,28 +98,44 @@ def spare_group(name, designed, proposed, passing, threshold):
 
 
 def listed_pairs(section):
-    return re.findall(r"^  (\S+) / (\S+) +(\S+) apart  under (.+)$", section, re.M)
+    """Returns each row's pair, distance and condition, and the pairs that are marked essential."""
+    rows = re.findall(r"^  (\S+) / (\S+) +(\S+) apart  under (.+?)( {2,}essential)?$", section, re.M)
+    return [row[:4] for row in rows], {row[:2] for row in rows if row[4]}
 
 
-def check(color_count, group_size, paint_count, threshold, max_change, passing_pairs=0):
+def with_marks(failing, essential):
+    return failing, {row[:2] for row in failing} & essential
+
+
+def pairs_in(groups):
+    return {pair for group in groups for pair in itertools.combinations(sorted(group), 2)}
+
+
+def check(color_count, group_size, paint_count, threshold, max_change, passing_pairs=0,
+          essential_colors=0, essential_groups=0):
     rng = random.Random(color_count)
     colors = {f"c{i:03}": f"#{rng.getrandbits(24):06x}" for i in range(color_count)}
     paints = {f"p{i}": f"#{rng.getrandbits(24):06x}" for i in range(paint_count)}
     locked = set(list(colors)[::7])
     if passing_pairs:
         passing = [(a, b) for a, b in itertools.combinations(colors, 2)
-                   if not clash(colors[a], colors[b], threshold)]
+                   if least_distance(colors[a], colors[b]) >= threshold]
         groups = rng.sample(passing, passing_pairs) + [rng.sample(list(colors), group_size)]
     else:
         groups = [rng.sample(list(colors), group_size) for _ in range(color_count)]
-    pairs = sorted({pair for group in groups for pair in itertools.combinations(sorted(group), 2)})
+    marked = rng.sample(list(colors), essential_colors)
+    essential = pairs_in(groups[:essential_groups])
+    essential |= {(a, b) for a, b in pairs_in(groups) if a in marked or b in marked}
+    pairs = sorted(pairs_in(groups), key=lambda pair: (pair not in essential, pair))
     Path("design.json").write_text(json.dumps({
         **EXAMPLE,
         "threshold": threshold,
         "max_change": max_change,
-        "colors": [{"name": name, "color": color, "locked": name in locked}
+        "colors": [{"name": name, "color": color, "locked": name in locked,
+                    "essential": name in marked}
                    for name, color in colors.items()],
-        "tell_apart": groups,
+        "tell_apart": groups[essential_groups:],
+        "essential": groups[:essential_groups],
     }))
     Path("paints.csv").write_text("name,color\n" + "".join(f"{n},{c}\n" for n, c in paints.items()))
 
@@ -126,15 +143,17 @@ def check(color_count, group_size, paint_count, threshold, max_change, passing_p
     command = [os.environ["PROGRAM"], "design.json", "paints.csv", "--preview", "preview.svg"]
     run = subprocess.run(command, capture_output=True, text=True)
     print(f"{color_count} colors and {paint_count} paints: {time.monotonic() - started:.1f} s")
-    assert (run.returncode, run.stderr) == (1, ""), run
-    _, *sections = run.stdout.split("\n\n")
+    assert run.stderr == "" and " \n" not in run.stdout, run
+    first_line, *sections = run.stdout.split("\n\n")
+    note = f" ({len(essential):,} essential)" if essential else ""
+    assert first_line.startswith(f"Checked {len(pairs):,} pairs{note} under "), first_line
     ungrouped = [name for name in colors if not any(name in group for group in groups)]
     if ungrouped:
         assert sections.pop(0).splitlines()[1:] == [f"  {name}" for name in ungrouped]
-    as_designed, replaced, unresolved, made_worse, labeled = sections
+    as_designed, replaced, unresolved, *made_worse, labeled = sections
 
     before = failures(colors, pairs, threshold)
-    assert listed_pairs(as_designed) == before
+    assert listed_pairs(as_designed) == with_marks(before, essential)
 
     *rows, search_note = replaced.splitlines()[1:]
     assert search_note == "The search stopped at its limit, so a higher --effort may do better."
@@ -146,27 +165,35 @@ def check(color_count, group_size, paint_count, threshold, max_change, passing_p
         colors[name] = new
 
     after = failures(colors, pairs, threshold)
-    assert listed_pairs(unresolved) == after
+    assert listed_pairs(unresolved) == with_marks(after, essential)
+    assert run.returncode == (4 if any(row[:2] in essential for row in after) else 1)
     assert len(after) < len(before) / 2
 
+    floors = {(a, b): min(least_distance(designed[a], designed[b]), threshold) for a, b in essential}
+    for (a, b), floor in floors.items():
+        assert least_distance(colors[a], colors[b]) >= floor, f"{a} / {b} is made worse"
+
     worse = worsened(designed, after, threshold)
-    heading, *rows = made_worse.splitlines()
-    count = "1 pair" if len(worse) == 1 else f"{len(worse)} pairs"
-    assert heading == f"The replacements make {count} worse:"
-    assert [" ".join(row.split()) for row in rows] == worse
-    assert len({(row.index(" as designed"), row.index(" as proposed")) for row in rows}) == 1
+    assert len(made_worse) == bool(worse) == (len(essential) < len(pairs))
+    if worse:
+        heading, *rows = made_worse[0].splitlines()
+        count = "1 pair" if len(worse) == 1 else f"{len(worse)} pairs"
+        assert heading == f"The replacements make {count} worse:"
+        assert [" ".join(row.split()) for row in rows] == worse
+        assert len({(row.index(" as designed"), row.index(" as proposed")) for row in rows}) == 1
 
     captions = [text for text in ElementTree.parse("preview.svg").getroot().itertext()
                 if " apart under " in text]
     notes = {(words[0], words[2]): f". It was {words[3]} as designed"
-             for words in map(str.split, worse)}
+             for words in map(str.split, worse)} | dict.fromkeys(essential, ". Essential")
     assert captions == [f"{a} / {b}: {apart} apart under {condition}" + notes.get((a, b), "")
                         for a, b, apart, condition in after]
 
     passing = set(pairs) - {(first, second) for first, second, _, _ in after}
+    floors |= dict.fromkeys(passing, threshold)
     for name in colors:
         if colors[name] != designed[name]:
-            group = spare_group(name, designed, colors, passing, threshold)
+            group = spare_group(name, designed, colors, floors)
             assert group is None, f"{sorted(group)} are repainted for nothing"
 
     labels = {line.strip() for line in labeled.splitlines()[1:]}
@@ -183,3 +210,13 @@ check(color_count=24, group_size=24, paint_count=3_000, threshold=6, max_change=
 # search to shuffle colors that were fine.
 check(color_count=130, group_size=12, paint_count=3_000, threshold=10, max_change=30,
       passing_pairs=3_000)
+
+# The whole museum again, with some of its pairs essential and then with all of them.
+check(color_count=200, group_size=4, paint_count=30_000, threshold=10, max_change=15,
+      essential_colors=20, essential_groups=20)
+check(color_count=200, group_size=4, paint_count=30_000, threshold=10, max_change=15,
+      essential_groups=200)
+
+# Every two of its colors are an essential pair.
+check(color_count=200, group_size=200, paint_count=30_000, threshold=2, max_change=10,
+      essential_colors=200)
