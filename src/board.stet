@@ -224,10 +224,23 @@ pub inline fn Board.clash_count(self, slot: Size, option: Size) -> Int {
     option < @counts(slot).size and result == @counts(slot)[option]
   }
 
-  (first, position) = (@wirings[slot].first_counts, @slots[slot].options.positions[option])
-  all = @clash_counts.at(first, position)
-  if all == 0 or not @judge.has_essentials() { return all }
-  (@harm_counts.at(first, position) * @base + @essential_counts.at(first, position)) * @base + all
+  if @judge.has_essentials() { return @weighed_count(slot, option) }
+  @fault_count(:clash, slot, option)
+}
+
+inline fn Board.fault_count(self, fault: Fault, slot: Size, option: Size) -> Int {
+  claim option < @problem().option_count(slot)
+  claim if @is_up_to_date() { result == @problem().faults(fault, @picks, slot, option) }
+
+  @counts_of(fault).at(@wirings[slot].first_counts, @slots[slot].options.positions[option])
+}
+
+inline fn Board.counts_of(self, fault: Fault) -> read Counts {
+  match fault {
+    :clash => @clash_counts
+    :essential_clash => @essential_counts
+    :harm => @harm_counts
+  }
 }
 
 // What an option adds to the board's cost, given the other slots that are placed.
@@ -265,16 +278,22 @@ pub inline fn Board.keep_least(self, slot: Size, edit sets: [Bits]) -> Int {
     keeps_least(@slots[slot].options, @counts(slot), old sets, sets, result)
   }
 
-  first = @wirings[slot].first_counts
-  var graver = 0
-  if @judge.has_essentials() {
-    harms = @harm_counts.keep_least(first, edit sets)
-    graver = harms * @base + @essential_counts.keep_least(first, edit sets)
+  if @judge.has_essentials() { return @keep_least_grave(slot, edit sets) }
+  @keep_fewest(:clash, slot, edit sets)
+}
+
+// Does the same for just one fault.
+inline fn Board.keep_fewest(self, fault: Fault, slot: Size, edit sets: [Bits]) -> Int {
+  spec counts = @problem().fault_counts(fault, @picks, slot)
+  claim slot < @slots.size
+  claim if @is_up_to_date() and @slots[slot].options.covers(old sets) {
+    keeps_least(@slots[slot].options, counts, old sets, sets, result)
   }
 
-  least = graver * @base + @clash_counts.keep_least(first, edit sets)
+  first = @wirings[slot].first_counts
+  least = @counts_of(fault).keep_least(first, edit sets)
   proof if @is_up_to_date() and @slots[slot].options.covers(old sets) {
-    kept_options(@slots[slot].options, @counts(slot), @clash_counts, first, old sets, sets, least)
+    kept_options(@slots[slot].options, counts, @counts_of(fault), first, old sets, sets, least)
   }
 
   least

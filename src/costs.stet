@@ -81,6 +81,15 @@ pub spec fn Problem.faults(self, fault: Fault, picks: [Size?], slot: Int, option
   @faults_before(fault, picks, slot, option, @slots.size)
 }
 
+pub spec fn Problem.fault_counts(self, fault: Fault, picks: [Size?], slot: Int) -> [Int] {
+  opaque
+
+  claim result.size == @option_count(slot)
+  claim every option, count in result { count == @faults(fault, picks, slot, option) }
+
+  range_list(0, @option_count(slot)).map(option => @faults(fault, picks, slot, option))
+}
+
 pub spec fn Problem.pair_count(self, slot: Int) -> Int {
   own = @slots.get(slot) else return 0
   own.fixed.size + own.neighbors.size

@@ -153,9 +153,12 @@ pub fn parse(source: [u8]) -> Design {
   _ = positions_by_name("lighting", file.lighting.map(kind => kind.name))
   var pairs = pairs_in("tell_apart", file.tell_apart, positions)
   var essential = pairs_in("essential", file.essential, positions)
-  essential.add_all(
-    pairs.filter(pair => file.colors[pair.first].essential or file.colors[pair.second].essential)
-  )
+  if file.colors.any(role => role.essential) {
+    essential.add_all(
+      pairs.filter(pair => file.colors[pair.first].essential or file.colors[pair.second].essential)
+    )
+  }
+
   pairs.add_all(essential)
   Design {
     threshold: file.threshold,

@@ -2,6 +2,29 @@
 // pair, so each neighbor is told by itself, and not through the wiring.
 part of board
 
+// These two are `clash_count` and `keep_least` where some pair is essential. They aren't inline, so
+// that they don't slow the search where none is.
+fn Board.weighed_count(self, slot: Size, option: Size) -> Int {
+  claim option < @problem().option_count(slot)
+  claim if @is_up_to_date() { result == @problem().clashes(@picks, slot, option) }
+
+  harms = @fault_count(:harm, slot, option)
+  essential = @fault_count(:essential_clash, slot, option)
+  (harms * @base + essential) * @base + @fault_count(:clash, slot, option)
+}
+
+simd fn Board.keep_least_grave(self, slot: Size, edit sets: [Bits]) -> Int {
+  claim slot < @slots.size
+  claim if @is_up_to_date() and @slots[slot].options.covers(old sets) {
+    keeps_least(@slots[slot].options, @counts(slot), old sets, sets, result)
+  }
+
+  harms = @keep_fewest(:harm, slot, edit sets)
+  essential = @keep_fewest(:essential_clash, slot, edit sets)
+  all = @keep_fewest(:clash, slot, edit sets)
+  (harms * @base + essential) * @base + all
+}
+
 // Counts each option's faults with the colors that can't change.
 fn fixed_faults(
   judge: read Judge,
