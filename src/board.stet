@@ -2,13 +2,13 @@
 // options would cost.
 import ./bits { Bits, Groups, Spot, band_of, has_in, no_bits, only_one, spot_of }
 import ./clashes { Candidate, Clashes }
-import ./costs { Problem, is_full, is_wish, weighed }
+import ./costs { Problem, Tally, is_full, is_wish }
 import ./counts { Counts, has_any, is_kept, is_stepped }
 import ./judge { Fault, Judge, Painted, Standing }
 import ./options { Options, has_some_option }
 import ./wiring { Listener, Room, Wiring, are_wired, is_told, steppers, tell, wirings_of }
 
-part essentials, proofs/board
+part essentials, proofs/board, proofs/essentials
 
 // One color to choose.
 pub data Slot {

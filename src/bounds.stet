@@ -1,6 +1,6 @@
 // Why the exact search may rule out the rest of a board. Nothing here runs.
 import ./board { placed }
-import ./costs { Problem, is_full, is_wish, weighed, wish_of }
+import ./costs { Problem, Tally, is_full, is_wish, wish_of }
 import ./judge { Fault, Painted }
 
 // Whether `later` has each pick that `earlier` has.
@@ -154,6 +154,20 @@ spec fn new_faults(
   )
 }
 
+spec fn new_tally(
+  problem: Problem,
+  start: [Size?],
+  picks: [Size?],
+  slot: Int,
+  option: Int,
+) -> Tally {
+  Tally {
+    harms: new_faults(problem, :harm, start, picks, slot, option),
+    essential: new_faults(problem, :essential_clash, start, picks, slot, option),
+    all: new_faults(problem, :clash, start, picks, slot, option),
+  }
+}
+
 spec fn new_clashes(
   problem: Problem,
   start: [Size?],
@@ -161,12 +175,7 @@ spec fn new_clashes(
   slot: Int,
   option: Int,
 ) -> Int {
-  weighed(
-    problem.base(),
-    new_faults(problem, :harm, start, picks, slot, option),
-    new_faults(problem, :essential_clash, start, picks, slot, option),
-    new_faults(problem, :clash, start, picks, slot, option),
-  )
+  new_tally(problem, start, picks, slot, option).weighed(problem.base())
 }
 
 proof fn placing_raises_floor(
@@ -208,6 +217,11 @@ proof fn placing_raises_floor(
     )
   }
 
+  costs.weights_add_up(
+    problem.base(),
+    problem.tally(start, slot, option),
+    new_tally(problem, start, picks, slot, option),
+  )
   prove problem.clashes(picks, slot, option)
     == problem.clashes(start, slot, option) + new_clashes(problem, start, picks, slot, option)
 }
@@ -282,6 +296,8 @@ proof fn toll_is_paid(
     problem.candidate(toll.first, own),
     problem.candidate(toll.second, other),
   )
+  prove problem.hits(:clash, half, toll.first, problem.painted(toll.second, other)) == clash
+  prove new_faults(problem, :clash, start, half, toll.second, other) >= Int(clash)
   prove new_clashes(problem, start, half, toll.second, other) >= Int(clash)
   prove new_clashes(problem, start, half, toll.second, other) * problem.penalty()
     >= if clash { problem.penalty() } else { 0 }

@@ -77,6 +77,7 @@ pub spec fn Problem.faults(self, fault: Fault, picks: [Size?], slot: Int, option
   opaque
 
   claim 0 <= result <= @pair_count(slot)
+  claim if fault is not :clash and not @judge.has_essentials() { result == 0 }
 
   @faults_before(fault, picks, slot, option, @slots.size)
 }
@@ -106,23 +107,58 @@ pub spec fn Problem.most_faults(self, end: Int) -> Int {
 // No count of faults reaches this.
 pub spec fn Problem.base(self) -> Int { 1 + @most_faults(@slots.size) }
 
-// Counts of each fault as the digits of one number, so that a graver fault outweighs any number of
-// the others. From here on, that's what's meant by a number of clashes.
-pub spec fn weighed(base: Int, harms: Int, essential: Int, all: Int) -> Int {
-  (harms * base + essential) * base + all
+// A count of each fault.
+pub spec data Tally { harms: Int, essential: Int, all: Int }
+
+pub spec fn Tally.plus(self, other: Tally) -> Tally {
+  Tally {
+    harms: @harms + other.harms,
+    essential: @essential + other.essential,
+    all: @all + other.all,
+  }
+}
+
+pub spec fn Tally.is_below(self, other: Tally) -> Bool {
+  if @harms != other.harms { return @harms < other.harms }
+  if @essential != other.essential { return @essential < other.essential }
+  @all < other.all
+}
+
+// The counts as the digits of one number. From here on, that's what's meant by a number of clashes.
+pub spec fn Tally.weighed(self, base: Int) -> Int {
+  opaque
+
+  claim if @harms == 0 and @essential == 0 { result == @all }
+  claim if @harms >= 0 and @essential >= 0 and base >= 0 { result >= @all }
+
+  (@harms * base + @essential) * base + @all
+}
+
+// One more of a graver fault outweighs all of the lesser ones.
+pub proof fn weights_keep_order(base: Int, first: Tally, second: Tally) {
+  require 0 <= first.essential < base, 0 <= first.all < base, 0 <= second.essential, 0 <= second.all
+  claim if first.is_below(second) { first.weighed(base) < second.weighed(base) }
+}
+
+pub proof fn weights_add_up(base: Int, first: Tally, second: Tally) {
+  claim first.plus(second).weighed(base) == first.weighed(base) + second.weighed(base)
+}
+
+pub spec fn Problem.tally(self, picks: [Size?], slot: Int, option: Int) -> Tally {
+  Tally {
+    harms: @faults(:harm, picks, slot, option),
+    essential: @faults(:essential_clash, picks, slot, option),
+    all: @faults(:clash, picks, slot, option),
+  }
 }
 
 pub spec fn Problem.clashes(self, picks: [Size?], slot: Int, option: Int) -> Int {
   opaque
 
   claim result >= 0
+  claim if not @judge.has_essentials() { result == @faults(:clash, picks, slot, option) }
 
-  weighed(
-    @base(),
-    @faults(:harm, picks, slot, option),
-    @faults(:essential_clash, picks, slot, option),
-    @faults(:clash, picks, slot, option),
-  )
+  @tally(picks, slot, option).weighed(@base())
 }
 
 // That count for each of a slot's options.
@@ -156,13 +192,16 @@ pub spec fn Problem.total_faults(self, fault: Fault, picks: [Size?], end: Int) -
     }
 }
 
+pub spec fn Problem.total_tally(self, picks: [Size?]) -> Tally {
+  Tally {
+    harms: @total_faults(:harm, picks, @slots.size),
+    essential: @total_faults(:essential_clash, picks, @slots.size),
+    all: @total_faults(:clash, picks, @slots.size),
+  }
+}
+
 pub spec fn Problem.total_clashes(self, picks: [Size?]) -> Int {
-  weighed(
-    @base(),
-    @total_faults(:harm, picks, @slots.size),
-    @total_faults(:essential_clash, picks, @slots.size),
-    @total_faults(:clash, picks, @slots.size),
-  )
+  @total_tally(picks).weighed(@base())
 }
 
 pub spec fn Problem.total_change(self, picks: [Size?], end: Int) -> Int {
@@ -215,6 +254,18 @@ pub spec fn Problem.faults_of_pick(
   if pick is some(option) { @faults_before(fault, picks, slot, option, end) } else { 0 }
 }
 
+spec fn Problem.tally_of_pick(self, picks: [Size?], slot: Int, pick: Size?) -> Tally {
+  if pick is some(option) {
+    @tally(picks, slot, option)
+  } else {
+    Tally { harms: 0, essential: 0, all: 0 }
+  }
+}
+
+spec fn Problem.clashes_of_pick(self, picks: [Size?], slot: Int, pick: Size?) -> Int {
+  if pick is some(option) { @clashes(picks, slot, option) } else { 0 }
+}
+
 pub spec fn Problem.change_of_pick(self, slot: Int, pick: Size?) -> Int {
   if pick is some(option) { @change(slot, option) } else { 0 }
 }
@@ -254,6 +305,16 @@ pub proof fn move_keeps_counts(
 
   spec after = picks.with_item_at(moved, pick)
   claim problem.counts(after, slot) == problem.counts(picks, slot)
+
+  prove every option in 0..problem.option_count(slot) {
+    problem.clashes(after, slot, option) == problem.clashes(picks, slot, option)
+  } by {
+    prove every fault: Fault {
+      problem.faults(fault, after, slot, option) == problem.faults(fault, picks, slot, option)
+    } by {
+      move_changes_faults(problem, fault, picks, moved, pick, slot, option, problem.slots.size)
+    }
+  }
 }
 
 proof fn next_neighbor(
@@ -343,6 +404,26 @@ pub proof fn move_changes_change(
   if end > 0 { move_changes_change(problem, picks, moved, pick, end - 1) }
 }
 
+proof fn move_changes_clashes(problem: Problem, picks: [Size?], moved: Int, pick: Size?) {
+  require problem.is_valid(), picks.size == problem.slots.size, 0 <= moved < picks.size
+
+  spec after = picks.with_item_at(moved, pick)
+  claim problem.total_clashes(after) + problem.clashes_of_pick(picks, moved, picks[moved])
+    == problem.total_clashes(picks) + problem.clashes_of_pick(picks, moved, pick)
+
+  spec (size, base) = (picks.size, problem.base())
+  spec (was, now) =
+    (problem.tally_of_pick(picks, moved, picks[moved]), problem.tally_of_pick(picks, moved, pick))
+  prove problem.clashes_of_pick(picks, moved, pick) == now.weighed(base)
+  prove problem.clashes_of_pick(picks, moved, picks[moved]) == was.weighed(base)
+  move_changes_total(problem, :clash, picks, moved, pick, size)
+  move_changes_total(problem, :essential_clash, picks, moved, pick, size)
+  move_changes_total(problem, :harm, picks, moved, pick, size)
+  prove problem.total_tally(after).plus(was) == problem.total_tally(picks).plus(now)
+  weights_add_up(base, problem.total_tally(after), was)
+  weights_add_up(base, problem.total_tally(picks), now)
+}
+
 // To move a slot takes off what its old pick cost, and adds what its new one does.
 pub proof fn move_changes_cost(problem: Problem, picks: [Size?], moved: Int, pick: Size?) {
   require problem.is_valid(), picks.size == problem.slots.size, 0 <= moved < picks.size
@@ -351,10 +432,23 @@ pub proof fn move_changes_cost(problem: Problem, picks: [Size?], moved: Int, pic
       + problem.cost_of_pick(picks, moved, pick)
       - problem.cost_of_pick(picks, moved, picks[moved])
 
-  move_changes_total(problem, :clash, picks, moved, pick, picks.size)
-  move_changes_total(problem, :essential_clash, picks, moved, pick, picks.size)
-  move_changes_total(problem, :harm, picks, moved, pick, picks.size)
   move_changes_change(problem, picks, moved, pick, picks.size)
+  move_changes_clashes(problem, picks, moved, pick)
+}
+
+// Picks that cost no more have no graver faults, and if they have the same, no more change.
+pub proof fn cost_keeps_order(problem: Problem, picks: [Size?], rival: [Size?]) {
+  require problem.cost(picks) <= problem.cost(rival)
+
+  spec (own, other) = (problem.total_tally(picks), problem.total_tally(rival))
+  claim not other.is_below(own)
+  claim if own == other {
+    problem.total_change(picks, problem.slots.size)
+      <= problem.total_change(rival, problem.slots.size)
+  }
+
+  weights_keep_order(problem.base(), other, own)
+  prove problem.total_clashes(picks) <= problem.total_clashes(rival)
 }
 
 // Fewer clashes always cost less, so a slot's wish is its cheapest option.

@@ -68,35 +68,37 @@ DesignFile is Json
 
 pub data Mistake { message: Text }
 
-// Whether some group names both roles.
-spec fn are_grouped(groups: [Group], first: Role, second: Role) -> Bool {
-  any group in groups { group.has(first.name) and group.has(second.name) }
+// Whether some group names both of a pair's roles.
+spec fn is_in_a_group(groups: [Group], roles: [Role], pair: Pair) -> Bool {
+  roles.get(pair.first) is some(first)
+    and roles.get(pair.second) is some(second)
+    and any group in groups { group.has(first.name) and group.has(second.name) }
 }
 
-// Whether the pairs are exactly the roles that share a group, with none listed twice.
-spec fn are_pairs_of(pairs: [Pair], groups: [Group], roles: [Role]) -> Bool {
-  (every pair in pairs { pair.second < roles.size })
-    and (every pair: Pair {
-      if pair.second < roles.size {
-        pairs.has(pair) == are_grouped(groups, roles[pair.first], roles[pair.second])
-      }
-    })
+spec fn has_essential_color(roles: [Role], pair: Pair) -> Bool {
+  roles.get(pair.first)?.essential == true or roles.get(pair.second)?.essential == true
+}
+
+// Whether the pairs are exactly the roles that share a group of either list, with none listed
+// twice.
+spec fn are_pairs_of(pairs: [Pair], file: DesignFile) -> Bool {
+  (every pair: Pair {
+    pairs.has(pair)
+      == (is_in_a_group(file.tell_apart, file.colors, pair)
+        or is_in_a_group(file.essential, file.colors, pair))
+  })
     and (every j in 0..pairs.size {
       every i in 0..j { pairs[i] != pairs[j] }
     })
 }
 
-// Whether the file makes two roles an essential pair, in either way.
-spec fn are_essential(file: DesignFile, first: Role, second: Role) -> Bool {
-  are_grouped(file.essential, first, second)
-    or (are_grouped(file.tell_apart, first, second) and (first.essential or second.essential))
-}
-
-spec fn is_essential_of(essential: Set<Pair>, file: DesignFile) -> Bool {
+// Whether these are exactly the pairs that the file makes essential, in either way.
+spec fn are_essential_in(essential: Set<Pair>, file: DesignFile) -> Bool {
   every pair: Pair {
     essential.has(pair)
-      == (pair.second < file.colors.size
-        and are_essential(file, file.colors[pair.first], file.colors[pair.second]))
+      == (is_in_a_group(file.essential, file.colors, pair)
+        or (is_in_a_group(file.tell_apart, file.colors, pair)
+          and has_essential_color(file.colors, pair)))
   }
 }
 
@@ -138,8 +140,8 @@ pub fn parse(source: [u8]) -> Design {
       and result.threshold == file.threshold
       and result.max_change == file.max_change
       and result.roles == file.colors
-      and are_pairs_of(result.pairs, file.tell_apart + file.essential, file.colors)
-      and is_essential_of(result.essential, file)
+      and are_pairs_of(result.pairs, file)
+      and are_essential_in(result.essential, file)
       and are_conditions_of(result.conditions, file.vision, file.lighting)
   }
 
@@ -153,12 +155,15 @@ pub fn parse(source: [u8]) -> Design {
   _ = positions_by_name("lighting", file.lighting.map(kind => kind.name))
   var pairs = pairs_in("tell_apart", file.tell_apart, positions)
   var essential = pairs_in("essential", file.essential, positions)
-  if file.colors.any(role => role.essential) {
-    essential.add_all(
-      pairs.filter(pair => file.colors[pair.first].essential or file.colors[pair.second].essential)
-    )
+  prove every pair: Pair {
+    pairs.has(pair) == is_in_a_group(file.tell_apart, file.colors, pair)
   }
 
+  prove every pair: Pair {
+    essential.has(pair) == is_in_a_group(file.essential, file.colors, pair)
+  }
+
+  essential.add_all(with_essential_color(pairs, file.colors))
   pairs.add_all(essential)
   Design {
     threshold: file.threshold,
@@ -210,6 +215,15 @@ fn pairs_in(list_name: Str, groups: [Group], positions: Map<Text, Size>) -> Set<
   }
 
   pairs
+}
+
+fn with_essential_color(pairs: Set<Pair>, roles: [Role]) -> Set<Pair> {
+  claim every pair: Pair {
+    result.has(pair) == (pairs.has(pair) and has_essential_color(roles, pair))
+  }
+
+  if not roles.any(role => role.essential) { return Set() }
+  pairs.filter(pair => roles[pair.first].essential or roles[pair.second].essential)
 }
 
 // Lists the pairs in the order of the design's colors.

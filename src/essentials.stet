@@ -20,8 +20,18 @@ simd fn Board.keep_least_grave(self, slot: Size, edit sets: [Bits]) -> Int {
   }
 
   harms = @keep_fewest(:harm, slot, edit sets)
+  spec harmless = sets
   essential = @keep_fewest(:essential_clash, slot, edit sets)
+  spec mended = sets
   all = @keep_fewest(:clash, slot, edit sets)
+  proof if @is_up_to_date() and @slots[slot].options.covers(old sets) {
+    kept_in_turn(@problem(), @picks, slot, old sets, harmless, mended, sets, Tally {
+      harms,
+      essential,
+      all,
+    })
+  }
+
   (harms * @base + essential) * @base + all
 }
 
@@ -41,12 +51,45 @@ fn fixed_faults(
   if not judge.has_essentials() { return Counts(0) }
   var counts = Counts(slots.sum(slot => slot.options.bands.size))
   for i, slot in slots {
-    for fixed in slot.fixed {
-      recount(judge, fault, none, fixed, slot, wirings[i].first_counts, edit counts)
+    invariant every other, own in slots {
+      every option in 0..own.options.count() {
+        count_at(counts, wirings[other].first_counts, own, option)
+          == if other < i { fixed_with(judge, fault, own.fixed, own, option) } else { 0 }
+      }
+    }
+
+    add_fixed(judge, fault, slot, wirings[i].first_counts, edit counts)
+  }
+
+  prove every i, slot in slots {
+    every option in 0..slot.options.count() {
+      fixed_with(judge, fault, slot.fixed, slot, option)
+        == Problem { judge, slots }.faults(fault, picks, i, option)
     }
   }
 
   counts
+}
+
+fn add_fixed(judge: Judge, fault: Fault, slot: Slot, first: Size, edit counts: Counts) {
+  proved require fault is not :clash, first + slot.options.bands.size <= 1 << 56
+  claim keeps_others(old counts, counts, first, first + slot.options.bands.size)
+  claim every option in 0..slot.options.count() {
+    count_at(counts, first, slot, option)
+      == count_at(old counts, first, slot, option)
+        + fixed_with(judge, fault, slot.fixed, slot, option)
+  }
+
+  for done, fixed in slot.fixed {
+    invariant keeps_others(old counts, counts, first, first + slot.options.bands.size)
+    invariant every option in 0..slot.options.count() {
+      count_at(counts, first, slot, option)
+        == count_at(old counts, first, slot, option)
+          + fixed_with(judge, fault, slot.fixed[..done], slot, option)
+    }
+
+    recount(judge, fault, none, fixed, slot, first, edit counts)
+  }
 }
 
 // A slot's pick before and after a move.
@@ -64,18 +107,26 @@ fn follow(
 ) {
   spec problem = Problem { judge, slots }
   proved require problem.is_valid(), are_wired(wirings, slots), picks.size == slots.size
-  proved require shift.slot < picks.size, picks[shift.slot] == shift.from
+  proved require fault is not :clash, shift.slot < picks.size, picks[shift.slot] == shift.from
   proved require are_counted(problem, fault, wirings, counts, picks)
   claim are_counted(problem, fault, wirings, counts, picks.with_item_at(shift.slot, shift.to))
 
   moved = slots[shift.slot]
   (was, now) = (moved.painted(shift.from), moved.painted(shift.to))
-  for neighbor in moved.neighbors {
+  for done, neighbor in moved.neighbors {
+    invariant have_heard(problem, fault, wirings, counts, picks, was, now, moved.neighbors[..done])
+
+    spec before = counts
     recount(judge, fault, was, now, slots[neighbor], wirings[neighbor].first_counts, edit counts)
+    proof one_more_hears(problem, fault, wirings, before, counts, picks, shift, was, now, done)
   }
+
+  proof all_have_heard(problem, fault, wirings, counts, picks, shift, was, now)
 }
 
 fn Slot.painted(self, pick: Size?) -> Painted? {
+  claim result == @painted_as(pick)
+
   Painted { role: @role, candidate: @options.candidate(try pick) }
 }
 
@@ -90,13 +141,44 @@ simd fn recount(
   first: Size,
   edit counts: Counts,
 ) {
+  proved require fault is not :clash, first + slot.options.bands.size <= 1 << 56
+  proved require was is none or now is none or was?.role == now?.role
+  claim keeps_others(old counts, counts, first, first + slot.options.bands.size)
+  claim every option in 0..slot.options.count() {
+    is_recounted(judge, fault, was, now, slot, first, old counts, counts, option)
+  }
+
   other = (was else now) else return
   standing = judge.standing(other.role, slot.role)
+  prove every option in 0..slot.options.count() {
+    faults_by(judge, fault, was, slot, option)
+        == says_by(judge, fault, standing, was, slot.options.given(option))
+      and faults_by(judge, fault, now, slot, option)
+        == says_by(judge, fault, standing, now, slot.options.given(option))
+  } by {
+    spec own = Painted { role: slot.role, candidate: slot.options.given(option) }
+    judge.goes_by_standing(fault, other, own)
+    judge.goes_by_standing(fault, now else other, own)
+  }
+
   if standing is :ordinary { return }
   for own, band in slot.options.bands {
+    invariant keeps_others(old counts, counts, first, first + own)
+    invariant every option, position in slot.options.positions {
+      band_of(position) >= own
+        or is_recounted(judge, fault, was, now, slot, first, old counts, counts, option)
+    }
+
     members = slot.options.members[own]
     before = faults_with(judge, fault, standing, was, band, members)
     after = faults_with(judge, fault, standing, now, band, members)
+    prove every option, position in slot.options.positions {
+      if band_of(position) == own {
+        bits.has(before, spot_of(position)) == faults_by(judge, fault, was, slot, option)
+          and bits.has(after, spot_of(position)) == faults_by(judge, fault, now, slot, option)
+      }
+    }
+
     counts.step(first + own, only_one(before, after), before)
   }
 }
@@ -109,6 +191,13 @@ inline fn faults_with(
   band: Size,
   set: Bits,
 ) -> Bits {
+  claim every candidate: Candidate {
+    if band_of(candidate) == band {
+      bits.has(result, spot_of(candidate))
+        == (bits.has(set, spot_of(candidate)) and says_by(judge, fault, standing, other, candidate))
+    }
+  }
+
   painted = other else return no_bits
   judge.among(fault, standing, painted.candidate, band, set)
 }

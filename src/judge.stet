@@ -1,11 +1,15 @@
 // Says what's wrong with a pair once its roles are given two candidates. The table knows if they
 // clash, but what that costs depends on the pair.
-import ./bits { Bits, Spot, band_of, bit_at, both, flip, group_of, has, is_empty, lane_of, no_bits }
+import ./bits {
+  Bits, band_of, bit_at, both, flip, group_of, has, is_empty, lane_of, no_bits, spot_of, without,
+}
 import ./clashes { Candidate, Clashes }
-import ./color { Distance, Rgb, squared_distance }
-import ./design { Design, Pair }
+import ./color { Distance, Look, Rgb, distance, squared_distance }
+import ./design { Design, Pair, Threshold }
 import ./tiles { Band }
-import ./verdict { clash, is_closer_than_designed }
+import ./verdict { clash, is_apart, is_closer_than_designed }
+
+part proofs/judge
 
 // Each of these is graver than the one before, and a pair that has it has that one too.
 pub type Fault =
@@ -67,8 +71,32 @@ pub fn Judge.new(design: Design, candidates: [Rgb]) -> Judge {
 
   table = Clashes(candidates, design.conditions, design.threshold)
   if design.essential.is_empty() { return Judge.plain(table) }
+  bands = clashes.bands_of(candidates, design.conditions)
+  judge = Judge {
+    table,
+    standings: standings_of(design),
+    bands,
+    condition_count: design.conditions.size,
+  }
+
+  proof knowing_is_enough(judge, design, candidates)
+  judge
+}
+
+fn standings_of(design: Design) -> Map<Pair, Standing> {
+  claim are_standings(result, design)
+
+  distances = verdict.essential_distances(design)
   var standings = Map<Pair, Standing>()
-  for pair, apart in verdict.essential_distances(design) {
+  for pair, apart in distances {
+    invariant every other: Pair {
+      standings.has(other) == (distances.has(other) and not _rest.has(other))
+    }
+
+    invariant every other, standing in standings {
+      distances.get(other) is some(known) and standing.is_for(known, design.threshold)
+    }
+
     standings[pair] = if apart < design.threshold {
       :failing(i32(apart.units * apart.units))
     } else {
@@ -76,8 +104,7 @@ pub fn Judge.new(design: Design, candidates: [Rgb]) -> Judge {
     }
   }
 
-  bands = clashes.bands_of(candidates, design.conditions)
-  Judge { table, standings, bands, condition_count: design.conditions.size }
+  standings
 }
 
 // Returns a judge to whom no pair is essential.
@@ -88,12 +115,29 @@ pub fn Judge.plain(take table: Clashes) -> Judge {
 pub inline fn Judge.has_essentials(self) -> Bool { not @standings.is_empty() }
 
 pub fn Judge.standing(self, role: Size, other: Size) -> Standing {
+  claim result == @standing_of(role, other)
+
   if role == other { return :ordinary }
   @standings.get(Pair { first: min(role, other), second: max(role, other) }) else :ordinary
 }
 
 pub spec fn Judge.finds(self, fault: Fault, first: Painted, second: Painted) -> Bool {
-  @says(fault, @standing(first.role, second.role), first.candidate, second.candidate)
+  opaque
+
+  claim if fault is :clash {
+    result == @table.says(first.candidate, second.candidate)
+  } else if result {
+    @table.says(first.candidate, second.candidate) and @has_essentials()
+  }
+
+  @says(fault, @standing_of(first.role, second.role), first.candidate, second.candidate)
+}
+
+pub proof fn Judge.goes_by_standing(self, fault: Fault, first: Painted, second: Painted) {
+  claim @finds(fault, first, second)
+      == @says(fault, @standing_of(first.role, second.role), first.candidate, second.candidate) by {
+    unfold @finds(fault, first, second)
+  }
 }
 
 pub proof fn Judge.is_mutual(self, first: Painted, second: Painted) {
@@ -118,17 +162,6 @@ pub spec fn Judge.says(
     })
 }
 
-spec fn Judge.look(self, candidate: Candidate, condition: Int) -> color.Look {
-  band = @bands.get(band_of(candidate)) else return color.Look { lightness: 0, a: 0, b: 0 }
-  band.look(condition, group_of(candidate), lane_of(candidate))
-}
-
-spec fn Judge.are_nearer(self, first: Candidate, second: Candidate, limit: Int) -> Bool {
-  any condition in 0..@condition_count {
-    squared_distance(@look(second, condition), @look(first, condition)) < limit
-  }
-}
-
 pub inline fn Judge.has(self, fault: Fault, first: Painted, second: Painted) -> Bool {
   claim result == @finds(fault, first, second)
 
@@ -141,6 +174,7 @@ pub inline fn Judge.has(self, fault: Fault, first: Painted, second: Painted) -> 
 simd fn Judge.has_by_set(self, fault: Fault, first: Painted, second: Painted) -> Bool {
   claim result == @finds(fault, first, second)
 
+  proof @goes_by_standing(fault, first, second)
   var set = no_bits
   flip(edit set, second.candidate)
   standing = @standing(first.role, second.role)
@@ -159,8 +193,8 @@ pub inline fn Judge.among(
 ) -> Bits {
   claim every other: Candidate {
     if band_of(other) == band {
-      has(result, bits.spot_of(other))
-        == (has(set, bits.spot_of(other)) and @says(fault, standing, candidate, other))
+      has(result, spot_of(other))
+        == (has(set, spot_of(other)) and @says(fault, standing, candidate, other))
     }
   }
 
@@ -177,16 +211,24 @@ pub inline fn Judge.among(
 simd fn Judge.nearer(self, candidate: Candidate, band: Size, set: Bits, limit: i32) -> Bits {
   claim every other: Candidate {
     if band_of(other) == band {
-      has(result, bits.spot_of(other))
-        == (has(set, bits.spot_of(other)) and @are_nearer(candidate, other, limit))
+      has(result, spot_of(other))
+        == (has(set, spot_of(other)) and @are_nearer(candidate, other, limit))
     }
   }
 
   var left = set
   for condition in 0..@condition_count {
+    invariant every other: Candidate {
+      if band_of(other) == band {
+        has(left, spot_of(other))
+          == (has(set, spot_of(other))
+            and every done in 0..condition { not @is_near(candidate, other, limit, done) })
+      }
+    }
+
     own = @bands[band_of(candidate)].lane(condition, group_of(candidate), lane_of(candidate))
     left = @bands[band].far_from(own, condition, left, limit)
   }
 
-  bits.without(set, left)
+  without(set, left)
 }

@@ -48,15 +48,6 @@ spec fn total_change(design: Design, colors: [Rgb]) -> Int {
   range_list(0, design.roles.size).sum(i => change_at(design, colors, i))
 }
 
-spec fn score_with(design: Design, colors: [Rgb]) -> Score {
-  Score {
-    harms: design.pairs.count(pair => is_harmed(design, colors, pair)),
-    essential: essential_failure_count(design, colors),
-    failures: failure_count(design, colors),
-    change: total_change(design, colors),
-  }
-}
-
 // Whether `fewer` is what's left of a proposal's colors when one or more go back to the design's.
 spec fn has_some_undone(design: Design, proposed: [Rgb], fewer: [Rgb]) -> Bool {
   fewer != proposed
@@ -72,6 +63,13 @@ spec fn does_harm(design: Design, colors: [Rgb]) -> Bool {
 spec fn fails_more(design: Design, first: [Rgb], second: [Rgb]) -> Bool {
   extra = essential_failure_count(design, first) - essential_failure_count(design, second)
   extra > 0 or (extra == 0 and failure_count(design, first) > failure_count(design, second))
+}
+
+// Whether a rival leaves more failing than these colors, or as many with no less change.
+spec fn is_as_good(design: Design, colors: [Rgb], rival: [Rgb]) -> Bool {
+  fails_more(design, rival, colors)
+    or (not fails_more(design, colors, rival)
+      and total_change(design, colors) <= total_change(design, rival))
 }
 
 spec fn breaks_a_pair(design: Design, before: [Rgb], after: [Rgb]) -> Bool {
@@ -155,14 +153,11 @@ pub fn propose(design: Design, range: Range, work_limit: Size) -> Plan {
     }
   }
 
-  // It's called the best only if each other choice that does no harm leaves more failing, or as
-  // many with no less change.
+  // It's called the best only if it's as good as any other choice that does no harm.
   claim if result.is_best {
     every rival: List<Rgb> {
       if is_allowed(design, range.colors, rival) and not does_harm(design, rival) {
-        fails_more(design, rival, result.colors)
-          or (not fails_more(design, result.colors, rival)
-            and total_change(design, result.colors) <= total_change(design, rival))
+        is_as_good(design, result.colors, rival)
       }
     }
   }
@@ -193,6 +188,10 @@ pub fn propose(design: Design, range: Range, work_limit: Size) -> Plan {
 
   proof scores_agree(design, range.colors, candidates, judge, picks, colors)
   proof rival_is_offered(design, range.colors, candidates, judge, design.colors())
+  proof design_does_no_harm(design)
+  prove score_with(design, colors).is_no_worse_than(score_with(design, design.colors()))
+  prove score_with(design, colors).harms == 0
+  prove not does_harm(design, colors)
   prove every i, role in design.roles {
     score_with(design, colors.with_item_at(i, role.color))
       == score_of(judge, candidates.options, design.pairs, picks.with_item_at(i, 0))
@@ -217,14 +216,27 @@ pub fn propose(design: Design, range: Range, work_limit: Size) -> Plan {
   }
 
   prove every rival: List<Rgb> {
-    if is_best and is_allowed(design, range.colors, rival) {
-      score_with(design, colors).is_no_worse_than(score_with(design, rival))
+    if is_best and is_allowed(design, range.colors, rival) and not does_harm(design, rival) {
+      is_as_good(design, colors, rival)
     }
   } by {
     rival_is_offered(design, range.colors, candidates, judge, rival)
+    prove score_with(design, colors).is_no_worse_than(score_with(design, rival))
+    prove score_with(design, rival).harms == 0
   }
 
-  Plan { replacements, colors, unresolved: verdict.unresolved(design, colors), is_best }
+  unresolved = verdict.unresolved(design, colors)
+  prove every listed in unresolved {
+    if design.essential.has(listed.pair) {
+      pair_fails(design, design.colors(), listed.pair)
+        and listed.closest.distance >= listed.as_designed
+    }
+  } by {
+    prove pair_fails(design, colors, listed.pair) and not is_harmed(design, colors, listed.pair)
+    verdict.unharmed_is_no_closer(design, colors, listed)
+  }
+
+  Plan { replacements, colors, unresolved, is_best }
 }
 
 fn replacement_for(role: Role, range: Range, paint: Size) -> Replacement {

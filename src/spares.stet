@@ -56,6 +56,7 @@ fn Network.undo_if_spare(self, edit picks: [Size], role: Size) -> Bool {
   }
 
   prove picks == with_undone(before, group)
+  proof no_fault_is_added(self, before, picks)
   proof undoing_lowers_change(self, before, picks)
   true
 }

@@ -128,7 +128,15 @@ pub inline fn Band.far_from(self, own: Lane, condition: Size, set: Bits, limit: 
 
   view = @views[condition]
   var far = set, left = groups_in(set) & against_box(view, own, own, limit).near
+  prove is_in_box(own.look(), own.look(), own.look())
   while left != 0 {
+    invariant every spot: Spot {
+      has(far, spot)
+        == (has(set, spot)
+          and (has_bit(left, spot.group)
+            or squared_distance(view.groups[spot.group].look(spot.lane), own.look()) >= limit))
+    }
+
     group = pop_first(edit left)
     found = view.groups[group].squared_distances(own)
     far[group] &= ~masks.bitmask_x16(k => found[k] < limit)

@@ -141,7 +141,7 @@ pub spec fn is_apart(design: Design, colors: [Rgb], pair: Pair, apart: Distance)
     and is_least(design.conditions, first, second, apart)
 }
 
-spec fn has_true_distances(design: Design, colors: [Rgb], listed: Unresolved) -> Bool {
+pub spec fn has_true_distances(design: Design, colors: [Rgb], listed: Unresolved) -> Bool {
   is_apart(design, colors, listed.pair, listed.closest.distance)
     and is_apart(design, design.colors(), listed.pair, listed.as_designed)
 }

@@ -21,6 +21,15 @@ spec fn is_set_up(design: Design, range: [Rgb], candidates: Candidates, judge: J
     and judge.is_true_to(design, candidates.colors)
 }
 
+spec fn score_with(design: Design, colors: [Rgb]) -> Score {
+  Score {
+    harms: design.pairs.count(pair => is_harmed(design, colors, pair)),
+    essential: essential_failure_count(design, colors),
+    failures: failure_count(design, colors),
+    change: total_change(design, colors),
+  }
+}
+
 spec fn color_of(candidates: Candidates, role: Int, option: Int) -> Rgb? {
   candidates.colors.get(search.candidate_of(candidates.options, role, option))
 }
@@ -85,6 +94,12 @@ proof fn scores_agree(
   } by {
     option_is_true(design, range, candidates, judge, i, picks[i])
   }
+}
+
+proof fn design_does_no_harm(design: Design) {
+  claim score_with(design, design.colors()).harms == 0
+
+  prove every pair in design.pairs { not is_harmed(design, design.colors(), pair) }
 }
 
 // The first option of a role that has this color.

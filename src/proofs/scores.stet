@@ -399,4 +399,5 @@ proof fn outcome_beats_rival(
 
   prove problem.allows(placed(cluster.part(rival)))
     and if is_unchanged(rival) { is_unchanged(cluster.part(rival)) }
+  costs.cost_keeps_order(problem, placed(cluster.part(picks)), placed(cluster.part(rival)))
 }

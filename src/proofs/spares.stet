@@ -160,6 +160,32 @@ proof fn still_awaits(
     others_are_paired(network.pairs, next, pair.second)
     is_mutual(network, next, 0, pair.first, with_undone(picks, group_before)[pair.first])
     is_mutual(network, next, picks[next], pair.first, picks[pair.first])
+    spec (before, after) = (with_undone(picks, group_before), with_undone(picks, group))
+    prove if pair.first == next {
+      network.breaks(picks, after, pair)
+        == network.is_in_way(picks, group_before, next, pair.second)
+    } else if pair.second == next {
+      network.breaks(picks, after, pair) == network.is_in_way(picks, group_before, next, pair.first)
+    } else {
+      network.breaks(picks, after, pair) == network.breaks(picks, before, pair)
+    }
+  }
+}
+
+proof fn no_fault_is_added(network: Network, picks: [Size], fewer: [Size]) {
+  require not network.breaks_a_pair(picks, fewer)
+  claim not network.score(fewer).has_worse_faults_than(network.score(picks))
+
+  spec (judge, options) = (network.judge, network.options)
+  prove every fault: Fault {
+    fault_count(judge, fault, options, network.pairs, fewer)
+      <= fault_count(judge, fault, options, network.pairs, picks)
+  } by {
+    prove every pair in network.pairs {
+      if has_fault(judge, fault, options, fewer, pair) {
+        has_fault(judge, fault, options, picks, pair)
+      }
+    }
   }
 }
 

@@ -10,3 +10,14 @@ proof fn least_decides(design: Design, colors: [Rgb], pair: Pair, apart: Distanc
 
   claim pair_fails(design, colors, pair) == (apart < design.threshold)
 }
+
+pub proof fn unharmed_is_no_closer(design: Design, colors: [Rgb], listed: Unresolved) {
+  require has_true_distances(design, colors, listed), design.essential.has(listed.pair)
+  require pair_fails(design, colors, listed.pair), not is_harmed(design, colors, listed.pair)
+  claim listed.closest.distance >= listed.as_designed,
+    pair_fails(design, design.colors(), listed.pair)
+
+  least_decides(design, colors, listed.pair, listed.closest.distance)
+  least_decides(design, design.colors(), listed.pair, listed.as_designed)
+  prove listed.closest.distance >= listed.as_designed
+}
