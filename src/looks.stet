@@ -52,7 +52,12 @@ pub inline fn Looks.lane(self, lane: Size) -> Lane {
   Lane { lightness_and_a: @lightness_and_a[lane], b: @b[lane] }
 }
 
-pub inline fn Looks.look(self, lane: Size) -> Look { @lane(lane).look() }
+pub inline fn Looks.look(self, lane: Size) -> Look {
+  require lane < group_size
+  claim never panics
+
+  @lane(lane).look()
+}
 
 pub inline fn Looks.put(edit self, lane: Size, look: Lane) {
   (@lightness_and_a[lane], @b[lane]) = (look.lightness_and_a, look.b)
