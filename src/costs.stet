@@ -414,8 +414,6 @@ proof fn move_changes_clashes(problem: Problem, picks: [Size?], moved: Int, pick
   spec (size, base) = (picks.size, problem.base())
   spec (was, now) =
     (problem.tally_of_pick(picks, moved, picks[moved]), problem.tally_of_pick(picks, moved, pick))
-  prove problem.clashes_of_pick(picks, moved, pick) == now.weighed(base)
-  prove problem.clashes_of_pick(picks, moved, picks[moved]) == was.weighed(base)
   move_changes_total(problem, :clash, picks, moved, pick, size)
   move_changes_total(problem, :essential_clash, picks, moved, pick, size)
   move_changes_total(problem, :harm, picks, moved, pick, size)

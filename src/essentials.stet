@@ -81,7 +81,6 @@ fn add_fixed(judge: Judge, fault: Fault, slot: Slot, first: Size, edit counts: C
   }
 
   for done, fixed in slot.fixed {
-    invariant keeps_others(old counts, counts, first, first + slot.options.bands.size)
     invariant every option in 0..slot.options.count() {
       count_at(counts, first, slot, option)
         == count_at(old counts, first, slot, option)
@@ -114,6 +113,7 @@ fn follow(
   moved = slots[shift.slot]
   (was, now) = (moved.painted(shift.from), moved.painted(shift.to))
   for done, neighbor in moved.neighbors {
+    // Just the neighbors so far have heard of the move.
     invariant have_heard(problem, fault, wirings, counts, picks, was, now, moved.neighbors[..done])
 
     spec before = counts
@@ -158,7 +158,6 @@ simd fn recount(
   } by {
     spec own = Painted { role: slot.role, candidate: slot.options.given(option) }
     judge.goes_by_standing(fault, other, own)
-    judge.goes_by_standing(fault, now else other, own)
   }
 
   if standing is :ordinary { return }

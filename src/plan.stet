@@ -221,7 +221,6 @@ pub fn propose(design: Design, range: Range, work_limit: Size) -> Plan {
     }
   } by {
     rival_is_offered(design, range.colors, candidates, judge, rival)
-    prove score_with(design, colors).is_no_worse_than(score_with(design, rival))
     prove score_with(design, rival).harms == 0
   }
 
@@ -232,7 +231,6 @@ pub fn propose(design: Design, range: Range, work_limit: Size) -> Plan {
         and listed.closest.distance >= listed.as_designed
     }
   } by {
-    prove pair_fails(design, colors, listed.pair) and not is_harmed(design, colors, listed.pair)
     verdict.unharmed_is_no_closer(design, colors, listed)
   }
 

@@ -128,7 +128,6 @@ pub inline fn Band.far_from(self, own: Lane, condition: Size, set: Bits, limit: 
 
   view = @views[condition]
   var far = set, left = groups_in(set) & against_box(view, own, own, limit).near
-  prove is_in_box(own.look(), own.look(), own.look())
   while left != 0 {
     invariant every spot: Spot {
       has(far, spot)

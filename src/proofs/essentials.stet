@@ -49,12 +49,6 @@ proof fn kept_in_turn(
   }
 
   prove every option in 0..options.count() {
-    if options.is_in(before, option) {
-      any kept in 0..options.count() { options.is_in(after, kept) }
-    }
-  }
-
-  prove every option in 0..options.count() {
     if options.is_in(before, option) and not options.is_in(after, option) {
       least.weighed(problem.base()) < problem.clashes(picks, slot, option)
     }
@@ -179,7 +173,6 @@ proof fn shift_changes_faults(
   claim problem.faults(fault, picks.with_item_at(shift.slot, shift.to), slot, option)
     == problem.faults(fault, picks, slot, option) - lost + gained
 
-  prove links == problem.links(slot, shift.slot)
   costs.move_changes_faults(problem, fault, picks, shift.slot, shift.to, slot, option, picks.size)
 }
 
@@ -211,16 +204,6 @@ proof fn one_more_hears(
 
   claim have_heard(problem, fault, wirings, after, picks, was, now, neighbors[..done + 1])
 
-  prove every i, slot in problem.slots {
-    every option in 0..slot.options.count() {
-      i == neighbors[done]
-        or count_at(after, wirings[i].first_counts, slot, option)
-          == count_at(before, wirings[i].first_counts, slot, option)
-    }
-  }
-
-  prove neighbors[..done].count(n => n == neighbors[done])
-    < problem.links(shift.slot, neighbors[done])
   prove every option in 0..next.options.count() {
     count_at(before, first, next, option) >= Int(faults_by(problem.judge, fault, was, next, option))
   } by {

@@ -113,7 +113,6 @@ proof fn placing_keeps_stamps(
       or problem.counts(after, slot) == problem.counts(picks, slot)
   } by {
     if not problem.slots[moved].neighbors.has(slot) {
-      prove problem.links(slot, moved) == problem.links(moved, slot) == 0
       costs.move_keeps_counts(problem, picks, moved, option, slot)
     }
   }

@@ -98,8 +98,6 @@ proof fn scores_agree(
 
 proof fn design_does_no_harm(design: Design) {
   claim score_with(design, design.colors()).harms == 0
-
-  prove every pair in design.pairs { not is_harmed(design, design.colors(), pair) }
 }
 
 // The first option of a role that has this color.
@@ -140,9 +138,6 @@ proof fn rival_is_offered(
       and color_of(candidates, i, picks[i]) == rival[i]
       and if rival[i] == role.color { picks[i] == 0 }
   } by {
-    spec offers = candidates.offers(candidates.options[i])
-    prove any offer in offers { offer.color == rival[i] }
-
     option_is_true(design, range, candidates, judge, i, picks[i])
   }
 

@@ -127,27 +127,7 @@ proof fn slot_counts_all(
       ),
       painted,
     )
-  } by {
-    prove is_slot(
-      cluster.slots[other],
-      cluster.roles[other],
-      others_of(pairs, cluster.roles[other]),
-      cluster.roles,
-      options,
-    )
   }
-
-  prove own.neighbors.count(
-    other => other < cluster.slots.size and problem.hits(fault, part, other, painted)
-  )
-    == faults_among(
-      judge,
-      fault,
-      options,
-      picks,
-      own.neighbors.map(other => cluster.roles.get(other) else 0),
-      painted,
-    )
 }
 
 proof fn fixed_and_free_are_all(

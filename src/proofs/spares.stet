@@ -180,12 +180,6 @@ proof fn no_fault_is_added(network: Network, picks: [Size], fewer: [Size]) {
   prove every fault: Fault {
     fault_count(judge, fault, options, network.pairs, fewer)
       <= fault_count(judge, fault, options, network.pairs, picks)
-  } by {
-    prove every pair in network.pairs {
-      if has_fault(judge, fault, options, fewer, pair) {
-        has_fault(judge, fault, options, picks, pair)
-      }
-    }
   }
 }
 

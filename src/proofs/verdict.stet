@@ -19,5 +19,4 @@ pub proof fn unharmed_is_no_closer(design: Design, colors: [Rgb], listed: Unreso
 
   least_decides(design, colors, listed.pair, listed.closest.distance)
   least_decides(design, design.colors(), listed.pair, listed.as_designed)
-  prove listed.closest.distance >= listed.as_designed
 }
