@@ -125,7 +125,7 @@ pub simd fn Board.new(judge: read Judge, slots: [Slot]) -> Board {
   proved require problem.is_valid()
   claim identical(result.problem(), problem), result.is_empty()
 
-  wirings = wirings_of(slots, judge.table.band_count)
+  wirings = wirings_of(judge, slots)
   picks = List<Size?>.filled(slots.size, none)
   most_bands = wirings.map(wiring => wiring.bands.size).max() else 0
   most_listeners = wirings.map(wiring => wiring.listeners.size).max() else 0

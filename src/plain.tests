@@ -255,6 +255,7 @@ fn Board.tell_neighbors(edit self, slot: Size, option: Size, step: Int) {
     }
 
     @work += 32 + @slots[neighbor].options.size
+    if own.floors[i] is not none { @work += 128 }
   }
 }
 

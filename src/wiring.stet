@@ -5,6 +5,7 @@ import ./bits {
 }
 import ./board { Slot }
 import ./counts { Counts, is_stepped, step_of }
+import ./judge { Judge }
 
 part proofs/wiring
 
@@ -82,12 +83,11 @@ pub spec fn are_wired(wirings: [Wiring], slots: [Slot]) -> Bool {
     }
 }
 
-pub fn wirings_of(slots: [Slot], band_count: Size) -> List<Wiring> {
+pub fn wirings_of(judge: Judge, slots: [Slot]) -> List<Wiring> {
   claim are_wired(result, slots)
 
   first_counts = starts_of(slots.map(slot => Int(slot.options.bands.size)))
-  var wirings =
-    parallel.filled_by(slots.size, slot => wiring_of(slots, first_counts, slot, band_count))
+  var wirings = parallel.filled_by(slots.size, slot => wiring_of(judge, slots, first_counts, slot))
   first_told = starts_of(wirings.map(wiring => Int(wiring.bands.size)))
   spec unplaced = wirings
   for slot, edit wiring in wirings {
@@ -104,7 +104,11 @@ pub fn wirings_of(slots: [Slot], band_count: Size) -> List<Wiring> {
   wirings
 }
 
-fn wiring_of(slots: [Slot], first_counts: [Size], slot: Size, band_count: Size) -> Wiring {
+// What it counts for to tell an essential neighbor, over any other. That takes several times as
+// long if it has few options.
+const essential_work = 128
+
+fn wiring_of(judge: Judge, slots: [Slot], first_counts: [Size], slot: Size) -> Wiring {
   proved require are_in_a_row(first_counts, slots.map(each => Int(each.options.bands.size)))
   claim slot < slots.size and result.first_counts == first_counts[slot]
   claim result.connects(slots, first_counts, slots[slot].neighbors)
@@ -117,11 +121,15 @@ fn wiring_of(slots: [Slot], first_counts: [Size], slot: Size, band_count: Size) 
     work: 0,
   }
 
-  var position_of = List<u32?>.filled(band_count, none)
+  var position_of = List<u32?>.filled(judge.table.band_count, none)
   for done, neighbor in slots[slot].neighbors {
     invariant wiring.connects(slots, first_counts, slots[slot].neighbors[..done])
 
     wiring.work += 32 + slots[neighbor].options.count()
+    if judge.standing(slots[slot].role, slots[neighbor].role) is not :ordinary {
+      wiring.work += essential_work
+    }
+
     spec before = wiring
     wiring.add(slots[neighbor], first_counts[neighbor], edit position_of)
     prove every other, each in slots {
