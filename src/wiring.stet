@@ -104,9 +104,22 @@ pub fn wirings_of(judge: Judge, slots: [Slot]) -> List<Wiring> {
   wirings
 }
 
-// What it counts for to tell an essential neighbor, over any other. That takes several times as
-// long if it has few options.
+// An essential neighbor counts for this much more, since it's told by itself.
 const essential_work = 128
+
+fn work_of(judge: Judge, slots: [Slot], slot: Size) -> Int {
+  claim result >= 0
+
+  var work = 0
+  for neighbor in slots[slot].neighbors {
+    work += 32 + slots[neighbor].options.count()
+    if judge.standing(slots[slot].role, slots[neighbor].role) is not :ordinary {
+      work += essential_work
+    }
+  }
+
+  work
+}
 
 fn wiring_of(judge: Judge, slots: [Slot], first_counts: [Size], slot: Size) -> Wiring {
   proved require are_in_a_row(first_counts, slots.map(each => Int(each.options.bands.size)))
@@ -118,17 +131,12 @@ fn wiring_of(judge: Judge, slots: [Slot], first_counts: [Size], slot: Size) -> W
     first_told: 0,
     bands: [],
     listeners: [],
-    work: 0,
+    work: work_of(judge, slots, slot),
   }
 
   var position_of = List<u32?>.filled(judge.table.band_count, none)
   for done, neighbor in slots[slot].neighbors {
     invariant wiring.connects(slots, first_counts, slots[slot].neighbors[..done])
-
-    wiring.work += 32 + slots[neighbor].options.count()
-    if judge.standing(slots[slot].role, slots[neighbor].role) is not :ordinary {
-      wiring.work += essential_work
-    }
 
     spec before = wiring
     wiring.add(slots[neighbor], first_counts[neighbor], edit position_of)
