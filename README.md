@@ -38,15 +38,17 @@ Give each of these a pattern or a label of its own:
 ```
 
 - A proposal may give up a pair to resolve others. Each unresolved pair that it brings closer is
-  listed as worse, and as `newly failing` if it passed as designed.
+  listed as worse, and as `newly failing` if it passed as designed. To forbid that, make the pair
+  [essential](#essential-pairs).
 - Leave out the paints to only check a design: `./exhibit-colors example/map.json`.
-- A color that's in no group of `tell_apart` is compared with nothing. The report lists any such
-  colors after its first line.
+- A color that's in no group is compared with nothing. The report lists any such colors after its
+  first line.
 - `--preview FILE` draws an SVG of the colors under every condition, before and after.
 - `--effort N` searches up to N times as long. The report says if that could help.
 
-It exits with 0 if every pair passes once the replacements are made, 1 if any is unresolved, 2 for
-bad input, and 3 if the report or the preview can't be written.
+It exits with 0 if every pair passes once the replacements are made, 4 if an essential pair is
+unresolved, 1 if only others are, 2 for bad input, and 3 if the report or the preview can't be
+written.
 
 ## The design
 A design is a JSON file such as [example/map.json](example/map.json).
@@ -55,8 +57,9 @@ A design is a JSON file such as [example/map.json](example/map.json).
 |-|-|
 | `threshold` | The least distance at which two colors count as distinct |
 | `max_change` | How far a replacement may be from the color that it replaces. The default is 10 |
-| `colors` | Each has a `name`, a `color` as `#rrggbb`, and `"locked": true` if it mustn't change |
+| `colors` | Each has a `name`, a `color` as `#rrggbb`, `"locked": true` if it mustn't change, and `"essential": true` if all of its pairs are essential |
 | `tell_apart` | Groups of names. Every two colors in a group must be told apart |
+| `essential` | The same, for essential pairs. Either list may be empty or left out, but not both |
 | `vision` | Each has a `name` and a 3 by 3 `matrix`. List typical vision too, as the identity |
 | `lighting` | The same, and optional. Each kind of vision under each light is one condition |
 
@@ -70,16 +73,34 @@ noticeable. It's worked out in whole hundredths, to within 0.03.
 The paint range is a CSV file with the columns `name` and `color`, such as
 [example/paints.csv](example/paints.csv). Other columns are ignored.
 
+## Essential pairs
+An essential pair is never made worse. If it passes as designed it still passes, though it may come
+closer. If it fails, it ends at least as far apart. Essential pairs are also mended first, even if
+more of the others then fail. The report counts them in its first line, and lists them first:
+
+```text
+2 pairs are left unresolved:
+  Rainforest / Oceans     9.58 apart  under deuteranopia    essential
+  Dinosaurs / Rainforest  6.96 apart  under typical vision
+```
+
+Each one leaves the search less room, so a crowded design whose pairs are all essential may keep
+most of its failures. For 200 random colors that must all differ, with 30,000 paints, it resolves
+380 of 520 failing pairs at a threshold of 2, but only 223 of 1,049 at 3.
+
 ## How it chooses
-It looks for the fewest unresolved pairs, and then for the least total change. The candidates are
-your colors and every paint within `max_change` of an unlocked one. SIMD code compares each with
-every other under all conditions. It takes candidates that look alike 16 at a time, and the boxes
-around two such groups usually show that all of their pairs pass or that all fail. It compares the
-rest pair by pair, and keeps one bit for each of those answers. A branch-and-bound search works from
-that table. If the colors all depend on each other, it usually finishes for ten of them with 150
-paints, or eight with 3,000, but only half the time for six with 30,000. If it doesn't, annealing
-finds a good answer that may not be the best, and that a higher `--effort` usually improves, but can
-make worse. Last, any replacements that have only made room for each other are taken back.
+Of the choices that make no essential pair worse, it looks for the fewest unresolved essential
+pairs, then the fewest in all, and then the least total change. The candidates are your colors and
+every paint within `max_change` of an unlocked one. SIMD code compares each with every other under
+all conditions. It takes candidates that look alike 16 at a time, and the boxes around two such
+groups usually show that all of their pairs pass or that all fail. It compares the rest pair by
+pair, and keeps one bit for each of those answers. A branch-and-bound search works from that table.
+If the colors all depend on each other, it usually finishes for ten of them with 150 paints, or
+eight with 3,000, but only half the time for six with 30,000. If it doesn't, annealing finds a good
+answer that may not be the best, and that a higher `--effort` usually improves, but can make worse.
+Last, any replacements that have only made room for each other are taken back. An essential pair
+that fails as designed has a limit of its own, so its candidates are measured against that as the
+search goes.
 
 On four cores with AVX-512, a design of 200 colors under 12 conditions, with a preview, takes:
 
@@ -90,6 +111,8 @@ On four cores with AVX-512, a design of 200 colors under 12 conditions, with a p
 
 With AVX2 alone it takes about half as long again. Most of the memory is the table, which grows
 about threefold when the candidates double. [test/museum.py](test/museum.py) makes those inputs.
+With every pair essential, each takes about 0.4 s. If few paints are near each color, the search can
+take three or four seconds.
 
 ## What's proved and what's tested
 These are proved of the proposal, for every design and range:
@@ -101,18 +124,27 @@ These are proved of the proposal, for every design and range:
 - Every unresolved pair that's closer than as designed is listed as worse, with its least distance
   before and after, and no other pair is. It's newly failing just if it passed as designed.
 - Each unresolved pair has a color that's chosen for a pattern or a label.
-- It never has more failing pairs than the design, and without any one of its replacements, more
-  pairs would fail. Without any group of them, some pair that passes would fail.
-- If it's called the best, no other choice of paints within `max_change` leaves fewer pairs failing,
-  or as few with less total change.
+- No essential pair is made worse, even if the search stops at its limit. One that's left unresolved
+  failed as designed, and is at least as far apart as it was.
+- It never has more failing essential pairs than the design. If it has as many, it has no more
+  failing pairs in all.
+- Without any one of its replacements, an essential pair would be made worse, or more essential
+  pairs would fail, or as many of those and more in all. Without any group of them, an essential
+  pair would be made worse, or some pair that passes would fail.
+- If it's called the best, then each other choice of paints within `max_change` makes an essential
+  pair worse, or else does no better: by failing essential pairs, then by failing pairs in all, and
+  then by total change.
 
-The last two rest on proofs of the code that really runs: that a color's options are every paint
+The last four rest on proofs of the code that really runs: that a color's options are every paint
 within `max_change`, that the SIMD comparison and its table give each two candidates the plain
-verdict, and that the search's counts and bounds are true.
+verdict, that an essential pair's own limit is measured truly, and that the search's counts and
+bounds are true.
 
 These are proved of what's read:
 - A design has its file's colors and limits. Its pairs are just the colors that share a group of
-  `tell_apart`, and its conditions are each kind of vision under each light.
+  `tell_apart` or `essential`, and its conditions are each kind of vision under each light.
+- Its essential pairs are just those that share a group of `essential`, and the other pairs that
+  have an essential color.
 - Each color is either in one of those pairs or listed as not checked, and never both.
 - A paint's name stays with the color that it was read with.
 
@@ -123,12 +155,14 @@ The proofs stop at these, which are only tested:
   includes the fast CSV reader's taking a name and a color from the same row, which is compared with
   the CSV library.
 - **What's shown:** the report, the preview and the exit code. What's proved above is of the lists
-  that they're made from. [test/large.py](test/large.py) checks the printed pairs and their order,
-  the unchecked colors, the paints, the labels and the unresolved pairs' captions against a separate
-  model. Another test reads back every swatch of one preview.
+  that they're made from. [test/large.py](test/large.py) checks the printed pairs, their order and
+  marks, the unchecked colors, the paints, the labels and the unresolved pairs' captions against a
+  separate model. Another test reads back every swatch of one preview.
 - **How well the search does.** No proof says that it finishes, or that it improves anything if it's
   cut short. Tests compare it with the plain search in [src/plain.tests](src/plain.tests), and with
   an exhaustive one on up to 2,500 paints.
+- **That a design with no essential pair gets the proposal that it did before there were any.**
+  test/museum.py checks every byte of two.
 - **That a higher `--effort` searches for longer.**
 - **That no label is spare,** and that the earlier of two paints of one color is proposed.
 - **That `--preview` never overwrites an input.**

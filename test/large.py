@@ -99,7 +99,8 @@ def spare_group(name, designed, proposed, floors):
 
 def listed_pairs(section):
     """Returns each row's pair, distance and condition, and the pairs that are marked essential."""
-    rows = re.findall(r"^  (\S+) / (\S+) +(\S+) apart  under (.+?)( {2,}essential)?$", section, re.M)
+    pattern = r"^  (\S+) / (\S+) +(\S+) apart  under (.+?)( {2,}essential)?$"
+    rows = re.findall(pattern, section, re.M)
     return [row[:4] for row in rows], {row[:2] for row in rows if row[4]}
 
 
@@ -169,7 +170,8 @@ def check(color_count, group_size, paint_count, threshold, max_change, passing_p
     assert run.returncode == (4 if any(row[:2] in essential for row in after) else 1)
     assert len(after) < len(before) / 2
 
-    floors = {(a, b): min(least_distance(designed[a], designed[b]), threshold) for a, b in essential}
+    floors = {(a, b): min(least_distance(designed[a], designed[b]), threshold)
+              for a, b in essential}
     for (a, b), floor in floors.items():
         assert least_distance(colors[a], colors[b]) >= floor, f"{a} / {b} is made worse"
 
