@@ -1,7 +1,11 @@
 # Notes
 
 ## Open questions about the spec
-None.
+- **What should happen when two bare colors are left unresolved against each other?** The ticket
+  leaves both off the list of labels, but rule 5 says that every unresolved pair has a color on it.
+  Rule 5 is kept, so one of the two is listed though it's bare, and nothing marks it as such. Colors
+  that aren't bare are still listed if they're unresolved against that one, since its own label may
+  be impossible. So theirs count as needed, and not as spare.
 
 ## Rules that must always hold
 1. A color that I locked never changes.
@@ -51,8 +55,16 @@ None.
 - Two colors that needn't be told apart may be given the same paint.
 - Paints may share a name or a color. Of two that are the same color, the earlier is proposed.
 - The search is limited by a count of its work, so the same input always gives the same proposal.
-- A locked color may be told to take a pattern or a label. No label is spare, but a different set
-  might be smaller.
+- A bare color isn't told to take a pattern or a label, unless it's left unresolved against another
+  bare color that goes without. Every color that isn't bare and is left unresolved against a bare
+  one is told to, even if it's locked or essential, and even if that takes more labels.
+- Otherwise, of two colors that are both bare or both not, the one in fewer unresolved pairs goes
+  without a label if it can. All of its unresolved pairs count. A tie favors a locked color, and
+  then the earlier. The list is in the design's order.
+- No label is spare: each serves a pair whose other color has none, or is bare when this one isn't.
+  A different set might be smaller.
+- Being bare changes only where the labels go, in the report and the preview. It doesn't lock a
+  color or add a pair. `bare` is false if it's left out, and anything but true or false is refused.
 - A design is refused if it has an unknown field, a repeated name, or no group in either
   `tell_apart` or `essential`. So is a range with no paints or with two columns called `name` or
   `color`, and a name that's blank or holds a control character.
