@@ -9,8 +9,14 @@ part proofs/design
 pub type Threshold = Distance where it > 0
 
 // One meaning on the exhibit, such as a route, and its color today. If it's essential, so is every
-// pair that it's in.
-pub data Role { name: Name, color: Rgb, locked: Bool = false, essential: Bool = false }
+// pair that it's in. If it's bare, patterns and labels are kept off it.
+pub data Role {
+  name: Name,
+  color: Rgb,
+  locked: Bool = false,
+  essential: Bool = false,
+  bare: Bool = false,
+}
 
 // Two roles that must be told apart, by their positions in the design.
 pub data Pair { first: Size, second: Size } where first < second

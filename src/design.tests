@@ -53,6 +53,14 @@ test "an essential color makes its pairs essential, and adds none" {
   expect pairs_of(source.replace(`"essential": true`, `"essential": false`)) == "01 02 03 12"
 }
 
+test "a color is bare only if it says so, which doesn't lock it or add a pair" {
+  is_bare = each(false, true)
+  source = sample.replace(`"B", "color"`, "\"B\", \"bare\": {is_bare}, \"color\"")
+  roles = parse(source).roles
+  expect roles.map(role => role.bare) == [false, is_bare, false, false] and not roles[1].locked
+  expect pairs_of(source) == "01 02 03 12"
+}
+
 test "an essential group adds its pairs, and one that's given several ways counts once" {
   groups = sample_groups + `"essential": [["D", "C"], ["B", "A"], ["C", "D"]],`
   expect pairs_of(sample.replace(sample_groups, groups)) == "01! 02 03 12 23!"
@@ -92,6 +100,12 @@ fn mistake(before: Str, after: Str) -> Text {
 
 test "a misspelled lock is refused" {
   expect mistake(`"locked"`, `"lock"`).ends_with("isn't allowed here. Did you mean locked?")
+}
+
+test "bare is refused unless it's true or false" {
+  value = each(`"yes"`, `"true"`, "1", "0", "[]", `{}`)
+  expect mistake(`"locked": true`, `"bare": ` + value) == `"colors[0].bare": must be true or false`
+  expect mistake(`"locked": true`, `"bare": null`) == `"colors[0].bare": is null`
 }
 
 test "a value that's out of range is refused, and its place is named" {
