@@ -3,7 +3,8 @@
 import ./design { Role }
 import ./verdict { Unresolved }
 
-// Returns whether each role needs one. None that does could go without.
+// Returns whether each role needs one. None that does could go without. Every pair gets one, so a
+// bare role does too if that's the only way: when its pair is with another bare role.
 pub fn needed(roles: [Role], unresolved: [Unresolved]) -> List<Bool> {
   require every listed in unresolved { listed.pair.second < roles.size }
   claim result.size == roles.size
@@ -19,10 +20,18 @@ pub fn needed(roles: [Role], unresolved: [Unresolved]) -> List<Bool> {
 
   ranks = List.filled_by(roles.size, i => (pair_counts[i], not roles[i].locked, i))
 
+  // A bare role's partner takes the label in its place, whatever their ranks.
+  var has_label = List.filled(roles.size, false)
+  for listed in unresolved {
+    (first, second) = (listed.pair.first, listed.pair.second)
+    if roles[first].bare != roles[second].bare {
+      has_label[if roles[first].bare { second } else { first }] = true
+    }
+  }
+
   // In this order, it's known whether a pair's lower role has a label before that pair comes up.
   in_order =
     unresolved.sorted_by(listed => min(ranks[listed.pair.first], ranks[listed.pair.second]))
-  var has_label = List.filled(roles.size, false)
   for listed in in_order {
     (first, second) = (listed.pair.first, listed.pair.second)
     if has_label[first] or has_label[second] { continue }
