@@ -181,11 +181,12 @@ fn write_design(colors: [(Str, Str)], group: [Str]) {
 
 fn quoted(group: [Str]) -> Text { "[{group.map(name => "\"{name}\"").join(", ")}]" }
 
-// Writes design.json with these fields for its groups. A color that's followed by ! is locked, and
-// one that's followed by * is essential.
+// Writes design.json with these fields for its groups. A color that's followed by ! is locked, one
+// that's followed by * is essential, and one that's followed by _ is bare.
 fn write_groups(colors: [(Str, Str)], fields: Str) {
   entries = colors.map(((name, color)) => {
     marks = "\"locked\": {color.has('!')}, \"essential\": {color.has('*')}"
+      + if color.has('_') { `, "bare": true` } else { "" }
     "\{ \"name\": \"{name}\", \"color\": \"{color.first_bytes(7)}\", {marks} }"
   })
 
@@ -719,5 +720,224 @@ test "an essential pair that passes may come closer, and needn't be in tell_apar
 
         """,
     }
+  })
+}
+
+test "a bare color's partner is labeled in the report and the preview, even if it's locked"
+    with scenarios {
+  with_tool(() => {
+    write_design(
+      [("Fire exit", "#1e8449!"), ("Museum red", "#c0392b!_")],
+      ["Fire exit", "Museum red"],
+    )
+    expect run_command("design.json --preview map.svg") == CommandResult {
+      exit_code: 1,
+      stdout: """
+        Checked 1 pair under 2 conditions, at a threshold of 10.00.
+
+        1 pair fails as designed:
+          Fire exit / Museum red  4.96 apart  under deuteranopia
+
+        Give each of these a pattern or a label of its own:
+          Fire exit
+
+        """,
+    }
+
+    picture = read_file("map.svg") else panic("it's saved")
+    expect picture.contains(">1. Fire exit: #1e8449, locked. Needs a pattern or a label<")
+    expect picture.contains(">2. Museum red: #c0392b, locked<")
+
+    // Each number heads two columns. A label is also on the key, two conditions and the pair.
+    expect picture.count(">1</text>") == 6 and picture.count(">2</text>") == 2
+  })
+}
+
+test "each of a bare color's partners is labeled, even if that takes more labels" with scenarios {
+  with_tool(() => {
+    write_groups(
+      [("Floor", "#d9d2c3!_"), ("Shop", "#e8d9a8"), ("Cafe", "#c9d6e2"), ("Lockers", "#e0c4c0")],
+      `"tell_apart": [["Floor", "Shop"], ["Floor", "Cafe"], ["Floor", "Lockers"]]`,
+    )
+    expect run_command("design.json") == CommandResult {
+      exit_code: 1,
+      stdout: """
+        Checked 3 pairs under 2 conditions, at a threshold of 10.00.
+
+        3 pairs fail as designed:
+          Floor / Shop     4.88 apart  under typical vision
+          Floor / Cafe     4.29 apart  under deuteranopia
+          Floor / Lockers  2.24 apart  under deuteranopia
+
+        Give each of these a pattern or a label of its own:
+          Shop
+          Cafe
+          Lockers
+
+        """,
+    }
+  })
+}
+
+test "beside a bare color, the others keep their preference" with scenarios {
+  with_tool(() => {
+    colors: [(Str, Str)] = [
+      ("Coal", "#505050"),
+      ("Iron", "#646464_"),
+      ("Steam", "#787878"),
+      ("Rail", "#8c8c8c"),
+      ("Flight", "#a0a0a0"),
+    ]
+
+    write_design(colors, colors.map(((name, _)) => name))
+    expect run_command("design.json") == CommandResult {
+      exit_code: 1,
+      stdout: """
+        Checked 10 pairs under 2 conditions, at a threshold of 10.00.
+
+        4 pairs fail as designed:
+          Coal / Iron    7.19 apart  under typical vision
+          Iron / Steam   6.95 apart  under typical vision
+          Steam / Rail   6.74 apart  under typical vision
+          Rail / Flight  6.57 apart  under typical vision
+
+        Give each of these a pattern or a label of its own:
+          Coal
+          Steam
+          Rail
+
+        """,
+    }
+  })
+}
+
+const labels_heading = "\nGive each of these a pattern or a label of its own:\n"
+
+fn write_crowded_museum(bare: [Str]) {
+  colors: [Str] = ["#57b4ac!", "#5d8994", "#7e8f58", "#8d9a81*"]
+  marked = List.filled_by(4, i => colors[i] + if bare.has(exhibits[i]) { "_" } else { "" })
+  write_essentials(marked.map(text => text[..]), four_apart, ["#63a384", "#778465", "#909d4a"])
+}
+
+test "a bare color's partner is labeled once the paints are chosen, even if it's essential"
+    with scenarios {
+  with_tool(() => {
+    write_crowded_museum(["Rainforest"])
+    expect run_command("design.json paints.csv") == CommandResult {
+      exit_code: 4,
+      stdout: """
+        Checked 6 pairs (3 essential) under 2 conditions, at a threshold of 10.00.
+
+        4 pairs fail as designed:
+          Fire exit / Oceans      6.03 apart  under deuteranopia    essential
+          Dinosaurs / Oceans      9.05 apart  under typical vision  essential
+          Rainforest / Oceans     5.71 apart  under deuteranopia    essential
+          Dinosaurs / Rainforest  9.84 apart  under typical vision
+
+        Replace 2 colors:
+          Rainforest  #7e8f58 -> #778465  Paint 2  4.29 away
+          Oceans      #8d9a81 -> #909d4a  Paint 3  7.18 away
+        No other choice of paints within 12.00 does better.
+
+        2 pairs are left unresolved:
+          Rainforest / Oceans     9.58 apart  under deuteranopia    essential
+          Dinosaurs / Rainforest  6.96 apart  under typical vision
+
+        The replacements make 1 pair worse:
+          Dinosaurs / Rainforest  9.84 as designed  6.96 as proposed  already failing
+
+        Give each of these a pattern or a label of its own:
+          Dinosaurs
+          Oceans
+
+        """,
+    }
+  })
+}
+
+// Returns the exit code, the errors, the report and the preview's outline, without the labels.
+fn all_but_labels(command: Str) -> (Int, Text, Text, Text) {
+  ran = run_command("{command} --preview map.svg")
+  picture = outline(read_file("map.svg") else panic("it's saved"))
+  (
+    Int(ran.exit_code),
+    ran.stderr,
+    ran.stdout.cut_text(labels_heading).0,
+    picture.replace(". Needs a pattern or a label", ""),
+  )
+}
+
+test "whichever colors are bare, only the labels change" with scenarios {
+  with_tool(() => {
+    command = each("design.json", "design.json paints.csv")
+    write_crowded_museum([])
+    usual = all_but_labels(command)
+    write_crowded_museum(exhibits[..4].filter(_ => each(false, true)))
+    expect all_but_labels(command) == usual
+  })
+}
+
+test "bare colors that pass or aren't checked move no label" with scenarios {
+  with_tool(() => {
+    write_design(
+      [("Ceiling", "#ffffff_"), ("Floor", "#f4efe6_"), ("Oceans", "#2e86c1"), ("Space", "#7d5bbe")],
+      ["Floor", "Oceans", "Space"],
+    )
+
+    source = read_file("design.json") else panic("it's saved")
+    write_file("design.json", source.replace(`"essential": false }`, `"bare": false }`))
+    expect run_command("design.json") == CommandResult {
+      exit_code: 1,
+      stdout: """
+        Checked 3 pairs under 2 conditions, at a threshold of 10.00.
+
+        1 color is in no group, so not checked:
+          Ceiling
+
+        1 pair fails as designed:
+          Oceans / Space  4.72 apart  under deuteranopia
+
+        Give each of these a pattern or a label of its own:
+          Space
+
+        """,
+    }
+  })
+}
+
+test "a bare color may be repainted" with scenarios {
+  with_tool(() => {
+    write_design([("Dinosaurs", "#d98324"), ("Rainforest", "#6aa84f_")], exhibits[1..3])
+    write_file("paints.csv", "name,color\nFern,#3f8f5a\nMoss,#6fa552\n")
+    expect run_command("design.json paints.csv") == CommandResult {
+      stdout: """
+        Checked 1 pair under 2 conditions, at a threshold of 10.00.
+
+        1 pair fails as designed:
+          Dinosaurs / Rainforest  5.44 apart  under deuteranopia
+
+        Replace 1 color:
+          Rainforest  #6aa84f -> #3f8f5a  Fern  9.28 away
+        No other choice of paints within 12.00 does better.
+
+        Every pair then passes.
+
+        """,
+    }
+  })
+}
+
+test "a bare that isn't true or false exits with 2" with scenarios {
+  with_tool(() => {
+    write_file("bad.json", routes.replace(`"locked": true`, `"bare": "yes"`))
+    expect run_command("bad.json") == refusal(`bad.json: "colors[0].bare": must be true or false`)
+  })
+}
+
+test "a pair of two bare colors isn't left without a label" with scenarios {
+  with_tool(() => {
+    write_file("bare.json", routes.replace(`"color"`, `"bare": true, "color"`))
+    expect run_command("bare.json")
+      == CommandResult { exit_code: 1, stdout: check_of_routes + label_on_green }
   })
 }
