@@ -17,7 +17,8 @@ from xml.etree import ElementTree
 
 EXAMPLE = json.loads((Path(__file__).parent.parent / "example/map.json").read_text())
 CONDITIONS = {
-    f"{eye['name']} in {lamp['name']}": (lamp["matrix"], eye["matrix"])
+    f"{eye['name']} in {lamp['name']}":
+        tuple(tuple(map(tuple, kind["matrix"])) for kind in (lamp, eye))
     for eye in EXAMPLE["vision"]
     for lamp in EXAMPLE["lighting"]
 }
@@ -37,6 +38,7 @@ def apply(matrix, vector):
     return [sum(a * b for a, b in zip(row, vector)) for row in matrix]
 
 
+@functools.cache
 def look(color, matrices):
     levels = [byte / 255 for byte in bytes.fromhex(color[1:])]
     light = [x / 12.92 if x <= 0.04045 else ((x + 0.055) / 1.055) ** 2.4 for x in levels]
@@ -112,8 +114,22 @@ def pairs_in(groups):
     return {pair for group in groups for pair in itertools.combinations(sorted(group), 2)}
 
 
+def labels_for(names, unresolved, locked, bare):
+    """Returns the colors that need a label. Each has a turn to go without, bare ones first."""
+    partners = {name: set() for name in names}
+    for first, second, _, _ in unresolved:
+        partners[first].add(second)
+        partners[second].add(first)
+    plain = set()
+    for name in sorted(names, key=lambda n: (n not in bare, len(partners[n]), n not in locked)):
+        if not partners[name] & plain and (name in bare or not partners[name] & bare):
+            plain.add(name)
+    return [name for name in names if name not in plain]
+
+
 def check(color_count, group_size, paint_count, threshold, max_change, passing_pairs=0,
-          essential_colors=0, essential_groups=0):
+          essential_colors=0, essential_groups=0, bare_colors=0):
+    """Returns the report as far as its labels."""
     rng = random.Random(color_count)
     colors = {f"c{i:03}": f"#{rng.getrandbits(24):06x}" for i in range(color_count)}
     paints = {f"p{i}": f"#{rng.getrandbits(24):06x}" for i in range(paint_count)}
@@ -125,6 +141,7 @@ def check(color_count, group_size, paint_count, threshold, max_change, passing_p
     else:
         groups = [rng.sample(list(colors), group_size) for _ in range(color_count)]
     marked = rng.sample(list(colors), essential_colors)
+    bare = set(rng.sample(list(colors), bare_colors))
     essential = pairs_in(groups[:essential_groups])
     essential |= {(a, b) for a, b in pairs_in(groups) if a in marked or b in marked}
     pairs = sorted(pairs_in(groups), key=lambda pair: (pair not in essential, pair))
@@ -133,7 +150,7 @@ def check(color_count, group_size, paint_count, threshold, max_change, passing_p
         "threshold": threshold,
         "max_change": max_change,
         "colors": [{"name": name, "color": color, "locked": name in locked,
-                    "essential": name in marked}
+                    "essential": name in marked, "bare": name in bare}
                    for name, color in colors.items()],
         "tell_apart": groups[essential_groups:],
         "essential": groups[:essential_groups],
@@ -198,12 +215,20 @@ def check(color_count, group_size, paint_count, threshold, max_change, passing_p
             group = spare_group(name, designed, colors, floors)
             assert group is None, f"{sorted(group)} are repainted for nothing"
 
-    labels = {line.strip() for line in labeled.splitlines()[1:]}
+    labels = [line.strip() for line in labeled.splitlines()[1:]]
     assert all(first in labels or second in labels for first, second, _, _ in after)
+    assert labels == labels_for(colors, after, locked, bare)
+    picture = Path("preview.svg").read_text()
+    assert re.findall(r"\. (c\d+): [^<]*\. Needs a pattern or a label<", picture) == labels
+    return run.stdout.removesuffix(labeled)
 
 
 # A whole museum's signs, and several makers' ranges together.
-check(color_count=200, group_size=4, paint_count=30_000, threshold=10, max_change=15)
+museum = check(color_count=200, group_size=4, paint_count=30_000, threshold=10, max_change=15)
+
+# Making half of its colors bare moves only the labels.
+assert museum == check(color_count=200, group_size=4, paint_count=30_000, threshold=10,
+                       max_change=15, bare_colors=100)
 
 # One crowded map, on which every color must differ from every other.
 check(color_count=24, group_size=24, paint_count=3_000, threshold=6, max_change=10)
@@ -219,6 +244,8 @@ check(color_count=200, group_size=4, paint_count=30_000, threshold=10, max_chang
 check(color_count=200, group_size=4, paint_count=30_000, threshold=10, max_change=15,
       essential_groups=200)
 
-# Every two of its colors are an essential pair.
-check(color_count=200, group_size=200, paint_count=30_000, threshold=2, max_change=10,
-      essential_colors=200)
+# Every two of its colors are an essential pair, and then some are bare too.
+crowded = check(color_count=200, group_size=200, paint_count=30_000, threshold=2, max_change=10,
+                essential_colors=200)
+assert crowded == check(color_count=200, group_size=200, paint_count=30_000, threshold=2,
+                        max_change=10, essential_colors=200, bare_colors=60)
