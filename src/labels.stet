@@ -1,14 +1,54 @@
 // Decides which colors need a pattern or a label, so that the pairs that color alone can't
 // separate can still be told apart.
-import ./design { Role }
+import ./design { Pair, Role }
 import ./verdict { Unresolved }
+
+// The other role of a pair, if this one is in it.
+spec fn partner(pair: Pair, role: Int) -> Size? {
+  if role == pair.first { pair.second } else if role == pair.second { pair.first } else { none }
+}
+
+// Whether a role isn't bare, and is left unresolved against one that is.
+spec fn stands_in(roles: [Role], unresolved: [Unresolved], role: Int) -> Bool {
+  roles.get(role)?.bare == false and any listed in unresolved {
+    partner(listed.pair, role) is some(other) and roles.get(other)?.bare == true
+  }
+}
 
 // Returns whether each role needs one. None that does could go without. Every pair gets one, so a
 // bare role does too if that's the only way: when its pair is with another bare role.
 pub fn needed(roles: [Role], unresolved: [Unresolved]) -> List<Bool> {
   require every listed in unresolved { listed.pair.second < roles.size }
   claim result.size == roles.size
+
+  // Every pair has a label.
   claim every listed in unresolved { result[listed.pair.first] or result[listed.pair.second] }
+
+  // Each role that's left unresolved against a bare one is labeled, unless it's bare too.
+  claim every listed in unresolved {
+    (first, second) = (listed.pair.first, listed.pair.second)
+    (if roles[first].bare and not roles[second].bare { result[second] })
+      and (if roles[second].bare and not roles[first].bare { result[first] })
+  }
+
+  // A bare role is labeled only for a pair with another bare one, which would otherwise have none.
+  claim every i, role in roles {
+    if role.bare and result[i] {
+      any listed in unresolved {
+        partner(listed.pair, i) is some(other) and roles[other].bare and not result[other]
+      }
+    }
+  }
+
+  // No label is spare: each is its pair's only one, or the only one that isn't on a bare role.
+  claim every i, role in roles {
+    if result[i] {
+      any listed in unresolved {
+        partner(listed.pair, i) is some(other)
+          and (not result[other] or (roles[other].bare and not role.bare))
+      }
+    }
+  }
 
   // A role of a lower rank stays plain if it can. That's one in fewer pairs, so that a label serves
   // many, or else a locked one, which is likelier to be a wall or an official sign.
@@ -23,6 +63,10 @@ pub fn needed(roles: [Role], unresolved: [Unresolved]) -> List<Bool> {
   // A bare role's partner takes the label in its place, whatever their ranks.
   var has_label = List.filled(roles.size, false)
   for listed in unresolved {
+    invariant every i in 0..roles.size {
+      if has_label[i] { stands_in(roles, unresolved, i) }
+    }
+
     (first, second) = (listed.pair.first, listed.pair.second)
     if roles[first].bare != roles[second].bare {
       has_label[if roles[first].bare { second } else { first }] = true
@@ -32,7 +76,27 @@ pub fn needed(roles: [Role], unresolved: [Unresolved]) -> List<Bool> {
   // In this order, it's known whether a pair's lower role has a label before that pair comes up.
   in_order =
     unresolved.sorted_by(listed => min(ranks[listed.pair.first], ranks[listed.pair.second]))
-  for listed in in_order {
+  spec stand_ins = has_label
+  prove every k in 0..in_order.size {
+    every j in 0..k {
+      min(ranks[in_order[j].pair.first], ranks[in_order[j].pair.second])
+        <= min(ranks[in_order[k].pair.first], ranks[in_order[k].pair.second])
+    }
+  }
+
+  for at, listed in in_order {
+    invariant every i in 0..roles.size {
+      if stand_ins[i] { has_label[i] }
+    }
+
+    invariant every i in 0..roles.size {
+      if has_label[i] and not stand_ins[i] {
+        any done in in_order[..at] {
+          partner(done.pair, i) is some(other) and not has_label[other] and ranks[other] < ranks[i]
+        }
+      }
+    }
+
     (first, second) = (listed.pair.first, listed.pair.second)
     if has_label[first] or has_label[second] { continue }
     has_label[if ranks[first] < ranks[second] { second } else { first }] = true
