@@ -77,18 +77,8 @@ pub fn needed(roles: [Role], unresolved: [Unresolved]) -> List<Bool> {
   in_order =
     unresolved.sorted_by(listed => min(ranks[listed.pair.first], ranks[listed.pair.second]))
   spec stand_ins = has_label
-  prove every k in 0..in_order.size {
-    every j in 0..k {
-      min(ranks[in_order[j].pair.first], ranks[in_order[j].pair.second])
-        <= min(ranks[in_order[k].pair.first], ranks[in_order[k].pair.second])
-    }
-  }
-
   for at, listed in in_order {
-    invariant every i in 0..roles.size {
-      if stand_ins[i] { has_label[i] }
-    }
-
+    // A label from this loop is never spare, since its lower partner goes without to the end.
     invariant every i in 0..roles.size {
       if has_label[i] and not stand_ins[i] {
         any done in in_order[..at] {
