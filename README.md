@@ -40,6 +40,7 @@ Give each of these a pattern or a label of its own:
 - A proposal may give up a pair to resolve others. Each unresolved pair that it brings closer is
   listed as worse, and as `newly failing` if it passed as designed. To forbid that, make the pair
   [essential](#essential-pairs).
+- To keep patterns and labels off a color, make it [bare](#bare-colors).
 - Leave out the paints to only check a design: `./exhibit-colors example/map.json`.
 - A color that's in no group is compared with nothing. The report lists any such colors after its
   first line.
@@ -57,7 +58,7 @@ A design is a JSON file such as [example/map.json](example/map.json).
 |-|-|
 | `threshold` | The least distance at which two colors count as distinct |
 | `max_change` | How far a replacement may be from the color that it replaces. The default is 10 |
-| `colors` | Each has a `name`, a `color` as `#rrggbb`, `"locked": true` if it mustn't change, and `"essential": true` if all of its pairs are essential |
+| `colors` | Each has a `name`, a `color` as `#rrggbb`, `"locked": true` if it mustn't change, `"essential": true` if all of its pairs are essential, and `"bare": true` to keep patterns and labels off it |
 | `tell_apart` | Groups of names. Every two colors in a group must be told apart |
 | `essential` | The same, for essential pairs. Either list may be empty or left out, but not both |
 | `vision` | Each has a `name` and a 3 by 3 `matrix`. List typical vision too, as the identity |
@@ -87,6 +88,15 @@ more of the others then fail. The report counts them in its first line, and list
 Each one leaves the search less room, so a crowded design whose pairs are all essential may keep
 most of its failures. For 200 random colors that must all differ, with 30,000 paints, it resolves
 380 of 520 failing pairs at a threshold of 2, but only 223 of 1,049 at 3.
+
+## Bare colors
+A bare color is left off the list of patterns and labels. Each color that's left unresolved against
+it is listed in its place, even if that one is locked or essential, and even if that takes more
+labels. The preview follows the list. Nothing else changes, so a bare color may still be repainted.
+
+There's one exception. Every unresolved pair gets a label, so **if two bare colors are left
+unresolved against each other, one of them is listed anyway.** The colors that aren't bare are still
+listed if they're unresolved against either. To have such a pair mended first, make it essential.
 
 ## How it chooses
 Of the choices that make no essential pair worse, it looks for the fewest unresolved essential
@@ -124,6 +134,10 @@ These are proved of the proposal, for every design and range:
 - Every unresolved pair that's closer than as designed is listed as worse, with its least distance
   before and after, and no other pair is. It's newly failing just if it passed as designed.
 - Each unresolved pair has a color that's chosen for a pattern or a label.
+- A color that isn't bare is chosen if it's left unresolved against a bare one. A bare color is
+  chosen only if it's left unresolved against another bare one that isn't chosen.
+- No label is spare. Each chosen color is in an unresolved pair whose other color isn't chosen, or
+  is bare when this one isn't.
 - No essential pair is made worse, even if the search stops at its limit. One that's left unresolved
   failed as designed, and is at least as far apart as it was.
 - It never has more failing essential pairs than the design. If it has as many, it has no more
@@ -164,11 +178,16 @@ The proofs stop at these, which are only tested:
 - **That a design with no essential pair gets the proposal that it did before there were any.**
   test/museum.py checks every byte of two.
 - **That a higher `--effort` searches for longer.**
-- **That no label is spare,** and that the earlier of two paints of one color is proposed.
+- **Which color goes without a label** where either could. Tests compare that with a plain version,
+  for every set of pairs among five colors, whichever of them are bare.
+- **That marking a color bare changes only the labels,** and that a design with no bare color gets
+  the report and the preview that it did before there were any.
+- **That the earlier of two paints of one color is proposed.**
 - **That `--preview` never overwrites an input.**
 - **That the command doesn't panic.** The proofs are about runs that finish. Indexes, overflow and
   the range of a look are checked as it runs.
 
-The proposal's claims are on `propose` in [src/plan.stet](src/plan.stet), and those about worse
-pairs are on `worse_pairs_are_listed` in [src/verdict.stet](src/verdict.stet). The lemmas are in
-src/proofs/, src/costs.stet and src/bounds.stet, and none of them is compiled.
+The proposal's claims are on `propose` in [src/plan.stet](src/plan.stet), those about worse pairs
+are on `worse_pairs_are_listed` in [src/verdict.stet](src/verdict.stet), and those about labels are
+on `needed` in [src/labels.stet](src/labels.stet). The lemmas are in src/proofs/, src/costs.stet and
+src/bounds.stet, and none of them is compiled.
