@@ -125,6 +125,8 @@ With every pair essential, each takes about 0.4 s. If few paints are near each c
 take three or four seconds.
 
 ## What's proved and what's tested
+A distance below is the rounded one that the report prints.
+
 These are proved of the proposal, for every design and range:
 - A locked color never changes.
 - Every replacement has the name and the color of one entry of the range, and is within
@@ -132,42 +134,42 @@ These are proved of the proposal, for every design and range:
 - A pair passes only if its final colors meet the threshold under every condition.
 - Every other pair is listed, with the condition that brings it closest and its distance there.
 - Every unresolved pair that's closer than as designed is listed as worse, with its least distance
-  before and after, and no other pair is. It's newly failing just if it passed as designed.
-- Each unresolved pair has a color that's chosen for a pattern or a label.
-- A color that isn't bare is chosen if it's left unresolved against a bare one. A bare color is
-  chosen only if it's left unresolved against another bare one that isn't chosen.
-- No label is spare. Each chosen color is in an unresolved pair whose other color isn't chosen, or
-  is bare when this one isn't.
+  before and after, and no other pair is. It's called newly failing if, and only if, it passed as
+  designed.
 - No essential pair is made worse, even if the search stops at its limit. One that's left unresolved
   failed as designed, and is at least as far apart as it was.
-- It never has more failing essential pairs than the design. If it has as many, it has no more
-  failing pairs in all.
-- Without any one of its replacements, an essential pair would be made worse, or more essential
-  pairs would fail, or as many of those and more in all. Without any group of them, an essential
-  pair would be made worse, or some pair that passes would fail.
-- If it's called the best, then each other choice of paints within `max_change` makes an essential
-  pair worse, or else does no better: by failing essential pairs, then by failing pairs in all, and
-  then by total change.
+- The proposal never has more failing essential pairs than the design. If it has as many, it has no
+  more failing pairs in all.
+- Each replacement is needed. Without it, an essential pair would be made worse, or more essential
+  pairs would fail, or as many of those and more pairs in all. Without any group of replacements, an
+  essential pair would be made worse, or some pair that passes would fail.
+- If the proposal is called the best, no other choice of paints within `max_change` does better
+  without making an essential pair worse. Better means fewer failing essential pairs, then fewer
+  failing pairs in all, and then less total change.
 
-The last four rest on proofs of the code that really runs: that a color's options are every paint
-within `max_change`, that the SIMD comparison and its table give each two candidates the plain
-verdict, that an essential pair's own limit is measured truly, and that the search's counts and
-bounds are true.
+These proofs cover the SIMD code and the search that really run, and not just a model of them.
 
-These are proved of what's read:
+These are proved of the patterns and labels:
+- Every unresolved pair has a label on at least one of its colors.
+- If a color that isn't bare is left unresolved against a bare one, it gets a label.
+- A bare color gets a label only if it's left unresolved against another bare color that has none.
+- No label is spare. Each is either the only label of some unresolved pair, or is there in place of
+  a bare color's. A different set of labels may still be smaller.
+
+These are proved of the input, once its text has been turned into values:
 - A design has its file's colors and limits. Its pairs are just the colors that share a group of
   `tell_apart` or `essential`, and its conditions are each kind of vision under each light.
 - Its essential pairs are just those that share a group of `essential`, and the other pairs that
   have an essential color.
-- Each color is either in one of those pairs or listed as not checked, and never both.
-- A paint's name stays with the color that it was read with.
+- Each color is either compared with another or listed as not checked, and never both.
+- Once a paint has been read, its name stays with its color.
 
 The proofs stop at these, which are only tested:
 - **How a color looks.** The proofs take the matrices' arithmetic and Oklab's as given. Tests
   compare them with a separate version.
 - **Reading the files:** turning JSON and CSV into values, and accepting each valid file. That
-  includes the fast CSV reader's taking a name and a color from the same row, which is compared with
-  the CSV library.
+  includes reading every paint of the range, each with the name and the color of its own row. Tests
+  compare the fast CSV reader with the CSV library.
 - **What's shown:** the report, the preview and the exit code. What's proved above is of the lists
   that they're made from. [test/large.py](test/large.py) checks the printed pairs, their order and
   marks, the unchecked colors, the paints, the labels and the unresolved pairs' captions against a
