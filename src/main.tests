@@ -941,3 +941,40 @@ test "a pair of two bare colors isn't left without a label" with scenarios {
       == CommandResult { exit_code: 1, stdout: check_of_routes + label_on_green }
   })
 }
+
+// With the range's one gray, Brand gets away from Shop and Cafe, but not from Floor.
+const lobby = """
+  \{
+    "threshold": 10,
+    "max_change": 12,
+    "colors": [
+      \{ "name": "Brand", "color": "#787878", "bare": true },
+      \{ "name": "Floor", "color": "#a0a0a0", "bare": true, "locked": true },
+      \{ "name": "Shop", "color": "#707070", "locked": true },
+      \{ "name": "Cafe", "color": "#686868", "locked": true }
+    ],
+    "tell_apart": [["Brand", "Floor"], ["Brand", "Shop"], ["Brand", "Cafe"]],
+    "vision": [\{ "name": "typical vision", "matrix": [[1, 0, 0], [0, 1, 0], [0, 0, 1]] }]
+  }
+  """
+
+const one_gray = "name,color\nGray,#969696\n"
+
+const artwork = """
+  <svg xmlns='http://www.w3.org/2000/svg' width='80' height='40'>
+  <title>Ground floor</title>
+  <rect width='80' height='40' fill='#787878'/>
+  </svg>
+
+  """
+
+test "a preview doesn't replace a range that isn't an input, or the user's artwork" with scenarios {
+  (path, contents) = each(("paints.csv", one_gray), ("map.svg", artwork))
+  with_tool(() => {
+    write_file("design.json", lobby)
+    write_file(path, contents)
+    expect run_command("design.json --preview {path}")
+      == refusal("--preview would overwrite {path}")
+    expect read_file(path) == contents
+  })
+}

@@ -28,6 +28,11 @@ expect_text out 'No other choice of paints within 12.00 does better.'
 expect_text out '2 pairs are left unresolved'
 expect_text map.svg 'becomes Sky 4, #258ed0'
 
+# The report is going to the file out.
+expect_exit 2 "$PROGRAM" "$example/map.json" --preview out
+expect_text err '--preview would overwrite out'
+diff /dev/null out
+
 # Ten levels can't all differ in nine grays, but it takes the search a long time to be sure of that.
 expect_exit 1 "$PROGRAM" "$inputs/levels.json" "$inputs/grays.csv"
 expect_text out 'The search stopped at its limit, so a higher --effort may do better.'
