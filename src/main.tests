@@ -1,5 +1,8 @@
 // These tests run the real main on a simulated machine.
-import server/scenarios { CommandResult, read_file, run_command, start_command, write_file }
+import server/scenarios {
+  CommandResult, read_file, read_file_bytes, run_command, start_command, write_file,
+}
+import sim
 
 // Red and green look the same to the second kind of vision.
 const routes = """
@@ -976,5 +979,47 @@ test "a preview doesn't replace a range that isn't an input, or the user's artwo
     expect run_command("design.json --preview {path}")
       == refusal("--preview would overwrite {path}")
     expect read_file(path) == contents
+  })
+}
+
+// Returns the start of a preview, which may be cut short, and may have something put in anywhere.
+fn nearly_a_preview(noise: [u8]) -> List<u8> {
+  width = "0".repeat(sim.one_of([1, 1, 1, 4_070 + Sim.below(30), 100_000]))
+  line_end = sim.one_of(["\n", "\n", "\r\n"])
+  whole = concat(["<svg {width}>{line_end}<title>Exhibit colors</title>{line_end}", noise])
+  near_title = width.size + Sim.below(42)
+  at = min(sim.one_of([0, Sim.below(7), near_title]), whole.size)
+  extra = sim.one_of(["", " ", "\n", "\r", "\u{feff}", "x"])
+  match Sim.below(4) {
+    0 => copy whole[..at]
+    1 => concat([whole[..at], noise, whole[at..]])
+    else => concat([whole[..at], extra, whole[min(at + Sim.below(2), whole.size)..]])
+  }
+}
+
+test "a file is replaced just if it's empty or an earlier preview" (noise: List<u8>)
+    with scenarios {
+  contents = nearly_a_preview(noise)
+  text = contents.utf8_lossy()
+  second_line = text.replace("\r\n", "\n").split('\n').get(1)
+  is_preview = text.starts_with("<svg ") and second_line == "<title>Exhibit colors</title>"
+  with_tool(() => {
+    usual = run_command("routes.json --preview new.svg")
+    write_file("old.svg", contents)
+    ran = run_command("routes.json --preview old.svg")
+    if contents.is_empty() or is_preview {
+      expect ran == usual and read_file("old.svg") == read_file("new.svg")
+    } else {
+      expect ran == refusal("--preview would overwrite old.svg")
+      expect read_file_bytes("old.svg") == contents
+    }
+  })
+}
+
+test "a preview replaces the one before it" with scenarios {
+  with_tool(() => {
+    expect run_command("routes.json --preview a.svg").exit_code == 1
+    expect run_command("routes.json greens.csv --preview a.svg").exit_code == 0
+    expect read_file("a.svg") is some(picture) and picture.contains("becomes Lime, #00ff00")
   })
 }
