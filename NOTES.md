@@ -27,6 +27,7 @@
 11. Nothing is repainted in vain. Without any one replacement, an essential pair would be made
     worse, or more essential pairs would fail, or as many of those and more pairs in all. Without
     any group of them, an essential pair would be made worse, or a pair that passes would fail.
+12. The preview never replaces a file's contents, unless they're an earlier preview.
 
 ## Other rules that a user would notice
 - The condition that's named for a pair is the one that brings it closest, or the first of a tie.
@@ -69,4 +70,9 @@
   `tell_apart` or `essential`. So is a range with no paints or with two columns called `name` or
   `color`, and a name that's blank or holds a control character.
 - A threshold is above 0, and it and `max_change` have at most two decimal places.
-- `--preview` refuses to overwrite an input.
+- An earlier preview starts with `<svg `, and its second line is `<title>Exhibit colors</title>`.
+  Its lines may end in LF or CR LF. An empty file may be replaced even if it can't be read.
+- `--preview` always refuses an input, and the file that the report is redirected to, by any name
+  or link. A refusal prints no report and changes nothing.
+- `/dev/stdout`, `/dev/stderr`, `/dev/fd/N`, `/proc/self/fd/N` and a direct link to one of those are
+  streams, even if they're redirected to a file. A longer chain of links counts as that file.

@@ -44,7 +44,10 @@ Give each of these a pattern or a label of its own:
 - Leave out the paints to only check a design: `./exhibit-colors example/map.json`.
 - A color that's in no group is compared with nothing. The report lists any such colors after its
   first line.
-- `--preview FILE` draws an SVG of the colors under every condition, before and after.
+- `--preview FILE` draws an SVG of the colors under every condition, before and after. It
+  replaces a file only if that's empty or an earlier preview, and isn't where the report is going.
+  Otherwise it refuses, with exit code 2, or 3 if the file can't be read to tell. FILE may also be a
+  pipe or a device, such as `/dev/stdout`.
 - `--effort N` searches up to N times as long. The report says if that could help.
 
 It exits with 0 if every pair passes once the replacements are made, 4 if an essential pair is
@@ -164,6 +167,9 @@ These are proved of the input, once its text has been turned into values:
 - Each color is either compared with another or listed as not checked, and never both.
 - Once a paint has been read, its name stays with its color.
 
+It's also proved that the preview is the only file that's written, and only after the check of
+what's there has passed.
+
 The proofs stop at these, which are only tested:
 - **How a color looks.** The proofs take the matrices' arithmetic and Oklab's as given. Tests
   compare them with a separate version.
@@ -185,7 +191,10 @@ The proofs stop at these, which are only tested:
 - **That marking a color bare changes only the labels,** and that a design with no bare color gets
   the report and the preview that it did before there were any.
 - **That the earlier of two paints of one color is proposed.**
-- **That `--preview` never overwrites an input.**
+- **Which files that check lets `--preview` replace.** Tests draw files that are nearly previews,
+  and [test/previews.py](test/previews.py) tries links, pipes and redirections. The check runs
+  before the search and again just before the save, so it can only miss what another program writes
+  during the save.
 - **That the command doesn't panic.** The proofs are about runs that finish. Indexes, overflow and
   the range of a look are checked as it runs.
 

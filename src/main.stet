@@ -1,6 +1,7 @@
 // The command line, the files and the exit codes. No other module uses a port.
 import cli
 import cores
+import file_details
 import io
 import system
 import ./design
@@ -8,6 +9,13 @@ import ./paints
 import ./plan
 import ./preview
 import ./report
+
+// The preview is the only file that's written, and only once what's there has passed the check.
+claim never uses files except [files.read, io.save_or_print]
+
+claim before io.save_or_print(path, _) {
+  last check_replaceable(output) returned _ and path == output.path()
+}
 
 // Checks that an exhibit's colors can be told apart under each kind of vision and lighting, and
 // proposes nearby paints for those that can't.
@@ -38,6 +46,7 @@ fn check_output(options: Options) {
   output = options.preview else return
   check_not_same(output, options.design)
   if options.paints is some(file) { check_not_same(output, file) }
+  check_replaceable(output)
 }
 
 // The input has been read by now, so if either path can't be reached, it's the output.
@@ -48,6 +57,54 @@ fn check_not_same(output: cli.File, input: cli.File) {
 
   if is_same {
     fail Failure.bad_input("--preview would overwrite {input.text()}")
+  }
+}
+
+fn check_replaceable(output: cli.File) {
+  is_at_risk = would_lose_contents(output.path()) catch e { fail Failure.output_lost(e.unquoted()) }
+  if is_at_risk {
+    fail Failure.bad_input("--preview would overwrite {output.text()}")
+  }
+}
+
+// Whether a preview that's saved here would destroy the report, or anything but an earlier preview.
+fn would_lose_contents(path: Path) -> Bool {
+  found = io.stat(path) else return false
+  if found.kind is not :file or leads_to_stream(path) { return false }
+  if io.stat("/dev/stdout") is some(report_file) and found.is_same_file(report_file) { return true }
+  found.size > 0 and not is_earlier_preview(path)
+}
+
+// A stream that's redirected to a file looks just like a link to that file, so only its name can
+// tell them apart. A name that isn't known here is treated as the file, which is the safe way.
+fn leads_to_stream(path: Path) -> Bool {
+  if is_stream_name(path.display()) { return true }
+  io.stat_no_follow(path)?.kind == :link and is_stream_name(file_details.link_target(path))
+}
+
+fn is_stream_name(name: [u8]) -> Bool {
+  descriptor = name.strip_prefix("/dev/fd/") else name.strip_prefix("/proc/self/fd/")
+  if descriptor is some(number) { return number.to_u64() is not none }
+  name == "/dev/stdout" or name == "/dev/stderr"
+}
+
+// This never holds much of the file, since a drawing may be one very long line.
+fn is_earlier_preview(path: Path) -> Bool {
+  var file = io.reader(path)
+  _ = file.fill(preview.opening.size)
+  if not file.buffered().starts_with(preview.opening) { return false }
+  while file.fill(1) > 0 and not file.buffered().has('\n') { file.skip(file.buffered().size) }
+  _ = file.read_line()
+  longest = preview.title_line.size + "\r\n".size
+  second_line = file.read_line(longest) catch io.Error { reason: :too_large, .. } { return false }
+  second_line is some(line) and line == preview.title_line
+}
+
+fn save_preview(output: cli.File, picture: Str) {
+  // The search may have taken minutes, so the file may have changed since it was first checked.
+  check_replaceable(output)
+  io.save_or_print(output.path(), add => add(picture)) catch e {
+    fail Failure.output_lost(e.unquoted())
   }
 }
 
@@ -64,12 +121,7 @@ fn run(options: Options) -> u8 {
   }
 
   // This comes first, so that a reader who closes the report early still gets the preview.
-  if options.preview is some(file) {
-    picture = preview.draw(exhibit, proposal)
-    io.save_or_print(file.path(), add => add(picture)) catch e {
-      fail Failure.output_lost(e.unquoted())
-    }
-  }
+  if options.preview is some(file) { save_preview(file, preview.draw(exhibit, proposal)) }
 
   text += report.of_labels(exhibit, proposal.unresolved)
   io.write_stdout(text) catch e { fail Failure.output_lost(e.unquoted()) }

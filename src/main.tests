@@ -1023,3 +1023,22 @@ test "a preview replaces the one before it" with scenarios {
     expect read_file("a.svg") is some(picture) and picture.contains("becomes Lime, #00ff00")
   })
 }
+
+test "a file that can't be read is left alone with exit code 3, unless it's empty" with scenarios {
+  with_tool(() => {
+    write_file("a.svg", artwork)
+    write_file("empty.svg", "")
+    scenarios.main_host().edit_disk(disk => {
+      with Fs, Disk, FileInfo, FileControl = edit disk {
+        for name in ["a.svg", "empty.svg"] {
+          file_details.chmod("./{name}", 0o200) catch _ { panic("it's there") }
+        }
+      }
+    })
+
+    expect run_command("routes.json --preview a.svg")
+      == CommandResult { exit_code: 3, stderr: "exhibit-colors: a.svg: access is denied\n" }
+    expect read_file("a.svg") == artwork
+    expect run_command("routes.json --preview empty.svg").exit_code == 1
+  })
+}

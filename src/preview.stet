@@ -8,6 +8,10 @@ import ./labels
 import ./plan { Plan }
 import ./vision { Condition }
 
+// An earlier preview is known by how it starts and by its second line, so neither may change.
+pub const opening = "<svg "
+pub const title_line = "<title>Exhibit colors</title>"
+
 const margin = 24
 const swatch_width = 64
 const swatch_height = 30
