@@ -940,8 +940,10 @@ test "a bare that isn't true or false exits with 2" with scenarios {
 test "a pair of two bare colors isn't left without a label" with scenarios {
   with_tool(() => {
     write_file("bare.json", routes.replace(`"color"`, `"bare": true, "color"`))
-    expect run_command("bare.json")
-      == CommandResult { exit_code: 1, stdout: check_of_routes + label_on_green }
+    expect run_command("bare.json") == CommandResult {
+      exit_code: 1,
+      stdout: check_of_routes + labels_heading + "  Green (bare, but so is Red)\n",
+    }
   })
 }
 
@@ -1040,5 +1042,85 @@ test "a file that can't be read is left alone with exit code 3, unless it's empt
       == CommandResult { exit_code: 3, stderr: "exhibit-colors: a.svg: access is denied\n" }
     expect read_file("a.svg") == artwork
     expect run_command("routes.json --preview empty.svg").exit_code == 1
+  })
+}
+
+test "a bare color that's listed is marked with the bare color that it fails against"
+    with scenarios {
+  with_tool(() => {
+    write_file("design.json", lobby)
+    write_file("paints.csv", one_gray)
+    expect run_command("design.json --preview map.svg").exit_code == 1
+    expect run_command("design.json paints.csv --preview map.svg") == CommandResult {
+      exit_code: 1,
+      stdout: """
+        Checked 3 pairs under 1 condition, at a threshold of 10.00.
+
+        2 pairs fail as designed:
+          Brand / Shop  2.75 apart  under typical vision
+          Brand / Cafe  5.54 apart  under typical vision
+
+        Replace 1 color:
+          Brand  #787878 -> #969696  Gray  10.04 away
+        No other choice of paints within 12.00 does better.
+
+        1 pair is left unresolved:
+          Brand / Floor  3.27 apart  under typical vision
+
+        The replacements make 1 pair worse:
+          Brand / Floor  13.31 as designed  3.27 as proposed  newly failing
+
+        Give each of these a pattern or a label of its own:
+          Brand (bare, but so is Floor)
+
+        """,
+    }
+
+    picture = read_file("map.svg") else panic("it's saved")
+    expect picture.contains("Gray, #969696. Needs a pattern or a label (bare, but so is Floor)<")
+  })
+}
+
+test "several bare partners are named in the design's order" with scenarios {
+  with_tool(() => {
+    write_file(
+      "design.json",
+      """
+        \{
+          "threshold": 10,
+          "colors": [
+            \{ "name": "Floor", "color": "#6c6c6c", "bare": true },
+            \{ "name": "Brand", "color": "#787878", "bare": true },
+            \{ "name": "Marble", "color": "#848484", "bare": true },
+            \{ "name": "Shop", "color": "#7c7c7c", "bare": false }
+          ],
+          "tell_apart": [["Brand", "Floor"], ["Brand", "Shop"]],
+          "essential": [["Brand", "Marble"]],
+          "vision": [\{ "name": "typical vision", "matrix": [[1, 0, 0], [0, 1, 0], [0, 0, 1]] }]
+        }
+        """,
+    )
+
+    write_file("empty.svg", "")
+    expect run_command("design.json --preview empty.svg") == CommandResult {
+      exit_code: 4,
+      stdout: """
+        Checked 3 pairs (1 essential) under 1 condition, at a threshold of 10.00.
+
+        3 pairs fail as designed:
+          Brand / Marble  4.06 apart  under typical vision  essential
+          Floor / Brand   4.14 apart  under typical vision
+          Brand / Shop    1.36 apart  under typical vision
+
+        Give each of these a pattern or a label of its own:
+          Brand (bare, but so are Floor, Marble)
+          Shop
+
+        """,
+    }
+
+    picture = read_file("empty.svg") else panic("it's saved")
+    expect picture.contains("#787878. Needs a pattern or a label (bare, but so are Floor, Marble)<")
+    expect picture.contains("#7c7c7c. Needs a pattern or a label<")
   })
 }
