@@ -866,7 +866,7 @@ fn all_but_labels(command: Str) -> (Int, Text, Text, Text) {
     Int(ran.exit_code),
     ran.stderr,
     ran.stdout.cut_text(labels_heading).0,
-    picture.replace(". Needs a pattern or a label", ""),
+    picture.lines().map(line => line.cut_text(". Needs a pattern or a label").0).join("\n"),
   )
 }
 
@@ -1122,5 +1122,49 @@ test "several bare partners are named in the design's order" with scenarios {
     picture = read_file("empty.svg") else panic("it's saved")
     expect picture.contains("#787878. Needs a pattern or a label (bare, but so are Floor, Marble)<")
     expect picture.contains("#7c7c7c. Needs a pattern or a label<")
+  })
+}
+
+// These are all one gray, so each of their pairs fails.
+test "a listed color is marked just if it's bare, with each bare color that it fails against" (
+  are_bare: [Bool; 5],
+) with scenarios {
+  names = ["E", "B", "D", "A", "C"]
+  var ordinary: List<Text> = [quoted(names[..2])], essential = List<Text>()
+  for second in 2..5 {
+    for first in 0..second {
+      group = quoted([names[second], names[first]])
+      match Sim.below(4) {
+        0 => {}
+        1 => essential.push(group)
+        else => ordinary.push(group)
+      }
+    }
+  }
+
+  with_tool(() => {
+    write_groups(
+      List.filled_by(5, i => (names[i], if are_bare[i] { "#808080_" } else { "#808080" })),
+      "\"tell_apart\": [{ordinary.join(", ")}], \"essential\": [{essential.join(", ")}]",
+    )
+
+    (pairs, some(listed)) = run_command("design.json --preview map.svg").stdout
+        .cut_text(labels_heading)
+      else panic("a pair fails")
+    picture = read_file("map.svg") else panic("it's saved")
+    bare = names.filter(name => names.find(name) is some(i) and are_bare[i])
+    for line in listed.lines() {
+      name = line[2..3]
+      partners = bare.filter(other => {
+        pairs.contains("{name} / {other}") or pairs.contains("{other} / {name}")
+      })
+
+      verb = if partners.size == 1 { "is" } else { "are" }
+      mark = if bare.has(name) { " (bare, but so {verb} {partners.join(", ")})" } else { "" }
+      expect line == "  {name}{mark}"
+      expect picture.contains(". {name}: #808080. Needs a pattern or a label{mark}<")
+    }
+
+    expect picture.count("(bare") == listed.count("(bare")
   })
 }

@@ -127,6 +127,15 @@ def labels_for(names, unresolved, locked, bare):
     return [name for name in names if name not in plain]
 
 
+def bare_mark(name, unresolved, bare):
+    """Returns what follows a color's name on the list of labels."""
+    if name not in bare:
+        return ""
+    others = sorted({other for row in unresolved if name in row[:2] for other in row[:2]}
+                    & bare - {name})
+    return f" (bare, but so {'is' if len(others) == 1 else 'are'} {', '.join(others)})"
+
+
 def check(color_count, group_size, paint_count, threshold, max_change, passing_pairs=0,
           essential_colors=0, essential_groups=0, bare_colors=0):
     """Returns the report as far as its labels."""
@@ -215,11 +224,14 @@ def check(color_count, group_size, paint_count, threshold, max_change, passing_p
             group = spare_group(name, designed, colors, floors)
             assert group is None, f"{sorted(group)} are repainted for nothing"
 
-    labels = [line.strip() for line in labeled.splitlines()[1:]]
+    marked_labels = re.findall(r"^  (c\d+)(.*)$", labeled, re.M)
+    labels = [name for name, _ in marked_labels]
     assert all(first in labels or second in labels for first, second, _, _ in after)
     assert labels == labels_for(colors, after, locked, bare)
+    assert labeled.splitlines()[1:] == [f"  {n}{bare_mark(n, after, bare)}" for n in labels]
     picture = Path("preview.svg").read_text()
-    assert re.findall(r"\. (c\d+): [^<]*\. Needs a pattern or a label<", picture) == labels
+    caption = r"\. (c\d+): [^<]*\. Needs a pattern or a label([^<]*)<"
+    assert re.findall(caption, picture) == marked_labels
     return run.stdout.removesuffix(labeled)
 
 
