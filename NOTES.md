@@ -1,11 +1,7 @@
 # Notes
 
 ## Open questions about the spec
-- **What should happen when two bare colors are left unresolved against each other?** The ticket
-  leaves both off the list of labels, but rule 5 says that every unresolved pair has a color on it.
-  Rule 5 is kept, so one of the two is listed though it's bare, and nothing marks it as such. Colors
-  that aren't bare are still listed if they're unresolved against that one, since its own label may
-  be impossible. So theirs count as needed, and not as spare.
+None.
 
 ## Rules that must always hold
 1. A color that I locked never changes.
@@ -59,6 +55,9 @@
 - A bare color isn't told to take a pattern or a label, unless it's left unresolved against another
   bare color that goes without. Every color that isn't bare and is left unresolved against a bare
   one is told to, even if it's locked or essential, and even if that takes more labels.
+- A bare color that's listed is marked with every bare color that it's left unresolved against,
+  listed or not, in the design's order. A color that isn't bare is never marked. Its label counts as
+  needed even if its bare partner is listed too, since that one's label may be impossible.
 - Otherwise, of two colors that are both bare or both not, the one in fewer unresolved pairs goes
   without a label if it can. All of its unresolved pairs count. A tie favors a locked color, and
   then the earlier. The list is in the design's order.

@@ -98,8 +98,9 @@ it is listed in its place, even if that one is locked or essential, and even if 
 labels. The preview follows the list. Nothing else changes, so a bare color may still be repainted.
 
 There's one exception. Every unresolved pair gets a label, so **if two bare colors are left
-unresolved against each other, one of them is listed anyway.** The colors that aren't bare are still
-listed if they're unresolved against either. To have such a pair mended first, make it essential.
+unresolved against each other, one of them is listed anyway.** The list and the preview's caption
+then say why, as in `Brand (bare, but so is Floor)`. The colors that aren't bare are still listed if
+they're unresolved against either. To have such a pair mended first, make it essential.
 
 ## How it chooses
 Of the choices that make no essential pair worse, it looks for the fewest unresolved essential
@@ -188,6 +189,7 @@ The proofs stop at these, which are only tested:
 - **That a higher `--effort` searches for longer.**
 - **Which color goes without a label** where either could. Tests compare that with a plain version,
   for every set of pairs among five colors, whichever of them are bare.
+- **The words that mark a bare color that's listed,** and which colors they name.
 - **That marking a color bare changes only the labels,** and that a design with no bare color gets
   the report and the preview that it did before there were any.
 - **That the earlier of two paints of one color is proposed.**

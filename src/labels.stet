@@ -94,3 +94,27 @@ pub fn needed(roles: [Role], unresolved: [Unresolved]) -> List<Bool> {
 
   has_label
 }
+
+// Returns the words that follow each role's name if it needs a label. They say why a bare role
+// does, and are empty for the others.
+pub fn marks(roles: [Role], unresolved: [Unresolved]) -> List<Text> {
+  bare_partners(roles, unresolved).map(partners => {
+    if partners.is_empty() { return "" }
+    names = partners.sorted().map(other => roles[other].name).join(", ")
+    " (bare, but so {if partners.size == 1 { "is" } else { "are" }} {names})"
+  })
+}
+
+// Returns, for each bare role, the bare roles that it's left unresolved against.
+fn bare_partners(roles: [Role], unresolved: [Unresolved]) -> List<List<Size>> {
+  var partners = List.filled(roles.size, List<Size>())
+  for listed in unresolved {
+    (first, second) = (listed.pair.first, listed.pair.second)
+    if roles[first].bare and roles[second].bare {
+      partners[first].push(second)
+      partners[second].push(first)
+    }
+  }
+
+  partners
+}

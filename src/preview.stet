@@ -28,6 +28,7 @@ data Swatch { color: Rgb, label: Int? = none }
 
 pub fn draw(design: Design, plan: Plan) -> Text {
   has_label = labels.needed(design.roles, plan.unresolved)
+  marks = labels.marks(design.roles, plan.unresolved)
   proposed = List.filled_by(design.roles.size, i => Swatch {
     color: plan.colors[i],
     label: if has_label[i] { i + 1 } else { none },
@@ -42,7 +43,7 @@ pub fn draw(design: Design, plan: Plan) -> Text {
       caption += " becomes {replacement.name}, {plan.colors[i]}"
     }
 
-    if has_label[i] { caption += ". Needs a pattern or a label" }
+    if has_label[i] { caption += ". Needs a pattern or a label{marks[i]}" }
     sheet.row([Swatch { color: role.color }, proposed[i]], caption)
   }
 

@@ -83,8 +83,9 @@ fn worse_pairs(design: Design, unresolved: [Unresolved]) -> Text {
 pub fn of_labels(design: Design, unresolved: [Unresolved]) -> Text {
   if unresolved.is_empty() { return "" }
   var text = "\nGive each of these a pattern or a label of its own:\n"
+  marks = labels.marks(design.roles, unresolved)
   for i, is_needed in labels.needed(design.roles, unresolved) {
-    if is_needed { text += "  {design.roles[i].name}\n" }
+    if is_needed { text += "  {design.roles[i].name}{marks[i]}\n" }
   }
 
   text
