@@ -10,10 +10,14 @@ from pathlib import Path
 TESTS = Path(__file__).resolve().parent
 COMMAND = [os.environ["PROGRAM"], TESTS / "../example/map.json", "--preview"]
 
+# Only a development build says this, which is the build that a plain `stet test --scripts` runs.
+HARD_LINK_NOTE = (b"A saved file had other names (hard links), which still have the old contents."
+                  b" (said once an hour)\n")
+
 
 def run(target, stdout=subprocess.PIPE, stderr=subprocess.PIPE):
     ran = subprocess.run([*COMMAND, target], stdout=stdout, stderr=stderr, timeout=60)
-    return ran.returncode, ran.stdout or b"", ran.stderr or b""
+    return ran.returncode, ran.stdout or b"", (ran.stderr or b"").replace(HARD_LINK_NOTE, b"")
 
 
 def refusal(target):
