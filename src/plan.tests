@@ -1,6 +1,7 @@
 import random
 import ./design { Pair }
 import ./plain { Answer }
+import ./report
 import ./samples { all_apart, hex, random_color, red_green, typical }
 
 const plenty = 1_000_000_000
@@ -334,4 +335,70 @@ test "the proposal is the plain version's, where some replacements are taken bac
     nearly_solved(u64(each(130..145))).with_essential(any_share()),
     each(3_000, 30_000),
   )
+}
+
+// Puts a role that's in no pair at this position.
+fn Design.with_unchecked(self, at: Size, role: Role) -> Design {
+  var roles = copy @roles
+  roles.insert(at, role)
+  Design {
+    ..self,
+    roles,
+    pairs: @pairs.map(pair => pair.after_insert(at)),
+    essential: Set.of(@essential.keys().map(pair => pair.after_insert(at))),
+  }
+}
+
+fn Pair.after_insert(self, at: Size) -> Pair {
+  Pair { first: @first + Int(@first >= at), second: @second + Int(@second >= at) }
+}
+
+// Returns all that the user is told of a plan, by the colors' names.
+fn told(design: Design, plan: Plan) -> Text {
+  report.of_plan(design, plan) + report.of_labels(design, plan.unresolved)
+}
+
+fn expect_unchecked_to_change_nothing(case: Puzzle, seed: u64, count: Size, work_limit: Size) {
+  var rng = random.new(seed), wider = case.design
+  for i in 0..count {
+    role = Role {
+      name: "Wall {i}",
+      color: if rng.chance(0.5) { middling(edit rng) } else { random_color(edit rng) },
+      locked: rng.chance(0.2),
+      essential: rng.chance(0.2),
+      bare: rng.chance(0.2),
+    }
+
+    wider = wider.with_unchecked(rng.below(wider.roles.size + 1), role)
+  }
+
+  range = named(case.range)
+  expect told(wider, propose(wider, range, work_limit))
+    == told(case.design, propose(case.design, range, work_limit))
+}
+
+test "colors in no group change nothing, wherever they stand and the work runs out" (
+  seed: u64,
+  role_count: RoleCount,
+  paint_count: PaintCount,
+  unchecked_count: u8,
+  work: u16,
+  share: u8,
+) {
+  case = puzzle(seed, role_count, paint_count).with_essential(F64(share) / 255.0)
+  expect_unchecked_to_change_nothing(case, seed, unchecked_count, 8 * Int(work))
+}
+
+// The paints that are near them move the others to different bands of the table.
+test "colors in no group change nothing, on a large range" {
+  set_time_limit(120s)
+  seed = u64(each(0..4))
+  var rng = random.new(seed), case = puzzle(seed, 10, 300)
+  for _ in 0..2_000 { case.range.push(random_color(edit rng)) }
+  expect_unchecked_to_change_nothing(case.with_essential(any_share()), seed, each(1, 40), 2_000_000)
+}
+
+test "colors in no group change nothing, if all the others are locked" {
+  case = Puzzle { design: all_apart(["#808080!", "#888888!"]), range: grays.map(text => hex(text)) }
+  expect_unchecked_to_change_nothing(case, 1, 20, each(0, plenty))
 }
