@@ -24,6 +24,8 @@ None.
     worse, or more essential pairs would fail, or as many of those and more pairs in all. Without
     any group of them, an essential pair would be made worse, or a pair that passes would fail.
 12. The preview never replaces a file's contents, unless they're an earlier preview.
+13. A color in no group never changes the replacements, the listed pairs, the labels or the exit
+    code, even when the search stops at its limit.
 
 ## Other rules that a user would notice
 - The condition that's named for a pair is the one that brings it closest, or the first of a tie.
@@ -42,7 +44,7 @@ None.
   newly failing come first, and each kind keeps the order of the unresolved list. In the preview,
   such a pair's caption ends with its distance as designed.
 - The colors in no group are listed after the report's first line, in the design's order, locked or
-  not, with or without paints. They don't affect the exit code.
+  not, with or without paints. They're drawn in the preview.
 - A blank line separates the report's sections, and an empty one is left out.
 - The limits apply to a distance as it's printed. So by unrounded Oklab, a pair that passes can be
   up to 0.02 under the threshold, and a replacement up to 0.03 beyond `max_change`.

@@ -42,8 +42,8 @@ Give each of these a pattern or a label of its own:
   [essential](#essential-pairs).
 - To keep patterns and labels off a color, make it [bare](#bare-colors).
 - Leave out the paints to only check a design: `./exhibit-colors example/map.json`.
-- A color that's in no group is compared with nothing. The report lists any such colors after its
-  first line.
+- A color that's in no group is compared with nothing, and doesn't affect the proposal. The report
+  lists any such colors after its first line.
 - `--preview FILE` draws an SVG of the colors under every condition, before and after. It
   replaces a file only if that's empty or an earlier preview, and isn't where the report is going.
   Otherwise it refuses, with exit code 2, or 3 if the file can't be read to tell. FILE may also be a
@@ -186,6 +186,8 @@ The proofs stop at these, which are only tested:
   an exhaustive one on up to 2,500 paints.
 - **That a design with no essential pair gets the proposal that it did before there were any.**
   test/museum.py checks every byte of two.
+- **That a color in no group changes nothing else.** Tests add such colors to drawn designs, and
+  compare the answers wherever the work runs out.
 - **That a higher `--effort` searches for longer.**
 - **Which color goes without a label** where either could. Tests compare that with a plain version,
   for every set of pairs among five colors, whichever of them are bare.

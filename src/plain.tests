@@ -133,6 +133,7 @@ fn clash(first: Option, second: Option, threshold: Int) -> Bool {
 fn clusters_of(design: Design, options: [List<Option>]) -> List<(List<Size>, List<Slot>)> {
   var clusters = List<(List<Size>, List<Slot>)>()
   for first in 0..options.size {
+    if design.pairs.all(pair => pair.first != first and pair.second != first) { continue }
     if options[first].size == 1 or clusters.any(((members, _)) => members.has(first)) { continue }
     var roles: List<Size> = [first], slots = List<Slot>()
     while slots.size < roles.size {

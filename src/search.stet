@@ -16,6 +16,11 @@ part spares, proofs/search, proofs/scores, proofs/spares
 // Roles that may change, and that are linked by pairs. No choice in one cluster affects another.
 data Cluster { roles: List<Size>, slots: List<Slot> }
 
+// A role that's in no pair has nothing to search for, and mustn't take work from the others.
+fn Cluster.shares_of_work(self) -> Size {
+  @slots.count(slot => not (slot.fixed.is_empty() and slot.neighbors.is_empty()))
+}
+
 // The position of one option for each role, and whether the search showed that none are better.
 pub data Choice { picks: List<Size>, is_best: Bool }
 
@@ -140,9 +145,10 @@ pub fn choose(judge: Judge, options: [Options], pairs: [Pair], work_limit: Size)
     cluster_is_valid(judge, cluster, options, pairs)
   }
 
-  slot_count = clusters.sum(cluster => cluster.slots.size)
+  all_shares = clusters.sum(cluster => cluster.shares_of_work())
+  work_per_share = if all_shares == 0 { 0 } else { work_limit / all_shares }
   outcomes = parallel.map(clusters, cluster => {
-    solve(Board(judge, cluster.slots), work_limit / slot_count * cluster.slots.size)
+    solve(Board(judge, cluster.slots), work_per_share * cluster.shares_of_work())
   })
 
   prove are_solved(judge, clusters, outcomes)

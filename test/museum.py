@@ -1,7 +1,7 @@
 #!/usr/bin/env python3
 """Runs the built program, $PROGRAM, on a whole museum's design, and checks every byte it writes.
 
-The proposals in the digests date from before it was tuned, when it searched as src/plain.tests does.
+The proposals in the digests are those of the search in src/plain.tests.
 """
 import hashlib
 import json
@@ -42,5 +42,5 @@ def check(paint_count, expected_digest):
     assert digest == expected_digest, digest
 
 
-check(30_000, "6157e9c6828bb9a3")
-check(100_000, "b30dc3075278f1c4")
+check(30_000, "62c60f9f0199811f")
+check(100_000, "ac855e82b4f66fcf")
