@@ -38,3 +38,13 @@ without_wall = resolved(design, "paints.csv")
 design["colors"].append({"name": "Wall", "color": "#ffffff"})
 assert resolved(design, "paints.csv") == without_wall.replace(
     "\n\n", "\n\n1 color is in no group, so not checked:\n  Wall\n\n", 1)
+
+# Making every pair essential keeps the paints that resolve them all.
+design = all_apart(["#640c93", "#a1983d", "#a9d9f6", "#488432", "#8503af", "#2c581f", "#b7539f",
+                    "#c6a2c8", "#be7f1e", "#9ddef9"], threshold=10, max_change=30)
+unmarked = resolved(design, EXAMPLE / "paints.csv")
+for color in design["colors"]:
+    color["essential"] = True
+marked = resolved(design, EXAMPLE / "paints.csv")
+assert marked.startswith("Checked 45 pairs (45 essential) under 8 conditions"), marked
+assert marked.partition("\nReplace ")[2] == unmarked.partition("\nReplace ")[2], marked
