@@ -32,6 +32,8 @@ pub data Design {
 
 pub fn Design.colors(self) -> List<Rgb> { @roles.map(role => role.color) }
 
+pub fn Design.with_no_essential_pairs(self) -> Design { Design { ..self, essential: Set() } }
+
 // Returns the positions of the roles that are compared with no other.
 pub fn Design.unchecked(self) -> List<Size> {
   // Every color is either compared with another or listed, and never both.

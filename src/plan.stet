@@ -134,6 +134,11 @@ pub fn propose(design: Design, range: Range, work_limit: Size) -> Plan {
     }
   }
 
+  // If every pair would be resolved with none essential, then every pair is resolved.
+  claim if propose(design.with_no_essential_pairs(), range, work_limit).unresolved.is_empty() {
+    result.unresolved.is_empty()
+  }
+
   // No more essential pairs fail than as designed. If as many do, no more fail in all.
   claim not fails_more(design, result.colors, design.colors())
 

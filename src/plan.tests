@@ -402,3 +402,13 @@ test "colors in no group change nothing, if all the others are locked" {
   case = Puzzle { design: all_apart(["#808080!", "#888888!"]), range: grays.map(text => hex(text)) }
   expect_unchecked_to_change_nothing(case, 1, 20, each(0, plenty))
 }
+
+test "paints that resolve every pair are found whichever pairs are essential" {
+  set_time_limit(120s)
+  var case = puzzle(u64(each(0..150)), 8, 40)
+  (case.design.threshold, case.design.max_change) = (6, 20)
+  work_limit = each(0, 3_000, 30_000)
+  if not propose(case.design, named(case.range), work_limit).unresolved.is_empty() { return }
+  marked = case.with_essential(each(0.3, 1.0))
+  expect propose(marked.design, named(marked.range), work_limit).unresolved.is_empty()
+}
