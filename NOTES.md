@@ -26,6 +26,8 @@ None.
 12. The preview never replaces a file's contents, unless they're an earlier preview.
 13. A color in no group never changes the replacements, the listed pairs, the labels or the exit
     code, even when the search stops at its limit.
+14. If every pair is resolved with none essential, then every pair is resolved whichever of them I
+    make essential, at the same effort.
 
 ## Other rules that a user would notice
 - The condition that's named for a pair is the one that brings it closest, or the first of a tie.
@@ -33,6 +35,8 @@ None.
   closer, so long as that pair isn't essential.
 - A pair that's given several ways counts once, and is essential if any of them says so.
 - An essential color isn't locked and adds no pair, so one that's in no group is still not checked.
+- The paints that a design gets with no pair essential are proposed only if they resolve every pair,
+  and the search that respects its essential pairs doesn't.
 - If any pair is essential, the report's first line counts them.
 - Essential pairs come first among those that fail as designed, those that are left unresolved and
   the preview's unresolved rows. Each kind is in the order of the design's colors. They're marked in

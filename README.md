@@ -88,9 +88,10 @@ more of the others then fail. The report counts them in its first line, and list
   Dinosaurs / Rainforest  6.96 apart  under typical vision
 ```
 
-Each one leaves the search less room, so a crowded design whose pairs are all essential may keep
-most of its failures. For 200 random colors that must all differ, with 30,000 paints, it resolves
-380 of 520 failing pairs at a threshold of 2, but only 223 of 1,049 at 3.
+If every pair would be resolved with none essential, then every pair is resolved whichever are.
+Otherwise each one leaves the search less room, so a crowded design with many essential pairs may
+keep most of its failures. For 200 random colors whose pairs are all essential, with 30,000 paints,
+it resolves 380 of 520 failing pairs at a threshold of 2, but only 223 of 1,049 at 3.
 
 ## Bare colors
 A bare color is left off the list of patterns and labels. Each color that's left unresolved against
@@ -114,7 +115,8 @@ eight with 3,000, but only half the time for six with 30,000. If it doesn't, ann
 answer that may not be the best, and that a higher `--effort` usually improves, but can make worse.
 Last, any replacements that have only made room for each other are taken back. An essential pair
 that fails as designed has a limit of its own, so its candidates are measured against that as the
-search goes.
+search goes. If a design has essential pairs, and the search stops at its limit with any pair
+unresolved, it's run again with none essential. That answer is taken if it resolves every pair.
 
 On four cores with AVX-512, a design of 200 colors under 12 conditions, with a preview, takes:
 
@@ -125,8 +127,8 @@ On four cores with AVX-512, a design of 200 colors under 12 conditions, with a p
 
 With AVX2 alone it takes about half as long again. Most of the memory is the table, which grows
 about threefold when the candidates double. [test/museum.py](test/museum.py) makes those inputs.
-With every pair essential, each takes about 0.4 s. If few paints are near each color, the search can
-take three or four seconds.
+With every pair essential, each takes about 0.6 s. If few paints are near each color, the search can
+take several seconds, or over ten at a very high threshold.
 
 ## What's proved and what's tested
 A distance below is the rounded one that the report prints.
@@ -142,6 +144,8 @@ These are proved of the proposal, for every design and range:
   designed.
 - No essential pair is made worse, even if the search stops at its limit. One that's left unresolved
   failed as designed, and is at least as far apart as it was.
+- If every pair is resolved with none essential, then every pair is resolved whichever are
+  essential, at the same effort.
 - The proposal never has more failing essential pairs than the design. If it has as many, it has no
   more failing pairs in all.
 - Each replacement is needed. Without it, an essential pair would be made worse, or more essential
@@ -202,7 +206,8 @@ The proofs stop at these, which are only tested:
 - **That the command doesn't panic.** The proofs are about runs that finish. Indexes, overflow and
   the range of a look are checked as it runs.
 
-The proposal's claims are on `propose` in [src/plan.stet](src/plan.stet), those about worse pairs
-are on `worse_pairs_are_listed` in [src/verdict.stet](src/verdict.stet), and those about labels are
-on `needed` in [src/labels.stet](src/labels.stet). The lemmas are in src/proofs/, src/costs.stet and
+The proposal's claims are on `propose` and `marks_lose_no_solution` in
+[src/plan.stet](src/plan.stet), those about worse pairs are on `worse_pairs_are_listed` in
+[src/verdict.stet](src/verdict.stet), and those about labels are on `needed` in
+[src/labels.stet](src/labels.stet). The lemmas are in src/proofs/, src/costs.stet and
 src/bounds.stet, and none of them is compiled.

@@ -18,7 +18,17 @@ data Slot {
 
 data Solution { picks: List<Size>, cost: Int }
 
+// If this leaves a pair unresolved, but none would be with no pair essential, it takes those
+// paints.
 pub fn propose(design: Design, range: [Rgb], work_limit: Int) -> Answer {
+  (answer, resolves_all) = searched(design, range, work_limit)
+  if resolves_all or design.essential.is_empty() { return answer }
+  (unmarked, does_better) = searched(Design { ..design, essential: Set() }, range, work_limit)
+  if does_better { unmarked } else { answer }
+}
+
+// Also returns whether the answer resolves every pair.
+fn searched(design: Design, range: [Rgb], work_limit: Int) -> (Answer, Bool) {
   options = List.filled_by(design.roles.size, role => options_of(design, role, range))
   clusters = clusters_of(design, options)
   slot_count = clusters.sum(((roles, _)) => roles.size)
@@ -36,10 +46,12 @@ pub fn propose(design: Design, range: [Rgb], work_limit: Int) -> Answer {
     if picks == before { break }
   }
 
-  Answer {
+  answer = Answer {
     paints: List.filled_by(picks.size, role => options[role][picks[role]].paint),
     is_best: all_are_best,
   }
+
+  (answer, fates(design, options, picks).all(each_fate => each_fate is :passes))
 }
 
 // Undoes a role's change if the pairs then fare no worse in all, or if undoing others too leaves no

@@ -120,8 +120,11 @@ pub fn propose(design: Design, range: Range, work_limit: Size) -> Plan {
     }
   }
 
+  claim is_allowed(design, range.colors, result.colors)
+
   // The pairs are judged by the colors that are proposed.
   claim result.unresolved == verdict.unresolved(design, result.colors)
+  claim result.unresolved.size == failure_count(design, result.colors)
 
   // No essential pair is made worse, however little work the search is allowed.
   claim not does_harm(design, result.colors)
@@ -134,9 +137,11 @@ pub fn propose(design: Design, range: Range, work_limit: Size) -> Plan {
     }
   }
 
-  // If every pair would be resolved with none essential, then every pair is resolved.
-  claim if propose(design.with_no_essential_pairs(), range, work_limit).unresolved.is_empty() {
-    result.unresolved.is_empty()
+  // This is the half of `marks_lose_no_solution` that's about a search that was cut short.
+  claim if not result.is_best
+      and not design.essential.is_empty()
+      and not result.unresolved.is_empty() {
+    not propose(design.with_no_essential_pairs(), range, work_limit).unresolved.is_empty()
   }
 
   // No more essential pairs fail than as designed. If as many do, no more fail in all.
@@ -239,7 +244,57 @@ pub fn propose(design: Design, range: Range, work_limit: Size) -> Plan {
     verdict.unharmed_is_no_closer(design, colors, listed)
   }
 
-  Plan { replacements, colors, unresolved, is_best }
+  plan = Plan { replacements, colors, unresolved, is_best }
+  if is_best or unresolved.is_empty() or design.essential.is_empty() { return plan }
+
+  // Essential pairs hem the search in, so it may get further without them. Paints that resolve
+  // every pair make none worse. The first table goes first, since it's most of the memory.
+  drop(judge)
+  unmarked = propose(design.with_no_essential_pairs(), range, work_limit)
+  if not unmarked.unresolved.is_empty() { return plan }
+  spec ordinary = design.with_no_essential_pairs()
+  prove every other: List<Rgb> {
+    are_marks_moot(design, ordinary, range.colors, unmarked.colors, other)
+  } by {
+    marks_are_moot(design, ordinary, range.colors, unmarked.colors, other)
+  }
+
+  prove are_marks_moot(design, ordinary, range.colors, unmarked.colors, design.colors())
+  prove every i, role in design.roles {
+    are_marks_moot(
+      design,
+      ordinary,
+      range.colors,
+      unmarked.colors,
+      unmarked.colors.with_item_at(i, role.color),
+    )
+  }
+
+  unmarked
+}
+
+// If every pair is resolved with none essential, then every pair is resolved whichever are.
+pub proof fn marks_lose_no_solution(
+  design: Design,
+  range: Range,
+  work_limit: Size,
+  marked: Plan,
+  unmarked: Plan,
+) {
+  require marked == propose(design, range, work_limit)
+  require unmarked == propose(design.with_no_essential_pairs(), range, work_limit)
+  claim if unmarked.unresolved.is_empty() { marked.unresolved.is_empty() }
+
+  spec ordinary = design.with_no_essential_pairs()
+  if design.essential.is_empty() {
+    maps_go_by_entries()
+    prove identical(design, ordinary)
+  } else if unmarked.unresolved.is_empty() {
+    marks_are_moot(design, ordinary, range.colors, unmarked.colors, marked.colors)
+    prove is_allowed(design, range.colors, unmarked.colors)
+    prove if marked.is_best { is_as_good(design, marked.colors, unmarked.colors) }
+    prove if marked.is_best { failure_count(design, marked.colors) == 0 }
+  }
 }
 
 fn replacement_for(role: Role, range: Range, paint: Size) -> Replacement {

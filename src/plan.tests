@@ -411,4 +411,5 @@ test "paints that resolve every pair are found whichever pairs are essential" {
   if not propose(case.design, named(case.range), work_limit).unresolved.is_empty() { return }
   marked = case.with_essential(each(0.3, 1.0))
   expect propose(marked.design, named(marked.range), work_limit).unresolved.is_empty()
+  expect_plain_answer(marked, work_limit)
 }

@@ -181,3 +181,48 @@ proof fn undoing_agrees(
     option_is_true(design, range, candidates, judge, i, 0)
   }
 }
+
+// Whether colors that resolve every pair compare with others as they would with none essential.
+spec fn are_marks_moot(
+  design: Design,
+  ordinary: Design,
+  range: [Rgb],
+  solved: [Rgb],
+  other: [Rgb],
+) -> Bool {
+  failure_count(design, solved) == 0
+    and not does_harm(design, solved)
+    and not does_harm(ordinary, other)
+    and not fails_more(design, solved, other)
+    and fails_more(design, other, solved) == (failure_count(design, other) > 0)
+    and fails_more(ordinary, other, solved) == (failure_count(design, other) > 0)
+    and breaks_a_pair(design, solved, other) == breaks_a_pair(ordinary, solved, other)
+    and total_change(design, solved) == total_change(ordinary, solved)
+    and total_change(design, other) == total_change(ordinary, other)
+    and is_allowed(design, range, solved) == is_allowed(ordinary, range, solved)
+    and is_allowed(design, range, other) == is_allowed(ordinary, range, other)
+}
+
+proof fn marks_are_moot(
+  design: Design,
+  ordinary: Design,
+  range: [Rgb],
+  solved: [Rgb],
+  other: [Rgb],
+) {
+  require identical(ordinary, design.with_no_essential_pairs())
+  require failure_count(ordinary, solved) == 0
+  claim are_marks_moot(design, ordinary, range, solved, other)
+
+  prove every pair in design.pairs {
+    pair_fails(design, solved, pair) == pair_fails(ordinary, solved, pair)
+      and pair_fails(design, other, pair) == pair_fails(ordinary, other, pair)
+  }
+
+  prove failure_count(design, solved) == 0
+  prove failure_count(design, other) == failure_count(ordinary, other)
+  prove essential_failure_count(ordinary, solved) == 0
+  prove essential_failure_count(ordinary, other) == 0
+  prove essential_failure_count(design, solved) == 0
+  prove essential_failure_count(design, other) <= failure_count(design, other)
+}
