@@ -1168,3 +1168,53 @@ test "a listed color is marked just if it's bare, with each bare color that it f
     expect picture.count("(bare") == listed.count("(bare")
   })
 }
+
+test "names are read without their direction marks" with scenarios {
+  with_tool(() => {
+    write_file(
+      "design.json",
+      """
+        \{
+          "threshold": 10,
+          "max_change": 12,
+          "colors": [
+            \{ "name": "יציאה\\u200f", "color": "#707070", "locked": true },
+            \{ "name": "\\u200eShop", "color": "#787878" },
+            \{ "name": "قاعة\\u061c 2", "color": "#ffffff" }
+          ],
+          "tell_apart": [["יציאה", "Shop\\u200f"]],
+          "vision": [\{ "name": "typical\\u200e vision", "matrix": [[1, 0, 0], [0, 1, 0], [0, 0, 1]] }]
+        }
+        """,
+    )
+
+    write_file("paints.csv", "name,color\nאפור\u{200f} 3,#969696\n")
+    expect run_command("design.json paints.csv") == CommandResult {
+      stdout: """
+        Checked 1 pair under 1 condition, at a threshold of 10.00.
+
+        1 color is in no group, so not checked:
+          قاعة 2
+
+        1 pair fails as designed:
+          יציאה / Shop  2.75 apart  under typical vision
+
+        Replace 1 color:
+          Shop  #787878 -> #969696  אפור 3  10.04 away
+        No other choice of paints within 12.00 does better.
+
+        Every pair then passes.
+
+        """,
+    }
+  })
+}
+
+test "a name with only direction marks and spaces is blank" with scenarios {
+  with_tool(() => {
+    write_file("design.json", lobby)
+    write_file("paints.csv", one_gray + "\u{200f} \u{200e},#a0a0a0\n")
+    expect run_command("design.json paints.csv")
+      == refusal("paints.csv: name: can't be blank or hold a control character, on line 3")
+  })
+}
