@@ -1,4 +1,5 @@
 // These tests run the real main on a simulated machine.
+import json
 import server/scenarios {
   CommandResult, read_file, read_file_bytes, run_command, start_command, write_file,
 }
@@ -1216,5 +1217,91 @@ test "a name with only direction marks and spaces is blank" with scenarios {
     write_file("paints.csv", one_gray + "\u{200f} \u{200e},#a0a0a0\n")
     expect run_command("design.json paints.csv")
       == refusal("paints.csv: name: can't be blank or hold a control character, on line 3")
+  })
+}
+
+// Writes a design and a range, in which `spelled` gives the text for each use of a name.
+fn write_names(names: [Str; 6], is_quoted: Bool, note: Str, spelled: fn(Str) -> Text) {
+  [first, second, third, eye, lamp, paint] = names
+  matrix = `"matrix": [[1, 0, 0], [0, 1, 0], [0, 0, 1]]`
+  write_file(
+    "design.json",
+    """
+      \{
+        "threshold": 10,
+        "max_change": 12,
+        "colors": [
+          \{ "name": {json.quote(spelled(first))}, "color": "#707070", "locked": true },
+          \{ "name": {json.quote(spelled(second))}, "color": "#787878" },
+          \{ "name": {json.quote(spelled(third))}, "color": "#686868", "locked": true }
+        ],
+        "tell_apart": [{json.encode([spelled(first), spelled(second)])}],
+        "essential": [{json.encode([spelled(third), spelled(first)])}],
+        "vision": [\{ "name": {json.quote(spelled(eye))}, {matrix} }],
+        "lighting": [
+          \{ "name": {json.quote(spelled("A"))}, {matrix} },
+          \{ "name": {json.quote(spelled(lamp))}, {matrix} }
+        ]
+      }
+      """,
+  )
+
+  quote = if is_quoted { "\"" } else { "" }
+  write_file("paints.csv", "name,color,note\n{quote}{spelled(paint)}{quote},#969696,{note}\n")
+}
+
+fn with_marks(name: Str) -> Text {
+  var marked = "{name}"
+  for _ in 0..Sim.below(4) {
+    at = marked.first_bytes(Sim.below(marked.size + 1)).size
+    marked.insert(at, sim.one_of(["\u{200e}", "\u{200f}", "\u{61c}"]))
+  }
+
+  marked
+}
+
+test "direction marks in any name change no report, preview or refusal" (is_quoted: Bool)
+    with scenarios {
+  var names: [Str; 6] = [
+    "A",
+    "יציאה",
+    "قاعة 2",
+    "typical",
+    "dim light",
+    sim.one_of(["אפור", " \tGray "]),
+  ]
+  if Sim.below(2) == 0 {
+    names[Sim.below(6)] = sim.one_of(["A", " A ", "", "  ", "\u{200b}", "\tB", "B\u{202e}"])
+  }
+
+  // A doubled quote takes the file off the fast path.
+  note = sim.one_of(["", `"5"" tin"`])
+  command = "design.json paints.csv --preview map.svg"
+  with_tool(() => {
+    write_names(names, is_quoted, note, name => "{name}")
+    plain = (run_command(command), read_file("map.svg"))
+    write_names(names, is_quoted, note, name => with_marks(name))
+    expect (run_command(command), read_file("map.svg")) == plain
+  })
+}
+
+test "other characters that steer text are still refused in a name" with scenarios {
+  unseen = each("\u{202a}", "\u{202e}", "\u{2066}", "\u{2069}", "\u{2028}", "\u{85}", "\u{1b}")
+  name = "Gray{each("", "\u{200f}")}{unseen} 3"
+  with_tool(() => {
+    write_file("design.json", lobby.replace(`"Cafe"`, json.quote(name)))
+    write_file("paints.csv", one_gray.replace("Gray", name))
+    expect run_command("design.json")
+      == refusal(`design.json: "colors[3].name": can't be blank or hold a control character`)
+    expect run_command("routes.json paints.csv")
+      == refusal("paints.csv: name: can't be blank or hold a control character, on line 2")
+  })
+}
+
+test "a direction mark outside a name is still refused" with scenarios {
+  with_tool(() => {
+    write_file("design.json", lobby.replace("#787878", "#787878\u{200f}"))
+    write_file("paints.csv", one_gray.replace("#969696", "#969696\u{200f}"))
+    expect run_command(each("design.json", "routes.json paints.csv")).exit_code == 2
   })
 }

@@ -75,6 +75,7 @@ fn any_file() -> Text {
     "\u{feff}",
     "\u{1b}",
     "\u{a0}",
+    "\u{200f}",
   ]))
   text
 }
@@ -83,7 +84,7 @@ fn any_cell(heading: Str) -> Text {
   cell = if heading.contains("color") {
     sim.one_of(["#1a80c4", " #FFFFFF\t"])
   } else if heading.contains("name") {
-    sim.one_of(["A", " Sky 4 ", "Grün", "'=1"])
+    sim.one_of(["A", " Sky 4 ", "Grün", "'=1", "\u{200e} אפור\t\u{61c}"])
   } else {
     sim.one_of(["", "12"])
   }
