@@ -41,7 +41,7 @@ None.
 - Essential pairs come first among those that fail as designed, those that are left unresolved and
   the preview's unresolved rows. Each kind is in the order of the design's colors. They're marked in
   a fourth column, and their captions end with ". Essential".
-- No line is padded at its end. A name is printed as it's given, even if it ends in a space.
+- No line is padded at its end. A name is printed as it's read, even if it ends in a space.
 - A pair is made worse if it's left unresolved and its distance is less than as designed. Both are
   the least under any condition, as printed, and the two conditions may differ.
 - The pairs made worse are listed after the unresolved ones and before the labels. Those that are
@@ -52,7 +52,11 @@ None.
 - A blank line separates the report's sections, and an empty one is left out.
 - The limits apply to a distance as it's printed. So by unrounded Oklab, a pair that passes can be
   up to 0.02 under the threshold, and a replacement up to 0.03 beyond `max_change`.
-- Two names are the same only if they match byte for byte, so "Oceans" and "Oceans " are two colors.
+- Every name, in the design and the range, is read as if U+200E, U+200F and U+061C weren't in it. So
+  a name with only those marks and spaces is blank, and a paint's name is trimmed once they're gone.
+  Only names are read that way: not colors, fields or a range's headings.
+- Otherwise two names are the same only if they match byte for byte, so "Oceans" and "Oceans " are
+  two colors.
 - Only the listed kinds of vision and lighting are checked.
 - A color that isn't replaced stays as it is, even if it isn't in the paint range.
 - Two colors that needn't be told apart may be given the same paint.

@@ -77,6 +77,9 @@ noticeable. It's worked out in whole hundredths, to within 0.03.
 The paint range is a CSV file with the columns `name` and `color`, such as
 [example/paints.csv](example/paints.csv). Other columns are ignored.
 
+In both files, a name is read without the unseen direction marks that Hebrew and Arabic text often
+carries (U+200E, U+200F and U+061C).
+
 ## Essential pairs
 An essential pair is never made worse. If it passes as designed it still passes, though it may come
 closer. If it fails, it ends at least as far apart. Essential pairs are also mended first, even if
@@ -179,8 +182,8 @@ The proofs stop at these, which are only tested:
 - **How a color looks.** The proofs take the matrices' arithmetic and Oklab's as given. Tests
   compare them with a separate version.
 - **Reading the files:** turning JSON and CSV into values, and accepting each valid file. That
-  includes reading every paint of the range, each with the name and the color of its own row. Tests
-  compare the fast CSV reader with the CSV library.
+  includes reading every paint of the range, each with the name and the color of its own row, and
+  dropping direction marks from names. Tests compare the fast CSV reader with the CSV library.
 - **What's shown:** the report, the preview and the exit code. What's proved above is of the lists
   that they're made from. [test/large.py](test/large.py) checks the printed pairs, their order and
   marks, the unchecked colors, the paints, the labels and the unresolved pairs' captions against a

@@ -123,11 +123,11 @@ spec fn are_conditions_of(
 // With no lights, a kind of vision is a condition by itself.
 spec fn has_each_light(conditions: [Condition], eye: NamedMatrix, lamps: [NamedMatrix]) -> Bool {
   if lamps.is_empty() {
-    return has_condition(conditions, eye.name, eye.matrix, identity)
+    return has_condition(conditions, Str(eye.name), eye.matrix, identity)
   }
 
   every lamp in lamps {
-    has_condition(conditions, eye.name + " in " + lamp.name, eye.matrix, lamp.matrix)
+    has_condition(conditions, Str(eye.name) + " in " + Str(lamp.name), eye.matrix, lamp.matrix)
   }
 }
 
@@ -183,10 +183,10 @@ pub fn parse(source: [u8]) -> Design {
   }
 }
 
-fn positions_by_name(field: Str, names: [Name]) -> Map<Text, Size> {
+fn positions_by_name(field: Str, names: [Name]) -> Map<Name, Size> {
   claim if succeeds { is_index_of(result, names) }
 
-  var positions = Map<Text, Size>()
+  var positions = Map<Name, Size>()
   for position, each_name in names {
     if positions.has(each_name) {
       fail Mistake { message: "{field} has \"{each_name}\" twice" }
@@ -199,7 +199,7 @@ fn positions_by_name(field: Str, names: [Name]) -> Map<Text, Size> {
 }
 
 // Every two colors in a group are a pair.
-fn pairs_in(list_name: Str, groups: [Group], positions: Map<Text, Size>) -> Set<Pair> {
+fn pairs_in(list_name: Str, groups: [Group], positions: Map<Name, Size>) -> Set<Pair> {
   claim every pair: Pair {
     if succeeds {
       result.has(pair) == any group in groups { joins(group, positions, pair) }
@@ -268,11 +268,11 @@ fn conditions_of(visions: [NamedMatrix], lights: [NamedMatrix]) -> List<Conditio
   claim are_conditions_of(result, visions, lights)
 
   if lights.is_empty() {
-    return visions.map(eye => Condition { name: eye.name, vision: eye.matrix })
+    return visions.map(eye => Condition { name: Text(eye.name), vision: eye.matrix })
   }
 
   visions.flat_map(eye => lights.map(lamp => Condition {
-    name: "{eye.name} in {lamp.name}",
+    name: "{Str(eye.name)} in {Str(lamp.name)}",
     vision: eye.matrix,
     lighting: lamp.matrix,
   }))

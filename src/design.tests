@@ -82,7 +82,7 @@ test "a color is unchecked just if no group names it" {
   )
 
   design = parse(sample.replace(`["D", "A"], ["C", "B", "A"], ["A", "B"]`, groups))
-  expect design.unchecked().map(i => design.roles[i].name).join("") == unchecked
+  expect design.unchecked().map(i => Text(design.roles[i].name)).join("") == unchecked
 }
 
 test "each kind of vision is paired with each light" {

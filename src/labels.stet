@@ -100,7 +100,7 @@ pub fn needed(roles: [Role], unresolved: [Unresolved]) -> List<Bool> {
 pub fn marks(roles: [Role], unresolved: [Unresolved]) -> List<Text> {
   bare_partners(roles, unresolved).map(partners => {
     if partners.is_empty() { return "" }
-    names = partners.sorted().map(other => roles[other].name).join(", ")
+    names = partners.sorted().map(other => Text(roles[other].name)).join(", ")
     " (bare, but so {if partners.size == 1 { "is" } else { "are" }} {names})"
   })
 }

@@ -1,5 +1,23 @@
-// The name of a color, a paint, a kind of vision or a light. It's safe to print as it is.
-pub type Name = Text where is_name(it), "can't be blank or hold a control character"
+// The name of a color, a paint, a kind of vision or a light. It's safe to print as it is. A file
+// can only give one through `read`, so it never has a direction mark.
+pub type Name = distinct Text where is_name(it)
+
+pub const refusal = "can't be blank or hold a control character"
+
+pub Name is Shown {
+  fn text(self) -> Text { Text(self) }
+}
+
+pub Name is FromText {
+  misfit = refusal
+
+  fn read(text: Str) -> Name? { Name.of(without_marks(text)) }
+}
+
+// Hebrew and Arabic text often carries these unseen, to set its direction.
+pub fn without_marks(text: Str) -> Text {
+  text.replace("\u{200e}", "").replace("\u{200f}", "").replace("\u{61c}", "")
+}
 
 const printable_ascii = ascii_set_where(c => c is ' '..='~')
 

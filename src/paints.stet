@@ -34,7 +34,7 @@ spec fn are_end_to_end(names: [u8], ends: [Size], paints: [Paint]) -> Bool {
 pub fn Range.new() -> Range { Range {} }
 
 pub fn Range.add(edit self, paint_name: Name, paint_color: Rgb) {
-  @add_checked(paint_name, paint_color)
+  @add_checked(Str(paint_name), paint_color)
 }
 
 inline fn Range.add_checked(edit self, paint_name: Str, paint_color: Rgb) {
@@ -61,9 +61,26 @@ pub fn Range.name(self, paint: Size) -> Str {
   @names[(if paint == 0 { 0 } else { @name_ends[paint - 1] })..@name_ends[paint]]
 }
 
-data Row { name: Name, color: Rgb }
+data Row { name: NameCell, color: Rgb }
 
 Row is csv.Csv
+
+// A direction mark at a cell's edge hides blanks that would otherwise have been trimmed.
+data NameCell { value: Name }
+
+NameCell is Shown {
+  fn text(self) -> Text { Text(@value) }
+}
+
+NameCell is FromText {
+  misfit = name.refusal
+
+  fn read(text: Str) -> NameCell? {
+    NameCell { value: try Name.read(name.without_marks(text).trim_chars(blanks)) }
+  }
+}
+
+const blanks = ascii_set(" \t")
 
 // Columns other than name and color are ignored.
 pub fn parse(source: [u8]) -> Range {
@@ -78,7 +95,7 @@ const trimmed = csv.RecordOptions { trim_cells: true }
 fn any_range(text: Str) -> Range {
   claim if succeeds {
     csv.decode_with<Row>(text, csv_options(text), records: trimmed) returns rows
-      and result.paints == rows.map(row => Paint { name: row.name, color: row.color })
+      and result.paints == rows.map(row => Paint { name: Text(row.name.value), color: row.color })
   }
 
   rows = csv.decode_with<Row>(text, csv_options(text), records: trimmed) catch e {
@@ -87,7 +104,7 @@ fn any_range(text: Str) -> Range {
 
   check_headings(text)
   var range = Range()
-  for row in rows { range.add(row.name, row.color) }
+  for row in rows { range.add(row.name.value, row.color) }
   range
 }
 
@@ -170,8 +187,12 @@ fn simple_rows(text: Str, columns: Columns) -> Range? {
       at = cell.next
     }
 
-    if not is_name(paint_name) { return none }
-    range.add_checked(paint_name, try Rgb.read(paint_color))
+    rgb = try Rgb.read(paint_color)
+    if is_name(paint_name) {  // Most names have no marks to drop, and needn't be copied.
+      range.add_checked(paint_name, rgb)
+    } else {
+      range.add((try NameCell.read(paint_name)).value, rgb)
+    }
   }
 
   range

@@ -1,5 +1,6 @@
 import random
 import ./design { Pair }
+import ./name { Name }
 import ./plain { Answer }
 import ./report
 import ./samples { all_apart, hex, random_color, red_green, typical }
@@ -9,7 +10,7 @@ const plenty = 1_000_000_000
 // Each paint is named for its position and its color.
 fn named(colors: [Rgb]) -> Range {
   var range = Range()
-  for i, paint_color in colors { range.add("{i} {paint_color}", paint_color) }
+  for i, paint_color in colors { range.add(Name("{i} {paint_color}"), paint_color) }
   range
 }
 
@@ -56,7 +57,7 @@ data Puzzle { design: Design, range: List<Rgb> }
 fn puzzle(seed: u64, role_count: Size, paint_count: Size) -> Puzzle {
   var rng = random.new(seed), roles = List<Role>(), pairs = List<Pair>()
   for second in 0..role_count {
-    roles.push(Role { name: "{second}", color: middling(edit rng), locked: rng.chance(0.2) })
+    roles.push(Role { name: Name("{second}"), color: middling(edit rng), locked: rng.chance(0.2) })
     for first in 0..second {
       if rng.chance(0.75) { pairs.push(Pair { first, second }) }
     }
@@ -254,7 +255,7 @@ test "a search that's cut short does no harm, on a crowded design and a large ra
 fn nearly_solved(seed: u64) -> Puzzle {
   var rng = random.new(seed), pairs = List<Pair>()
   shades = ["#707070", "#787878", "#808080"].map(text => hex(text))
-  roles = List.filled_by(18, i => Role { name: "{i}", color: shades[rng.below(3)] })
+  roles = List.filled_by(18, i => Role { name: Name("{i}"), color: shades[rng.below(3)] })
   for second in 0..roles.size {
     for first in 0..second {
       passes = roles[first].color != roles[second].color
@@ -362,7 +363,7 @@ fn expect_unchecked_to_change_nothing(case: Puzzle, seed: u64, count: Size, work
   var rng = random.new(seed), wider = case.design
   for i in 0..count {
     role = Role {
-      name: "Wall {i}",
+      name: Name("Wall {i}"),
       color: if rng.chance(0.5) { middling(edit rng) } else { random_color(edit rng) },
       locked: rng.chance(0.2),
       essential: rng.chance(0.2),

@@ -47,7 +47,7 @@ fn replacement_table(design: Design, plan: Plan) -> Text {
   for i, role in design.roles {
     replacement = plan.replacements[i] else continue
     rows.push([
-      role.name,
+      Text(role.name),
       "{role.color} -> {plan.colors[i]}",
       replacement.name,
       "{replacement.change} away",

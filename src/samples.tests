@@ -5,6 +5,7 @@ import ./clashes { Clashes }
 import ./color { Distance, Rgb }
 import ./design { Design, Pair, Role, Threshold }
 import ./judge { Judge }
+import ./name { Name }
 import ./options { Options }
 import ./vision { Condition, identity }
 
@@ -36,7 +37,7 @@ pub fn all_apart(colors: [Str], threshold: Threshold = 10, max_change: Distance 
   for first, text in colors {
     letter = Char('A' + u8(first))
     roles.push(Role {
-      name: "{letter}",
+      name: Name("{letter}"),
       color: hex(text.trim_suffix("!")),
       locked: text.ends_with("!"),
     })
