@@ -259,17 +259,6 @@ pub fn propose(design: Design, range: Range, work_limit: Size) -> Plan {
     marks_are_moot(design, ordinary, range.colors, unmarked.colors, other)
   }
 
-  prove are_marks_moot(design, ordinary, range.colors, unmarked.colors, design.colors())
-  prove every i, role in design.roles {
-    are_marks_moot(
-      design,
-      ordinary,
-      range.colors,
-      unmarked.colors,
-      unmarked.colors.with_item_at(i, role.color),
-    )
-  }
-
   unmarked
 }
 
@@ -285,11 +274,9 @@ pub proof fn marks_lose_no_solution(
   require unmarked == propose(design.with_no_essential_pairs(), range, work_limit)
   claim if unmarked.unresolved.is_empty() { marked.unresolved.is_empty() }
 
+  // If the search finished, it would have found the paints that resolve every pair.
   spec ordinary = design.with_no_essential_pairs()
-  if design.essential.is_empty() {
-    maps_go_by_entries()
-    prove identical(design, ordinary)
-  } else if unmarked.unresolved.is_empty() {
+  if not design.essential.is_empty() and unmarked.unresolved.is_empty() {
     marks_are_moot(design, ordinary, range.colors, unmarked.colors, marked.colors)
     prove is_allowed(design, range.colors, unmarked.colors)
     prove if marked.is_best { is_as_good(design, marked.colors, unmarked.colors) }

@@ -219,8 +219,6 @@ proof fn marks_are_moot(
       and pair_fails(design, other, pair) == pair_fails(ordinary, other, pair)
   }
 
-  prove failure_count(design, solved) == 0
-  prove failure_count(design, other) == failure_count(ordinary, other)
   prove essential_failure_count(ordinary, solved) == 0
   prove essential_failure_count(ordinary, other) == 0
   prove essential_failure_count(design, solved) == 0
