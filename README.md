@@ -65,7 +65,7 @@ A design is a JSON file such as [example/map.json](example/map.json).
 | `tell_apart` | Groups of names. Every two colors in a group must be told apart |
 | `essential` | The same, for essential pairs. Either list may be empty or left out, but not both |
 | `vision` | Each has a `name` and a 3 by 3 `matrix`. List typical vision too, as the identity |
-| `lighting` | The same, and optional. Each kind of vision under each light is one condition |
+| `lighting` | The same, and optional. Each kind of vision under each light is one condition, so list neutral light too |
 
 A matrix acts on linear RGB, and its rows give red, green and blue. Lighting acts first, and the
 final color is clipped to sRGB. The example's vision matrices are those of Machado, Oliveira and
@@ -191,16 +191,15 @@ The proofs stop at these, which are only tested:
 - **How well the search does.** No proof says that it finishes, or that it improves anything if it's
   cut short. Tests compare it with the plain search in [src/plain.tests](src/plain.tests), and with
   an exhaustive one on up to 2,500 paints.
-- **That a design with no essential pair gets the proposal that it did before there were any.**
-  test/museum.py checks every byte of two.
+- **That a large design's report and preview don't change by accident.** test/museum.py checks every
+  byte of two, which have no essential pair and no bare color.
 - **That a color in no group changes nothing else.** Tests add such colors to drawn designs, and
   compare the answers wherever the work runs out.
 - **That a higher `--effort` searches for longer.**
 - **Which color goes without a label** where either could. Tests compare that with a plain version,
   for every set of pairs among five colors, whichever of them are bare.
 - **The words that mark a bare color that's listed,** and which colors they name.
-- **That marking a color bare changes only the labels,** and that a design with no bare color gets
-  the report and the preview that it did before there were any.
+- **That marking a color bare changes only the labels.**
 - **That the earlier of two paints of one color is proposed.**
 - **Which files that check lets `--preview` replace.** Tests draw files that are nearly previews,
   and [test/previews.py](test/previews.py) tries links, pipes and redirections. The check runs

@@ -1,5 +1,8 @@
 # Reviews
 
+The bug below and points 1, 5, 6 and 7 have since been mended. The owner decided that points 2, 3, 4
+and 8 need no change to the program.
+
 ## 2027-01-09, at 8f19095 (bare colors)
 **No bug found.**
 
