@@ -4,6 +4,11 @@ import server/scenarios {
   CommandResult, read_file, read_file_bytes, run_command, start_command, write_file,
 }
 import sim
+import ./scenes/exhibits {
+  Exhibit, Groups, crowded_museum, crowded_paints, green_museum, green_paints, in_one_group, museum,
+  write_design, write_range,
+}
+import ./vision { identity }
 
 // Red and green look the same to the second kind of vision.
 const routes = """
@@ -31,7 +36,7 @@ const check_of_routes = """
 
   """
 
-const label_on_green = "\nGive each of these a pattern or a label of its own:\n  Green\n"
+const labels_heading = "\nGive each of these a pattern or a label of its own:\n"
 
 const greens = "name,color\nLime,#00ff00\nMoss,#009000\nFern,#00c000\n"
 
@@ -51,7 +56,7 @@ fn refusal(message: Str) -> CommandResult {
 test "a pair that fails is listed with its condition, and the exit code is 1" with scenarios {
   with_tool(() => {
     expect run_command("routes.json")
-      == CommandResult { exit_code: 1, stdout: check_of_routes + label_on_green }
+      == CommandResult { exit_code: 1, stdout: check_of_routes + labels_heading + "  Green\n" }
   })
 }
 
@@ -118,7 +123,8 @@ test "a pair that no paint resolves is listed again, and the exit code is 1" wit
             Red / Green  0.00 apart  under red-green
 
           """
-        + label_on_green,
+        + labels_heading
+        + "  Green\n",
     }
   })
 }
@@ -178,56 +184,6 @@ test "the exit code says which file is at fault, whichever can't be used" with s
   })
 }
 
-// Writes design.json, in which the colors named in `group` must be told apart.
-fn write_design(colors: [(Str, Str)], group: [Str]) {
-  write_groups(colors, "\"tell_apart\": [{quoted(group)}]")
-}
-
-fn quoted(group: [Str]) -> Text { "[{group.map(name => "\"{name}\"").join(", ")}]" }
-
-// Writes design.json with these fields for its groups. A color that's followed by ! is locked, one
-// that's followed by * is essential, and one that's followed by _ is bare.
-fn write_groups(colors: [(Str, Str)], fields: Str) {
-  entries = colors.map(((name, color)) => {
-    marks = "\"locked\": {color.has('!')}, \"essential\": {color.has('*')}"
-      + if color.has('_') { `, "bare": true` } else { "" }
-    "\{ \"name\": \"{name}\", \"color\": \"{color.first_bytes(7)}\", {marks} }"
-  })
-
-  write_file(
-    "design.json",
-    """
-      \{
-        "threshold": 10,
-        "max_change": 12,
-        "colors": [{entries.join(", ")}],
-        {fields},
-        "vision": [
-          \{ "name": "typical vision", "matrix": [[1, 0, 0], [0, 1, 0], [0, 0, 1]] },
-          \{ "name": "deuteranopia", "matrix": [
-            [0.367322, 0.860646, -0.227968],
-            [0.280085, 0.672501, 0.047413],
-            [-0.01182, 0.04294, 0.968881]
-          ] }
-        ]
-      }
-      """,
-  )
-}
-
-const exhibits: [Str] = ["Fire exit", "Dinosaurs", "Rainforest", "Oceans", "Space"]
-
-// Writes a design that gives the first few exhibits these colors, and a range of two paints.
-fn write_museum(colors: [Str], first_paint: Str, second_paint: Str) {
-  write_design(List.filled_by(colors.size, i => (exhibits[i], colors[i])), exhibits[..colors.size])
-  write_file("paints.csv", "name,color\nPaint 1,{first_paint}\nPaint 2,{second_paint}\n")
-}
-
-// The best proposal for this one brings Rainforest too close to the fire exit.
-fn write_green_museum() {
-  write_museum(["#20e854!", "#3fab82", "#1fbd79", "#80932e"], "#85bb31", "#3f9b58")
-}
-
 // Reads a preview back as a line for each heading, and for each row's swatches and caption.
 fn outline(picture: Str) -> Text {
   var lines = ""
@@ -243,7 +199,8 @@ fn outline(picture: Str) -> Text {
 
 test "the preview shows the colors that were judged" with scenarios {
   with_tool(() => {
-    write_green_museum()
+    write_design(green_museum)
+    write_range(green_paints)
     expect run_command("design.json paints.csv --preview map.svg").exit_code == 1
     expect outline(read_file("map.svg") else panic("it's saved")) == """
       Colors, as designed and as proposed
@@ -267,10 +224,10 @@ test "the preview shows the colors that were judged" with scenarios {
 
 test "a color in no group is listed, even if every pair passes" with scenarios {
   with_tool(() => {
-    write_design(
-      [("Floor", "#f4efe6!"), ("Oceans", "#2e86c1"), ("Space", "#2e86c1")],
-      ["Floor", "Oceans"],
-    )
+    write_design(Exhibit {
+      colors: [("Floor", "#f4efe6!"), ("Oceans", "#2e86c1"), ("Space", "#2e86c1")],
+      tell_apart: [["Floor", "Oceans"]],
+    })
 
     expect run_command(each("design.json", "design.json greens.csv")) == CommandResult {
       stdout: """
@@ -289,20 +246,14 @@ test "a color in no group is listed, even if every pair passes" with scenarios {
 test "colors in no group are listed in order, locked or not, and change nothing else"
     with scenarios {
   with_tool(() => {
-    write_green_museum()
+    write_design(green_museum)
+    write_range(green_paints)
     command = each("design.json", "design.json paints.csv")
     plain = run_command(command)
-    write_design(
-      [
-        ("Wall", "#f4efe6!"),
-        ("Fire exit", "#20e854!"),
-        ("Dinosaurs", "#3fab82"),
-        ("Rainforest", "#1fbd79"),
-        ("Oceans", "#80932e"),
-        ("Cafe", "#20e854"),
-      ],
-      exhibits[..4],
-    )
+    var wider = green_museum
+    wider.colors.insert(0, ("Wall", "#f4efe6!"))
+    wider.colors.push(("Cafe", "#20e854"))
+    write_design(wider)
 
     first_line = "Checked 6 pairs under 2 conditions, at a threshold of 10.00.\n\n"
     section = "2 colors are in no group, so not checked:\n  Wall\n  Cafe\n\n"
@@ -314,7 +265,8 @@ test "colors in no group are listed in order, locked or not, and change nothing 
 
 test "a pair that's given up is listed as newly failing" with scenarios {
   with_tool(() => {
-    write_green_museum()
+    write_design(green_museum)
+    write_range(green_paints)
     expect run_command("design.json paints.csv") == CommandResult {
       exit_code: 1,
       stdout: """
@@ -347,7 +299,8 @@ test "a pair that's given up is listed as newly failing" with scenarios {
 
 test "newly failing pairs come before those that were already failing" with scenarios {
   with_tool(() => {
-    write_museum(["#677b42!", "#83dc85", "#69926e", "#98be3c", "#7a9855"], "#2ab35e", "#35801d")
+    write_design(museum(["#677b42!", "#83dc85", "#69926e", "#98be3c", "#7a9855"]))
+    write_range(["#2ab35e", "#35801d"])
     expect run_command("design.json paints.csv") == CommandResult {
       exit_code: 1,
       stdout: """
@@ -384,7 +337,8 @@ test "newly failing pairs come before those that were already failing" with scen
 
 test "a pair is worse even if another condition was its closest as designed" with scenarios {
   with_tool(() => {
-    write_museum(["#548a38!", "#68537d", "#307a67", "#694950"], "#5b8677", "#252f53")
+    write_design(museum(["#548a38!", "#68537d", "#307a67", "#694950"]))
+    write_range(["#5b8677", "#252f53"])
     expect run_command("design.json paints.csv") == CommandResult {
       exit_code: 1,
       stdout: """
@@ -418,7 +372,8 @@ test "a pair is worse even if another condition was its closest as designed" wit
 
 test "a failing pair that's no closer than as designed isn't listed as worse" with scenarios {
   with_tool(() => {
-    write_museum(["#603779!", "#9788db", "#3045b0", "#733f97"], "#991b80", "#3d40b3")
+    write_design(museum(["#603779!", "#9788db", "#3045b0", "#733f97"]))
+    write_range(["#991b80", "#3d40b3"])
     expect run_command("design.json paints.csv") == CommandResult {
       exit_code: 1,
       stdout: """
@@ -445,9 +400,9 @@ test "a failing pair that's no closer than as designed isn't listed as worse" wi
   })
 }
 
-fn write_signs(essential: Str) {
-  write_groups(
-    [
+fn signs(essential: Groups) -> Exhibit {
+  Exhibit {
+    colors: [
       ("Dinosaurs", "#d98324"),
       ("Rainforest", "#6aa84f"),
       ("First aid", "#f4efe6*"),
@@ -455,15 +410,19 @@ fn write_signs(essential: Str) {
       ("Fire exit", "#1e8449!"),
       ("No entry", "#c0392b!"),
     ],
-    `"tell_apart": [["Dinosaurs", "Rainforest", "Oceans"], ["Oceans", "Fire exit"]], "essential": `
-      + essential,
-  )
+    tell_apart: [["Dinosaurs", "Rainforest", "Oceans"], ["Oceans", "Fire exit"]],
+    essential,
+  }
 }
 
 test "essential pairs are counted, marked and listed first, and one that fails exits with 4"
     with scenarios {
   with_tool(() => {
-    write_signs(`[["No entry", "Fire exit"], ["Fire exit", "Oceans"], ["Fire exit", "No entry"]]`)
+    write_design(signs([
+      ["No entry", "Fire exit"],
+      ["Fire exit", "Oceans"],
+      ["Fire exit", "No entry"],
+    ]))
     expect run_command("design.json --preview map.svg") == CommandResult {
       exit_code: 4,
       stdout: """
@@ -499,43 +458,32 @@ fn unresolved_captions() -> List<Text> {
 
 test "the exit code is 1 if only other pairs fail" with scenarios {
   with_tool(() => {
-    write_signs(`[["Fire exit", "Oceans"]]`)
+    write_design(signs([["Fire exit", "Oceans"]]))
     expect run_command("design.json").exit_code == 1
   })
 }
 
 test "2 and 3 keep their meanings where an essential pair fails" with scenarios {
   with_tool(() => {
-    write_signs(`[["Fire exit", "No Entry"]]`)
+    write_design(signs([["Fire exit", "No Entry"]]))
     expect run_command("design.json")
       == refusal(`design.json: essential[0] has "No Entry", which isn't in colors`)
-    write_signs(`[["Fire exit", "No entry"]]`)
+    write_design(signs([["Fire exit", "No entry"]]))
     expect run_command("design.json --preview none/a.svg").exit_code == 3
   })
 }
 
 test "the count of essential pairs is written as the others are" with scenarios {
   with_tool(() => {
-    names = List.filled_by(50, i => "Route {i}")
-    write_design(names.map(name => (name[..], "#808080*"[..])), names.map(name => name[..]))
+    write_design(in_one_group(List.filled_by(50, i => ("Route {i}", "#808080*"))))
     expect run_command("design.json").stdout.starts_with("Checked 1,225 pairs (1,225 essential) ")
   })
 }
 
-// Writes a design that gives the first few exhibits these colors and groups, and a range.
-fn write_essentials(colors: [Str], fields: Str, paints: [Str]) {
-  write_groups(List.filled_by(colors.size, i => (exhibits[i], colors[i])), fields)
-  rows = List.filled_by(paints.size, i => "Paint {i + 1},{paints[i]}\n")
-  write_file("paints.csv", "name,color\n" + rows.join(""))
-}
-
-const four_apart = `"tell_apart": [["Fire exit", "Dinosaurs", "Rainforest", "Oceans"]]`
-
 test "a pair with an essential color isn't given up to resolve others" with scenarios {
   with_tool(() => {
-    write_essentials(["#20e854!*", "#3fab82", "#1fbd79", "#80932e"], four_apart, [
-      "#85bb31", "#3f9b58",
-    ])
+    write_design(museum(["#20e854!*", "#3fab82", "#1fbd79", "#80932e"]))
+    write_range(green_paints)
     expect run_command("design.json paints.csv") == CommandResult {
       exit_code: 1,
       stdout: """
@@ -565,11 +513,12 @@ test "a pair with an essential color isn't given up to resolve others" with scen
 
 test "an essential pair is mended first, even if more pairs then fail" with scenarios {
   with_tool(() => {
-    write_essentials(
-      ["#16d290!", "#16a727", "#19ca6c", "#1b9084"],
-      four_apart + `, "essential": [["Rainforest", "Fire exit"]]`,
-      ["#2ec783", "#02ae76", "#22d844"],
-    )
+    write_design(Exhibit {
+      ..museum(["#16d290!", "#16a727", "#19ca6c", "#1b9084"]),
+      essential: [["Rainforest", "Fire exit"]],
+    })
+
+    write_range(["#2ec783", "#02ae76", "#22d844"])
     expect run_command("design.json paints.csv") == CommandResult {
       exit_code: 1,
       stdout: """
@@ -600,9 +549,8 @@ test "an essential pair is mended first, even if more pairs then fail" with scen
 
 test "the fewest essential pairs are left unresolved, and they're listed first" with scenarios {
   with_tool(() => {
-    write_essentials(["#57b4ac!", "#5d8994", "#7e8f58", "#8d9a81*"], four_apart, [
-      "#63a384", "#778465", "#909d4a",
-    ])
+    write_design(crowded_museum)
+    write_range(crowded_paints)
     expect run_command("design.json paints.csv --preview map.svg") == CommandResult {
       exit_code: 4,
       stdout: """
@@ -641,11 +589,13 @@ test "the fewest essential pairs are left unresolved, and they're listed first" 
 
 test "an essential pair isn't given up even to resolve other essential pairs" with scenarios {
   with_tool(() => {
-    write_essentials(
-      ["#2a8426!", "#37e11f", "#18a506", "#46a459"],
-      `"essential": [["Fire exit", "Dinosaurs", "Rainforest", "Oceans"]]`,
-      ["#497f36", "#50cb27"],
-    )
+    write_design(Exhibit {
+      ..museum(["#2a8426!", "#37e11f", "#18a506", "#46a459"]),
+      tell_apart: none,
+      essential: [["Fire exit", "Dinosaurs", "Rainforest", "Oceans"]],
+    })
+
+    write_range(["#497f36", "#50cb27"])
     expect run_command("design.json paints.csv") == CommandResult {
       exit_code: 4,
       stdout: """
@@ -672,11 +622,12 @@ test "an essential pair isn't given up even to resolve other essential pairs" wi
 
 test "a color is repainted just to keep a failing essential pair as far apart" with scenarios {
   with_tool(() => {
-    write_essentials(
-      ["#42556c!", "#398c46", "#44745c", "#30bb7a"],
-      four_apart + `, "essential": [["Dinosaurs", "Rainforest"]]`,
-      ["#55bb32", "#349248", "#197736"],
-    )
+    write_design(Exhibit {
+      ..museum(["#42556c!", "#398c46", "#44745c", "#30bb7a"]),
+      essential: [["Dinosaurs", "Rainforest"]],
+    })
+
+    write_range(["#55bb32", "#349248", "#197736"])
     expect run_command("design.json paints.csv") == CommandResult {
       exit_code: 4,
       stdout: """
@@ -704,11 +655,13 @@ test "a color is repainted just to keep a failing essential pair as far apart" w
 
 test "an essential pair that passes may come closer, and needn't be in tell_apart" with scenarios {
   with_tool(() => {
-    write_essentials(
-      ["#20ab21!", "#39555f", "#005e2c"],
-      `"tell_apart": [["Dinosaurs", "Rainforest"]], "essential": [["Fire exit", "Dinosaurs"]]`,
-      ["#3b7c6e", "#01945b"],
-    )
+    write_design(Exhibit {
+      ..museum(["#20ab21!", "#39555f", "#005e2c"]),
+      tell_apart: [["Dinosaurs", "Rainforest"]],
+      essential: [["Fire exit", "Dinosaurs"]],
+    })
+
+    write_range(["#3b7c6e", "#01945b"])
     expect run_command("design.json paints.csv") == CommandResult {
       stdout: """
         Checked 2 pairs (1 essential) under 2 conditions, at a threshold of 10.00.
@@ -730,10 +683,7 @@ test "an essential pair that passes may come closer, and needn't be in tell_apar
 test "a bare color's partner is labeled in the report and the preview, even if it's locked"
     with scenarios {
   with_tool(() => {
-    write_design(
-      [("Fire exit", "#1e8449!"), ("Museum red", "#c0392b!_")],
-      ["Fire exit", "Museum red"],
-    )
+    write_design(in_one_group([("Fire exit", "#1e8449!"), ("Museum red", "#c0392b!_")]))
     expect run_command("design.json --preview map.svg") == CommandResult {
       exit_code: 1,
       stdout: """
@@ -759,10 +709,16 @@ test "a bare color's partner is labeled in the report and the preview, even if i
 
 test "each of a bare color's partners is labeled, even if that takes more labels" with scenarios {
   with_tool(() => {
-    write_groups(
-      [("Floor", "#d9d2c3!_"), ("Shop", "#e8d9a8"), ("Cafe", "#c9d6e2"), ("Lockers", "#e0c4c0")],
-      `"tell_apart": [["Floor", "Shop"], ["Floor", "Cafe"], ["Floor", "Lockers"]]`,
-    )
+    write_design(Exhibit {
+      colors: [
+        ("Floor", "#d9d2c3!_"),
+        ("Shop", "#e8d9a8"),
+        ("Cafe", "#c9d6e2"),
+        ("Lockers", "#e0c4c0"),
+      ],
+      tell_apart: [["Floor", "Shop"], ["Floor", "Cafe"], ["Floor", "Lockers"]],
+    })
+
     expect run_command("design.json") == CommandResult {
       exit_code: 1,
       stdout: """
@@ -785,15 +741,14 @@ test "each of a bare color's partners is labeled, even if that takes more labels
 
 test "beside a bare color, the others keep their preference" with scenarios {
   with_tool(() => {
-    colors: [(Str, Str)] = [
+    write_design(in_one_group([
       ("Coal", "#505050"),
       ("Iron", "#646464_"),
       ("Steam", "#787878"),
       ("Rail", "#8c8c8c"),
       ("Flight", "#a0a0a0"),
-    ]
+    ]))
 
-    write_design(colors, colors.map(((name, _)) => name))
     expect run_command("design.json") == CommandResult {
       exit_code: 1,
       stdout: """
@@ -815,18 +770,19 @@ test "beside a bare color, the others keep their preference" with scenarios {
   })
 }
 
-const labels_heading = "\nGive each of these a pattern or a label of its own:\n"
+fn with_bare(take exhibit: Exhibit, is_bare: fn(Str) -> Bool) -> Exhibit {
+  for edit entry in exhibit.colors {
+    if is_bare(entry.0) { entry.1 += "_" }
+  }
 
-fn write_crowded_museum(bare: [Str]) {
-  colors: [Str] = ["#57b4ac!", "#5d8994", "#7e8f58", "#8d9a81*"]
-  marked = List.filled_by(4, i => colors[i] + if bare.has(exhibits[i]) { "_" } else { "" })
-  write_essentials(marked.map(text => text[..]), four_apart, ["#63a384", "#778465", "#909d4a"])
+  exhibit
 }
 
 test "a bare color's partner is labeled once the paints are chosen, even if it's essential"
     with scenarios {
   with_tool(() => {
-    write_crowded_museum(["Rainforest"])
+    write_design(with_bare(crowded_museum, name => name == "Rainforest"))
+    write_range(crowded_paints)
     expect run_command("design.json paints.csv") == CommandResult {
       exit_code: 4,
       stdout: """
@@ -874,19 +830,25 @@ fn all_but_labels(command: Str) -> (Int, Text, Text, Text) {
 test "whichever colors are bare, only the labels change" with scenarios {
   with_tool(() => {
     command = each("design.json", "design.json paints.csv")
-    write_crowded_museum([])
+    write_design(crowded_museum)
+    write_range(crowded_paints)
     usual = all_but_labels(command)
-    write_crowded_museum(exhibits[..4].filter(_ => each(false, true)))
+    write_design(with_bare(crowded_museum, _ => each(false, true)))
     expect all_but_labels(command) == usual
   })
 }
 
 test "bare colors that pass or aren't checked move no label" with scenarios {
   with_tool(() => {
-    write_design(
-      [("Ceiling", "#ffffff_"), ("Floor", "#f4efe6_"), ("Oceans", "#2e86c1"), ("Space", "#7d5bbe")],
-      ["Floor", "Oceans", "Space"],
-    )
+    write_design(Exhibit {
+      colors: [
+        ("Ceiling", "#ffffff_"),
+        ("Floor", "#f4efe6_"),
+        ("Oceans", "#2e86c1"),
+        ("Space", "#7d5bbe"),
+      ],
+      tell_apart: [["Floor", "Oceans", "Space"]],
+    })
 
     source = read_file("design.json") else panic("it's saved")
     write_file("design.json", source.replace(`"essential": false }`, `"bare": false }`))
@@ -911,7 +873,7 @@ test "bare colors that pass or aren't checked move no label" with scenarios {
 
 test "a bare color may be repainted" with scenarios {
   with_tool(() => {
-    write_design([("Dinosaurs", "#d98324"), ("Rainforest", "#6aa84f_")], exhibits[1..3])
+    write_design(in_one_group([("Dinosaurs", "#d98324"), ("Rainforest", "#6aa84f_")]))
     write_file("paints.csv", "name,color\nFern,#3f8f5a\nMoss,#6fa552\n")
     expect run_command("design.json paints.csv") == CommandResult {
       stdout: """
@@ -1131,10 +1093,10 @@ test "a listed color is marked just if it's bare, with each bare color that it f
   are_bare: [Bool; 5],
 ) with scenarios {
   names = ["E", "B", "D", "A", "C"]
-  var ordinary: List<Text> = [quoted(names[..2])], essential = List<Text>()
+  var ordinary: Groups = [[names[0], names[1]]], essential: Groups = []
   for second in 2..5 {
     for first in 0..second {
-      group = quoted([names[second], names[first]])
+      group: List<Text> = [names[second], names[first]]
       match Sim.below(4) {
         0 => {}
         1 => essential.push(group)
@@ -1144,10 +1106,11 @@ test "a listed color is marked just if it's bare, with each bare color that it f
   }
 
   with_tool(() => {
-    write_groups(
-      List.filled_by(5, i => (names[i], if are_bare[i] { "#808080_" } else { "#808080" })),
-      "\"tell_apart\": [{ordinary.join(", ")}], \"essential\": [{essential.join(", ")}]",
-    )
+    write_design(Exhibit {
+      colors: List.filled_by(5, i => (names[i], if are_bare[i] { "#808080_" } else { "#808080" })),
+      tell_apart: ordinary,
+      essential,
+    })
 
     (pairs, some(listed)) = run_command("design.json --preview map.svg").stdout
         .cut_text(labels_heading)
@@ -1220,34 +1183,29 @@ test "a name with only direction marks and spaces is blank" with scenarios {
   })
 }
 
-// Writes a design and a range, in which `spelled` gives the text for each use of a name.
-fn write_names(names: [Str; 6], is_quoted: Bool, note: Str, spelled: fn(Str) -> Text) {
+// Returns the result and the preview, where `spelled` gives the text for each use of a name.
+fn run_with_names(
+  names: [Str; 6],
+  is_quoted: Bool,
+  note: Str,
+  spelled: fn(Str) -> Text,
+) -> (CommandResult, Text?) {
   [first, second, third, eye, lamp, paint] = names
-  matrix = `"matrix": [[1, 0, 0], [0, 1, 0], [0, 0, 1]]`
-  write_file(
-    "design.json",
-    """
-      \{
-        "threshold": 10,
-        "max_change": 12,
-        "colors": [
-          \{ "name": {json.quote(spelled(first))}, "color": "#707070", "locked": true },
-          \{ "name": {json.quote(spelled(second))}, "color": "#787878" },
-          \{ "name": {json.quote(spelled(third))}, "color": "#686868", "locked": true }
-        ],
-        "tell_apart": [{json.encode([spelled(first), spelled(second)])}],
-        "essential": [{json.encode([spelled(third), spelled(first)])}],
-        "vision": [\{ "name": {json.quote(spelled(eye))}, {matrix} }],
-        "lighting": [
-          \{ "name": {json.quote(spelled("A"))}, {matrix} },
-          \{ "name": {json.quote(spelled(lamp))}, {matrix} }
-        ]
-      }
-      """,
-  )
+  write_design(Exhibit {
+    colors: [
+      (spelled(first), "#707070!"),
+      (spelled(second), "#787878"),
+      (spelled(third), "#686868!"),
+    ],
+    tell_apart: [[spelled(first), spelled(second)]],
+    essential: [[spelled(third), spelled(first)]],
+    vision: [(spelled(eye), identity)],
+    lighting: [(spelled("A"), identity), (spelled(lamp), identity)],
+  })
 
   quote = if is_quoted { "\"" } else { "" }
   write_file("paints.csv", "name,color,note\n{quote}{spelled(paint)}{quote},#969696,{note}\n")
+  (run_command("design.json paints.csv --preview map.svg"), read_file("map.svg"))
 }
 
 fn with_marks(name: Str) -> Text {
@@ -1276,12 +1234,9 @@ test "direction marks in any name change no report, preview or refusal" (is_quot
 
   // A doubled quote takes the file off the fast path.
   note = sim.one_of(["", `"5"" tin"`])
-  command = "design.json paints.csv --preview map.svg"
   with_tool(() => {
-    write_names(names, is_quoted, note, name => "{name}")
-    plain = (run_command(command), read_file("map.svg"))
-    write_names(names, is_quoted, note, name => with_marks(name))
-    expect (run_command(command), read_file("map.svg")) == plain
+    plain = run_with_names(names, is_quoted, note, name => "{name}")
+    expect run_with_names(names, is_quoted, note, name => with_marks(name)) == plain
   })
 }
 
