@@ -1,56 +1,26 @@
-// These tests run the real main on a simulated machine.
+// These tests run the real main on a simulated machine. The ones here cover its main job and its
+// exit codes, and src/scenes/ has a file for each other topic.
+import file_details
 import json
+import sim
 import server/scenarios {
   CommandResult, read_file, read_file_bytes, run_command, start_command, write_file,
 }
-import sim
-import ./scenes/exhibits {
-  Exhibit, Groups, crowded_museum, crowded_paints, green_museum, green_paints, in_one_group, museum,
-  write_design, write_range,
-}
 import ./vision { identity }
+import ./scenes/exhibits {
+  Exhibit, Groups, crowded_museum, crowded_paints, deuteranopia, green_museum, green_paints, greens,
+  in_one_group, lobby, museum, one_gray, routes, write_design, write_range,
+}
+import ./scenes/outputs { check_of_routes, labels_heading, outline, refusal }
 
-// Red and green look the same to the second kind of vision.
-const routes = """
-  \{
-    "threshold": 10,
-    "max_change": 15,
-    "colors": [
-      \{ "name": "Red", "color": "#cc0000", "locked": true },
-      \{ "name": "Green", "color": "#00cc00" },
-      \{ "name": "Blue", "color": "#0000cc" }
-    ],
-    "tell_apart": [["Red", "Green", "Blue"]],
-    "vision": [
-      \{ "name": "typical", "matrix": [[1, 0, 0], [0, 1, 0], [0, 0, 1]] },
-      \{ "name": "red-green", "matrix": [[0.5, 0.5, 0], [0.5, 0.5, 0], [0, 0, 1]] }
-    ]
-  }
-  """
-
-const check_of_routes = """
-  Checked 3 pairs under 2 conditions, at a threshold of 10.00.
-
-  1 pair fails as designed:
-    Red / Green  0.00 apart  under red-green
-
-  """
-
-const labels_heading = "\nGive each of these a pattern or a label of its own:\n"
-
-const greens = "name,color\nLime,#00ff00\nMoss,#009000\nFern,#00c000\n"
-
-fn with_tool(scene: fn()) {
+// Runs a scene on a machine that has routes.json and greens.csv.
+pub fn with_tool(scene: fn()) {
   scenarios.run(
     main,
     autostart: false,
     files: [("routes.json", routes), ("greens.csv", greens)],
     scene,
   )
-}
-
-fn refusal(message: Str) -> CommandResult {
-  CommandResult { exit_code: 2, stderr: "exhibit-colors: {message}\n" }
 }
 
 test "a pair that fails is listed with its condition, and the exit code is 1" with scenarios {
@@ -184,25 +154,12 @@ test "the exit code says which file is at fault, whichever can't be used" with s
   })
 }
 
-// Reads a preview back as a line for each heading, and for each row's swatches and caption.
-fn outline(picture: Str) -> Text {
-  var lines = ""
-  for element in picture.split('<') {
-    if element.cut_text("fill='rgb").1 is some(rest) { lines += "{rest.cut(')').0}) " }
-    if element.starts_with("text ") and not element.contains("text-anchor") {
-      lines += "{element.cut('>').1 else panic("a tag ends")}\n"
-    }
-  }
-
-  lines
-}
-
 test "the preview shows the colors that were judged" with scenarios {
   with_tool(() => {
     write_design(green_museum)
     write_range(green_paints)
     expect run_command("design.json paints.csv --preview map.svg").exit_code == 1
-    expect outline(read_file("map.svg") else panic("it's saved")) == """
+    expect outline("map.svg") == """
       Colors, as designed and as proposed
       (32,232,84) (32,232,84) 1. Fire exit: #20e854, locked
       (63,171,130) (63,171,130) 2. Dinosaurs: #3fab82
@@ -450,7 +407,7 @@ test "essential pairs are counted, marked and listed first, and one that fails e
 }
 
 fn unresolved_captions() -> List<Text> {
-  outline(read_file("map.svg") else panic("it's saved"))
+  outline("map.svg")
     .lines()
     .filter(line => line.contains(" apart under "))
     .map(line => "{(line.cut_last(')').1 else panic("a row has swatches")).trim()}")
@@ -818,7 +775,7 @@ test "a bare color's partner is labeled once the paints are chosen, even if it's
 // Returns the exit code, the errors, the report and the preview's outline, without the labels.
 fn all_but_labels(command: Str) -> (Int, Text, Text, Text) {
   ran = run_command("{command} --preview map.svg")
-  picture = outline(read_file("map.svg") else panic("it's saved"))
+  picture = outline("map.svg")
   (
     Int(ran.exit_code),
     ran.stderr,
@@ -909,24 +866,6 @@ test "a pair of two bare colors isn't left without a label" with scenarios {
     }
   })
 }
-
-// With the range's one gray, Brand gets away from Shop and Cafe, but not from Floor.
-const lobby = """
-  \{
-    "threshold": 10,
-    "max_change": 12,
-    "colors": [
-      \{ "name": "Brand", "color": "#787878", "bare": true },
-      \{ "name": "Floor", "color": "#a0a0a0", "bare": true, "locked": true },
-      \{ "name": "Shop", "color": "#707070", "locked": true },
-      \{ "name": "Cafe", "color": "#686868", "locked": true }
-    ],
-    "tell_apart": [["Brand", "Floor"], ["Brand", "Shop"], ["Brand", "Cafe"]],
-    "vision": [\{ "name": "typical vision", "matrix": [[1, 0, 0], [0, 1, 0], [0, 0, 1]] }]
-  }
-  """
-
-const one_gray = "name,color\nGray,#969696\n"
 
 const artwork = """
   <svg xmlns='http://www.w3.org/2000/svg' width='80' height='40'>

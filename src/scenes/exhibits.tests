@@ -80,3 +80,41 @@ pub const green_paints: [Str] = ["#85bb31", "#3f9b58"]
 // Even with its paints, an essential pair and another are left unresolved.
 pub const crowded_museum = museum(["#57b4ac!", "#5d8994", "#7e8f58", "#8d9a81*"])
 pub const crowded_paints: [Str] = ["#63a384", "#778465", "#909d4a"]
+
+// Red and green look the same to the second kind of vision.
+pub const routes = """
+  \{
+    "threshold": 10,
+    "max_change": 15,
+    "colors": [
+      \{ "name": "Red", "color": "#cc0000", "locked": true },
+      \{ "name": "Green", "color": "#00cc00" },
+      \{ "name": "Blue", "color": "#0000cc" }
+    ],
+    "tell_apart": [["Red", "Green", "Blue"]],
+    "vision": [
+      \{ "name": "typical", "matrix": [[1, 0, 0], [0, 1, 0], [0, 0, 1]] },
+      \{ "name": "red-green", "matrix": [[0.5, 0.5, 0], [0.5, 0.5, 0], [0, 0, 1]] }
+    ]
+  }
+  """
+
+pub const greens = "name,color\nLime,#00ff00\nMoss,#009000\nFern,#00c000\n"
+
+// With the range's one gray, Brand gets away from Shop and Cafe, but not from Floor.
+pub const lobby = """
+  \{
+    "threshold": 10,
+    "max_change": 12,
+    "colors": [
+      \{ "name": "Brand", "color": "#787878", "bare": true },
+      \{ "name": "Floor", "color": "#a0a0a0", "bare": true, "locked": true },
+      \{ "name": "Shop", "color": "#707070", "locked": true },
+      \{ "name": "Cafe", "color": "#686868", "locked": true }
+    ],
+    "tell_apart": [["Brand", "Floor"], ["Brand", "Shop"], ["Brand", "Cafe"]],
+    "vision": [\{ "name": "typical vision", "matrix": [[1, 0, 0], [0, 1, 0], [0, 0, 1]] }]
+  }
+  """
+
+pub const one_gray = "name,color\nGray,#969696\n"
