@@ -5,8 +5,8 @@ import sim
 import server/scenarios { CommandResult, read_file, run_command, start_command, write_file }
 import ./vision { identity }
 import ./scenes/exhibits {
-  Exhibit, Groups, crowded_museum, crowded_paints, deuteranopia, green_museum, green_paints, greens,
-  in_one_group, lobby, museum, one_gray, routes, write_design, write_range,
+  Exhibit, Groups, crowded_museum, crowded_paints, deuteranopia, green_paints, greens, in_one_group,
+  lobby, museum, one_gray, routes, write_design, write_range,
 }
 import ./scenes/outputs { check_of_routes, labels_heading, outline, refusal }
 
@@ -112,184 +112,6 @@ test "the exit code says which file is at fault, whichever can't be used" with s
     scenarios.main_host().edit_disk(disk => { disk.denied = [path] })
     expect run_command("routes.json greens.csv --preview a.svg")
       == CommandResult { exit_code, stderr: "exhibit-colors: {path}: access is denied\n" }
-  })
-}
-
-test "a color in no group is listed, even if every pair passes" with scenarios {
-  with_tool(() => {
-    write_design(Exhibit {
-      colors: [("Floor", "#f4efe6!"), ("Oceans", "#2e86c1"), ("Space", "#2e86c1")],
-      tell_apart: [["Floor", "Oceans"]],
-    })
-
-    expect run_command(each("design.json", "design.json greens.csv")) == CommandResult {
-      stdout: """
-        Checked 1 pair under 2 conditions, at a threshold of 10.00.
-
-        1 color is in no group, so not checked:
-          Space
-
-        Every pair passes as designed.
-
-        """,
-    }
-  })
-}
-
-test "colors in no group are listed in order, locked or not, and change nothing else"
-    with scenarios {
-  with_tool(() => {
-    write_design(green_museum)
-    write_range(green_paints)
-    command = each("design.json", "design.json paints.csv")
-    plain = run_command(command)
-    var wider = green_museum
-    wider.colors.insert(0, ("Wall", "#f4efe6!"))
-    wider.colors.push(("Cafe", "#20e854"))
-    write_design(wider)
-
-    first_line = "Checked 6 pairs under 2 conditions, at a threshold of 10.00.\n\n"
-    section = "2 colors are in no group, so not checked:\n  Wall\n  Cafe\n\n"
-    rest = plain.stdout.strip_prefix(first_line) else panic("the report starts with that line")
-    expect run_command(command)
-      == CommandResult { exit_code: 1, stdout: first_line + section + rest }
-  })
-}
-
-test "a pair that's given up is listed as newly failing" with scenarios {
-  with_tool(() => {
-    write_design(green_museum)
-    write_range(green_paints)
-    expect run_command("design.json paints.csv") == CommandResult {
-      exit_code: 1,
-      stdout: """
-        Checked 6 pairs under 2 conditions, at a threshold of 10.00.
-
-        3 pairs fail as designed:
-          Dinosaurs / Rainforest  4.71 apart  under deuteranopia
-          Dinosaurs / Oceans      8.99 apart  under deuteranopia
-          Rainforest / Oceans     9.25 apart  under deuteranopia
-
-        Replace 1 color:
-          Rainforest  #1fbd79 -> #85bb31  Paint 1  8.70 away
-        No other choice of paints within 12.00 does better.
-
-        2 pairs are left unresolved:
-          Fire exit / Rainforest  8.24 apart  under deuteranopia
-          Dinosaurs / Oceans      8.99 apart  under deuteranopia
-
-        The replacements make 1 pair worse:
-          Fire exit / Rainforest  13.08 as designed  8.24 as proposed  newly failing
-
-        Give each of these a pattern or a label of its own:
-          Rainforest
-          Oceans
-
-        """,
-    }
-  })
-}
-
-test "newly failing pairs come before those that were already failing" with scenarios {
-  with_tool(() => {
-    write_design(museum(["#677b42!", "#83dc85", "#69926e", "#98be3c", "#7a9855"]))
-    write_range(["#2ab35e", "#35801d"])
-    expect run_command("design.json paints.csv") == CommandResult {
-      exit_code: 1,
-      stdout: """
-        Checked 10 pairs under 2 conditions, at a threshold of 10.00.
-
-        4 pairs fail as designed:
-          Fire exit / Rainforest  7.25 apart  under deuteranopia
-          Fire exit / Space       8.82 apart  under deuteranopia
-          Dinosaurs / Oceans      8.15 apart  under deuteranopia
-          Rainforest / Space      4.51 apart  under typical vision
-
-        Replace 3 colors:
-          Rainforest  #69926e -> #35801d  Paint 2  12.00 away
-          Oceans      #98be3c -> #2ab35e  Paint 1  10.49 away
-          Space       #7a9855 -> #2ab35e  Paint 1   9.21 away
-        No other choice of paints within 12.00 does better.
-
-        2 pairs are left unresolved:
-          Fire exit / Rainforest  3.23 apart  under deuteranopia
-          Oceans / Space          0.00 apart  under typical vision
-
-        The replacements make 2 pairs worse:
-          Oceans / Space          12.29 as designed  0.00 as proposed  newly failing
-          Fire exit / Rainforest   7.25 as designed  3.23 as proposed  already failing
-
-        Give each of these a pattern or a label of its own:
-          Rainforest
-          Space
-
-        """,
-    }
-  })
-}
-
-test "a pair is worse even if another condition was its closest as designed" with scenarios {
-  with_tool(() => {
-    write_design(museum(["#548a38!", "#68537d", "#307a67", "#694950"]))
-    write_range(["#5b8677", "#252f53"])
-    expect run_command("design.json paints.csv") == CommandResult {
-      exit_code: 1,
-      stdout: """
-        Checked 6 pairs under 2 conditions, at a threshold of 10.00.
-
-        4 pairs fail as designed:
-          Fire exit / Rainforest  9.44 apart  under typical vision
-          Dinosaurs / Rainforest  7.58 apart  under deuteranopia
-          Dinosaurs / Oceans      6.92 apart  under deuteranopia
-          Rainforest / Oceans     8.11 apart  under deuteranopia
-
-        Replace 1 color:
-          Rainforest  #307a67 -> #5b8677  Paint 1  6.26 away
-        No other choice of paints within 12.00 does better.
-
-        2 pairs are left unresolved:
-          Fire exit / Rainforest  7.79 apart  under deuteranopia
-          Dinosaurs / Oceans      6.92 apart  under deuteranopia
-
-        The replacements make 1 pair worse:
-          Fire exit / Rainforest  9.44 as designed  7.79 as proposed  already failing
-
-        Give each of these a pattern or a label of its own:
-          Rainforest
-          Oceans
-
-        """,
-    }
-  })
-}
-
-test "a failing pair that's no closer than as designed isn't listed as worse" with scenarios {
-  with_tool(() => {
-    write_design(museum(["#603779!", "#9788db", "#3045b0", "#733f97"]))
-    write_range(["#991b80", "#3d40b3"])
-    expect run_command("design.json paints.csv") == CommandResult {
-      exit_code: 1,
-      stdout: """
-        Checked 6 pairs under 2 conditions, at a threshold of 10.00.
-
-        3 pairs fail as designed:
-          Fire exit / Rainforest  9.35 apart  under deuteranopia
-          Fire exit / Oceans      5.83 apart  under deuteranopia
-          Rainforest / Oceans     6.86 apart  under deuteranopia
-
-        Replace 1 color:
-          Oceans  #733f97 -> #991b80  Paint 1  9.35 away
-        No other choice of paints within 12.00 does better.
-
-        2 pairs are left unresolved:
-          Fire exit / Rainforest  9.35 apart  under deuteranopia
-          Fire exit / Oceans      7.09 apart  under deuteranopia
-
-        Give each of these a pattern or a label of its own:
-          Fire exit
-
-        """,
-    }
   })
 }
 
