@@ -2,8 +2,8 @@
 import server/scenarios { CommandResult, run_command }
 import ../main { with_tool }
 import ./exhibits {
-  Exhibit, Groups, crowded_museum, crowded_paints, deuteranopia, green_paints, in_one_group, museum,
-  write_design, write_range,
+  Exhibit, Groups, crowded_museum, crowded_paints, green_paints, in_one_group, museum, write_design,
+  write_range,
 }
 import ./outputs { outline, refusal }
 

@@ -4,8 +4,7 @@ import sim
 import server/scenarios { CommandResult, read_file, read_file_bytes, run_command, write_file }
 import ../main { with_tool }
 import ./exhibits {
-  Exhibit, deuteranopia, green_museum, green_paints, greens, lobby, one_gray, routes, write_design,
-  write_range,
+  Exhibit, green_museum, green_paints, greens, lobby, one_gray, routes, write_design, write_range,
 }
 import ./outputs { outline, refusal }
 

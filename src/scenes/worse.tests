@@ -1,7 +1,7 @@
 // Pairs that a proposal brings closer.
 import server/scenarios { CommandResult, run_command }
 import ../main { with_tool }
-import ./exhibits { deuteranopia, green_museum, green_paints, museum, write_design, write_range }
+import ./exhibits { green_museum, green_paints, museum, write_design, write_range }
 
 test "a pair that's given up is listed as newly failing" with scenarios {
   with_tool(() => {
