@@ -1,12 +1,6 @@
 import random
 import ./design { Design }
-import ./samples { all_apart, all_neighbors, essential_judge, hex, random_options, typical }
-
-// Each gray clashes with itself and the ones next to it.
-fn gray_judge() -> Judge {
-  grays = ["#606060", "#707070", "#808080", "#909090"].map(text => hex(text))
-  Judge.plain(Clashes(grays, [typical()], 8))
-}
+import ./samples { all_apart, all_neighbors, essential_judge, gray_judge, random_options }
 
 fn three_options() -> List<Options> {
   [Options([1, 0, 2], [0, 5, 6]), Options([1, 2, 3], [0, 4, 9]), Options([2, 3, 0], [0, 3, 8])]

@@ -74,6 +74,14 @@ fn puzzle(seed: u64, role_count: Size, paint_count: Size) -> Puzzle {
   Puzzle { design, range: List.filled_by(paint_count, _ => middling(edit rng)) }
 }
 
+// Adds paints from anywhere, so that there are enough candidates to fill several bands of the
+// table.
+fn large_puzzle(seed: u64, role_count: Size, paint_count: Size, added_count: Size) -> Puzzle {
+  var rng = random.new(seed), case = puzzle(seed, role_count, paint_count)
+  for _ in 0..added_count { case.range.push(random_color(edit rng)) }
+  case
+}
+
 // Makes about this share of a puzzle's pairs essential.
 fn Puzzle.with_essential(take self, share: F64) -> Puzzle {
   var rng = random.new(@design.threshold.units + @design.pairs.size)
@@ -210,9 +218,7 @@ test "nothing beats a finished search, with essential pairs put first" (seed: u6
 
 test "nothing beats a finished search, among several bands of paints" {
   set_time_limit(120s)
-  seed = u64(each(0..12))
-  var rng = random.new(seed), case = puzzle(seed, 4, 0)
-  case.range = List.filled_by(2_500, _ => random_color(edit rng))
+  var case = large_puzzle(u64(each(0..12)), 4, 0, 2_500)
   case.design.max_change = 25
   expect Candidates(case.design, case.range).colors.size > 1_024
   expect_unbeaten(case.with_essential(any_share()))
@@ -245,9 +251,7 @@ test "a search that's cut short does no harm, and says it's the best only if it 
 // With 24 colors, an option can have more clashes than the counts' low digits hold.
 test "a search that's cut short does no harm, on a crowded design and a large range" {
   set_time_limit(120s)
-  seed = u64(each(0..4))
-  var rng = random.new(seed), case = puzzle(seed, 24, 100)
-  for _ in 0..1_000 { case.range.push(random_color(edit rng)) }
+  case = large_puzzle(u64(each(0..4)), 24, 100, 1_000)
   expect_no_harm(case.with_essential(any_share()), each(0, 1_000_000))
 }
 
@@ -325,9 +329,7 @@ test "the proposal is the plain version's, with some essential pairs" (
 
 test "the proposal is the plain version's, on a large range" {
   set_time_limit(120s)
-  seed = u64(each(0..4))
-  var rng = random.new(seed), case = puzzle(seed, 10, 300)
-  for _ in 0..1_000 { case.range.push(random_color(edit rng)) }
+  case = large_puzzle(u64(each(0..4)), 10, 300, 1_000)
   expect_plain_answer(case.with_essential(any_share()), each(100_000, 2_000_000))
 }
 
@@ -394,8 +396,7 @@ test "colors in no group change nothing, wherever they stand and the work runs o
 test "colors in no group change nothing, on a large range" {
   set_time_limit(120s)
   seed = u64(each(0..4))
-  var rng = random.new(seed), case = puzzle(seed, 10, 300)
-  for _ in 0..2_000 { case.range.push(random_color(edit rng)) }
+  case = large_puzzle(seed, 10, 300, 2_000)
   expect_unchecked_to_change_nothing(case.with_essential(any_share()), seed, each(1, 40), 2_000_000)
 }
 

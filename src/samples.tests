@@ -57,6 +57,12 @@ pub fn random_options(edit rng: random.Rng) -> List<Options> {
   })
 }
 
+// Each gray clashes with itself and the ones next to it.
+pub fn gray_judge() -> Judge {
+  grays = ["#606060", "#707070", "#808080", "#909090"].map(text => hex(text))
+  Judge.plain(Clashes(grays, [typical()], 8))
+}
+
 pub fn random_judge(edit rng: random.Rng) -> Judge {
   threshold = Threshold.units(rng.between(1_500, 6_000))
   Judge.plain(Clashes(List.filled_by(700, _ => random_color(edit rng)), [red_green()], threshold))

@@ -1,11 +1,4 @@
-import ./clashes { Clashes }
-import ./samples { hex, typical }
-
-// Each gray clashes with itself and the ones next to it.
-fn gray_judge() -> Judge {
-  grays = ["#606060", "#707070", "#808080", "#909090"].map(text => hex(text))
-  Judge.plain(Clashes(grays, [typical()], 8))
-}
+import ./samples { gray_judge }
 
 fn among(candidates: [Candidate]) -> Options {
   Options(candidates, List.filled_by(candidates.size, position => u16(position)))
