@@ -208,8 +208,8 @@ The proofs stop at these, which are only tested:
 - **That the command doesn't panic.** The proofs are about runs that finish. Indexes, overflow and
   the range of a look are checked as it runs.
 
-The proposal's claims are on `propose` and `marks_lose_no_solution` in
-[src/plan.stet](src/plan.stet), those about worse pairs are on `worse_pairs_are_listed` in
+The proposal's claims are on `propose` in [src/plan.stet](src/plan.stet) and on
+`essentials_lose_no_solution` in [src/rules.stet](src/rules.stet), those about worse pairs are on `worse_pairs_are_listed` in
 [src/verdict.stet](src/verdict.stet), and those about labels are on `needed` in
 [src/labels.stet](src/labels.stet). The lemmas are in src/proofs/, src/costs.stet and
 src/bounds.stet, and none of them is compiled.

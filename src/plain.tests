@@ -23,8 +23,8 @@ data Solution { picks: List<Size>, cost: Int }
 pub fn propose(design: Design, range: [Rgb], work_limit: Int) -> Answer {
   (answer, resolves_all) = searched(design, range, work_limit)
   if resolves_all or design.essential.is_empty() { return answer }
-  (unmarked, does_better) = searched(Design { ..design, essential: Set() }, range, work_limit)
-  if does_better { unmarked } else { answer }
+  (relaxed, does_better) = searched(Design { ..design, essential: Set() }, range, work_limit)
+  if does_better { relaxed } else { answer }
 }
 
 // Also returns whether the answer resolves every pair.

@@ -411,7 +411,7 @@ test "paints that resolve every pair are found whichever pairs are essential" {
   (case.design.threshold, case.design.max_change) = (6, 20)
   work_limit = each(0, 3_000, 30_000)
   if not propose(case.design, named(case.range), work_limit).unresolved.is_empty() { return }
-  marked = case.with_essential(each(0.3, 1.0))
-  expect propose(marked.design, named(marked.range), work_limit).unresolved.is_empty()
-  expect_plain_answer(marked, work_limit)
+  hemmed_in = case.with_essential(each(0.3, 1.0))
+  expect propose(hemmed_in.design, named(hemmed_in.range), work_limit).unresolved.is_empty()
+  expect_plain_answer(hemmed_in, work_limit)
 }

@@ -1,6 +1,91 @@
 // Why what's proved of the search's options and table holds of the paints themselves.
 part of plan
 
+// The claims of `propose` in one, so that each search can be said to keep them.
+spec fn Plan.keeps_rules(self, design: Design, range: Range) -> Bool {
+  @keeps_locks(design)
+    and @names_its_paints(design, range)
+    and is_allowed(design, range.colors, @colors)
+    and @unresolved.size == failure_count(design, @colors)
+    and not does_harm(design, @colors)
+    and @lists_no_harm(design)
+    and not fails_more(design, @colors, design.colors())
+    and @needs_each_replacement(design)
+    and needs_each_group(design, @colors)
+    and if @is_best { is_unbeaten(design, range.colors, @colors) }
+}
+
+// The search had every allowed paint and the true verdicts, so its scores are those of the colors.
+proof fn search_keeps_rules(
+  design: Design,
+  range: Range,
+  work_limit: Size,
+  candidates: Candidates,
+  judge: Judge,
+  picks: List<Size>,
+  plan: Plan,
+) {
+  spec colors = plan.colors
+
+  require is_set_up(design, range.colors, candidates, judge), plan.fits(design)
+  require search.choose(judge, candidates.options, design.pairs, work_limit)
+    == Choice { picks, is_best: plan.is_best }
+  require plan.unresolved == verdict.unresolved(design, colors)
+  require stand_for(candidates, picks, colors)
+  require every i, pick in picks { (plan.replacements[i] is none) == (pick == 0) }
+  require plan.keeps_locks(design), plan.names_its_paints(design, range)
+
+  claim plan.keeps_rules(design, range)
+
+  prove is_allowed(design, range.colors, colors)
+  scores_agree(design, range.colors, candidates, judge, picks, colors)
+  rival_is_offered(design, range.colors, candidates, judge, design.colors())
+  design_does_no_harm(design)
+  prove score_with(design, colors).is_no_worse_than(score_with(design, design.colors()))
+  prove score_with(design, colors).harms == 0
+  prove not does_harm(design, colors)
+  prove every i, role in design.roles {
+    score_with(design, colors.with_item_at(i, role.color))
+      == score_of(judge, candidates.options, design.pairs, picks.with_item_at(i, 0))
+  } by {
+    option_is_true(design, range.colors, candidates, judge, i, 0)
+    scores_agree(
+      design,
+      range.colors,
+      candidates,
+      judge,
+      picks.with_item_at(i, 0),
+      colors.with_item_at(i, role.color),
+    )
+  }
+
+  prove every fewer: List<Rgb> {
+    if has_some_undone(design, colors, fewer) {
+      does_harm(design, fewer) or breaks_a_pair(design, colors, fewer)
+    }
+  } by {
+    undoing_agrees(design, range.colors, candidates, judge, picks, colors, fewer)
+  }
+
+  prove every rival: List<Rgb> {
+    if plan.is_best and is_allowed(design, range.colors, rival) and not does_harm(design, rival) {
+      is_as_good(design, colors, rival)
+    }
+  } by {
+    rival_is_offered(design, range.colors, candidates, judge, rival)
+    prove score_with(design, rival).harms == 0
+  }
+
+  prove every listed in plan.unresolved {
+    if design.essential.has(listed.pair) {
+      pair_fails(design, design.colors(), listed.pair)
+        and listed.closest.distance >= listed.as_designed
+    }
+  } by {
+    verdict.unharmed_is_no_closer(design, colors, listed)
+  }
+}
+
 spec fn offers_all(
   candidates: Candidates,
   role: Role,
@@ -183,7 +268,7 @@ proof fn undoing_agrees(
 }
 
 // Whether colors that resolve every pair compare with others as they would with none essential.
-spec fn are_marks_moot(
+spec fn are_essentials_moot(
   design: Design,
   ordinary: Design,
   range: [Rgb],
@@ -203,7 +288,7 @@ spec fn are_marks_moot(
     and is_allowed(design, range, other) == is_allowed(ordinary, range, other)
 }
 
-proof fn marks_are_moot(
+proof fn essentials_are_moot(
   design: Design,
   ordinary: Design,
   range: [Rgb],
@@ -212,7 +297,7 @@ proof fn marks_are_moot(
 ) {
   require identical(ordinary, design.with_no_essential_pairs())
   require failure_count(ordinary, solved) == 0
-  claim are_marks_moot(design, ordinary, range, solved, other)
+  claim are_essentials_moot(design, ordinary, range, solved, other)
 
   prove every pair in design.pairs {
     pair_fails(design, solved, pair) == pair_fails(ordinary, solved, pair)
@@ -223,4 +308,17 @@ proof fn marks_are_moot(
   prove essential_failure_count(ordinary, other) == 0
   prove essential_failure_count(design, solved) == 0
   prove essential_failure_count(design, other) <= failure_count(design, other)
+}
+
+// A plan that resolves every pair with none essential keeps the rules whichever are.
+proof fn full_solution_keeps_rules(design: Design, ordinary: Design, range: Range, plan: Plan) {
+  require identical(ordinary, design.with_no_essential_pairs())
+  require plan.keeps_rules(ordinary, range), plan.unresolved.is_empty()
+  claim plan.keeps_rules(design, range)
+
+  prove every other: List<Rgb> {
+    are_essentials_moot(design, ordinary, range.colors, plan.colors, other)
+  } by {
+    essentials_are_moot(design, ordinary, range.colors, plan.colors, other)
+  }
 }
