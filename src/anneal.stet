@@ -100,8 +100,8 @@ simd fn gumbel_noise(edit rng: random.Rng, count: Size) -> List<F32> {
 type Turn { clash_size: F32, heat: F32, noise: [F32], least_noise: F32 }
 
 // This never falls as an argument rises, even by rounding. So lower bounds on those give one on it.
-inline fn Turn.energy(self, clashes: F32, change: u16, noise: F32) -> F32 {
-  clashes + F32(change) / @clash_size + @heat * noise
+inline fn Turn.energy(self, severity: F32, change: u16, noise: F32) -> F32 {
+  severity + F32(change) / @clash_size + @heat * noise
 }
 
 // An energy and an option in one number, which is in order of energy and then of option.
@@ -123,26 +123,26 @@ simd fn lowest_energy(board: Board, slot: Size, turn: Turn, edit scratch: [Bits]
   options = board.slots[slot].options
   edit least = scratch[..options.members.size]
   least.copy_from(options.members)
-  fewest = board.keep_least(slot, edit least)
+  mildest = board.keep_least_severe(slot, edit least)
   var group_count = 0
   for set in least { group_count += groups_in(set).count_ones() }
 
-  // The winner nearly always has the fewest clashes. If many options do, a scan soon meets one.
+  // The winner nearly always has the least severity. If many options do, a scan soon meets one.
   if group_count * options_per_group > options.count() {
-    return scan(board, slot, turn, fewest, ranked(F32.infinity(), 0))
+    return scan(board, slot, turn, mildest, ranked(F32.infinity(), 0))
   }
 
-  scan(board, slot, turn, fewest + 1, lowest_among(options, least, fewest, turn))
+  scan(board, slot, turn, mildest + 1, lowest_among(options, least, mildest, turn))
 }
 
-// Finds the lowest of some options that all have the same number of clashes.
-inline fn lowest_among(options: Options, sets: [Bits], clashes: Int, turn: Turn) -> Ranked {
+// Finds the lowest of some options that all have the same severity.
+inline fn lowest_among(options: Options, sets: [Bits], severity: Int, turn: Turn) -> Ranked {
   var energies = [F32.infinity(); group_size], picks = [u32.max_value(); group_size]
   options.each_group(sets, (group, lanes) => {
     var noise = [F32(0); group_size]
     for k in 0..group_size { noise[k] = turn.noise[Int(group.options[k])] }
     for k in 0..group_size {
-      energy = turn.energy(F32(clashes), group.changes[k], noise[k])
+      energy = turn.energy(F32(severity), group.changes[k], noise[k])
       is_lower = (energy < energies[k]) | ((energy == energies[k]) & (group.options[k] < picks[k]))
       is_taken = is_lower & ((lanes >> k) & 1 == 1)
       picks[k] = if is_taken { group.options[k] } else { picks[k] }
@@ -161,19 +161,19 @@ inline fn lowest_among(options: Options, sets: [Bits], clashes: Int, turn: Turn)
 
 const block_size = 64
 
-// Returns the lowest of `known` and the options that have at least this many clashes. It only looks
-// up an option's clashes if its noise is low enough for it to win.
-inline fn scan(board: Board, slot: Size, turn: Turn, clashes: Int, known: Ranked) -> Size {
+// Returns the lowest of `known` and the options that are at least this severe. It only looks
+// up an option's severity if its noise is low enough for it to win.
+inline fn scan(board: Board, slot: Size, turn: Turn, severity: Int, known: Ranked) -> Size {
   changes = board.slots[slot].options.changes
   var lowest = known
   for start in 0..changes.size by block_size {
     (change, bar) = (changes[start], energy_of(lowest))
-    if turn.energy(F32(clashes), change, turn.least_noise) > bar { break }
+    if turn.energy(F32(severity), change, turn.least_noise) > bar { break }
     noise = turn.noise[start..][..block_size]
     var left = u64(0)
     for part in 0..block_size / group_size {
       found = masks.bitmask_x16(
-        k => turn.energy(F32(clashes), change, noise[part * group_size + k]) <= bar
+        k => turn.energy(F32(severity), change, noise[part * group_size + k]) <= bar
       )
       left |= u64(found) << (part * group_size)
     }
@@ -182,8 +182,7 @@ inline fn scan(board: Board, slot: Size, turn: Turn, clashes: Int, known: Ranked
       option = start + masks.first_set_bit(left)
       left = masks.clear_first_set_bit(left)
       if option >= changes.size { break }
-      energy =
-        turn.energy(F32(board.clash_count(slot, option)), changes[option], turn.noise[option])
+      energy = turn.energy(F32(board.severity(slot, option)), changes[option], turn.noise[option])
       lowest = min(lowest, ranked(energy, u32(option)))
     }
   }

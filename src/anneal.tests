@@ -46,7 +46,7 @@ test "a turn picks the first option with the lowest energy" {
     noise = List.filled_by(200 + block_size, _ => F32(rng.between(-8, 2)))
     turn = Turn { clash_size: 16.0, heat: F32(rng.below(9)) / 16.0, noise, least_noise: -8.0 }
     energies = List.filled_by(choices[0].count(), k => {
-      F32(board.clash_count(0, k)) + F32(choices[0].changes[k]) / 16.0 + turn.heat * noise[k]
+      F32(board.severity(0, k)) + F32(choices[0].changes[k]) / 16.0 + turn.heat * noise[k]
     })
 
     expect lowest_energy(board, 0, turn, edit scratch) == energies.find_min_by(energy => energy)

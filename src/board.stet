@@ -18,7 +18,7 @@ pub data Slot {
   neighbors: List<Size>,  // The other slots that it must be told apart from.
 }
 
-// A count of clashes times the penalty for one can be too large for an Int.
+// A severity times the penalty can be too large for an Int.
 pub type Cost = i128
 
 // An option for each slot, and the cost of them all.
@@ -36,10 +36,12 @@ pub type Board {
   pub readonly slots: [Slot],
   wirings: Frozen<List<Wiring>>,
 
-  // The cost of one clash. It's more than all changes together, so fewer clashes always cost less.
+  // The cost of one clash. It's more than all changes together, so a lower severity always
+  // costs less.
   pub readonly penalty: Int,
 
-  // A fault counts as this many of the next lesser kind, which is more than there can be.
+  // In a severity, a fault counts as this many of the next lesser kind, which is more than there
+  // can be.
   pub readonly base: Int,
   pub readonly picks: List<Size?>,
 
@@ -52,7 +54,7 @@ pub type Board {
   // What each slot's pick clashes with in its wiring's bands, as the neighbors were last told.
   told: List<Bits>,
 
-  // The changes of the placed slots, and the penalties for their clashes.
+  // The changes of the placed slots, and the penalties for their faults.
   pub readonly cost: Cost = 0,
 
   // How many options a plain search would have looked at by now, roughly. A search is limited by
@@ -117,7 +119,7 @@ pub spec fn Board.is_empty(self) -> Bool {
   @is_up_to_date() and every pick in @picks { pick is none }
 }
 
-pub spec fn Board.counts(self, slot: Int) -> [Int] { @problem().counts(@picks, slot) }
+pub spec fn Board.severities(self, slot: Int) -> [Int] { @problem().severities(@picks, slot) }
 
 // Returns a board on which no slot is placed.
 pub simd fn Board.new(judge: read Judge, slots: [Slot]) -> Board {
@@ -218,13 +220,14 @@ inline fn count_fixed(table: Clashes, slot: Slot, first: Size, edit counts: Coun
   }
 }
 
-// How many fixed or placed neighbors an option clashes with, where a graver fault counts as many.
-pub inline fn Board.clash_count(self, slot: Size, option: Size) -> Int {
+// An option's faults with its fixed and placed neighbors, as one number in which a graver fault
+// outweighs all of the lesser ones. If no pair is essential, it's just the count of clashes.
+pub inline fn Board.severity(self, slot: Size, option: Size) -> Int {
   claim if @is_up_to_date() {
-    option < @counts(slot).size and result == @counts(slot)[option]
+    option < @severities(slot).size and result == @severities(slot)[option]
   }
 
-  if @judge.has_essentials() { return @weighed_count(slot, option) }
+  if @judge.has_essentials() { return @severity_with_essentials(slot, option) }
   @fault_count(:clash, slot, option)
 }
 
@@ -248,7 +251,7 @@ pub fn Board.cost_of(self, slot: Size, option: Size) -> Cost {
   claim option < @problem().option_count(slot)
   claim if @is_up_to_date() { result == @problem().cost_of(@picks, slot, option) }
 
-  @clash_count(slot, option) * @penalty + @slots[slot].options.changes[option]
+  @severity(slot, option) * @penalty + @slots[slot].options.changes[option]
 }
 
 // Whether some sets have kept just those of their options whose count is least.
@@ -270,20 +273,19 @@ pub spec fn keeps_least(
     }
 }
 
-// Takes some of a slot's options, keeps those with the fewest clashes, and returns how many that
-// is.
-pub inline fn Board.keep_least(self, slot: Size, edit sets: [Bits]) -> Int {
+// Takes some of a slot's options, keeps those whose severity is least, and returns that severity.
+pub inline fn Board.keep_least_severe(self, slot: Size, edit sets: [Bits]) -> Int {
   claim slot < @slots.size
   claim if @is_up_to_date() and @slots[slot].options.covers(old sets) {
-    keeps_least(@slots[slot].options, @counts(slot), old sets, sets, result)
+    keeps_least(@slots[slot].options, @severities(slot), old sets, sets, result)
   }
 
-  if @judge.has_essentials() { return @keep_least_grave(slot, edit sets) }
-  @keep_fewest(:clash, slot, edit sets)
+  if @judge.has_essentials() { return @keep_least_severe_with_essentials(slot, edit sets) }
+  @keep_fewest_of(:clash, slot, edit sets)
 }
 
-// Does the same for just one fault.
-inline fn Board.keep_fewest(self, fault: Fault, slot: Size, edit sets: [Bits]) -> Int {
+// Does the same by the count of just one fault.
+inline fn Board.keep_fewest_of(self, fault: Fault, slot: Size, edit sets: [Bits]) -> Int {
   spec counts = @problem().fault_counts(fault, @picks, slot)
   claim slot < @slots.size
   claim if @is_up_to_date() and @slots[slot].options.covers(old sets) {
@@ -302,15 +304,15 @@ inline fn Board.keep_fewest(self, fault: Fault, slot: Size, edit sets: [Bits]) -
 // Returns the first of the options that cost least.
 pub simd fn Board.cheapest(edit self, slot: Size) -> Size {
   proved require @is_up_to_date()
-  claim is_wish(@counts(slot), result)
+  claim is_wish(@severities(slot), result)
 
-  if @clash_count(slot, 0) == 0 { return 0 }
+  if @severity(slot, 0) == 0 { return 0 }
   options = @slots[slot].options
   var room = replace(edit @scratch.least, [])
   edit least = room[..options.members.size]
   least.copy_from(options.members)
-  _ = @keep_least(slot, edit least)
-  prove every option in 0..@counts(slot).size { options.is_in(options.members, option) }
+  _ = @keep_least_severe(slot, edit least)
+  prove every option in 0..@severities(slot).size { options.is_in(options.members, option) }
   wish = options.first_from(0, least)
   @scratch.least = room
   wish
@@ -318,39 +320,39 @@ pub simd fn Board.cheapest(edit self, slot: Size) -> Size {
 
 pub fn Board.cheapest_first(edit self, slot: Size) -> List<Size> {
   proved require @is_up_to_date()
-  claim every option in 0..@counts(slot).size {
+  claim every option in 0..@severities(slot).size {
     any listed in result { listed == option }
   }
 
-  claim every option in result { option < @counts(slot).size }
+  claim every option in result { option < @severities(slot).size }
   claim every j in 0..result.size {
-    every i in 0..j { comes_first(@counts(slot), result[i], result[j]) }
+    every i in 0..j { comes_first(@severities(slot), result[i], result[j]) }
   }
 
-  counts = List.filled_by(@slots[slot].options.count(), option => @clash_count(slot, option))
-  options = in_order_of(counts)
+  severities = List.filled_by(@slots[slot].options.count(), option => @severity(slot, option))
+  options = in_order_of(severities)
   @add_work(options.size * 8)
   options
 }
 
-pub spec fn comes_first(counts: [Int], first: Int, second: Int) -> Bool {
-  counts.get(first) is some(own)
-    and counts.get(second) is some(other)
+pub spec fn comes_first(severities: [Int], first: Int, second: Int) -> Bool {
+  severities.get(first) is some(own)
+    and severities.get(second) is some(other)
     and (own < other or (own == other and first <= second))
 }
 
-fn in_order_of(counts: [Int]) -> List<Size> {
-  claim every option in 0..counts.size {
+fn in_order_of(severities: [Int]) -> List<Size> {
+  claim every option in 0..severities.size {
     any listed in result { listed == option }
   }
 
-  claim every option in result { option < counts.size }
+  claim every option in result { option < severities.size }
   claim every j in 0..result.size {
-    every i in 0..j { comes_first(counts, result[i], result[j]) }
+    every i in 0..j { comes_first(severities, result[i], result[j]) }
   }
 
-  var options = List<Size>.filled_by(counts.size, option => option)
-  options.sort_by_int(option => counts[option])
+  var options = List<Size>.filled_by(severities.size, option => option)
+  options.sort_by_int(option => severities[option])
   options
 }
 
@@ -479,7 +481,7 @@ pub fn Board.place_all(edit self, picks: [Size]) {
 
 // Whether a slot has the first of its cheapest options.
 pub spec fn has_wish(problem: Problem, picks: [Size?], slot: Int) -> Bool {
-  picks.get(slot) is some(some(option)) and is_wish(problem.counts(picks, slot), option)
+  picks.get(slot) is some(some(option)) and is_wish(problem.severities(picks, slot), option)
 }
 
 // Moves slots of a full board to their cheapest options, until each has its cheapest. It looks
@@ -525,9 +527,11 @@ fn Board.grant_wish(edit self, slot: Size) -> Bool {
   proof costs.move_changes_cost(@problem(), @picks, slot, option)
   @place(slot, option)
   prove every other in 0..@slots.size {
-    if not @slots[slot].neighbors.has(other) { @counts(other) == @problem().counts(before, other) }
+    if not @slots[slot].neighbors.has(other) {
+      @severities(other) == @problem().severities(before, other)
+    }
   } by {
-    costs.move_keeps_counts(@problem(), before, slot, option, other)
+    costs.move_keeps_severities(@problem(), before, slot, option, other)
   }
 
   true

@@ -88,7 +88,7 @@ test "after any moves, a graver fault counts for more than all of the lesser one
 
     faults = List.filled_by(choices[slot].count(), option => faults_of(board, slot, option))
     for option, found in faults {
-      expect board.clash_count(slot, option) == (found[0] * 17 + found[1]) * 17 + found[2]
+      expect board.severity(slot, option) == (found[0] * 17 + found[1]) * 17 + found[2]
     }
 
     expect board.cheapest(slot) == faults.find_min_by(found => (found[0], found[1], found[2]))

@@ -44,7 +44,7 @@ pub spec fn is_open(picks: [Size?], slot: Int) -> Bool {
 pub spec fn are_wishes(problem: Problem, picks: [Size?], wishes: [Size]) -> Bool {
   wishes.size <= picks.size and every slot, wish in wishes {
     if picks[slot] is none {
-      is_wish(problem.counts(picks, slot), wish)
+      is_wish(problem.severities(picks, slot), wish)
     } else {
       picks[slot] == wish
     }
@@ -65,7 +65,7 @@ pub spec fn wished(problem: Problem, start: [Size?], picks: [Size?], end: Int) -
   if end <= 0 { return 0 }
   wished(problem, start, picks, end - 1)
     + if is_open(picks, end - 1) {
-      problem.cost_of(start, end - 1, wish_of(problem.counts(start, end - 1)))
+      problem.cost_of(start, end - 1, wish_of(problem.severities(start, end - 1)))
     } else {
       0
     }
@@ -85,9 +85,9 @@ pub spec fn Toll.is_due(self, problem: Problem, picks: [Size?]) -> Bool {
     and problem.links(@first, @second) > 0
     and problem.is_price(
       @first,
-      problem.counts(picks, @first),
+      problem.severities(picks, @first),
       @second,
-      problem.counts(picks, @second),
+      problem.severities(picks, @second),
       @price,
     )
 }
@@ -128,7 +128,7 @@ proof fn placing_takes_wish(
   claim wished(problem, start, picks.with_item_at(slot, option), end)
     == wished(problem, start, picks, end)
       - if slot < end {
-        problem.cost_of(start, slot, wish_of(problem.counts(start, slot)))
+        problem.cost_of(start, slot, wish_of(problem.severities(start, slot)))
       } else {
         0
       }
@@ -168,7 +168,7 @@ spec fn new_tally(
   }
 }
 
-spec fn new_clashes(
+spec fn new_severity(
   problem: Problem,
   start: [Size?],
   picks: [Size?],
@@ -191,14 +191,14 @@ proof fn placing_raises_floor(
     is_open(picks, slot),
     option < problem.option_count(slot)
 
-  spec regret = problem.regret(slot, problem.counts(start, slot), option)
+  spec regret = problem.regret(slot, problem.severities(start, slot), option)
   claim regret >= 0, if option == wishes[slot] { regret == 0 }
   claim floor_of(problem, start, picks.with_item_at(slot, option))
     == floor_of(problem, start, picks)
       + regret
-      + new_clashes(problem, start, picks, slot, option) * problem.penalty()
+      + new_severity(problem, start, picks, slot, option) * problem.penalty()
 
-  prove is_wish(problem.counts(start, slot), wishes[slot])
+  prove is_wish(problem.severities(start, slot), wishes[slot])
   prove regret == problem.cost_of(start, slot, option) - problem.cost_of(start, slot, wishes[slot])
   costs.move_changes_cost(problem, picks, slot, option)
   placing_takes_wish(problem, start, picks, slot, option, picks.size)
@@ -222,8 +222,8 @@ proof fn placing_raises_floor(
     problem.tally(start, slot, option),
     new_tally(problem, start, picks, slot, option),
   )
-  prove problem.clashes(picks, slot, option)
-    == problem.clashes(start, slot, option) + new_clashes(problem, start, picks, slot, option)
+  prove problem.severity(picks, slot, option)
+    == problem.severity(start, slot, option) + new_severity(problem, start, picks, slot, option)
 }
 
 proof fn hits_add_up(
@@ -298,10 +298,10 @@ proof fn toll_is_paid(
   )
   prove problem.hits(:clash, half, toll.first, problem.painted(toll.second, other)) == clash
   prove new_faults(problem, :clash, start, half, toll.second, other) >= Int(clash)
-  prove new_clashes(problem, start, half, toll.second, other) >= Int(clash)
-  prove new_clashes(problem, start, half, toll.second, other) * problem.penalty()
+  prove new_severity(problem, start, half, toll.second, other) >= Int(clash)
+  prove new_severity(problem, start, half, toll.second, other) * problem.penalty()
     >= if clash { problem.penalty() } else { 0 }
-  prove new_clashes(problem, start, picks, toll.first, own) * problem.penalty() >= 0
+  prove new_severity(problem, start, picks, toll.first, own) * problem.penalty() >= 0
 }
 
 proof fn tolls_add_up(
@@ -460,7 +460,7 @@ pub proof fn peace_costs_floor(
       problem.judge.is_mutual(painted, problem.painted(other, wishes.get(other) else 0))
     }
 
-    prove new_clashes(problem, start, picks, last, wishes[last]) == 0
+    prove new_severity(problem, start, picks, last, wishes[last]) == 0
     placing_raises_floor(problem, start, wishes, picks, last, wishes[last])
     peace_costs_floor(problem, start, wishes, picks.with_item_at(last, wishes[last]), last)
   }

@@ -124,7 +124,7 @@ pub spec fn Tally.is_below(self, other: Tally) -> Bool {
   @all < other.all
 }
 
-// The counts as the digits of one number. From here on, that's what's meant by a number of clashes.
+// The counts as the digits of one number, which is their *severity*.
 pub spec fn Tally.weighed(self, base: Int) -> Int {
   opaque
 
@@ -152,7 +152,7 @@ pub spec fn Problem.tally(self, picks: [Size?], slot: Int, option: Int) -> Tally
   }
 }
 
-pub spec fn Problem.clashes(self, picks: [Size?], slot: Int, option: Int) -> Int {
+pub spec fn Problem.severity(self, picks: [Size?], slot: Int, option: Int) -> Int {
   opaque
 
   claim result >= 0
@@ -161,20 +161,19 @@ pub spec fn Problem.clashes(self, picks: [Size?], slot: Int, option: Int) -> Int
   @tally(picks, slot, option).weighed(@base())
 }
 
-// That count for each of a slot's options.
-pub spec fn Problem.counts(self, picks: [Size?], slot: Int) -> [Int] {
+pub spec fn Problem.severities(self, picks: [Size?], slot: Int) -> [Int] {
   opaque
 
   claim result.size == @option_count(slot)
-  claim every option, count in result { count == @clashes(picks, slot, option) }
+  claim every option, severity in result { severity == @severity(picks, slot, option) }
 
-  range_list(0, @option_count(slot)).map(option => @clashes(picks, slot, option))
+  range_list(0, @option_count(slot)).map(option => @severity(picks, slot, option))
 }
 
-// Whether an option is the first of those with the fewest clashes.
-pub spec fn is_wish(counts: [Int], wish: Int) -> Bool {
-  0 <= wish < counts.size and every option, count in counts {
-    if option < wish { count > counts[wish] } else { count >= counts[wish] }
+// Whether an option is the first of those that are least severe.
+pub spec fn is_wish(severities: [Int], wish: Int) -> Bool {
+  0 <= wish < severities.size and every option, severity in severities {
+    if option < wish { severity > severities[wish] } else { severity >= severities[wish] }
   }
 }
 
@@ -200,7 +199,7 @@ pub spec fn Problem.total_tally(self, picks: [Size?]) -> Tally {
   }
 }
 
-pub spec fn Problem.total_clashes(self, picks: [Size?]) -> Int {
+pub spec fn Problem.total_severity(self, picks: [Size?]) -> Int {
   @total_tally(picks).weighed(@base())
 }
 
@@ -231,12 +230,12 @@ pub spec fn Problem.penalty(self) -> Int { 1 + @most_change(@slots.size) }
 pub spec fn Problem.cost(self, picks: [Size?]) -> Int {
   opaque
 
-  @total_clashes(picks) * @penalty() + @total_change(picks, @slots.size)
+  @total_severity(picks) * @penalty() + @total_change(picks, @slots.size)
 }
 
 // What an option adds to the cost, given the other slots that are placed.
 pub spec fn Problem.cost_of(self, picks: [Size?], slot: Int, option: Int) -> Int {
-  @clashes(picks, slot, option) * @penalty() + @change(slot, option)
+  @severity(picks, slot, option) * @penalty() + @change(slot, option)
 }
 
 pub spec fn Problem.cost_of_pick(self, picks: [Size?], slot: Int, pick: Size?) -> Int {
@@ -262,8 +261,8 @@ spec fn Problem.tally_of_pick(self, picks: [Size?], slot: Int, pick: Size?) -> T
   }
 }
 
-spec fn Problem.clashes_of_pick(self, picks: [Size?], slot: Int, pick: Size?) -> Int {
-  if pick is some(option) { @clashes(picks, slot, option) } else { 0 }
+spec fn Problem.severity_of_pick(self, picks: [Size?], slot: Int, pick: Size?) -> Int {
+  if pick is some(option) { @severity(picks, slot, option) } else { 0 }
 }
 
 pub spec fn Problem.change_of_pick(self, slot: Int, pick: Size?) -> Int {
@@ -293,8 +292,8 @@ pub proof fn move_changes_faults(
   claim problem.faults_before(fault, picks, slot, option, end) >= was
 }
 
-// A slot's counts only depend on its neighbors.
-pub proof fn move_keeps_counts(
+// A slot's severities only depend on its neighbors.
+pub proof fn move_keeps_severities(
   problem: Problem,
   picks: [Size?],
   moved: Int,
@@ -304,10 +303,10 @@ pub proof fn move_keeps_counts(
   require 0 <= moved < picks.size, problem.links(slot, moved) == 0
 
   spec after = picks.with_item_at(moved, pick)
-  claim problem.counts(after, slot) == problem.counts(picks, slot)
+  claim problem.severities(after, slot) == problem.severities(picks, slot)
 
   prove every option in 0..problem.option_count(slot) {
-    problem.clashes(after, slot, option) == problem.clashes(picks, slot, option)
+    problem.severity(after, slot, option) == problem.severity(picks, slot, option)
   } by {
     prove every fault: Fault {
       problem.faults(fault, after, slot, option) == problem.faults(fault, picks, slot, option)
@@ -404,12 +403,12 @@ pub proof fn move_changes_change(
   if end > 0 { move_changes_change(problem, picks, moved, pick, end - 1) }
 }
 
-proof fn move_changes_clashes(problem: Problem, picks: [Size?], moved: Int, pick: Size?) {
+proof fn move_changes_severity(problem: Problem, picks: [Size?], moved: Int, pick: Size?) {
   require problem.is_valid(), picks.size == problem.slots.size, 0 <= moved < picks.size
 
   spec after = picks.with_item_at(moved, pick)
-  claim problem.total_clashes(after) + problem.clashes_of_pick(picks, moved, picks[moved])
-    == problem.total_clashes(picks) + problem.clashes_of_pick(picks, moved, pick)
+  claim problem.total_severity(after) + problem.severity_of_pick(picks, moved, picks[moved])
+    == problem.total_severity(picks) + problem.severity_of_pick(picks, moved, pick)
 
   spec (size, base) = (picks.size, problem.base())
   spec (was, now) =
@@ -431,7 +430,7 @@ pub proof fn move_changes_cost(problem: Problem, picks: [Size?], moved: Int, pic
       - problem.cost_of_pick(picks, moved, picks[moved])
 
   move_changes_change(problem, picks, moved, pick, picks.size)
-  move_changes_clashes(problem, picks, moved, pick)
+  move_changes_severity(problem, picks, moved, pick)
 }
 
 // Picks that cost no more have no graver faults, and if they have the same, no more change.
@@ -446,12 +445,12 @@ pub proof fn cost_keeps_order(problem: Problem, picks: [Size?], rival: [Size?]) 
   }
 
   weights_keep_order(problem.base(), other, own)
-  prove problem.total_clashes(picks) <= problem.total_clashes(rival)
+  prove problem.total_severity(picks) <= problem.total_severity(rival)
 }
 
-// Fewer clashes always cost less, so a slot's wish is its cheapest option.
+// A lower severity always costs less, so a slot's wish is its cheapest option.
 pub proof fn wish_is_cheapest(problem: Problem, picks: [Size?], slot: Int, wish: Int, option: Int) {
-  require is_wish(problem.counts(picks, slot), wish), 0 <= option < problem.option_count(slot)
+  require is_wish(problem.severities(picks, slot), wish), 0 <= option < problem.option_count(slot)
   claim problem.cost_of(picks, slot, wish) <= problem.cost_of(picks, slot, option)
 }
 
@@ -464,31 +463,32 @@ pub proof fn empty_costs_nothing(problem: Problem, picks: [Size?], end: Int) {
   if end > 0 { empty_costs_nothing(problem, picks, end - 1) }
 }
 
-pub spec fn wish_of(counts: [Int]) -> Int {
+pub spec fn wish_of(severities: [Int]) -> Int {
   opaque
 
-  claim every wish in 0..counts.size {
-    if is_wish(counts, wish) { result == wish }
+  claim every wish in 0..severities.size {
+    if is_wish(severities, wish) { result == wish }
   }
 
-  range_list(0, counts.size).find_where(option => is_wish(counts, option)) else 0
+  range_list(0, severities.size).find_where(option => is_wish(severities, option)) else 0
 }
 
 // How much more an option costs than its slot's wish.
-pub spec fn Problem.regret(self, slot: Int, counts: [Int], option: Int) -> Int {
-  wish = wish_of(counts)
-  ((counts.get(option) else 0) - (counts.get(wish) else 0)) * @penalty()
+pub spec fn Problem.regret(self, slot: Int, severities: [Int], option: Int) -> Int {
+  wish = wish_of(severities)
+  ((severities.get(option) else 0) - (severities.get(wish) else 0)) * @penalty()
     + @change(slot, option)
     - @change(slot, wish)
 }
 
-// Whether two slots with these counts pay at least this much over their wishes, whatever they pick.
+// Whether two slots with these severities pay at least this much over their wishes, whatever they
+// pick.
 pub spec fn Problem.is_price(
   self,
   first: Int,
-  first_counts: [Int],
+  first_severities: [Int],
   second: Int,
-  second_counts: [Int],
+  second_severities: [Int],
   price: Int,
 ) -> Bool {
   opaque
@@ -496,8 +496,8 @@ pub spec fn Problem.is_price(
   every own in 0..@option_count(first) {
     every other in 0..@option_count(second) {
       price
-        <= @regret(first, first_counts, own)
-          + @regret(second, second_counts, other)
+        <= @regret(first, first_severities, own)
+          + @regret(second, second_severities, other)
           + if @judge.table.says(@candidate(first, own), @candidate(second, other)) {
             @penalty()
           } else {

@@ -2,28 +2,28 @@
 // pair, so each neighbor is told by itself, and not through the wiring.
 part of board
 
-// These two are `clash_count` and `keep_least` where some pair is essential. They aren't inline, so
-// that they don't slow the search where none is.
-fn Board.weighed_count(self, slot: Size, option: Size) -> Int {
+// These two are `severity` and `keep_least_severe` where some pair is essential. They aren't
+// inline, so that they don't slow the search where none is.
+fn Board.severity_with_essentials(self, slot: Size, option: Size) -> Int {
   claim option < @problem().option_count(slot)
-  claim if @is_up_to_date() { result == @problem().clashes(@picks, slot, option) }
+  claim if @is_up_to_date() { result == @problem().severity(@picks, slot, option) }
 
   harms = @fault_count(:harm, slot, option)
   essential = @fault_count(:essential_clash, slot, option)
   (harms * @base + essential) * @base + @fault_count(:clash, slot, option)
 }
 
-simd fn Board.keep_least_grave(self, slot: Size, edit sets: [Bits]) -> Int {
+simd fn Board.keep_least_severe_with_essentials(self, slot: Size, edit sets: [Bits]) -> Int {
   claim slot < @slots.size
   claim if @is_up_to_date() and @slots[slot].options.covers(old sets) {
-    keeps_least(@slots[slot].options, @counts(slot), old sets, sets, result)
+    keeps_least(@slots[slot].options, @severities(slot), old sets, sets, result)
   }
 
-  harms = @keep_fewest(:harm, slot, edit sets)
+  harms = @keep_fewest_of(:harm, slot, edit sets)
   spec harmless = sets
-  essential = @keep_fewest(:essential_clash, slot, edit sets)
+  essential = @keep_fewest_of(:essential_clash, slot, edit sets)
   spec mended = sets
-  all = @keep_fewest(:clash, slot, edit sets)
+  all = @keep_fewest_of(:clash, slot, edit sets)
   proof if @is_up_to_date() and @slots[slot].options.covers(old sets) {
     kept_in_turn(@problem(), @picks, slot, old sets, harmless, mended, sets, Tally {
       harms,

@@ -22,7 +22,8 @@ type Search {
   gave_up: Bool = false,
 
   // Each placement gets a higher number, and a slot's *stamp* is the highest among its placed
-  // neighbors. Slots are lifted in reverse order, so the same stamp always means the same counts.
+  // neighbors. Slots are lifted in reverse order, so the same stamp always means the same
+  // severities.
   placements: Int = 0,
   stamps: List<Int>,
 
@@ -89,7 +90,7 @@ fn Search.explore(edit self, depth: Size) {
       is_bound_after(problem, picks, branch.slot, tried, @best.cost)
     }
 
-    proof costs.move_keeps_counts(
+    proof costs.move_keeps_severities(
       problem,
       picks,
       branch.slot,
@@ -241,7 +242,7 @@ fn Search.wishes(edit self) -> (List<Size>, Cost) {
 fn Search.wish_and_cost(edit self, slot: Size) -> (Size, Cost) {
   proved require @is_stamped(), @has_outlooks(slot), slot < @board.slots.size
   claim @is_as_before(old self), @has_outlooks(slot + 1)
-  claim is_wish(@board.counts(slot), result.0),
+  claim is_wish(@board.severities(slot), result.0),
     result.1 == @board.problem().cost_of(@board.picks, slot, result.0)
 
   if @outlooks[slot] is some(outlook) and outlook.stamp == @stamps[slot] {

@@ -9,8 +9,8 @@ import ./options { Options, has_some_option, turn_of }
 part proofs/prices
 
 // An open slot's wish, and its *contenders*, which are the options that cost less than a penalty
-// more. They come cheapest first: those with no more clashes than the wish, starting with the wish,
-// and then those with one more clash but less change.
+// more. They come cheapest first: those that are no more severe than the wish, starting with the
+// wish, and then those whose severity is one more, but whose change is less.
 pub type Contenders {
   pub readonly slot: Size,
   wish: Size,
@@ -25,13 +25,13 @@ pub type Contenders {
 // One of a slot's bands, and how many contenders come before the first that it holds.
 data Entry { band: Size, after: Size }
 
-// Whether these are the contenders of a slot with these options and counts.
-pub spec fn Contenders.are_for(self, all: Options, counts: [Int]) -> Bool {
-  counts.size == all.changes.size
-    and is_wish(counts, @wish)
-    and are_in_turn(@options, @wish, counts.size)
-    and (every option in 0..counts.size {
-      if is_contender(all, counts, @wish, option) { is_listed(@options, option) }
+// Whether these are the contenders of a slot with these options and severities.
+pub spec fn Contenders.are_for(self, all: Options, severities: [Int]) -> Bool {
+  severities.size == all.changes.size
+    and is_wish(severities, @wish)
+    and are_in_turn(@options, @wish, severities.size)
+    and (every option in 0..severities.size {
+      if is_contender(all, severities, @wish, option) { is_listed(@options, option) }
     })
     and holds_first(all, @options, @sets, @options.size)
     and are_entries(all, @options, @bands, @options.size)
@@ -39,8 +39,8 @@ pub spec fn Contenders.are_for(self, all: Options, counts: [Int]) -> Bool {
 
 pub simd fn Contenders.new(board: Board, slot: Size, wish: Size) -> Contenders {
   claim result.slot == slot
-  claim if board.is_up_to_date() and is_wish(board.counts(slot), wish) {
-    result.are_for(board.slots[slot].options, board.counts(slot))
+  claim if board.is_up_to_date() and is_wish(board.severities(slot), wish) {
+    result.are_for(board.slots[slot].options, board.severities(slot))
   }
 
   options = board.slots[slot].options
@@ -49,22 +49,22 @@ pub simd fn Contenders.new(board: Board, slot: Size, wish: Size) -> Contenders {
   Contenders { slot, wish, options: found, equal_count, sets, bands }
 }
 
-// Also returns how many have no more clashes than the wish.
+// Also returns how many are no more severe than the wish.
 inline fn list_contenders(board: Board, slot: Size, wish: Size) -> (List<u32>, Size) {
-  spec counts = board.counts(slot)
-  spec is_fair = board.is_up_to_date() and is_wish(counts, wish)
-  claim slot < board.slots.size and are_in_turn(result.0, wish, counts.size)
-  claim every option in 0..counts.size {
-    if is_fair and is_contender(board.slots[slot].options, counts, wish, option) {
+  spec severities = board.severities(slot)
+  spec is_fair = board.is_up_to_date() and is_wish(severities, wish)
+  claim slot < board.slots.size and are_in_turn(result.0, wish, severities.size)
+  claim every option in 0..severities.size {
+    if is_fair and is_contender(board.slots[slot].options, severities, wish, option) {
       is_listed(result.0, option)
     }
   }
 
   options = board.slots[slot].options
   var least = copy options.members
-  fewest = board.keep_least(slot, edit least)
+  mildest = board.keep_least_severe(slot, edit least)
   prove if is_fair {
-    options.is_in(options.members, wish) and fewest == counts[wish]
+    options.is_in(options.members, wish) and mildest == severities[wish]
   }
 
   spec equal = least
@@ -77,29 +77,29 @@ inline fn list_contenders(board: Board, slot: Size, wish: Size) -> (List<u32>, S
   if nearer > 0 {
     invert(options, edit least)
     spec others = least
-    prove every option, clashes in counts {
-      if is_fair { options.is_in(others, option) == (clashes > fewest) }
+    prove every option, severity in severities {
+      if is_fair { options.is_in(others, option) == (severity > mildest) }
     }
 
-    next = board.keep_least(slot, edit least)
-    prove every option, clashes in counts {
-      if is_fair and options.is_in(least, option) { next > fewest and clashes == next }
+    next = board.keep_least_severe(slot, edit least)
+    prove every option, severity in severities {
+      if is_fair and options.is_in(least, option) { next > mildest and severity == next }
     }
 
-    prove every option in 0..counts.size {
-      if is_fair and counts[option] == fewest + 1 {
-        options.is_in(others, option) and next == fewest + 1 and options.is_in(least, option)
+    prove every option in 0..severities.size {
+      if is_fair and severities[option] == mildest + 1 {
+        options.is_in(others, option) and next == mildest + 1 and options.is_in(least, option)
       }
     }
 
-    if next == fewest + 1 {
+    if next == mildest + 1 {
       count += pick_out(options, least, 0, nearer, edit found[count..])
     }
   }
 
   prove found[..count] == first_part + found[equal_count..count]
-  prove every option in 0..counts.size {
-    if is_fair and is_contender(options, counts, wish, option) {
+  prove every option in 0..severities.size {
+    if is_fair and is_contender(options, severities, wish, option) {
       is_listed(first_part, option) or is_listed(found[equal_count..count], option)
     }
   }
@@ -308,7 +308,7 @@ type Pricing {
 }
 
 pub spec fn Contenders.are_on(self, board: Board) -> Bool {
-  @slot < board.slots.size and @are_for(board.slots[@slot].options, board.counts(@slot))
+  @slot < board.slots.size and @are_for(board.slots[@slot].options, board.severities(@slot))
 }
 
 pub simd fn quote(board: Board, first: Contenders, second: Contenders) -> Quote {
@@ -317,9 +317,9 @@ pub simd fn quote(board: Board, first: Contenders, second: Contenders) -> Quote 
   // The price is never too high, so it rules out no solution that could be the best.
   claim board.problem().is_price(
     first.slot,
-    board.counts(first.slot),
+    board.severities(first.slot),
     second.slot,
-    board.counts(second.slot),
+    board.severities(second.slot),
     result.price,
   )
 
@@ -343,10 +343,10 @@ pub simd fn quote(board: Board, first: Contenders, second: Contenders) -> Quote 
     board.problem(),
     own,
     first,
-    board.counts(first.slot),
+    board.severities(first.slot),
     other,
     second,
-    board.counts(second.slot),
+    board.severities(second.slot),
     price,
   )
 

@@ -1,7 +1,7 @@
 // The terms and lemmas that only the proofs in essentials.stet use.
 part of board
 
-// To keep the fewest of each fault in turn, the gravest first, is to keep the fewest clashes.
+// To keep the fewest of each fault in turn, the gravest first, is to keep the least severe.
 proof fn kept_in_turn(
   problem: Problem,
   picks: [Size?],
@@ -34,7 +34,7 @@ proof fn kept_in_turn(
 
   claim keeps_least(
     options,
-    problem.counts(picks, slot),
+    problem.severities(picks, slot),
     before,
     after,
     least.weighed(problem.base()),
@@ -50,7 +50,7 @@ proof fn kept_in_turn(
 
   prove every option in 0..options.count() {
     if options.is_in(before, option) and not options.is_in(after, option) {
-      least.weighed(problem.base()) < problem.clashes(picks, slot, option)
+      least.weighed(problem.base()) < problem.severity(picks, slot, option)
     }
   } by {
     costs.weights_keep_order(problem.base(), least, problem.tally(picks, slot, option))

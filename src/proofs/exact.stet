@@ -1,16 +1,16 @@
 // The terms and lemmas that only the proofs in exact.stet use.
 part of exact
 
-spec fn counts_at(problem: Problem, history: [List<Size?>], stamp: Int, slot: Int) -> [Int] {
-  problem.counts(history.get(stamp) else [], slot)
+spec fn severities_at(problem: Problem, history: [List<Size?>], stamp: Int, slot: Int) -> [Int] {
+  problem.severities(history.get(stamp) else [], slot)
 }
 
-spec fn Outlook.was_true(self, problem: Problem, slot: Int, counts: [Int]) -> Bool {
+spec fn Outlook.was_true(self, problem: Problem, slot: Int, severities: [Int]) -> Bool {
   0 <= slot < problem.slots.size
-    and is_wish(counts, @wish)
-    and @cost == counts[@wish] * problem.penalty() + problem.change(slot, @wish)
+    and is_wish(severities, @wish)
+    and @cost == severities[@wish] * problem.penalty() + problem.change(slot, @wish)
     and if @contenders is some(found) {
-      found.slot == slot and found.are_for(problem.slots[slot].options, counts)
+      found.slot == slot and found.are_for(problem.slots[slot].options, severities)
     }
 }
 
@@ -18,7 +18,7 @@ spec fn are_outlooks(problem: Problem, history: [List<Size?>], outlooks: [Outloo
   every slot, known in outlooks {
     if known is some(outlook) {
       0 <= outlook.stamp < history.size
-        and outlook.was_true(problem, slot, counts_at(problem, history, outlook.stamp, slot))
+        and outlook.was_true(problem, slot, severities_at(problem, history, outlook.stamp, slot))
     }
   }
 }
@@ -36,9 +36,9 @@ spec fn Remembered.was_true(
     and @quote.price >= 0
     and problem.is_price(
       first,
-      counts_at(problem, history, @stamp, first),
+      severities_at(problem, history, @stamp, first),
       second,
-      counts_at(problem, history, @stamp, second),
+      severities_at(problem, history, @stamp, second),
       @quote.price,
     )
 }
@@ -64,7 +64,8 @@ proof fn memory_outlasts(
   claim are_outlooks(problem, history, outlooks), are_quotes(problem, history, quotes)
 }
 
-// Whether each slot's counts are as they were at its stamp, and at any other slot's that's higher.
+// Whether each slot's severities are as they were at its stamp, and at any other slot's that's
+// higher.
 spec fn are_stamps(
   problem: Problem,
   history: [List<Size?>],
@@ -73,9 +74,10 @@ spec fn are_stamps(
 ) -> Bool {
   stamps.size == problem.slots.size and every slot, own in stamps {
     0 <= own < history.size
-      and problem.counts(picks, slot) == counts_at(problem, history, own, slot)
+      and problem.severities(picks, slot) == severities_at(problem, history, own, slot)
       and every other in stamps {
-        other < own or problem.counts(picks, slot) == counts_at(problem, history, other, slot)
+        other < own
+          or problem.severities(picks, slot) == severities_at(problem, history, other, slot)
       }
   }
 }
@@ -110,10 +112,10 @@ proof fn placing_keeps_stamps(
 
   prove every slot in 0..stamps.size {
     problem.slots[moved].neighbors.has(slot)
-      or problem.counts(after, slot) == problem.counts(picks, slot)
+      or problem.severities(after, slot) == problem.severities(picks, slot)
   } by {
     if not problem.slots[moved].neighbors.has(slot) {
-      costs.move_keeps_counts(problem, picks, moved, option, slot)
+      costs.move_keeps_severities(problem, picks, moved, option, slot)
     }
   }
 }
@@ -163,9 +165,9 @@ proof fn rules_out_later(
   later: Int,
   best: Int,
 ) {
-  spec counts = problem.counts(picks, branch.slot)
+  spec severities = problem.severities(picks, branch.slot)
 
-  require branch.is_sound(problem, picks), comes_first(counts, option, later)
+  require branch.is_sound(problem, picks), comes_first(severities, option, later)
   require max(branch.bound, branch.others + problem.cost_of(picks, branch.slot, option)) >= best
 
   claim is_bound_after(problem, picks, branch.slot, later, best)
@@ -185,9 +187,9 @@ spec fn Dispute.has_price(self, problem: Problem, picks: [Size?], price: Int) ->
   price >= 0
     and problem.is_price(
       @first,
-      problem.counts(picks, @first),
+      problem.severities(picks, @first),
       @second,
-      problem.counts(picks, @second),
+      problem.severities(picks, @second),
       price,
     )
 }
@@ -206,11 +208,11 @@ proof fn zero_is_a_price(problem: Problem, picks: [Size?], wishes: [Size], dispu
 }
 
 proof fn no_regret_is_negative(problem: Problem, picks: [Size?], slot: Int, wish: Int) {
-  spec counts = problem.counts(picks, slot)
+  spec severities = problem.severities(picks, slot)
 
-  require is_wish(counts, wish)
+  require is_wish(severities, wish)
 
-  claim every option in 0..counts.size { problem.regret(slot, counts, option) >= 0 }
+  claim every option in 0..severities.size { problem.regret(slot, severities, option) >= 0 }
 }
 
 // Whether the tolls are those of some disputes that share no slot, and the prices are theirs.

@@ -1,13 +1,14 @@
 // The terms and lemmas that only the proofs in prices.stet use.
 part of prices
 
-spec fn is_contender(options: Options, counts: [Int], wish: Int, option: Int) -> Bool {
-  if not (0 <= wish < counts.size and 0 <= option < counts.size == options.changes.size) {
+spec fn is_contender(options: Options, severities: [Int], wish: Int, option: Int) -> Bool {
+  if not (0 <= wish < severities.size and 0 <= option < severities.size == options.changes.size) {
     return false
   }
 
-  counts[option] == counts[wish]
-    or (counts[option] == counts[wish] + 1 and options.changes[option] < options.changes[wish])
+  severities[option] == severities[wish]
+    or (severities[option] == severities[wish] + 1
+      and options.changes[option] < options.changes[wish])
 }
 
 spec fn is_listed(listed: [u32], option: Int) -> Bool {
@@ -128,18 +129,18 @@ spec fn is_enough(
   }
 }
 
-spec fn Side.is_of(self, problem: Problem, all: Contenders, counts: [Int]) -> Bool {
+spec fn Side.is_of(self, problem: Problem, all: Contenders, severities: [Int]) -> Bool {
   @suits(all)
     and all.slot < problem.slots.size
     and identical(@options, problem.slots[all.slot].options)
     and @penalty == problem.penalty()
-    and all.are_for(@options, counts)
+    and all.are_for(@options, severities)
 }
 
-proof fn regret_of(problem: Problem, side: Side, all: Contenders, counts: [Int], option: Int) {
-  require side.is_of(problem, all, counts), 0 <= option < counts.size
+proof fn regret_of(problem: Problem, side: Side, all: Contenders, severities: [Int], option: Int) {
+  require side.is_of(problem, all, severities), 0 <= option < severities.size
 
-  spec regret = problem.regret(all.slot, counts, option)
+  spec regret = problem.regret(all.slot, severities, option)
   claim regret >= side.extra(option) >= 0
   claim regret >= problem.penalty() or is_listed(all.options, option)
 }
@@ -149,26 +150,26 @@ proof fn contenders_set_price(
   problem: Problem,
   own: Side,
   first: Contenders,
-  own_counts: [Int],
+  own_severities: [Int],
   other: Side,
   second: Contenders,
-  other_counts: [Int],
+  other_severities: [Int],
   price: Int,
 ) {
-  require own.is_of(problem, first, own_counts),
-    other.is_of(problem, second, other_counts),
+  require own.is_of(problem, first, own_severities),
+    other.is_of(problem, second, other_severities),
     price <= problem.penalty()
   require every option in first.options {
     is_enough(price, problem.judge.table, own, option, other, second)
   }
 
-  claim problem.is_price(first.slot, own_counts, second.slot, other_counts, price)
+  claim problem.is_price(first.slot, own_severities, second.slot, other_severities, price)
 
   prove every a in 0..problem.option_count(first.slot) {
     every b in 0..problem.option_count(second.slot) {
       price
-        <= problem.regret(first.slot, own_counts, a)
-          + problem.regret(second.slot, other_counts, b)
+        <= problem.regret(first.slot, own_severities, a)
+          + problem.regret(second.slot, other_severities, b)
           + if problem.judge.table.says(
             problem.candidate(first.slot, a),
             problem.candidate(second.slot, b),
@@ -179,7 +180,7 @@ proof fn contenders_set_price(
           }
     }
   } by {
-    regret_of(problem, own, first, own_counts, a)
-    regret_of(problem, other, second, other_counts, b)
+    regret_of(problem, own, first, own_severities, a)
+    regret_of(problem, other, second, other_severities, b)
   }
 }
