@@ -8,7 +8,7 @@ import ./judge { Fault, Judge, Painted, Standing }
 import ./options { Options, has_some_option }
 import ./wiring { Listener, Room, Wiring, are_wired, is_told, steppers, tell, wirings_of }
 
-part essentials, proofs/board, proofs/essentials
+part faults, proofs/board, proofs/faults
 
 // One color to choose.
 pub data Slot {
@@ -175,130 +175,12 @@ fn base_of(judge: read Judge, slots: [Slot]) -> Int {
   total
 }
 
-// Counts each option's clashes with the colors that can't change.
-inline fn fixed_counts(
-  judge: read Judge,
-  slots: [Slot],
-  wirings: [Wiring],
-  picks: [Size?],
-) -> Counts {
-  proved require are_wired(wirings, slots),
-    picks.size == slots.size,
-    every pick in picks { pick is none }
-  claim are_counted(Problem { judge, slots }, :clash, wirings, result, picks)
-
-  var counts = Counts(slots.sum(slot => slot.options.bands.size))
-  for i, slot in slots {
-    count_fixed(judge.table, slot, wirings[i].first_counts, edit counts)
-  }
-
-  prove every i, slot in slots {
-    every option, position in slot.options.positions {
-      counts.value(wirings[i].first_counts + band_of(position), spot_of(position))
-        == Problem { judge, slots }.faults(:clash, picks, i, option)
-    }
-  } by {
-    fixed_are_all(Problem { judge, slots }, picks, i, option, wirings[i].first_counts, counts)
-  }
-
-  counts
-}
-
-inline fn count_fixed(table: Clashes, slot: Slot, first: Size, edit counts: Counts) {
-  proved require is_zero_from(counts, first), first + slot.options.bands.size <= 1 << 56
-  claim has_fixed(table, slot, first, counts, slot.fixed)
-  claim keeps_others(old counts, counts, first, first + slot.options.bands.size)
-
-  for own, band in slot.options.bands {
-    spec before = counts
-    for done, fixed in slot.fixed {
-      invariant keeps_others(before, counts, first + own, first + own + 1)
-      invariant counts_band(table, band, slot.fixed[..done], counts, first + own)
-
-      counts.step(first + own, table.against(fixed.candidate, band), no_bits)
-    }
-  }
-}
-
-// An option's faults with its fixed and placed neighbors, as one number in which a graver fault
-// outweighs all of the lesser ones. If no pair is essential, it's just the count of clashes.
-pub inline fn Board.severity(self, slot: Size, option: Size) -> Int {
-  claim if @is_up_to_date() {
-    option < @severities(slot).size and result == @severities(slot)[option]
-  }
-
-  if @judge.has_essentials() { return @severity_with_essentials(slot, option) }
-  @fault_count(:clash, slot, option)
-}
-
-inline fn Board.fault_count(self, fault: Fault, slot: Size, option: Size) -> Int {
-  claim option < @problem().option_count(slot)
-  claim if @is_up_to_date() { result == @problem().faults(fault, @picks, slot, option) }
-
-  @counts_of(fault).at(@wirings[slot].first_counts, @slots[slot].options.positions[option])
-}
-
-inline fn Board.counts_of(self, fault: Fault) -> read Counts {
-  match fault {
-    :clash => @clash_counts
-    :essential_clash => @essential_counts
-    :harm => @harm_counts
-  }
-}
-
 // What an option adds to the board's cost, given the other slots that are placed.
 pub fn Board.cost_of(self, slot: Size, option: Size) -> Cost {
   claim option < @problem().option_count(slot)
   claim if @is_up_to_date() { result == @problem().cost_of(@picks, slot, option) }
 
   @severity(slot, option) * @penalty + @slots[slot].options.changes[option]
-}
-
-// Whether some sets have kept just those of their options whose count is least.
-pub spec fn keeps_least(
-  options: Options,
-  counts: [Int],
-  before: [Bits],
-  after: [Bits],
-  least: Int,
-) -> Bool {
-  options.covers(after)
-    and (every option, count in counts {
-      is_kept(options.is_in(before, option), options.is_in(after, option), count, least)
-    })
-    and every option in 0..counts.size {
-      if options.is_in(before, option) {
-        any kept in 0..counts.size { options.is_in(after, kept) }
-      }
-    }
-}
-
-// Takes some of a slot's options, keeps those whose severity is least, and returns that severity.
-pub inline fn Board.keep_least_severe(self, slot: Size, edit sets: [Bits]) -> Int {
-  claim slot < @slots.size
-  claim if @is_up_to_date() and @slots[slot].options.covers(old sets) {
-    keeps_least(@slots[slot].options, @severities(slot), old sets, sets, result)
-  }
-
-  if @judge.has_essentials() { return @keep_least_severe_with_essentials(slot, edit sets) }
-  @keep_fewest_of(:clash, slot, edit sets)
-}
-
-// Does the same by the count of just one fault.
-inline fn Board.keep_fewest_of(self, fault: Fault, slot: Size, edit sets: [Bits]) -> Int {
-  spec counts = @problem().fault_counts(fault, @picks, slot)
-  claim slot < @slots.size
-  claim if @is_up_to_date() and @slots[slot].options.covers(old sets) {
-    keeps_least(@slots[slot].options, counts, old sets, sets, result)
-  }
-
-  first = @wirings[slot].first_counts
-  least = @counts_of(fault).keep_least(first, edit sets)
-  proof if @is_up_to_date() and @slots[slot].options.covers(old sets) {
-    kept_options(@slots[slot].options, counts, @counts_of(fault), first, old sets, sets, least)
-  }
-
-  least
 }
 
 // Returns the first of the options that cost least.

@@ -1,5 +1,37 @@
-// The terms and lemmas that only the proofs in essentials.stet use.
+// The terms and lemmas that only the proofs in faults.stet use.
 part of board
+
+// Says of a slot's options what `Counts.keep_least` says of their spots.
+proof fn kept_options(
+  options: Options,
+  counts: [Int],
+  all: Counts,
+  first: Int,
+  before: [Bits],
+  after: [Bits],
+  least: Int,
+) {
+  require options.covers(before), after.size == before.size, counts.size == options.positions.size
+  require every option, position in options.positions {
+    all.value(first + band_of(position), spot_of(position)) == counts[option]
+  }
+
+  require every band in 0..after.size {
+    every spot: Spot {
+      is_kept(
+        has_in(before, band, spot),
+        has_in(after, band, spot),
+        all.value(first + band, spot),
+        least,
+      )
+    }
+  }
+
+  require has_any(after) == has_any(before)
+  claim keeps_least(options, counts, before, after, least)
+
+  prove options.covers(after)
+}
 
 // To keep the fewest of each fault in turn, the gravest first, is to keep the least severe.
 proof fn kept_in_turn(

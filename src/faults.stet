@@ -1,16 +1,76 @@
-// Keeps the board's counts of the faults that only an essential pair can have. These depend on the
-// pair, so each neighbor is told by itself, and not through the wiring.
+// The board's count of each fault, and the severity that the three add up to. The functions that
+// end in `with_essentials` aren't inline, so that they don't slow a search with no essential pair.
 part of board
 
-// These two are `severity` and `keep_least_severe` where some pair is essential. They aren't
-// inline, so that they don't slow the search where none is.
+// An option's faults with its fixed and placed neighbors, as one number in which a graver fault
+// outweighs all of the lesser ones. If no pair is essential, it's just the count of clashes.
+pub inline fn Board.severity(self, slot: Size, option: Size) -> Int {
+  claim if @is_up_to_date() {
+    option < @severities(slot).size and result == @severities(slot)[option]
+  }
+
+  if @judge.has_essentials() { return @severity_with_essentials(slot, option) }
+  @fault_count(:clash, slot, option)
+}
+
 fn Board.severity_with_essentials(self, slot: Size, option: Size) -> Int {
   claim option < @problem().option_count(slot)
   claim if @is_up_to_date() { result == @problem().severity(@picks, slot, option) }
 
   harms = @fault_count(:harm, slot, option)
   essential = @fault_count(:essential_clash, slot, option)
-  (harms * @base + essential) * @base + @fault_count(:clash, slot, option)
+  @weigh(harms, essential, @fault_count(:clash, slot, option))
+}
+
+inline fn Board.weigh(self, harms: Int, essential: Int, all: Int) -> Int {
+  claim result == Tally { harms, essential, all }.weighed(@base)
+
+  (harms * @base + essential) * @base + all
+}
+
+inline fn Board.fault_count(self, fault: Fault, slot: Size, option: Size) -> Int {
+  claim option < @problem().option_count(slot)
+  claim if @is_up_to_date() { result == @problem().faults(fault, @picks, slot, option) }
+
+  @counts_of(fault).at(@wirings[slot].first_counts, @slots[slot].options.positions[option])
+}
+
+inline fn Board.counts_of(self, fault: Fault) -> read Counts {
+  match fault {
+    :clash => @clash_counts
+    :essential_clash => @essential_counts
+    :harm => @harm_counts
+  }
+}
+
+// Whether some sets have kept just those of their options whose count is least.
+pub spec fn keeps_least(
+  options: Options,
+  counts: [Int],
+  before: [Bits],
+  after: [Bits],
+  least: Int,
+) -> Bool {
+  options.covers(after)
+    and (every option, count in counts {
+      is_kept(options.is_in(before, option), options.is_in(after, option), count, least)
+    })
+    and every option in 0..counts.size {
+      if options.is_in(before, option) {
+        any kept in 0..counts.size { options.is_in(after, kept) }
+      }
+    }
+}
+
+// Takes some of a slot's options, keeps those whose severity is least, and returns that severity.
+pub inline fn Board.keep_least_severe(self, slot: Size, edit sets: [Bits]) -> Int {
+  claim slot < @slots.size
+  claim if @is_up_to_date() and @slots[slot].options.covers(old sets) {
+    keeps_least(@slots[slot].options, @severities(slot), old sets, sets, result)
+  }
+
+  if @judge.has_essentials() { return @keep_least_severe_with_essentials(slot, edit sets) }
+  @keep_fewest_of(:clash, slot, edit sets)
 }
 
 simd fn Board.keep_least_severe_with_essentials(self, slot: Size, edit sets: [Bits]) -> Int {
@@ -32,7 +92,69 @@ simd fn Board.keep_least_severe_with_essentials(self, slot: Size, edit sets: [Bi
     })
   }
 
-  (harms * @base + essential) * @base + all
+  @weigh(harms, essential, all)
+}
+
+// Keeps the options that have the fewest of one fault, and returns how many that is.
+inline fn Board.keep_fewest_of(self, fault: Fault, slot: Size, edit sets: [Bits]) -> Int {
+  spec counts = @problem().fault_counts(fault, @picks, slot)
+  claim slot < @slots.size
+  claim if @is_up_to_date() and @slots[slot].options.covers(old sets) {
+    keeps_least(@slots[slot].options, counts, old sets, sets, result)
+  }
+
+  first = @wirings[slot].first_counts
+  least = @counts_of(fault).keep_least(first, edit sets)
+  proof if @is_up_to_date() and @slots[slot].options.covers(old sets) {
+    kept_options(@slots[slot].options, counts, @counts_of(fault), first, old sets, sets, least)
+  }
+
+  least
+}
+
+// Counts each option's clashes with the colors that can't change.
+inline fn fixed_counts(
+  judge: read Judge,
+  slots: [Slot],
+  wirings: [Wiring],
+  picks: [Size?],
+) -> Counts {
+  proved require are_wired(wirings, slots),
+    picks.size == slots.size,
+    every pick in picks { pick is none }
+  claim are_counted(Problem { judge, slots }, :clash, wirings, result, picks)
+
+  var counts = Counts(slots.sum(slot => slot.options.bands.size))
+  for i, slot in slots {
+    count_fixed(judge.table, slot, wirings[i].first_counts, edit counts)
+  }
+
+  prove every i, slot in slots {
+    every option, position in slot.options.positions {
+      counts.value(wirings[i].first_counts + band_of(position), spot_of(position))
+        == Problem { judge, slots }.faults(:clash, picks, i, option)
+    }
+  } by {
+    fixed_are_all(Problem { judge, slots }, picks, i, option, wirings[i].first_counts, counts)
+  }
+
+  counts
+}
+
+inline fn count_fixed(table: Clashes, slot: Slot, first: Size, edit counts: Counts) {
+  proved require is_zero_from(counts, first), first + slot.options.bands.size <= 1 << 56
+  claim has_fixed(table, slot, first, counts, slot.fixed)
+  claim keeps_others(old counts, counts, first, first + slot.options.bands.size)
+
+  for own, band in slot.options.bands {
+    spec before = counts
+    for done, fixed in slot.fixed {
+      invariant keeps_others(before, counts, first + own, first + own + 1)
+      invariant counts_band(table, band, slot.fixed[..done], counts, first + own)
+
+      counts.step(first + own, table.against(fixed.candidate, band), no_bits)
+    }
+  }
 }
 
 // Counts each option's faults with the colors that can't change.
@@ -94,7 +216,9 @@ fn add_fixed(judge: Judge, fault: Fault, slot: Slot, first: Size, edit counts: C
 // A slot's pick before and after a move.
 data Shift { slot: Size, from: Size?, to: Size? }
 
-// Brings the neighbors' counts of a fault up to date with a move from these picks.
+// Brings the neighbors' counts of a fault up to date with a move from these picks. This is for the
+// faults that only an essential pair can have. They depend on the pair, so each neighbor is told by
+// itself, and not through the wiring.
 fn follow(
   judge: read Judge,
   fault: Fault,
