@@ -1,7 +1,7 @@
 // The state of a search: which option each color has been given so far, and what each of its other
 // options would cost.
 import ./bits { Bits, Groups, Spot, band_of, has_in, no_bits, only_one, spot_of }
-import ./clashes { Candidate, Clashes }
+import ./clashes { Candidate }
 import ./costs { Problem, Tally, is_full, is_wish }
 import ./counts { Counts, has_any, is_kept, is_stepped }
 import ./judge { Fault, Judge, Painted, Standing }
@@ -138,9 +138,9 @@ pub simd fn Board.new(judge: read Judge, slots: [Slot]) -> Board {
     slots,
     penalty: penalty_of(judge, slots),
     base: base_of(judge, slots),
-    clash_counts: fixed_counts(judge, slots, wirings, picks),
-    essential_counts: fixed_faults(judge, :essential_clash, slots, wirings, proof_only(picks)),
-    harm_counts: fixed_faults(judge, :harm, slots, wirings, proof_only(picks)),
+    clash_counts: fixed_counts(judge, :clash, slots, wirings, proof_only(picks)),
+    essential_counts: fixed_counts(judge, :essential_clash, slots, wirings, proof_only(picks)),
+    harm_counts: fixed_counts(judge, :harm, slots, wirings, proof_only(picks)),
     told: List.filled(wirings.sum(wiring => wiring.bands.size), no_bits),
     wirings: Frozen.of(wirings),
     heard: proof_only(picks),

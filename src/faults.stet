@@ -112,65 +112,18 @@ inline fn Board.keep_fewest_of(self, fault: Fault, slot: Size, edit sets: [Bits]
   least
 }
 
-// Counts each option's clashes with the colors that can't change.
-inline fn fixed_counts(
-  judge: read Judge,
-  slots: [Slot],
-  wirings: [Wiring],
-  picks: [Size?],
-) -> Counts {
-  proved require are_wired(wirings, slots),
-    picks.size == slots.size,
-    every pick in picks { pick is none }
-  claim are_counted(Problem { judge, slots }, :clash, wirings, result, picks)
-
-  var counts = Counts(slots.sum(slot => slot.options.bands.size))
-  for i, slot in slots {
-    count_fixed(judge.table, slot, wirings[i].first_counts, edit counts)
-  }
-
-  prove every i, slot in slots {
-    every option, position in slot.options.positions {
-      counts.value(wirings[i].first_counts + band_of(position), spot_of(position))
-        == Problem { judge, slots }.faults(:clash, picks, i, option)
-    }
-  } by {
-    fixed_are_all(Problem { judge, slots }, picks, i, option, wirings[i].first_counts, counts)
-  }
-
-  counts
-}
-
-inline fn count_fixed(table: Clashes, slot: Slot, first: Size, edit counts: Counts) {
-  proved require is_zero_from(counts, first), first + slot.options.bands.size <= 1 << 56
-  claim has_fixed(table, slot, first, counts, slot.fixed)
-  claim keeps_others(old counts, counts, first, first + slot.options.bands.size)
-
-  for own, band in slot.options.bands {
-    spec before = counts
-    for done, fixed in slot.fixed {
-      invariant keeps_others(before, counts, first + own, first + own + 1)
-      invariant counts_band(table, band, slot.fixed[..done], counts, first + own)
-
-      counts.step(first + own, table.against(fixed.candidate, band), no_bits)
-    }
-  }
-}
-
 // Counts each option's faults with the colors that can't change.
-fn fixed_faults(
+inline fn fixed_counts(
   judge: read Judge,
   fault: Fault,
   slots: [Slot],
   wirings: [Wiring],
   picks: ProofOnly<List<Size?>>,
 ) -> Counts {
-  proved require fault is not :clash,
-    are_wired(wirings, slots),
-    every pick in picks { pick is none }
+  proved require are_wired(wirings, slots), every pick in picks { pick is none }
   claim are_counted(Problem { judge, slots }, fault, wirings, result, picks)
 
-  if not judge.has_essentials() { return Counts(0) }
+  if fault is not :clash and not judge.has_essentials() { return Counts(0) }
   var counts = Counts(slots.sum(slot => slot.options.bands.size))
   for i, slot in slots {
     invariant every other, own in slots {
@@ -180,7 +133,7 @@ fn fixed_faults(
       }
     }
 
-    add_fixed(judge, fault, slot, wirings[i].first_counts, edit counts)
+    add_fixed_faults(judge, fault, slot, wirings[i].first_counts, edit counts)
   }
 
   prove every i, slot in slots {
@@ -193,8 +146,14 @@ fn fixed_faults(
   counts
 }
 
-fn add_fixed(judge: Judge, fault: Fault, slot: Slot, first: Size, edit counts: Counts) {
-  proved require fault is not :clash, first + slot.options.bands.size <= 1 << 56
+inline fn add_fixed_faults(
+  judge: Judge,
+  fault: Fault,
+  slot: Slot,
+  first: Size,
+  edit counts: Counts,
+) {
+  proved require first + slot.options.bands.size <= 1 << 56
   claim keeps_others(old counts, counts, first, first + slot.options.bands.size)
   claim every option in 0..slot.options.count() {
     count_at(counts, first, slot, option)
@@ -219,7 +178,7 @@ data Shift { slot: Size, from: Size?, to: Size? }
 // Brings the neighbors' counts of a fault up to date with a move from these picks. This is for the
 // faults that only an essential pair can have. They depend on the pair, so each neighbor is told by
 // itself, and not through the wiring.
-fn follow(
+inline fn follow(
   judge: read Judge,
   fault: Fault,
   slots: [Slot],
@@ -255,8 +214,8 @@ fn Slot.painted(self, pick: Size?) -> Painted? {
 }
 
 // Takes a slot's faults with `was` off its counts, which start at `first`, and adds those with
-// `now`.
-simd fn recount(
+// `now`. This and its callers are inline, so that each copy is compiled for just one fault.
+inline fn recount(
   judge: Judge,
   fault: Fault,
   was: Painted?,
@@ -265,7 +224,7 @@ simd fn recount(
   first: Size,
   edit counts: Counts,
 ) {
-  proved require fault is not :clash, first + slot.options.bands.size <= 1 << 56
+  proved require first + slot.options.bands.size <= 1 << 56
   proved require was is none or now is none or was?.role == now?.role
   claim keeps_others(old counts, counts, first, first + slot.options.bands.size)
   claim every option in 0..slot.options.count() {
@@ -284,7 +243,7 @@ simd fn recount(
     judge.goes_by_standing(fault, other, own)
   }
 
-  if standing is :ordinary { return }
+  if fault is not :clash and standing is :ordinary { return }
   for own, band in slot.options.bands {
     invariant keeps_others(old counts, counts, first, first + own)
     invariant every option, position in slot.options.positions {

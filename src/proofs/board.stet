@@ -80,69 +80,12 @@ spec fn is_under_way(
     }
 }
 
-// Whether the counts at `at` are of some fixed colors' clashes with a band.
-spec fn counts_band(table: Clashes, band: Int, fixed: [Painted], counts: Counts, at: Int) -> Bool {
-  every spot: Spot {
-    counts.value(at, spot)
-      == fixed.count(other => has_bit(table.word(other.candidate, band, spot.group), spot.lane))
-  }
-}
-
-spec fn has_fixed(
-  table: Clashes,
-  slot: Slot,
-  first: Int,
-  counts: Counts,
-  fixed: [Painted],
-) -> Bool {
-  every own, band in slot.options.bands { counts_band(table, band, fixed, counts, first + own) }
-}
-
-spec fn is_zero_from(counts: Counts, start: Int) -> Bool {
-  every band: Size {
-    every spot: Spot { band < start or counts.value(band, spot) == 0 }
-  }
-}
-
 spec fn keeps_others(before: Counts, after: Counts, start: Int, end: Int) -> Bool {
   every band: Size {
     every spot: Spot {
       start <= band < end or after.value(band, spot) == before.value(band, spot)
     }
   }
-}
-
-proof fn fixed_are_all(
-  problem: Problem,
-  picks: [Size?],
-  slot: Int,
-  option: Int,
-  first: Int,
-  counts: Counts,
-) {
-  require 0 <= slot < problem.slots.size, every pick in picks { pick is none }
-
-  spec own = problem.slots[slot]
-
-  require 0 <= option < own.options.positions.size,
-    has_fixed(problem.judge.table, own, first, counts, own.fixed)
-
-  spec position = own.options.positions[option]
-  claim counts.value(first + band_of(position), spot_of(position))
-    == problem.faults(:clash, picks, slot, option)
-
-  spec candidate = own.options.given(option)
-  prove counts_band(
-    problem.judge.table,
-    band_of(candidate),
-    own.fixed,
-    counts,
-    first + band_of(position),
-  )
-  prove own.neighbors.count(
-    other => other < problem.slots.size
-      and problem.hits(:clash, picks, other, problem.painted(slot, option))
-  ) == 0
 }
 
 proof fn counts_follow_move(
