@@ -1,20 +1,20 @@
-// The command line, the files and the exit codes. No other module uses a port.
+// The command line, the files and the exit codes. Only this module and preview_file use ports.
 import cli
 import cores
-import file_details
 import io
 import system
 import ./design
 import ./paints
 import ./plan
 import ./preview
+import ./preview_file
 import ./report
 
 // The preview is the only file that's written, and only once what's there has passed the check.
 claim never uses files except [files.read, io.save_or_print]
 
 claim before io.save_or_print(path, _) {
-  last check_replaceable(output) returned _ and path == output.path()
+  last check_replaceable(output, _) returned _ and path == output.path()
 }
 
 // Checks that an exhibit's colors can be told apart under each kind of vision and lighting, and
@@ -32,7 +32,7 @@ Options is cli.Cli {
 
 type Effort = Int where 1 <= it <= 1_000_000
 
-// This is a second or two of searching.
+// A search that uses all of this usually takes a few tenths of a second.
 const work_per_effort = 2_000_000_000
 
 type Failure = bad_input(Text) | output_lost(Text)
@@ -42,67 +42,25 @@ fn read_input<T: Owned>(file: cli.File, parse: fn([u8]) -> T fails design.Mistak
   parse(source) catch e { fail Failure.bad_input("{file.text()}: {e.message}") }
 }
 
-fn check_output(options: Options) {
-  output = options.preview else return
-  check_not_same(output, options.design)
-  if options.paints is some(file) { check_not_same(output, file) }
-  check_replaceable(output)
+fn Options.inputs(self) -> List<cli.File> {
+  if @paints is some(file) { [@design, file] } else { [@design] }
 }
 
-// The input has been read by now, so if either path can't be reached, it's the output.
-fn check_not_same(output: cli.File, input: cli.File) {
-  is_same = io.is_same_file(output.path(), input.path()) catch e {
+// Any inputs have been read by now, so if a path can't be reached, it's the output.
+fn check_replaceable(output: cli.File, inputs: [cli.File]) {
+  at_risk = preview_file.file_at_risk(output, inputs) catch e {
     fail Failure.output_lost(e.unquoted())
   }
 
-  if is_same {
-    fail Failure.bad_input("--preview would overwrite {input.text()}")
+  if at_risk is some(file) {
+    fail Failure.bad_input("--preview would overwrite {file.text()}")
   }
-}
-
-fn check_replaceable(output: cli.File) {
-  is_at_risk = would_lose_contents(output.path()) catch e { fail Failure.output_lost(e.unquoted()) }
-  if is_at_risk {
-    fail Failure.bad_input("--preview would overwrite {output.text()}")
-  }
-}
-
-// Whether a preview that's saved here would destroy the report, or anything but an earlier preview.
-fn would_lose_contents(path: Path) -> Bool {
-  found = io.stat(path) else return false
-  if found.kind is not :file or leads_to_stream(path) { return false }
-  if io.stat("/dev/stdout") is some(report_file) and found.is_same_file(report_file) { return true }
-  found.size > 0 and not is_earlier_preview(path)
-}
-
-// A stream that's redirected to a file looks just like a link to that file, so only its name can
-// tell them apart. A name that isn't known here is treated as the file, which is the safe way.
-fn leads_to_stream(path: Path) -> Bool {
-  if is_stream_name(path.display()) { return true }
-  io.stat_no_follow(path)?.kind == :link and is_stream_name(file_details.link_target(path))
-}
-
-fn is_stream_name(name: [u8]) -> Bool {
-  descriptor = name.strip_prefix("/dev/fd/") else name.strip_prefix("/proc/self/fd/")
-  if descriptor is some(number) { return number.to_u64() is not none }
-  name == "/dev/stdout" or name == "/dev/stderr"
-}
-
-// This never holds much of the file, since a drawing may be one very long line.
-fn is_earlier_preview(path: Path) -> Bool {
-  var file = io.reader(path)
-  _ = file.fill(preview.opening.size)
-  if not file.buffered().starts_with(preview.opening) { return false }
-  while file.fill(1) > 0 and not file.buffered().has('\n') { file.skip(file.buffered().size) }
-  _ = file.read_line()
-  longest = preview.title_line.size + "\r\n".size
-  second_line = file.read_line(longest) catch io.Error { reason: :too_large, .. } { return false }
-  second_line is some(line) and line == preview.title_line
 }
 
 fn save_preview(output: cli.File, picture: Str) {
   // The search may have taken minutes, so the file may have changed since it was first checked.
-  check_replaceable(output)
+  // The inputs are left out this time, since they needn't be there any more.
+  check_replaceable(output, [])
   io.save_or_print(output.path(), add => add(picture)) catch e {
     fail Failure.output_lost(e.unquoted())
   }
@@ -112,7 +70,7 @@ fn save_preview(output: cli.File, picture: Str) {
 fn run(options: Options) -> u8 {
   exhibit = read_input(options.design, design.parse)
   range = if options.paints is some(file) { read_input(file, paints.parse) } else { paints.Range() }
-  check_output(options)
+  if options.preview is some(file) { check_replaceable(file, options.inputs()) }
   var proposal = plan.unchanged(exhibit)
   var text = report.of_design(exhibit, proposal.unresolved)
   if options.paints is not none and not proposal.unresolved.is_empty() {

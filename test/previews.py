@@ -70,6 +70,16 @@ with file.open("ab") as appended:
 assert file.read_bytes() == b"a log\n" + PICTURE
 assert run("/dev/null", stdout=subprocess.DEVNULL) == (1, b"", b"")
 
+# But no stream gets it if that's where the design came from.
+design = (TESTS / "../example/map.json").read_bytes()
+file, _ = new_file(design)
+with file.open("r+b") as both_ways:
+    stream = f"/dev/fd/{both_ways.fileno()}"
+    ran = subprocess.run([os.environ["PROGRAM"], stream, "--preview", stream], capture_output=True,
+                         pass_fds=[both_ways.fileno()], timeout=60)
+assert (ran.returncode, ran.stdout, ran.stderr) == refusal(stream), ran
+assert file.read_bytes() == design
+
 os.mkfifo("pipe")
 reader = subprocess.Popen(["timeout", "60", "cat", "pipe"], stdout=subprocess.PIPE)
 assert run("pipe") == (1, REPORT, b"") and reader.communicate()[0] == PICTURE
