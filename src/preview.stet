@@ -8,9 +8,10 @@ import ./labels
 import ./plan { Plan }
 import ./vision { Condition }
 
-// An earlier preview is known by how it starts and by its second line, so neither may change.
-pub const opening = "<svg "
-pub const title_line = "<title>Exhibit colors</title>"
+// An earlier preview is known by how it starts and by its second line, which all previews share.
+const blank = Sheet {}.svg()
+pub const opening = blank.cut(' ').0 + " "
+pub const title_line = blank.lines()[1]
 
 const margin = 24
 const swatch_width = 64
@@ -118,6 +119,7 @@ fn Sheet.number(edit self, number: Int, x: Int, y: Int) {
   @shapes.add("<text x='{x}' y='{y}' font-size='12' text-anchor='middle'>{number}</text>")
 }
 
+// The first word and the second line mustn't change, or earlier previews would be refused.
 fn Sheet.svg(self) -> Text {
   (width, height) = (@width + margin, @y + margin)
   picture: Html = """

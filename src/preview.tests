@@ -32,3 +32,7 @@ test "a name can't add markup" {
   picture = drawn(design, "#ffffff")
   expect picture.contains("&lt;script&gt;&amp;") and not picture.contains("<script>")
 }
+
+test "a preview is known as earlier releases knew it" {
+  expect opening == "<svg " and title_line == "<title>Exhibit colors</title>"
+}
