@@ -32,6 +32,10 @@ pub data Design {
 
 pub fn Design.colors(self) -> List<Rgb> { @roles.map(role => role.color) }
 
+pub fn Design.name_of(self, pair: Pair) -> Text {
+  "{@roles[pair.first].name} / {@roles[pair.second].name}"
+}
+
 pub fn Design.with_no_essential_pairs(self) -> Design { Design { ..self, essential: Set() } }
 
 // Returns the positions of the roles that are compared with no other.

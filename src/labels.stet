@@ -3,6 +3,22 @@
 import ./design { Pair, Role }
 import ./verdict { Unresolved }
 
+// A pattern or a label that a role needs. If the role is bare, `reason` has the words that follow
+// its name to say why. Otherwise it's empty.
+pub data Label { reason: Text }
+
+// Returns each role's label, if it needs one.
+pub fn of_roles(roles: [Role], unresolved: [Unresolved]) -> List<Label?> {
+  require every listed in unresolved { listed.pair.second < roles.size }
+  claim result.map(label => label is not none) == needed(roles, unresolved)
+
+  has_label = needed(roles, unresolved)
+  partners = bare_partners(roles, unresolved)
+  List.filled_by(roles.size, i => {
+    if has_label[i] { Label { reason: reason_for(roles, partners[i]) } } else { none }
+  })
+}
+
 // The other role of a pair, if this one is in it.
 spec fn partner(pair: Pair, role: Int) -> Size? {
   if role == pair.first { pair.second } else if role == pair.second { pair.first } else { none }
@@ -17,7 +33,7 @@ spec fn stands_in(roles: [Role], unresolved: [Unresolved], role: Int) -> Bool {
 
 // Returns whether each role needs one. None that does could go without. Every pair gets one, so a
 // bare role does too if that's the only way: when its pair is with another bare role.
-pub fn needed(roles: [Role], unresolved: [Unresolved]) -> List<Bool> {
+fn needed(roles: [Role], unresolved: [Unresolved]) -> List<Bool> {
   require every listed in unresolved { listed.pair.second < roles.size }
   claim result.size == roles.size
 
@@ -95,14 +111,10 @@ pub fn needed(roles: [Role], unresolved: [Unresolved]) -> List<Bool> {
   has_label
 }
 
-// Returns the words that follow each role's name if it needs a label. They say why a bare role
-// does, and are empty for the others.
-pub fn marks(roles: [Role], unresolved: [Unresolved]) -> List<Text> {
-  bare_partners(roles, unresolved).map(partners => {
-    if partners.is_empty() { return "" }
-    names = partners.sorted().map(other => Text(roles[other].name)).join(", ")
-    " (bare, but so {if partners.size == 1 { "is" } else { "are" }} {names})"
-  })
+fn reason_for(roles: [Role], partners: [Size]) -> Text {
+  if partners.is_empty() { return "" }
+  names = partners.sorted().map(other => Text(roles[other].name)).join(", ")
+  " (bare, but so {if partners.size == 1 { "is" } else { "are" }} {names})"
 }
 
 // Returns, for each bare role, the bare roles that it's left unresolved against.

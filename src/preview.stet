@@ -28,11 +28,10 @@ type Sheet { shapes: Html = "", width: Int = 0, y: Int = 0 }
 data Swatch { color: Rgb, label: Int? = none }
 
 pub fn draw(design: Design, plan: Plan) -> Text {
-  has_label = labels.needed(design.roles, plan.unresolved)
-  marks = labels.marks(design.roles, plan.unresolved)
+  needed = labels.of_roles(design.roles, plan.unresolved)
   proposed = List.filled_by(design.roles.size, i => Swatch {
     color: plan.colors[i],
-    label: if has_label[i] { i + 1 } else { none },
+    label: needed[i].map(_ => i + 1),
   })
 
   var sheet = Sheet {}
@@ -44,7 +43,7 @@ pub fn draw(design: Design, plan: Plan) -> Text {
       caption += " becomes {replacement.name}, {plan.colors[i]}"
     }
 
-    if has_label[i] { caption += ". Needs a pattern or a label{marks[i]}" }
+    if needed[i] is some(label) { caption += ". Needs a pattern or a label{label.reason}" }
     sheet.row([Swatch { color: role.color }, proposed[i]], caption)
   }
 
@@ -57,8 +56,8 @@ pub fn draw(design: Design, plan: Plan) -> Text {
   for listed in plan.unresolved {
     (first, second) = (listed.pair.first, listed.pair.second)
     condition = design.conditions[listed.closest.condition]
-    names = "{design.roles[first].name} / {design.roles[second].name}"
-    var caption = "{names}: {listed.closest.distance} apart under {condition.name}"
+    var caption =
+      "{design.name_of(listed.pair)}: {listed.closest.distance} apart under {condition.name}"
     if listed.is_worse() { caption += ". It was {listed.as_designed} as designed" }
     if design.essential.has(listed.pair) { caption += ". Essential" }
     sheet.row([proposed[first].under(condition), proposed[second].under(condition)], caption)

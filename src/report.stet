@@ -1,6 +1,6 @@
 // The text that the command prints.
 import unicode
-import ./design { Design, Pair }
+import ./design { Design }
 import ./labels
 import ./plan { Plan }
 import ./verdict { Unresolved }
@@ -68,7 +68,7 @@ fn remaining_pairs(design: Design, unresolved: [Unresolved]) -> Text {
 
 fn worse_pairs(design: Design, unresolved: [Unresolved]) -> Text {
   rows: List<List<Text>> = verdict.made_worse(design.threshold, unresolved).map(listed => [
-    names_of(design, listed.pair),
+    design.name_of(listed.pair),
     "{listed.as_designed} as designed",
     "{listed.closest.distance} as proposed",
     if listed.is_newly_failing(design.threshold) { "newly failing" } else { "already failing" },
@@ -83,9 +83,8 @@ fn worse_pairs(design: Design, unresolved: [Unresolved]) -> Text {
 pub fn of_labels(design: Design, unresolved: [Unresolved]) -> Text {
   if unresolved.is_empty() { return "" }
   var text = "\nGive each of these a pattern or a label of its own:\n"
-  marks = labels.marks(design.roles, unresolved)
-  for i, is_needed in labels.needed(design.roles, unresolved) {
-    if is_needed { text += "  {design.roles[i].name}{marks[i]}\n" }
+  for i, needed in labels.of_roles(design.roles, unresolved) {
+    if needed is some(label) { text += "  {design.roles[i].name}{label.reason}\n" }
   }
 
   text
@@ -94,7 +93,7 @@ pub fn of_labels(design: Design, unresolved: [Unresolved]) -> Text {
 fn pair_table(design: Design, pairs: [Unresolved]) -> Text {
   rows = pairs.map(listed => {
     var row: List<Text> = [
-      names_of(design, listed.pair),
+      design.name_of(listed.pair),
       "{listed.closest.distance} apart",
       "under {design.conditions[listed.closest.condition].name}",
     ]
@@ -104,10 +103,6 @@ fn pair_table(design: Design, pairs: [Unresolved]) -> Text {
   })
 
   indented_table(rows, [:left, :right])
-}
-
-fn names_of(design: Design, pair: Pair) -> Text {
-  "{design.roles[pair.first].name} / {design.roles[pair.second].name}"
 }
 
 fn indented_table(rows: [List<Text>], alignments: [unicode.Align]) -> Text {

@@ -238,8 +238,7 @@ test "a pair of two bare colors isn't left without a label" with scenarios {
   })
 }
 
-test "a bare color that's listed is marked with the bare color that it fails against"
-    with scenarios {
+test "a bare color that's listed names the bare color that it fails against" with scenarios {
   with_tool(() => {
     write_file("design.json", lobby)
     write_file("paints.csv", one_gray)
@@ -319,7 +318,7 @@ test "several bare partners are named in the design's order" with scenarios {
 }
 
 // These are all one gray, so each of their pairs fails.
-test "a listed color is marked just if it's bare, with each bare color that it fails against" (
+test "a listed color has a reason just if it's bare, naming each bare color that it fails against" (
   are_bare: [Bool; 5],
 ) with scenarios {
   names = ["E", "B", "D", "A", "C"]
@@ -354,9 +353,9 @@ test "a listed color is marked just if it's bare, with each bare color that it f
       })
 
       verb = if partners.size == 1 { "is" } else { "are" }
-      mark = if bare.has(name) { " (bare, but so {verb} {partners.join(", ")})" } else { "" }
-      expect line == "  {name}{mark}"
-      expect picture.contains(". {name}: #808080. Needs a pattern or a label{mark}<")
+      reason = if bare.has(name) { " (bare, but so {verb} {partners.join(", ")})" } else { "" }
+      expect line == "  {name}{reason}"
+      expect picture.contains(". {name}: #808080. Needs a pattern or a label{reason}<")
     }
 
     expect picture.count("(bare") == listed.count("(bare")

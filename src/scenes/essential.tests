@@ -29,7 +29,7 @@ fn unresolved_captions() -> List<Text> {
     .map(line => "{(line.cut_last(')').1 else panic("a row has swatches")).trim()}")
 }
 
-test "essential pairs are counted, marked and listed first, and one that fails exits with 4"
+test "essential pairs are counted, called essential and listed first, and one that fails exits with 4"
     with scenarios {
   with_tool(() => {
     write_design(signs([
