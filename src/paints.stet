@@ -34,10 +34,11 @@ spec fn are_end_to_end(names: [u8], ends: [Size], paints: [Paint]) -> Bool {
 pub fn Range.new() -> Range { Range {} }
 
 pub fn Range.add(edit self, paint_name: Name, paint_color: Rgb) {
-  @add_checked(Str(paint_name), paint_color)
+  @add_unchecked(Str(paint_name), paint_color)
 }
 
-inline fn Range.add_checked(edit self, paint_name: Str, paint_color: Rgb) {
+// The caller must know that `is_name` accepts the name. It needn't make a Name, which is a copy.
+inline fn Range.add_unchecked(edit self, paint_name: Str, paint_color: Rgb) {
   claim @paints == old @paints + [Paint { name: paint_name, color: paint_color }]
 
   @colors.push(paint_color)
@@ -76,7 +77,7 @@ NameCell is FromText {
   misfit = name.refusal
 
   fn read(text: Str) -> NameCell? {
-    NameCell { value: try Name.read(name.without_marks(text).trim_chars(blanks)) }
+    NameCell { value: try Name.read(name.without_direction_marks(text).trim_chars(blanks)) }
   }
 }
 
@@ -188,8 +189,10 @@ fn simple_rows(text: Str, columns: Columns) -> Range? {
     }
 
     rgb = try Rgb.read(paint_color)
-    if is_name(paint_name) {  // Most names have no marks to drop, and needn't be copied.
-      range.add_checked(paint_name, rgb)
+
+    // `is_name` refuses direction marks, so a name that it accepts has none to drop.
+    if is_name(paint_name) {
+      range.add_unchecked(paint_name, rgb)
     } else {
       range.add((try NameCell.read(paint_name)).value, rgb)
     }

@@ -82,7 +82,7 @@ fn run_with_names(
   (run_command("design.json paints.csv --preview map.svg"), read_file("map.svg"))
 }
 
-fn with_marks(name: Str) -> Text {
+fn with_direction_marks(name: Str) -> Text {
   var marked = "{name}"
   for _ in 0..Sim.below(4) {
     at = marked.first_bytes(Sim.below(marked.size + 1)).size
@@ -110,7 +110,7 @@ test "direction marks in any name change no report, preview or refusal" (is_quot
   note = sim.one_of(["", `"5"" tin"`])
   with_tool(() => {
     plain = run_with_names(names, is_quoted, note, name => "{name}")
-    expect run_with_names(names, is_quoted, note, name => with_marks(name)) == plain
+    expect run_with_names(names, is_quoted, note, name => with_direction_marks(name)) == plain
   })
 }
 
