@@ -1,21 +1,18 @@
 #!/usr/bin/env python3
-"""Runs the built program, $PROGRAM, on large inputs, and checks its report against the rules.
+"""Runs the built program on large inputs, and checks its report against the rules.
 
 The color arithmetic here is written separately from the program's.
 """
 import functools
 import itertools
-import json
 import math
-import os
 import random
 import re
-import subprocess
-import time
 from pathlib import Path
 from xml.etree import ElementTree
 
-EXAMPLE = json.loads((Path(__file__).parent.parent / "example/map.json").read_text())
+from harness import EXAMPLE, random_color, run, write_paints
+
 CONDITIONS = {
     f"{eye['name']} in {lamp['name']}":
         tuple(tuple(map(tuple, kind["matrix"])) for kind in (lamp, eye))
@@ -140,8 +137,8 @@ def check(color_count, group_size, paint_count, threshold, max_change, passing_p
           essential_colors=0, essential_groups=0, bare_colors=0):
     """Returns the report as far as its labels."""
     rng = random.Random(color_count)
-    colors = {f"c{i:03}": f"#{rng.getrandbits(24):06x}" for i in range(color_count)}
-    paints = {f"p{i}": f"#{rng.getrandbits(24):06x}" for i in range(paint_count)}
+    colors = {f"c{i:03}": random_color(rng) for i in range(color_count)}
+    paints = {f"p{i}": random_color(rng) for i in range(paint_count)}
     locked = set(list(colors)[::7])
     if passing_pairs:
         passing = [(a, b) for a, b in itertools.combinations(colors, 2)
@@ -154,8 +151,7 @@ def check(color_count, group_size, paint_count, threshold, max_change, passing_p
     essential = pairs_in(groups[:essential_groups])
     essential |= {(a, b) for a, b in pairs_in(groups) if a in marked or b in marked}
     pairs = sorted(pairs_in(groups), key=lambda pair: (pair not in essential, pair))
-    Path("design.json").write_text(json.dumps({
-        **EXAMPLE,
+    design = {
         "threshold": threshold,
         "max_change": max_change,
         "colors": [{"name": name, "color": color, "locked": name in locked,
@@ -163,15 +159,11 @@ def check(color_count, group_size, paint_count, threshold, max_change, passing_p
                    for name, color in colors.items()],
         "tell_apart": groups[essential_groups:],
         "essential": groups[:essential_groups],
-    }))
-    Path("paints.csv").write_text("name,color\n" + "".join(f"{n},{c}\n" for n, c in paints.items()))
-
-    started = time.monotonic()
-    command = [os.environ["PROGRAM"], "design.json", "paints.csv", "--preview", "preview.svg"]
-    run = subprocess.run(command, capture_output=True, text=True)
-    print(f"{color_count} colors and {paint_count} paints: {time.monotonic() - started:.1f} s")
-    assert run.stderr == "" and " \n" not in run.stdout, run
-    first_line, *sections = run.stdout.split("\n\n")
+    }
+    write_paints(paints)
+    exit_code, report = run(design, "paints.csv", "--preview", "preview.svg")
+    assert " \n" not in report, report
+    first_line, *sections = report.split("\n\n")
     note = f" ({len(essential):,} essential)" if essential else ""
     assert first_line.startswith(f"Checked {len(pairs):,} pairs{note} under "), first_line
     ungrouped = [name for name in colors if not any(name in group for group in groups)]
@@ -193,7 +185,7 @@ def check(color_count, group_size, paint_count, threshold, max_change, passing_p
 
     after = failures(colors, pairs, threshold)
     assert listed_pairs(unresolved) == with_marks(after, essential)
-    assert run.returncode == (4 if any(row[:2] in essential for row in after) else 1)
+    assert exit_code == (4 if any(row[:2] in essential for row in after) else 1)
     assert len(after) < len(before) / 2
 
     floors = {(a, b): min(least_distance(designed[a], designed[b]), threshold)
@@ -232,7 +224,7 @@ def check(color_count, group_size, paint_count, threshold, max_change, passing_p
     picture = Path("preview.svg").read_text()
     caption = r"\. (c\d+): [^<]*\. Needs a pattern or a label([^<]*)<"
     assert re.findall(caption, picture) == marked_labels
-    return run.stdout.removesuffix(labeled)
+    return report.removesuffix(labeled)
 
 
 # A whole museum's signs, and several makers' ranges together.

@@ -1,5 +1,5 @@
 #!/usr/bin/env python3
-"""Aims the preview of the built program, $PROGRAM, at real files, links, pipes and streams."""
+"""Aims the preview of the built program at real files, links, pipes and streams."""
 import itertools
 import os
 import subprocess
@@ -7,8 +7,9 @@ import tempfile
 import time
 from pathlib import Path
 
-TESTS = Path(__file__).resolve().parent
-COMMAND = [os.environ["PROGRAM"], TESTS / "../example/map.json", "--preview"]
+from harness import EXAMPLE_DESIGN, PROGRAM, TESTS
+
+COMMAND = [PROGRAM, EXAMPLE_DESIGN, "--preview"]
 
 # Only a development build says this, which is the build that a plain `stet test --scripts` runs.
 HARD_LINK_NOTE = (b"A saved file had other names (hard links), which still have the old contents."
@@ -71,11 +72,11 @@ assert file.read_bytes() == b"a log\n" + PICTURE
 assert run("/dev/null", stdout=subprocess.DEVNULL) == (1, b"", b"")
 
 # But no stream gets it if that's where the design came from.
-design = (TESTS / "../example/map.json").read_bytes()
+design = EXAMPLE_DESIGN.read_bytes()
 file, _ = new_file(design)
 with file.open("r+b") as both_ways:
     stream = f"/dev/fd/{both_ways.fileno()}"
-    ran = subprocess.run([os.environ["PROGRAM"], stream, "--preview", stream], capture_output=True,
+    ran = subprocess.run([PROGRAM, stream, "--preview", stream], capture_output=True,
                          pass_fds=[both_ways.fileno()], timeout=60)
 assert (ran.returncode, ran.stdout, ran.stderr) == refusal(stream), ran
 assert file.read_bytes() == design
@@ -90,7 +91,7 @@ assert [each.wait() for each in runs] == [1] * 8 and Path("shared.svg").read_byt
 
 # A file that's made during a search is left alone too. This search takes about a second.
 search = subprocess.Popen(
-    [os.environ["PROGRAM"], TESTS / "inputs/levels.json", TESTS / "inputs/grays.csv",
+    [PROGRAM, TESTS / "inputs/levels.json", TESTS / "inputs/grays.csv",
      "--effort", "1000", "--preview", "late.svg"],
     stdout=subprocess.PIPE, stderr=subprocess.PIPE)
 time.sleep(0.1)
