@@ -215,9 +215,10 @@ name and the color of its own row, and that names lose their direction marks. Te
 CSV reader with the CSV library.
 
 **The report, the preview and the exit code** are tested, including the words that say why a bare
-color is listed. [test/large.py](test/large.py) checks them against a separate model, another test
-reads back every swatch of one preview, and test/museum.py checks every byte for two large designs
-that have no essential pair and no bare color.
+color is listed. [test/large.py](test/large.py) checks the printed lists and the unresolved pairs'
+captions against a separate model, and another test reads back every swatch of one preview.
+test/museum.py checks every byte for two large designs that have no essential pair and no bare
+color.
 
 **How well the search does** is tested against the plain search in
 [src/plain.tests](src/plain.tests), and an exhaustive one on up to 2,500 paints. No proof says that
